@@ -1,4 +1,4 @@
-fn at(x: Coordinate, y: Coordinate) -> Point { Point { x, y } }
+import ./helpers { at }
 
 test "a point lies on a path only if it's exactly there" {
   expect at(each(0, 3, 6), 1).lies_between(at(0, 1), at(6, 1))

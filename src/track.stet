@@ -1,0 +1,85 @@
+// A boat's track. She is taken to sail straight, at a steady speed, from each fix to the next.
+import big
+import ./geometry { Fraction, Point }
+
+// Seconds since the midnight before the race.
+pub type Time = Int where it >= 0
+
+pub data Fix { time: Time, point: Point }
+pub data Track { fixes: List<Fix> } where fixes.size > 0
+
+// An exact place on a track, part of the way from the fix with this index to the next.
+pub data Spot { index: Size, along: Fraction }
+
+pub const first_spot = Spot { index: 0, along: geometry.beginning }
+
+pub fn Spot.is_before(self, other: Spot) -> Bool {
+  @index < other.index or (@index == other.index and @along.is_less_than(other.along))
+}
+
+pub fn Track.last_spot(self) -> Spot { Spot { index: @fixes.size - 1, along: geometry.end } }
+
+// Returns a fix and the next one. The boat stays at her last fix, so that one is its own next.
+pub fn Track.step(self, index: Size) -> (Fix, Fix) {
+  (@fixes[index], @fixes[min(index + 1, @fixes.size - 1)])
+}
+
+// Returns when and where the boat was at this spot, rounded down to seconds and meters.
+pub fn Track.fix_at(self, spot: Spot) -> Fix {
+  (from, to) = @step(spot.index)
+  Fix {
+    time: spot.along.between(from.time, to.time),
+    point: Point {
+      x: spot.along.between(from.point.x, to.point.x),
+      y: spot.along.between(from.point.y, to.point.y),
+    },
+  }
+}
+
+// Returns where the track first passes exactly through the point.
+pub fn Track.first_touch(self, point: Point) -> Spot? {
+  for index in 0..@fixes.size {
+    (from, to) = @step(index)
+    if point.lies_between(from.point, to.point) {
+      return Spot { index, along: point.nearest_along(from.point, to.point) }
+    }
+  }
+
+  none
+}
+
+// Returns the spot from `first` to `last` that is nearest to the point, or the earliest in a tie.
+pub fn Track.nearest(self, point: Point, first: Spot, last: Spot) -> Spot {
+  var nearest = first, least = @distance(first, point)
+  for index in first.index..=last.index {
+    (from, to) = @step(index)
+    var spot = Spot { index, along: point.nearest_along(from.point, to.point) }
+    if spot.is_before(first) { spot = first }
+    if last.is_before(spot) { spot = last }
+
+    distance = @distance(spot, point)
+    if distance.is_less_than(least) {
+      nearest = spot
+      least = distance
+    }
+  }
+
+  nearest
+}
+
+// The square of a distance. It's exact, as rounding would let an added fix move the nearest spot.
+type Distance { numerator: big.Integer, denominator: big.Integer }
+
+fn Distance.is_less_than(self, other: Distance) -> Bool {
+  @numerator.mul(other.denominator).compare(other.numerator.mul(@denominator)) < 0
+}
+
+fn Track.distance(self, spot: Spot, point: Point) -> Distance {
+  (from, to) = @step(spot.index)
+  offset = point.to(from.point)
+  step = from.point.to(to.point)
+  x = big.Integer.from_i128(i128(offset.x) * spot.along.whole + i128(step.x) * spot.along.part)
+  y = big.Integer.from_i128(i128(offset.y) * spot.along.whole + i128(step.y) * spot.along.part)
+  whole = big.Integer.from_int(spot.along.whole)
+  Distance { numerator: x.mul(x).add(y.mul(y)), denominator: whole.mul(whole) }
+}
