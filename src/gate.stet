@@ -1,0 +1,87 @@
+// A gate is what a boat has to cross: a ray drawn from a mark, or a line between two buoys.
+import ./geometry { Fraction, Point, Vector, cross, dot }
+import ./track { Spot, Track }
+
+// The side of the boat that a buoy is on as she passes it.
+pub type Side = port | starboard
+
+pub type Shape = ray | start_line | finish_line
+
+// A gate reaches from its buoy in `direction`: without end for a ray, and exactly that far for a
+// line. A boat crosses it forward if she leaves the buoy on `side`.
+pub data Gate { shape: Shape, buoy: Point, direction: Vector, side: Side }
+
+pub fn Gate.far_end(self) -> Point? {
+  if @shape == :ray { return none }
+  Point { x: @buoy.x + @direction.x, y: @buoy.y + @direction.y }
+}
+
+// Positive if the point is beyond the gate, negative if it's short of it, and 0 if it's in line.
+pub fn Gate.lead(self, point: Point) -> Int {
+  leftward = cross(@direction, @buoy.to(point))
+  if @side == :port { leftward } else { -leftward }
+}
+
+// A point in line with a gate counts as being on one side, so a track that has a fix there crosses
+// just once. A boat that waits on the start line hasn't started, and one that reaches any other
+// gate has crossed it.
+fn Gate.is_past(self, point: Point) -> Bool {
+  if @shape == :start_line { @lead(point) > 0 } else { @lead(point) >= 0 }
+}
+
+// Whether the gate reaches the endless line through `point`, which mustn't be parallel to it.
+fn Gate.reaches(self, point: Point, heading: Vector) -> Bool {
+  // They meet at `needed / length` times `direction` from the buoy.
+  needed = cross(@buoy.to(point), heading)
+  length = cross(@direction, heading)
+  if length > 0 {
+    needed >= 0 and (@shape == :ray or needed <= length)
+  } else {
+    needed <= 0 and (@shape == :ray or needed >= length)
+  }
+}
+
+// Returns where the straight path crosses the gate, and whether it does so forward.
+fn Gate.crossing(self, from: Point, to: Point) -> (Fraction, Bool)? {
+  if @is_past(from) == @is_past(to) or not @reaches(from, from.to(to)) { return none }
+  (Fraction { part: @lead(from).abs(), whole: (@lead(to) - @lead(from)).abs() }, @is_past(to))
+}
+
+fn Gate.contains(self, point: Point) -> Bool {
+  if @far_end() is some(far_end) { return point.lies_between(@buoy, far_end) }
+  @lead(point) == 0 and dot(@direction, @buoy.to(point)) >= 0
+}
+
+fn Gate.contains_end_of(self, other: Gate) -> Bool {
+  @contains(other.buoy) or (other.far_end() is some(far_end) and @contains(far_end))
+}
+
+// Whether the two gates have any point in common.
+pub fn Gate.meets(self, other: Gate) -> Bool {
+  if cross(@direction, other.direction) == 0 {
+    return @contains_end_of(other) or other.contains_end_of(self)
+  }
+
+  @reaches(other.buoy, other.direction) and other.reaches(@buoy, @direction)
+}
+
+// `gate` is the gate's position in the course.
+pub data Crossing { gate: Size, is_forward: Bool, spot: Spot }
+
+// Returns every crossing of any of the gates, in the order in which the boat made them.
+pub fn crossings(gates: [Gate], sailed: Track) -> List<Crossing> {
+  var found = List<Crossing>()
+  for index in 0..sailed.fixes.size {
+    (from, to) = sailed.step(index)
+    earlier = found.size
+    for position, gate in gates {
+      if gate.crossing(from.point, to.point) is some((along, is_forward)) {
+        found.push(Crossing { gate: position, is_forward, spot: Spot { index, along } })
+      }
+    }
+
+    found[earlier..].sort_with((a, b) => a.spot.is_before(b.spot))
+  }
+
+  found
+}
