@@ -1,0 +1,66 @@
+// Pulls a track tight, by canceling crossings that undo each other.
+//
+// Gate 0 is the start line and the last gate is the finish line. The string is only caught by two
+// gates at a time: the one that the boat passed last, and the one that is due. So she can leave
+// every other buoy on either side.
+import ./gate { Crossing }
+
+// A crossing, and the later one that undid it.
+pub data Canceled { made: Crossing, undone: Crossing }
+
+// What remains of the boat's crossings is `passed` followed by `strays`.
+pub type TautString {
+  pub readonly gate_count: Size,
+  // The part that follows the course. It has the start line again for each restart.
+  pub readonly passed: List<Crossing> = [],
+  // The rest, from the first crossing that doesn't follow the course.
+  pub readonly strays: List<Crossing> = [],
+  // Mistakes that were fully unwound. These are only for the report.
+  pub readonly corrections: List<Canceled> = [],
+  // Gates that the boat passed properly, and then went back through. These are too.
+  pub readonly retreats: List<Canceled> = [],
+}
+
+// Returns the gate that the boat has to cross next.
+pub fn TautString.due(self) -> Int {
+  if @passed.last() is some(last) { last.gate + 1 } else { 0 }
+}
+
+pub fn TautString.is_finished(self) -> Bool { @due() == @gate_count }
+
+fn undoes(later: Crossing, earlier: Crossing) -> Bool {
+  later.gate == earlier.gate and later.is_forward != earlier.is_forward
+}
+
+fn TautString.add(edit self, crossing: Crossing) {
+  due = @due()
+  if @is_finished() or (crossing.gate != due and crossing.gate != due - 1) { return }
+
+  // Boats circle the start line freely, so crossing it is never a mistake.
+  is_start = crossing.gate == 0
+  if not @strays.is_empty() {
+    if not is_start { @add_stray(crossing) }
+  } else if crossing.is_forward and (crossing.gate == due or is_start) {
+    @passed.push(crossing)
+  } else if @passed.last() is some(last) and undoes(crossing, last) {
+    @retreats.push(Canceled { made: last, undone: crossing })
+    _ = @passed.pop()
+  } else if not is_start {
+    @strays.push(crossing)
+  }
+}
+
+fn TautString.add_stray(edit self, crossing: Crossing) {
+  if @strays.last() is some(last) and undoes(crossing, last) {
+    if @strays.size == 1 { @corrections.push(Canceled { made: last, undone: crossing }) }
+    _ = @strays.pop()
+  } else {
+    @strays.push(crossing)
+  }
+}
+
+pub fn pull_tight(gate_count: Size, crossings: [Crossing]) -> TautString {
+  var string = TautString { gate_count }
+  for crossing in crossings { string.add(crossing) }
+  string
+}
