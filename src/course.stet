@@ -1,0 +1,126 @@
+// Turns a course, as the club describes it, into the gates that a boat has to cross in order.
+import ./gate { Gate, Shape, Side }
+import ./geometry { Point, Vector, dot, midpoint }
+import ./track { Time }
+
+pub data Buoy { name: Text, point: Point }
+pub data Line { ends: (Buoy, Buoy) }
+
+// A leg ends at a mark that's rounded, and goes on by one that's passed.
+pub type Manner = round | pass
+
+pub data Mark { buoy: Buoy, manner: Manner, side: Side }
+
+// `buoys` has all the buoys on the water, whether or not the course uses them.
+pub data Plan { buoys: List<Buoy>, gun: Time?, start: Line, marks: List<Mark>, finish: Line }
+
+// The gates are the start line, a ray from each mark, and the finish line. A gate never meets the
+// next, or a boat could get past both at once, or cross them in the wrong order.
+pub type Course { pub readonly plan: Plan, pub readonly gates: List<Gate> }
+
+pub table Flaw | message: Str {
+  no_line      | "the ends of the line are in the same place"
+  no_leg       | "the leg that ends here has no length"
+  no_direction | "the leg runs along this line, so there's no telling which way to cross it"
+  not_on_leg   | "a mark to pass has to be further along its leg than the one before, and short of the leg's end"
+  marks_meet   | "the rays from this mark and the one before it meet; write `pass` for marks that the course doesn't turn around"
+  line_meets   | "this is too near the line or mark before it to tell which one a boat reached first"
+}
+
+// `gate` is the position of the gate that can't be drawn.
+pub data BadCourse { gate: Size, flaw: Flaw }
+
+pub fn Course.new(take plan: Plan) -> Course {
+  var gates = List<Gate>()
+  for position in 0..=plan.finish_position() {
+    drawn = plan.gate(position) catch flaw { fail BadCourse { gate: position, flaw } }
+    if gates.last() is some(previous) and previous.meets(drawn) {
+      are_rays = previous.shape == :ray and drawn.shape == :ray
+      fail BadCourse { gate: position, flaw: if are_rays { :marks_meet } else { :line_meets } }
+    }
+
+    gates.push(drawn)
+  }
+
+  Course { plan, gates }
+}
+
+pub fn Plan.finish_position(self) -> Size { @marks.size + 1 }
+
+// Returns the mark of the gate at this position, or none for the start and the finish.
+pub fn Plan.mark(self, position: Int) -> read Mark? { @marks.get(position - 1) }
+
+// Returns a gate's mark, or the middle of its line.
+pub fn Plan.point(self, position: Int) -> Point {
+  if @mark(position) is some(mark) { return mark.buoy.point }
+  (a, b) = if position == 0 { @start.ends } else { @finish.ends }
+  midpoint(a.point, b.point)
+}
+
+// Whether the course turns by a right angle or more at this position.
+pub fn Plan.is_sharp_turn(self, position: Int) -> Bool {
+  here = @point(position)
+  @mark(position)?.manner == :round
+    and dot(@corner_before(position).to(here), here.to(@corner_after(position))) <= 0
+}
+
+// A corner is where a leg begins or ends.
+fn Plan.corner_before(self, position: Int) -> Point {
+  var corner = position - 1
+  while @mark(corner)?.manner == :pass { corner -= 1 }
+  @point(corner)
+}
+
+fn Plan.corner_after(self, position: Int) -> Point {
+  var corner = position + 1
+  while @mark(corner)?.manner == :pass { corner += 1 }
+  @point(corner)
+}
+
+fn Plan.gate(self, position: Int) -> Gate {
+  if position == 0 { return @start.gate(:start_line, @corner_after(position)) }
+  mark = @mark(position) else return @finish.gate(:finish_line, @corner_before(position))
+
+  here = mark.buoy.point
+  from = @corner_before(position)
+  to = @corner_after(position)
+  if mark.manner == :round and here == from { fail Flaw.no_leg }
+  if mark.manner == :pass {
+    leg = from.to(to)
+    if dot(leg, @point(position - 1).to(here)) <= 0 or dot(leg, here.to(to)) <= 0 {
+      fail Flaw.not_on_leg
+    }
+  }
+
+  direction = if @is_sharp_turn(position) {
+    outward(from, here, to)
+  } else {
+    abeam(from.to(to), mark.side)
+  }
+
+  Gate { shape: :ray, buoy: here, direction, side: mark.side }
+}
+
+// Points away from both legs, so that a boat has to go around the mark to cross the ray.
+fn outward(from: Point, mark: Point, to: Point) -> Vector {
+  Vector { x: 2 * mark.x - from.x - to.x, y: 2 * mark.y - from.y - to.y }
+}
+
+// Points from a mark toward a boat on this heading that has the mark on this side.
+fn abeam(heading: Vector, side: Side) -> Vector {
+  match side {
+    :port => Vector { x: heading.y, y: -heading.x }
+    :starboard => Vector { x: -heading.y, y: heading.x }
+  }
+}
+
+// A start line is crossed toward the other end of its leg, and a finish line away from it.
+fn Line.gate(self, shape: Shape, leg_end: Point) -> Gate {
+  (a, b) = @ends
+  if a.point == b.point { fail Flaw.no_line }
+
+  drawn = Gate { shape, buoy: a.point, direction: a.point.to(b.point), side: :port }
+  if drawn.lead(leg_end) == 0 { fail Flaw.no_direction }
+  is_ahead = drawn.lead(leg_end) > 0
+  if is_ahead == (shape == :start_line) { drawn } else { Gate { ..drawn, side: :starboard } }
+}
