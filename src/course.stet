@@ -124,3 +124,6 @@ fn Line.gate(self, shape: Shape, leg_end: Point) -> Gate {
   is_ahead = drawn.lead(leg_end) > 0
   if is_ahead == (shape == :start_line) { drawn } else { Gate { ..drawn, side: :starboard } }
 }
+
+// Crossings before the gun don't count.
+pub fn Course.is_racing(self, time: Time) -> Bool { time >= (@plan.gun else 0) }

@@ -27,3 +27,31 @@ pub fn plan_with(marks: [Mark]) -> Plan {
   buoys = [pin, committee] + marks.map(mark => mark.buoy)
   Plan { buoys, gun: none, start: line, marks, finish: line }
 }
+
+// A triangle, with all three marks to port. The last is below the line, and the finish is upwind.
+pub fn triangle() -> Plan {
+  plan_with([
+    mark(:round, 0, 1000, :port),
+    mark(:round, -600, 400, :port),
+    mark(:round, 0, -200, :port),
+  ])
+}
+
+// Two laps up and down. The bottom mark is in the middle of the first leg, and of the last.
+pub fn two_laps() -> Plan {
+  top = mark(:round, 0, 1000, :port)
+  plan_with([top, mark(:round, 0, 200, :port), top])
+}
+
+// Parts of a track, which tests join together.
+pub type Points = List<(Int, Int)>
+
+pub const start: Points = [(20, -30), (20, 30)]
+pub const top_to_port: Points = [(20, 1020), (-20, 1020)]
+pub const top_to_starboard: Points = [(-20, 1020), (20, 1020)]
+pub const below_top: Points = [(0, 950)]
+pub const wing: Points = [(-620, 420), (-620, 380)]
+pub const bottom: Points = [(-20, -220), (20, -220)]
+pub const finish: Points = [(40, -30), (40, 30)]
+pub const lap_mark: Points = [(-20, 180), (20, 180)]
+pub const home: Points = [(-40, 30), (-40, -30)]
