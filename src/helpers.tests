@@ -55,3 +55,4 @@ pub const bottom: Points = [(-20, -220), (20, -220)]
 pub const finish: Points = [(40, -30), (40, 30)]
 pub const lap_mark: Points = [(-20, 180), (20, 180)]
 pub const home: Points = [(-40, 30), (-40, -30)]
+pub const rest_of_triangle: Points = wing + bottom + finish

@@ -6,7 +6,9 @@ import ./geometry { Fraction, Point }
 pub type Time = Int where it >= 0
 
 pub data Fix { time: Time, point: Point }
-pub data Track { fixes: List<Fix> } where fixes.size > 0
+
+pub data Track { fixes: List<Fix> }
+  where fixes.size > 0 and every i in 1..fixes.size { fixes[i - 1].time <= fixes[i].time }
 
 // An exact place on a track, part of the way from the fix with this index to the next.
 pub data Spot { index: Size, along: Fraction }
@@ -34,6 +36,14 @@ pub fn Track.fix_at(self, spot: Spot) -> Fix {
       y: spot.along.between(from.point.y, to.point.y),
     },
   }
+}
+
+// Returns where the boat first was at this time, or the track's end that is nearest to it.
+pub fn Track.spot_at(self, time: Time) -> Spot {
+  next = @fixes.find_where(fix => fix.time >= time) else return @last_spot()
+  if next == 0 { return first_spot }
+  (from, to) = @step(next - 1)
+  Spot { index: next - 1, along: Fraction { part: time - from.time, whole: to.time - from.time } }
 }
 
 // Returns where the track first passes exactly through the point.
@@ -65,6 +75,21 @@ pub fn Track.nearest(self, point: Point, first: Spot, last: Spot) -> Spot {
   }
 
   nearest
+}
+
+// Whether, from `first` to `last`, the boat gets more than half as far from `origin` as `goal` is.
+pub fn Track.goes_halfway(self, origin: Point, goal: Point, first: Spot, last: Spot) -> Bool {
+  leg = origin.to(goal)
+  halfway = Distance {
+    numerator: big.Integer.from_int(geometry.dot(leg, leg)),
+    denominator: big.Integer.from_int(4),
+  }
+
+  for index in first.index..last.index {
+    if halfway.is_less_than(@distance(Spot { index, along: geometry.end }, origin)) { return true }
+  }
+
+  [first, last].any(spot => halfway.is_less_than(@distance(spot, origin)))
 }
 
 // The square of a distance. It's exact, as rounding would let an added fix move the nearest spot.

@@ -23,3 +23,10 @@ test "the nearest spot is the earliest in a tie, and stays within the given stre
   expect sailed.fix_at(sailed.nearest(at(20, 5), halfway(0), halfway(1))).time == 30
   expect sailed.fix_at(sailed.nearest(at(90, 5), first_spot, halfway(0))).time == 30
 }
+
+test "a time is found between fixes, or at the nearer end" {
+  sailed = track_through([(0, 0), (60, 0), (60, 60)])
+  expect sailed.fix_at(sailed.spot_at(70)).point == at(60, 10)
+  expect sailed.spot_at(0) == first_spot
+  expect sailed.spot_at(121) == sailed.last_spot()
+}

@@ -1,6 +1,7 @@
 // Decides whether a boat sailed the course.
 import ./course { Buoy, Course }
 import ./gate { Crossing }
+import ./geometry { Point }
 import ./taut { TautString }
 import ./track { Spot, Track }
 
@@ -21,7 +22,7 @@ pub data Judgment {
 pub fn judge(course: Course, sailed: Track) -> Judgment {
   crossings = gate.crossings(course.gates, sailed)
   racing = crossings.filter(crossing => course.is_racing(sailed.fix_at(crossing.spot).time))
-  string = race(course.gates.size, racing)
+  string = race(course, sailed, racing)
 
   verdict: Verdict = if first_touch(course.plan.buoys, sailed) is some(touch) {
     :review(touch)
@@ -47,25 +48,35 @@ fn first_touch(buoys: [Buoy], sailed: Track) -> Touch? {
 }
 
 // Returns the string to judge a boat by. For one that didn't finish, it takes some care to tell
-// whether she started, since she may have crossed the start line later in the race.
-fn race(gate_count: Size, crossings: [Crossing]) -> TautString {
+// whether and when she started, since she may have crossed the start line later in the race.
+fn race(course: Course, sailed: Track, crossings: [Crossing]) -> TautString {
+  gate_count = course.gates.size
   string = taut.pull_tight(gate_count, crossings)
   if string.is_finished() { return string }
 
   // If she'd have got further with a free start, she set off around the course without one.
+  others = crossings.filter(crossing => crossing.gate != 0)
   free_start = Crossing { gate: 0, is_forward: true, spot: track.first_spot }
-  excused = taut.pull_tight(gate_count, [free_start] + crossings.filter(other => other.gate != 0))
+  excused = taut.pull_tight(gate_count, [free_start] + others)
   if excused.due() > max(string.due(), 1) { return taut.pull_tight(gate_count, []) }
 
-  // If she started, and came home over the same line with no mark rounded, she still started.
-  if string.due() == 0 and excused.strays.is_empty() and string.retreats.last() is some(home) {
-    return taut.pull_tight(
-      gate_count,
-      crossings.filter(crossing => crossing.spot.is_before(home.undone.spot)),
-    )
+  // If she never got to the first mark, coming home over the line doesn't undo or renew her start.
+  if string.due() <= 1
+      and string.strays.is_empty()
+      and excused.strays.is_empty()
+      and start_toward(course.plan.point(1), sailed, crossings) is some(start) {
+    return taut.pull_tight(gate_count, [start] + others)
   }
 
   string
+}
+
+// Returns the start from which the boat got nearest to the mark.
+fn start_toward(mark: Point, sailed: Track, crossings: [Crossing]) -> Crossing? {
+  starts = crossings.filter(crossing => crossing.gate == 0 and crossing.is_forward)
+  first = try starts.first()
+  nearest = sailed.nearest(mark, first.spot, sailed.last_spot())
+  starts.last_where(start => start.spot.is_before(nearest)) else first
 }
 
 // A boat that started and went wrong is given her last crossing of the finish line since then.

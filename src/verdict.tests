@@ -1,10 +1,8 @@
 import ./course { Plan }
 import ./helpers {
-  Points, below_top, bottom, home, lap_mark, mark, plan_with, start, top_to_port, top_to_starboard,
-  track_through, triangle, two_laps, wing,
+  Points, below_top, bottom, home, lap_mark, mark, plan_with, rest_of_triangle, start, top_to_port,
+  top_to_starboard, track_through, triangle, two_laps, wing,
 }
-
-const rest_of_triangle: Points = wing + bottom + helpers.finish
 
 fn verdict_of(plan: Plan, points: Points) -> Verdict {
   judge(Course(plan), track_through(points)).verdict
@@ -84,6 +82,7 @@ test "a boat that goes back over the start line and around its end hasn't starte
 test "a boat that comes home with no mark rounded has started, and missed the first" {
   expect verdict_of(two_laps(), start + below_top + home) == :wrong(1)
   expect times(two_laps(), start + below_top + home) == (30, 210)
+  expect times(triangle(), start + below_top + rest_of_triangle) == (30, 450)
 }
 
 test "the finish has to be crossed between its ends, from the course side" {

@@ -1,0 +1,68 @@
+// Explains a wrong verdict: what the boat did wrong first, and where.
+import ./course { Course }
+import ./track { Spot, Track }
+import ./verdict { Judgment }
+
+// What a boat did when a gate was due.
+pub type Fault =
+  | missed        // She didn't cross it.
+  | early_start   // She crossed it before the gun, and not after.
+  | undid         // She crossed it, and later went back through it.
+  | wrong_way     // She crossed it backward.
+  | extra_circle  // She circled the mark before it.
+
+pub data Mistake { gate: Int, fault: Fault, spot: Spot }
+
+pub fn first_mistake(course: Course, sailed: Track, judgment: Judgment) -> Mistake? {
+  :wrong(gate) = judgment.verdict else return none
+  (fault, spot) = match judgment.string.passed.last() {
+    some(last_passed) => on_leg(course, sailed, judgment, last_passed.spot)
+    none => at_start(course, sailed, judgment)
+  }
+
+  Mistake { gate, fault, spot }
+}
+
+fn at_start(course: Course, sailed: Track, judgment: Judgment) -> (Fault, Spot) {
+  gun = judgment.crossings.partition_point(
+    crossing => not course.is_racing(sailed.fix_at(crossing.spot).time)
+  )
+  if judgment.crossings[..gun].last_where(crossing => crossing.gate == 0) is some(early)
+      and early.is_forward {
+    return (:early_start, early.spot)
+  }
+
+  first_mark = judgment.crossings[gun..].first_where(crossing => crossing.gate == 1)
+  since = sailed.spot_at(course.plan.gun else 0)
+  (:missed, sailed.nearest(course.plan.point(0), since, first_mark?.spot else sailed.last_spot()))
+}
+
+// `since` is where the boat began the leg on which she went wrong.
+fn on_leg(course: Course, sailed: Track, judgment: Judgment, since: Spot) -> (Fault, Spot) {
+  plan = course.plan
+  string = judgment.string
+  due = string.due()
+
+  if string.retreats.last_where(retreat => retreat.made.gate == due) is some(retreat)
+      and since.is_before(retreat.made.spot) {
+    return (:undid, retreat.undone.spot)
+  }
+
+  stray = string.strays.first()
+    else return (
+      :missed,
+      sailed.nearest(plan.point(due), since, judgment.finish else sailed.last_spot()),
+    )
+
+  if stray.gate == due {
+    // Any other ray may run across the course, so a boat that passed its mark on the wrong side
+    // can cross it backward on a later leg.
+    if plan.is_sharp_turn(due) or due == plan.finish_position() { return (:wrong_way, stray.spot) }
+  } else if not sailed.goes_halfway(plan.point(due - 1), plan.point(due), since, stray.spot) {
+    // Coming around the last mark again looks the same on the string, whether she circled it or
+    // sailed a lap that left out the next. So it's judged by how far she went.
+    return (:extra_circle, stray.spot)
+  }
+
+  (:missed, sailed.nearest(plan.point(due), since, stray.spot))
+}
