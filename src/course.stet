@@ -20,7 +20,7 @@ pub type Course { pub readonly plan: Plan, pub readonly gates: List<Gate> }
 
 pub table Flaw | message: Str {
   no_line      | "the ends of the line are in the same place"
-  no_leg       | "the leg that ends here has no length"
+  no_leg       | "a leg from this mark has no length"
   no_direction | "the leg runs along this line, so there's no telling which way to cross it"
   not_on_leg   | "a mark to pass has to be further along its leg than the one before, and short of the leg's end"
   marks_meet   | "the rays from this mark and the one before it meet; write `pass` for marks that the course doesn't turn around"
@@ -84,26 +84,37 @@ fn Plan.gate(self, position: Int) -> Gate {
   here = mark.buoy.point
   from = @corner_before(position)
   to = @corner_after(position)
-  if mark.manner == :round and here == from { fail Flaw.no_leg }
-  if mark.manner == :pass {
-    leg = from.to(to)
-    if dot(leg, @point(position - 1).to(here)) <= 0 or dot(leg, here.to(to)) <= 0 {
-      fail Flaw.not_on_leg
-    }
-  }
+  direction = match mark.manner {
+    :pass => {
+      leg = from.to(to)
+      if dot(leg, @point(position - 1).to(here)) <= 0 or dot(leg, here.to(to)) <= 0 {
+        fail Flaw.not_on_leg
+      }
 
-  direction = if @is_sharp_turn(position) {
-    outward(from, here, to)
-  } else {
-    abeam(from.to(to), mark.side)
+      abeam(leg, mark.side)
+    }
+    :round => {
+      if here == from or here == to { fail Flaw.no_leg }
+
+      // A sharp turn's ray points away from both legs, so a boat has to go around to cross it.
+      if @is_sharp_turn(position) {
+        between(from.to(here), to.to(here))
+      } else {
+        abeam(between(from.to(here), here.to(to)), mark.side)
+      }
+    }
   }
 
   Gate { shape: :ray, buoy: here, direction, side: mark.side }
 }
 
-// Points away from both legs, so that a boat has to go around the mark to cross the ray.
-fn outward(from: Point, mark: Point, to: Point) -> Vector {
-  Vector { x: 2 * mark.x - from.x - to.x, y: 2 * mark.y - from.y - to.y }
+// Returns a direction that is roughly midway between two others, however their lengths differ.
+fn between(a: Vector, b: Vector) -> Vector {
+  a_size = max(a.x.abs(), a.y.abs())
+  b_size = max(b.x.abs(), b.y.abs())
+  a_weight = max(b_size / a_size, 1)
+  b_weight = max(a_size / b_size, 1)
+  Vector { x: a.x * a_weight + b.x * b_weight, y: a.y * a_weight + b.y * b_weight }
 }
 
 // Points from a mark toward a boat on this heading that has the mark on this side.

@@ -17,6 +17,11 @@ test "any other ray is square to the way that the boat goes" {
   expect directions([mark(each(Manner.all), 10, 200, :starboard), top])[0] == (-500, 0)
 }
 
+test "a ray keeps clear of a leg that is much shorter than the other" {
+  expect directions([mark(:round, 0, 1000, :starboard), mark(:round, -50, 1010, :starboard)])[0]
+    == (-1200, -1000)
+}
+
 test "the start is toward the first mark, and the finish is away from the last" {
   gates = Course(plan_with([mark(:round, 0, each(500, -500), :port)])).gates
   expect gates[0].lead(gates[1].buoy) > 0
@@ -26,7 +31,7 @@ test "the start is toward the first mark, and the finish is away from the last" 
 test "a course that can't be judged is refused" {
   top = mark(:round, 0, 500, :port)
   expect Course(plan_with([])) fails BadCourse { gate: 0, flaw: :no_direction }
-  expect Course(plan_with([top, top])) fails BadCourse { gate: 2, flaw: :no_leg }
+  expect Course(plan_with([top, top])) fails BadCourse { gate: 1, flaw: :no_leg }
   expect Course(plan_with([top, mark(:round, 300, 0, :port)])) fails BadCourse {
     gate: 3,
     flaw: :no_direction,
