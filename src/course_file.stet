@@ -1,0 +1,87 @@
+// Reads a course file, which has an instruction on each line. README.md describes them.
+import ./course { BadCourse, Buoy, Course, Line, Manner, Mark, Plan }
+import ./fields { BadInput }
+import ./gate { Side }
+import ./track { Time }
+
+// What has been read so far.
+type Draft {
+  buoys: Map<Text, Buoy> = Map(),
+  gun: Time? = none,
+  start: Line? = none,
+  marks: List<Mark> = [],
+  finish: Line? = none,
+  gate_lines: List<Int> = [],  // The line of the file that each gate comes from.
+}
+
+pub fn parse(text: Str) -> Course {
+  var draft = Draft {}
+  for index, line in text.trim_prefix("\u{feff}").lines() {
+    (instruction, _comment) = line.cut('#')
+    draft.add(instruction.words().list(), index + 1)
+  }
+
+  start = draft.start else fail BadInput { line: none, message: "the course has no start line" }
+  finish = draft.finish else fail BadInput { line: none, message: "the course has no finish line" }
+  plan = Plan { buoys: draft.buoys.values(), gun: draft.gun, start, marks: draft.marks, finish }
+  Course(plan) catch BadCourse(bad) {
+    fail BadInput { line: draft.gate_lines[bad.gate], message: bad.flaw.message }
+  }
+}
+
+fn Draft.add(edit self, words: [Str], line: Int) {
+  match words {
+    [] => {}
+    ["buoy", name, x, y] => {
+      if @buoys.has(name) {
+        fail BadInput { line, message: "there's already a buoy `{name}`" }
+      }
+
+      @buoys[name] = Buoy { name, point: fields.read_point(x, y, line) }
+    }
+    ["gun", time] => {
+      if @gun is not none { fail BadInput { line, message: "there's already a gun" } }
+      @gun = fields.read_time(time, line)
+    }
+    ["start", a, b] => {
+      @add_gate(is_start: true, line: line)
+      @start = Line { ends: (@buoy(a, line), @buoy(b, line)) }
+    }
+    ["round", name, side] => @add_mark(:round, name, side, line)
+    ["pass", name, side] => @add_mark(:pass, name, side, line)
+    ["finish", a, b] => {
+      @add_gate(is_start: false, line: line)
+      @finish = Line { ends: (@buoy(a, line), @buoy(b, line)) }
+    }
+    [keyword, ..] => fail BadInput { line, message: "expected {form_of(keyword)}" }
+  }
+}
+
+table form_of(keyword: Str) -> Str {
+  "buoy"   => "`buoy NAME X Y`"
+  "gun"    => "`gun H:MM:SS`"
+  "start"  => "`start BUOY BUOY`"
+  "round"  => "`round BUOY SIDE`"
+  "pass"   => "`pass BUOY SIDE`"
+  "finish" => "`finish BUOY BUOY`"
+  else     => "buoy, gun, start, round, pass or finish"
+}
+
+fn Draft.add_mark(edit self, manner: Manner, name: Str, side_name: Str, line: Int) {
+  @add_gate(is_start: false, line: line)
+  side = Side.from_name(side_name)
+    else fail BadInput { line, message: "`{side_name}` isn't port or starboard" }
+  @marks.push(Mark { buoy: @buoy(name, line), manner, side })
+}
+
+fn Draft.add_gate(edit self, is_start: Bool, line: Int) {
+  if is_start != @gate_lines.is_empty() or @finish is not none {
+    fail BadInput { line, message: "a course has one start, then its marks, and then one finish" }
+  }
+
+  @gate_lines.push(line)
+}
+
+fn Draft.buoy(self, name: Str, line: Int) -> Buoy {
+  @buoys.get(name) else fail BadInput { line, message: "no buoy `{name}` is listed above" }
+}

@@ -1,0 +1,44 @@
+import ./helpers { at }
+
+const buoys = "buoy A -50 0\nbuoy B 50 0\nbuoy Top 0 900\n"
+
+// The instructions follow three lines of buoys.
+fn refusal(instructions: Str) -> Text {
+  _ = parse(buoys + instructions) catch e { return "{e.line else 0}: {e.message}" }
+  "accepted"
+}
+
+test "a course is read with its comments, blank lines and Windows line endings" {
+  plan = parse(
+    "\u{feff}# Race 1\r\n{buoys}buoy Rock 9 300\r\n\r\ngun 9:30:00\r\nstart A B\r\n"
+      + "pass Rock starboard  # keep clear\r\n\tround Top port\r\nfinish B A"
+  ).plan
+  expect plan.buoys.map(buoy => buoy.name) == ["A", "B", "Top", "Rock"]
+  expect plan.gun == 34_200
+  expect plan.marks.map(mark => (mark.manner, mark.buoy.point, mark.side))
+    == [(Manner.pass, at(9, 300), Side.starboard), (Manner.round, at(0, 900), Side.port)]
+  expect (plan.start.ends.0.point, plan.finish.ends.0.point) == (at(-50, 0), at(50, 0))
+}
+
+test "a bad instruction is refused with its line" {
+  expect refusal("gybe Top") == "4: expected buoy, gun, start, round, pass or finish"
+  expect refusal("buoy Far Mark 1 2") == "4: expected `buoy NAME X Y`"
+  expect refusal("buoy Top 1 2") == "4: there's already a buoy `Top`"
+  expect refusal("gun 9:00:00\ngun 9:05:00") == "5: there's already a gun"
+  expect refusal("start A C") == "4: no buoy `C` is listed above"
+  expect refusal("start A B\nround Top left") == "5: `left` isn't port or starboard"
+}
+
+test "the start comes first and the finish last" {
+  order = "a course has one start, then its marks, and then one finish"
+  expect refusal(each("round Top port", "finish A B")) == "4: {order}"
+  expect refusal("start A B\nstart A B") == "5: {order}"
+  expect refusal("start A B\nfinish A B\n" + each("round Top port", "finish A B")) == "6: {order}"
+  expect refusal("") == "0: the course has no start line"
+  expect refusal("start A B\nround Top port") == "0: the course has no finish line"
+}
+
+test "a gate that can't be drawn is refused with its line" {
+  expect refusal("start A B\n\nround Top port\nfinish A A")
+    == "7: the ends of the line are in the same place"
+}
