@@ -84,8 +84,11 @@ fn finish(string: TautString, crossings: [Crossing]) -> Spot? {
   last_passed = try string.passed.last()
   if string.is_finished() { return last_passed.spot }
 
-  crossings.last_where(crossing => {
-    crossing.gate == string.gate_count - 1
+  // On the last leg, a crossing that only unwinds a backward one isn't a finish.
+  finish_gate = string.gate_count - 1
+  candidates = if string.due() == finish_gate { string.strays[..] } else { crossings }
+  candidates.last_where(crossing => {
+    crossing.gate == finish_gate
       and crossing.is_forward
       and last_passed.spot.is_before(crossing.spot)
   })?.spot

@@ -1,0 +1,85 @@
+// Puts a boat's result into words.
+import ./course { Course, Plan }
+import ./fields { format_time }
+import ./mistake { Mistake }
+import ./taut { Canceled }
+import ./track { Spot, Track }
+import ./verdict { Judgment }
+
+pub data Report {
+  headline: Text,
+  start: Text,
+  finish: Text,
+  // Where the boat first went wrong, or where she passed through a buoy.
+  place: Spot?,
+  corrections: List<Text>,
+}
+
+pub fn describe(course: Course, sailed: Track, judgment: Judgment) -> Report {
+  var report = Report {
+    headline: "sailed the course",
+    start: time_at(sailed, judgment.start),
+    finish: time_at(sailed, judgment.finish),
+    place: none,
+    corrections: judgment.string.corrections.map(each => correction(course.plan, sailed, each)),
+  }
+
+  if judgment.verdict is :review(touch) {
+    report.headline = "needs review: the track passes exactly through {touch.buoy.name}"
+    report.place = touch.spot
+  } else if mistake.first_mistake(course, sailed, judgment) is some(first) {
+    report.headline = headline(course.plan, first, has_finished: judgment.finish is not none)
+    report.place = first.spot
+  }
+
+  report
+}
+
+pub fn Report.lines(self, boat: Str, sailed: Track) -> List<Text> {
+  var lines: List<Text> = ["{boat}: {@headline}", "  start      {@start}", "  finish     {@finish}"]
+  if @place is some(spot) { lines.push("  where      {time_and_place(sailed, spot)}") }
+  for correction in @corrections { lines.push("  corrected  {correction}") }
+  lines
+}
+
+pub fn time_and_place(sailed: Track, spot: Spot) -> Text {
+  fix = sailed.fix_at(spot)
+  "{format_time(fix.time)} at ({fix.point.x}, {fix.point.y})"
+}
+
+fn time_at(sailed: Track, spot: Spot?) -> Text {
+  if spot is some(known) { format_time(sailed.fix_at(known).time) } else { "none" }
+}
+
+fn headline(plan: Plan, first: Mistake, has_finished: Bool) -> Text {
+  name = gate_name(plan, first.gate)
+  match first.fault {
+    :early_start => "did not start: over the line before the gun"
+    :undid => "wrong course: passed {name}, but undid that by going back the same way"
+    :wrong_way => "wrong course: {wrong_side(plan, first.gate)}"
+    :extra_circle => "wrong course: an extra circle around {gate_name(plan, first.gate - 1)}"
+    :missed if first.gate == 0 => "did not start: missed {name}"
+    :missed if not has_finished => "did not finish: missed {name}"
+    :missed if plan.mark(first.gate) is none or plan.is_sharp_turn(first.gate) =>
+      "wrong course: missed {name}"
+    :missed => "wrong course: {wrong_side(plan, first.gate)}"
+  }
+}
+
+fn wrong_side(plan: Plan, gate: Int) -> Text {
+  mark = plan.mark(gate) else return "crossed {gate_name(plan, gate)} the wrong way"
+  "the wrong side of {gate_name(plan, gate)}, which has to be left to {mark.side.name}"
+}
+
+fn correction(plan: Plan, sailed: Track, mistake: Canceled) -> Text {
+  name = gate_name(plan, mistake.made.gate)
+  what = if mistake.made.is_forward { "an extra circle around" } else { "the wrong way past" }
+  made = time_at(sailed, mistake.made.spot)
+  "{what} {name} at {made}, unwound at {time_at(sailed, mistake.undone.spot)}"
+}
+
+// A buoy may be used several times, so a mark is also named by its position in the course.
+fn gate_name(plan: Plan, gate: Int) -> Text {
+  if plan.mark(gate) is some(mark) { return "{mark.buoy.name} (mark {gate})" }
+  if gate == 0 { "the start line" } else { "the finish line" }
+}

@@ -1,0 +1,63 @@
+import ./helpers {
+  Points, below_top, bottom, finish, home, lap_mark, mark, plan_with, rest_of_triangle, start,
+  top_to_port, top_to_starboard, track_through, triangle, two_laps,
+}
+
+fn lines_for(plan: Plan, points: Points) -> List<Text> {
+  laid = Course(plan)
+  sailed = track_through(points)
+  describe(laid, sailed, verdict.judge(laid, sailed)).lines("Tern", sailed)
+}
+
+fn headline_for(plan: Plan, points: Points) -> Text {
+  lines_for(plan, points)[0].trim_prefix("Tern: ")
+}
+
+test "a wrong boat gets her times, and the place of her mistake" {
+  expect lines_for(triangle(), start + below_top + rest_of_triangle) == [
+    "Tern: wrong course: missed 0,1000 (mark 1)",
+    "  start      00:00:30",
+    "  finish     00:07:30",
+    "  where      00:02:00 at (0, 950)",
+  ]
+}
+
+test "a corrected mistake is listed below a clean verdict" {
+  unwound = top_to_starboard + top_to_port
+  expect lines_for(triangle(), start + unwound + below_top + top_to_port + rest_of_triangle) == [
+    "Tern: sailed the course",
+    "  start      00:00:30",
+    "  finish     00:13:30",
+    "  corrected  the wrong way past 0,1000 (mark 1) at 00:02:41, unwound at 00:04:18",
+  ]
+}
+
+test "a boat that hooks around the finish line has no finish time" {
+  lapped = start + top_to_port + lap_mark + top_to_port
+  expect lines_for(two_laps(), lapped + [(-200, -30)] + start + home)[..3] == [
+    "Tern: did not finish: missed the finish line",
+    "  start      00:00:30",
+    "  finish     none",
+  ]
+  expect headline_for(two_laps(), lapped + [(-200, -30)] + start)
+    == "wrong course: crossed the finish line the wrong way"
+}
+
+test "each fault has its own words" {
+  expect headline_for(triangle(), [(5, 5)]) == "did not start: missed the start line"
+  expect headline_for(Plan { ..triangle(), gun: 40 }, start)
+    == "did not start: over the line before the gun"
+  expect headline_for(triangle(), start + top_to_port) == "did not finish: missed -600,400 (mark 2)"
+  expect headline_for(triangle(), start + top_to_starboard + bottom + finish)
+    == "wrong course: the wrong side of 0,1000 (mark 1), which has to be left to port"
+  expect headline_for(triangle(), start + top_to_port + below_top + top_to_port + rest_of_triangle)
+    == "wrong course: an extra circle around 0,1000 (mark 1)"
+  expect headline_for(triangle(), [(-100, -9), (-100, 9)])
+    == "needs review: the track passes exactly through Pin"
+
+  passing = plan_with([mark(:pass, 50, 500, :starboard), mark(:round, 0, 1000, :port)])
+  expect headline_for(passing, start + [(80, 500)] + top_to_port + home)
+    == "wrong course: the wrong side of 50,500 (mark 1), which has to be left to starboard"
+  expect headline_for(passing, start + below_top + home)
+    == "wrong course: passed 50,500 (mark 1), but undid that by going back the same way"
+}
