@@ -1,0 +1,109 @@
+// These tests run the real main on a simulated machine.
+import server/scenarios { CommandResult, run_command }
+
+const course_text = """
+  buoy Pin -50 0
+  buoy Committee 50 0
+  buoy Top 0 500
+  gun 10:00:00
+  start Pin Committee
+  round Top port
+  finish Pin Committee
+  """
+
+const good = "time,x,y\n09:59:50,10,-20\n10:04:20,10,520\n10:04:30,-10,520\n10:09:00,-10,-20\n"
+const short = "time,x,y\n09:59:50,10,-20\n10:04:00,10,480\n10:04:10,-10,480\n10:08:20,-10,-20\n"
+const through = "time,x,y\n09:59:50,0,-20\n10:04:20,0,520\n10:04:30,-10,520\n10:09:00,-10,-20\n"
+
+fn with_race(scene: fn()) {
+  files: [(Str, [u8]); 5] = [
+    ("race.txt", course_text),
+    ("tracks/Tern.csv", good),
+    ("Skua.csv", short),
+    ("Auk.csv", through),
+    ("bad.csv", "time,x,y\n10:00:00,1.5,2\n"),
+  ]
+  scenarios.run(main, autostart: false, files: files, scene)
+}
+
+const tern = "Tern: sailed the course\n  start      10:00:00\n  finish     10:08:50\n"
+
+test "it exits with 0 only if every boat sailed the course" with scenarios {
+  with_race(() => {
+    expect run_command("race.txt tracks/Tern.csv") == CommandResult { stdout: tern }
+    expect run_command("race.txt Skua.csv tracks/Tern.csv") == CommandResult {
+      exit_code: 1,
+      stdout: """
+        Skua: wrong course: missed Top (mark 1)
+          start      10:00:00
+          finish     10:08:10
+          where      10:04:05 at (0, 480)
+        {tern}
+        """,
+    }
+
+    expect run_command("race.txt Auk.csv") == CommandResult {
+      exit_code: 1,
+      stdout: """
+        Auk: needs review: the track passes exactly through Top
+          start      10:00:00
+          finish     10:08:50
+          where      10:04:10 at (0, 500)
+
+        """,
+    }
+  })
+}
+
+test "a bad track is reported, and the other boats are still checked" with scenarios {
+  with_race(() => {
+    expect run_command("race.txt bad.csv lost.csv tracks/Tern.csv") == CommandResult {
+      exit_code: 2,
+      stdout: tern,
+      stderr: """
+        rounded: bad.csv:2: `1.5` isn't a whole number of meters from -100,000,000 to 100,000,000
+        rounded: lost.csv: no such file or folder
+
+        """,
+    }
+  })
+}
+
+test "a bad course or command line checks nobody" with scenarios {
+  with_race(() => {
+    expect run_command("Skua.csv Skua.csv") == CommandResult {
+      exit_code: 2,
+      stderr: "rounded: Skua.csv:1: expected buoy, gun, start, round, pass or finish\n",
+    }
+
+    expect run_command("race.txt").exit_code == 2
+    expect run_command("--help").stdout.contains("usage")
+  })
+}
+
+expect ["a/b.c/Tern.csv", "St. Kilda.csv", "Tern", ".csv"].map(file => "{boat_name(file)}")
+  == ["Tern", "St. Kilda", "Tern", ".csv"]
+
+// Changes one byte of a file, or cuts it short there.
+fn damaged(text: Str, position: u16, new_byte: u8?) -> Text {
+  var bytes = copy text.bytes
+  index = Int(position) % bytes.size
+  if new_byte is some(byte) { bytes[index] = byte } else { bytes.truncate(index) }
+  bytes.utf8_lossy()
+}
+
+test "a damaged file is judged or refused" (is_course: Bool, position: u16, new_byte: u8?) {
+  course = course_file.parse(
+    if is_course { damaged(course_text, position, new_byte) } else { course_text }
+  ) catch _ {
+    return
+  }
+
+  sailed = track_file.parse(
+    if is_course { good } else { damaged(good, position, new_byte) }
+  ) catch _ {
+    return
+  }
+
+  _ = report.describe(course, sailed, verdict.judge(course, sailed))
+}
