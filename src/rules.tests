@@ -1,0 +1,137 @@
+// Tries the rules in NOTES.md on generated races. The grid is coarse, so that fixes often lie right
+// on a ray or a line, and the boats sail at random, so that they make every kind of mistake.
+import ./course { Buoy, Course, Line, Manner, Mark, Plan }
+import ./gate { Side }
+import ./geometry { Point }
+import ./helpers { Points, at, mark, plan_with, track_through }
+import ./report
+import ./track { Fix, Track }
+import ./verdict
+
+type Cell = Int where -5 <= it <= 5
+type Cells = List<(Cell, Cell)> where it.size > 0
+
+table Station | x: Int | y: Int {
+  north       | 30     | 150
+  near        | 30     | 70
+  west        | -150   | 90
+  south       | -30    | -90
+}
+
+data Race {
+  first: (Manner, Station, Side),
+  second: (Manner, Station, Side)?,
+  third: (Manner, Station, Side)?,
+  gun: u8?,
+  cells: Cells,
+}
+
+fn Race.plan(self) -> Plan {
+  marks = [some(@first), @second, @third].filter_map(
+    entry => entry.map(((manner, station, side)) => mark(manner, station.x, station.y, side))
+  )
+  Plan { ..plan_with(marks), gun: @gun.map(seconds => Int(seconds)) }
+}
+
+fn Race.points(self) -> Points { [(60, -60)] + @cells.map(((x, y)) => (60 * x, 60 * y)) }
+
+fn printed(laid: Course, sailed: Track) -> List<Text> {
+  report.describe(laid, sailed, verdict.judge(laid, sailed)).lines("Tern", sailed)
+}
+
+// Seconds after a fix. The boat moves a whole number of meters in each.
+type Second = Int where 0 <= it <= 60
+
+test "adding points along the track changes nothing that is printed" (
+  race: Race,
+  added: List<Second>,
+) {
+  laid = Course(race.plan()) catch _ { return }
+  sailed = track_through(race.points())
+
+  var fixes: List<Fix> = [sailed.fixes[0]]
+  for index in 1..sailed.fixes.size {
+    (from, to) = (sailed.fixes[index - 1], sailed.fixes[index])
+    for second in added.sorted() {
+      x = from.point.x + (to.point.x - from.point.x) / 60 * second
+      y = from.point.y + (to.point.y - from.point.y) / 60 * second
+      fixes.push(Fix { time: from.time + second, point: at(x, y) })
+    }
+
+    fixes.push(to)
+  }
+
+  expect printed(laid, Track { fixes }) == printed(laid, sailed)
+}
+
+test "a detour that is retraced leaves the verdict as it was" (
+  race: Race,
+  detour: Cells,
+  position: u8,
+) {
+  laid = Course(Plan { ..race.plan(), gun: none }) catch _ { return }
+  points = race.points()
+  fork = Int(position) % points.size
+  outward = points[..=fork] + detour.map(((x, y)) => (60 * x, 60 * y))
+
+  // A detour is more than that if the boat starts or finishes on it, or hits a buoy.
+  for count in fork + 1..=outward.size {
+    so_far = verdict.judge(laid, track_through(outward[..count]))
+    if so_far.verdict is :sailed | :review(_) { return }
+  }
+
+  if gate.crossings([laid.gates[0]], track_through(outward[fork..])).size > 0 { return }
+
+  retraced = outward + outward[fork..].reversed() + points[fork..]
+  before = verdict.judge(laid, track_through(points)).verdict
+  after = verdict.judge(laid, track_through(retraced)).verdict
+  expect after == before or (after is :review(_) and before is :review(_))
+}
+
+// Steps along each straight part of the track, stopping wherever both coordinates are whole.
+fn visits(points: Points, buoy: Point) -> Bool {
+  for index in 1..points.size {
+    ((x, y), (to_x, to_y)) = (points[index - 1], points[index])
+    stops = max((to_x - x).gcd(to_y - y), 1)
+    for stop in 0..=stops {
+      if at(x + (to_x - x) / stops * stop, y + (to_y - y) / stops * stop) == buoy { return true }
+    }
+  }
+
+  false
+}
+
+test "a track is sent for review just when it visits a buoy" (race: Race) {
+  laid = Course(race.plan()) catch _ { return }
+  expect (verdict.judge(laid, track_through(race.points())).verdict is :review(_))
+    == laid.plan.buoys.any(buoy => visits(race.points(), buoy.point))
+}
+
+// A mirror along a diagonal, and a change of scale that reaches the edges of the map.
+const scale = 333_333
+
+fn mirrored(buoy: Buoy) -> Buoy {
+  Buoy { ..buoy, point: at(scale * buoy.point.y, scale * buoy.point.x) }
+}
+
+test "a huge mirror image of a race has the same result" (race: Race) {
+  plan = race.plan()
+  laid = Course(plan) catch _ { return }
+  line = Line { ends: (mirrored(plan.start.ends.0), mirrored(plan.start.ends.1)) }
+  marks = plan.marks.map(mark => {
+    Mark {
+      ..mark,
+      buoy: mirrored(mark.buoy),
+      side: if mark.side == :port { :starboard } else { :port },
+    }
+  })
+
+  image = Course(Plan { ..plan, buoys: plan.buoys.map(mirrored), start: line, marks, finish: line })
+  image_track = track_through(race.points().map(((x, y)) => (scale * y, scale * x)))
+
+  // The side and the place are meant to differ.
+  without_sides = printed(laid, track_through(race.points())).map(text => unplaced(text))
+  expect printed(image, image_track).map(text => unplaced(text)) == without_sides
+}
+
+fn unplaced(line: Str) -> Text { line.cut_text(" at (").0.cut_text(" left to").0 }
