@@ -1,6 +1,6 @@
-// rounded COURSE TRACK...
+// rounded COURSE TRACK... [--pictures FOLDER]
 //
-// Checks each boat's track against the course, and prints her result.
+// Checks each boat's track against the course, prints her result, and draws her race.
 import cli
 import io
 import printf
@@ -8,19 +8,23 @@ import system
 import ./course { Course }
 import ./course_file
 import ./fields { BadInput }
+import ./picture
 import ./report
 import ./track_file
 import ./verdict
 
 // Checks that each boat passed the marks in order and on the required sides.
 data Options {
-  course: cli.File,  // the buoys and the course
-  tracks: Tracks,    // a CSV file for each boat, named after her
+  course: cli.File,     // the buoys and the course
+  tracks: Tracks,       // a CSV file for each boat, named after her
+  pictures: cli.File?,  // where to save a picture of each boat's race (default: pictures)
 }
 
 type Tracks = List<cli.File> where it.size > 0, "name at least one track"
 
-Options is cli.Cli { course as "COURSE", tracks as "TRACK" }
+Options is cli.Cli {
+  course as "COURSE", tracks as "TRACK", pictures as "--pictures FOLDER"
+}
 
 const all_sailed: u8 = 0
 const not_all_sailed: u8 = 1
@@ -46,13 +50,22 @@ fn boat_name(file: Str) -> Str {
 }
 
 // Returns the exit code that this boat calls for.
-fn check_boat(course: Course, file: cli.File) -> u8 {
+fn check_boat(course: Course, file: cli.File, pictures: Path) -> u8 {
+  boat = boat_name(file.text())
   sailed = load(file, track_file.parse)
   judgment = verdict.judge(course, sailed)
   findings = report.describe(course, sailed, judgment)
-  for line in findings.lines(boat_name(file.text()), sailed) {
-    Console.print(printf.replace_control_chars(line))
+  for line in findings.lines(boat, sailed) { Console.print(printf.replace_control_chars(line)) }
+
+  path: Path = "{pictures}/{boat}.svg"
+  {
+    io.make_folders(pictures, durable: false)
+    io.save(path, picture.draw(boat, course, sailed, judgment, findings), durable: false)
+  } catch e {
+    fail FileError { message: "{e.unquoted()}" }
   }
+
+  Console.print(printf.replace_control_chars("  picture    {path.display()}"))
 
   if judgment.verdict is :sailed { all_sailed } else { not_all_sailed }
 }
@@ -63,12 +76,23 @@ fn complain(error: FileError) -> u8 {
 
 fn main() -> u8 {
   options = cli.read<Options>("rounded") catch e { return cli.report(e) }
+  var boats = Set<Text>()
+  for file in options.tracks {
+    boat = boat_name(file.text())
+    if boats.has(boat) {
+      return complain(FileError { message: "two tracks are named {boat}" })
+    }
+
+    boats.add(boat)
+  }
+
+  pictures: Path = if options.pictures is some(folder) { folder.path() } else { "pictures" }
   course = load(options.course, course_file.parse) catch e { return complain(e) }
 
   // One boat's bad file doesn't hold up the others' results.
   var exit_code = all_sailed
   for file in options.tracks {
-    exit_code = max(exit_code, (check_boat(course, file) catch e { complain(e) }))
+    exit_code = max(exit_code, (check_boat(course, file, pictures) catch e { complain(e) }))
   }
 
   exit_code

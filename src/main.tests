@@ -1,5 +1,5 @@
 // These tests run the real main on a simulated machine.
-import server/scenarios { CommandResult, run_command }
+import server/scenarios { CommandResult, read_file, run_command }
 
 const course_text = """
   buoy Pin -50 0
@@ -27,6 +27,7 @@ fn with_race(scene: fn()) {
 }
 
 const tern = "Tern: sailed the course\n  start      10:00:00\n  finish     10:08:50\n"
+  + "  picture    pictures/Tern.svg\n"
 
 test "it exits with 0 only if every boat sailed the course" with scenarios {
   with_race(() => {
@@ -38,6 +39,7 @@ test "it exits with 0 only if every boat sailed the course" with scenarios {
           start      10:00:00
           finish     10:08:10
           where      10:04:05 at (0, 480)
+          picture    pictures/Skua.svg
         {tern}
         """,
     }
@@ -49,6 +51,7 @@ test "it exits with 0 only if every boat sailed the course" with scenarios {
           start      10:00:00
           finish     10:08:50
           where      10:04:10 at (0, 500)
+          picture    pictures/Auk.svg
 
         """,
     }
@@ -69,6 +72,27 @@ test "a bad track is reported, and the other boats are still checked" with scena
   })
 }
 
+test "each boat gets a picture, with a close-up if she went wrong" with scenarios {
+  with_race(() => {
+    expect run_command("race.txt Skua.csv tracks/Tern.csv --pictures out/race").exit_code == 1
+    skua = read_file("out/race/Skua.svg") else panic("Skua has no picture")
+    expect skua.contains(">Skua: wrong course: missed Top (mark 1)<")
+    expect skua.contains(">10:04:05 at (0, 480)<")
+    expect skua.count("<svg") == 3
+    expect read_file("out/race/Tern.svg")?.count("<svg") == 2
+  })
+}
+
+test "a picture that can't be saved doesn't lose the verdict" with scenarios {
+  with_race(() => {
+    result = run_command("race.txt tracks/Tern.csv --pictures Skua.csv")
+    expect result.exit_code == 2
+    expect result.stdout
+      == "Tern: sailed the course\n  start      10:00:00\n  finish     10:08:50\n"
+    expect result.stderr.starts_with("rounded: Skua.csv: ")
+  })
+}
+
 test "a bad course or command line checks nobody" with scenarios {
   with_race(() => {
     expect run_command("Skua.csv Skua.csv") == CommandResult {
@@ -76,6 +100,8 @@ test "a bad course or command line checks nobody" with scenarios {
       stderr: "rounded: Skua.csv:1: expected buoy, gun, start, round, pass or finish\n",
     }
 
+    expect run_command("race.txt Tern.csv tracks/Tern.csv")
+      == CommandResult { exit_code: 2, stderr: "rounded: two tracks are named Tern\n" }
     expect run_command("race.txt").exit_code == 2
     expect run_command("--help").stdout.contains("usage")
   })

@@ -1,17 +1,20 @@
 // Puts a boat's result into words.
 import ./course { Course, Plan }
 import ./fields { format_time }
+import ./geometry { Point }
 import ./mistake { Mistake }
 import ./taut { Canceled }
 import ./track { Spot, Track }
 import ./verdict { Judgment }
 
+// Where the boat first went wrong or passed through a buoy, and the buoys that it's about.
+pub data Focus { spot: Spot, buoys: List<Point> }
+
 pub data Report {
   headline: Text,
   start: Text,
   finish: Text,
-  // Where the boat first went wrong, or where she passed through a buoy.
-  place: Spot?,
+  focus: Focus?,
   corrections: List<Text>,
 }
 
@@ -20,16 +23,17 @@ pub fn describe(course: Course, sailed: Track, judgment: Judgment) -> Report {
     headline: "sailed the course",
     start: time_at(sailed, judgment.start),
     finish: time_at(sailed, judgment.finish),
-    place: none,
+    focus: none,
     corrections: judgment.string.corrections.map(each => correction(course.plan, sailed, each)),
   }
 
   if judgment.verdict is :review(touch) {
     report.headline = "needs review: the track passes exactly through {touch.buoy.name}"
-    report.place = touch.spot
+    report.focus = Focus { spot: touch.spot, buoys: [touch.buoy.point] }
   } else if mistake.first_mistake(course, sailed, judgment) is some(first) {
     report.headline = headline(course.plan, first, has_finished: judgment.finish is not none)
-    report.place = first.spot
+    gate = course.gates[if first.fault == :extra_circle { first.gate - 1 } else { first.gate }]
+    report.focus = Focus { spot: first.spot, buoys: [gate.buoy, gate.far_end() else gate.buoy] }
   }
 
   report
@@ -37,7 +41,10 @@ pub fn describe(course: Course, sailed: Track, judgment: Judgment) -> Report {
 
 pub fn Report.lines(self, boat: Str, sailed: Track) -> List<Text> {
   var lines: List<Text> = ["{boat}: {@headline}", "  start      {@start}", "  finish     {@finish}"]
-  if @place is some(spot) { lines.push("  where      {time_and_place(sailed, spot)}") }
+  if @focus is some(focus) {
+    lines.push("  where      {time_and_place(sailed, focus.spot)}")
+  }
+
   for correction in @corrections { lines.push("  corrected  {correction}") }
   lines
 }

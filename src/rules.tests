@@ -4,6 +4,7 @@ import ./course { Buoy, Course, Line, Manner, Mark, Plan }
 import ./gate { Side }
 import ./geometry { Point }
 import ./helpers { Points, at, mark, plan_with, track_through }
+import ./picture
 import ./report
 import ./track { Fix, Track }
 import ./verdict
@@ -135,3 +136,12 @@ test "a huge mirror image of a race has the same result" (race: Race) {
 }
 
 fn unplaced(line: Str) -> Text { line.cut_text(" at (").0.cut_text(" left to").0 }
+
+test "every race can be drawn" (race: Race) {
+  laid = Course(race.plan()) catch _ { return }
+  sailed = track_through(race.points())
+  judgment = verdict.judge(laid, sailed)
+  svg = picture.draw("Tern", laid, sailed, judgment, report.describe(laid, sailed, judgment))
+  expect not svg.contains("NaN") and not svg.contains("inf")
+  expect svg.count("<svg") == if judgment.verdict is :sailed { 2 } else { 3 }
+}

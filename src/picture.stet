@@ -1,0 +1,133 @@
+// Draws a boat's race: the whole course, and a close-up of the first place where she went wrong.
+import markup
+import ./canvas { Place, View, panel_size, place_of }
+import ./course { Course }
+import ./report { Report }
+import ./track { Spot, Track }
+import ./verdict { Judgment }
+
+const ink = "#1d2b36"
+const track_color = "#6f93b3"
+const course_color = "#1b8a4b"
+const mistake_color = "#d6281e"
+const correction_color = "#e08a00"
+
+const gap = 20
+const heading_height = 76
+
+pub fn draw(
+  boat: Str,
+  course: Course,
+  sailed: Track,
+  judgment: Judgment,
+  findings: Report,
+) -> Text {
+  race =
+    stretch(sailed, judgment.start else track.first_spot, judgment.finish else sailed.last_spot())
+  var in_sight = course.plan.buoys.map(buoy => place_of(buoy.point)) + race
+  if findings.focus is some(focus) { in_sight.push(place_at(sailed, focus.spot)) }
+  whole = View.around(in_sight, 1.2)
+
+  var overview: Html = "{string(whole, course)}{whole.path(race, track_color, 2)}"
+  for correction in judgment.string.corrections {
+    overview.add(whole.circle(place_at(sailed, correction.made.spot), 9, "none", correction_color))
+  }
+
+  var close_up: Html = "", width = panel_size + 2 * gap
+  if findings.focus is some(focus) {
+    near = View.around(focus.buoys.map(place_of) + [place_at(sailed, focus.spot)], 3.0)
+    overview.add(whole.circle(place_at(sailed, focus.spot), 9, "none", mistake_color))
+    close_up = panel(width, near, course, detail(near, course, sailed, focus.spot))
+    width += panel_size + gap
+  }
+
+  height = heading_height + panel_size + 2 * gap
+  page: Html = """
+    <svg xmlns="http://www.w3.org/2000/svg" width="{width}" height="{height}" font-family="sans-serif">
+    <rect width="100%" height="100%" fill="white"/>
+    <text x="{gap}" y="34" font-size="17" font-weight="bold" fill="{ink}">{boat}: {findings.headline}</text>
+    <text x="{gap}" y="58" font-size="14" fill="{ink}">Start {findings.start}, finish {findings.finish}</text>
+    {panel(gap, whole, course, overview)}
+    {close_up}
+    <text x="{gap}" y="{height - 16}" font-size="12" fill="{ink}">Green: course. Blue: track. Red: look here. Orange: corrected mistake.</text>
+    </svg>
+
+    """
+  page.xml()
+}
+
+// Draws the contents on water, with the buoys on top.
+fn panel(left: Int, view: View, course: Course, contents: Html) -> Html {
+  var buoys: Html = ""
+  for buoy in course.plan.buoys {
+    place = place_of(buoy.point)
+    if not view.shows(place) { continue }
+    buoys.add(view.circle(place, 4, "#ffd43b", ink))
+    buoys.add(view.label(Place { ..place, y: place.y - view.meters(26.0) }, buoy.name, ink))
+  }
+
+  """
+    <svg x="{left}" y="{heading_height}" width="{panel_size}" height="{panel_size}">
+    <rect width="100%" height="100%" fill="#edf5fb"/>
+    {contents}{buoys}{view.scale_bar(ink)}
+    </svg>
+    """
+}
+
+// Draws the course pulled tight, with an arrow around each mark on the side that the boat takes.
+fn string(view: View, course: Course) -> Html {
+  var corners = List<Place>(), drawn: Html = ""
+  for position, gate in course.gates {
+    buoy = place_of(gate.buoy)
+    if course.plan.mark(position)?.manner != :pass {
+      corners.push(place_of(course.plan.point(position)))
+    }
+
+    if gate.far_end() is some(far_end) {
+      drawn.add(view.line([buoy, place_of(far_end)], ink, 1))
+      continue
+    }
+
+    turn = if gate.side == :port { 1.0 } else { -1.0 }
+    outward = F64(gate.direction.y).atan2(F64(gate.direction.x))
+    arc = List.filled_by(9, i => buoy.moved(outward + turn * 0.3 * F64(i - 4), view.meters(16.0)))
+    heading = arc[7].bearing(arc[8]) + turn * 0.3
+    drawn.add(view.line(arc, course_color, 2))
+    drawn.add(view.arrowhead(arc[8].moved(heading, view.meters(8.0)), heading, course_color))
+  }
+
+  "{view.line(corners, course_color, 1, "6 4")}{drawn}"
+}
+
+fn detail(view: View, course: Course, sailed: Track, spot: Spot) -> Html {
+  caption = Place { ..view.center, y: view.center.y + view.meters(242.0) }
+  Html.join([
+    string(view, course),
+    view.path(visible_part(view, sailed, spot), mistake_color, 2),
+    view.circle(place_at(sailed, spot), 9, "none", mistake_color),
+    view.label(caption, report.time_and_place(sailed, spot), mistake_color),
+  ])
+}
+
+// Returns the track from where it last came into the view before the spot, to where it next leaves.
+// Other laps would only clutter the close-up.
+fn visible_part(view: View, sailed: Track, spot: Spot) -> List<Place> {
+  places = sailed.fixes.map(fix => place_of(fix.point))
+  var first = spot.index, last = min(spot.index + 1, places.size - 1)
+  while first > 0 and view.shows(places[first]) { first -= 1 }
+  while last < places.size - 1 and view.shows(places[last]) { last += 1 }
+  copy places[first..=last]
+}
+
+fn stretch(sailed: Track, first: Spot, last: Spot) -> List<Place> {
+  between = sailed.fixes[first.index + 1..last.index + 1].map(fix => place_of(fix.point))
+  [place_at(sailed, first)] + between + [place_at(sailed, last)]
+}
+
+// This doesn't round to meters, which could move the track to the other side of a buoy.
+fn place_at(sailed: Track, spot: Spot) -> Place {
+  (from_fix, to_fix) = sailed.step(spot.index)
+  (from, to) = (place_of(from_fix.point), place_of(to_fix.point))
+  along = F64(spot.along.part) / F64(spot.along.whole)
+  Place { x: from.x + (to.x - from.x) * along, y: from.y + (to.y - from.y) * along }
+}
