@@ -1,0 +1,14 @@
+#!/bin/sh
+# Runs the built program, $PROGRAM, on the example race. It starts in an empty folder.
+set -eu
+examples=$(dirname "$0")/../examples
+
+code=0
+"$PROGRAM" "$examples/course.txt" "$examples"/*.csv > results.txt || code=$?
+[ "$code" = 1 ] || { echo "expected exit code 1, but got $code"; exit 1; }
+diff "$examples/results.txt" results.txt
+
+# Each picture has to be well-formed XML, or a browser won't show it.
+for boat in Albatross Cormorant Gannet Puffin Skua; do
+  python3 -c 'import sys, xml.dom.minidom; xml.dom.minidom.parse(sys.argv[1])' "pictures/$boat.svg"
+done

@@ -1,0 +1,46 @@
+#!/bin/sh
+# Runs the built program on two tracks of nearly a million points: 25 laps of a 10 km square, with
+# a fix at every meter and every second. One boat cuts the first corner on every lap.
+set -eu
+
+awk 'BEGIN {
+  print "buoy Pin 9000 5000\nbuoy Committee 11000 5000"
+  print "buoy NE 9990 9990\nbuoy NW 10 9990\nbuoy SW 10 10\nbuoy SE 9990 10"
+  print "start Pin Committee"
+  for (lap = 0; lap < 25; lap++) print "round NE port\nround NW port\nround SW port\nround SE port"
+  print "finish Pin Committee"
+}' > course.txt
+
+# The argument is how far north the boat goes before she turns west.
+track() {
+  awk -v top="$1" '
+    function sail(to_x, to_y) {
+      while (x != to_x || y != to_y) {
+        x += (to_x > x) - (to_x < x); y += (to_y > y) - (to_y < y); t++
+        printf "%d:%02d:%02d,%d,%d\n", t / 3600, t / 60 % 60, t % 60, x, y
+      }
+    }
+    BEGIN {
+      print "time,x,y"; x = 10000; y = 4990
+      for (lap = 0; lap < 25; lap++) { sail(10000, top); sail(0, top); sail(0, 0); sail(10000, 0) }
+      sail(10000, 5010)
+    }'
+}
+
+track 10000 > Wide.csv
+track 9980 > Short.csv
+
+code=0
+"$PROGRAM" course.txt Wide.csv Short.csv > results.txt || code=$?
+[ "$code" = 1 ] || { echo "expected exit code 1, but got $code"; exit 1; }
+diff - results.txt <<'END'
+Wide: sailed the course
+  start      00:00:10
+  finish     277:46:50
+  picture    pictures/Wide.svg
+Short: wrong course: the wrong side of NE (mark 1), which has to be left to port
+  start      00:00:10
+  finish     277:30:10
+  where      01:23:20 at (9990, 9980)
+  picture    pictures/Short.svg
+END
