@@ -21,8 +21,20 @@ pub fn cross(a: Vector, b: Vector) -> Int { a.x * b.y - a.y * b.x }
 // Positive if the angle between the two is less than a right angle.
 pub fn dot(a: Vector, b: Vector) -> Int { a.x * b.x + a.y * b.y }
 
+// The point is exactly this far along the straight path from `from` to `to`.
+pub spec fn is_along(point: Point, from: Point, to: Point, along: Fraction) -> Bool {
+  (point.x - from.x) * along.whole == (to.x - from.x) * along.part
+    and (point.y - from.y) * along.whole == (to.y - from.y) * along.part
+}
+
 // Whether the point is on the straight path from `from` to `to`, including its ends.
 pub fn Point.lies_between(self, from: Point, to: Point) -> Bool {
+  claim every along: Fraction {
+    if is_along(self, from, to, along) { result }
+  }
+
+  claim if result { is_along(self, from, to, @nearest_along(from, to)) }
+
   min(from.x, to.x) <= @x <= max(from.x, to.x)
     and min(from.y, to.y) <= @y <= max(from.y, to.y)
     and cross(from.to(to), from.to(self)) == 0

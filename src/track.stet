@@ -46,8 +46,16 @@ pub fn Track.spot_at(self, time: Time) -> Spot {
   Spot { index: next - 1, along: Fraction { part: time - from.time, whole: to.time - from.time } }
 }
 
+// The point is at one of the fixes, or on the straight path between two in a row.
+pub spec fn Track.passes_through(self, point: Point) -> Bool {
+  point == @fixes[@fixes.size - 1].point
+    or any i in 0..@fixes.size - 1 { point.lies_between(@fixes[i].point, @fixes[i + 1].point) }
+}
+
 // Returns where the track first passes exactly through the point.
 pub fn Track.first_touch(self, point: Point) -> Spot? {
+  claim (result is not none) == @passes_through(point)
+
   for index in 0..@fixes.size {
     (from, to) = @step(index)
     if point.lies_between(from.point, to.point) {

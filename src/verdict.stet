@@ -20,6 +20,9 @@ pub data Judgment {
 }
 
 pub fn judge(course: Course, sailed: Track) -> Judgment {
+  claim (result.verdict is :review(_))
+    == any buoy in course.plan.buoys { sailed.passes_through(buoy.point) }
+
   crossings = gate.crossings(course.gates, sailed)
   racing = crossings.filter(crossing => course.is_racing(sailed.fix_at(crossing.spot).time))
   string = race(course, sailed, racing)
@@ -37,6 +40,8 @@ pub fn judge(course: Course, sailed: Track) -> Judgment {
 }
 
 fn first_touch(buoys: [Buoy], sailed: Track) -> Touch? {
+  claim (result is not none) == any buoy in buoys { sailed.passes_through(buoy.point) }
+
   var first: Touch? = none
   for buoy in buoys {
     spot = sailed.first_touch(buoy.point) else continue
