@@ -3,6 +3,8 @@
 // Gate 0 is the start line and the last gate is the finish line. The string is only caught by two
 // gates at a time: the one that the boat passed last, and the one that is due. So she can leave
 // every other buoy on either side.
+part taut_proofs
+
 import ./gate { Crossing }
 
 // A crossing, and the later one that undid it.
@@ -20,6 +22,16 @@ pub type TautString {
   // Gates that the boat passed properly, and then went back through. These are too.
   pub readonly retreats: List<Canceled> = [],
 }
+  // `passed` follows the course: it begins at the start, skips no gate and only goes forward.
+  claim every i, crossing in @passed {
+    crossing.is_forward
+      and if i == 0 {
+        crossing.gate == 0
+      } else {
+        crossing.gate == @passed[i - 1].gate + 1
+          or (crossing.gate == 0 and @passed[i - 1].gate == 0)
+      }
+  }
 
 // Returns the gate that the boat has to cross next.
 pub fn TautString.due(self) -> Int {
@@ -33,6 +45,9 @@ fn undoes(later: Crossing, earlier: Crossing) -> Bool {
 }
 
 fn TautString.add(edit self, crossing: Crossing) {
+  claim @gate_count == old @gate_count
+  claim @shape() == step(@gate_count, (old self).shape(), letter(crossing))
+
   due = @due()
   if @is_finished() or (crossing.gate != due and crossing.gate != due - 1) { return }
 
@@ -60,7 +75,30 @@ fn TautString.add_stray(edit self, crossing: Crossing) {
 }
 
 pub fn pull_tight(gate_count: Size, crossings: [Crossing]) -> TautString {
+  claim result.gate_count == gate_count
+  claim result.shape() == pulled_shape(gate_count, crossings)
+
+  // No gate is passed unless it, and each one before it, was crossed forward and in order.
+  claim result.due() <= crossed_in_order(crossings)
+
   var string = TautString { gate_count }
-  for crossing in crossings { string.add(crossing) }
+  for done, crossing in crossings {
+    invariant string.gate_count == gate_count
+    invariant string.shape() == pulled_shape(gate_count, crossings[..done])
+    invariant string.due() <= crossed_in_order(crossings[..done])
+
+    string.add(crossing)
+  }
+
   string
+}
+
+// Returns how many of the gates 0, 1, 2 and so on are crossed forward in that order, whatever else
+// is crossed in between.
+pub spec fn crossed_in_order(crossings: [Crossing]) -> Int {
+  claim result >= 0
+
+  last = crossings.last() else return 0
+  before = crossed_in_order(crossings[..crossings.size - 1])
+  if last.gate == before and last.is_forward { before + 1 } else { before }
 }

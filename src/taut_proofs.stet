@@ -1,0 +1,153 @@
+// Proves that a detour leaves no trace on the string once it's unwound.
+part of taut
+
+// A crossing, and a string, without the times and places that no verdict depends on.
+spec data Letter { gate: Int, is_forward: Bool }
+spec data Shape { passed_count: Int, due: Int, strays: List<Letter> }
+
+spec fn letter(crossing: Crossing) -> Letter {
+  Letter { gate: crossing.gate, is_forward: crossing.is_forward }
+}
+
+spec fn Letter.inverse(self) -> Letter { Letter { gate: @gate, is_forward: not @is_forward } }
+
+spec fn TautString.shape(self) -> Shape {
+  Shape { passed_count: @passed.size, due: @due(), strays: @strays.map(stray => letter(stray)) }
+}
+
+spec fn step(gate_count: Int, shape: Shape, next: Letter) -> Shape {
+  if shape.due == gate_count or (next.gate != shape.due and next.gate != shape.due - 1) {
+    return shape
+  }
+
+  if shape.strays.size > 0 {
+    if next.gate == 0 { return shape }
+    if shape.strays[shape.strays.size - 1] == next.inverse() {
+      return Shape { ..shape, strays: shape.strays[..shape.strays.size - 1] }
+    }
+  } else if next.is_forward and (next.gate == shape.due or next.gate == 0) {
+    return Shape { ..shape, passed_count: shape.passed_count + 1, due: next.gate + 1 }
+  } else if not next.is_forward and next.gate == shape.due - 1 {
+    due = if next.gate == 0 and shape.passed_count > 1 { 1 } else { next.gate }
+    return Shape { ..shape, passed_count: shape.passed_count - 1, due }
+  } else if next.gate == 0 {
+    return shape
+  }
+
+  Shape { ..shape, strays: shape.strays + [next] }
+}
+
+spec fn steps(gate_count: Int, shape: Shape, crossings: [Crossing]) -> Shape {
+  last = crossings.last() else return shape
+  step(gate_count, steps(gate_count, shape, crossings[..crossings.size - 1]), letter(last))
+}
+
+spec fn pulled_shape(gate_count: Int, crossings: [Crossing]) -> Shape {
+  steps(gate_count, Shape { passed_count: 0, due: 0, strays: [] }, crossings)
+}
+
+// Nothing is left to cancel, and the first stray doesn't follow the course.
+spec fn Shape.is_tight(self) -> Bool {
+  0 <= @due <= @passed_count
+    and (every i in 1..@strays.size { @strays[i] != @strays[i - 1].inverse() })
+    and (@strays.size == 0 or @strays[0].is_forward == (@strays[0].gate != @due))
+}
+
+spec fn Shape.is_racing(self, gate_count: Int) -> Bool { 0 < @due < gate_count }
+
+proof fn stays_tight(gate_count: Int, shape: Shape, crossings: [Crossing]) {
+  require shape.is_tight()
+  claim steps(gate_count, shape, crossings).is_tight()
+
+  if crossings.size > 0 {
+    stays_tight(gate_count, shape, crossings[..crossings.size - 1])
+  }
+}
+
+proof fn one_after_another(gate_count: Int, shape: Shape, first: [Crossing], second: [Crossing]) {
+  claim steps(gate_count, shape, first + second)
+    == steps(gate_count, steps(gate_count, shape, first), second)
+
+  if second.size > 0 {
+    one_after_another(gate_count, shape, first, second[..second.size - 1])
+  }
+}
+
+proof fn one_is_undone(gate_count: Int, shape: Shape, next: Letter) {
+  require shape.is_tight(),
+    shape.is_racing(gate_count),
+    step(gate_count, shape, next).is_racing(gate_count)
+  claim step(gate_count, step(gate_count, shape, next), next.inverse()) == shape
+}
+
+// `back` crosses the same gates as `detour`, the other way and in the opposite order.
+spec fn unwinds(back: [Crossing], detour: [Crossing]) -> Bool {
+  back.size == detour.size and every i in 0..back.size {
+    letter(back[i]) == letter(detour[back.size - 1 - i]).inverse()
+  }
+}
+
+// The boat has started, and neither finishes nor undoes her start anywhere on the detour.
+spec fn keeps_racing(gate_count: Int, shape: Shape, detour: [Crossing]) -> Bool {
+  steps(gate_count, shape, detour).is_racing(gate_count)
+    and (detour.size == 0 or keeps_racing(gate_count, shape, detour[..detour.size - 1]))
+}
+
+proof fn all_are_undone(gate_count: Int, shape: Shape, detour: [Crossing], back: [Crossing]) {
+  require shape.is_tight(), keeps_racing(gate_count, shape, detour), unwinds(back, detour)
+  claim steps(gate_count, steps(gate_count, shape, detour), back) == shape
+
+  if detour.last() is some(last) {
+    shorter = detour[..detour.size - 1]
+    stays_tight(gate_count, shape, shorter)
+    one_is_undone(gate_count, steps(gate_count, shape, shorter), letter(last))
+    one_after_another(gate_count, steps(gate_count, shape, detour), back[..1], back[1..])
+    prove back[..1] + back[1..] == back
+    prove steps(gate_count, steps(gate_count, shape, detour), back[..1])
+      == steps(gate_count, shape, shorter)
+    all_are_undone(gate_count, shape, shorter, back[1..])
+  }
+}
+
+// However wrong a detour is, the same gate is due in the end if it's fully unwound.
+pub proof fn unwinding_leaves_no_trace(
+  gate_count: Size,
+  direct: [Crossing],
+  roundabout: [Crossing],
+  fork: Size,
+  detour: [Crossing],
+  back: [Crossing],
+) {
+  require fork <= direct.size, roundabout == direct[..fork] + detour + back + direct[fork..]
+  require unwinds(back, detour),
+    keeps_racing(gate_count, pulled_shape(gate_count, direct[..fork]), detour)
+  claim pull_tight(gate_count, roundabout).shape() == pull_tight(gate_count, direct).shape()
+
+  slack = pulled_shape(gate_count, [])
+  stays_tight(gate_count, slack, direct[..fork])
+  all_are_undone(gate_count, pulled_shape(gate_count, direct[..fork]), detour, back)
+  one_after_another(gate_count, slack, direct[..fork], detour)
+  one_after_another(gate_count, slack, direct[..fork] + detour, back)
+  one_after_another(gate_count, slack, direct[..fork] + detour + back, direct[fork..])
+  one_after_another(gate_count, slack, direct[..fork], direct[fork..])
+  prove direct[..fork] + direct[fork..] == direct
+}
+
+// Crossing each gate forward, in order, finishes the course.
+pub proof fn the_course_finishes(crossings: [Crossing]) {
+  require every i, crossing in crossings { crossing.gate == i and crossing.is_forward }
+  claim pull_tight(crossings.size, crossings).is_finished()
+
+  follows_the_course(crossings.size, crossings)
+}
+
+proof fn follows_the_course(gate_count: Int, crossings: [Crossing]) {
+  require crossings.size <= gate_count
+  require every i, crossing in crossings { crossing.gate == i and crossing.is_forward }
+  claim pulled_shape(gate_count, crossings)
+    == Shape { passed_count: crossings.size, due: crossings.size, strays: [] }
+
+  if crossings.size > 0 {
+    follows_the_course(gate_count, crossings[..crossings.size - 1])
+  }
+}
