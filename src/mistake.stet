@@ -24,15 +24,11 @@ pub fn first_mistake(course: Course, sailed: Track, judgment: Judgment) -> Mista
 }
 
 fn at_start(course: Course, sailed: Track, judgment: Judgment) -> (Fault, Spot) {
-  gun = judgment.crossings.partition_point(
-    crossing => not course.is_racing(sailed.fix_at(crossing.spot).time)
-  )
-  if judgment.crossings[..gun].last_where(crossing => crossing.gate == 0) is some(early)
-      and early.is_forward {
+  if judgment.early.last_where(crossing => crossing.gate == 0) is some(early) and early.is_forward {
     return (:early_start, early.spot)
   }
 
-  first_mark = judgment.crossings[gun..].first_where(crossing => crossing.gate == 1)
+  first_mark = judgment.racing.first_where(crossing => crossing.gate == 1)
   since = sailed.spot_at(course.plan.gun else 0)
   (:missed, sailed.nearest(course.plan.point(0), since, first_mark?.spot else sailed.last_spot()))
 }

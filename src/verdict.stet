@@ -15,28 +15,38 @@ pub data Judgment {
   verdict: Verdict,
   start: Spot?,
   finish: Spot?,
-  crossings: List<Crossing>,  // All of them, including any before the gun.
+  early: List<Crossing>,   // The crossings before the gun.
+  racing: List<Crossing>,  // The rest.
   string: TautString,
 }
 
 pub fn judge(course: Course, sailed: Track) -> Judgment {
   claim (result.verdict is :review(_))
     == any buoy in course.plan.buoys { sailed.passes_through(buoy.point) }
+  claim if result.verdict is not :review(_) {
+    (result.verdict is :sailed) == taut.pull_tight(course.gates.size, result.racing).is_finished()
+  }
 
-  crossings = gate.crossings(course.gates, sailed)
-  racing = crossings.filter(crossing => course.is_racing(sailed.fix_at(crossing.spot).time))
-  string = race(course, sailed, racing)
+  claim if result.verdict is :sailed { taut.crossed_in_order(result.racing) >= course.gates.size }
+
+  var early = gate.crossings(course.gates, sailed)
+  gun = early.partition_point(crossing => not course.is_racing(sailed.fix_at(crossing.spot).time))
+  racing = early.split_off(gun)
+
+  var string = taut.pull_tight(course.gates.size, racing)
+  is_finished = string.is_finished()
+  if not is_finished { string = with_true_start(string, course, sailed, racing) }
 
   verdict: Verdict = if first_touch(course.plan.buoys, sailed) is some(touch) {
     :review(touch)
-  } else if string.is_finished() {
+  } else if is_finished {
     :sailed
   } else {
     :wrong(string.due())
   }
 
   start = string.passed.last_where(crossing => crossing.gate == 0)?.spot
-  Judgment { verdict, start, finish: finish(string, racing), crossings, string }
+  Judgment { verdict, start, finish: finish(string, racing), early, racing, string }
 }
 
 fn first_touch(buoys: [Buoy], sailed: Track) -> Touch? {
@@ -52,12 +62,15 @@ fn first_touch(buoys: [Buoy], sailed: Track) -> Touch? {
   first
 }
 
-// Returns the string to judge a boat by. For one that didn't finish, it takes some care to tell
-// whether and when she started, since she may have crossed the start line later in the race.
-fn race(course: Course, sailed: Track, crossings: [Crossing]) -> TautString {
+// It takes some care to tell whether and when a boat that didn't finish started, since she may have
+// crossed the start line later in the race. Returns the string to blame her by.
+fn with_true_start(
+  take string: TautString,
+  course: Course,
+  sailed: Track,
+  crossings: [Crossing],
+) -> TautString {
   gate_count = course.gates.size
-  string = taut.pull_tight(gate_count, crossings)
-  if string.is_finished() { return string }
 
   // If she'd have got further with a free start, she set off around the course without one.
   others = crossings.filter(crossing => crossing.gate != 0)
