@@ -1,4 +1,6 @@
 // A gate is what a boat has to cross: a ray drawn from a mark, or a line between two buoys.
+part gate_proofs
+
 import ./geometry { Fraction, Point, Vector, cross, dot }
 import ./track { Spot, Track }
 
