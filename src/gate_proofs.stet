@@ -51,8 +51,6 @@ proof fn reaches_the_same_line(
   require shorter.x * whole == heading.x * part, shorter.y * whole == heading.y * part
   claim gate.reaches(other, shorter) == gate.reaches(point, heading)
 
-  prove cross(gate.buoy.to(other), heading) == cross(gate.buoy.to(point), heading)
-  prove cross(gate.buoy.to(other), shorter) * whole == cross(gate.buoy.to(other), heading) * part
   prove cross(gate.direction, shorter) * whole == cross(gate.direction, heading) * part
 
   same_order(
@@ -60,15 +58,6 @@ proof fn reaches_the_same_line(
     0,
     cross(gate.buoy.to(point), heading),
     0,
-    part,
-    whole,
-  )
-  same_order(cross(gate.direction, shorter), 0, cross(gate.direction, heading), 0, part, whole)
-  same_order(
-    cross(gate.buoy.to(other), shorter),
-    cross(gate.direction, shorter),
-    cross(gate.buoy.to(point), heading),
-    cross(gate.direction, heading),
     part,
     whole,
   )

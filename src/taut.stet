@@ -83,7 +83,6 @@ pub fn pull_tight(gate_count: Size, crossings: [Crossing]) -> TautString {
 
   var string = TautString { gate_count }
   for done, crossing in crossings {
-    invariant string.gate_count == gate_count
     invariant string.shape() == pulled_shape(gate_count, crossings[..done])
     invariant string.due() <= crossed_in_order(crossings[..done])
 

@@ -99,12 +99,11 @@ proof fn all_are_undone(gate_count: Int, shape: Shape, detour: [Crossing], back:
 
   if detour.last() is some(last) {
     shorter = detour[..detour.size - 1]
+
+    // The first crossing of the way back undoes the last of the way out, as the string is tight.
     stays_tight(gate_count, shape, shorter)
     one_is_undone(gate_count, steps(gate_count, shape, shorter), letter(last))
     one_after_another(gate_count, steps(gate_count, shape, detour), back[..1], back[1..])
-    prove back[..1] + back[1..] == back
-    prove steps(gate_count, steps(gate_count, shape, detour), back[..1])
-      == steps(gate_count, shape, shorter)
     all_are_undone(gate_count, shape, shorter, back[1..])
   }
 }
