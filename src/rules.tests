@@ -1,7 +1,7 @@
 // Tries the rules in NOTES.md on generated races. The grid is coarse, so that fixes often lie right
-// on a ray or a line, and the boats sail at random, so that they make every kind of mistake.
+// on a ray or a line, and the boats often sail at random, so that they make every kind of mistake.
 import ./course { Buoy, Course, Line, Manner, Mark, Plan }
-import ./gate { Side }
+import ./gate { Gate, Side }
 import ./geometry { Point }
 import ./helpers { Points, at, mark, plan_with, track_through }
 import ./picture
@@ -25,6 +25,8 @@ data Race {
   third: (Manner, Station, Side)?,
   gun: u8?,
   cells: Cells,
+  // If this is set, the boat tries to sail the course, and visits the cells after this many points.
+  lost_after: u8?,
 }
 
 fn Race.plan(self) -> Plan {
@@ -34,7 +36,31 @@ fn Race.plan(self) -> Plan {
   Plan { ..plan_with(marks), gun: @gun.map(seconds => Int(seconds)) }
 }
 
-fn Race.points(self) -> Points { [(60, -60)] + @cells.map(((x, y)) => (60 * x, 60 * y)) }
+fn Race.points(self) -> Points {
+  wandering = @cells.map(((x, y)) => (60 * x, 60 * y))
+  lost_after = @lost_after else return [(60, -60)] + wandering
+
+  gates = Course(@plan()).gates
+  route = gates.flat_map(target => across(target))
+  fork = Int(lost_after) % (route.size + 1)
+  route[..fork] + wandering + route[fork..]
+}
+
+// Returns a step on the grid that crosses the gate forward: around a mark's cell, or over a line.
+fn across(target: Gate) -> Points {
+  (x, y) = (target.buoy.x.floor_div(60) * 60, target.buoy.y.floor_div(60) * 60)
+  ring: Points = if target.shape == :ray {
+    [(x, y), (x + 60, y), (x + 60, y + 60), (x, y + 60), (x, y)]
+  } else {
+    [(60, -60), (60, 60)]
+  }
+
+  both_ways = ring + ring.reversed()
+  crossing = gate.crossings([target], track_through(both_ways))
+      .first_where(each => each.is_forward)?.spot
+    else panic("the ring goes around the mark")
+  copy both_ways[crossing.index..=crossing.index + 1]
+}
 
 fn printed(laid: Course, sailed: Track) -> List<Text> {
   report.describe(laid, sailed, verdict.judge(laid, sailed)).lines("Tern", sailed)
