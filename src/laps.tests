@@ -1,0 +1,140 @@
+// Races of several laps, in which a mistake has to be blamed on the lap where it was made.
+import ./course_file
+import ./helpers { Points, track_through }
+import ./report
+import ./track { Fix, Track }
+import ./verdict
+
+const buoys = """
+  buoy Pin -80 0
+  buoy Committee 80 0
+  buoy Windward 0 900
+  buoy Wing -550 400
+  buoy Leeward 0 -200
+  gun 10:00:00
+  """
+
+const sausage = "round Windward port\nround Leeward port\n"
+const triangle = "round Windward port\nround Wing port\nround Leeward port\n"
+
+// The boat is at her first point at 09:59:50, and takes a minute to reach each of the others.
+fn printed(marks: Str, points: Points) -> List<Text> {
+  laid = course_file.parse("{buoys}\nstart Pin Committee\n{marks}finish Pin Committee")
+  fixes = track_through(points).fixes.map(fix => Fix { ..fix, time: fix.time + 35_990 })
+  sailed = Track { fixes }
+  report.describe(laid, sailed, verdict.judge(laid, sailed)).lines("Boat", sailed)
+}
+
+const start: Points = [(0, -5), (0, 25)]
+const windward: Points = [(20, 900), (0, 920), (-20, 900)]
+const windward_wrong_way: Points = [(-20, 900), (0, 920), (20, 900)]
+const short_of_windward: Points = [(20, 860), (-20, 860)]
+const wing: Points = [(-570, 400)]
+const short_of_wing: Points = [(-500, 400)]
+const leeward: Points = [(-20, -200), (0, -220), (20, -200)]
+const short_of_leeward: Points = [(-20, -160), (20, -160)]
+const outside_line: Points = [(200, 0)]
+const finish: Points = [(20, -20), (20, 20)]
+const sausage_lap: Points = windward + leeward
+const triangle_lap: Points = windward + wing + leeward
+const lap_without_wing: Points = windward + short_of_wing + leeward
+
+test "Tern: a wrong rounding isn't unwound by the next lap's" {
+  later_lap = outside_line + sausage_lap
+  points = start + windward_wrong_way + leeward + later_lap + later_lap + finish
+  expect printed(sausage.repeat(3), points) == [
+    "Boat: wrong course: the wrong side of Windward (mark 1), which has to be left to port",
+    "  start      10:00:00",
+    "  finish     10:22:20",
+    "  where      10:02:50 at (0, 920)",
+  ]
+}
+
+test "Eider: nor is it listed as corrected" {
+  points = start + windward_wrong_way + wing + leeward + triangle_lap + finish
+  expect printed(triangle.repeat(2), points) == [
+    "Boat: wrong course: the wrong side of Windward (mark 1), which has to be left to port",
+    "  start      10:00:00",
+    "  finish     10:16:20",
+    "  where      10:03:06 at (5, 914)",
+  ]
+}
+
+test "Fulmar and Petrel: crossing the line later neither undoes nor renews a start" {
+  (way_up, finish_time) = each((outside_line, "10:14:20"), (Points(), "10:13:20"))
+  points = start + short_of_windward + leeward + way_up + sausage_lap + finish
+  expect printed(sausage.repeat(2), points) == [
+    "Boat: wrong course: missed Windward (mark 1)",
+    "  start      10:00:00",
+    "  finish     {finish_time}",
+    "  where      10:02:20 at (0, 860)",
+  ]
+}
+
+test "Shag: a missed mark isn't made up by the next lap's rounding" {
+  points = start + windward + wing + short_of_leeward + sausage_lap + finish
+  expect printed(triangle + sausage, points) == [
+    "Boat: wrong course: missed Leeward (mark 3)",
+    "  start      10:00:00",
+    "  finish     10:14:20",
+    "  where      10:06:20 at (0, -160)",
+  ]
+}
+
+test "Auk: a rounding that's unwound at once isn't blamed for a later mistake" {
+  unwound = windward_wrong_way + windward + [(-30, 880), (20, 880)]
+  points = start + unwound + triangle_lap + lap_without_wing + finish
+  expect printed(triangle.repeat(2), points) == [
+    "Boat: wrong course: missed Wing (mark 5)",
+    "  start      10:00:00",
+    "  finish     10:24:20",
+    "  where      10:19:50 at (-500, 400)",
+    "  corrected  the wrong way past Windward (mark 1) at 10:03:06, unwound at 10:05:33",
+  ]
+}
+
+test "Diver: nor is one that's unwound by sailing the whole lap back" {
+  lap = windward_wrong_way + wing + leeward
+  unwound = lap + outside_line + lap.reversed() + [(20, 880)]
+  points = start + unwound + triangle_lap + lap_without_wing + finish
+  expect printed(triangle.repeat(2), points) == [
+    "Boat: wrong course: missed Wing (mark 5)",
+    "  start      10:00:00",
+    "  finish     10:32:20",
+    "  where      10:27:50 at (-500, 400)",
+    "  corrected  the wrong way past Windward (mark 1) at 10:03:06, unwound at 10:14:33",
+  ]
+}
+
+test "Grebe and Scoter: a boat may go back for a mark from the next one" {
+  around_wing: Points = [(-560, 420), (-570, 400), (-550, 380), (-530, 400), (20, 860)]
+  first_lap = start + short_of_windward + around_wing + triangle_lap
+  expect printed(triangle.repeat(2), first_lap + triangle_lap + finish)
+    == ["Boat: sailed the course", "  start      10:00:00", "  finish     10:23:20"]
+  expect printed(triangle.repeat(2), first_lap + lap_without_wing + finish) == [
+    "Boat: wrong course: missed Wing (mark 5)",
+    "  start      10:00:00",
+    "  finish     10:23:20",
+    "  where      10:18:50 at (-500, 400)",
+  ]
+}
+
+test "Smew: a lap too few is blamed on the lap that's missing" {
+  expect printed(triangle.repeat(2), start + triangle_lap + finish) == [
+    "Boat: wrong course: missed Windward (mark 4)",
+    "  start      10:00:00",
+    "  finish     10:09:20",
+    "  where      10:09:20 at (20, 0)",
+  ]
+}
+
+const early_start: Points = [(0, -1), (0, 25)]
+
+test "Teal: crossing the line on a later lap isn't a start" {
+  expect printed(triangle.repeat(2), early_start + triangle_lap + triangle_lap + finish) == [
+    "Boat: did not start: over the line before the gun",
+    "  start      none",
+    "  finish     none",
+    "  where      09:59:52 at (0, 0)",
+  ]
+}
