@@ -5,6 +5,7 @@ import ./course { Course, Mark }
 import ./gate { Side }
 import ./geometry { Point }
 import ./helpers { Points, at, mark, plan_with, track_through }
+import ./mistake
 import ./verdict { Verdict }
 
 type Cell = Int where -6 <= it <= 6
@@ -116,4 +117,106 @@ test "a boat is cleared just when the model sailed the course" (
   // A later leg can happen to unwind the slip, and so move the blame. Just after it, none has.
   due = if slip == :wrong_side { slip_at + 1 } else { slip_at + 2 }
   expect verdict.judge(laid, track_through(points[..slip_end])).verdict == :wrong(due)
+}
+
+// A club's race of two or three laps, each of them up and down or around a triangle.
+data ClubRace {
+  laps: Laps,
+  side: Side,
+  // If so, its ray runs across the first leg, and the race ends with a run from the windward mark.
+  is_leeward_above_line: Bool,
+  // Where the boat crosses the line, and how far she tacks out on each leg.
+  start: Cell,
+  tack: Cell,
+}
+
+type Lap = sausage | triangle
+type Laps = List<Lap> where 2 <= it.size <= 3
+
+fn ClubRace.marks(self) -> List<Mark> {
+  windward = mark(:round, 7, 1000, @side)
+  wing = mark(:round, if @side == :port { -600 } else { 600 }, 550, @side)
+  leeward = mark(:round, 3, if @is_leeward_above_line { 200 } else { -200 }, @side)
+  var marks = List<Mark>()
+  for lap in @laps {
+    marks.push(windward)
+    if lap == :triangle { marks.push(wing) }
+    marks.push(leeward)
+  }
+
+  if @is_leeward_above_line { marks.push(windward) }
+  marks
+}
+
+type Lapse = turned_short | wrong_way
+
+// Returns the boat's way to the mark with this index, and around it.
+fn ClubRace.leg(self, index: Int, lapse: Lapse? = none) -> Points {
+  marks = @marks()
+  corners = [at(0, 0)] + marks.map(mark => mark.buoy.point) + [at(0, 0)]
+  (from, here) = (corners[index], corners[index + 1])
+  angle = sweep(from, marks[index], corners[index + 2])
+  tack: Points = [((from.x + here.x) / 2 + 30 * @tack, (from.y + here.y) / 2)]
+  tack + match lapse {
+    none => arc(from, marks[index], angle)
+    // One circle less would only cut inside the mark, and a second goes around it backward.
+    some(:wrong_way) => arc(from, marks[index], angle - 2.0 * tau)
+    some(:turned_short) => [(here.x + (from.x - here.x) / 9, here.y + (from.y - here.y) / 9)]
+  }
+}
+
+// She keeps to the wing's side, as going past the leeward mark backward would be another mistake.
+fn ClubRace.finish(self) -> Points {
+  x = if @side == :port { -40 } else { 40 }
+  if @is_leeward_above_line { [(x, 5), (x, -5)] } else { [(x, -5), (x, 5)] }
+}
+
+// She goes the wrong way around a mark and on around `reach` more, and then retraces it all.
+fn ClubRace.unwound(self, index: Int, reach: Int) -> Points {
+  var out = @leg(index, :wrong_way)
+  for later in index + 1..min(index + 1 + reach, @marks().size) { out += @leg(later) }
+  out + out.reversed()
+}
+
+type Reach = Int where 0 <= it <= 4
+
+test "the first lasting mistake is blamed where it was made, on any lap" (
+  race: ClubRace,
+  lapse: Lapse,
+  lapse_number: u8,
+  // She may make it again after she's next been to that buoy, and may unwind another anywhere.
+  again: u8?,
+  unwound: (u8, Reach)?,
+) {
+  marks = race.marks()
+  lapse_at = Int(lapse_number) % marks.size
+  unwound_at = unwound.map(((number, _)) => Int(number) % marks.size)
+  var points: Points = [(10 * race.start, -5), (10 * race.start, 5)], lapse_points = (0, 0)
+  for index in 0..marks.size {
+    if unwound is some((_, reach)) and unwound_at == index { points += race.unwound(index, reach) }
+
+    is_later_lap = marks[..index].find_last_where(each => each == marks[lapse_at]) is some(last)
+      and last > lapse_at
+    is_again = is_later_lap and again is some(number) and Int(number) % marks.size == index
+    earlier = points.size
+    points += race.leg(index, if index == lapse_at or is_again { lapse } else { none })
+    if index == lapse_at { lapse_points = (earlier, points.size) }
+  }
+
+  sailed = track_through(points + race.finish())
+  laid = Course(plan_with(marks))
+  judgment = verdict.judge(laid, sailed)
+  if judgment.verdict is :review(_) { return }
+  expect judgment.verdict == :wrong(lapse_at + 1)
+
+  // Unwinding may take her back over the start line, or nearer to the mark than her lapse did.
+  if unwound is not none { return }
+  found = mistake.first_mistake(laid, sailed, judgment) else panic("she went wrong")
+  expect found.fault == if lapse == :wrong_way { :wrong_way } else { :missed }
+  expect judgment.start?.index == 0
+  expect judgment.string.corrections.is_empty()
+
+  // If the course doesn't come back to the buoy, she may be nearest to it on the run home.
+  if race.is_leeward_above_line and not marks[lapse_at + 1..].has(marks[lapse_at]) { return }
+  expect lapse_points.0 <= found.spot.index < lapse_points.1
 }
