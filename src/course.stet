@@ -50,6 +50,12 @@ pub fn Plan.finish_position(self) -> Size { @marks.size + 1 }
 // Returns the mark of the gate at this position, or none for the start and the finish.
 pub fn Plan.mark(self, position: Int) -> read Mark? { @marks.get(position - 1) }
 
+// Returns the position at which the course next comes back to this mark's buoy.
+pub fn Plan.comeback(self, position: Int) -> Int? {
+  buoy = (try @mark(position)).buoy
+  position + 1 + (try @marks[position..].find_where(later => later.buoy == buoy))
+}
+
 // Returns a gate's mark, or the middle of its line.
 pub fn Plan.point(self, position: Int) -> Point {
   if @mark(position) is some(mark) { return mark.buoy.point }

@@ -44,11 +44,10 @@ fn on_leg(course: Course, sailed: Track, judgment: Judgment, since: Spot) -> (Fa
     return (:undid, retreat.undone.spot)
   }
 
-  stray = string.strays.first()
-    else return (
-      :missed,
-      sailed.nearest(plan.point(due), since, judgment.finish else sailed.last_spot()),
-    )
+  leg_end =
+    judgment.sailed_on else string.strays.first()?.spot else judgment.finish else sailed.last_spot()
+  stray =
+    string.strays.first() else return (:missed, sailed.nearest(plan.point(due), since, leg_end))
 
   if stray.gate == due {
     // Any other ray may run across the course, so a boat that passed its mark on the wrong side
@@ -60,5 +59,5 @@ fn on_leg(course: Course, sailed: Track, judgment: Judgment, since: Spot) -> (Fa
     return (:extra_circle, stray.spot)
   }
 
-  (:missed, sailed.nearest(plan.point(due), since, stray.spot))
+  (:missed, sailed.nearest(plan.point(due), since, leg_end))
 }

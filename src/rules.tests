@@ -6,8 +6,9 @@ import ./geometry { Point }
 import ./helpers { Points, at, mark, plan_with, track_through }
 import ./picture
 import ./report
+import ./taut
 import ./track { Fix, Track }
-import ./verdict
+import ./verdict { Judgment }
 
 type Cell = Int where -5 <= it <= 5
 type Cells = List<(Cell, Cell)> where it.size > 0
@@ -101,18 +102,52 @@ test "a detour that is retraced leaves the verdict as it was" (
   fork = Int(position) % points.size
   outward = points[..=fork] + detour.map(((x, y)) => (60 * x, 60 * y))
 
-  // A detour is more than that if the boat starts or finishes on it, or hits a buoy.
+  // A detour is more than that if the boat starts or finishes on it, even without a start, or hits
+  // a buoy.
   for count in fork + 1..=outward.size {
     so_far = verdict.judge(laid, track_through(outward[..count]))
     if so_far.verdict is :sailed | :review(_) { return }
+    if taut.with_free_start(laid.gates.size, so_far.racing).is_finished() { return }
   }
 
   if gate.crossings([laid.gates[0]], track_through(outward[fork..])).size > 0 { return }
 
-  retraced = outward + outward[fork..].reversed() + points[fork..]
-  before = verdict.judge(laid, track_through(points)).verdict
-  after = verdict.judge(laid, track_through(retraced)).verdict
-  expect after == before or (after is :review(_) and before is :review(_))
+  out_and_back = outward + outward[fork..].reversed()
+  retraced = out_and_back + points[fork..]
+  before = verdict.judge(laid, track_through(points))
+  after = verdict.judge(laid, track_through(retraced))
+
+  // The rule for laps goes by where she came nearest to a mark, which a detour can change. But the
+  // detour's own wrong rounding is never what it blames.
+  away = track_through(outward[fork..])
+  if comes_nearest(away, laid, track_through(points), before) { return }
+  is_detour_blamed = after.string.strays.any(stray => fork <= stray.spot.index < out_and_back.size)
+  if comes_nearest(away, laid, track_through(out_and_back), after) and not is_detour_blamed {
+    return
+  }
+
+  // That rule only holds for as long as she doesn't unwind the marks after her mistake.
+  if before.sailed_on is not none {
+    next_ray = laid.gates[before.string.due() + 1]
+    if gate.crossings([next_ray], away).any(crossing => not crossing.is_forward) { return }
+  }
+
+  expect after.verdict == before.verdict
+    or (after.verdict is :review(_) and before.verdict is :review(_))
+}
+
+// Whether the boat sailed on from a mark, and the detour comes as near to it as any of `sailed`
+// that is on the leg to it.
+fn comes_nearest(detour: Track, laid: Course, sailed: Track, judgment: Judgment) -> Bool {
+  next_mark = judgment.sailed_on else return false
+  since = judgment.string.passed.last()?.spot else panic("she started")
+  end = sailed.last_spot()
+  if end.is_before(since) { return false }
+
+  buoy = laid.plan.point(judgment.string.due())
+  on_leg = sailed.nearest(buoy, since, if end.is_before(next_mark) { end } else { next_mark })
+  on_detour = detour.nearest(buoy, track.first_spot, detour.last_spot())
+  not sailed.distance(on_leg, buoy).is_less_than(detour.distance(on_detour, buoy))
 }
 
 // Steps along each straight part of the track, stopping wherever both coordinates are whole.

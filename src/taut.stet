@@ -6,6 +6,7 @@
 part taut_proofs
 
 import ./gate { Crossing }
+import ./track { Spot }
 
 // A crossing, and the later one that undid it.
 pub data Canceled { made: Crossing, undone: Crossing }
@@ -40,11 +41,13 @@ pub fn TautString.due(self) -> Int {
 
 pub fn TautString.is_finished(self) -> Bool { @due() == @gate_count }
 
+pub fn TautString.start(self) -> Spot? { @passed.last_where(crossing => crossing.gate == 0)?.spot }
+
 fn undoes(later: Crossing, earlier: Crossing) -> Bool {
   later.gate == earlier.gate and later.is_forward != earlier.is_forward
 }
 
-fn TautString.add(edit self, crossing: Crossing) {
+pub fn TautString.add(edit self, crossing: Crossing) {
   claim @gate_count == old @gate_count
   claim @shape() == step(@gate_count, (old self).shape(), letter(crossing))
 
@@ -87,6 +90,23 @@ pub fn pull_tight(gate_count: Size, crossings: [Crossing]) -> TautString {
     invariant string.due() <= crossed_in_order(crossings[..done])
 
     string.add(crossing)
+  }
+
+  string
+}
+
+// Returns the string of a boat that's taken to have passed every gate up to and including `last`.
+pub fn excused_through(gate_count: Size, last: Size) -> TautString {
+  free =
+    List.filled_by(last + 1, gate => Crossing { gate, is_forward: true, spot: track.first_spot })
+  pull_tight(gate_count, free)
+}
+
+// Returns the string that the boat would have if she didn't need to start.
+pub fn with_free_start(gate_count: Size, crossings: [Crossing]) -> TautString {
+  var string = excused_through(gate_count, 0)
+  for crossing in crossings {
+    if crossing.gate != 0 { string.add(crossing) }
   }
 
   string

@@ -101,13 +101,20 @@ pub fn Track.goes_halfway(self, origin: Point, goal: Point, first: Spot, last: S
 }
 
 // The square of a distance. It's exact, as rounding would let an added fix move the nearest spot.
-type Distance { numerator: big.Integer, denominator: big.Integer }
+pub type Distance { numerator: big.Integer, denominator: big.Integer }
 
-fn Distance.is_less_than(self, other: Distance) -> Bool {
+pub fn distance_between(a: Point, b: Point) -> Distance {
+  Distance {
+    numerator: big.Integer.from_int(geometry.dot(a.to(b), a.to(b))),
+    denominator: big.Integer.from_int(1),
+  }
+}
+
+pub fn Distance.is_less_than(self, other: Distance) -> Bool {
   @numerator.mul(other.denominator).compare(other.numerator.mul(@denominator)) < 0
 }
 
-fn Track.distance(self, spot: Spot, point: Point) -> Distance {
+pub fn Track.distance(self, spot: Spot, point: Point) -> Distance {
   (from, to) = @step(spot.index)
   offset = point.to(from.point)
   step = from.point.to(to.point)

@@ -2,6 +2,7 @@
 import ./course { Buoy, Course }
 import ./gate { Crossing }
 import ./geometry { Point }
+import ./laps
 import ./taut { TautString }
 import ./track { Spot, Track }
 
@@ -18,6 +19,9 @@ pub data Judgment {
   early: List<Crossing>,   // The crossings before the gun.
   racing: List<Crossing>,  // The rest.
   string: TautString,
+  // If she sailed on to another lap after her mistake, where she passed the next mark. The string
+  // ends there.
+  sailed_on: Spot?,
 }
 
 pub fn judge(course: Course, sailed: Track) -> Judgment {
@@ -29,13 +33,26 @@ pub fn judge(course: Course, sailed: Track) -> Judgment {
 
   claim if result.verdict is :sailed { taut.crossed_in_order(result.racing) >= course.gates.size }
 
+  // The rule for laps leaves a cleared boat's string alone.
+  claim if result.verdict is :sailed {
+    result.sailed_on is none and result.string == taut.pull_tight(course.gates.size, result.racing)
+  }
+
   var early = gate.crossings(course.gates, sailed)
   gun = early.partition_point(crossing => not course.is_racing(sailed.fix_at(crossing.spot).time))
   racing = early.split_off(gun)
 
   var string = taut.pull_tight(course.gates.size, racing)
   is_finished = string.is_finished()
-  if not is_finished { string = with_true_start(string, course, sailed, racing) }
+  var sailed_on: Spot? = none
+  if not is_finished {
+    if laps.first_sailed_on(course, sailed, racing) is some(found) {
+      string = found.string
+      sailed_on = found.spot
+    } else {
+      string = with_true_start(string, course, sailed, racing)
+    }
+  }
 
   verdict: Verdict = if first_touch(course.plan.buoys, sailed) is some(touch) {
     :review(touch)
@@ -45,8 +62,8 @@ pub fn judge(course: Course, sailed: Track) -> Judgment {
     :wrong(string.due())
   }
 
-  start = string.passed.last_where(crossing => crossing.gate == 0)?.spot
-  Judgment { verdict, start, finish: finish(string, racing), early, racing, string }
+  start = string.start()
+  Judgment { verdict, start, finish: finish(string, racing), early, racing, string, sailed_on }
 }
 
 fn first_touch(buoys: [Buoy], sailed: Track) -> Touch? {
@@ -73,9 +90,7 @@ fn with_true_start(
   gate_count = course.gates.size
 
   // If she'd have got further with a free start, she set off around the course without one.
-  others = crossings.filter(crossing => crossing.gate != 0)
-  free_start = Crossing { gate: 0, is_forward: true, spot: track.first_spot }
-  excused = taut.pull_tight(gate_count, [free_start] + others)
+  excused = taut.with_free_start(gate_count, crossings)
   if excused.due() > max(string.due(), 1) { return taut.pull_tight(gate_count, []) }
 
   // If she never got to the first mark, coming home over the line doesn't undo or renew her start.
@@ -83,7 +98,7 @@ fn with_true_start(
       and string.strays.is_empty()
       and excused.strays.is_empty()
       and start_toward(course.plan.point(1), sailed, crossings) is some(start) {
-    return taut.pull_tight(gate_count, [start] + others)
+    return taut.pull_tight(gate_count, [start] + crossings.filter(crossing => crossing.gate != 0))
   }
 
   string

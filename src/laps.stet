@@ -1,0 +1,188 @@
+// Tells when a boat that got a mark wrong sailed on to her next lap, and didn't go back for it.
+//
+// The string can't tell: it waits at the mark, and takes her next rounding of that buoy for the
+// one that she owes.
+import ./course { Course, Plan }
+import ./gate { Crossing }
+import ./geometry { Point, dot }
+import ./taut { TautString }
+import ./track { Spot, Track }
+
+// `spot` is where she passed the mark after the one that she got wrong, and `string` ends there.
+pub data SailedOn { string: TautString, spot: Spot }
+
+// Follows a boat on the leg to a mark whose buoy the course comes back to, at position `comeback`.
+type Leg {
+  mark: Int,
+  comeback: Int,
+  began: Size,     // The index of the crossing that made the mark due.
+  followed: Spot,  // How far she has been followed.
+  nearest: Spot,   // Where she has come nearest to the mark.
+  turns: Int = 0,  // Her turns around the next mark.
+  // Where she came nearer to the mark than ever before, by the turns that she had made by then.
+  // Those were out of the next mark's turn, so it takes one more to pass it.
+  approaches: Map<Int, Spot>,
+  // The index of the crossing by which she last unwinds a lap that she began from this leg.
+  unwound: Size = 0,
+}
+
+// Returns the first place where the boat sailed on.
+pub fn first_sailed_on(course: Course, sailed: Track, crossings: [Crossing]) -> SailedOn? {
+  var string = taut.pull_tight(course.gates.size, []), legs = Map<Int, Leg>()
+  for index, crossing in crossings {
+    due = string.due()
+    if due < crossing.gate
+        and edit legs.get(crossing.gate - 1) is some(leg)
+        and leg.cross_next_ray(course.plan, sailed, string, crossing) is some(approach)
+        and leg.begins_lap(course, sailed, approach, crossings, index)
+        and leg.string_owing_mark(string, approach, crossings[..index]) is some(owing) {
+      return SailedOn { string: owing, spot: crossing.spot }
+    }
+
+    string.add(crossing)
+
+    // Crossing the start line again doesn't begin a new leg, as it may be later in the race.
+    mark = string.due()
+    is_restart = mark == 1 and legs.has(mark)
+    if mark > due and not is_restart and course.plan.comeback(mark) is some(comeback) {
+      spot = crossing.spot
+      approaches = Map.of_pairs([(0, spot)])
+      legs[mark] = Leg { mark, comeback, began: index, followed: spot, nearest: spot, approaches }
+    }
+  }
+
+  none
+}
+
+// If the crossing passes the next mark, returns the approach that she passes it from.
+fn Leg.cross_next_ray(
+  edit self,
+  plan: Plan,
+  sailed: Track,
+  string: TautString,
+  crossing: Crossing,
+) -> Spot? {
+  buoy = plan.point(@mark)
+  nearest = sailed.nearest(buoy, @followed, crossing.spot)
+  is_nearer = sailed.distance(nearest, buoy).is_less_than(sailed.distance(@nearest, buoy))
+
+  // Once she has taken the mark the wrong way, every turn around the next one counts.
+  has_taken_mark =
+    string.strays.first() is some(stray) and stray.gate == @mark and stray.spot.is_before(@followed)
+  if is_nearer and not has_taken_mark {
+    @nearest = nearest
+    @approaches[@turns] = nearest
+  }
+
+  @followed = crossing.spot
+  @turns += turn(crossing)
+  if crossing.is_forward { @approaches.get(@turns - 1) } else { none }
+}
+
+fn turn(crossing: Crossing) -> Int {
+  if crossing.is_forward { 1 } else { -1 }
+}
+
+// Whether she sails a lap from the crossing at `index`, which passes the next mark.
+fn Leg.begins_lap(
+  edit self,
+  course: Course,
+  sailed: Track,
+  approach: Spot,
+  crossings: [Crossing],
+  index: Size,
+) -> Bool {
+  plan = course.plan
+  (buoy, far_end) = (plan.point(@mark), @far_end(plan))
+
+  // The lap's rays may run across this leg. Crossing them on her way in from beyond it isn't a lap.
+  if not sailed.distance(approach, buoy).is_less_than(track.distance_between(far_end, buoy)) {
+    return false
+  }
+
+  // A boat that has never been near the mark may only be making an extra circle. Or she may be
+  // tacking wide, or going back to start again, so the rest of her race has to bear a lap out.
+  was_near = not sailed.goes_halfway(buoy, far_end, approach, approach)
+  if not was_near and plan.point(@mark + 1) == plan.point(@mark - 1) { return false }
+  onward = @string_around_lap(course, crossings, index) else return false
+  was_near or explains_race(onward, crossings)
+}
+
+// Returns the furthest buoy that the course visits before it comes back.
+fn Leg.far_end(self, plan: Plan) -> Point {
+  buoy = plan.point(@mark)
+  between = plan.marks[@mark..@comeback - 1].map(mark => mark.buoy.point)
+  between.max_by(point => dot(buoy.to(point), buoy.to(point)))
+    else panic("a course never has a buoy twice in a row")
+}
+
+// Excuses the mark, and returns her string if from the crossing at `first` it goes around every
+// mark before the comeback.
+fn Leg.string_around_lap(
+  edit self,
+  course: Course,
+  crossings: [Crossing],
+  first: Size,
+) -> TautString? {
+  if first < @unwound { return none }
+
+  // The finish is left out, so that she can still unwind a mistake after crossing the line.
+  var onward = taut.excused_through(course.gates.size, @mark)
+  for index in first..crossings.size {
+    if not (@mark < crossings[index].gate < course.plan.finish_position()) { continue }
+    onward.add(crossings[index])
+    if onward.due() == @mark + 1 {
+      @unwound = index
+      return none
+    }
+  }
+
+  if onward.due() < @comeback { return none }
+
+  // She mustn't have gone back for the mark on the way.
+  at_mark = crossings[first..].filter(each => each.gate == @mark)
+  for passed in onward.passed[@mark + 1..@comeback] {
+    if at_mark.filter(each => each.spot.is_before(passed.spot)).sum(turn) > 0 { return none }
+  }
+
+  onward
+}
+
+// Whether this string leaves her with no other mistake, where her own leaves her a lap short.
+fn explains_race(onward: TautString, crossings: [Crossing]) -> Bool {
+  finish = onward.gate_count - 1
+  last_mark = onward.passed.get(finish - 1) else return false
+  finishes = crossings.any(
+    each => each.gate == finish and each.is_forward and last_mark.spot.is_before(each.spot)
+  )
+  is_lap_short = taut.pull_tight(onward.gate_count, crossings).due() < finish - 1
+  onward.strays.is_empty() and finishes and is_lap_short
+}
+
+// Returns her string after these crossings, if she has started and the mark is still due.
+// `string` is what they make if every one of them counts.
+fn Leg.string_owing_mark(
+  self,
+  string: TautString,
+  approach: Spot,
+  crossings: [Crossing],
+) -> TautString? {
+  // After her mistake, nothing undoes or renews her start or an earlier mark. A stray sees to that
+  // by itself.
+  owing = if string.due() == @mark and not string.strays.is_empty() {
+    string
+  } else {
+    counted =
+      crossings[@began + 1..].filter(each => each.gate >= @mark or each.spot.is_before(approach))
+    taut.pull_tight(string.gate_count, crossings[..=@began] + counted)
+  }
+
+  has_passed = owing.strays.any(each => each.gate == @mark and each.is_forward)
+  if owing.due() != @mark or has_passed { return none }
+
+  // If she passed the mark before her start, she set off without one and is on a later lap.
+  start = try owing.start()
+  before_start = crossings.filter(each => each.spot.is_before(start))
+  if taut.with_free_start(string.gate_count, before_start).due() > @mark { return none }
+  owing
+}
