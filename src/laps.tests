@@ -138,3 +138,88 @@ test "Teal: crossing the line on a later lap isn't a start" {
     "  where      09:59:52 at (0, 0)",
   ]
 }
+
+fn headline(marks: Str, points: Points) -> Text { printed(marks, points)[0].trim_prefix("Boat: ") }
+
+test "her start is the last one before her mistake" {
+  points = start + start + short_of_windward + leeward + sausage_lap + finish
+  expect printed(sausage.repeat(2), points)[1] == "  start      10:02:00"
+}
+
+test "the rule for laps leaves alone a boat that never started" {
+  // Her mistake on the second lap isn't taken for one on the first. She's only found laps short.
+  laps = triangle_lap + short_of_windward + wing + leeward + triangle_lap + triangle_lap
+  expect headline(triangle.repeat(4), early_start + laps + finish)
+    == "wrong course: missed Windward (mark 7)"
+
+  around_line_end: Points = [(0, -5), (200, -5)]
+  points = start + around_line_end + short_of_windward + wing + leeward + outside_line
+  expect headline(triangle.repeat(2), points + triangle_lap)
+    == "did not start: missed the start line"
+}
+
+test "a boat that goes back for a mark hasn't sailed on, though she then leaves out the next" {
+  out_of_order = short_of_windward + wing + [(-530, 300)] + windward + leeward
+  expect headline(triangle.repeat(2), start + out_of_order + triangle_lap + finish)
+    == "wrong course: missed Wing (mark 2)"
+}
+
+test "a lap that's sailed backward and then unwound leaves no trace" {
+  backward: Points = windward_wrong_way + leeward.reversed() + [(0, 895)]
+  points = start + backward + backward.reversed() + [(20, 880)] + sausage_lap
+  expect headline(sausage.repeat(2), points + short_of_windward + leeward + finish)
+    == "wrong course: missed Windward (mark 3)"
+}
+
+test "a mark that's left out altogether is blamed if the rest of the race is right" {
+  above_wing: Points = [(-530, 420), (-570, 420)]
+  expect headline(triangle.repeat(2), start + above_wing + wing + leeward + triangle_lap + finish)
+    == "wrong course: missed Windward (mark 1)"
+  turning_early: Points = [(20, 300), (-20, 300)]
+  expect printed(sausage.repeat(2), start + turning_early + leeward + sausage_lap + finish)[3]
+    == "  where      10:02:20 at (0, 300)"
+}
+
+test "going back around the leeward mark to start again isn't a lap" {
+  points = start + leeward + start + sausage_lap
+  expect headline(sausage.repeat(2), points + short_of_windward + leeward + finish)
+    == "wrong course: missed Windward (mark 3)"
+  expect headline(sausage.repeat(2), points + windward + short_of_leeward + [(20, 20)])
+    == "wrong course: missed Leeward (mark 4)"
+}
+
+test "nor is an extra circle around it" {
+  circle: Points = [(0, -180)] + leeward
+  later_laps = sausage_lap.repeat(each(1, 2))
+  expect headline(sausage.repeat(3), start + sausage_lap + circle + later_laps + finish)
+    == "wrong course: an extra circle around Leeward (mark 2)"
+}
+
+// The inner mark's ray runs down the first leg, and through the line.
+const inner_laps = "buoy Inner 0 200\nround Windward port\nround Inner port\nround Windward port\n"
+const home: Points = [(-40, 20), (-40, -20)]
+
+test "tacking across a later mark's ray isn't a lap, and doesn't hide one" {
+  rightward: Points = [(-40, -5), (-40, 25), (100, 150)]
+  expect headline(inner_laps, rightward + windward + home) == "wrong course: missed Inner (mark 2)"
+
+  leftward: Points = [(40, -5), (40, 25), (-100, 150)]
+  later = short_of_windward + [(-20, 180), (20, 180)] + windward + home
+  expect headline(inner_laps, each(leftward, rightward) + later)
+    == "wrong course: missed Windward (mark 1)"
+}
+
+const rock_lap = "pass Rock starboard\n" + sausage
+
+test "a mark to pass is blamed on its own lap, and isn't blamed for the mark after it" {
+  marks = "buoy Rock 100 500\n" + rock_lap.repeat(2)
+  beyond_rock: Points = [(150, 400), (150, 600)]
+  lapped = windward + [(150, 600), (150, 400)] + leeward
+  lines = printed(marks, start + beyond_rock + lapped + sausage_lap + finish)
+  expect lines[0]
+    == "Boat: wrong course: the wrong side of Rock (mark 1), which has to be left to starboard"
+  expect lines[3] == "  where      10:02:20 at (150, 500)"
+
+  expect headline(marks, start + short_of_windward + leeward + sausage_lap + finish)
+    == "wrong course: missed Windward (mark 2)"
+}

@@ -1,6 +1,7 @@
 #!/bin/sh
-# Runs the built program on two tracks of nearly a million points: 25 laps of a 10 km square, with
-# a fix at every meter and every second. One boat cuts the first corner on every lap.
+# Runs the built program on three tracks of nearly a million points: 25 laps of a 10 km square, with
+# a fix at every meter and every second. One boat cuts the first corner on every lap, and one only
+# on the last lap but one.
 set -eu
 
 awk 'BEGIN {
@@ -11,9 +12,9 @@ awk 'BEGIN {
   print "finish Pin Committee"
 }' > course.txt
 
-# The argument is how far north the boat goes before she turns west.
+# The argument matches the laps, counted from 0, on which the boat turns west 20 m early.
 track() {
-  awk -v top="$1" '
+  awk -v short="$1" '
     function sail(to_x, to_y) {
       while (x != to_x || y != to_y) {
         x += (to_x > x) - (to_x < x); y += (to_y > y) - (to_y < y); t++
@@ -22,16 +23,20 @@ track() {
     }
     BEGIN {
       print "time,x,y"; x = 10000; y = 4990
-      for (lap = 0; lap < 25; lap++) { sail(10000, top); sail(0, top); sail(0, 0); sail(10000, 0) }
+      for (lap = 0; lap < 25; lap++) {
+        top = lap ~ short ? 9980 : 10000
+        sail(10000, top); sail(0, top); sail(0, 0); sail(10000, 0)
+      }
       sail(10000, 5010)
     }'
 }
 
-track 10000 > Wide.csv
-track 9980 > Short.csv
+track none > Wide.csv
+track . > Short.csv
+track 23 > Late.csv
 
 code=0
-"$PROGRAM" course.txt Wide.csv Short.csv > results.txt || code=$?
+"$PROGRAM" course.txt Wide.csv Short.csv Late.csv > results.txt || code=$?
 [ "$code" = 1 ] || { echo "expected exit code 1, but got $code"; exit 1; }
 diff - results.txt <<'END'
 Wide: sailed the course
@@ -43,4 +48,9 @@ Short: wrong course: the wrong side of NE (mark 1), which has to be left to port
   finish     277:30:10
   where      01:23:20 at (9990, 9980)
   picture    pictures/Short.svg
+Late: wrong course: missed NE (mark 93)
+  start      00:00:10
+  finish     277:46:10
+  where      256:56:40 at (9990, 9980)
+  picture    pictures/Late.svg
 END
