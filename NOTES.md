@@ -1,16 +1,16 @@
 # Notes
 
 ## Open questions
-- **Does every buoy count on every leg?** The spec doesn't say. As in the Racing Rules of Sailing, a buoy counts only just before and just after its turn in the course. Otherwise a boat would be wrong for passing either side of the start pin on her way downwind.
-- **Is an extra circle around a mark, in the required direction, a fault?** It is here, since what remains isn't the course. The Racing Rules allow it, for a penalty turn for instance.
-- **Does a track through a buoy need review before the start or after the finish?** It gets one here, since the spec makes no exception.
+- **Has a boat sailed on if she never came near the mark?** Going around the next buoy on a wide tack, or on the way back to start again, looks just like leaving the mark out, and a mark that she then rounds properly mustn't be blamed. So here the rest of her race has to bear it out (see Laps). One that does that and is also exactly a lap short can't be told from one that left the mark out, and is blamed for that.
 
 ## Rules that must always hold
 1. No boat is cleared unless she started, passed every mark in order on its required side, and finished.
 2. A boat that sailed the course is never called wrong.
-3. A wrong rounding that is fully unwound leaves no trace in the verdict.
+3. A wrong rounding that is fully unwound leaves no trace in the verdict, also for a boat that goes wrong later.
 4. Adding points along the same track never changes the result.
 5. A track that passes exactly through a buoy is sent for human review, and no other track is.
+6. The rule for laps never changes which boats are cleared or sent for review, or what's printed for a cleared boat.
+7. That rule never blames a mark that a boat passed properly in its turn and didn't undo, whatever the shape of the course.
 
 ## Other rules
 Starting and finishing
@@ -18,18 +18,26 @@ Starting and finishing
 - If she crosses the start line several times before the first mark, the last counts. If she never gets past that mark, the start from which she came nearest to it counts.
 - With no `gun`, the whole track counts, so a warm-up around the first mark can be taken for the race.
 - She finishes on reaching the finish line with the course complete, and nothing later undoes that. Until then she can correct a mistake, even if she has crossed the line.
-- A boat that started and went wrong is given her last crossing of the finish line after the last mark that she got right.
+- A boat that started and went wrong is given her last crossing of the finish line after the last mark that she got right before her first mistake.
 - Times and places are interpolated between points, and rounded down. So a point that's added with a time of its own, and not the interpolated one, can change a time, and with it whether a start was before the gun.
 
 Marks
+- An extra circle around a mark is a fault, even in the required direction.
+- A track through a buoy needs review at any time of day, even before the start or after the finish.
 - If the course bends away from a `round` mark by less than a right angle, a boat only has to pass it on the required side. If it bends away by more, she has to loop around it.
 - A course is refused if a leg has no length or runs along its start or finish line, if a `pass` mark isn't strictly further along its leg than the one before, or if a mark's ray meets the ray or line next to it. There's no instruction for a gate, where a boat may round either of two marks.
 
 Mistakes
-- The mark that's blamed is the first that the tight string doesn't pass properly. A boat that leaves out the first mark on one lap, and rounds it on the next, is still on her first leg till then, so she's found a lap short at a later mark.
+- Unless she sailed on to another lap, the mark that's blamed is the first that the tight string doesn't pass properly.
 - A mark that wasn't passed is `missed` if the course turns there by a right angle or more, or if the boat didn't finish. Otherwise it's `the wrong side`. The place given is where she came nearest to it.
 - Coming around the same mark twice is `an extra circle` if the boat stayed within half the next leg's length of it, and otherwise means that she missed the next mark.
 - `corrected` lists wrong-way roundings and extra circles that were unwound. Going back for a mark that was skipped leaves nothing to cancel, so it isn't listed.
+
+Laps
+- The marks in between count from where she came nearest to the mark. What she did around them before that was out of their turn.
+- Her distance from the mark there is compared with that of the lap's furthest buoy. Within half of it, she can have sailed on, and at all of it or more she can't. Between the two, she has only if she then gets every mark right and finishes, and would otherwise be a lap short. Coming around the buoy that she has just rounded doesn't count from that far off.
+- Going back past an earlier mark, after the one that she missed, doesn't move the blame to it.
+- A boat that sailed on gets `corrected` lines only for what she unwound before passing the next mark.
 
 Files
 - A bad track is reported, and the other boats are still checked. A bad course, or two tracks with the same name, stops the run.
