@@ -1,7 +1,10 @@
 import ./course { Buoy, Line, Manner, Mark, Plan }
+import ./course_file
 import ./gate { Side }
 import ./geometry { Point }
+import ./report
 import ./track { Fix, Track }
+import ./verdict
 
 pub fn at(x: Int, y: Int) -> Point { Point { x, y } }
 
@@ -13,6 +16,14 @@ pub fn track_through(points: [(Int, Int)]) -> Track {
       point: at(points[i].0, points[i].1),
     }),
   }
+}
+
+// The boat is at her first point at 09:59:50, and takes a minute to reach each of the others.
+pub fn result_lines(course_text: Str, points: Points) -> List<Text> {
+  laid = course_file.parse(course_text)
+  fixes = track_through(points).fixes.map(fix => Fix { ..fix, time: fix.time + 35_990 })
+  sailed = Track { fixes }
+  report.describe(laid, sailed, verdict.judge(laid, sailed)).lines("Boat", sailed)
 }
 
 pub fn mark(manner: Manner, x: Int, y: Int, side: Side) -> Mark {

@@ -1,9 +1,5 @@
 // Races of several laps, in which a mistake has to be blamed on the lap where it was made.
-import ./course_file
-import ./helpers { Points, track_through }
-import ./report
-import ./track { Fix, Track }
-import ./verdict
+import ./helpers { Points, result_lines }
 
 const buoys = """
   buoy Pin -80 0
@@ -17,12 +13,8 @@ const buoys = """
 const sausage = "round Windward port\nround Leeward port\n"
 const triangle = "round Windward port\nround Wing port\nround Leeward port\n"
 
-// The boat is at her first point at 09:59:50, and takes a minute to reach each of the others.
 fn printed(marks: Str, points: Points) -> List<Text> {
-  laid = course_file.parse("{buoys}\nstart Pin Committee\n{marks}finish Pin Committee")
-  fixes = track_through(points).fixes.map(fix => Fix { ..fix, time: fix.time + 35_990 })
-  sailed = Track { fixes }
-  report.describe(laid, sailed, verdict.judge(laid, sailed)).lines("Boat", sailed)
+  result_lines("{buoys}\nstart Pin Committee\n{marks}finish Pin Committee", points)
 }
 
 const start: Points = [(0, -5), (0, 25)]
@@ -136,6 +128,17 @@ test "Teal: crossing the line on a later lap isn't a start" {
     "  start      none",
     "  finish     none",
     "  where      09:59:52 at (0, 0)",
+  ]
+}
+
+test "Skua: a course that's sailed without a start and then retraced leaves no trace" {
+  around: Points = [(200, -20), (200, 20)] + triangle_lap + finish
+  points = around + around.reversed() + start + windward + [(-510, 400)] + leeward + finish
+  expect printed(triangle, points) == [
+    "Boat: wrong course: missed Wing (mark 2)",
+    "  start      10:22:00",
+    "  finish     10:31:20",
+    "  where      10:26:50 at (-510, 400)",
   ]
 }
 
