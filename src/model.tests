@@ -220,3 +220,44 @@ test "the first lasting mistake is blamed where it was made, on any lap" (
   if race.is_leeward_above_line and not marks[lapse_at + 1..].has(marks[lapse_at]) { return }
   expect lapse_points.0 <= found.spot.index < lapse_points.1
 }
+
+// How a boat that has sailed around the course without a start ends up, before she turns back.
+type Ending = short_of_line | on_line | over_line
+
+test "sailing the course without a start and retracing it changes neither blame nor times" (
+  race: ClubRace,
+  ending: Ending,
+  lapse: Lapse,
+  lapse_number: u8,
+) {
+  marks = race.marks()
+  lapse_at = Int(lapse_number) % marks.size
+  var around: Points = [(300, -5), (300, 5)]
+  var raced: Points = [(10 * race.start, -5), (10 * race.start, 5)]
+  for index in 0..marks.size {
+    // She keeps outside the line on every lap.
+    leg = race.leg(index)[1..]
+    if around[around.size - 1].1.sign() != leg[0].1.sign() { around.push((300, 0)) }
+    around += leg
+    raced += race.leg(index, if index == lapse_at { lapse } else { none })
+  }
+
+  finish = race.finish()
+  around += match ending {
+    :short_of_line => [finish[0]]
+    :on_line => [finish[0], (finish[0].0, 0)]
+    :over_line => finish
+  }
+
+  laid = Course(plan_with(marks))
+  detour = around + around.reversed()
+  direct = track_through(raced + finish)
+  retraced = track_through(detour + raced + finish)
+  (before, after) = (verdict.judge(laid, direct), verdict.judge(laid, retraced))
+  if after.verdict is :review(_) { return }
+  expect after.verdict == :wrong(lapse_at + 1)
+  expect after.start?.index == detour.size
+  expect after.finish?.index == before.finish.map(spot => spot.index + detour.size)
+  expect mistake.first_mistake(laid, retraced, after)?.fault
+    == mistake.first_mistake(laid, direct, before)?.fault
+}

@@ -6,7 +6,6 @@ import ./geometry { Point }
 import ./helpers { Points, at, mark, plan_with, track_through }
 import ./picture
 import ./report
-import ./taut
 import ./track { Fix, Track }
 import ./verdict { Judgment }
 
@@ -102,12 +101,10 @@ test "a detour that is retraced leaves the verdict as it was" (
   fork = Int(position) % points.size
   outward = points[..=fork] + detour.map(((x, y)) => (60 * x, 60 * y))
 
-  // A detour is more than that if the boat starts or finishes on it, even without a start, or hits
-  // a buoy.
+  // A detour is more than that if the boat starts or finishes on it, or hits a buoy.
   for count in fork + 1..=outward.size {
     so_far = verdict.judge(laid, track_through(outward[..count]))
     if so_far.verdict is :sailed | :review(_) { return }
-    if taut.with_free_start(laid.gates.size, so_far.racing).is_finished() { return }
   }
 
   if gate.crossings([laid.gates[0]], track_through(outward[fork..])).size > 0 { return }
