@@ -202,6 +202,25 @@ test "nor is an extra circle around it" {
 const inner_laps = "buoy Inner 0 200\nround Windward port\nround Inner port\nround Windward port\n"
 const home: Points = [(-40, 20), (-40, -20)]
 
+test "going back over a downwind finish doesn't spoil the start of a boat like Skua" {
+  course = windward + [(-20, 180), (20, 180)] + windward + home
+  around: Points = [(200, -20), (200, 20)] + course
+  rehearsal = around + around.reversed() + start
+  expect printed(inner_laps, rehearsal + windward + home)[..2]
+    == ["Boat: wrong course: missed Inner (mark 2)", "  start      10:24:00"]
+  expect headline(inner_laps, rehearsal + short_of_windward + home)
+    == "wrong course: missed Windward (mark 1)"
+
+  // The rule only decides the blame, so it doesn't clear her.
+  expect headline(inner_laps, rehearsal + course) == "did not start: missed the start line"
+}
+
+test "a boat that starts, goes back, and then sails and retraces the course has undone mark 1" {
+  around: Points = [(0, -5), (200, -5), (200, 20)] + triangle_lap + [(20, -20), (20, 0)]
+  expect headline(triangle, start + around + around.reversed())
+    == "wrong course: passed Windward (mark 1), but undid that by going back the same way"
+}
+
 test "tacking across a later mark's ray isn't a lap, and doesn't hide one" {
   rightward: Points = [(-40, -5), (-40, 25), (100, 150)]
   expect headline(inner_laps, rightward + windward + home) == "wrong course: missed Inner (mark 2)"

@@ -41,6 +41,9 @@ pub fn TautString.due(self) -> Int {
 
 pub fn TautString.is_finished(self) -> Bool { @due() == @gate_count }
 
+// Whether the string is caught on no mark.
+pub fn TautString.is_slack(self) -> Bool { @due() <= 1 and @strays.is_empty() }
+
 pub fn TautString.start(self) -> Spot? { @passed.last_where(crossing => crossing.gate == 0)?.spot }
 
 fn undoes(later: Crossing, earlier: Crossing) -> Bool {
@@ -104,7 +107,13 @@ pub fn excused_through(gate_count: Size, last: Size) -> TautString {
 
 // Returns the string that the boat would have if she didn't need to start.
 pub fn with_free_start(gate_count: Size, crossings: [Crossing]) -> TautString {
-  var string = excused_through(gate_count, 0)
+  with_start(gate_count, Crossing { gate: 0, is_forward: true, spot: track.first_spot }, crossings)
+}
+
+// Returns the string that she would have with this start, whatever she did at the start line. Only
+// a true start makes a finish final, so this string has one more gate, which she never crosses.
+pub fn with_start(gate_count: Size, start: Crossing, crossings: [Crossing]) -> TautString {
+  var string = pull_tight(gate_count + 1, [start])
   for crossing in crossings {
     if crossing.gate != 0 { string.add(crossing) }
   }

@@ -46,11 +46,12 @@ pub fn judge(course: Course, sailed: Track) -> Judgment {
   is_finished = string.is_finished()
   var sailed_on: Spot? = none
   if not is_finished {
-    if laps.first_sailed_on(course, sailed, racing) is some(found) {
+    race = since_fresh_start(course.gates.size, racing)
+    if laps.first_sailed_on(course, sailed, race) is some(found) {
       string = found.string
       sailed_on = found.spot
     } else {
-      string = with_true_start(string, course, sailed, racing)
+      string = with_true_start(course, sailed, race)
     }
   }
 
@@ -63,7 +64,8 @@ pub fn judge(course: Course, sailed: Track) -> Judgment {
   }
 
   start = string.start()
-  Judgment { verdict, start, finish: finish(string, racing), early, racing, string, sailed_on }
+  finished = finish(course.plan.finish_position(), string, racing)
+  Judgment { verdict, start, finish: finished, early, racing, string, sailed_on }
 }
 
 fn first_touch(buoys: [Buoy], sailed: Track) -> Touch? {
@@ -79,26 +81,41 @@ fn first_touch(buoys: [Buoy], sailed: Track) -> Touch? {
   first
 }
 
+// A boat may sail the whole course without a start, and then retrace it. Going back over the finish
+// line can look like a start, and the rest like mistakes, so her race begins at her next start.
+fn since_fresh_start(gate_count: Size, crossings: [Crossing]) -> [Crossing] {
+  var excused = taut.with_free_start(gate_count, []), has_finished = false, first = 0
+  for index, crossing in crossings {
+    if crossing.gate != 0 {
+      excused.add(crossing)
+    } else if excused.due() == gate_count {
+      has_finished = true
+    } else if has_finished and crossing.is_forward and excused.is_slack() {
+      has_finished = false
+      first = index
+    }
+  }
+
+  // This only decides the blame, and never clears her.
+  if taut.pull_tight(gate_count, crossings[first..]).is_finished() { return crossings }
+  crossings[first..]
+}
+
 // It takes some care to tell whether and when a boat that didn't finish started, since she may have
 // crossed the start line later in the race. Returns the string to blame her by.
-fn with_true_start(
-  take string: TautString,
-  course: Course,
-  sailed: Track,
-  crossings: [Crossing],
-) -> TautString {
+fn with_true_start(course: Course, sailed: Track, crossings: [Crossing]) -> TautString {
   gate_count = course.gates.size
+  string = taut.pull_tight(gate_count, crossings)
 
   // If she'd have got further with a free start, she set off around the course without one.
   excused = taut.with_free_start(gate_count, crossings)
   if excused.due() > max(string.due(), 1) { return taut.pull_tight(gate_count, []) }
 
   // If she never got to the first mark, coming home over the line doesn't undo or renew her start.
-  if string.due() <= 1
-      and string.strays.is_empty()
-      and excused.strays.is_empty()
+  if string.is_slack()
+      and excused.is_slack()
       and start_toward(course.plan.point(1), sailed, crossings) is some(start) {
-    return taut.pull_tight(gate_count, [start] + crossings.filter(crossing => crossing.gate != 0))
+    return taut.with_start(gate_count, start, crossings)
   }
 
   string
@@ -113,12 +130,11 @@ fn start_toward(mark: Point, sailed: Track, crossings: [Crossing]) -> Crossing? 
 }
 
 // A boat that started and went wrong is given her last crossing of the finish line since then.
-fn finish(string: TautString, crossings: [Crossing]) -> Spot? {
+fn finish(finish_gate: Size, string: TautString, crossings: [Crossing]) -> Spot? {
   last_passed = try string.passed.last()
   if string.is_finished() { return last_passed.spot }
 
   // On the last leg, a crossing that only unwinds a backward one isn't a finish.
-  finish_gate = string.gate_count - 1
   candidates = if string.due() == finish_gate { string.strays[..] } else { crossings }
   candidates.last_where(crossing => {
     crossing.gate == finish_gate
