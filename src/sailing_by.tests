@@ -1,0 +1,126 @@
+// Courses whose last leg goes by a buoy that's been used, which a boat may leave on either side.
+import ./helpers { Points, result_lines }
+
+const buoys = """
+  buoy Pin -80 0
+  buoy Committee 80 0
+  buoy Windward 0 900
+  buoy Leeward 0 120
+  gun 10:00:00
+  start Pin Committee
+  """
+
+// The run to the finish goes by Leeward.
+const sausage = """
+  round Windward port
+  round Leeward port
+  round Windward port
+  finish Pin Committee
+  """
+
+// The beat to the finish goes by Windward.
+const triangle = """
+  buoy Wing -550 500
+  buoy Flag -60 1000
+  buoy Launch 60 1000
+  round Windward port
+  round Wing port
+  round Leeward port
+  finish Flag Launch
+  """
+
+fn printed(marks: Str, points: Points) -> List<Text> { result_lines("{buoys}\n{marks}", points) }
+
+const start: Points = [(10, -5), (10, 25)]
+const windward: Points = [(20, 900), (0, 920), (-20, 900)]
+const wing: Points = [(-570, 520), (-570, 480)]
+const leeward: Points = [(-20, 120), (0, 100), (20, 120)]
+const leeward_from_wing: Points = [(-20, 110), (0, 100), (20, 120)]
+const run_by_leeward: Points = [(100, 140), (-20, 20), (-20, -20)]
+const beat_clear_of_windward: Points = [(-100, 900), (0, 980), (0, 1020)]
+const first_lap: Points = start + windward + leeward
+
+fn turning_at(y: Int) -> Points { [(20, y), (-20, y)] }
+
+test "Auk: running by Leeward doesn't undo it" {
+  expect printed(sausage, first_lap + turning_at(860) + run_by_leeward) == [
+    "Boat: wrong course: missed Windward (mark 3)",
+    "  start      10:00:00",
+    "  finish     10:11:20",
+    "  where      10:08:20 at (0, 860)",
+  ]
+}
+
+test "Dunlin: nor does it for a boat that retires" {
+  expect printed(sausage, first_lap + turning_at(800) + [(100, 140), (-200, 20), (-200, -100)]) == [
+    "Boat: did not finish: missed Windward (mark 3)",
+    "  start      10:00:00",
+    "  finish     none",
+    "  where      10:08:20 at (0, 800)",
+  ]
+}
+
+test "Brant and Crake: beating by Windward neither makes up for it nor is corrected" {
+  brant: Points = [(30, 900), (0, 930), (0, 980), (0, 1020)]
+  crake: Points = [(-30, 900), (40, 950), (40, 980), (40, 1020)]
+  points = start + turning_at(860) + wing + leeward_from_wing + each(brant, crake)
+  expect printed(triangle, points) == [
+    "Boat: wrong course: missed Windward (mark 1)",
+    "  start      10:00:00",
+    "  finish     10:11:20",
+    "  where      10:02:20 at (0, 860)",
+  ]
+}
+
+test "Knot and Ruff: exactly a quarter of the way is near, and a meter more isn't" {
+  expect printed(sausage, first_lap + turning_at(705) + run_by_leeward) == [
+    "Boat: wrong course: missed Windward (mark 3)",
+    "  start      10:00:00",
+    "  finish     10:11:20",
+    "  where      10:08:20 at (0, 705)",
+  ]
+  expect printed(sausage, first_lap + turning_at(704) + run_by_leeward) == [
+    "Boat: wrong course: passed Leeward (mark 2), but undid that by going back the same way",
+    "  start      10:00:00",
+    "  finish     10:11:20",
+    "  where      10:10:40 at (0, 40)",
+  ]
+}
+
+const back_around_leeward: Points = [(40, 120), (0, 90), (-40, 120)]
+
+test "Scaup: what she does at Leeward counts if she then passes Windward" {
+  points = first_lap + turning_at(860) + back_around_leeward + windward + [(-60, 20), (-60, -20)]
+  expect printed(sausage, points) == [
+    "Boat: wrong course: passed Leeward (mark 2), but undid that by going back the same way",
+    "  start      10:00:00",
+    "  finish     10:16:20",
+    "  where      10:10:50 at (0, 90)",
+  ]
+}
+
+const back_from_wing: Points = wing + [(0, 800)]
+
+test "Snipe and Stint: a boat may go back for a mark, and then pass the next" {
+  points = start + turning_at(860) + back_from_wing + windward + wing + leeward_from_wing
+  expect printed(triangle, points + beat_clear_of_windward)
+    == ["Boat: sailed the course", "  start      10:00:00", "  finish     10:16:20"]
+  expect printed(triangle, points + [(-200, 900)]) == [
+    "Boat: did not finish: missed the finish line",
+    "  start      10:00:00",
+    "  finish     none",
+    "  where      10:14:50 at (-200, 900)",
+  ]
+}
+
+test "Wigeon: a boat that moves on from a wrong rounding can still unwind it" {
+  wrong = start + windward.reversed() + [(0, 800)] + back_from_wing
+  points = wrong + windward + [(0, 880)] + windward + [(-500, 500)] + leeward_from_wing
+  expect printed(triangle, points + beat_clear_of_windward) == [
+    "Boat: wrong course: missed Wing (mark 2)",
+    "  start      10:00:00",
+    "  finish     10:21:20",
+    "  where      10:15:50 at (-500, 500)",
+    "  corrected  the wrong way past Windward (mark 1) at 10:03:07, unwound at 10:09:32",
+  ]
+}
