@@ -216,8 +216,6 @@ test "the first lasting mistake is blamed where it was made, on any lap" (
   expect judgment.start?.index == 0
   expect judgment.string.corrections.is_empty()
 
-  // If the course doesn't come back to the buoy, she may be nearest to it on the run home.
-  if race.is_leeward_above_line and not marks[lapse_at + 1..].has(marks[lapse_at]) { return }
   expect lapse_points.0 <= found.spot.index < lapse_points.1
 }
 
@@ -260,4 +258,56 @@ test "sailing the course without a start and retracing it changes neither blame 
   expect after.finish?.index == before.finish.map(spot => spot.index + detour.size)
   expect mistake.first_mistake(laid, retraced, after)?.fault
     == mistake.first_mistake(laid, direct, before)?.fault
+}
+
+type Passings = List<Lapse?> where it.size <= 3
+
+test "what a boat does at an old buoy on her way home doesn't move the blame" (
+  race: ClubRace,
+  lapse_number: u8,
+  // She turns short of a mark, and sails this many more.
+  onward: Reach,
+  // Then she goes by that buoy or the one before it, any number of times and on either side.
+  is_by_missed_mark: Bool,
+  passings: Passings,
+  // Last, she may go around any mark either way, and unwind that.
+  unwound: (u8, Lapse?)?,
+) {
+  marks = race.marks()
+  lapse_at = Int(lapse_number) % marks.size
+  last = min(lapse_at + onward, marks.size - 1)
+  var points: Points = [(10 * race.start, -5), (10 * race.start, 5)]
+  for index in 0..lapse_at { points += race.leg(index) }
+  points += race.leg(lapse_at, :turned_short)
+  turn = points.size - 1
+  for index in lapse_at + 1..=last { points += race.leg(index) }
+
+  // She hasn't moved on from the missed mark unless she has been to the next.
+  old_mark = if is_by_missed_mark and last > lapse_at { lapse_at } else { lapse_at - 1 }
+  if old_mark >= 0 {
+    for passing in passings { points += race.leg(old_mark, passing) }
+  }
+
+  if unwound is some((number, lapse)) {
+    out = race.leg(Int(number) % marks.size, lapse)
+    points += out + out.reversed() + [points[points.size - 1]]
+  }
+
+  sailed = track_through(points + race.finish())
+  laid = Course(plan_with(marks))
+  judgment = verdict.judge(laid, sailed)
+  if judgment.verdict is :review(_) { return }
+  expect judgment.verdict == :wrong(lapse_at + 1)
+
+  // Until she has moved on, a later approach to the mark may be her nearest.
+  if last == lapse_at and lapse_at < marks.size - 1 { return }
+  if unwound is not none and last == lapse_at { return }
+
+  // The rule for laps comes first, and goes by where she last passed the next mark.
+  if judgment.sailed_on is not none { return }
+  found = mistake.first_mistake(laid, sailed, judgment) else panic("she went wrong")
+  expect found.fault == :missed
+  expect turn - 1 <= found.spot.index <= turn
+  expect judgment.start?.index == 0
+  expect judgment.string.corrections.is_empty()
 }
