@@ -44,20 +44,21 @@ fn on_leg(course: Course, sailed: Track, judgment: Judgment, since: Spot) -> (Fa
     return (:undid, retreat.undone.spot)
   }
 
-  leg_end =
-    judgment.sailed_on else string.strays.first()?.spot else judgment.finish else sailed.last_spot()
-  stray =
-    string.strays.first() else return (:missed, sailed.nearest(plan.point(due), since, leg_end))
-
-  if stray.gate == due {
-    // Any other ray may run across the course, so a boat that passed its mark on the wrong side
-    // can cross it backward on a later leg.
-    if plan.is_sharp_turn(due) or due == plan.finish_position() { return (:wrong_way, stray.spot) }
-  } else if not sailed.goes_halfway(plan.point(due - 1), plan.point(due), since, stray.spot) {
-    // Coming around the last mark again looks the same on the string, whether she circled it or
-    // sailed a lap that left out the next. So it's judged by how far she went.
-    return (:extra_circle, stray.spot)
+  if string.strays.first() is some(stray) {
+    if stray.gate == due {
+      // Any other ray may run across the course, so a boat that passed its mark on the wrong side
+      // can cross it backward on a later leg.
+      if plan.is_sharp_turn(due) or due == plan.finish_position() {
+        return (:wrong_way, stray.spot)
+      }
+    } else if not sailed.goes_halfway(plan.point(due - 1), plan.point(due), since, stray.spot) {
+      // Coming around the last mark again looks the same on the string, whether she circled it or
+      // sailed a lap that left out the next. So it's judged by how far she went.
+      return (:extra_circle, stray.spot)
+    }
   }
 
-  (:missed, sailed.nearest(plan.point(due), since, leg_end))
+  leg_end =
+    judgment.sailed_on else string.strays.first()?.spot else judgment.finish else sailed.last_spot()
+  (:missed, judgment.approach else sailed.nearest(plan.point(due), since, leg_end))
 }

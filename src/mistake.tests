@@ -41,7 +41,10 @@ test "a mark passed on the wrong side is shown there, and not where its ray is c
 
 test "a boat that turns back is shown where she undoes a mark" {
   plan = plan_with([mark(:pass, 50, 500, :starboard), mark(:round, 0, 1000, :port)])
-  expect explained(plan, start + [(20, 900), (-40, 900)] + home) == "undid 1 at -40,500"
+  expect explained(plan, start + [(20, 800), (-40, 800)] + home) == "undid 1 at -40,500"
+
+  // From near the next mark, she's only sailing by.
+  expect explained(plan, start + [(20, 900), (-40, 900)] + home) == "missed 2 at 0,900"
 }
 
 test "a missing start is shown where she was early, or else where she came nearest after the gun" {

@@ -16,7 +16,8 @@ type Turns = List<Turn> where 1 <= it.size <= 8
 data Turn { buoy: BuoyNumber, side: Side, wander: Cell }
 type BuoyNumber = Int where 0 <= it < 4
 
-const radius = 12.0
+// This is near a mark, even on the shortest leg.
+const radius = 10.0
 
 fn marks_of(cells: [(Cell, Cell); 4], turns: [Turn]) -> List<Mark> {
   // The odd meters keep buoys apart, and mostly off each other's legs.
@@ -55,11 +56,11 @@ fn arc(from: Point, mark: Mark, angle: F64) -> Points {
 // What the boat does at one of the marks.
 type Slip = flawless | wrong_side | extra_circle | unwound
 
-// Returns the track, and how many of its points lead up to the end of the slip.
-fn sail(marks: [Mark], turns: [Turn], slip: Slip, slip_at: Int) -> (Points, Int) {
+// Returns the track, and for each mark, how many of its points lead up to where she leaves it.
+fn sail(marks: [Mark], turns: [Turn], slip: Slip, slip_at: Int) -> (Points, List<Int>) {
   corners = [at(0, 0)] + marks.map(mark => mark.buoy.point) + [at(0, 0)]
   first_side = corners[1].y.sign()
-  var points: Points = [(0, -first_side), (0, first_side)], slip_end = 0
+  var points: Points = [(0, -first_side), (0, first_side)], ends = List<Int>()
   for i, mark in marks {
     (from, here) = (corners[i], corners[i + 1])
     angle = sweep(from, mark, corners[i + 2])
@@ -87,11 +88,11 @@ fn sail(marks: [Mark], turns: [Turn], slip: Slip, slip_at: Int) -> (Points, Int)
         + arc(from, mark, angle)
     }
 
-    if i == slip_at { slip_end = points.size }
+    ends.push(points.size)
   }
 
   last_side = corners[marks.size].y.sign()
-  (points + [(0, last_side), (0, -last_side)], slip_end)
+  (points + [(0, last_side), (0, -last_side)], ends)
 }
 
 test "a boat is cleared just when the model sailed the course" (
@@ -109,14 +110,20 @@ test "a boat is cleared just when the model sailed the course" (
   slip_at = Int(slip_number) % marks.size
   if slip == :unwound and slip_at == marks.size - 1 { return }
 
-  (points, slip_end) = sail(marks, turns, slip, slip_at)
+  (points, ends) = sail(marks, turns, slip, slip_at)
   found = verdict.judge(laid, track_through(points)).verdict
   if found is :review(_) { return }
   expect (found == Verdict.sailed) == (slip is :flawless | :unwound)
 
   // A later leg can happen to unwind the slip, and so move the blame. Just after it, none has.
-  due = if slip == :wrong_side { slip_at + 1 } else { slip_at + 2 }
-  expect verdict.judge(laid, track_through(points[..slip_end])).verdict == :wrong(due)
+  due = if slip is :wrong_side | :unwound { slip_at + 1 } else { slip_at + 2 }
+  expect verdict.judge(laid, track_through(points[..ends[slip_at]])).verdict == :wrong(due)
+
+  // She had cut inside the mark and moved on, so going back counts once she passes the next.
+  if slip == :unwound {
+    passed_next = track_through(points[..ends[slip_at + 1]])
+    expect verdict.judge(laid, passed_next).verdict == :wrong(slip_at + 3)
+  }
 }
 
 // A club's race of two or three laps, each of them up and down or around a triangle.

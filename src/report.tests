@@ -58,6 +58,6 @@ test "each fault has its own words" {
   passing = plan_with([mark(:pass, 50, 500, :starboard), mark(:round, 0, 1000, :port)])
   expect headline_for(passing, start + [(80, 500)] + top_to_port + home)
     == "wrong course: the wrong side of 50,500 (mark 1), which has to be left to starboard"
-  expect headline_for(passing, start + below_top + home)
+  expect headline_for(passing, start + [(0, 800)] + home)
     == "wrong course: passed 50,500 (mark 1), but undid that by going back the same way"
 }

@@ -6,6 +6,7 @@ import ./geometry { Point }
 import ./helpers { Points, at, mark, plan_with, track_through }
 import ./picture
 import ./report
+import ./sailing_by
 import ./track { Fix, Track }
 import ./verdict { Judgment }
 
@@ -129,8 +130,30 @@ test "a detour that is retraced leaves the verdict as it was" (
     if gate.crossings([next_ray], away).any(crossing => not crossing.is_forward) { return }
   }
 
+  // How near the detour comes to a mark may decide the blame, as some of the way back may then be
+  // sailing by. But a wrong rounding on the way out still has to be unwound.
+  is_unwound = not after.string.strays.any(stray => fork <= stray.spot.index < outward.size)
+  for mark in 1..laid.plan.marks.size {
+    has_moved_on = moves_on(laid, points, mark) or moves_on(laid, retraced, mark)
+    if has_moved_on and comes_near_either(away, laid.plan, mark) and is_unwound { return }
+  }
+
   expect after.verdict == before.verdict
     or (after.verdict is :review(_) and before.verdict is :review(_))
+}
+
+fn moves_on(laid: Course, points: Points, mark: Int) -> Bool {
+  sailed = track_through(points)
+  counted = sailing_by.leave_out(laid, sailed, gate.crossings(laid.gates, sailed))
+  counted.approach(laid, sailed, mark) is not none
+}
+
+// Whether the detour comes near this mark or the next, as the distance between those two has it.
+fn comes_near_either(detour: Track, plan: Plan, mark: Int) -> Bool {
+  (buoy, next) = (plan.point(mark), plan.point(mark + 1))
+  (first, last) = (track.first_spot, detour.last_spot())
+  detour.first_near(buoy, next, first, last) is not none
+    or detour.first_near(next, buoy, first, last) is not none
 }
 
 // Whether the boat sailed on from a mark, and the detour comes as near to it as any of `sailed`

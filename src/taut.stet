@@ -46,7 +46,7 @@ pub fn TautString.is_slack(self) -> Bool { @due() <= 1 and @strays.is_empty() }
 
 pub fn TautString.start(self) -> Spot? { @passed.last_where(crossing => crossing.gate == 0)?.spot }
 
-fn undoes(later: Crossing, earlier: Crossing) -> Bool {
+pub fn undoes(later: Crossing, earlier: Crossing) -> Bool {
   later.gate == earlier.gate and later.is_forward != earlier.is_forward
 }
 

@@ -70,11 +70,7 @@ pub fn Track.first_touch(self, point: Point) -> Spot? {
 pub fn Track.nearest(self, point: Point, first: Spot, last: Spot) -> Spot {
   var nearest = first, least = @distance(first, point)
   for index in first.index..=last.index {
-    (from, to) = @step(index)
-    var spot = Spot { index, along: point.nearest_along(from.point, to.point) }
-    if spot.is_before(first) { spot = first }
-    if last.is_before(spot) { spot = last }
-
+    spot = @nearest_on_step(index, point, first, last)
     distance = @distance(spot, point)
     if distance.is_less_than(least) {
       nearest = spot
@@ -85,14 +81,32 @@ pub fn Track.nearest(self, point: Point, first: Spot, last: Spot) -> Spot {
   nearest
 }
 
-// Whether, from `first` to `last`, the boat gets more than half as far from `origin` as `goal` is.
-pub fn Track.goes_halfway(self, origin: Point, goal: Point, first: Spot, last: Spot) -> Bool {
-  leg = origin.to(goal)
-  halfway = Distance {
-    numerator: big.Integer.from_int(geometry.dot(leg, leg)),
-    denominator: big.Integer.from_int(4),
+fn Track.nearest_on_step(self, index: Size, point: Point, first: Spot, last: Spot) -> Spot {
+  (from, to) = @step(index)
+  spot = Spot { index, along: point.nearest_along(from.point, to.point) }
+  if spot.is_before(first) { first } else if last.is_before(spot) { last } else { spot }
+}
+
+// Near is at most a quarter as far from the point as `other` is. Returns a spot on the boat's first
+// visit that near from `first` to `last`, and no later than where that visit is nearest.
+pub fn Track.first_near(self, point: Point, other: Point, first: Spot, last: Spot) -> Spot? {
+  for index in first.index..=last.index {
+    // This rules out most steps without the cost of a Distance.
+    (from, to) = @step(index)
+    if not point.is_near_path(from.point, to.point, other) { continue }
+
+    spot = @nearest_on_step(index, point, first, last)
+    if not distance_between(point, other).divided_by(4).is_less_than(@distance(spot, point)) {
+      return spot
+    }
   }
 
+  none
+}
+
+// Whether, from `first` to `last`, the boat gets more than half as far from `origin` as `goal` is.
+pub fn Track.goes_halfway(self, origin: Point, goal: Point, first: Spot, last: Spot) -> Bool {
+  halfway = distance_between(origin, goal).divided_by(2)
   for index in first.index..last.index {
     if halfway.is_less_than(@distance(Spot { index, along: geometry.end }, origin)) { return true }
   }
@@ -108,6 +122,10 @@ pub fn distance_between(a: Point, b: Point) -> Distance {
     numerator: big.Integer.from_int(geometry.dot(a.to(b), a.to(b))),
     denominator: big.Integer.from_int(1),
   }
+}
+
+fn Distance.divided_by(self, parts: Int) -> Distance {
+  Distance { ..self, denominator: @denominator.mul(big.Integer.from_int(parts * parts)) }
 }
 
 pub fn Distance.is_less_than(self, other: Distance) -> Bool {

@@ -30,3 +30,23 @@ test "a time is found between fixes, or at the nearer end" {
   expect sailed.spot_at(0) == first_spot
   expect sailed.spot_at(121) == sailed.last_spot()
 }
+
+// This is small enough that a boat is often exactly a quarter of the way from a buoy.
+type Cell = Int where -8 <= it <= 8
+type Cells = List<(Cell, Cell)> where it.size > 0
+
+test "a boat comes near just when her nearest spot is within a quarter of the way" (
+  path: Cells,
+  other: (Cell, Cell),
+) {
+  // The larger scale reaches the edges of the map.
+  scale = each(1, 12_500_000)
+  sailed = track_through(path.map(((x, y)) => (scale * x, scale * y)))
+  (buoy, first, last) = (at(scale, 0), halfway(0), halfway(path.size - 1))
+  next = at(scale * other.0, scale * other.1)
+
+  least = sailed.distance(sailed.nearest(buoy, first, last), buoy)
+  four_times = Distance { ..least, numerator: least.numerator.mul(big.Integer.from_int(16)) }
+  expect (sailed.first_near(buoy, next, first, last) is none)
+    == distance_between(buoy, next).is_less_than(four_times)
+}

@@ -1,8 +1,8 @@
 // Decides whether a boat sailed the course.
 import ./course { Buoy, Course }
 import ./gate { Crossing }
-import ./geometry { Point }
 import ./laps
+import ./sailing_by { Counted }
 import ./taut { TautString }
 import ./track { Spot, Track }
 
@@ -22,6 +22,8 @@ pub data Judgment {
   // If she sailed on to another lap after her mistake, where she passed the next mark. The string
   // ends there.
   sailed_on: Spot?,
+  // If she moved on from the mark that's blamed, where she came nearest to it before that.
+  approach: Spot?,
 }
 
 pub fn judge(course: Course, sailed: Track) -> Judgment {
@@ -33,7 +35,7 @@ pub fn judge(course: Course, sailed: Track) -> Judgment {
 
   claim if result.verdict is :sailed { taut.crossed_in_order(result.racing) >= course.gates.size }
 
-  // The rule for laps leaves a cleared boat's string alone.
+  // The rules for blame leave a cleared boat's string alone.
   claim if result.verdict is :sailed {
     result.sailed_on is none and result.string == taut.pull_tight(course.gates.size, result.racing)
   }
@@ -44,14 +46,16 @@ pub fn judge(course: Course, sailed: Track) -> Judgment {
 
   var string = taut.pull_tight(course.gates.size, racing)
   is_finished = string.is_finished()
-  var sailed_on: Spot? = none
+  var sailed_on: Spot? = none, approach: Spot? = none
   if not is_finished {
     race = since_fresh_start(course.gates.size, racing)
     if laps.first_sailed_on(course, sailed, race) is some(found) {
       string = found.string
       sailed_on = found.spot
     } else {
-      string = with_true_start(course, sailed, race)
+      counted = sailing_by.leave_out(course, sailed, race)
+      string = with_true_start(course, sailed, counted)
+      approach = counted.approach(course, sailed, string.due())
     }
   }
 
@@ -65,7 +69,7 @@ pub fn judge(course: Course, sailed: Track) -> Judgment {
 
   start = string.start()
   finished = finish(course.plan.finish_position(), string, racing)
-  Judgment { verdict, start, finish: finished, early, racing, string, sailed_on }
+  Judgment { verdict, start, finish: finished, early, racing, string, sailed_on, approach }
 }
 
 fn first_touch(buoys: [Buoy], sailed: Track) -> Touch? {
@@ -103,8 +107,9 @@ fn since_fresh_start(gate_count: Size, crossings: [Crossing]) -> [Crossing] {
 
 // It takes some care to tell whether and when a boat that didn't finish started, since she may have
 // crossed the start line later in the race. Returns the string to blame her by.
-fn with_true_start(course: Course, sailed: Track, crossings: [Crossing]) -> TautString {
+fn with_true_start(course: Course, sailed: Track, counted: Counted) -> TautString {
   gate_count = course.gates.size
+  crossings = counted.crossings
   string = taut.pull_tight(gate_count, crossings)
 
   // If she'd have got further with a free start, she set off around the course without one.
@@ -114,18 +119,19 @@ fn with_true_start(course: Course, sailed: Track, crossings: [Crossing]) -> Taut
   // If she never got to the first mark, coming home over the line doesn't undo or renew her start.
   if string.is_slack()
       and excused.is_slack()
-      and start_toward(course.plan.point(1), sailed, crossings) is some(start) {
+      and start_toward_first_mark(course, sailed, counted) is some(start) {
     return taut.with_start(gate_count, start, crossings)
   }
 
   string
 }
 
-// Returns the start from which the boat got nearest to the mark.
-fn start_toward(mark: Point, sailed: Track, crossings: [Crossing]) -> Crossing? {
-  starts = crossings.filter(crossing => crossing.gate == 0 and crossing.is_forward)
+// Returns the start from which the boat got nearest to the mark, before she moved on from it.
+fn start_toward_first_mark(course: Course, sailed: Track, counted: Counted) -> Crossing? {
+  starts = counted.crossings.filter(crossing => crossing.gate == 0 and crossing.is_forward)
   first = try starts.first()
-  nearest = sailed.nearest(mark, first.spot, sailed.last_spot())
+  nearest = counted.approach(course, sailed, 1)
+    else sailed.nearest(course.plan.point(1), first.spot, sailed.last_spot())
   starts.last_where(start => start.spot.is_before(nearest)) else first
 }
 

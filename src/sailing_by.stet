@@ -1,0 +1,137 @@
+// Tells when a boat is only sailing by the buoy of a mark that she has moved on from.
+//
+// The string can't tell: until she passes the next mark, it takes whatever she does at that buoy
+// for going back to it.
+import ./course { Course }
+import ./gate { Crossing }
+import ./taut { TautString }
+import ./track { Spot, Track }
+
+// The crossings that count for or against their marks. For each mark that she moved on from,
+// `departures` has how she did.
+pub type Counted { pub readonly crossings: List<Crossing>, departures: Map<Int, Departure> }
+
+// She came near a mark, and then moved on by coming near the next. `string` ends there.
+type Departure { came_near: Spot, moved_on: Spot, string: TautString }
+
+// Leaves out the crossings that a boat made in sailing by. She mustn't have finished the course.
+pub fn leave_out(course: Course, sailed: Track, crossings: [Crossing]) -> Counted {
+  var counted = copy crossings, departures = Map<Int, Departure>()
+  for mark in 1..course.plan.marks.size {
+    left = departure(course, sailed, counted, mark) else continue
+    counted = left.counted(course, sailed, counted, mark)
+    departures[mark] = left
+  }
+
+  // This only decides the blame, and never clears her.
+  if taut.pull_tight(course.gates.size, counted).is_finished() {
+    return Counted { crossings: copy crossings, departures: Map() }
+  }
+
+  Counted { crossings: counted, departures }
+}
+
+// If the boat moved on from the mark, returns where she came nearest to it before that.
+pub fn Counted.approach(self, course: Course, sailed: Track, mark: Int) -> Spot? {
+  left = try @departures.get(mark)
+  sailed.nearest(course.plan.point(mark), left.came_near, left.moved_on)
+}
+
+// Returns none if she never moved on from the mark, or did so with a mistake there to unwind.
+fn departure(course: Course, sailed: Track, crossings: [Crossing], mark: Int) -> Departure? {
+  buoy = (try course.plan.mark(mark)).buoy.point
+  next = (try course.plan.mark(mark + 1)).buoy.point
+  var string = taut.pull_tight(course.gates.size, [])
+  var since = track.first_spot, came_near: Spot? = none
+
+  // She's followed from each crossing to the next, so that it's exact which of them came first.
+  for index in 0..=crossings.size {
+    until = crossings.get(index)?.spot else sailed.last_spot()
+    if came_near is none and string.due() >= mark {
+      came_near = sailed.first_near(buoy, next, since, until)
+      since = came_near else since
+    }
+
+    if came_near is some(near) and sailed.first_near(next, buoy, since, until) is some(moved_on) {
+      strays = string.strays.filter(stray => stray.gate == mark)
+      if strays.is_empty() { return Departure { came_near: near, moved_on, string } }
+
+      // A proper rounding is a stray too, if she has the mark before to unwind. She has to come
+      // back to this one in any case, and may move on then.
+      is_proper = string.due() == mark and strays.size == 1 and strays[0].is_forward
+      if not is_proper { return none }
+      came_near = none
+    }
+
+    if crossings.get(index) is some(crossing) { string.add(crossing) }
+    since = until
+  }
+
+  none
+}
+
+// Returns the crossings without those of the mark's ray that she made since moving on, and didn't
+// follow by passing the next mark.
+fn Departure.counted(
+  self,
+  course: Course,
+  sailed: Track,
+  crossings: [Crossing],
+  mark: Int,
+) -> List<Crossing> {
+  first = crossings.partition_point(crossing => crossing.spot.is_before(@moved_on))
+  later = crossings[first..]
+
+  // Follow her on around the course, with no more heed to this mark once she has passed it.
+  var string = @string, onward = copy crossings[..first], is_in_turn = List<Bool>()
+  for crossing in later {
+    is_in_turn.push(string.due() <= mark + 2)
+    if crossing.gate == mark and @string.due() > mark { continue }
+    string.add(crossing)
+    onward.push(crossing)
+  }
+
+  // She can undo a pass of the next mark, but not by sailing by that buoy too. So it's enough that
+  // a pass stands when she moves on from there, when that mark's turn is over, or in the end.
+  var counts = later.map(crossing => crossing.gate != mark)
+  if departure(course, sailed, onward, mark + 1) is some(next) {
+    count_before_passes(edit counts, later, mark, i => later[i].spot.is_before(next.moved_on))
+  }
+
+  count_before_passes(edit counts, later, mark, i => is_in_turn[i])
+  count_before_passes(edit counts, later, mark, _ => true)
+
+  var counted = copy crossings[..first]
+  for index, crossing in later {
+    if counts[index] { counted.push(crossing) }
+  }
+
+  counted
+}
+
+// Counts each crossing of the mark's ray after which she passes the next mark. That's when the rest
+// of her track, pulled tight around the two, crosses the next ray forward. So a detour that she
+// unwinds isn't a pass. Only the crossings of the next ray whose index `is_heeded` are looked at.
+fn count_before_passes(
+  edit counts: [Bool],
+  crossings: [Crossing],
+  mark: Int,
+  is_heeded: fn(Size) -> Bool,
+) {
+  var rest = List<Size>(), passes = 0
+  for index, crossing in reverse crossings {
+    is_next = crossing.gate == mark + 1 and is_heeded(index)
+    if crossing.gate != mark and not is_next { continue }
+    if passes > 0 { counts[index] = true }
+
+    if rest.last() is some(following) and taut.undoes(crossings[following], crossing) {
+      // If what she unwinds counts, so does the unwinding.
+      if counts[index] { counts[following] = true }
+      if is_next and not crossing.is_forward { passes -= 1 }
+      _ = rest.pop()
+    } else {
+      if is_next and crossing.is_forward { passes += 1 }
+      rest.push(index)
+    }
+  }
+}
