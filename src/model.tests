@@ -185,6 +185,15 @@ fn ClubRace.unwound(self, index: Int, reach: Int) -> Points {
   out + out.reversed()
 }
 
+// She goes twice around a mark and on around `reach` more, and then retraces all but the first
+// time.
+fn ClubRace.circled(self, index: Int, reach: Int) -> Points {
+  rounding = @leg(index)
+  var out = copy rounding
+  for later in index + 1..min(index + 1 + reach, @marks().size) { out += @leg(later) }
+  rounding + out + out.reversed() + [rounding[rounding.size - 1]]
+}
+
 type Reach = Int where 0 <= it <= 4
 
 test "the first lasting mistake is blamed where it was made, on any lap" (
@@ -272,6 +281,8 @@ type Passings = List<Lapse?> where it.size <= 3
 test "what a boat does at an old buoy on her way home doesn't move the blame" (
   race: ClubRace,
   lapse_number: u8,
+  // She may unwind a wrong rounding or an extra circle at an earlier mark, from this many beyond.
+  earlier: (u8, Bool, Reach)?,
   // She turns short of a mark, and sails this many more.
   onward: Reach,
   // Then she goes by that buoy or the one before it, any number of times and on either side.
@@ -284,7 +295,20 @@ test "what a boat does at an old buoy on her way home doesn't move the blame" (
   lapse_at = Int(lapse_number) % marks.size
   last = min(lapse_at + onward, marks.size - 1)
   var points: Points = [(10 * race.start, -5), (10 * race.start, 5)]
-  for index in 0..lapse_at { points += race.leg(index) }
+  for index in 0..lapse_at {
+    if earlier is some((number, is_circle, reach)) and Int(number) % lapse_at == index {
+      // If she moved on with that still to unwind, sailing by the same buoy would count.
+      beyond = if index == lapse_at - 1 { 0 } else { reach }
+      points += if is_circle {
+        race.circled(index, beyond)
+      } else {
+        race.unwound(index, beyond) + race.leg(index)
+      }
+    } else {
+      points += race.leg(index)
+    }
+  }
+
   points += race.leg(lapse_at, :turned_short)
   turn = points.size - 1
   for index in lapse_at + 1..=last { points += race.leg(index) }
@@ -314,6 +338,9 @@ test "what a boat does at an old buoy on her way home doesn't move the blame" (
   if judgment.sailed_on is not none { return }
   found = mistake.first_mistake(laid, sailed, judgment) else panic("she went wrong")
   expect found.fault == :missed
+
+  // Unwinding may take her back over the start line, or nearer to the mark than her lapse did.
+  if earlier is not none { return }
   expect turn - 1 <= found.spot.index <= turn
   expect judgment.start?.index == 0
   expect judgment.string.corrections.is_empty()

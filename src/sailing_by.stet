@@ -47,20 +47,14 @@ fn departure(course: Course, sailed: Track, crossings: [Crossing], mark: Int) ->
   // She's followed from each crossing to the next, so that it's exact which of them came first.
   for index in 0..=crossings.size {
     until = crossings.get(index)?.spot else sailed.last_spot()
-    if came_near is none and string.due() >= mark {
+    if came_near is none and has_come_due(string, mark) {
       came_near = sailed.first_near(buoy, next, since, until)
       since = came_near else since
     }
 
     if came_near is some(near) and sailed.first_near(next, buoy, since, until) is some(moved_on) {
-      strays = string.strays.filter(stray => stray.gate == mark)
-      if strays.is_empty() { return Departure { came_near: near, moved_on, string } }
-
-      // A proper rounding is a stray too, if she has the mark before to unwind. She has to come
-      // back to this one in any case, and may move on then.
-      is_proper = string.due() == mark and strays.size == 1 and strays[0].is_forward
-      if not is_proper { return none }
-      came_near = none
+      if string.strays.any(stray => stray.gate == mark) { return none }
+      return Departure { came_near: near, moved_on, string }
     }
 
     if crossings.get(index) is some(crossing) { string.add(crossing) }
@@ -68,6 +62,12 @@ fn departure(course: Course, sailed: Track, crossings: [Crossing], mark: Int) ->
   }
 
   none
+}
+
+// A mark isn't due while she has a circle around the one before it to unwind. Going back for that
+// would otherwise be moving on, on a course that returns to the same buoy.
+fn has_come_due(string: TautString, mark: Int) -> Bool {
+  string.due() >= mark and string.strays.first()?.gate != mark - 1
 }
 
 // Returns the crossings without those of the mark's ray that she made since moving on, and didn't

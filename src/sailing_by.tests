@@ -124,3 +124,89 @@ test "Wigeon: a boat that moves on from a wrong rounding can still unwind it" {
     "  corrected  the wrong way past Windward (mark 1) at 10:03:07, unwound at 10:09:32",
   ]
 }
+
+fn headline(marks: Str, points: Points) -> Text { printed(marks, points)[0].trim_prefix("Boat: ") }
+
+const gone_back: Points = start + turning_at(860) + back_from_wing + windward
+
+test "the limit: a boat that goes back, and never passes the next mark, is blamed for the first" {
+  points = gone_back + [(-500, 500)] + leeward_from_wing + beat_clear_of_windward
+  lines = printed(triangle, points)
+  expect lines[0] == "Boat: wrong course: missed Windward (mark 1)"
+  expect lines[3..] == ["  where      10:02:20 at (0, 860)"]
+}
+
+test "a boat that goes back and gets the mark wrong is blamed for that, once she passes the next" {
+  wrong_way = start + turning_at(860) + back_from_wing + windward.reversed() + [(0, 800)]
+  expect headline(triangle, wrong_way) == "did not finish: missed Windward (mark 1)"
+  expect headline(triangle, wrong_way + wing)
+    == "wrong course: the wrong side of Windward (mark 1), which has to be left to port"
+}
+
+test "a rounding of the next mark that's unwound isn't a pass, whichever way it goes" {
+  sailed_by = first_lap + turning_at(860) + back_around_leeward + [(0, 800)]
+  expect headline(sausage, sailed_by + windward.reversed() + windward)
+    == "did not finish: missed Windward (mark 3)"
+  expect headline(sausage, sailed_by + windward + windward.reversed())
+    == "wrong course: passed Windward (mark 3), but undid that by going back the same way"
+}
+
+test "a pass of the next mark stands when she later sails by that buoy too" {
+  by_wing: Points = [(0, 160)] + wing.reversed()
+  expect headline(triangle, gone_back + wing + by_wing) == "did not finish: missed Leeward (mark 3)"
+}
+
+test "it also stands when her way home crosses the rays of marks that she passed far off" {
+  channel = """
+    buoy Rock 300 400
+    buoy Ledge 300 700
+    pass Rock starboard
+    pass Ledge starboard
+    round Windward port
+    finish Pin Committee
+    """
+  wrong_side: Points = [(320, 400), (320, 680), (320, 300)]
+  points = start + wrong_side + [(280, 300), (280, 700)] + windward + [(-200, -20)]
+  expect headline(channel, points) == "did not finish: missed the finish line"
+}
+
+test "a wrong rounding that's unwound after she has moved on leaves no trace" {
+  out = back_around_leeward + windward + [(-20, 200)]
+  rest = windward + leeward + turning_at(860)
+  points = first_lap + turning_at(860) + out + out.reversed() + rest
+  expect headline("round Windward port\nround Leeward port\n{sausage}", points)
+    == "did not finish: missed Windward (mark 5)"
+}
+
+test "a mistake that's unwound late doesn't keep the rule from the marks after it" {
+  wrong_way = windward.reversed() + [(0, 200)]
+  unwound_first = wrong_way + wrong_way.reversed() + [(0, 880)] + windward
+
+  // This one rounds Leeward and comes near Windward, before she goes back to unwind her circle.
+  circle = [(0, 880)] + windward + leeward + [(0, 800)]
+  unwound_circle = windward + circle + circle.reversed()
+
+  points = start + each(unwound_first, unwound_circle) + leeward + turning_at(860)
+  expect headline(sausage, points + run_by_leeward) == "wrong course: missed Windward (mark 3)"
+}
+
+test "a boat that moves on from an extra circle isn't only sailing by" {
+  circled = start + windward + [(0, 880)] + windward + [(-500, 500)]
+  expect headline(triangle, circled) == "wrong course: an extra circle around Windward (mark 1)"
+  lines = printed(triangle, circled + windward.reversed())
+  expect lines[0] == "Boat: did not finish: missed Wing (mark 2)"
+  expect lines[4].starts_with("  corrected  an extra circle around Windward (mark 1)")
+}
+
+test "coming near a mark before it's due isn't moving on from it" {
+  // She beats by Leeward to Windward, rounds both, and retires.
+  expect headline(sausage, first_lap) == "did not finish: missed Windward (mark 3)"
+}
+
+test "crossing the start line after she has moved on neither undoes nor renews her start" {
+  below_line: Points = each([(0, -20), (200, -20)], [(-200, -20), (0, -20)])
+  by_windward: Points = [(30, 900), (0, 930), (0, 1020)]
+  lines = printed(triangle, start + turning_at(860) + wing + below_line + by_windward)
+  expect lines[..2] == ["Boat: wrong course: missed Windward (mark 1)", "  start      10:00:00"]
+  expect lines[3] == "  where      10:02:20 at (0, 860)"
+}

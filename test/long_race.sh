@@ -1,7 +1,7 @@
 #!/bin/sh
-# Runs the built program on three tracks of nearly a million points: 25 laps of a 10 km square, with
+# Runs the built program on four tracks of about a million points: 25 laps of a 10 km square, with
 # a fix at every meter and every second. One boat cuts the first corner on every lap, and one only
-# on the last lap but one.
+# on the last lap but one. Another cuts it on the last lap, and sails by it after finishing.
 set -eu
 
 awk 'BEGIN {
@@ -12,9 +12,10 @@ awk 'BEGIN {
   print "finish Pin Committee"
 }' > course.txt
 
-# The argument matches the laps, counted from 0, on which the boat turns west 20 m early.
+# The first argument matches the laps, counted from 0, on which the boat turns west 20 m early. The
+# second is how far north she goes in the end.
 track() {
-  awk -v short="$1" '
+  awk -v short="$1" -v north="$2" '
     function sail(to_x, to_y) {
       while (x != to_x || y != to_y) {
         x += (to_x > x) - (to_x < x); y += (to_y > y) - (to_y < y); t++
@@ -27,16 +28,17 @@ track() {
         top = lap ~ short ? 9980 : 10000
         sail(10000, top); sail(0, top); sail(0, 0); sail(10000, 0)
       }
-      sail(10000, 5010)
+      sail(10000, north)
     }'
 }
 
-track none > Wide.csv
-track . > Short.csv
-track 23 > Late.csv
+track none 5010 > Wide.csv
+track . 5010 > Short.csv
+track 23 5010 > Late.csv
+track 24 10100 > Home.csv
 
 code=0
-"$PROGRAM" course.txt Wide.csv Short.csv Late.csv > results.txt || code=$?
+"$PROGRAM" course.txt Wide.csv Short.csv Late.csv Home.csv > results.txt || code=$?
 [ "$code" = 1 ] || { echo "expected exit code 1, but got $code"; exit 1; }
 diff - results.txt <<'END'
 Wide: sailed the course
@@ -53,4 +55,9 @@ Late: wrong course: missed NE (mark 93)
   finish     277:46:10
   where      256:56:40 at (9990, 9980)
   picture    pictures/Late.svg
+Home: wrong course: missed NE (mark 97)
+  start      00:00:10
+  finish     277:46:10
+  where      268:03:20 at (9990, 9980)
+  picture    pictures/Home.svg
 END
