@@ -215,6 +215,17 @@ test "going back over a downwind finish doesn't spoil the start of a boat like S
   expect headline(inner_laps, rehearsal + course) == "did not start: missed the start line"
 }
 
+test "a boat like Skua that doesn't start afterward still hasn't started" {
+  (marks, course) = each(
+    (triangle, triangle_lap + finish),
+    (inner_laps, windward + [(-20, 180), (20, 180)] + windward + home),
+  )
+  around: Points = [(200, -20), (200, 20)] + course
+  afterward = each(Points(), short_of_windward, windward_wrong_way, windward)
+  expect headline(marks, around + around.reversed() + afterward)
+    == "did not start: missed the start line"
+}
+
 test "a boat that starts, goes back, and then sails and retraces the course has undone mark 1" {
   around: Points = [(0, -5), (200, -5), (200, 20)] + triangle_lap + [(20, -20), (20, 0)]
   expect headline(triangle, start + around + around.reversed())

@@ -49,11 +49,11 @@ pub fn judge(course: Course, sailed: Track) -> Judgment {
   var sailed_on: Spot? = none, approach: Spot? = none
   if not is_finished {
     race = since_fresh_start(course.gates.size, racing)
-    if laps.first_sailed_on(course, sailed, race) is some(found) {
+    if laps.first_sailed_on(course, sailed, race else racing) is some(found) {
       string = found.string
       sailed_on = found.spot
     } else {
-      counted = sailing_by.leave_out(course, sailed, race)
+      counted = sailing_by.leave_out(course, sailed, race else [])
       string = with_true_start(course, sailed, counted)
       approach = counted.approach(course, sailed, string.due())
     }
@@ -85,9 +85,10 @@ fn first_touch(buoys: [Buoy], sailed: Track) -> Touch? {
   first
 }
 
-// A boat may sail the whole course without a start, and then retrace it. Going back over the finish
-// line can look like a start, and the rest like mistakes, so her race begins at her next start.
-fn since_fresh_start(gate_count: Size, crossings: [Crossing]) -> [Crossing] {
+// A boat may sail the whole course without a start, and then retrace it. Her turn at the line can
+// look like a start, and the way back like mistakes, so her race begins at her next start after
+// that. Returns none if she has no such start.
+fn since_fresh_start(gate_count: Size, crossings: [Crossing]) -> [Crossing]? {
   var excused = taut.with_free_start(gate_count, []), has_finished = false, first = 0
   for index, crossing in crossings {
     if crossing.gate != 0 {
@@ -100,8 +101,10 @@ fn since_fresh_start(gate_count: Size, crossings: [Crossing]) -> [Crossing] {
     }
   }
 
+  if has_finished { return none }
+
   // This only decides the blame, and never clears her.
-  if taut.pull_tight(gate_count, crossings[first..]).is_finished() { return crossings }
+  if taut.pull_tight(gate_count, crossings[first..]).is_finished() { return none }
   crossings[first..]
 }
 
