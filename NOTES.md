@@ -1,21 +1,23 @@
 # Notes
 
 ## Open questions
-- **Has a boat sailed on if she never came near the mark?** Going around the next buoy on a wide tack, or on the way back to start again, looks just like leaving the mark out, and a mark that she then rounds properly mustn't be blamed. So here the rest of her race has to bear it out (see Laps). One that does that and is also exactly a lap short can't be told from one that left the mark out, and is blamed for that.
+- **Should the rule for sailing by come back once a wrong rounding is unwound?** A boat that moves on with one still to unwind is outside the rule for that mark for the rest of her race. So if she unwinds it, rounds properly, misses the next mark and then sails by the first, she can still be told that she undid it. Her other marks are under the rule.
+- **Should a boat be cleared that retraces a course through a downwind finish, and then sails it properly?** Going back over that line is a start, so the rest of her way back counts as wrong roundings. She isn't cleared, and gets `did not start`. If she then misses a mark instead, she's blamed for that.
 
 ## Rules that must always hold
 1. No boat is cleared unless she started, passed every mark in order on its required side, and finished.
 2. A boat that sailed the course is never called wrong.
-3. A wrong rounding that is fully unwound leaves no trace in the verdict, also for a boat that goes wrong later.
+3. A wrong rounding that is fully unwound leaves no trace in the verdict, also for a boat that goes wrong later. How near she came to a mark may decide the blame, but that rounding may not.
 4. Adding points along the same track never changes the result.
 5. A track that passes exactly through a buoy is sent for human review, and no other track is.
-6. The rule for laps never changes which boats are cleared or sent for review, or what's printed for a cleared boat.
-7. That rule never blames a mark that a boat passed properly in its turn and didn't undo, whatever the shape of the course.
+6. The rules for laps and for sailing by never change which boats are cleared or sent for review, or what's printed for a cleared boat.
+7. The rule for laps never blames a mark that a boat passed properly in its turn and didn't undo, whatever the shape of the course.
 
 ## Other rules
 Starting and finishing
 - A boat that's over the line at the gun has to come back and cross it. Being exactly on the line isn't over it.
-- If she crosses the start line several times before the first mark, the last counts. If she never gets past that mark, the start from which she came nearest to it counts.
+- If she crosses the start line several times before the first mark, the last counts. If she never gets past that mark, the start from which she came nearest to it counts, leaving aside what she did after moving on from it.
+- A boat that sails the whole course without a start, and retraces all of it, is judged from her next start.
 - With no `gun`, the whole track counts, so a warm-up around the first mark can be taken for the race.
 - She finishes on reaching the finish line with the course complete, and nothing later undoes that. Until then she can correct a mistake, even if she has crossed the line.
 - A boat that started and went wrong is given her last crossing of the finish line after the last mark that she got right before her first mistake.
@@ -28,16 +30,22 @@ Marks
 - A course is refused if a leg has no length or runs along its start or finish line, if a `pass` mark isn't strictly further along its leg than the one before, or if a mark's ray meets the ray or line next to it. There's no instruction for a gate, where a boat may round either of two marks.
 
 Mistakes
-- Unless she sailed on to another lap, the mark that's blamed is the first that the tight string doesn't pass properly.
+- Unless she sailed on to another lap, the mark that's blamed is the first that the tight string doesn't pass properly, with what she did in sailing by left out.
 - A mark that wasn't passed is `missed` if the course turns there by a right angle or more, or if the boat didn't finish. Otherwise it's `the wrong side`. The place given is where she came nearest to it.
 - Coming around the same mark twice is `an extra circle` if the boat stayed within half the next leg's length of it, and otherwise means that she missed the next mark.
 - `corrected` lists wrong-way roundings and extra circles that were unwound. Going back for a mark that was skipped leaves nothing to cancel, so it isn't listed.
 
 Laps
 - The marks in between count from where she came nearest to the mark. What she did around them before that was out of their turn.
-- Her distance from the mark there is compared with that of the lap's furthest buoy. Within half of it, she can have sailed on, and at all of it or more she can't. Between the two, she has only if she then gets every mark right and finishes, and would otherwise be a lap short. Coming around the buoy that she has just rounded doesn't count from that far off.
+- Her distance from the mark there is compared with that of the lap's furthest buoy. Within half of it, she can have sailed on, and at all of it or more she can't. Between the two, she has only if she then gets every mark right and finishes, and would otherwise be a lap short. Coming around the buoy that she has just rounded doesn't count from that far off. A boat that goes around the next buoy on a wide tack, and is also exactly a lap short, can't be told from one that left the mark out, and is blamed for that.
 - Going back past an earlier mark, after the one that she missed, doesn't move the blame to it.
 - A boat that sailed on gets `corrected` lines only for what she unwound before passing the next mark.
+
+Sailing by
+- A pass of the second mark that she unwinds isn't one, and nor is unwinding a wrong rounding of it. Sailing by that buoy later doesn't take a pass away.
+- If something that she did at the first buoy counts, so does retracing it.
+- A mark isn't due while she has an extra circle around the one before it to unwind.
+- Cutting inside a mark, or going by a `pass` mark on the wrong side, is a miss. It leaves nothing to unwind, so the rule applies.
 
 Files
 - A bad track is reported, and the other boats are still checked. A bad course, or two tracks with the same name, stops the run.
