@@ -117,20 +117,20 @@ test "a boat is cleared just when the model sailed the course" (
 
   // A later leg can happen to unwind the slip, and so move the blame. Just after it, none has.
   due = if slip is :wrong_side | :unwound { slip_at + 1 } else { slip_at + 2 }
-  expect is_blamed(laid, points[..ends[slip_at]], due)
+  expect is_blamed(laid, turns, points[..ends[slip_at]], due)
 
   // She had cut inside the mark and moved on, so going back counts once she passes the next.
   if slip == :unwound {
-    expect is_blamed(laid, points[..ends[slip_at + 1]], slip_at + 3)
+    expect is_blamed(laid, turns, points[..ends[slip_at + 1]], slip_at + 3)
   }
 }
 
-// A boat that stops partway may, by chance, have crossed every later ray and the finish in order.
-// She can't be told from one that left out an earlier mark and finished (see Laps in NOTES.md).
-fn is_blamed(laid: Course, points: [(Int, Int)], gate: Int) -> Bool {
+// A boat that wanders around the next mark, and later stops, can't always be told from one that
+// left a mark out and sailed on (see Laps in NOTES.md). Then the leg where she wandered is blamed.
+fn is_blamed(laid: Course, turns: [Turn], points: [(Int, Int)], gate: Int) -> Bool {
   judgment = verdict.judge(laid, track_through(points))
   judgment.verdict == :wrong(gate)
-    or (judgment.sailed_on is not none and judgment.finish is not none)
+    or (judgment.sailed_on is not none and turns[judgment.string.due() - 1].wander != 0)
 }
 
 // A club's race of two or three laps, each of them up and down or around a triangle.
