@@ -17,6 +17,22 @@ pub data Plan { buoys: List<Buoy>, gun: Time?, start: Line, marks: List<Mark>, f
 // The gates are the start line, a ray from each mark, and the finish line. A gate never meets the
 // next, or a boat could get past both at once, or cross them in the wrong order.
 pub type Course { pub readonly plan: Plan, pub readonly gates: List<Gate> }
+  claim @gates.size == @plan.marks.size + 2
+  claim every i, drawn in @gates { @plan.calls_for(i, drawn) }
+  claim every i in 1..@gates.size { @gates[i - 1].is_apart_from(@gates[i]) }
+
+// The gate is the line, or a ray from the mark, that the club put at this position.
+pub spec fn Plan.calls_for(self, position: Int, drawn: Gate) -> Bool {
+  if 1 <= position <= @marks.size {
+    mark = @marks[position - 1]
+    return drawn.shape == :ray and drawn.buoy == mark.buoy.point and drawn.side == mark.side
+  }
+
+  (a, b) = if position == 0 { @start.ends } else { @finish.ends }
+  drawn.shape == (if position == 0 { Shape.start_line } else { Shape.finish_line })
+    and drawn.buoy == a.point
+    and drawn.direction == a.point.to(b.point)
+}
 
 pub table Flaw | message: Str {
   no_line      | "the ends of the line are in the same place"

@@ -1,5 +1,5 @@
 // A gate is what a boat has to cross: a ray drawn from a mark, or a line between two buoys.
-part gate_proofs
+part gate_proofs, meeting_proofs
 
 import ./geometry { Fraction, Point, Vector, cross, dot }
 import ./track { Spot, Track }
@@ -12,6 +12,9 @@ pub type Shape = ray | start_line | finish_line
 // A gate reaches from its buoy in `direction`: without end for a ray, and exactly that far for a
 // line. A boat crosses it forward if she leaves the buoy on `side`.
 pub data Gate { shape: Shape, buoy: Point, direction: Vector, side: Side }
+  where direction.x != 0 or direction.y != 0,
+    shape == :ray
+      or max((buoy.x + direction.x).abs(), (buoy.y + direction.y).abs()) <= geometry.max_coordinate
 
 pub fn Gate.far_end(self) -> Point? {
   if @shape == :ray { return none }
@@ -58,8 +61,36 @@ fn Gate.contains_end_of(self, other: Gate) -> Bool {
   @contains(other.buoy) or (other.far_end() is some(far_end) and @contains(far_end))
 }
 
+// A place in the water that needn't be at whole meters: (x / scale, y / scale).
+pub spec data Place { x: Int, y: Int, scale: Int }
+
+// The place is `out / place.scale` times `direction` from the buoy, and the gate reaches that far.
+pub spec fn Gate.has_at(self, place: Place, out: Int) -> Bool {
+  place.scale > 0
+    and 0 <= out
+    and (@shape == :ray or out <= place.scale)
+    and place.x == @buoy.x * place.scale + @direction.x * out
+    and place.y == @buoy.y * place.scale + @direction.y * out
+}
+
+pub spec data Meeting { place: Place, out: Int, other_out: Int }
+
+pub spec fn Gate.meets_at(self, other: Gate, meeting: Meeting) -> Bool {
+  @has_at(meeting.place, meeting.out) and other.has_at(meeting.place, meeting.other_out)
+}
+
+pub spec fn Gate.is_apart_from(self, other: Gate) -> Bool {
+  every meeting: Meeting { not @meets_at(other, meeting) }
+}
+
 // Whether the two gates have any point in common.
 pub fn Gate.meets(self, other: Gate) -> Bool {
+  claim result == not @is_apart_from(other)
+
+  proof meetings_are_found(self, other)
+  proof found_ends_are_meetings(self, other)
+  proof found_ends_are_meetings(other, self)
+  proof found_crossing_is_a_meeting(self, other)
   if cross(@direction, other.direction) == 0 {
     return @contains_end_of(other) or other.contains_end_of(self)
   }
