@@ -103,9 +103,24 @@ fn Leg.begins_lap(
   // A boat that has never been near the mark may only be making an extra circle. Or she may be
   // tacking wide, or going back to start again, so the rest of her race has to bear a lap out.
   was_near = not sailed.goes_halfway(buoy, far_end, approach, approach)
+    and not @was_setting_out(course, sailed, approach, crossings)
   if not was_near and plan.point(@mark + 1) == plan.point(@mark - 1) { return false }
   onward = @string_around_lap(course, crossings, index) else return false
   was_near or explains_race(onward, crossings)
+}
+
+// A short leg is near its mark from the beginning, so that's no sign that a boat has missed it.
+// Returns whether her approach was no nearer the leg's end than its beginning, and she got there.
+fn Leg.was_setting_out(
+  self,
+  course: Course,
+  sailed: Track,
+  approach: Spot,
+  crossings: [Crossing],
+) -> Bool {
+  to_go = sailed.distance(approach, course.plan.point(@mark))
+  gone = sailed.distance(approach, course.plan.point(@mark - 1))
+  not to_go.is_less_than(gone) and taut.pull_tight(course.gates.size, crossings).due() > @mark
 }
 
 // Returns the furthest buoy that the course visits before it comes back.

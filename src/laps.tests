@@ -256,3 +256,43 @@ test "a mark to pass is blamed on its own lap, and isn't blamed for the mark aft
   expect headline(marks, start + short_of_windward + leeward + sausage_lap + finish)
     == "wrong course: missed Windward (mark 2)"
 }
+
+// The first leg to Reach is so short that all of it is within half of the lap's reach.
+const short_leg = """
+  buoy Reach -300 800
+  round Windward port
+  round Reach port
+  round Leeward port
+  round Reach port
+
+  """
+
+const reach: Points = [(-250, 780), (-300, 820), (-320, 800)]
+
+test "setting out on a short leg isn't coming near its mark" {
+  expect headline(short_leg, start + windward + leeward + reach)
+    == "did not finish: missed Leeward (mark 3)"
+
+  // It's different if she heads for the mark first, or never gets to it.
+  heading_for_it: Points = [(-200, 800)]
+  expect headline(
+    short_leg,
+    start + windward + each(heading_for_it + leeward + reach, leeward + windward.reversed()),
+  ) == "wrong course: the wrong side of Reach (mark 2), which has to be left to port"
+}
+
+test "the wrong side of a mark on a short leg is blamed on its own lap, even from far off" {
+  marks = "buoy Rock 10 100\n" + rock_lap.repeat(2)
+  beyond_rock: Points = [(90, 100), (90, 120)]
+  points =
+    start + beyond_rock + windward + [(90, 120), (90, 80)] + leeward + [(-20, 100)] + windward
+  expect headline(marks, points)
+    == "wrong course: the wrong side of Rock (mark 1), which has to be left to starboard"
+}
+
+test "the limit: a boat that tacks around the next mark, and is a lap short, left the mark out" {
+  expect headline(sausage.repeat(2), start + leeward + sausage_lap + finish)
+    == "wrong course: missed Windward (mark 1)"
+  expect headline(sausage.repeat(2), start + leeward + sausage_lap + [(200, 20)])
+    == "did not finish: missed Windward (mark 3)"
+}

@@ -6,6 +6,7 @@ import ./gate { Side }
 import ./geometry { Point }
 import ./helpers { Points, at, mark, plan_with, track_through }
 import ./mistake
+import ./track { Track }
 import ./verdict { Verdict }
 
 type Cell = Int where -6 <= it <= 6
@@ -101,7 +102,24 @@ test "a boat is cleared just when the model sailed the course" (
   slip: Slip,
   slip_number: u8,
 ) {
-  var turns = copy drawn[..]
+  check_race(cells, drawn, slip, slip_number)
+}
+
+fn turns_of(turns: [(Int, Side, Int)]) -> List<Turn> {
+  turns.map(((buoy, side, wander)) => Turn { buoy, side, wander })
+}
+
+test "a boat that tacks around the next mark is only blamed for that within the limit" {
+  // She sets out within half of the lap's reach, and stops after the next mark.
+  short_leg = turns_of([(0, :port, 0), (3, :starboard, -6), (1, :starboard, 0), (3, :starboard, 0)])
+  check_race([(1, 0), (-1, 3), (0, 0), (2, 1)], short_leg, :flawless, 2)
+
+  lap_short = turns_of([(0, :port, 0), (3, :port, 3), (2, :port, 4), (1, :port, 0), (3, :port, 0)])
+  check_race([(1, 0), (1, 4), (6, 3), (1, 6)], lap_short, :unwound, 1)
+}
+
+fn check_race(cells: [(Cell, Cell); 4], drawn: [Turn], slip: Slip, slip_number: u8) {
+  var turns = copy drawn
   turns.dedup_by(turn => turn.buoy)
   marks = marks_of(cells, turns)
   laid = Course(plan_with(marks)) catch _ { return }
@@ -117,20 +135,41 @@ test "a boat is cleared just when the model sailed the course" (
 
   // A later leg can happen to unwind the slip, and so move the blame. Just after it, none has.
   due = if slip is :wrong_side | :unwound { slip_at + 1 } else { slip_at + 2 }
-  expect is_blamed(laid, turns, points[..ends[slip_at]], due)
+  expect is_blamed(laid, ends, points[..ends[slip_at]], due)
 
   // She had cut inside the mark and moved on, so going back counts once she passes the next.
   if slip == :unwound {
-    expect is_blamed(laid, turns, points[..ends[slip_at + 1]], slip_at + 3)
+    expect is_blamed(laid, ends, points[..ends[slip_at + 1]], slip_at + 3)
   }
 }
 
-// A boat that wanders around the next mark, and later stops, can't always be told from one that
-// left a mark out and sailed on (see Laps in NOTES.md). Then the leg where she wandered is blamed.
-fn is_blamed(laid: Course, turns: [Turn], points: [(Int, Int)], gate: Int) -> Bool {
-  judgment = verdict.judge(laid, track_through(points))
-  judgment.verdict == :wrong(gate)
-    or (judgment.sailed_on is not none and turns[judgment.string.due() - 1].wander != 0)
+fn is_blamed(laid: Course, ends: [Int], points: [(Int, Int)], due: Int) -> Bool {
+  sailed = track_through(points)
+  :wrong(blamed) = verdict.judge(laid, sailed).verdict else return false
+  blamed == due or is_lap_short_after_wide_tack(laid, ends, sailed, blamed, due)
+}
+
+// The limit under Laps in NOTES.md. On her way to the mark that's blamed, she tacks around the
+// next. From there she crosses every later gate in order, so she finishes, but the model has her a
+// lap short. That can't be told from leaving the mark out.
+fn is_lap_short_after_wide_tack(
+  laid: Course,
+  ends: [Int],
+  sailed: Track,
+  blamed: Int,
+  due: Int,
+) -> Bool {
+  is_lap_short = blamed < due < laid.plan.finish_position() - 1
+  if blamed < 2 or laid.plan.comeback(blamed) is none or not is_lap_short { return false }
+
+  var next = blamed + 1
+  for crossing in gate.crossings(laid.gates, sailed) {
+    is_in_time =
+      next > blamed + 1 or ends[blamed - 2] - 1 <= crossing.spot.index < ends[blamed - 1] - 1
+    if crossing.gate == next and crossing.is_forward and is_in_time { next += 1 }
+  }
+
+  next == laid.gates.size
 }
 
 // A club's race of two or three laps, each of them up and down or around a triangle.
