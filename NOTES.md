@@ -38,7 +38,7 @@ Mistakes
 Laps
 - The marks in between count from where she came nearest to the mark. What she did around them before that was out of their turn.
 - Her distance from the mark there is compared with that of the lap's furthest buoy. Within half of it, she can have sailed on, and at all of it or more she can't. Between the two, she has only if she then gets every mark right and finishes, and would otherwise be a lap short. Coming around the buoy that she has just rounded doesn't count from that far off. A boat that goes around the next buoy on a wide tack, and is also exactly a lap short, can't be told from one that left the mark out, and is blamed for that.
-- A short leg is within that half from its beginning. So if that place is no nearer to the mark than to the mark or line before, and she later passes the mark, she's treated like a boat between the two.
+- A short leg may be within that half from its beginning. So a boat that later rounds a `round` mark is treated like one between the two, unless she had also come within half the distance from the mark or line before it.
 - Going back past an earlier mark, after the one that she missed, doesn't move the blame to it.
 - A boat that sailed on gets `corrected` lines only for what she unwound before passing the next mark.
 

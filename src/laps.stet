@@ -103,24 +103,26 @@ fn Leg.begins_lap(
   // A boat that has never been near the mark may only be making an extra circle. Or she may be
   // tacking wide, or going back to start again, so the rest of her race has to bear a lap out.
   was_near = not sailed.goes_halfway(buoy, far_end, approach, approach)
-    and not @was_setting_out(course, sailed, approach, crossings)
   if not was_near and plan.point(@mark + 1) == plan.point(@mark - 1) { return false }
   onward = @string_around_lap(course, crossings, index) else return false
-  was_near or explains_race(onward, crossings)
+  (was_near and not @was_on_her_way(course, sailed, approach, crossings))
+    or explains_race(onward, crossings)
 }
 
-// A short leg is near its mark from the beginning, so that's no sign that a boat has missed it.
-// Returns whether her approach was no nearer the leg's end than its beginning, and she got there.
-fn Leg.was_setting_out(
+// All of a short leg may be within half the lap's reach, so that's no sign that a boat has missed
+// its mark. Returns whether she still had over half the leg to go, and did round the mark later.
+// A mark to pass is different, as she needn't ever go near it.
+fn Leg.was_on_her_way(
   self,
   course: Course,
   sailed: Track,
   approach: Spot,
   crossings: [Crossing],
 ) -> Bool {
-  to_go = sailed.distance(approach, course.plan.point(@mark))
-  gone = sailed.distance(approach, course.plan.point(@mark - 1))
-  not to_go.is_less_than(gone) and taut.pull_tight(course.gates.size, crossings).due() > @mark
+  plan = course.plan
+  plan.mark(@mark)?.manner == :round
+    and sailed.goes_halfway(plan.point(@mark), plan.point(@mark - 1), approach, approach)
+    and taut.pull_tight(course.gates.size, crossings).due() > @mark
 }
 
 // Returns the furthest buoy that the course visits before it comes back.

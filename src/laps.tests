@@ -273,7 +273,12 @@ test "setting out on a short leg isn't coming near its mark" {
   expect headline(short_leg, start + windward + leeward + reach)
     == "did not finish: missed Leeward (mark 3)"
 
-  // It's different if she heads for the mark first, or never gets to it.
+  part_way: Points = [(-200, 650)]
+  lap = reach + [(-300, -100)] + leeward
+  expect headline(short_leg, start + windward + part_way + leeward + lap)
+    == "did not finish: missed Reach (mark 4)"
+
+  // It's different if she gets within half the leg of the mark first, or never rounds it.
   heading_for_it: Points = [(-200, 800)]
   expect headline(
     short_leg,

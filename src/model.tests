@@ -54,45 +54,104 @@ fn arc(from: Point, mark: Mark, angle: F64) -> Points {
   })
 }
 
+// A mark to pass, one or two thirds of the way along a leg and to one side of it. The boat
+// gives it a wide `berth` if she has room to wander.
+data Pass { leg: u8, is_further: Bool, offset: Offset, side: Side, berth: Cell }
+type Offset = Int where -2 <= it <= 2
+
+// How the boat takes a mark: she sails by `tack`, comes in from `from`, and steers `angle` around
+// it. If `abeam` has any points, she can sail through those instead.
+data Stop { mark: Mark, tack: Points, from: Point, angle: F64, abeam: Points = [] }
+
+fn stops_of(rounded: [Mark], turns: [Turn], passes: [Pass]) -> List<Stop> {
+  corners = [at(0, 0)] + rounded.map(mark => mark.buoy.point) + [at(0, 0)]
+  angles = List.filled_by(rounded.size, i => sweep(corners[i], rounded[i], corners[i + 2]))
+  var stops = List<Stop>()
+  for leg in 0..=rounded.size {
+    (from, to) = (corners[leg], corners[leg + 1])
+
+    // Where the course bends away from a mark, the string doesn't touch it. Wandering far from
+    // there could take the boat back past the mark, and undo the leg before.
+    has_room = 0 < leg < rounded.size and angles[leg - 1] >= pi and angles[leg] >= pi
+    var last = from
+    for is_further in [false, true] {
+      pass = passes.first_where(
+        each => Int(each.leg) % (rounded.size + 1) == leg and each.is_further == is_further
+      ) else continue
+      stop = pass.stop(from, to, has_room) else continue
+      last = stop.mark.buoy.point
+      stops.push(stop)
+    }
+
+    if leg == rounded.size { break }
+    wander = turns[leg].wander
+    tack: Points = [
+      (
+        (last.x + to.x) / 2 + wander * (to.y - from.y) / 3,
+        (last.y + to.y) / 2 - wander * (to.x - from.x) / 3,
+      ),
+    ]
+
+    stops.push(Stop {
+      mark: rounded[leg],
+      tack: if has_room { tack } else { [] },
+      from,
+      angle: angles[leg],
+    })
+  }
+
+  stops
+}
+
+// Returns none if there's no room to steer around the mark, or if it's behind the line.
+fn Pass.stop(self, from: Point, to: Point, has_room: Bool) -> Stop? {
+  (east, north) = (to.x - from.x, to.y - from.y)
+  thirds = if @is_further { 2 } else { 1 }
+  x = from.x + east * thirds / 3 + north * @offset / 12
+  y = from.y + north * thirds / 3 - east * @offset / 12
+  is_by_line = from == at(0, 0) or to == at(0, 0)
+  if east.abs() + north.abs() < 200 or (is_by_line and y * (from.y + to.y).sign() < 20) {
+    return none
+  }
+
+  out = if @side == :port { @berth.abs() } else { -@berth.abs() }
+  abeam = [-1, 1].map(ahead => {
+    (x + ahead * east / 20 + out * north / 3, y + ahead * north / 20 - out * east / 3)
+  })
+
+  Stop {
+    mark: mark(:pass, x, y, @side),
+    tack: [],
+    from: at(x - east, y - north),
+    angle: pi,
+    abeam: if has_room and out != 0 { abeam } else { [] },
+  }
+}
+
 // What the boat does at one of the marks.
 type Slip = flawless | wrong_side | extra_circle | unwound
 
 // Returns the track, and for each mark, how many of its points lead up to where she leaves it.
-fn sail(marks: [Mark], turns: [Turn], slip: Slip, slip_at: Int) -> (Points, List<Int>) {
-  corners = [at(0, 0)] + marks.map(mark => mark.buoy.point) + [at(0, 0)]
-  first_side = corners[1].y.sign()
+fn sail(stops: [Stop], slip: Slip, slip_at: Int) -> (Points, List<Int>) {
+  first_side = stops[0].mark.buoy.point.y.sign()
   var points: Points = [(0, -first_side), (0, first_side)], ends = List<Int>()
-  for i, mark in marks {
-    (from, here) = (corners[i], corners[i + 1])
-    angle = sweep(from, mark, corners[i + 2])
-
-    // Where the course bends away from a mark, the string doesn't touch it. Wandering far from
-    // there could take the boat back past the mark, and undo the leg before.
-    if i > 0 and angle >= pi and sweep(corners[i - 1], marks[i - 1], here) >= pi {
-      wander = turns[i].wander
-      points.push(
-        (
-          (from.x + here.x) / 2 + wander * (here.y - from.y) / 3,
-          (from.y + here.y) / 2 - wander * (here.x - from.x) / 3,
-        )
-      )
-    }
-
-    wrong = arc(from, mark, angle - tau)
-    points += match if i == slip_at { slip } else { Slip.flawless } {
-      :flawless => arc(from, mark, angle)
+  for i, stop in stops {
+    proper = if stop.abeam.is_empty() { arc(stop.from, stop.mark, stop.angle) } else { stop.abeam }
+    wrong = arc(stop.from, stop.mark, stop.angle - tau)
+    points += stop.tack + match if i == slip_at { slip } else { Slip.flawless } {
+      :flawless => proper
       :wrong_side => wrong
-      :extra_circle => arc(from, mark, angle + tau)
-      :unwound => wrong
-        + [(corners[i + 2].x + 5, corners[i + 2].y + 9)]
-        + wrong.reversed()
-        + arc(from, mark, angle)
+      :extra_circle => arc(stop.from, stop.mark, stop.angle + tau)
+      :unwound => {
+        next = stops[i + 1].mark.buoy.point
+        wrong + [(next.x + 5, next.y + 9)] + wrong.reversed() + proper
+      }
     }
 
     ends.push(points.size)
   }
 
-  last_side = corners[marks.size].y.sign()
+  last_side = stops[stops.size - 1].mark.buoy.point.y.sign()
   (points + [(0, last_side), (0, -last_side)], ends)
 }
 
@@ -103,6 +162,16 @@ test "a boat is cleared just when the model sailed the course" (
   slip_number: u8,
 ) {
   check_race(cells, drawn, slip, slip_number)
+}
+
+test "so she is on a course with marks to pass" (
+  cells: [(Cell, Cell); 4],
+  drawn: Turns,
+  slip: Slip,
+  slip_number: u8,
+  passes: [Pass; 3],
+) {
+  check_race(cells, drawn, slip, slip_number, passes)
 }
 
 fn turns_of(turns: [(Int, Side, Int)]) -> List<Turn> {
@@ -118,20 +187,30 @@ test "a boat that tacks around the next mark is only blamed for that within the 
   check_race([(1, 0), (1, 4), (6, 3), (1, 6)], lap_short, :unwound, 1)
 }
 
-fn check_race(cells: [(Cell, Cell); 4], drawn: [Turn], slip: Slip, slip_number: u8) {
+fn check_race(
+  cells: [(Cell, Cell); 4],
+  drawn: [Turn],
+  slip: Slip,
+  slip_number: u8,
+  passes: [Pass] = [],
+) {
   var turns = copy drawn
   turns.dedup_by(turn => turn.buoy)
-  marks = marks_of(cells, turns)
+  stops = stops_of(marks_of(cells, turns), turns, passes)
+  marks = stops.map(stop => stop.mark)
   laid = Course(plan_with(marks)) catch _ { return }
 
   // Unwinding takes the boat up to the next mark, so she can't do it on her way over the finish.
   slip_at = Int(slip_number) % marks.size
   if slip == :unwound and slip_at == marks.size - 1 { return }
 
-  (points, ends) = sail(marks, turns, slip, slip_at)
+  (points, ends) = sail(stops, slip, slip_at)
   found = verdict.judge(laid, track_through(points)).verdict
   if found is :review(_) { return }
   expect (found == Verdict.sailed) == (slip is :flawless | :unwound)
+
+  // Steering around a mark that's right beside its neighbor's ray is also a slip at the neighbor.
+  if is_crowded(laid) { return }
 
   // A later leg can happen to unwind the slip, and so move the blame. Just after it, none has.
   due = if slip is :wrong_side | :unwound { slip_at + 1 } else { slip_at + 2 }
@@ -143,10 +222,67 @@ fn check_race(cells: [(Cell, Cell); 4], drawn: [Turn], slip: Slip, slip_number: 
   }
 }
 
+fn is_crowded(laid: Course) -> Bool {
+  for position in 1..=laid.plan.marks.size {
+    if laid.plan.mark(position)?.manner != :pass { continue }
+    buoy = laid.plan.point(position)
+    for ray in [laid.gates[position - 1], laid.gates[position + 1]] {
+      (x, y) = (ray.buoy.x, ray.buoy.y)
+      along_ray = ((x, y), (x + ray.direction.x, y + ray.direction.y))
+      if ray.shape == :ray and passes_within(1.5 * radius, buoy, along_ray) is not none {
+        return true
+      }
+    }
+  }
+
+  false
+}
+
 fn is_blamed(laid: Course, ends: [Int], points: [(Int, Int)], due: Int) -> Bool {
   sailed = track_through(points)
   :wrong(blamed) = verdict.judge(laid, sailed).verdict else return false
-  blamed == due or is_lap_short_after_wide_tack(laid, ends, sailed, blamed, due)
+  if blamed == due or is_lap_short_after_wide_tack(laid, ends, sailed, blamed, due) { return true }
+  if not (0 < blamed < due and went_back_for(laid, ends, points, due - 1)) { return false }
+
+  // Her last rounding doesn't count yet, so she can still undo the marks before it.
+  blamed == due - 1
+    or gate.crossings([laid.gates[blamed]], sailed)
+      .any(crossing => not crossing.is_forward and crossing.spot.index >= ends[blamed - 1] - 1)
+}
+
+// The limit of the rule for sailing by. Her way to the mark takes her near it, and then near the
+// next. So when she gets to the mark, she has gone back for it.
+fn went_back_for(laid: Course, ends: [Int], points: [(Int, Int)], mark: Int) -> Bool {
+  if not (1 <= mark < laid.plan.marks.size) { return false }
+  (buoy, next) = (laid.plan.point(mark), laid.plan.point(mark + 1))
+  near = F64(next.x - buoy.x).hypot(F64(next.y - buoy.y)) / 4.0
+
+  // The mark comes due somewhere on her way around the one before it.
+  var came_near: F64? = none
+  for index in max((ends.get(mark - 2) else 0) - 17, 0)..ends[mark - 1] - 1 {
+    step = (points[index], points[index + 1])
+    if came_near is none {
+      came_near = passes_within(near, buoy, step).map(part => F64(index) + part)
+    }
+
+    if came_near is some(first)
+        and passes_within(near, next, step) is some(part)
+        and first < F64(index) + part {
+      return true
+    }
+  }
+
+  false
+}
+
+// Returns how far along the step it's nearest to the buoy, if that's within this many meters.
+fn passes_within(meters: F64, buoy: Point, step: ((Int, Int), (Int, Int))) -> F64? {
+  ((x, y), (to_x, to_y)) = step
+  (east, north) = (F64(to_x - x), F64(to_y - y))
+  ahead = F64(buoy.x - x) * east + F64(buoy.y - y) * north
+  part = (ahead / max(east * east + north * north, 1.0)).clamp(0.0, 1.0)
+  least = (F64(x - buoy.x) + part * east).hypot(F64(y - buoy.y) + part * north)
+  if least <= meters + 1e-6 { part } else { none }
 }
 
 // The limit under Laps in NOTES.md. On her way to the mark that's blamed, she tacks around the
