@@ -27,7 +27,7 @@ Marks
 - An extra circle around a mark is a fault, even in the required direction.
 - A track through a buoy needs review at any time of day, even before the start or after the finish.
 - If the course bends away from a `round` mark by less than a right angle, a boat only has to pass it on the required side. If it bends away by more, she has to loop around it.
-- A course is refused if a leg has no length or runs along its start or finish line, if a `pass` mark isn't strictly further along its leg than the one before, or if a mark's ray meets the ray or line next to it. There's no instruction for a gate, where a boat may round either of two marks.
+- A course is refused if a leg has no length or runs along its start or finish line, if a `pass` mark isn't strictly further along its leg than the one before, or if a mark's ray meets the ray or line next to it. It's also refused if the course bends away from a `round` mark, and a `pass` mark next to it is so far off the leg that a boat would cross their rays in the wrong order. There's no instruction for a gate, where a boat may round either of two marks.
 
 Mistakes
 - Unless she sailed on to another lap, the mark that's blamed is the first that the tight string doesn't pass properly, with what she did in sailing by left out.

@@ -40,6 +40,7 @@ pub table Flaw | message: Str {
   no_direction | "the leg runs along this line, so there's no telling which way to cross it"
   not_on_leg   | "a mark to pass has to be further along its leg than the one before, and short of the leg's end"
   marks_meet   | "the rays from this mark and the one before it meet; write `pass` for marks that the course doesn't turn around"
+  out_of_turn  | "a boat would cross the rays from this mark and the one before it in the wrong order; write `round` for a mark that she has to go out of her way for"
   line_meets   | "this is too near the line or mark before it to tell which one a boat reached first"
 }
 
@@ -55,10 +56,30 @@ pub fn Course.new(take plan: Plan) -> Course {
       fail BadCourse { gate: position, flaw: if are_rays { :marks_meet } else { :line_meets } }
     }
 
+    if gates.last() is some(previous) and plan.is_out_of_turn(position, previous, drawn) {
+      fail BadCourse { gate: position, flaw: :out_of_turn }
+    }
+
     gates.push(drawn)
   }
 
   Course { plan, gates }
+}
+
+// Where the course bends away from a mark, its ray slants over both legs. A boat that goes outside
+// a `pass` mark on the far side of that ray would take the two in the wrong order.
+fn Plan.is_out_of_turn(self, position: Int, previous: Gate, drawn: Gate) -> Bool {
+  if previous.shape != :ray or drawn.shape != :ray { return false }
+  (@mark(position)?.manner == :pass
+      and previous.lead(drawn.buoy) < 0
+      and previous.meets(opposite(drawn)))
+    or (@mark(position - 1)?.manner == :pass
+      and drawn.lead(previous.buoy) > 0
+      and drawn.meets(opposite(previous)))
+}
+
+fn opposite(ray: Gate) -> Gate {
+  Gate { ..ray, direction: Vector { x: -ray.direction.x, y: -ray.direction.y } }
 }
 
 pub fn Plan.finish_position(self) -> Size { @marks.size + 1 }

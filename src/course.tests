@@ -62,3 +62,21 @@ test "marks along the outside of a bend can be passed, but not rounded" {
   expect directions([mark(:pass, -50, 300, :port), mark(:pass, -50, 600, :port), top])
     == [(900, 0), (900, 0), (0, 1800)]
 }
+
+test "a mark to pass is refused beyond the ray of a mark that the course bends away from" {
+  (bend, top) = (mark(:round, 0, 1000, :port), mark(:round, 1000, 1180, :port))
+  expect Course(plan_with([bend, mark(:pass, 200, 700, :port), top])) fails BadCourse {
+    gate: 2,
+    flaw: :out_of_turn,
+  }
+
+  expect Course(plan_with([mark(:pass, 400, 900, :port), bend, top])) fails BadCourse {
+    gate: 2,
+    flaw: :out_of_turn,
+  }
+
+  // These are on the same side of the ray as their leg, or are rounded.
+  expect Course(plan_with([bend, mark(:pass, 200, 1000, :starboard), top])) succeeds
+  expect Course(plan_with([mark(:pass, 100, 700, :starboard), bend, top])) succeeds
+  expect Course(plan_with([bend, mark(:round, 200, 700, :port), top])) succeeds
+}

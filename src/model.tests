@@ -56,8 +56,7 @@ fn arc(from: Point, mark: Mark, angle: F64) -> Points {
 
 // A mark to pass, one or two thirds of the way along a leg and to one side of it. The boat
 // gives it a wide `berth` if she has room to wander.
-data Pass { leg: u8, is_further: Bool, offset: Offset, side: Side, berth: Cell }
-type Offset = Int where -2 <= it <= 2
+data Pass { leg: u8, is_further: Bool, offset: Cell, side: Side, berth: Cell }
 
 // How the boat takes a mark: she sails by `tack`, comes in from `from`, and steers `angle` around
 // it. If `abeam` has any points, she can sail through those instead.
@@ -73,7 +72,7 @@ fn stops_of(rounded: [Mark], turns: [Turn], passes: [Pass]) -> List<Stop> {
     // Where the course bends away from a mark, the string doesn't touch it. Wandering far from
     // there could take the boat back past the mark, and undo the leg before.
     has_room = 0 < leg < rounded.size and angles[leg - 1] >= pi and angles[leg] >= pi
-    var last = from
+    var last = from, may_tack = has_room
     for is_further in [false, true] {
       pass = passes.first_where(
         each => Int(each.leg) % (rounded.size + 1) == leg and each.is_further == is_further
@@ -81,6 +80,9 @@ fn stops_of(rounded: [Mark], turns: [Turn], passes: [Pass]) -> List<Stop> {
       stop = pass.stop(from, to, has_room) else continue
       last = stop.mark.buoy.point
       stops.push(stop)
+
+      // From far off the leg, a tack could take her close by its mark, and that's turning short.
+      may_tack = has_room and pass.offset.abs() <= 2
     }
 
     if leg == rounded.size { break }
@@ -94,7 +96,7 @@ fn stops_of(rounded: [Mark], turns: [Turn], passes: [Pass]) -> List<Stop> {
 
     stops.push(Stop {
       mark: rounded[leg],
-      tack: if has_room { tack } else { [] },
+      tack: if may_tack { tack } else { [] },
       from,
       angle: angles[leg],
     })
