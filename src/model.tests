@@ -1,7 +1,7 @@
 // Sails generated courses by a model that knows nothing about rays or canceling. The model boat
 // heads straight for each mark, and steers around it by an angle that the course's turn gives.
 import math { pi, tau }
-import ./course { Course, Mark }
+import ./course { Course, Mark, Plan }
 import ./gate { Side }
 import ./geometry { Point }
 import ./helpers { Points, at, mark, plan_with, track_through }
@@ -308,6 +308,107 @@ fn is_lap_short_after_wide_tack(
   }
 
   next == laid.gates.size
+}
+
+// What the boat does before the gun, and how she then gets to the line.
+type Prelude =
+  | waits
+  | dips_back        // She's over the line at the gun, and goes back across it.
+  | goes_round_end   // She's over, and goes back around its end.
+  | rehearses(Slip)  // She sails the whole course.
+  | jumps            // She's over, and sails on.
+
+// How long before a boat that waits crosses the line the gun goes.
+type Seconds = Int where 0 <= it <= 29
+
+test "only what the model's boat does from the gun on counts" (
+  cells: [(Cell, Cell); 4],
+  drawn: Turns,
+  slip: Slip,
+  slip_number: u8,
+  passes: [Pass?; 2],
+  prelude: Prelude,
+  margin: Seconds,
+) {
+  check_gun(cells, drawn, slip, slip_number, passes.filter_map(pass => pass), prelude, margin)
+}
+
+fn check_gun(
+  cells: [(Cell, Cell); 4],
+  drawn: [Turn],
+  slip: Slip,
+  slip_number: u8,
+  passes: [Pass],
+  prelude: Prelude,
+  margin: Seconds,
+) {
+  var turns = copy drawn
+  turns.dedup_by(turn => turn.buoy)
+  stops = stops_of(marks_of(cells, turns), turns, passes)
+  plan = plan_with(stops.map(stop => stop.mark))
+  without_gun = Course(plan) catch _ { return }
+  slip_at = Int(slip_number) % stops.size
+  is_last = slip_at == stops.size - 1
+  if is_last and (slip == :unwound or prelude is :rehearses(:unwound)) { return }
+
+  (race, ends) = sail(stops, slip, slip_at)
+  before: Points = match prelude {
+    :waits | :jumps => []
+    :dips_back => race[..2]
+    :goes_round_end => race[..2] + [(150, race[1].1), (150, race[0].1)]
+    :rehearses(other) => sail(stops, other, slip_at).0 + [race[0]]
+  }
+
+  // A step takes a minute, and she's on the line halfway through the first of her race.
+  on_line = 60 * before.size + 30
+  gun = if prelude is :waits | :rehearses(_) { on_line - margin } else { 31 + margin }
+  laid = Course(Plan { ..plan, gun })
+  sailed = track_through(before + race)
+  judgment = verdict.judge(laid, sailed)
+  if judgment.verdict is :review(_) { return }
+
+  if prelude is :jumps {
+    first_leg = track_through(race[..ends[0]])
+    if not crosses_line_again(race[..ends[0]]) {
+      found = mistake.first_mistake(laid, first_leg, verdict.judge(laid, first_leg))
+      expect found?.fault == :early_start and found?.spot.index == 0
+    }
+
+    // Crossing the line on a later leg could be a start.
+    if not crosses_line_again(race[..race.size - 1]) {
+      expect judgment.verdict != Verdict.sailed
+      if slip == :flawless {
+        expect judgment.verdict == :wrong(0) and judgment.start is none
+      }
+    }
+
+    return
+  }
+
+  expect (judgment.verdict == Verdict.sailed) == (slip is :flawless | :unwound)
+  if slip == :flawless {
+    expect judgment.start.map(spot => Int(sailed.fix_at(spot).time)) == on_line
+    expect judgment.finish.map(spot => Int(sailed.fix_at(spot).time))
+      == on_line + 60 * (race.size - 2)
+  }
+
+  // If she went wrong, she's blamed as if her track began at the start.
+  alone = verdict.judge(without_gun, track_through(race))
+  expect judgment.verdict == alone.verdict
+  expect judgment.start?.index == alone.start.map(spot => spot.index + before.size)
+  expect judgment.finish?.index == alone.finish.map(spot => spot.index + before.size)
+}
+
+// Whether the track touches the line after its first step.
+fn crosses_line_again(points: [(Int, Int)]) -> Bool {
+  for index in 2..points.size {
+    ((x, y), (to_x, to_y)) = (points[index - 1], points[index])
+    if y.sign() != to_y.sign() and (x * to_y - to_x * y).abs() <= 100 * (to_y - y).abs() {
+      return true
+    }
+  }
+
+  false
 }
 
 // A club's race of two or three laps, each of them up and down or around a triangle.
