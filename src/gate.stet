@@ -34,6 +34,11 @@ fn Gate.is_past(self, point: Point) -> Bool {
   if @shape == :start_line { @lead(point) > 0 } else { @lead(point) >= 0 }
 }
 
+// Whether a boat that stops on the gate only crosses it when she moves off.
+fn Gate.is_crossed_on_leaving(self, is_forward: Bool) -> Bool {
+  is_forward == (@shape == :start_line)
+}
+
 // Whether the gate reaches the endless line through `point`, which mustn't be parallel to it.
 fn Gate.reaches(self, point: Point, heading: Vector) -> Bool {
   // They meet at `needed / length` times `direction` from the buoy.
@@ -109,7 +114,8 @@ pub fn crossings(gates: [Gate], sailed: Track) -> List<Crossing> {
     earlier = found.size
     for position, gate in gates {
       if gate.crossing(from.point, to.point) is some((along, is_forward)) {
-        found.push(Crossing { gate: position, is_forward, spot: Spot { index, along } })
+        spot = Spot { index, along, is_leaving: gate.is_crossed_on_leaving(is_forward) }
+        found.push(Crossing { gate: position, is_forward, spot })
       }
     }
 

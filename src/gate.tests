@@ -44,6 +44,12 @@ test "crossings between the same two fixes are put in order" {
   expect recorded(gates, [(5, 0), (5, 60), (5, 0)]) == "1+@10 0+@20 2+@30 2-@90 0-@100 1-@110"
 }
 
+test "in one place, what's crossed on reaching it comes first, with or without a fix there" {
+  gates = [line(:start_line, at(0, 0), at(10, 0)), line(:finish_line, at(0, 0), at(10, 0))]
+  expect recorded(gates, [(5, -5), (5, 5), (5, -5)]) == "1+@30 0+@30 0-@90 1-@90"
+  expect recorded(gates, [(5, -5), (5, 0), (5, 5), (5, 0), (5, -5)]) == "1+@60 0+@60 0-@180 1-@180"
+}
+
 test "gates meet if they cross, touch or overlap" {
   start = line(:start_line, at(0, 0), at(10, 0))
   expect start.meets(ray(at(each(0, 5, 10), 7), 0, -1))

@@ -75,8 +75,30 @@ test "adding points along the track changes nothing that is printed" (
   added: List<Second>,
 ) {
   laid = Course(race.plan()) catch _ { return }
-  sailed = track_through(race.points())
+  expect_same_with_fixes(laid, race.points(), added)
+}
 
+test "nor does a point on a line that's both the start and the finish" {
+  marks = [
+    mark(:round, -30, -90, :starboard),
+    mark(:pass, 30, 70, :port),
+    mark(:round, 30, 150, :port),
+  ]
+  wandering: Points = [
+    (60, 60),
+    (60, -60),
+    (0, -120),
+    (-300, 300),
+    (180, 0),
+    (0, -120),
+    (-60, -120),
+  ]
+  home: Points = [(60, 60), (60, 120), (60, 180), (0, 180), (60, 60), (60, -60)]
+  expect_same_with_fixes(Course(plan_with(marks)), wandering + home, [30])
+}
+
+fn expect_same_with_fixes(laid: Course, points: Points, added: [Second]) {
+  sailed = track_through(points)
   var fixes: List<Fix> = [sailed.fixes[0]]
   for index in 1..sailed.fixes.size {
     (from, to) = (sailed.fixes[index - 1], sailed.fixes[index])

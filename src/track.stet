@@ -10,13 +10,16 @@ pub data Fix { time: Time, point: Point }
 pub data Track { fixes: List<Fix> }
   where fixes.size > 0 and every i in 1..fixes.size { fixes[i - 1].time <= fixes[i].time }
 
-// An exact place on a track, part of the way from the fix with this index to the next.
-pub data Spot { index: Size, along: Fraction }
+// An exact place on a track, part of the way from the fix with this index to the next. A boat
+// reaches a place before she leaves it, whether or not it has a fix.
+pub data Spot { index: Size, along: Fraction, is_leaving: Bool = false }
 
 pub const first_spot = Spot { index: 0, along: geometry.beginning }
 
 pub fn Spot.is_before(self, other: Spot) -> Bool {
-  @index < other.index or (@index == other.index and @along.is_less_than(other.along))
+  if @index != other.index { return @index < other.index }
+  if other.is_leaving and not @is_leaving { return not other.along.is_less_than(@along) }
+  @along.is_less_than(other.along)
 }
 
 pub fn Track.last_spot(self) -> Spot { Spot { index: @fixes.size - 1, along: geometry.end } }
