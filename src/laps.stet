@@ -106,7 +106,7 @@ fn Leg.begins_lap(
   if not was_near and plan.point(@mark + 1) == plan.point(@mark - 1) { return false }
   onward = @string_around_lap(course, crossings, index) else return false
   (was_near and not @was_on_her_way(course, sailed, approach, crossings))
-    or explains_race(onward, crossings)
+    or @explains_race(onward, crossings, index)
 }
 
 // All of a short leg may be within half the lap's reach, so that's no sign that a boat has missed
@@ -166,14 +166,17 @@ fn Leg.string_around_lap(
 }
 
 // Whether this string leaves her with no other mistake, where her own leaves her a lap short.
-fn explains_race(onward: TautString, crossings: [Crossing]) -> Bool {
+fn Leg.explains_race(self, onward: TautString, crossings: [Crossing], first: Size) -> Bool {
   finish = onward.gate_count - 1
-  last_mark = onward.passed.get(finish - 1) else return false
-  finishes = crossings.any(
-    each => each.gate == finish and each.is_forward and last_mark.spot.is_before(each.spot)
-  )
-  is_lap_short = taut.pull_tight(onward.gate_count, crossings).due() < finish - 1
-  onward.strays.is_empty() and finishes and is_lap_short
+  if onward.due() < finish or not onward.strays.is_empty() { return false }
+
+  // Her finish stands if she later goes back past the last mark, and unwinds that.
+  var finishing = taut.excused_through(onward.gate_count, @mark)
+  for crossing in crossings[first..] {
+    if crossing.gate > @mark { finishing.add(crossing) }
+  }
+
+  finishing.is_finished() and taut.pull_tight(onward.gate_count, crossings).due() < finish - 1
 }
 
 // Returns her string after these crossings, if she has started and the mark is still due.

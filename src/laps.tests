@@ -183,6 +183,12 @@ test "a mark that's left out altogether is blamed if the rest of the race is rig
     == "  where      10:02:20 at (0, 300)"
 }
 
+test "it still is if she unwinds a wrong rounding of the last mark after her finish" {
+  raced = start + leeward + sausage_lap + finish
+  way_home: Points = [(200, 20), (200, -200)] + leeward.reversed() + leeward
+  expect headline(sausage.repeat(2), raced + way_home) == "wrong course: missed Windward (mark 1)"
+}
+
 test "going back around the leeward mark to start again isn't a lap" {
   points = start + leeward + start + sausage_lap
   expect headline(sausage.repeat(2), points + short_of_windward + leeward + finish)
