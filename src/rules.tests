@@ -7,6 +7,7 @@ import ./helpers { Points, at, mark, plan_with, track_through }
 import ./picture
 import ./report
 import ./sailing_by
+import ./taut
 import ./track { Fix, Track }
 import ./verdict { Judgment }
 
@@ -24,6 +25,7 @@ data Race {
   first: (Manner, Station, Side),
   second: (Manner, Station, Side)?,
   third: (Manner, Station, Side)?,
+  is_two_laps: Bool,
   gun: u8?,
   cells: Cells,
   // If this is set, the boat tries to sail the course, and visits the cells after this many points.
@@ -34,7 +36,8 @@ fn Race.plan(self) -> Plan {
   marks = [some(@first), @second, @third].filter_map(
     entry => entry.map(((manner, station, side)) => mark(manner, station.x, station.y, side))
   )
-  Plan { ..plan_with(marks), gun: @gun.map(seconds => Int(seconds)) }
+  laps = if @is_two_laps { 2 } else { 1 }
+  Plan { ..plan_with(marks.repeat(laps)), gun: @gun.map(seconds => Int(seconds)) }
 }
 
 fn Race.points(self) -> Points {
@@ -114,54 +117,106 @@ fn expect_same_with_fixes(laid: Course, points: Points, added: [Second]) {
   expect printed(laid, Track { fixes }) == printed(laid, sailed)
 }
 
+// The boat leaves her `direct` way after the point at `fork`, ends up `outward`, and retraces that.
+data Detour { direct: Points, fork: Int, outward: Points }
+
+fn Detour.away(self) -> Track { track_through(@outward[@fork..]) }
+fn Detour.out_and_back(self) -> Points { @outward + @outward[@fork..].reversed() }
+fn Detour.retraced(self) -> Points { @out_and_back() + @direct[@fork..] }
+
+// Returns which gate is due on her plain string at the fork, and after each crossing on the way
+// out.
+fn Detour.due_gates(self, laid: Course) -> List<Int> {
+  crossings = gate.crossings(laid.gates, track_through(@outward))
+  at_fork = crossings.count(crossing => crossing.spot.index < @fork)
+  List.filled_by(crossings.size - at_fork + 1, count => {
+    taut.pull_tight(laid.gates.size, crossings[..at_fork + count]).due()
+  })
+}
+
 test "a detour that is retraced leaves the verdict as it was" (
   race: Race,
-  detour: Cells,
+  cells: Cells,
   position: u8,
 ) {
   laid = Course(Plan { ..race.plan(), gun: none }) catch _ { return }
-  points = race.points()
-  fork = Int(position) % points.size
-  outward = points[..=fork] + detour.map(((x, y)) => (60 * x, 60 * y))
+  direct = race.points()
+  fork = Int(position) % direct.size
+  outward = direct[..=fork] + cells.map(((x, y)) => (60 * x, 60 * y))
+  detour = Detour { direct, fork, outward }
+  before = verdict.judge(laid, track_through(direct))
+  after = verdict.judge(laid, track_through(detour.retraced()))
 
-  // A detour is more than that if the boat starts or finishes on it, or hits a buoy.
-  for count in fork + 1..=outward.size {
-    so_far = verdict.judge(laid, track_through(outward[..count]))
-    if so_far.verdict is :sailed | :review(_) { return }
+  // A boat that's sent for review still has a string, which gives her times.
+  hits_buoy = laid.plan.buoys.any(buoy => visits(outward[fork..], buoy.point))
+  expect (after.verdict is :review(_)) == (before.verdict is :review(_) or hits_buoy)
+
+  // A detour is more than that if the boat finishes on it, or makes or undoes her start.
+  due_gates = detour.due_gates(laid)
+  if due_gates.has(laid.gates.size) {
+    expect after.string.is_finished()
+  } else if not due_gates.has(0) or gate.crossings([laid.gates[0]], detour.away()).is_empty() {
+    expect after.string.is_finished() == before.string.is_finished()
+    expect after.string.due() == before.string.due()
+      or detour.may_move_start_or_finish(laid)
+      or detour.may_move_lap(laid, before, after)
+      or detour.may_move_on(laid, after)
+  }
+}
+
+// The rules for blame can leave out what kept her from starting or finishing on the detour.
+fn Detour.may_move_start_or_finish(self, laid: Course) -> Bool {
+  lines = [laid.gates[0], laid.gates[laid.gates.size - 1]]
+  if gate.crossings(lines, @away()).is_empty() { return false }
+
+  crossings = gate.crossings(laid.gates, track_through(@retraced()))
+  var next = 1
+  for crossing in crossings {
+    if crossing.gate == next and crossing.is_forward { next += 1 }
   }
 
-  if gate.crossings([laid.gates[0]], track_through(outward[fork..])).size > 0 { return }
+  has_crossed_every_ray = next > laid.plan.marks.size
+  has_crossed_every_ray or @due_gates(laid).any(due => due <= 1)
+}
 
-  out_and_back = outward + outward[fork..].reversed()
-  retraced = out_and_back + points[fork..]
-  before = verdict.judge(laid, track_through(points))
-  after = verdict.judge(laid, track_through(retraced))
-
+fn Detour.may_move_lap(self, laid: Course, before: Judgment, after: Judgment) -> Bool {
   // The rule for laps goes by where she came nearest to a mark, which a detour can change. But the
   // detour's own wrong rounding is never what it blames.
-  away = track_through(outward[fork..])
-  if comes_nearest(away, laid, track_through(points), before) { return }
-  is_detour_blamed = after.string.strays.any(stray => fork <= stray.spot.index < out_and_back.size)
-  if comes_nearest(away, laid, track_through(out_and_back), after) and not is_detour_blamed {
-    return
+  if comes_nearest(@away(), laid, track_through(@direct), before) { return true }
+  out_and_back = @out_and_back()
+  is_blamed = after.string.strays.any(stray => @fork <= stray.spot.index < out_and_back.size)
+  if comes_nearest(@away(), laid, track_through(out_and_back), after) and not is_blamed {
+    return true
   }
 
-  // That rule only holds for as long as she doesn't unwind the marks after her mistake.
-  if before.sailed_on is not none {
-    next_ray = laid.gates[before.string.due() + 1]
-    if gate.crossings([next_ray], away).any(crossing => not crossing.is_forward) { return }
-  }
+  // Going back past a mark next to the one that's blamed, and passing it again, can begin the leg
+  // or the lap afresh. See the open question in NOTES.md.
+  [before, after].any(judgment => {
+    judgment.sailed_on is not none
+      and gate.crossings(laid.gates, @away())
+        .any(each => (each.gate - judgment.string.due()).abs() == 1)
+  })
+}
 
-  // How near the detour comes to a mark may decide the blame, as some of the way back may then be
-  // sailing by. But a wrong rounding on the way out still has to be unwound.
-  is_unwound = not after.string.strays.any(stray => fork <= stray.spot.index < outward.size)
+fn Detour.may_move_on(self, laid: Course, after: Judgment) -> Bool {
+  is_unwound = not after.string.strays.any(stray => @fork <= stray.spot.index < @outward.size)
   for mark in 1..laid.plan.marks.size {
-    has_moved_on = moves_on(laid, points, mark) or moves_on(laid, retraced, mark)
-    if has_moved_on and comes_near_either(away, laid.plan, mark) and is_unwound { return }
+    if not (moves_on(laid, @direct, mark) or moves_on(laid, @retraced(), mark)) { continue }
+
+    // How near the detour comes to a mark may decide the blame, as some of the way back may then be
+    // sailing by. But a wrong rounding on the way out still has to be unwound.
+    if is_unwound and comes_near_either(@away(), laid.plan, mark) { return true }
+
+    // It may pass the next mark after the old one. If she then sails by both, there's no telling
+    // which of her crossings retrace which. See the open question in NOTES.md.
+    if [mark, mark + 1].all(each => @is_crossed_on_and_after(laid.gates[each])) { return true }
   }
 
-  expect after.verdict == before.verdict
-    or (after.verdict is :review(_) and before.verdict is :review(_))
+  false
+}
+
+fn Detour.is_crossed_on_and_after(self, ray: Gate) -> Bool {
+  [@away(), track_through(@direct[@fork..])].all(part => gate.crossings([ray], part).size > 0)
 }
 
 fn moves_on(laid: Course, points: Points, mark: Int) -> Bool {
