@@ -40,12 +40,12 @@ Laps
 - The marks in between count from where she came nearest to the mark. What she did around them before that was out of their turn.
 - Her distance from the mark there is compared with that of the lap's furthest buoy. Within half of it, she can have sailed on, and at all of it or more she can't. Between the two, she has only if she then gets every mark right and finishes, and would otherwise be a lap short. Coming around the buoy that she has just rounded doesn't count from that far off. A boat that goes around the next buoy on a wide tack, and is also exactly a lap short, can't be told from one that left the mark out, and is blamed for that.
 - A short leg may be within that half from its beginning. So a boat that later rounds a `round` mark is treated like one between the two, unless she had also come within half the distance from the mark or line before it.
-- Going back past an earlier mark, after the one that she missed, doesn't move the blame to it.
+- Going back past an earlier mark, after the one that she missed, doesn't move the blame to it. If that's the mark just before, passing it again doesn't begin the leg afresh.
 - A boat that sailed on gets `corrected` lines only for what she unwound before passing the next mark.
 
 Sailing by
 - A pass of the second mark that she unwinds isn't one, and nor is unwinding a wrong rounding of it. Sailing by that buoy later doesn't take a pass away.
-- If something that she did at the first buoy counts, so does retracing it.
+- If something that she did at the first buoy counts, so does retracing it. Two crossings that undo each other there, with none of the second mark's ray in between, aren't retraced by any other.
 - A mark isn't due while she has an extra circle around the one before it to unwind.
 - Cutting inside a mark, or going by a `pass` mark on the wrong side, is a miss. It leaves nothing to unwind, so the rule applies.
 

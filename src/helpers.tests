@@ -67,3 +67,16 @@ pub const finish: Points = [(40, -30), (40, 30)]
 pub const lap_mark: Points = [(-20, 180), (20, 180)]
 pub const home: Points = [(-40, 30), (-40, -30)]
 pub const rest_of_triangle: Points = wing + bottom + finish
+
+// Returns two visits to a mark's buoy, which come equally near to it and to every other buoy. The
+// second also goes the wrong way around it, a meter off, and unwinds that.
+pub fn visits_to(mark: Mark) -> (Points, Points) {
+  var visit: Points = [(1, 0)]
+  for corner in [(5, 4), (-5, 4), (-5, -4), (5, -4)] { visit += [corner, (1, 0)] }
+
+  var circle: Points = [(1, 0), (1, 1), (-1, 1), (-1, -1), (1, -1), (1, 0)]
+  if mark.side == :port { circle.reverse() }
+  buoy = mark.buoy.point
+  both = (visit + circle + circle.reversed()).map(((x, y)) => (buoy.x + x, buoy.y + y))
+  (copy both[..visit.size], both)
+}

@@ -24,6 +24,8 @@ type Leg {
   approaches: Map<Int, Spot>,
   // The index of the crossing by which she last unwinds a lap that she began from this leg.
   unwound: Size = 0,
+  // She has passed the mark, or gone back further than the one before it.
+  is_left: Bool = false,
 }
 
 // Returns the first place where the boat sailed on.
@@ -41,10 +43,15 @@ pub fn first_sailed_on(course: Course, sailed: Track, crossings: [Crossing]) -> 
 
     string.add(crossing)
 
-    // Crossing the start line again doesn't begin a new leg, as it may be later in the race.
     mark = string.due()
-    is_restart = mark == 1 and legs.has(mark)
-    if mark > due and not is_restart and course.plan.comeback(mark) is some(comeback) {
+    if mark != due and edit legs.get(if mark > due { due } else { due + 1 }) is some(left) {
+      left.is_left = true
+    }
+
+    // Crossing the start line again doesn't begin a new leg, as it may be later in the race. Nor
+    // does passing the last mark again, which may only unwind a wrong rounding.
+    is_resumed = legs.get(mark) is some(leg) and (mark == 1 or not leg.is_left)
+    if mark > due and not is_resumed and course.plan.comeback(mark) is some(comeback) {
       spot = crossing.spot
       approaches = Map.of_pairs([(0, spot)])
       legs[mark] = Leg { mark, comeback, began: index, followed: spot, nearest: spot, approaches }
@@ -144,8 +151,12 @@ fn Leg.string_around_lap(
   if first < @unwound { return none }
 
   // The finish is left out, so that she can still unwind a mistake after crossing the line.
-  var onward = taut.excused_through(course.gates.size, @mark)
+  var onward = taut.excused_through(course.gates.size, @mark), at_mark = List<Crossing>()
   for index in first..crossings.size {
+    if crossings[index].gate == @mark and onward.due() < @comeback {
+      at_mark.push(crossings[index])
+    }
+
     if not (@mark < crossings[index].gate < course.plan.finish_position()) { continue }
     onward.add(crossings[index])
     if onward.due() == @mark + 1 {
@@ -157,7 +168,6 @@ fn Leg.string_around_lap(
   if onward.due() < @comeback { return none }
 
   // She mustn't have gone back for the mark on the way.
-  at_mark = crossings[first..].filter(each => each.gate == @mark)
   for passed in onward.passed[@mark + 1..@comeback] {
     if at_mark.filter(each => each.spot.is_before(passed.spot)).sum(turn) > 0 { return none }
   }

@@ -206,6 +206,7 @@ test "nor is an extra circle around it" {
 
 // The inner mark's ray runs down the first leg, and through the line.
 const inner_laps = "buoy Inner 0 200\nround Windward port\nround Inner port\nround Windward port\n"
+const inner_lap = "round Inner port\nround Windward port\n"
 const home: Points = [(-40, 20), (-40, -20)]
 
 test "going back over a downwind finish doesn't spoil the start of a boat like Skua" {
@@ -246,6 +247,15 @@ test "tacking across a later mark's ray isn't a lap, and doesn't hide one" {
   later = short_of_windward + [(-20, 180), (20, 180)] + windward + home
   expect headline(inner_laps, each(leftward, rightward) + later)
     == "wrong course: missed Windward (mark 1)"
+}
+
+test "unwinding a wrong rounding of the mark before doesn't begin the leg again" {
+  marks = "buoy Inner 0 200\nround Windward port\nround Wing port\n{inner_lap}{inner_lap}"
+  by_wing: Points = [(-570, 370), (-570, 420), (-570, 370)]
+  short_of_inner = start + windward + wing + [(-540, 380), (-40, 240)]
+  later = windward + [(-20, 180), (20, 180)] + windward
+  expect headline(marks, short_of_inner + by_wing + [(-540, 380), (20, 700)] + later)
+    == "did not finish: missed Inner (mark 3)"
 }
 
 const rock_lap = "pass Rock starboard\n" + sausage

@@ -4,7 +4,7 @@ import math { pi, tau }
 import ./course { Course, Mark, Plan }
 import ./gate { Side }
 import ./geometry { Point }
-import ./helpers { Points, at, mark, plan_with, track_through }
+import ./helpers { Points, at, mark, plan_with, track_through, visits_to }
 import ./mistake
 import ./track { Track }
 import ./verdict { Verdict }
@@ -518,6 +518,32 @@ test "the first lasting mistake is blamed where it was made, on any lap" (
   expect judgment.string.corrections.is_empty()
 
   expect lapse_points.0 <= found.spot.index < lapse_points.1
+}
+
+test "a wrong rounding that's unwound anywhere doesn't move the blame for one lasting mistake" (
+  race: ClubRace,
+  lapse: Lapse,
+  lapse_number: u8,
+  mark_number: u8,
+  position: u8,
+) {
+  marks = race.marks()
+  lapse_at = Int(lapse_number) % marks.size
+  var points: Points = [(10 * race.start, -5), (10 * race.start, 5)]
+  for index in 0..marks.size {
+    points += race.leg(index, if index == lapse_at { lapse } else { none })
+  }
+
+  points += race.finish()
+
+  // She goes straight to any buoy from anywhere in her race, and comes back.
+  laid = Course(plan_with(marks))
+  fork = Int(position) % points.size
+  (visit, unwound) = visits_to(marks[Int(mark_number) % marks.size])
+  before = verdict.judge(laid, track_through(points[..=fork] + visit + points[fork..]))
+  after = verdict.judge(laid, track_through(points[..=fork] + unwound + points[fork..]))
+  expect (after.verdict is :review(_)) == (before.verdict is :review(_))
+  expect after.string.due() == before.string.due()
 }
 
 // How a boat that has sailed around the course without a start ends up, before she turns back.

@@ -3,7 +3,7 @@
 import ./course { Buoy, Course, Line, Manner, Mark, Plan }
 import ./gate { Gate, Side }
 import ./geometry { Point }
-import ./helpers { Points, at, mark, plan_with, track_through }
+import ./helpers { Points, at, mark, plan_with, track_through, visits_to }
 import ./picture
 import ./report
 import ./sailing_by
@@ -189,13 +189,15 @@ fn Detour.may_move_lap(self, laid: Course, before: Judgment, after: Judgment) ->
     return true
   }
 
-  // Going back past a mark next to the one that's blamed, and passing it again, can begin the leg
-  // or the lap afresh. See the open question in NOTES.md.
-  [before, after].any(judgment => {
-    judgment.sailed_on is not none
-      and gate.crossings(laid.gates, @away())
-        .any(each => (each.gate - judgment.string.due()).abs() == 1)
-  })
+  [before, after].any(judgment => goes_back_past_neighbor(@away(), laid, judgment))
+}
+
+// Going back past a mark next to the one that the rule for laps blames, and passing it again, can
+// begin the leg or the lap afresh. See the open question in NOTES.md.
+fn goes_back_past_neighbor(detour: Track, laid: Course, judgment: Judgment) -> Bool {
+  judgment.sailed_on is not none
+    and gate.crossings(laid.gates, detour)
+      .any(each => (each.gate - judgment.string.due()).abs() == 1)
 }
 
 fn Detour.may_move_on(self, laid: Course, after: Judgment) -> Bool {
@@ -245,6 +247,55 @@ fn comes_nearest(detour: Track, laid: Course, sailed: Track, judgment: Judgment)
   on_leg = sailed.nearest(buoy, since, if end.is_before(next_mark) { end } else { next_mark })
   on_detour = detour.nearest(buoy, track.first_spot, detour.last_spot())
   not sailed.distance(on_leg, buoy).is_less_than(detour.distance(on_detour, buoy))
+}
+
+// The test above lets a detour off for coming near a mark. Here the boat is as near without one.
+test "a wrong rounding that's unwound on the spot leaves the verdict as it was" (
+  race: Race,
+  mark_number: u8,
+  position: u8,
+) {
+  check_unwinding(race, mark_number, position)
+}
+
+fn two_laps_of(marks: [(Station, Side); 3], cells: Cells, lost_after: u8) -> Race {
+  [first, second, third] =
+    marks.map(((station, side)) => (Manner.round, station, side)) else panic("there are three")
+  Race { first, second, third, is_two_laps: true, gun: none, cells, lost_after }
+}
+
+test "it does at the last mark of a lap, once she's on the next" {
+  race = two_laps_of(
+    [(:west, :starboard), (:south, :starboard), (:north, :port)],
+    [(-2, 1), (1, 1)],
+    163,
+  )
+  check_unwinding(race, 158, 244)
+}
+
+test "it does at a buoy that she later sails by" {
+  cells: Cells = [(4, -5), (3, 0), (4, 3), (5, 0), (1, 4), (-4, 2), (1, -5)]
+  check_unwinding(
+    two_laps_of([(:south, :starboard), (:near, :starboard), (:north, :port)], cells, 202),
+    45,
+    170,
+  )
+}
+
+fn check_unwinding(race: Race, mark_number: u8, position: u8) {
+  laid = Course(Plan { ..race.plan(), gun: none }) catch _ { return }
+  points = race.points()
+  fork = Int(position) % points.size
+  (visit, unwound) = visits_to(laid.plan.marks[Int(mark_number) % laid.plan.marks.size])
+  before = verdict.judge(laid, track_through(points[..=fork] + visit + points[fork + 1..]))
+  after = verdict.judge(laid, track_through(points[..=fork] + unwound + points[fork + 1..]))
+
+  expect (after.verdict is :review(_)) == (before.verdict is :review(_))
+  expect after.string.is_finished() == before.string.is_finished()
+
+  circle = track_through(unwound[visit.size..])
+  expect after.string.due() == before.string.due()
+    or [before, after].any(judgment => goes_back_past_neighbor(circle, laid, judgment))
 }
 
 // Steps along each straight part of the track, stopping wherever both coordinates are whole.

@@ -118,11 +118,13 @@ fn count_before_passes(
   mark: Int,
   is_heeded: fn(Size) -> Bool,
 ) {
+  is_unwound = unwound_on_the_spot(crossings, mark)
   var rest = List<Size>(), passes = 0
   for index, crossing in reverse crossings {
     is_next = crossing.gate == mark + 1 and is_heeded(index)
     if crossing.gate != mark and not is_next { continue }
     if passes > 0 { counts[index] = true }
+    if is_unwound[index] { continue }
 
     if rest.last() is some(following) and taut.undoes(crossings[following], crossing) {
       // If what she unwinds counts, so does the unwinding.
@@ -134,4 +136,23 @@ fn count_before_passes(
       rest.push(index)
     }
   }
+}
+
+// Finds the crossings of the mark's ray that undo each other, with none of the next ray in between.
+// Those are done with, so nothing later retraces either of them.
+fn unwound_on_the_spot(crossings: [Crossing], mark: Int) -> List<Bool> {
+  var is_unwound = List.filled(crossings.size, false), open = List<Size>()
+  for index, crossing in crossings {
+    if crossing.gate == mark + 1 { open.clear() }
+    if crossing.gate != mark { continue }
+    if open.last() is some(earlier) and taut.undoes(crossing, crossings[earlier]) {
+      is_unwound[earlier] = true
+      is_unwound[index] = true
+      _ = open.pop()
+    } else {
+      open.push(index)
+    }
+  }
+
+  is_unwound
 }
