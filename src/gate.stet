@@ -1,5 +1,5 @@
 // A gate is what a boat has to cross: a ray drawn from a mark, or a line between two buoys.
-part gate_proofs, meeting_proofs
+part crossing_proofs, gate_proofs, meeting_proofs
 
 import ./geometry { Fraction, Point, Vector, cross, dot }
 import ./track { Spot, Track }
@@ -53,6 +53,19 @@ fn Gate.reaches(self, point: Point, heading: Vector) -> Bool {
 
 // Returns where the straight path crosses the gate, and whether it does so forward.
 fn Gate.crossing(self, from: Point, to: Point) -> (Fraction, Bool)? {
+  // The path crosses just if it changes sides, and has a place on the gate.
+  claim (result is not none)
+    == (@is_past(from) != @is_past(to)
+      and any along: Fraction { @has(place_along(from, to, along)) })
+  claim if result is some((along, _)) { @has(place_along(from, to, along)) }
+
+  // Forward is with the buoy on the required side of the boat.
+  claim if result is some((_, is_forward)) {
+    to_port = cross(from.to(to), from.to(@buoy))
+    to_port == 0 or is_forward == ((to_port > 0) == (@side == :port))
+  }
+
+  proof crossing_is_on_the_gate(self, from, to)
   if @is_past(from) == @is_past(to) or not @reaches(from, from.to(to)) { return none }
   (Fraction { part: @lead(from).abs(), whole: (@lead(to) - @lead(from)).abs() }, @is_past(to))
 }
@@ -76,6 +89,20 @@ pub spec fn Gate.has_at(self, place: Place, out: Int) -> Bool {
     and (@shape == :ray or out <= place.scale)
     and place.x == @buoy.x * place.scale + @direction.x * out
     and place.y == @buoy.y * place.scale + @direction.y * out
+}
+
+spec data Distance { out: Int }
+
+spec fn Gate.has(self, place: Place) -> Bool {
+  any distance: Distance { @has_at(place, distance.out) }
+}
+
+spec fn place_along(from: Point, to: Point, along: Fraction) -> Place {
+  Place {
+    x: from.x * along.whole + (to.x - from.x) * along.part,
+    y: from.y * along.whole + (to.y - from.y) * along.part,
+    scale: along.whole,
+  }
 }
 
 pub spec data Meeting { place: Place, out: Int, other_out: Int }
@@ -106,20 +133,66 @@ pub fn Gate.meets(self, other: Gate) -> Bool {
 // `gate` is the gate's position in the course.
 pub data Crossing { gate: Size, is_forward: Bool, spot: Spot }
 
+// The track's step crosses the gate, at that spot and in that direction.
+pub spec fn Crossing.is_made(self, gates: [Gate], sailed: Track) -> Bool {
+  if @gate >= gates.size or @spot.index >= sailed.fixes.size { return false }
+  (from, to) = sailed.step(@spot.index)
+  gates[@gate].crossing(from.point, to.point) == (@spot.along, @is_forward)
+    and @spot.is_leaving == gates[@gate].is_crossed_on_leaving(@is_forward)
+}
+
+// Crossings at the very same spot are in the order of their gates.
+pub spec fn Crossing.precedes(self, other: Crossing) -> Bool {
+  @spot.is_before(other.spot) or (not other.spot.is_before(@spot) and @gate < other.gate)
+}
+
+pub spec fn are_in_order(crossings: [Crossing]) -> Bool {
+  every j in 0..crossings.size {
+    every i in 0..j { crossings[i].precedes(crossings[j]) }
+  }
+}
+
 // Returns every crossing of any of the gates, in the order in which the boat made them.
 pub fn crossings(gates: [Gate], sailed: Track) -> List<Crossing> {
+  claim every crossing: Crossing { result.has(crossing) == crossing.is_made(gates, sailed) }
+  claim are_in_order(result)
+
   var found = List<Crossing>()
   for index in 0..sailed.fixes.size {
+    invariant every crossing: Crossing {
+      found.has(crossing) == (crossing.is_made(gates, sailed) and crossing.spot.index < index)
+    }
+
+    invariant are_in_order(found)
+
     (from, to) = sailed.step(index)
     earlier = found.size
+    spec before = found
     for position, gate in gates {
+      invariant earlier <= found.size and found[..earlier] == before
+      invariant every crossing: Crossing {
+        found[earlier..].has(crossing)
+          == (crossing.is_made(gates, sailed)
+            and crossing.spot.index == index
+            and crossing.gate < position)
+      }
+
+      invariant every j in earlier..found.size {
+        every i in earlier..j { found[i].gate < found[j].gate }
+      }
+
       if gate.crossing(from.point, to.point) is some((along, is_forward)) {
         spot = Spot { index, along, is_leaving: gate.is_crossed_on_leaving(is_forward) }
         found.push(Crossing { gate: position, is_forward, spot })
       }
     }
 
+    spec unsorted = found[earlier..]
     found[earlier..].sort_with((a, b) => a.spot.is_before(b.spot))
+    proof spots_are_ordered(unsorted)
+    proof sorted_step_is_in_order(unsorted, found[earlier..])
+    prove found == before + found[earlier..]
+    proof step_is_added(gates, sailed, index, before, found[earlier..])
   }
 
   found
