@@ -34,11 +34,38 @@ pub fn Track.step(self, index: Size) -> (Fix, Fix) {
   (@fixes[index], @fixes[min(index + 1, @fixes.size - 1)])
 }
 
+// The boat gets to the spot exactly at this time, or after it.
+pub spec fn Track.is_from(self, time: Int, spot: Spot) -> Bool {
+  if spot.index >= @fixes.size { return false }
+  (from, to) = @step(spot.index)
+  (to.time - from.time) * spot.along.part >= (time - from.time) * spot.along.whole
+}
+
+// Returns when the boat was at this spot, rounded down to seconds.
+pub fn Track.time_at(self, spot: Spot) -> Time {
+  claim every time: Time { (result >= time) == @is_from(time, spot) }
+
+  (from, to) = @step(spot.index)
+  spot.along.between(from.time, to.time)
+}
+
+pub proof fn time_goes_forward(sailed: Track, time: Int, earlier: Spot, later: Spot) {
+  require not later.is_before(earlier), later.index < sailed.fixes.size
+  claim if sailed.is_from(time, earlier) { sailed.is_from(time, later) }
+
+  if earlier.index < later.index { fixes_go_forward(sailed, earlier.index + 1, later.index) }
+}
+
+proof fn fixes_go_forward(sailed: Track, earlier: Int, later: Int) {
+  require 0 <= earlier <= later < sailed.fixes.size
+  claim sailed.fixes[earlier].time <= sailed.fixes[later].time
+}
+
 // Returns when and where the boat was at this spot, rounded down to seconds and meters.
 pub fn Track.fix_at(self, spot: Spot) -> Fix {
   (from, to) = @step(spot.index)
   Fix {
-    time: spot.along.between(from.time, to.time),
+    time: @time_at(spot),
     point: Point {
       x: spot.along.between(from.point.x, to.point.x),
       y: spot.along.between(from.point.y, to.point.y),

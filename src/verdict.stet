@@ -26,7 +26,20 @@ pub data Judgment {
   approach: Spot?,
 }
 
+// The track makes this crossing, at the gun or after it.
+pub spec fn is_in_race(crossing: Crossing, course: Course, sailed: Track) -> Bool {
+  crossing.is_made(course.gates, sailed) and sailed.is_from(course.plan.gun else 0, crossing.spot)
+}
+
+// These are all of the crossings that the boat made in the race, each once and in order.
+pub spec fn is_record_of(crossings: [Crossing], course: Course, sailed: Track) -> Bool {
+  gate.are_in_order(crossings) and every crossing: Crossing {
+    crossings.has(crossing) == is_in_race(crossing, course, sailed)
+  }
+}
+
 pub fn judge(course: Course, sailed: Track) -> Judgment {
+  claim is_record_of(result.racing, course, sailed)
   claim (result.verdict is :review(_))
     == any buoy in course.plan.buoys { sailed.passes_through(buoy.point) }
   claim if result.verdict is not :review(_) {
@@ -40,10 +53,7 @@ pub fn judge(course: Course, sailed: Track) -> Judgment {
     result.sailed_on is none and result.string == taut.pull_tight(course.gates.size, result.racing)
   }
 
-  var early = gate.crossings(course.gates, sailed)
-  gun = early.partition_point(crossing => not course.is_racing(sailed.fix_at(crossing.spot).time))
-  racing = early.split_off(gun)
-
+  (early, racing) = split_at_gun(course, sailed)
   var string = taut.pull_tight(course.gates.size, racing)
   is_finished = string.is_finished()
   var sailed_on: Spot? = none, approach: Spot? = none
@@ -70,6 +80,29 @@ pub fn judge(course: Course, sailed: Track) -> Judgment {
   start = string.start()
   finished = finish(course.plan.finish_position(), string, racing)
   Judgment { verdict, start, finish: finished, early, racing, string, sailed_on, approach }
+}
+
+// Returns the crossings before the gun, and the rest.
+fn split_at_gun(course: Course, sailed: Track) -> (List<Crossing>, List<Crossing>) {
+  claim is_record_of(result.1, course, sailed)
+
+  var early = gate.crossings(course.gates, sailed)
+  spec all = early
+  spec time = course.plan.gun else 0
+  prove every crossing in all { crossing.is_made(course.gates, sailed) }
+  gun = early.partition_point(crossing => not course.is_racing(sailed.time_at(crossing.spot)))
+  prove gun == 0 or not sailed.is_from(time, all[gun - 1].spot)
+  prove gun == all.size or sailed.is_from(time, all[gun].spot)
+  prove every i in 0..all.size { sailed.is_from(time, all[i].spot) == (i >= gun) } by {
+    if i < gun {
+      track.time_goes_forward(sailed, time, all[i].spot, all[gun - 1].spot)
+    } else {
+      track.time_goes_forward(sailed, time, all[gun].spot, all[i].spot)
+    }
+  }
+
+  racing = early.split_off(gun)
+  (early, racing)
 }
 
 fn first_touch(buoys: [Buoy], sailed: Track) -> Touch? {
