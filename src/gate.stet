@@ -2,7 +2,7 @@
 part crossing_proofs, gate_proofs, meeting_proofs
 
 import ./geometry { Fraction, Point, Vector, cross, dot }
-import ./track { Spot, Track }
+import ./track { Fix, Spot, Track }
 
 // The side of the boat that a buoy is on as she passes it.
 pub type Side = port | starboard

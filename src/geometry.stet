@@ -1,4 +1,5 @@
 // Exact geometry in whole meters, with x to the east and y to the north.
+part geometry_proofs
 
 // More than twice around the Earth, and small enough that no product overflows.
 pub const max_coordinate = 100_000_000

@@ -150,3 +150,17 @@ proof fn follows_the_course(gate_count: Int, crossings: [Crossing]) {
     follows_the_course(gate_count, crossings[..crossings.size - 1])
   }
 }
+
+// The same gates, crossed the same ways and in the same order, leave the same gate due.
+pub proof fn places_are_ignored(gate_count: Size, a: [Crossing], b: [Crossing]) {
+  require a.size == b.size
+  require every i in 0..a.size {
+    a[i].gate == b[i].gate and a[i].is_forward == b[i].is_forward
+  }
+
+  claim pulled_shape(gate_count, a) == pulled_shape(gate_count, b)
+
+  if a.size > 0 {
+    places_are_ignored(gate_count, a[..a.size - 1], b[..b.size - 1])
+  }
+}

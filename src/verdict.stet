@@ -1,6 +1,8 @@
 // Decides whether a boat sailed the course.
+part verdict_proofs
+
 import ./course { Buoy, Course }
-import ./gate { Crossing }
+import ./gate { Addition, Crossing }
 import ./laps
 import ./sailing_by { Counted }
 import ./taut { TautString }

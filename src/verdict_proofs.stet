@@ -1,0 +1,59 @@
+// Proves rules that compare the verdicts on two tracks.
+part of verdict
+
+// A fix that's added along a track leaves her with the same crossings in the race, in the same
+// order, and doesn't change whether she's cleared or sent for review.
+pub proof fn added_fix_keeps_the_verdict(course: Course, addition: Addition) {
+  require addition.is_along_track(), addition.is_fair_to(course.plan.gun else 0)
+
+  require judge(course, addition.sailed) returns _, judge(course, addition.longer) returns _
+
+  spec before = judge(course, addition.sailed)
+  spec after = judge(course, addition.longer)
+  claim before.racing.size == after.racing.size
+    and every i in 0..before.racing.size { addition.keeps(before.racing[i], after.racing[i]) }
+  claim (before.verdict is :review(_)) == (after.verdict is :review(_))
+  claim (before.verdict is :sailed) == (after.verdict is :sailed)
+
+  prove every buoy in course.plan.buoys {
+    addition.sailed.passes_through(buoy.point) == addition.longer.passes_through(buoy.point)
+  } by {
+    gate.touches_are_kept(addition, buoy.point)
+  }
+
+  records_match(course, addition, before.racing, after.racing)
+  taut.places_are_ignored(course.gates.size, before.racing, after.racing)
+}
+
+proof fn records_match(course: Course, addition: Addition, before: [Crossing], after: [Crossing]) {
+  require addition.is_along_track(), addition.is_fair_to(course.plan.gun else 0)
+  require is_record_of(before, course, addition.sailed),
+    is_record_of(after, course, addition.longer)
+  claim before.size == after.size
+    and every i in 0..before.size { addition.keeps(before[i], after[i]) }
+
+  prove every was: Crossing {
+    every now: Crossing {
+      if addition.keeps(was, now) {
+        addition.sailed.is_from(course.plan.gun else 0, was.spot)
+          == addition.longer.is_from(course.plan.gun else 0, now.spot)
+      }
+    }
+  } by {
+    gate.side_of_gun_is_kept(addition, course.plan.gun else 0, was, now)
+  }
+
+  prove every was in before {
+    any now in after { addition.keeps(was, now) }
+  } by {
+    gate.none_is_lost(addition, course.gates, was)
+  }
+
+  prove every now in after {
+    any was in before { addition.keeps(was, now) }
+  } by {
+    gate.none_is_gained(addition, course.gates, now)
+  }
+
+  gate.lists_match(addition, before, after)
+}
