@@ -89,6 +89,12 @@ pub fn Plan.mark(self, position: Int) -> read Mark? { @marks.get(position - 1) }
 
 // Returns the position at which the course next comes back to this mark's buoy.
 pub fn Plan.comeback(self, position: Int) -> Int? {
+  claim if result is some(later) {
+    1 <= position < later <= @marks.size
+      and @marks[later - 1].buoy == @marks[position - 1].buoy
+      and every between in position..later - 1 { @marks[between].buoy != @marks[position - 1].buoy }
+  }
+
   buoy = (try @mark(position)).buoy
   position + 1 + (try @marks[position..].find_where(later => later.buoy == buoy))
 }

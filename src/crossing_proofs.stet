@@ -101,3 +101,17 @@ proof fn reaches_what_it_has(gate: Gate, from: Point, to: Point, along: Fraction
     prove cross(offset, step) * along.whole == cross(gate.direction, step) * out
   }
 }
+
+// Leaving out some of the crossings from `first` on keeps the rest in order.
+pub proof fn filter_keeps_order(crossings: [Crossing], first: Int, keeps: fn(Crossing) -> Bool) {
+  require are_in_order(crossings), 0 <= first <= crossings.size
+  claim are_in_order(crossings[..first] + crossings[first..].filter(keeps))
+  claim every crossing in crossings[..first] + crossings[first..].filter(keeps) {
+    crossings.has(crossing)
+  }
+
+  if first < crossings.size {
+    filter_keeps_order(crossings[..crossings.size - 1], first, keeps)
+    filter_join(crossings[first..crossings.size - 1], crossings[crossings.size - 1..], keeps)
+  }
+}

@@ -28,20 +28,58 @@ type Leg {
   is_left: Bool = false,
 }
 
+// At the crossing with this index, the boat passes the next mark with this one still not passed, or
+// undone. From there she passes every mark, in order, until the course comes back to its buoy.
+pub spec fn sails_on_at(course: Course, crossings: [Crossing], mark: Int, index: Int) -> Bool {
+  0 <= index < crossings.size
+    and crossings[index].gate == mark + 1
+    and crossings[index].is_forward
+    and taut.due_after(course.gates.size, crossings[..index]) <= mark
+    and course.plan.comeback(mark) is some(comeback)
+    and taut.crossed_in_order(mark + 1, crossings[index..]) >= comeback
+}
+
+// She sails on at the spot from the mark that's due, and the string has only what she did before.
+pub spec fn has_sailed_on(
+  course: Course,
+  crossings: [Crossing],
+  string: TautString,
+  spot: Spot,
+) -> Bool {
+  any index in 0..crossings.size {
+    crossings[index].spot == spot
+      and sails_on_at(course, crossings, string.due(), index)
+      and string.is_made_of(crossings[..index])
+  }
+}
+
 // Returns the first place where the boat sailed on.
 pub fn first_sailed_on(course: Course, sailed: Track, crossings: [Crossing]) -> SailedOn? {
+  proved require gate.are_in_order(crossings)
+  claim if result is some(found) { has_sailed_on(course, crossings, found.string, found.spot) }
+
   var string = taut.pull_tight(course.gates.size, []), legs = Map<Int, Leg>()
   for index, crossing in crossings {
+    invariant string.gate_count == course.gates.size and string.is_pulled_from(crossings[..index])
+    invariant string.is_made_of(crossings[..index])
+    invariant every mark, leg in legs {
+      leg.mark == mark and course.plan.comeback(mark) == leg.comeback
+    }
+
     due = string.due()
     if due < crossing.gate
         and edit legs.get(crossing.gate - 1) is some(leg)
         and leg.cross_next_ray(course.plan, sailed, string, crossing) is some(approach)
         and leg.begins_lap(course, sailed, approach, crossings, index)
         and leg.string_owing_mark(string, approach, crossings[..index]) is some(owing) {
+      prove sails_on_at(course, crossings, owing.due(), index)
+        and owing.is_made_of(crossings[..index])
       return SailedOn { string: owing, spot: crossing.spot }
     }
 
+    spec before = string
     string.add(crossing)
+    proof taut.stays_made_of(before, string, crossings, index)
 
     mark = string.due()
     if mark != due and edit legs.get(if mark > due { due } else { due + 1 }) is some(left) {
@@ -69,6 +107,9 @@ fn Leg.cross_next_ray(
   string: TautString,
   crossing: Crossing,
 ) -> Spot? {
+  claim @mark == old @mark and @comeback == old @comeback
+  claim result is none or crossing.is_forward
+
   buoy = plan.point(@mark)
   nearest = sailed.nearest(buoy, @followed, crossing.spot)
   is_nearer = sailed.distance(nearest, buoy).is_less_than(sailed.distance(@nearest, buoy))
@@ -99,6 +140,12 @@ fn Leg.begins_lap(
   crossings: [Crossing],
   index: Size,
 ) -> Bool {
+  proved require @mark < course.gates.size, index <= crossings.size
+  claim @mark == old @mark and @comeback == old @comeback
+  claim if result {
+    taut.crossed_in_order(@mark + 1, crossings[index..]) >= @comeback
+  }
+
   plan = course.plan
   (buoy, far_end) = (plan.point(@mark), @far_end(plan))
 
@@ -148,11 +195,17 @@ fn Leg.string_around_lap(
   crossings: [Crossing],
   first: Size,
 ) -> TautString? {
+  proved require @mark < course.gates.size, first <= crossings.size
+  claim @mark == old @mark and @comeback == old @comeback
+  claim result is none or taut.crossed_in_order(@mark + 1, crossings[first..]) >= @comeback
+
   if first < @unwound { return none }
 
   // The finish is left out, so that she can still unwind a mistake after crossing the line.
   var onward = taut.excused_through(course.gates.size, @mark), at_mark = List<Crossing>()
   for index in first..crossings.size {
+    invariant onward.due() <= taut.crossed_in_order(@mark + 1, crossings[first..index])
+
     if crossings[index].gate == @mark and onward.due() < @comeback {
       at_mark.push(crossings[index])
     }
@@ -197,6 +250,9 @@ fn Leg.string_owing_mark(
   approach: Spot,
   crossings: [Crossing],
 ) -> TautString? {
+  proved require gate.are_in_order(crossings), string.is_made_of(crossings)
+  claim if result is some(owing) { owing.due() == @mark and owing.is_made_of(crossings) }
+
   // After her mistake, nothing undoes or renews her start or an earlier mark. A stray sees to that
   // by itself.
   owing = if string.due() == @mark and not string.strays.is_empty() {
@@ -204,6 +260,11 @@ fn Leg.string_owing_mark(
   } else {
     counted =
       crossings[@began + 1..].filter(each => each.gate >= @mark or each.spot.is_before(approach))
+    proof gate.filter_keeps_order(
+      crossings,
+      @began + 1,
+      each => each.gate >= @mark or each.spot.is_before(approach),
+    )
     taut.pull_tight(string.gate_count, crossings[..=@began] + counted)
   }
 

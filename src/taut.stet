@@ -33,6 +33,26 @@ pub type TautString {
           or (crossing.gate == 0 and @passed[i - 1].gate == 0)
       }
   }
+  // Nothing is left to cancel, so a string never holds a mistake beside its own unwinding.
+  claim every i in 1..@strays.size { not undoes(@strays[i], @strays[i - 1]) }
+  claim every correction in @corrections { undoes(correction.undone, correction.made) }
+
+// All that the string holds is among these crossings, and it passes the gates in their order.
+pub spec fn TautString.is_made_of(self, crossings: [Crossing]) -> Bool {
+  gate.are_in_order(@passed)
+    and (every crossing in @passed { crossings.has(crossing) })
+    and (every crossing in @strays { crossings.has(crossing) })
+    and every each in @corrections { crossings.has(each.made) and crossings.has(each.undone) }
+}
+
+// The string holds nothing new but this crossing.
+pub spec fn TautString.only_adds(self, before: TautString, crossing: Crossing) -> Bool {
+  (@passed.is_prefix_of(before.passed) or @passed == before.passed + [crossing])
+    and (every stray in @strays { stray == crossing or before.strays.has(stray) })
+    and every each in @corrections {
+      before.corrections.has(each) or (before.strays.has(each.made) and each.undone == crossing)
+    }
+}
 
 // Returns the gate that the boat has to cross next.
 pub fn TautString.due(self) -> Int {
@@ -53,6 +73,7 @@ pub fn undoes(later: Crossing, earlier: Crossing) -> Bool {
 pub fn TautString.add(edit self, crossing: Crossing) {
   claim @gate_count == old @gate_count
   claim @shape() == step(@gate_count, (old self).shape(), letter(crossing))
+  claim @only_adds(old self, crossing)
 
   due = @due()
   if @is_finished() or (crossing.gate != due and crossing.gate != due - 1) { return }
@@ -80,19 +101,32 @@ fn TautString.add_stray(edit self, crossing: Crossing) {
   }
 }
 
+// The gate that's due on the string that these crossings make.
+pub spec fn due_after(gate_count: Int, crossings: [Crossing]) -> Int {
+  pulled_shape(gate_count, crossings).due
+}
+
+pub spec fn TautString.is_pulled_from(self, crossings: [Crossing]) -> Bool {
+  @shape() == pulled_shape(@gate_count, crossings)
+}
+
 pub fn pull_tight(gate_count: Size, crossings: [Crossing]) -> TautString {
   claim result.gate_count == gate_count
   claim result.shape() == pulled_shape(gate_count, crossings)
 
   // No gate is passed unless it, and each one before it, was crossed forward and in order.
-  claim result.due() <= crossed_in_order(crossings)
+  claim result.due() <= crossed_in_order(0, crossings)
+  claim if gate.are_in_order(crossings) { result.is_made_of(crossings) }
 
   var string = TautString { gate_count }
   for done, crossing in crossings {
     invariant string.shape() == pulled_shape(gate_count, crossings[..done])
-    invariant string.due() <= crossed_in_order(crossings[..done])
+    invariant string.due() <= crossed_in_order(0, crossings[..done])
+    invariant if gate.are_in_order(crossings) { string.is_made_of(crossings[..done]) }
 
+    spec before = string
     string.add(crossing)
+    proof stays_made_of(before, string, crossings, done)
   }
 
   string
@@ -100,8 +134,11 @@ pub fn pull_tight(gate_count: Size, crossings: [Crossing]) -> TautString {
 
 // Returns the string of a boat that's taken to have passed every gate up to and including `last`.
 pub fn excused_through(gate_count: Size, last: Size) -> TautString {
+  claim result.gate_count == gate_count and (last >= gate_count or result.due() == last + 1)
+
   free =
     List.filled_by(last + 1, gate => Crossing { gate, is_forward: true, spot: track.first_spot })
+  proof if last < gate_count { follows_the_course(gate_count, free) }
   pull_tight(gate_count, free)
 }
 
@@ -121,12 +158,12 @@ pub fn with_start(gate_count: Size, start: Crossing, crossings: [Crossing]) -> T
   string
 }
 
-// Returns how many of the gates 0, 1, 2 and so on are crossed forward in that order, whatever else
-// is crossed in between.
-pub spec fn crossed_in_order(crossings: [Crossing]) -> Int {
-  claim result >= 0
+// Returns the gate that's next, after `first` and as many as possible of those that follow it are
+// crossed forward in order, whatever else is crossed in between.
+pub spec fn crossed_in_order(first: Int, crossings: [Crossing]) -> Int {
+  claim result >= first
 
-  last = crossings.last() else return 0
-  before = crossed_in_order(crossings[..crossings.size - 1])
+  last = crossings.last() else return first
+  before = crossed_in_order(first, crossings[..crossings.size - 1])
   if last.gate == before and last.is_forward { before + 1 } else { before }
 }

@@ -164,3 +164,21 @@ pub proof fn places_are_ignored(gate_count: Size, a: [Crossing], b: [Crossing]) 
     places_are_ignored(gate_count, a[..a.size - 1], b[..b.size - 1])
   }
 }
+
+pub proof fn stays_made_of(
+  before: TautString,
+  after: TautString,
+  crossings: [Crossing],
+  done: Int,
+) {
+  require 0 <= done < crossings.size, after.only_adds(before, crossings[done])
+  claim if gate.are_in_order(crossings) and before.is_made_of(crossings[..done]) {
+    after.is_made_of(crossings[..done + 1])
+  }
+
+  if gate.are_in_order(crossings) and before.is_made_of(crossings[..done]) {
+    prove every crossing in before.passed { crossing.precedes(crossings[done]) }
+    prove every crossing in crossings[..done] { crossings[..done + 1].has(crossing) }
+    prove crossings[..done + 1].has(crossings[done])
+  }
+}

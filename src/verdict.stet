@@ -48,11 +48,22 @@ pub fn judge(course: Course, sailed: Track) -> Judgment {
     (result.verdict is :sailed) == taut.pull_tight(course.gates.size, result.racing).is_finished()
   }
 
-  claim if result.verdict is :sailed { taut.crossed_in_order(result.racing) >= course.gates.size }
+  claim if result.verdict is :sailed {
+    taut.crossed_in_order(0, result.racing) >= course.gates.size
+  }
 
   // The rules for blame leave a cleared boat's string alone.
   claim if result.verdict is :sailed {
     result.sailed_on is none and result.string == taut.pull_tight(course.gates.size, result.racing)
+  }
+
+  claim if result.verdict is :wrong(blamed) { blamed == result.string.due() }
+
+  // Her race is all of her crossings, unless she made a fresh start.
+  claim if result.sailed_on is some(spot) {
+    any first in 0..=result.racing.size {
+      laps.has_sailed_on(course, result.racing[first..], result.string, spot)
+    }
   }
 
   (early, racing) = split_at_gun(course, sailed)
@@ -62,6 +73,12 @@ pub fn judge(course: Course, sailed: Track) -> Judgment {
   if not is_finished {
     race = since_fresh_start(course.gates.size, racing)
     if laps.first_sailed_on(course, sailed, race else racing) is some(found) {
+      prove laps.has_sailed_on(
+        course,
+        racing[racing.size - (race else racing).size..],
+        found.string,
+        found.spot,
+      )
       string = found.string
       sailed_on = found.spot
     } else {
@@ -124,6 +141,10 @@ fn first_touch(buoys: [Buoy], sailed: Track) -> Touch? {
 // look like a start, and the way back like mistakes, so her race begins at her next start after
 // that. Returns none if she has no such start.
 fn since_fresh_start(gate_count: Size, crossings: [Crossing]) -> [Crossing]? {
+  claim if result is some(race) {
+    race.size <= crossings.size and race == crossings[crossings.size - race.size..]
+  }
+
   var excused = taut.with_free_start(gate_count, []), has_finished = false, first = 0
   for index, crossing in crossings {
     if crossing.gate != 0 {
