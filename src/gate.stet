@@ -152,6 +152,11 @@ pub spec fn are_in_order(crossings: [Crossing]) -> Bool {
   }
 }
 
+// `part` is `all` with any number left out, given that `all` is in order.
+pub spec fn are_some_of(part: [Crossing], all: [Crossing]) -> Bool {
+  are_in_order(part) and every crossing in part { all.has(crossing) }
+}
+
 // Returns every crossing of any of the gates, in the order in which the boat made them.
 pub fn crossings(gates: [Gate], sailed: Track) -> List<Crossing> {
   claim every crossing: Crossing { result.has(crossing) == crossing.is_made(gates, sailed) }

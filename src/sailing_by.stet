@@ -2,6 +2,8 @@
 //
 // The string can't tell: until she passes the next mark, it takes whatever she does at that buoy
 // for going back to it.
+part sailing_by_proofs
+
 import ./course { Course }
 import ./gate { Crossing }
 import ./taut { TautString }
@@ -14,12 +16,48 @@ pub type Counted { pub readonly crossings: List<Crossing>, departures: Map<Int, 
 // She came near a mark, and then moved on by coming near the next. `string` ends there.
 type Departure { came_near: Spot, moved_on: Spot, string: TautString }
 
+// All that's left out is at marks that she had moved on from, and wasn't followed by a pass.
+pub spec fn Counted.is_fair(self, course: Course, sailed: Track, crossings: [Crossing]) -> Bool {
+  (every mark, left in @departures {
+    left.is_from(course, sailed, mark) and left.is_obeyed(mark, crossings, @crossings)
+  })
+    and every crossing in crossings {
+      @crossings.has(crossing)
+        or (@departures.get(crossing.gate) is some(left)
+          and left.may_leave_out(crossing, crossings))
+    }
+}
+
 // Leaves out the crossings that a boat made in sailing by. She mustn't have finished the course.
 pub fn leave_out(course: Course, sailed: Track, crossings: [Crossing]) -> Counted {
+  proved require gate.are_in_order(crossings)
+  claim gate.are_some_of(result.crossings, crossings)
+  claim result.is_fair(course, sailed, crossings)
+
   var counted = copy crossings, departures = Map<Int, Departure>()
   for mark in 1..course.plan.marks.size {
+    invariant gate.are_some_of(counted, crossings)
+    invariant every earlier, left in departures {
+      earlier < mark
+        and left.is_from(course, sailed, earlier)
+        and left.is_obeyed(earlier, crossings, counted)
+    }
+
+    invariant every crossing in crossings {
+      counted.has(crossing)
+        or (departures.get(crossing.gate) is some(left) and left.may_leave_out(crossing, crossings))
+    }
+
     left = departure(course, sailed, counted, mark) else continue
+    spec before = counted
+    prove every crossing in crossings { crossing.gate < mark or before.has(crossing) }
+    prove every crossing in before {
+      crossing.gate != mark
+        or is_followed_by_pass(crossing, before) == is_followed_by_pass(crossing, crossings)
+    }
+
     counted = left.counted(course, sailed, counted, mark)
+    prove left.is_obeyed(mark, crossings, counted)
     departures[mark] = left
   }
 
@@ -39,6 +77,8 @@ pub fn Counted.approach(self, course: Course, sailed: Track, mark: Int) -> Spot?
 
 // Returns none if she never moved on from the mark, or did so with a mistake there to unwind.
 fn departure(course: Course, sailed: Track, crossings: [Crossing], mark: Int) -> Departure? {
+  claim if result is some(left) { left.is_from(course, sailed, mark) }
+
   buoy = (try course.plan.mark(mark)).buoy.point
   next = (try course.plan.mark(mark + 1)).buoy.point
   var string = taut.pull_tight(course.gates.size, [])
@@ -46,6 +86,8 @@ fn departure(course: Course, sailed: Track, crossings: [Crossing], mark: Int) ->
 
   // She's followed from each crossing to the next, so that it's exact which of them came first.
   for index in 0..=crossings.size {
+    invariant if came_near is some(near) { sailed.is_near(near, buoy, next) }
+
     until = crossings.get(index)?.spot else sailed.last_spot()
     if came_near is none and has_come_due(string, mark) {
       came_near = sailed.first_near(buoy, next, since, until)
@@ -79,12 +121,27 @@ fn Departure.counted(
   crossings: [Crossing],
   mark: Int,
 ) -> List<Crossing> {
+  proved require gate.are_in_order(crossings)
+  claim gate.are_some_of(result, crossings) and @is_obeyed(mark, crossings, result)
+  claim every crossing in crossings {
+    result.has(crossing) or (crossing.gate == mark and @may_leave_out(crossing, crossings))
+  }
+
   first = crossings.partition_point(crossing => crossing.spot.is_before(@moved_on))
   later = crossings[first..]
+  prove every i in 0..crossings.size { crossings[i].spot.is_before(@moved_on) == (i < first) } by {
+    if i < first {
+      track.is_before_one_of(crossings[first - 1].spot, crossings[i].spot, @moved_on)
+    } else {
+      track.is_before_one_of(crossings[i].spot, crossings[first].spot, @moved_on)
+    }
+  }
 
   // Follow her on around the course, with no more heed to this mark once she has passed it.
   var string = @string, onward = copy crossings[..first], is_in_turn = List<Bool>()
-  for crossing in later {
+  for index, crossing in later {
+    invariant is_in_turn.size == index
+
     is_in_turn.push(string.due() <= mark + 2)
     if crossing.gate == mark and @string.due() > mark { continue }
     string.add(crossing)
@@ -95,14 +152,28 @@ fn Departure.counted(
   // a pass stands when she moves on from there, when that mark's turn is over, or in the end.
   var counts = later.map(crossing => crossing.gate != mark)
   if departure(course, sailed, onward, mark + 1) is some(next) {
-    count_before_passes(edit counts, later, mark, i => later[i].spot.is_before(next.moved_on))
+    is_earlier = later.map(crossing => crossing.spot.is_before(next.moved_on))
+    count_before_passes(edit counts, later, mark, is_earlier)
   }
 
-  count_before_passes(edit counts, later, mark, i => is_in_turn[i])
-  count_before_passes(edit counts, later, mark, _ => true)
+  count_before_passes(edit counts, later, mark, is_in_turn)
+  count_before_passes(edit counts, later, mark, List.filled(later.size, true))
+
+  prove every i in 0..later.size {
+    if is_followed_by_pass(later[i], crossings) {
+      passes_from(later, mark, i + 1) or later[i].gate != mark
+    }
+  }
 
   var counted = copy crossings[..first]
   for index, crossing in later {
+    invariant gate.are_some_of(counted, crossings[..first + index])
+    invariant every i in 0..first { counted.has(crossings[i]) }
+    invariant every i in 0..index { not counts[i] or counted.has(later[i]) }
+    invariant every kept in counted {
+      kept.spot.is_before(@moved_on) or any i in 0..index { counts[i] and later[i] == kept }
+    }
+
     if counts[index] { counted.push(crossing) }
   }
 
@@ -111,17 +182,47 @@ fn Departure.counted(
 
 // Counts each crossing of the mark's ray after which she passes the next mark. That's when the rest
 // of her track, pulled tight around the two, crosses the next ray forward. So a detour that she
-// unwinds isn't a pass. Only the crossings of the next ray whose index `is_heeded` are looked at.
-fn count_before_passes(
-  edit counts: [Bool],
-  crossings: [Crossing],
-  mark: Int,
-  is_heeded: fn(Size) -> Bool,
-) {
+// unwinds isn't a pass. Only the crossings of the next ray that `is_heeded` picks are looked at.
+fn count_before_passes(edit counts: [Bool], crossings: [Crossing], mark: Int, is_heeded: [Bool]) {
+  proved require counts.size == crossings.size == is_heeded.size
+  spec is_all_heeded = every i in 0..crossings.size { is_heeded[i] }
+  spec is_unpassed = never_passes(crossings, mark)
+    and every i in 0..crossings.size { crossings[i].gate != mark or not (old counts)[i] }
+  claim every i in 0..crossings.size { counts[i] or not (old counts)[i] }
+  claim if is_all_heeded {
+    every i in 0..crossings.size {
+      crossings[i].gate != mark or not passes_from(crossings, mark, i + 1) or counts[i]
+    }
+  }
+
+  claim if is_unpassed {
+    every i in 0..crossings.size { crossings[i].gate != mark or not counts[i] }
+  }
+
   is_unwound = unwound_on_the_spot(crossings, mark)
   var rest = List<Size>(), passes = 0
   for index, crossing in reverse crossings {
-    is_next = crossing.gate == mark + 1 and is_heeded(index)
+    invariant every i in rest { i < crossings.size }
+    invariant every i in 0..crossings.size { counts[i] or not (old counts)[i] }
+    invariant if is_unpassed {
+      passes == 0 and every i in 0..crossings.size { crossings[i].gate != mark or not counts[i] }
+    }
+
+    invariant if is_all_heeded and every i in index..crossings.size {
+      crossings[i].gate != mark + 1 or crossings[i].is_forward
+    } {
+      passes >= 0
+        and (passes > 0 or every i in index..crossings.size { crossings[i].gate != mark + 1 })
+        and every i in rest { crossings[i].gate != mark + 1 or crossings[i].is_forward }
+    }
+
+    invariant if is_all_heeded {
+      every i in index..crossings.size {
+        crossings[i].gate != mark or not passes_from(crossings, mark, i + 1) or counts[i]
+      }
+    }
+
+    is_next = crossing.gate == mark + 1 and is_heeded[index]
     if crossing.gate != mark and not is_next { continue }
     if passes > 0 { counts[index] = true }
     if is_unwound[index] { continue }
@@ -141,8 +242,14 @@ fn count_before_passes(
 // Finds the crossings of the mark's ray that undo each other, with none of the next ray in between.
 // Those are done with, so nothing later retraces either of them.
 fn unwound_on_the_spot(crossings: [Crossing], mark: Int) -> List<Bool> {
+  claim result.size == crossings.size
+    and every i in 0..result.size { not result[i] or crossings[i].gate == mark }
+
   var is_unwound = List.filled(crossings.size, false), open = List<Size>()
   for index, crossing in crossings {
+    invariant is_unwound.size == crossings.size
+      and every i in 0..crossings.size { not is_unwound[i] or crossings[i].gate == mark }
+
     if crossing.gate == mark + 1 { open.clear() }
     if crossing.gate != mark { continue }
     if open.last() is some(earlier) and taut.undoes(crossing, crossings[earlier]) {

@@ -122,9 +122,21 @@ fn Track.nearest_on_step(self, index: Size, point: Point, first: Spot, last: Spo
   if spot.is_before(first) { first } else if last.is_before(spot) { last } else { spot }
 }
 
-// Near is at most a quarter as far from the point as `other` is. Returns a spot on the boat's first
-// visit that near from `first` to `last`, and no later than where that visit is nearest.
+// Near is at most a quarter as far from the point as `other` is.
+pub spec fn Track.is_near(self, spot: Spot, point: Point, other: Point) -> Bool {
+  if spot.index >= @fixes.size { return false }
+  (from, to) = @step(spot.index)
+  Fraction { part, whole } = spot.along
+  x = (from.point.x - point.x) * whole + (to.point.x - from.point.x) * part
+  y = (from.point.y - point.y) * whole + (to.point.y - from.point.y) * part
+  16 * (x * x + y * y) <= geometry.dot(point.to(other), point.to(other)) * (whole * whole)
+}
+
+// Returns a spot on the boat's first visit near the point from `first` to `last`, and no later than
+// where that visit is nearest.
 pub fn Track.first_near(self, point: Point, other: Point, first: Spot, last: Spot) -> Spot? {
+  claim if result is some(spot) { @is_near(spot, point, other) }
+
   for index in first.index..=last.index {
     // This rules out most steps without the cost of a Distance.
     (from, to) = @step(index)

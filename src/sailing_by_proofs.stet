@@ -1,0 +1,41 @@
+// The terms that the claims about sailing by are made in.
+part of sailing_by
+
+// The boat did come near both the mark and the next.
+spec fn Departure.is_from(self, course: Course, sailed: Track, mark: Int) -> Bool {
+  if not (1 <= mark < course.plan.marks.size) { return false }
+  (buoy, next) = (course.plan.marks[mark - 1].buoy.point, course.plan.marks[mark].buoy.point)
+  sailed.is_near(@came_near, buoy, next) and sailed.is_near(@moved_on, next, buoy)
+}
+
+// After this crossing, she crosses the next ray forward and never back.
+spec fn is_followed_by_pass(crossing: Crossing, crossings: [Crossing]) -> Bool {
+  (any later in crossings { later.gate == crossing.gate + 1 and crossing.precedes(later) })
+    and every later in crossings {
+      later.gate != crossing.gate + 1 or not crossing.precedes(later) or later.is_forward
+    }
+}
+
+spec fn Departure.may_leave_out(self, crossing: Crossing, crossings: [Crossing]) -> Bool {
+  not crossing.spot.is_before(@moved_on) and not is_followed_by_pass(crossing, crossings)
+}
+
+// If she never crosses the next ray forward after moving on, none of this mark's ray counts since.
+spec fn Departure.is_obeyed(self, mark: Int, crossings: [Crossing], counted: [Crossing]) -> Bool {
+  (any later in crossings {
+    later.gate == mark + 1 and later.is_forward and not later.spot.is_before(@moved_on)
+  }) or every crossing in counted { crossing.gate != mark or crossing.spot.is_before(@moved_on) }
+}
+
+// From this index on, the next ray is crossed forward and never back.
+spec fn passes_from(crossings: [Crossing], mark: Int, first: Int) -> Bool {
+  first >= 0
+    and (any i in first..crossings.size { crossings[i].gate == mark + 1 })
+    and every i in first..crossings.size {
+      crossings[i].gate != mark + 1 or crossings[i].is_forward
+    }
+}
+
+spec fn never_passes(crossings: [Crossing], mark: Int) -> Bool {
+  every crossing in crossings { crossing.gate != mark + 1 or not crossing.is_forward }
+}
