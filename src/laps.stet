@@ -57,6 +57,7 @@ pub spec fn has_sailed_on(
 pub fn first_sailed_on(course: Course, sailed: Track, crossings: [Crossing]) -> SailedOn? {
   proved require gate.are_in_order(crossings)
   claim if result is some(found) { has_sailed_on(course, crossings, found.string, found.spot) }
+  claim if result is some(found) { found.string.gate_count == course.gates.size }
 
   var string = taut.pull_tight(course.gates.size, []), legs = Map<Int, Leg>()
   for index, crossing in crossings {
@@ -252,6 +253,7 @@ fn Leg.string_owing_mark(
 ) -> TautString? {
   proved require gate.are_in_order(crossings), string.is_made_of(crossings)
   claim if result is some(owing) { owing.due() == @mark and owing.is_made_of(crossings) }
+  claim if result is some(owing) { owing.gate_count == string.gate_count }
 
   // After her mistake, nothing undoes or renews her start or an earlier mark. A stray sees to that
   // by itself.

@@ -33,6 +33,8 @@ pub fn leave_out(course: Course, sailed: Track, crossings: [Crossing]) -> Counte
   proved require gate.are_in_order(crossings)
   claim gate.are_some_of(result.crossings, crossings)
   claim result.is_fair(course, sailed, crossings)
+  claim result.crossings == crossings
+    or taut.due_after(course.gates.size, result.crossings) != course.gates.size
 
   var counted = copy crossings, departures = Map<Int, Departure>()
   for mark in 1..course.plan.marks.size {

@@ -39,8 +39,11 @@ pub type TautString {
 
 // All that the string holds is among these crossings, and it passes the gates in their order.
 pub spec fn TautString.is_made_of(self, crossings: [Crossing]) -> Bool {
-  gate.are_in_order(@passed)
-    and (every crossing in @passed { crossings.has(crossing) })
+  gate.are_in_order(@passed) and @holds_only(crossings)
+}
+
+pub spec fn TautString.holds_only(self, crossings: [Crossing]) -> Bool {
+  (every crossing in @passed { crossings.has(crossing) })
     and (every crossing in @strays { crossings.has(crossing) })
     and every each in @corrections { crossings.has(each.made) and crossings.has(each.undone) }
 }
@@ -64,7 +67,16 @@ pub fn TautString.is_finished(self) -> Bool { @due() == @gate_count }
 // Whether the string is caught on no mark.
 pub fn TautString.is_slack(self) -> Bool { @due() <= 1 and @strays.is_empty() }
 
-pub fn TautString.start(self) -> Spot? { @passed.last_where(crossing => crossing.gate == 0)?.spot }
+pub fn TautString.start(self) -> Spot? {
+  claim (result is none) == @passed.is_empty()
+  claim if result is some(spot) {
+    any crossing in @passed {
+      crossing.gate == 0 and crossing.is_forward and crossing.spot == spot
+    }
+  }
+
+  @passed.last_where(crossing => crossing.gate == 0)?.spot
+}
 
 pub fn undoes(later: Crossing, earlier: Crossing) -> Bool {
   later.gate == earlier.gate and later.is_forward != earlier.is_forward
@@ -144,14 +156,32 @@ pub fn excused_through(gate_count: Size, last: Size) -> TautString {
 
 // Returns the string that the boat would have if she didn't need to start.
 pub fn with_free_start(gate_count: Size, crossings: [Crossing]) -> TautString {
+  claim result.shape() == free_shape(gate_count, crossings)
+
   with_start(gate_count, Crossing { gate: 0, is_forward: true, spot: track.first_spot }, crossings)
 }
 
 // Returns the string that she would have with this start, whatever she did at the start line. Only
 // a true start makes a finish final, so this string has one more gate, which she never crosses.
 pub fn with_start(gate_count: Size, start: Crossing, crossings: [Crossing]) -> TautString {
+  spec is_start = start.gate == 0 and start.is_forward
+  claim if is_start { result.shape() == free_shape(gate_count, crossings) }
+  claim if is_start { result.passed.size == result.due() }
+  claim if is_start {
+    result.passed.first() == start and result.holds_only([start] + crossings)
+  }
+
   var string = pull_tight(gate_count + 1, [start])
-  for crossing in crossings {
+  for done, crossing in crossings {
+    invariant string.gate_count == gate_count + 1
+    invariant if is_start { string.passed.size == string.due() }
+    invariant if is_start { string.shape() == free_shape(gate_count, crossings[..done]) }
+    invariant if is_start {
+      string.passed.first() == start and string.holds_only([start] + crossings)
+    }
+
+    prove without_starts(crossings[..done + 1])
+      == without_starts(crossings[..done]) + if crossing.gate != 0 { [crossing] } else { [] }
     if crossing.gate != 0 { string.add(crossing) }
   }
 

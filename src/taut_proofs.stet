@@ -2,8 +2,8 @@
 part of taut
 
 // A crossing, and a string, without the times and places that no verdict depends on.
-spec data Letter { gate: Int, is_forward: Bool }
-spec data Shape { passed_count: Int, due: Int, strays: List<Letter> }
+pub spec data Letter { gate: Int, is_forward: Bool }
+pub spec data Shape { passed_count: Int, due: Int, strays: List<Letter> }
 
 spec fn letter(crossing: Crossing) -> Letter {
   Letter { gate: crossing.gate, is_forward: crossing.is_forward }
@@ -11,7 +11,7 @@ spec fn letter(crossing: Crossing) -> Letter {
 
 spec fn Letter.inverse(self) -> Letter { Letter { gate: @gate, is_forward: not @is_forward } }
 
-spec fn TautString.shape(self) -> Shape {
+pub spec fn TautString.shape(self) -> Shape {
   Shape { passed_count: @passed.size, due: @due(), strays: @strays.map(stray => letter(stray)) }
 }
 
@@ -42,7 +42,7 @@ spec fn steps(gate_count: Int, shape: Shape, crossings: [Crossing]) -> Shape {
   step(gate_count, steps(gate_count, shape, crossings[..crossings.size - 1]), letter(last))
 }
 
-spec fn pulled_shape(gate_count: Int, crossings: [Crossing]) -> Shape {
+pub spec fn pulled_shape(gate_count: Int, crossings: [Crossing]) -> Shape {
   steps(gate_count, Shape { passed_count: 0, due: 0, strays: [] }, crossings)
 }
 
@@ -108,28 +108,107 @@ proof fn all_are_undone(gate_count: Int, shape: Shape, detour: [Crossing], back:
   }
 }
 
-// However wrong a detour is, the same gate is due in the end if it's fully unwound.
-pub proof fn unwinding_leaves_no_trace(
-  gate_count: Size,
+// `roundabout` is `direct` with a detour after the first `fork` crossings, and its way back.
+pub spec data Detour {
   direct: [Crossing],
   roundabout: [Crossing],
-  fork: Size,
-  detour: [Crossing],
+  fork: Int,
+  out: [Crossing],
   back: [Crossing],
-) {
-  require fork <= direct.size, roundabout == direct[..fork] + detour + back + direct[fork..]
-  require unwinds(back, detour),
-    keeps_racing(gate_count, pulled_shape(gate_count, direct[..fork]), detour)
-  claim pull_tight(gate_count, roundabout).shape() == pull_tight(gate_count, direct).shape()
+}
 
-  slack = pulled_shape(gate_count, [])
-  stays_tight(gate_count, slack, direct[..fork])
-  all_are_undone(gate_count, pulled_shape(gate_count, direct[..fork]), detour, back)
-  one_after_another(gate_count, slack, direct[..fork], detour)
-  one_after_another(gate_count, slack, direct[..fork] + detour, back)
-  one_after_another(gate_count, slack, direct[..fork] + detour + back, direct[fork..])
-  one_after_another(gate_count, slack, direct[..fork], direct[fork..])
-  prove direct[..fork] + direct[fork..] == direct
+pub spec fn Detour.is_unwound(self, gate_count: Int) -> Bool {
+  0 <= @fork <= @direct.size
+    and @roundabout == @direct[..@fork] + @out + @back + @direct[@fork..]
+    and unwinds(@back, @out)
+    and keeps_racing(gate_count, pulled_shape(gate_count, @direct[..@fork]), @out)
+}
+
+proof fn is_skipped(
+  gate_count: Int,
+  first: Shape,
+  before: [Crossing],
+  out: [Crossing],
+  back: [Crossing],
+  after: [Crossing],
+) {
+  require first.is_tight(),
+    unwinds(back, out),
+    keeps_racing(gate_count, steps(gate_count, first, before), out)
+  claim steps(gate_count, first, before + out + back + after)
+    == steps(gate_count, first, before + after)
+
+  stays_tight(gate_count, first, before)
+  all_are_undone(gate_count, steps(gate_count, first, before), out, back)
+  one_after_another(gate_count, first, before, out)
+  one_after_another(gate_count, first, before + out, back)
+  one_after_another(gate_count, first, before + out + back, after)
+  one_after_another(gate_count, first, before, after)
+}
+
+// However wrong a detour is, the same gate is due in the end if it's fully unwound.
+pub proof fn unwinding_leaves_no_trace(gate_count: Int, detour: Detour) {
+  require detour.is_unwound(gate_count)
+  claim pulled_shape(gate_count, detour.roundabout) == pulled_shape(gate_count, detour.direct)
+
+  (before, after) = (detour.direct[..detour.fork], detour.direct[detour.fork..])
+  is_skipped(gate_count, pulled_shape(gate_count, []), before, detour.out, detour.back, after)
+  prove before + after == detour.direct
+}
+
+spec fn without_starts(crossings: [Crossing]) -> [Crossing] {
+  crossings.filter(crossing => crossing.gate != 0)
+}
+
+spec fn started() -> Shape { Shape { passed_count: 1, due: 1, strays: [] } }
+
+// The string of a boat that's given her start, whatever she did at the start line.
+pub spec fn free_shape(gate_count: Int, crossings: [Crossing]) -> Shape {
+  steps(gate_count + 1, started(), without_starts(crossings))
+}
+
+// She can't undo that start, and never crosses the gate that would make her finish final.
+proof fn free_string_keeps_racing(gate_count: Int, shape: Shape, crossings: [Crossing]) {
+  require shape.is_racing(gate_count + 1),
+    every crossing in crossings { 0 < crossing.gate < gate_count }
+  claim keeps_racing(gate_count + 1, shape, crossings)
+
+  if crossings.size > 0 {
+    free_string_keeps_racing(gate_count, shape, crossings[..crossings.size - 1])
+  }
+}
+
+// Nor does a detour that keeps off the start line leave a trace on that string.
+pub proof fn unwinding_leaves_no_trace_with_free_start(gate_count: Int, detour: Detour) {
+  require detour.is_unwound(gate_count), gate_count > 0
+  require every crossing in detour.roundabout { crossing.gate < gate_count }
+  require every crossing in detour.out { crossing.gate != 0 }
+  claim free_shape(gate_count, detour.roundabout) == free_shape(gate_count, detour.direct)
+  claim every crossing in detour.back { crossing.gate != 0 }
+
+  (before, after) = (detour.direct[..detour.fork], detour.direct[detour.fork..])
+  prove every i in 0..detour.back.size {
+    detour.back[i].gate == detour.out[detour.back.size - 1 - i].gate
+  }
+
+  prove before + after == detour.direct
+  filter_join(before, after, crossing => crossing.gate != 0)
+  filter_all(detour.out, crossing => crossing.gate != 0)
+  filter_all(detour.back, crossing => crossing.gate != 0)
+  prove without_starts(detour.roundabout)
+    == without_starts(before) + detour.out + detour.back + without_starts(after)
+  prove every crossing in before { crossing.gate < gate_count }
+  prove every crossing in detour.out { crossing.gate < gate_count }
+  free_string_keeps_racing(gate_count, started(), without_starts(before))
+  free_string_keeps_racing(gate_count, free_shape(gate_count, before), detour.out)
+  is_skipped(
+    gate_count + 1,
+    started(),
+    without_starts(before),
+    detour.out,
+    detour.back,
+    without_starts(after),
+  )
 }
 
 // Crossing each gate forward, in order, finishes the course.
@@ -180,5 +259,13 @@ pub proof fn stays_made_of(
     prove every crossing in before.passed { crossing.precedes(crossings[done]) }
     prove every crossing in crossings[..done] { crossings[..done + 1].has(crossing) }
     prove crossings[..done + 1].has(crossings[done])
+  }
+}
+
+pub proof fn never_runs_off_the_course(gate_count: Size, crossings: [Crossing]) {
+  claim 0 <= due_after(gate_count, crossings) <= gate_count
+
+  if crossings.size > 0 {
+    never_runs_off_the_course(gate_count, crossings[..crossings.size - 1])
   }
 }

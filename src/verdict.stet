@@ -5,7 +5,7 @@ import ./course { Buoy, Course }
 import ./gate { Addition, Crossing }
 import ./laps
 import ./sailing_by { Counted }
-import ./taut { TautString }
+import ./taut { Detour, TautString }
 import ./track { Spot, Track }
 
 // A place where a track passes exactly through a buoy.
@@ -26,6 +26,8 @@ pub data Judgment {
   sailed_on: Spot?,
   // If she moved on from the mark that's blamed, where she came nearest to it before that.
   approach: Spot?,
+  // If she went wrong and didn't sail on, the crossings that she's blamed by.
+  counted: ProofOnly<Counted?>,
 }
 
 // The track makes this crossing, at the gun or after it.
@@ -37,6 +39,12 @@ pub spec fn is_in_race(crossing: Crossing, course: Course, sailed: Track) -> Boo
 pub spec fn is_record_of(crossings: [Crossing], course: Course, sailed: Track) -> Bool {
   gate.are_in_order(crossings) and every crossing: Crossing {
     crossings.has(crossing) == is_in_race(crossing, course, sailed)
+  }
+}
+
+pub spec fn is_forward_at(crossings: [Crossing], position: Int, spot: Spot) -> Bool {
+  any crossing in crossings {
+    crossing.gate == position and crossing.is_forward and crossing.spot == spot
   }
 }
 
@@ -57,7 +65,9 @@ pub fn judge(course: Course, sailed: Track) -> Judgment {
     result.sailed_on is none and result.string == taut.pull_tight(course.gates.size, result.racing)
   }
 
-  claim if result.verdict is :wrong(blamed) { blamed == result.string.due() }
+  claim if result.verdict is :wrong(blamed) {
+    blamed == result.string.due() and 0 <= blamed < course.gates.size
+  }
 
   // Her race is all of her crossings, unless she made a fresh start.
   claim if result.sailed_on is some(spot) {
@@ -66,10 +76,29 @@ pub fn judge(course: Course, sailed: Track) -> Judgment {
     }
   }
 
+  claim if result.verdict is :wrong(blamed) and result.sailed_on is none {
+    result.counted is some(counted)
+      and blamed == gate_to_blame(course.gates.size, counted.crossings)
+      and gate.are_some_of(counted.crossings, result.racing)
+      and any first in 0..=result.racing.size {
+        counted.is_fair(course, sailed, result.racing[first..])
+      }
+  }
+
+  // However the string is reworked, she's never credited with or blamed for a crossing that she
+  // didn't make, or given gates out of their order.
+  claim result.string.is_made_of(result.racing)
+
+  // Her times are those of her own crossings of the lines, and a cleared boat has both.
+  claim if result.start is some(spot) { is_forward_at(result.racing, 0, spot) }
+  claim if result.finish is some(spot) { is_forward_at(result.racing, course.gates.size - 1, spot) }
+  claim if result.verdict is :sailed { result.start is not none and result.finish is not none }
+
   (early, racing) = split_at_gun(course, sailed)
   var string = taut.pull_tight(course.gates.size, racing)
   is_finished = string.is_finished()
   var sailed_on: Spot? = none, approach: Spot? = none
+  var blamed_by: ProofOnly<Counted?> = proof_only(none)
   if not is_finished {
     race = since_fresh_start(course.gates.size, racing)
     if laps.first_sailed_on(course, sailed, race else racing) is some(found) {
@@ -85,6 +114,9 @@ pub fn judge(course: Course, sailed: Track) -> Judgment {
       counted = sailing_by.leave_out(course, sailed, race else [])
       string = with_true_start(course, sailed, counted)
       approach = counted.approach(course, sailed, string.due())
+      blamed_by = proof_only(counted)
+      proof taut.never_runs_off_the_course(course.gates.size, counted.crossings)
+      prove counted.is_fair(course, sailed, racing[racing.size - (race else []).size..])
     }
   }
 
@@ -98,7 +130,17 @@ pub fn judge(course: Course, sailed: Track) -> Judgment {
 
   start = string.start()
   finished = finish(course.plan.finish_position(), string, racing)
-  Judgment { verdict, start, finish: finished, early, racing, string, sailed_on, approach }
+  Judgment {
+    verdict,
+    start,
+    finish: finished,
+    early,
+    racing,
+    string,
+    sailed_on,
+    approach,
+    counted: blamed_by,
+  }
 }
 
 // Returns the crossings before the gun, and the rest.
@@ -141,6 +183,7 @@ fn first_touch(buoys: [Buoy], sailed: Track) -> Touch? {
 // look like a start, and the way back like mistakes, so her race begins at her next start after
 // that. Returns none if she has no such start.
 fn since_fresh_start(gate_count: Size, crossings: [Crossing]) -> [Crossing]? {
+  claim if result is some(race) { taut.due_after(gate_count, race) != gate_count }
   claim if result is some(race) {
     race.size <= crossings.size and race == crossings[crossings.size - race.size..]
   }
@@ -164,9 +207,23 @@ fn since_fresh_start(gate_count: Size, crossings: [Crossing]) -> [Crossing]? {
   crossings[first..]
 }
 
+// The gate that's due, unless she's taken to have set off without a start or to have kept one.
+pub spec fn gate_to_blame(gate_count: Int, crossings: [Crossing]) -> Int {
+  (own, free) = (taut.pulled_shape(gate_count, crossings), taut.free_shape(gate_count, crossings))
+  if free.due > max(own.due, 1) { return 0 }
+
+  is_slack = own.due <= 1 and free.due <= 1 and own.strays.size == 0 and free.strays.size == 0
+  has_started = any crossing in crossings { crossing.gate == 0 and crossing.is_forward }
+  if is_slack and has_started { 1 } else { own.due }
+}
+
 // It takes some care to tell whether and when a boat that didn't finish started, since she may have
 // crossed the start line later in the race. Returns the string to blame her by.
 fn with_true_start(course: Course, sailed: Track, counted: Counted) -> TautString {
+  proved require gate.are_in_order(counted.crossings)
+  claim result.due() == gate_to_blame(course.gates.size, counted.crossings)
+  claim result.is_made_of(counted.crossings) and result.gate_count >= course.gates.size
+
   gate_count = course.gates.size
   crossings = counted.crossings
   string = taut.pull_tight(gate_count, crossings)
@@ -187,6 +244,12 @@ fn with_true_start(course: Course, sailed: Track, counted: Counted) -> TautStrin
 
 // Returns the start from which the boat got nearest to the mark, before she moved on from it.
 fn start_toward_first_mark(course: Course, sailed: Track, counted: Counted) -> Crossing? {
+  claim (result is not none)
+    == any crossing in counted.crossings { crossing.gate == 0 and crossing.is_forward }
+  claim if result is some(start) {
+    start.gate == 0 and start.is_forward and counted.crossings.has(start)
+  }
+
   starts = counted.crossings.filter(crossing => crossing.gate == 0 and crossing.is_forward)
   first = try starts.first()
   nearest = counted.approach(course, sailed, 1)
@@ -196,6 +259,11 @@ fn start_toward_first_mark(course: Course, sailed: Track, counted: Counted) -> C
 
 // A boat that started and went wrong is given her last crossing of the finish line since then.
 fn finish(finish_gate: Size, string: TautString, crossings: [Crossing]) -> Spot? {
+  proved require string.is_made_of(crossings),
+    not string.is_finished() or string.due() == finish_gate + 1
+  claim if result is some(spot) { is_forward_at(crossings, finish_gate, spot) }
+  claim if string.is_finished() { result is not none }
+
   last_passed = try string.passed.last()
   if string.is_finished() { return last_passed.spot }
 

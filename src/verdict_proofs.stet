@@ -1,6 +1,44 @@
 // Proves rules that compare the verdicts on two tracks.
 part of verdict
 
+// Two tracks differ by a detour that's unwound. If neither touches a buoy, both or neither is
+// cleared.
+pub proof fn unwinding_keeps_who_is_cleared(
+  course: Course,
+  direct: Track,
+  roundabout: Track,
+  detour: Detour,
+) {
+  require judge(course, direct) returns _, judge(course, roundabout) returns _
+
+  spec (before, after) = (judge(course, direct), judge(course, roundabout))
+
+  require detour.direct == before.racing, detour.roundabout == after.racing
+  require detour.is_unwound(course.gates.size)
+
+  claim before.verdict is :review(_)
+    or after.verdict is :review(_)
+    or (before.verdict is :sailed) == (after.verdict is :sailed)
+
+  taut.unwinding_leaves_no_trace(course.gates.size, detour)
+}
+
+// Nor does one move the blame, if it keeps off the start line and is all that the crossings which
+// count differ by.
+pub proof fn unwinding_keeps_the_blame(gate_count: Int, detour: Detour) {
+  require detour.is_unwound(gate_count), gate_count > 0
+  require every crossing in detour.roundabout { crossing.gate < gate_count }
+  require every crossing in detour.out { crossing.gate != 0 }
+  claim gate_to_blame(gate_count, detour.roundabout) == gate_to_blame(gate_count, detour.direct)
+
+  taut.unwinding_leaves_no_trace(gate_count, detour)
+  taut.unwinding_leaves_no_trace_with_free_start(gate_count, detour)
+  prove detour.direct[..detour.fork] + detour.direct[detour.fork..] == detour.direct
+  prove every crossing: Crossing {
+    crossing.gate != 0 or detour.roundabout.has(crossing) == detour.direct.has(crossing)
+  }
+}
+
 // A fix that's added along a track leaves her with the same crossings in the race, in the same
 // order, and doesn't change whether she's cleared or sent for review.
 pub proof fn added_fix_keeps_the_verdict(course: Course, addition: Addition) {
