@@ -3,16 +3,6 @@ part of gate
 
 proof fn spots_are_ordered(crossings: [Crossing]) {
   claim is_strict_weak_order(crossings, (a, b) => a.spot.is_before(b.spot))
-
-  prove every a in crossings {
-    every b in crossings {
-      every c in crossings {
-        not a.spot.is_before(c.spot) or a.spot.is_before(b.spot) or b.spot.is_before(c.spot)
-      }
-    }
-  } by {
-    track.is_before_one_of(a.spot, b.spot, c.spot)
-  }
 }
 
 // The sort is stable, so it leaves crossings at the same spot in the order of their gates.
@@ -25,12 +15,6 @@ proof fn sorted_step_is_in_order(unsorted: [Crossing], sorted: [Crossing]) {
   require keeps_ties(sorted, unsorted, (a, b) => a.spot.is_before(b.spot))
   claim are_in_order(sorted)
   claim every crossing: Crossing { sorted.has(crossing) == unsorted.has(crossing) }
-
-  prove every j in 0..sorted.size {
-    every i in 0..j { sorted[i].precedes(sorted[j]) }
-  } by {
-    tied_items_kept_order(sorted, unsorted, i, j, (a, b) => a.spot.is_before(b.spot))
-  }
 }
 
 proof fn step_is_added(
@@ -56,7 +40,6 @@ proof fn step_is_added(
   }
 
   prove every crossing in before { crossing.spot.index < index }
-  prove every crossing in step { crossing.spot.index == index }
 }
 
 // A path that changes sides is in line with the gate at one place, and `reaches` tests that one.
@@ -75,8 +58,6 @@ proof fn crossing_is_on_the_gate(gate: Gate, from: Point, to: Point) {
   }
 
   needed = cross(gate.buoy.to(from), from.to(to))
-  length = cross(gate.direction, from.to(to))
-  prove length.abs() == (gate.lead(to) - gate.lead(from)).abs()
   if changes_sides and reaches {
     along = Fraction { part: gate.lead(from).abs(), whole: (gate.lead(to) - gate.lead(from)).abs() }
     distance = Distance { out: needed.abs() }
@@ -96,8 +77,6 @@ proof fn reaches_what_it_has(gate: Gate, from: Point, to: Point, along: Fraction
 
   if gate.has_at(place_along(from, to, along), out) {
     (offset, step) = (gate.buoy.to(from), from.to(to))
-    prove offset.x * along.whole + step.x * along.part == gate.direction.x * out
-    prove offset.y * along.whole + step.y * along.part == gate.direction.y * out
     prove cross(offset, step) * along.whole == cross(gate.direction, step) * out
   }
 }
@@ -112,6 +91,5 @@ pub proof fn filter_keeps_order(crossings: [Crossing], first: Int, keeps: fn(Cro
 
   if first < crossings.size {
     filter_keeps_order(crossings[..crossings.size - 1], first, keeps)
-    filter_join(crossings[first..crossings.size - 1], crossings[crossings.size - 1..], keeps)
   }
 }

@@ -164,11 +164,10 @@ pub fn crossings(gates: [Gate], sailed: Track) -> List<Crossing> {
 
   var found = List<Crossing>()
   for index in 0..sailed.fixes.size {
-    invariant every crossing: Crossing {
+    // What has been found is just the crossings of the earlier steps, in order.
+    invariant are_in_order(found) and every crossing: Crossing {
       found.has(crossing) == (crossing.is_made(gates, sailed) and crossing.spot.index < index)
     }
-
-    invariant are_in_order(found)
 
     (from, to) = sailed.step(index)
     earlier = found.size
@@ -182,10 +181,6 @@ pub fn crossings(gates: [Gate], sailed: Track) -> List<Crossing> {
             and crossing.gate < position)
       }
 
-      invariant every j in earlier..found.size {
-        every i in earlier..j { found[i].gate < found[j].gate }
-      }
-
       if gate.crossing(from.point, to.point) is some((along, is_forward)) {
         spot = Spot { index, along, is_leaving: gate.is_crossed_on_leaving(is_forward) }
         found.push(Crossing { gate: position, is_forward, spot })
@@ -196,7 +191,6 @@ pub fn crossings(gates: [Gate], sailed: Track) -> List<Crossing> {
     found[earlier..].sort_with((a, b) => a.spot.is_before(b.spot))
     proof spots_are_ordered(unsorted)
     proof sorted_step_is_in_order(unsorted, found[earlier..])
-    prove found == before + found[earlier..]
     proof step_is_added(gates, sailed, index, before, found[earlier..])
   }
 

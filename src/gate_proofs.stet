@@ -247,45 +247,11 @@ proof fn pieces_keep_order(
   (a_in_first, b_in_first) = (cut.part * a_piece.part, cut.part * b_piece.part)
   a_in_second = cut.part * a_piece.whole + rest * a_piece.part
   b_in_second = cut.part * b_piece.whole + rest * b_piece.part
-  if a_first and b_first {
-    same_gap(a, a_in_first, a_whole, b, b_in_first, b_whole)
-    same_order(
-      b_in_first * a_whole - a_in_first * b_whole,
-      0,
-      gap(a_piece, b_piece),
-      0,
-      cut.whole * cut.part,
-      1,
-    )
-  }
+  if a_first and b_first { same_gap(a, a_in_first, a_whole, b, b_in_first, b_whole) }
 
-  if a_second and b_second {
-    same_gap(a, a_in_second, a_whole, b, b_in_second, b_whole)
-    same_order(
-      b_in_second * a_whole - a_in_second * b_whole,
-      0,
-      gap(a_piece, b_piece),
-      0,
-      cut.whole * rest,
-      1,
-    )
-  }
+  if a_second and b_second { same_gap(a, a_in_second, a_whole, b, b_in_second, b_whole) }
 
-  if a_first and b_second {
-    same_gap(a, a_in_first, a_whole, b, b_in_second, b_whole)
-    short_of_cut = cut.part * b_piece.whole * (a_piece.whole - a_piece.part)
-    beyond_cut = rest * a_piece.whole * b_piece.part
-    prove short_of_cut >= 0 and (short_of_cut > 0 or a_piece.part == a_piece.whole)
-    prove beyond_cut >= 0 and (beyond_cut > 0 or b_piece.part == 0)
-    same_order(
-      b_in_second * a_whole - a_in_first * b_whole,
-      0,
-      short_of_cut + beyond_cut,
-      0,
-      cut.whole,
-      1,
-    )
-  }
+  if a_first and b_second { same_gap(a, a_in_first, a_whole, b, b_in_second, b_whole) }
 }
 
 pub proof fn order_is_kept(
@@ -336,15 +302,6 @@ pub proof fn lists_match(addition: Addition, before: [Crossing], after: [Crossin
       order_is_kept(addition, was, now_last, was_last, now)
     }
 
-    prove addition.keeps(was_last, now_last)
-    prove every was in before {
-      every now in after {
-        if addition.keeps(was, now) { was.precedes(was_last) == now.precedes(now_last) }
-      }
-    } by {
-      order_is_kept(addition, was, now, was_last, now_last)
-    }
-
     lists_match(addition, before[..before.size - 1], after[..after.size - 1])
   }
 }
@@ -362,8 +319,6 @@ pub proof fn side_of_gun_is_kept(addition: Addition, gun: Int, before: Crossing,
 
   if before.spot.index == addition.index {
     (from, to) = addition.sailed.step(addition.index)
-    prove addition.longer.step(addition.index) == (from, addition.fix)
-      and addition.longer.step(addition.index + 1) == (addition.fix, to)
     prove from.time <= addition.fix.time <= to.time
     if from.time < gun <= to.time {
       same_time(
@@ -376,8 +331,6 @@ pub proof fn side_of_gun_is_kept(addition: Addition, gun: Int, before: Crossing,
         addition.along(),
       )
     }
-  } else if before.spot.index < addition.sailed.fixes.size {
-    prove addition.longer.step(after.spot.index) == addition.sailed.step(before.spot.index)
   }
 }
 
@@ -418,7 +371,4 @@ pub proof fn touches_are_kept(addition: Addition, buoy: Point) {
     addition.fix.point,
     old_fixes[index + 1].point,
   )
-  prove every i in 0..=index { new_fixes[i] == old_fixes[i] }
-  prove every i in index + 1..old_fixes.size { new_fixes[i + 1] == old_fixes[i] }
-  prove new_fixes[index + 1] == addition.fix
 }

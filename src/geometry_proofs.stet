@@ -26,8 +26,6 @@ pub proof fn pieces_make_the_path(point: Point, from: Point, cut: Point, to: Poi
     spot = point.nearest_along(from, to)
     prove is_along(point, from, to, spot)
     gap = spot.part * along.whole - along.part * spot.whole
-    prove (point.x - cut.x) * (along.whole * spot.whole) == (to.x - from.x) * gap
-    prove (point.y - cut.y) * (along.whole * spot.whole) == (to.y - from.y) * gap
     prove cross(from.to(cut), from.to(point)) == 0 and cross(cut.to(to), cut.to(point)) == 0
     scale = along.whole * spot.whole
     same_sign(point.x - cut.x, scale, to.x - from.x, gap)

@@ -62,7 +62,6 @@ pub fn first_sailed_on(course: Course, sailed: Track, crossings: [Crossing]) -> 
   var string = taut.pull_tight(course.gates.size, []), legs = Map<Int, Leg>()
   for index, crossing in crossings {
     invariant string.gate_count == course.gates.size and string.is_pulled_from(crossings[..index])
-    invariant string.is_made_of(crossings[..index])
     invariant every mark, leg in legs {
       leg.mark == mark and course.plan.comeback(mark) == leg.comeback
     }

@@ -17,6 +17,7 @@ proof fn meetings_are_found(gate: Gate, other: Gate) {
     if is_parallel {
       overlap_holds_an_end(gate, other, meeting)
     } else {
+      // Each of the two reaches the other's line.
       reaches_the_meeting(gate, other, meeting)
       reaches_the_meeting(other, gate, meeting.swapped())
     }
@@ -38,10 +39,6 @@ proof fn contains_what_it_reaches(gate: Gate, point: Point, part: Int, whole: In
   require (point.x - gate.buoy.x) * whole == gate.direction.x * part
   require (point.y - gate.buoy.y) * whole == gate.direction.y * part
   claim gate.contains(point)
-
-  prove cross(gate.direction, gate.buoy.to(point)) * whole == 0
-  prove dot(gate.direction, gate.buoy.to(point)) * whole
-    == dot(gate.direction, gate.direction) * part
 }
 
 // Where parallel gates overlap, one of them has an end of the other.
@@ -53,7 +50,6 @@ proof fn overlap_holds_an_end(gate: Gate, other: Gate, meeting: Meeting) {
   part = dot(gate.direction, other.direction)
   whole = dot(gate.direction, gate.direction)
   prove other.direction.x * whole == gate.direction.x * part
-  prove other.direction.y * whole == gate.direction.y * part
 
   // Its buoy is `out / (scale * whole)` of the way out along this gate.
   scale = meeting.place.scale

@@ -131,13 +131,7 @@ fn Departure.counted(
 
   first = crossings.partition_point(crossing => crossing.spot.is_before(@moved_on))
   later = crossings[first..]
-  prove every i in 0..crossings.size { crossings[i].spot.is_before(@moved_on) == (i < first) } by {
-    if i < first {
-      track.is_before_one_of(crossings[first - 1].spot, crossings[i].spot, @moved_on)
-    } else {
-      track.is_before_one_of(crossings[i].spot, crossings[first].spot, @moved_on)
-    }
-  }
+  prove every i in 0..crossings.size { crossings[i].spot.is_before(@moved_on) == (i < first) }
 
   // Follow her on around the course, with no more heed to this mark once she has passed it.
   var string = @string, onward = copy crossings[..first], is_in_turn = List<Bool>()
@@ -170,11 +164,6 @@ fn Departure.counted(
   var counted = copy crossings[..first]
   for index, crossing in later {
     invariant gate.are_some_of(counted, crossings[..first + index])
-    invariant every i in 0..first { counted.has(crossings[i]) }
-    invariant every i in 0..index { not counts[i] or counted.has(later[i]) }
-    invariant every kept in counted {
-      kept.spot.is_before(@moved_on) or any i in 0..index { counts[i] and later[i] == kept }
-    }
 
     if counts[index] { counted.push(crossing) }
   }
@@ -204,24 +193,12 @@ fn count_before_passes(edit counts: [Bool], crossings: [Crossing], mark: Int, is
   is_unwound = unwound_on_the_spot(crossings, mark)
   var rest = List<Size>(), passes = 0
   for index, crossing in reverse crossings {
-    invariant every i in rest { i < crossings.size }
-    invariant every i in 0..crossings.size { counts[i] or not (old counts)[i] }
-    invariant if is_unpassed {
-      passes == 0 and every i in 0..crossings.size { crossings[i].gate != mark or not counts[i] }
-    }
-
     invariant if is_all_heeded and every i in index..crossings.size {
       crossings[i].gate != mark + 1 or crossings[i].is_forward
     } {
       passes >= 0
         and (passes > 0 or every i in index..crossings.size { crossings[i].gate != mark + 1 })
         and every i in rest { crossings[i].gate != mark + 1 or crossings[i].is_forward }
-    }
-
-    invariant if is_all_heeded {
-      every i in index..crossings.size {
-        crossings[i].gate != mark or not passes_from(crossings, mark, i + 1) or counts[i]
-      }
     }
 
     is_next = crossing.gate == mark + 1 and is_heeded[index]
@@ -249,9 +226,6 @@ fn unwound_on_the_spot(crossings: [Crossing], mark: Int) -> List<Bool> {
 
   var is_unwound = List.filled(crossings.size, false), open = List<Size>()
   for index, crossing in crossings {
-    invariant is_unwound.size == crossings.size
-      and every i in 0..crossings.size { not is_unwound[i] or crossings[i].gate == mark }
-
     if crossing.gate == mark + 1 { open.clear() }
     if crossing.gate != mark { continue }
     if open.last() is some(earlier) and taut.undoes(crossing, crossings[earlier]) {

@@ -138,12 +138,10 @@ proof fn is_skipped(
   claim steps(gate_count, first, before + out + back + after)
     == steps(gate_count, first, before + after)
 
+  // The string is tight at the fork, so the way back restores it.
   stays_tight(gate_count, first, before)
   all_are_undone(gate_count, steps(gate_count, first, before), out, back)
-  one_after_another(gate_count, first, before, out)
   one_after_another(gate_count, first, before + out, back)
-  one_after_another(gate_count, first, before + out + back, after)
-  one_after_another(gate_count, first, before, after)
 }
 
 // However wrong a detour is, the same gate is due in the end if it's fully unwound.
@@ -153,7 +151,6 @@ pub proof fn unwinding_leaves_no_trace(gate_count: Int, detour: Detour) {
 
   (before, after) = (detour.direct[..detour.fork], detour.direct[detour.fork..])
   is_skipped(gate_count, pulled_shape(gate_count, []), before, detour.out, detour.back, after)
-  prove before + after == detour.direct
 }
 
 spec fn without_starts(crossings: [Crossing]) -> [Crossing] {
@@ -191,14 +188,8 @@ pub proof fn unwinding_leaves_no_trace_with_free_start(gate_count: Int, detour: 
     detour.back[i].gate == detour.out[detour.back.size - 1 - i].gate
   }
 
-  prove before + after == detour.direct
-  filter_join(before, after, crossing => crossing.gate != 0)
-  filter_all(detour.out, crossing => crossing.gate != 0)
-  filter_all(detour.back, crossing => crossing.gate != 0)
   prove without_starts(detour.roundabout)
     == without_starts(before) + detour.out + detour.back + without_starts(after)
-  prove every crossing in before { crossing.gate < gate_count }
-  prove every crossing in detour.out { crossing.gate < gate_count }
   free_string_keeps_racing(gate_count, started(), without_starts(before))
   free_string_keeps_racing(gate_count, free_shape(gate_count, before), detour.out)
   is_skipped(
@@ -253,12 +244,6 @@ pub proof fn stays_made_of(
   require 0 <= done < crossings.size, after.only_adds(before, crossings[done])
   claim if gate.are_in_order(crossings) and before.is_made_of(crossings[..done]) {
     after.is_made_of(crossings[..done + 1])
-  }
-
-  if gate.are_in_order(crossings) and before.is_made_of(crossings[..done]) {
-    prove every crossing in before.passed { crossing.precedes(crossings[done]) }
-    prove every crossing in crossings[..done] { crossings[..done + 1].has(crossing) }
-    prove crossings[..done + 1].has(crossings[done])
   }
 }
 

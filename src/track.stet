@@ -22,11 +22,6 @@ pub fn Spot.is_before(self, other: Spot) -> Bool {
   @along.is_less_than(other.along)
 }
 
-// Spots are in one order: if `a` is before `c`, any other is after `a` or before `c`.
-pub proof fn is_before_one_of(a: Spot, b: Spot, c: Spot) {
-  claim not a.is_before(c) or a.is_before(b) or b.is_before(c)
-}
-
 pub fn Track.last_spot(self) -> Spot { Spot { index: @fixes.size - 1, along: geometry.end } }
 
 // Returns a fix and the next one. The boat stays at her last fix, so that one is its own next.

@@ -155,6 +155,7 @@ fn split_at_gun(course: Course, sailed: Track) -> (List<Crossing>, List<Crossing
   prove gun == 0 or not sailed.is_from(time, all[gun - 1].spot)
   prove gun == all.size or sailed.is_from(time, all[gun].spot)
   prove every i in 0..all.size { sailed.is_from(time, all[i].spot) == (i >= gun) } by {
+    // Time never goes backward, so the crossings on each side of the search's answer agree with it.
     if i < gun {
       track.time_goes_forward(sailed, time, all[i].spot, all[gun - 1].spot)
     } else {

@@ -33,10 +33,6 @@ pub proof fn unwinding_keeps_the_blame(gate_count: Int, detour: Detour) {
 
   taut.unwinding_leaves_no_trace(gate_count, detour)
   taut.unwinding_leaves_no_trace_with_free_start(gate_count, detour)
-  prove detour.direct[..detour.fork] + detour.direct[detour.fork..] == detour.direct
-  prove every crossing: Crossing {
-    crossing.gate != 0 or detour.roundabout.has(crossing) == detour.direct.has(crossing)
-  }
 }
 
 // A fix that's added along a track leaves her with the same crossings in the race, in the same
