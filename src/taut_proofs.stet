@@ -221,17 +221,23 @@ proof fn follows_the_course(gate_count: Int, crossings: [Crossing]) {
   }
 }
 
-// The same gates, crossed the same ways and in the same order, leave the same gate due.
-pub proof fn places_are_ignored(gate_count: Size, a: [Crossing], b: [Crossing]) {
-  require a.size == b.size
-  require every i in 0..a.size {
+// The same gates are crossed the same ways and in the same order, wherever and whenever that is.
+pub spec fn are_alike(a: [Crossing], b: [Crossing]) -> Bool {
+  a.size == b.size and every i in 0..a.size {
     a[i].gate == b[i].gate and a[i].is_forward == b[i].is_forward
   }
+}
 
+pub proof fn places_are_ignored(gate_count: Int, a: [Crossing], b: [Crossing]) {
+  require are_alike(a, b)
   claim pulled_shape(gate_count, a) == pulled_shape(gate_count, b)
+  claim free_shape(gate_count, a) == free_shape(gate_count, b)
 
-  if a.size > 0 {
-    places_are_ignored(gate_count, a[..a.size - 1], b[..b.size - 1])
+  if a.last() is some(a_last) and b.last() is some(b_last) {
+    (a_rest, b_rest) = (a[..a.size - 1], b[..b.size - 1])
+    places_are_ignored(gate_count, a_rest, b_rest)
+    prove without_starts(a) == without_starts(a_rest) + if a_last.gate != 0 { [a_last] } else { [] }
+    prove without_starts(b) == without_starts(b_rest) + if b_last.gate != 0 { [b_last] } else { [] }
   }
 }
 

@@ -17,6 +17,10 @@ pub data Spot { index: Size, along: Fraction, is_leaving: Bool = false }
 pub const first_spot = Spot { index: 0, along: geometry.beginning }
 
 pub fn Spot.is_before(self, other: Spot) -> Bool {
+  spec ahead = other.along.part * @along.whole - @along.part * other.along.whole
+  claim if @index < other.index or (@index == other.index and ahead > 0) { result }
+  claim if @index > other.index or (@index == other.index and ahead < 0) { not result }
+
   if @index != other.index { return @index < other.index }
   if other.is_leaving and not @is_leaving { return not other.along.is_less_than(@along) }
   @along.is_less_than(other.along)
@@ -26,6 +30,8 @@ pub fn Track.last_spot(self) -> Spot { Spot { index: @fixes.size - 1, along: geo
 
 // Returns a fix and the next one. The boat stays at her last fix, so that one is its own next.
 pub fn Track.step(self, index: Size) -> (Fix, Fix) {
+  claim result.0 == @fixes[index] and result.1 == (@fixes.get(index + 1) else result.0)
+
   (@fixes[index], @fixes[min(index + 1, @fixes.size - 1)])
 }
 

@@ -13,7 +13,7 @@ pub proof fn unwinding_keeps_who_is_cleared(
 
   spec (before, after) = (judge(course, direct), judge(course, roundabout))
 
-  require detour.direct == before.racing, detour.roundabout == after.racing
+  require taut.are_alike(detour.direct, before.racing), detour.roundabout == after.racing
   require detour.is_unwound(course.gates.size)
 
   claim before.verdict is :review(_)
@@ -21,11 +21,46 @@ pub proof fn unwinding_keeps_who_is_cleared(
     or (before.verdict is :sailed) == (after.verdict is :sailed)
 
   taut.unwinding_leaves_no_trace(course.gates.size, detour)
+  taut.places_are_ignored(course.gates.size, detour.direct, before.racing)
 }
 
 // Nor does one move the blame, if it keeps off the start line and is all that the crossings which
-// count differ by.
-pub proof fn unwinding_keeps_the_blame(gate_count: Int, detour: Detour) {
+// count differ by. Neither boat is one that the rule for laps blames.
+pub proof fn unwinding_keeps_the_blame(
+  course: Course,
+  direct: Track,
+  roundabout: Track,
+  detour: Detour,
+) {
+  require judge(course, direct) returns _, judge(course, roundabout) returns _
+
+  spec (before, after) = (judge(course, direct), judge(course, roundabout))
+
+  require before.verdict is :wrong(_),
+    after.verdict is :wrong(_),
+    before.sailed_on is none,
+    after.sailed_on is none
+  require before.counted is some(counted) and taut.are_alike(detour.direct, counted.crossings)
+  require after.counted is some(counted) and detour.roundabout == counted.crossings
+  require detour.is_unwound(course.gates.size), every crossing in detour.out { crossing.gate != 0 }
+
+  claim before.verdict == after.verdict
+
+  prove every crossing in detour.roundabout { crossing.is_made(course.gates, roundabout) }
+  detour_keeps_the_blame(course.gates.size, detour)
+  if before.counted is some(counted) {
+    places_keep_the_blame(course.gates.size, detour.direct, counted.crossings)
+  }
+}
+
+proof fn places_keep_the_blame(gate_count: Int, a: [Crossing], b: [Crossing]) {
+  require taut.are_alike(a, b)
+  claim gate_to_blame(gate_count, a) == gate_to_blame(gate_count, b)
+
+  taut.places_are_ignored(gate_count, a, b)
+}
+
+proof fn detour_keeps_the_blame(gate_count: Int, detour: Detour) {
   require detour.is_unwound(gate_count), gate_count > 0
   require every crossing in detour.roundabout { crossing.gate < gate_count }
   require every crossing in detour.out { crossing.gate != 0 }
