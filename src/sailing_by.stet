@@ -147,13 +147,14 @@ fn Departure.counted(
   // She can undo a pass of the next mark, but not by sailing by that buoy too. So it's enough that
   // a pass stands when she moves on from there, when that mark's turn is over, or in the end.
   var counts = later.map(crossing => crossing.gate != mark)
+  is_unwound = unwound_on_the_spot(later, mark)
   if departure(course, sailed, onward, mark + 1) is some(next) {
     is_earlier = later.map(crossing => crossing.spot.is_before(next.moved_on))
-    count_before_passes(edit counts, later, mark, is_earlier)
+    count_before_passes(edit counts, later, mark, is_unwound, is_earlier)
   }
 
-  count_before_passes(edit counts, later, mark, is_in_turn)
-  count_before_passes(edit counts, later, mark, List.filled(later.size, true))
+  count_before_passes(edit counts, later, mark, is_unwound, is_in_turn)
+  count_before_passes(edit counts, later, mark, is_unwound, List.filled(later.size, true))
 
   prove every i in 0..later.size {
     if is_followed_by_pass(later[i], crossings) {
@@ -174,8 +175,15 @@ fn Departure.counted(
 // Counts each crossing of the mark's ray after which she passes the next mark. That's when the rest
 // of her track, pulled tight around the two, crosses the next ray forward. So a detour that she
 // unwinds isn't a pass. Only the crossings of the next ray that `is_heeded` picks are looked at.
-fn count_before_passes(edit counts: [Bool], crossings: [Crossing], mark: Int, is_heeded: [Bool]) {
-  proved require counts.size == crossings.size == is_heeded.size
+fn count_before_passes(
+  edit counts: [Bool],
+  crossings: [Crossing],
+  mark: Int,
+  is_unwound: [Bool],
+  is_heeded: [Bool],
+) {
+  proved require counts.size == crossings.size == is_unwound.size == is_heeded.size
+  proved require every i in 0..crossings.size { not is_unwound[i] or crossings[i].gate == mark }
   spec is_all_heeded = every i in 0..crossings.size { is_heeded[i] }
   spec is_unpassed = never_passes(crossings, mark)
     and every i in 0..crossings.size { crossings[i].gate != mark or not (old counts)[i] }
@@ -190,7 +198,6 @@ fn count_before_passes(edit counts: [Bool], crossings: [Crossing], mark: Int, is
     every i in 0..crossings.size { crossings[i].gate != mark or not counts[i] }
   }
 
-  is_unwound = unwound_on_the_spot(crossings, mark)
   var rest = List<Size>(), passes = 0
   for index, crossing in reverse crossings {
     invariant if is_all_heeded and every i in index..crossings.size {
