@@ -191,6 +191,8 @@ pub fn crossings(gates: [Gate], sailed: Track) -> List<Crossing> {
     found[earlier..].sort_with((a, b) => a.spot.is_before(b.spot))
     proof spots_are_ordered(unsorted)
     proof sorted_step_is_in_order(unsorted, found[earlier..])
+
+    // This step's crossings all come after those of the earlier steps.
     proof step_is_added(gates, sailed, index, before, found[earlier..])
   }
 

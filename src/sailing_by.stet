@@ -135,9 +135,7 @@ fn Departure.counted(
 
   // Follow her on around the course, with no more heed to this mark once she has passed it.
   var string = @string, onward = copy crossings[..first], is_in_turn = List<Bool>()
-  for index, crossing in later {
-    invariant is_in_turn.size == index
-
+  for crossing in later {
     is_in_turn.push(string.due() <= mark + 2)
     if crossing.gate == mark and @string.due() > mark { continue }
     string.add(crossing)

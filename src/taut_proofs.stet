@@ -237,6 +237,8 @@ pub proof fn places_are_ignored(gate_count: Int, a: [Crossing], b: [Crossing]) {
     (a_rest, b_rest) = (a[..a.size - 1], b[..b.size - 1])
     places_are_ignored(gate_count, a_rest, b_rest)
     prove without_starts(a) == without_starts(a_rest) + if a_last.gate != 0 { [a_last] } else { [] }
+
+    // The other list ends the same way.
     prove without_starts(b) == without_starts(b_rest) + if b_last.gate != 0 { [b_last] } else { [] }
   }
 }

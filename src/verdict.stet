@@ -115,6 +115,8 @@ pub fn judge(course: Course, sailed: Track) -> Judgment {
       string = with_true_start(course, sailed, counted)
       approach = counted.approach(course, sailed, string.due())
       blamed_by = proof_only(counted)
+
+      // That string isn't finished, so what's due on it is one of the course's gates.
       proof taut.never_runs_off_the_course(course.gates.size, counted.crossings)
       prove counted.is_fair(course, sailed, racing[racing.size - (race else []).size..])
     }

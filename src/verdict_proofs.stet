@@ -46,7 +46,6 @@ pub proof fn unwinding_keeps_the_blame(
 
   claim before.verdict == after.verdict
 
-  prove every crossing in detour.roundabout { crossing.is_made(course.gates, roundabout) }
   detour_keeps_the_blame(course.gates.size, detour)
   if before.counted is some(counted) {
     places_keep_the_blame(course.gates.size, detour.direct, counted.crossings)
