@@ -53,6 +53,17 @@ test "a missing start is shown where she was early, or else where she came neare
   expect explained(plan, [(0, -1), (300, -1), (300, 50)] + top_to_port) == "missed 0 at 200,-1"
 }
 
+test "a boat that crossed the line and was back behind it by the gun wasn't early" {
+  practice: Points = start + [(300, 30), (300, -30)]
+  outside: Points = [(200, -30), (200, 30)]
+  plan = Plan { ..triangle(), gun: each(151, 180) }
+  expect explained(plan, practice + outside + top_to_port) == "missed 0 at 200,0"
+
+  // Nor is the practice her mistake if she then goes outside the line too early.
+  expect explained(Plan { ..plan, gun: 290 }, practice + outside + top_to_port)
+    == "missed 0 at 200,20"
+}
+
 test "a missed finish is shown beside the line, and a backward one on it" {
   lapped = start + top_to_port + lap_mark + top_to_port
   outside: Points = [(-200, 100), (-200, -300)]
