@@ -117,6 +117,24 @@ fn expect_same_with_fixes(laid: Course, points: Points, added: [Second]) {
   expect printed(laid, Track { fixes }) == printed(laid, sailed)
 }
 
+test "a warm-up changes nothing that is printed for a boat that isn't over the line at the gun" (
+  race: Race,
+  cells: Cells,
+  practices: Bool,
+) {
+  var warm_up: Points = cells.map(((x, y)) => (60 * x, 60 * y))
+  if practices { warm_up += [(60, -60), (60, 60), (180, 60), (180, -60)] }
+  laid = Course(Plan { ..race.plan(), gun: 60 * warm_up.size }) catch _ { return }
+  whole = track_through(warm_up + race.points())
+  from_gun = Track { fixes: copy whole.fixes[warm_up.size..] }
+  at_gun = from_gun.fixes[0].point
+  if laid.gates[0].lead(at_gun) > 0 or verdict.judge(laid, whole).verdict is :review(_) { return }
+
+  // If the gun finds her on a line or a ray, she may cross it just then by reaching it.
+  if laid.gates.any(each => each.lead(at_gun) == 0) { return }
+  expect printed(laid, whole) == printed(laid, from_gun)
+}
+
 // The boat leaves her `direct` way after the point at `fork`, ends up `outward`, and retraces that.
 data Detour { direct: Points, fork: Int, outward: Points }
 
