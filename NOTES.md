@@ -18,6 +18,7 @@
 ## Other rules
 Starting and finishing
 - A boat that's over the line at the gun has to come back and cross it. Being exactly on the line isn't over it.
+- A boat that doesn't start was `over the line before the gun` if she crossed it and stayed on its course side until the gun. Otherwise she `missed the start line`.
 - If she crosses the start line several times before the first mark, the last counts. If she never gets past that mark, the start from which she came nearest to it counts, leaving aside what she did after moving on from it.
 - A boat that sails the whole course without a start, and retraces all of it, is judged from her next start.
 - With no `gun`, the whole track counts, so a warm-up around the first mark can be taken for the race.

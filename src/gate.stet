@@ -27,6 +27,15 @@ pub fn Gate.lead(self, point: Point) -> Int {
   if @side == :port { leftward } else { -leftward }
 }
 
+// Whether a boat that gets beyond the gate at `first` is beyond it all the way to `last`. Going
+// around its end takes her back, though it's no crossing.
+pub fn Gate.stays_crossed(self, sailed: Track, first: Spot, last: Spot) -> Bool {
+  (from, to) = sailed.step(last.index)
+  Fraction { part, whole } = last.along
+  i128(@lead(from.point)) * (whole - part) + i128(@lead(to.point)) * part > 0
+    and sailed.fixes[first.index + 1..last.index + 1].all(fix => @lead(fix.point) > 0)
+}
+
 // A point in line with a gate counts as being on one side, so a track that has a fix there crosses
 // just once. A boat that waits on the start line hasn't started, and one that reaches any other
 // gate has crossed it.

@@ -6,7 +6,7 @@ import ./verdict { Judgment }
 // What a boat did when a gate was due.
 pub type Fault =
   | missed        // She didn't cross it.
-  | early_start   // She crossed it before the gun, and not after.
+  | early_start   // She crossed it before the gun, and was still over it then.
   | undid         // She crossed it, and later went back through it.
   | wrong_way     // She crossed it backward.
   | extra_circle  // She circled the mark before it.
@@ -24,12 +24,14 @@ pub fn first_mistake(course: Course, sailed: Track, judgment: Judgment) -> Mista
 }
 
 fn at_start(course: Course, sailed: Track, judgment: Judgment) -> (Fault, Spot) {
-  if judgment.early.last_where(crossing => crossing.gate == 0) is some(early) and early.is_forward {
+  since = sailed.spot_at(course.plan.gun else 0)
+  if judgment.early.last_where(crossing => crossing.gate == 0) is some(early)
+      and early.is_forward
+      and course.gates[0].stays_crossed(sailed, early.spot, since) {
     return (:early_start, early.spot)
   }
 
   first_mark = judgment.racing.first_where(crossing => crossing.gate == 1)
-  since = sailed.spot_at(course.plan.gun else 0)
   (:missed, sailed.nearest(course.plan.point(0), since, first_mark?.spot else sailed.last_spot()))
 }
 
