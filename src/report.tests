@@ -61,3 +61,26 @@ test "each fault has its own words" {
   expect headline_for(passing, start + [(0, 800)] + home)
     == "wrong course: passed 50,500 (mark 1), but undid that by going back the same way"
 }
+
+test "going back past the last mark and unwinding that doesn't move the place of a miss" {
+  // She turns far short of the top, and gybes twice below the last mark on her way home.
+  lapped = start + top_to_port + lap_mark + [(0, 700), (60, 150)]
+  expect lines_for(two_laps(), lapped + [(-60, 100), (40, 30), (40, -30)]) == [
+    "Tern: wrong course: missed 0,1000 (mark 3)",
+    "  start      00:00:30",
+    "  finish     00:09:30",
+    "  where      00:06:00 at (0, 700)",
+  ]
+}
+
+test "nor does it take away her finish" {
+  // She finishes a lap short, and then sails to and fro below the line.
+  raced = start + top_to_port + lap_mark + [(40, 30), (40, -30)]
+  expect lines_for(two_laps(), raced + [(-40, -30), (40, -30)]) == lines_for(two_laps(), raced)
+}
+
+test "nor does it turn an extra circle into a missed mark" {
+  circled = start + top_to_port + below_top + top_to_port + [(-400, 600)]
+  expect headline_for(triangle(), circled + top_to_port.reversed() + top_to_port)
+    == "wrong course: an extra circle around 0,1000 (mark 1)"
+}
