@@ -6,6 +6,7 @@ import ./gate { Side }
 import ./geometry { Point }
 import ./helpers { Points, at, mark, plan_with, track_through, visits_to }
 import ./mistake
+import ./report
 import ./track { Track }
 import ./verdict { Verdict }
 
@@ -544,6 +545,44 @@ test "a wrong rounding that's unwound anywhere doesn't move the blame for one la
   after = verdict.judge(laid, track_through(points[..=fork] + unwound + points[fork..]))
   expect (after.verdict is :review(_)) == (before.verdict is :review(_))
   expect after.string.due() == before.string.due()
+}
+
+// A mistake that she may make without ever coming near a mark.
+type Blunder = turns_back_early | lap_short | circles
+
+test "nor does one at her last mark change the words, the times or the place" (
+  race: ClubRace,
+  blunder: Blunder,
+  mark_number: u8,
+  position: u8,
+) {
+  marks = race.marks()
+  last = Int(mark_number) % (marks.size - 1)
+  var points: Points = [(10 * race.start, -5), (10 * race.start, 5)]
+  for index in 0..=last { points += race.leg(index) }
+
+  (here, next) = (marks[last].buoy.point, marks[last + 1].buoy.point)
+  halfway: Points = [((2 * here.x + 3 * next.x) / 5, (2 * here.y + 3 * next.y) / 5)]
+  if blunder == :circles { points += arc(next, marks[last], 2.0 * tau) }
+  rounded = points.size - 1
+  if blunder != :lap_short { points += halfway }
+  points += race.finish()
+
+  // From anywhere after that she goes to the buoy, and takes as long there whatever she does.
+  fork = rounded + Int(position) % (points.size - rounded)
+  (visit, unwound) = visits_to(marks[last])
+  waited = visit + List.filled(unwound.size - visit.size, visit[0])
+  laid = Course(plan_with(marks))
+  [before, after] = [waited, unwound].map(stay => {
+    sailed = track_through(points[..=fork] + stay + points[fork..])
+    report.describe(laid, sailed, verdict.judge(laid, sailed))
+  }) else panic("there are two")
+
+  expect (after.headline, after.start, after.finish)
+    == (before.headline, before.start, before.finish)
+
+  // Nothing says which of two circles, or of two ways back, is the one that she unwound.
+  if before.headline.contains("missed") { expect after.focus == before.focus }
 }
 
 // How a boat that has sailed around the course without a start ends up, before she turns back.
