@@ -35,7 +35,8 @@ Marks
 Mistakes
 - Unless she sailed on to another lap, the mark that's blamed is the first that the tight string doesn't pass properly, with what she did in sailing by left out.
 - A mark that wasn't passed is `missed` if the course turns there by a right angle or more, or if the boat didn't finish. Otherwise it's `the wrong side`. The place given is where she came nearest to it.
-- Coming around the same mark twice is `an extra circle` if the boat stayed within half the next leg's length of it, and otherwise means that she missed the next mark.
+- Coming around the same mark twice is `an extra circle` if the boat stayed within half the next leg's length of it, and otherwise means that she missed the next mark. How far she went with an extra circle that she unwound doesn't count.
+- A boat that goes back past a mark and passes it again got it right the first time, as far as her finish and the place of her mistake go. That's unless she has started again, or passed the next mark and undone it, in between.
 - `corrected` lists wrong-way roundings and extra circles that were unwound. Going back for a mark that was skipped leaves nothing to cancel, so it isn't listed.
 
 Laps

@@ -1,5 +1,6 @@
 // Explains a wrong verdict: what the boat did wrong first, and where.
-import ./course { Course }
+import ./course { Course, Plan }
+import ./taut { TautString }
 import ./track { Spot, Track }
 import ./verdict { Judgment }
 
@@ -15,8 +16,8 @@ pub data Mistake { gate: Int, fault: Fault, spot: Spot }
 
 pub fn first_mistake(course: Course, sailed: Track, judgment: Judgment) -> Mistake? {
   :wrong(gate) = judgment.verdict else return none
-  (fault, spot) = match judgment.string.passed.last() {
-    some(last_passed) => on_leg(course, sailed, judgment, last_passed.spot)
+  (fault, spot) = match judgment.string.leg_began() {
+    some(since) => on_leg(course, sailed, judgment, since)
     none => at_start(course, sailed, judgment)
   }
 
@@ -53,7 +54,7 @@ fn on_leg(course: Course, sailed: Track, judgment: Judgment, since: Spot) -> (Fa
       if plan.is_sharp_turn(due) or due == plan.finish_position() {
         return (:wrong_way, stray.spot)
       }
-    } else if not sailed.goes_halfway(plan.point(due - 1), plan.point(due), since, stray.spot) {
+    } else if not sets_out(plan, sailed, string, since, stray.spot) {
       // Coming around the last mark again looks the same on the string, whether she circled it or
       // sailed a lap that left out the next. So it's judged by how far she went.
       return (:extra_circle, stray.spot)
@@ -63,4 +64,17 @@ fn on_leg(course: Course, sailed: Track, judgment: Judgment, since: Spot) -> (Fa
   leg_end =
     judgment.sailed_on else string.strays.first()?.spot else judgment.finish else sailed.last_spot()
   (:missed, judgment.approach else sailed.nearest(plan.point(due), since, leg_end))
+}
+
+// Whether the boat gets halfway along her leg, other than with an extra circle that she unwinds.
+fn sets_out(plan: Plan, sailed: Track, string: TautString, first: Spot, last: Spot) -> Bool {
+  (origin, goal) = (plan.point(string.due() - 1), plan.point(string.due()))
+  var since = first
+  for each in string.corrections {
+    if not each.made.is_forward or each.made.spot.is_before(first) { continue }
+    if sailed.goes_halfway(origin, goal, since, each.made.spot) { return true }
+    since = each.undone.spot
+  }
+
+  sailed.goes_halfway(origin, goal, since, last)
 }

@@ -78,6 +78,22 @@ pub fn TautString.start(self) -> Spot? {
   @passed.last_where(crossing => crossing.gate == 0)?.spot
 }
 
+// Returns where the boat began the leg that she's on. Going back past its mark and passing that
+// again only unwinds a wrong rounding, so her first pass counts. That's the first since she
+// started, and since she last undid the mark that's due.
+pub fn TautString.leg_began(self) -> Spot? {
+  last = try @passed.last()
+  start = @start() else panic("a string begins at the start")
+  var began = last.spot
+  for retreat in reverse @retreats {
+    if last.spot.is_before(retreat.undone.spot) { continue }
+    if retreat.made.gate > last.gate or retreat.undone.spot.is_before(start) { break }
+    if retreat.made.gate == last.gate { began = retreat.made.spot }
+  }
+
+  began
+}
+
 pub fn undoes(later: Crossing, earlier: Crossing) -> Bool {
   later.gate == earlier.gate and later.is_forward != earlier.is_forward
 }

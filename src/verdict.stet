@@ -267,14 +267,12 @@ fn finish(finish_gate: Size, string: TautString, crossings: [Crossing]) -> Spot?
   claim if result is some(spot) { is_forward_at(crossings, finish_gate, spot) }
   claim if string.is_finished() { result is not none }
 
-  last_passed = try string.passed.last()
-  if string.is_finished() { return last_passed.spot }
+  if string.is_finished() { return string.passed.last()?.spot }
+  since = try string.leg_began()
 
   // On the last leg, a crossing that only unwinds a backward one isn't a finish.
   candidates = if string.due() == finish_gate { string.strays[..] } else { crossings }
   candidates.last_where(crossing => {
-    crossing.gate == finish_gate
-      and crossing.is_forward
-      and last_passed.spot.is_before(crossing.spot)
+    crossing.gate == finish_gate and crossing.is_forward and since.is_before(crossing.spot)
   })?.spot
 }
