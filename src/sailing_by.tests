@@ -210,3 +210,12 @@ test "crossing the start line after she has moved on neither undoes nor renews h
   expect lines[..2] == ["Boat: wrong course: missed Windward (mark 1)", "  start      10:00:00"]
   expect lines[3] == "  where      10:02:20 at (0, 860)"
 }
+
+test "once a boat has unwound what she moved on with, she can move on again" {
+  wrong = start + windward.reversed() + [(0, 800)] + back_from_wing
+  rounded = wrong + windward + [(0, 880)] + windward
+  by_windward: Points = [(-30, 900), (55, 950), (55, 1010)]
+  lines = printed(triangle, rounded + [(-500, 500)] + leeward_from_wing + by_windward)
+  expect lines[0] == "Boat: wrong course: missed Wing (mark 2)"
+  expect lines[3] == "  where      10:15:50 at (-500, 500)"
+}
