@@ -647,12 +647,10 @@ test "what a boat does at an old buoy on her way home doesn't move the blame" (
   var points: Points = [(10 * race.start, -5), (10 * race.start, 5)]
   for index in 0..lapse_at {
     if earlier is some((number, is_circle, reach)) and Int(number) % lapse_at == index {
-      // If she moved on with that still to unwind, sailing by the same buoy would count.
-      beyond = if index == lapse_at - 1 { 0 } else { reach }
       points += if is_circle {
-        race.circled(index, beyond)
+        race.circled(index, reach)
       } else {
-        race.unwound(index, beyond) + race.leg(index)
+        race.unwound(index, reach) + race.leg(index)
       }
     } else {
       points += race.leg(index)
