@@ -3,7 +3,6 @@
 ## Open questions
 - **How far does rule 3 go when a boat crosses a ray three times?** Nothing then says which two crossings were the detour. So a detour that goes back past a mark next to the blamed one can move the blame under the rule for laps. One that goes past two marks in a row can under the rule for sailing by, if she later sails by both. Both are rare, and neither changes who is cleared. Closing them would take different rules.
 - **Is half the leg the right line for a boat that later rounds the mark?** Tacking around the next mark on the way there looks just like leaving the mark out, and rule 7 gives her the benefit of the doubt (see Laps). The price is that a boat which really turned back with over half the leg to go, and then makes another mistake or doesn't finish, may be blamed at another mark.
-- **Should the rule for sailing by come back once a wrong rounding is unwound?** A boat that moves on with one still to unwind is outside the rule for that mark for the rest of her race. So if she unwinds it, rounds properly, misses the next mark and then sails by the first, she can still be told that she undid it. Her other marks are under the rule.
 - **Should a boat be cleared that retraces a course through a downwind finish, and then sails it properly?** Going back over that line is a start, so the rest of her way back counts as wrong roundings. She isn't cleared, and gets `did not start`. If she then misses a mark instead, she's blamed for that.
 
 ## Rules that must always hold

@@ -77,28 +77,34 @@ pub fn Counted.approach(self, course: Course, sailed: Track, mark: Int) -> Spot?
   sailed.nearest(course.plan.point(mark), left.came_near, left.moved_on)
 }
 
-// Returns none if she never moved on from the mark, or did so with a mistake there to unwind.
+// Returns none if she never moved on from the mark. Leaving it with a mistake there to unwind isn't
+// moving on, and after that she can only move on with the mark passed.
 fn departure(course: Course, sailed: Track, crossings: [Crossing], mark: Int) -> Departure? {
   claim if result is some(left) { left.is_from(course, sailed, mark) }
 
   buoy = (try course.plan.mark(mark)).buoy.point
   next = (try course.plan.mark(mark + 1)).buoy.point
   var string = taut.pull_tight(course.gates.size, [])
-  var since = track.first_spot, came_near: Spot? = none
+  var since = track.first_spot, came_near: Spot? = none, must_pass = false
 
   // She's followed from each crossing to the next, so that it's exact which of them came first.
   for index in 0..=crossings.size {
     invariant if came_near is some(near) { sailed.is_near(near, buoy, next) }
 
     until = crossings.get(index)?.spot else sailed.last_spot()
-    if came_near is none and has_come_due(string, mark) {
+    is_owed = must_pass and (string.due() <= mark or string.strays.first()?.gate == mark)
+    if came_near is none and has_come_due(string, mark) and not is_owed {
       came_near = sailed.first_near(buoy, next, since, until)
       since = came_near else since
     }
 
     if came_near is some(near) and sailed.first_near(next, buoy, since, until) is some(moved_on) {
-      if string.strays.any(stray => stray.gate == mark) { return none }
-      return Departure { came_near: near, moved_on, string }
+      if not is_owed and not string.strays.any(stray => stray.gate == mark) {
+        return Departure { came_near: near, moved_on, string }
+      }
+
+      must_pass = true
+      came_near = none
     }
 
     if crossings.get(index) is some(crossing) { string.add(crossing) }
