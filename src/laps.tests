@@ -317,3 +317,15 @@ test "the limit: a boat that tacks around the next mark, and is a lap short, lef
   expect headline(sausage.repeat(2), start + leeward + sausage_lap + [(200, 20)])
     == "did not finish: missed Windward (mark 3)"
 }
+
+test "unwinding a wrong rounding of the next mark isn't sailing on, whatever she did before" {
+  // She goes back past Windward, and comes nearer to Inner than she ever will again.
+  by_inner: Points = [(0, 205)]
+  first_lap = start + windward + windward.reversed() + by_inner + windward + [(-20, 180), (20, 180)]
+
+  // Then she turns short of Windward, sails by Inner twice, and unwinds a wrong rounding.
+  sailing_by: Points = [(20, 180), (-20, 180), (0, 220)]
+  later = short_of_windward + sailing_by.repeat(2) + windward_wrong_way + windward
+  expect headline(inner_laps + inner_lap, first_lap + later + home)
+    == "wrong course: missed Windward (mark 3)"
+}
