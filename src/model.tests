@@ -693,3 +693,28 @@ test "what a boat does at an old buoy on her way home doesn't move the blame" (
   expect judgment.start?.index == 0
   expect judgment.string.corrections.is_empty()
 }
+
+test "after a mark is taken the wrong way, unwinding a wrong rounding of the next isn't sailing on" (
+  race: ClubRace,
+  mark_number: u8,
+  // She may first have gone back past the mark before, and right up to this one.
+  goes_back: Bool,
+  has_rounded_it: Bool,
+) {
+  marks = race.marks()
+  taken = 1 + Int(mark_number) % (marks.size - 2)
+  var points: Points = [(10 * race.start, -5), (10 * race.start, 5)]
+  for index in 0..taken { points += race.leg(index) }
+
+  if goes_back {
+    out = race.leg(taken - 1).reversed() + visits_to(marks[taken]).0[..1]
+    points += out + out.reversed()
+  }
+
+  if has_rounded_it { points += race.leg(taken) + race.leg(taken).reversed() }
+  points += race.leg(taken, :wrong_way)
+  unwinds_from = points.size
+  out = race.leg(taken + 1, :wrong_way)
+  judgment = verdict.judge(Course(plan_with(marks)), track_through(points + out + out.reversed()))
+  expect (judgment.sailed_on?.index else 0) < unwinds_from
+}
