@@ -22,6 +22,8 @@ type Leg {
   // Where she came nearer to the mark than ever before, by the turns that she had made by then.
   // Those were out of the next mark's turn, so it takes one more to pass it.
   approaches: Map<Int, Spot>,
+  // Her turns when she took the mark the wrong way. Getting back to that many isn't a pass.
+  turns_when_taken: Int = 0,
   // The index of the crossing by which she last unwinds a lap that she began from this leg.
   unwound: Size = 0,
   // She has passed the mark, or gone back further than the one before it.
@@ -115,8 +117,14 @@ fn Leg.cross_next_ray(
   is_nearer = sailed.distance(nearest, buoy).is_less_than(sailed.distance(@nearest, buoy))
 
   // Once she has taken the mark the wrong way, every turn around the next one counts.
-  has_taken_mark =
-    string.strays.first() is some(stray) and stray.gate == @mark and stray.spot.is_before(@followed)
+  taken = if string.strays.first() is some(stray) and stray.gate == @mark {
+    stray.spot
+  } else {
+    none
+  }
+
+  has_taken_mark = taken is some(spot) and spot.is_before(@followed)
+  if not has_taken_mark { @turns_when_taken = @turns }
   if is_nearer and not has_taken_mark {
     @nearest = nearest
     @approaches[@turns] = nearest
@@ -124,7 +132,8 @@ fn Leg.cross_next_ray(
 
   @followed = crossing.spot
   @turns += turn(crossing)
-  if crossing.is_forward { @approaches.get(@turns - 1) } else { none }
+  if not crossing.is_forward or (taken is not none and @turns <= @turns_when_taken) { return none }
+  @approaches.get(@turns - 1)
 }
 
 fn turn(crossing: Crossing) -> Int {
