@@ -1,5 +1,7 @@
 import ./course { Plan }
-import ./helpers { Points, bottom, finish, mark, plan_with, start, top_to_port, track_through }
+import ./helpers {
+  Points, bottom, finish, mark, plan_with, start, top_to_port, track_through, two_laps,
+}
 
 // Returns each of the overview's elements that has this name and color.
 fn in_overview(svg: Str, name: Str, color: Str) -> List<Text> {
@@ -51,4 +53,17 @@ test "the track goes on to a mistake that's made after crossing the line on a la
   lap = [mark(:round, 0, 1000, :port), mark(:round, 0, -200, :port)]
   second_beat: Points = finish + [(-300, 600), (-300, 1200), (300, 1200)]
   expect are_rings_on_track(plan_with(lap.repeat(2)), start + top_to_port + bottom + second_beat)
+}
+
+type Cell = Int where -4 <= it <= 4
+
+test "every ring is on the track, wherever a boat sails" (
+  before: List<(Cell, Cell)>,
+  rounds_top: Bool,
+  after: List<(Cell, Cell)>,
+) {
+  raced = start + if rounds_top { top_to_port } else { [] }
+  [early, late] = [before, after].map(cells => cells.map(((x, y)) => (50 * x, 300 * y + 70)))
+    else panic("there are two")
+  expect are_rings_on_track(two_laps(), early + raced + late)
 }
