@@ -22,11 +22,8 @@ pub fn draw(
   judgment: Judgment,
   findings: Report,
 ) -> Text {
-  race =
-    stretch(sailed, judgment.start else track.first_spot, judgment.finish else sailed.last_spot())
-  var in_sight = course.plan.buoys.map(buoy => place_of(buoy.point)) + race
-  if findings.focus is some(focus) { in_sight.push(place_at(sailed, focus.spot)) }
-  whole = View.around(in_sight, 1.2)
+  race = race_to_show(sailed, judgment, findings)
+  whole = View.around(course.plan.buoys.map(buoy => place_of(buoy.point)) + race, 1.2)
 
   var overview: Html = "{string(whole, course)}{whole.path(race, track_color, 2)}"
   for correction in judgment.string.corrections {
@@ -119,7 +116,17 @@ fn visible_part(view: View, sailed: Track, spot: Spot) -> List<Place> {
   copy places[first..=last]
 }
 
-fn stretch(sailed: Track, first: Spot, last: Spot) -> List<Place> {
+// Returns the track from her start to her finish, and on to anything that's pointed out.
+fn race_to_show(sailed: Track, judgment: Judgment, findings: Report) -> List<Place> {
+  var shown = judgment.string.corrections.flat_map(each => [each.made.spot, each.undone.spot])
+  if findings.focus is some(focus) { shown.push(focus.spot) }
+
+  var first = judgment.start else track.first_spot, last = judgment.finish else sailed.last_spot()
+  for spot in shown {
+    if spot.is_before(first) { first = spot }
+    if last.is_before(spot) { last = spot }
+  }
+
   between = sailed.fixes[first.index + 1..last.index + 1].map(fix => place_of(fix.point))
   [place_at(sailed, first)] + between + [place_at(sailed, last)]
 }
