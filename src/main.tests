@@ -1,5 +1,5 @@
 // These tests run the real main on a simulated machine.
-import server/scenarios { CommandResult, read_file, run_command }
+import server/scenarios { CommandResult, read_file, run_command, write_file }
 
 const course_text = """
   buoy Pin -50 0
@@ -90,6 +90,18 @@ test "a picture that can't be saved doesn't lose the verdict" with scenarios {
     expect result.stdout
       == "Tern: sailed the course\n  start      10:00:00\n  finish     10:08:50\n"
     expect result.stderr.starts_with("rounded: Skua.csv: ")
+  })
+}
+
+test "a picture never replaces a track or the course" with scenarios {
+  with_race(() => {
+    (text, files) = each((short, "race.txt Skua.svg"), (course_text, "Skua.svg Skua.csv"))
+    write_file("Skua.svg", text)
+    result = run_command("{files} --pictures .")
+    expect read_file("Skua.svg") == text
+    expect result.exit_code == 2
+    expect result.stdout.starts_with("Skua: wrong course: missed Top (mark 1)\n")
+    expect result.stderr == "rounded: Skua.svg: the picture of Skua would replace it\n"
   })
 }
 
