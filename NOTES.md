@@ -54,4 +54,5 @@ Sailing by
 Files
 - A bad track is reported, and the other boats are still checked. A bad course, or two tracks with the same name, stops the run.
 - A track's times may repeat, but may not go backward. Its other columns are ignored.
-- A picture replaces any earlier one of the same name.
+- A picture replaces any earlier one of the same name, unless that file is the course or one of the tracks.
+- A picture's overview has her track from her start to her finish, and on to any place that's pointed out.

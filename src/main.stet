@@ -49,8 +49,8 @@ fn boat_name(file: Str) -> Str {
   if stem.is_empty() { name } else { stem }
 }
 
-// Returns the exit code that this boat calls for.
-fn check_boat(course: Course, file: cli.File, pictures: Path) -> u8 {
+// Returns the exit code that this boat calls for. Her picture mustn't replace a file in `kept`.
+fn check_boat(course: Course, file: cli.File, pictures: Path, kept: [cli.File]) -> u8 {
   boat = boat_name(file.text())
   sailed = load(file, track_file.parse)
   judgment = verdict.judge(course, sailed)
@@ -60,8 +60,14 @@ fn check_boat(course: Course, file: cli.File, pictures: Path) -> u8 {
   path: Path = "{pictures}/{boat}.svg"
   {
     io.make_folders(pictures, durable: false)
+    for input in kept {
+      if io.is_same_file(path, input.path()) {
+        fail FileError { message: "{input.text()}: the picture of {boat} would replace it" }
+      }
+    }
+
     io.save(path, picture.draw(boat, course, sailed, judgment, findings), durable: false)
-  } catch e {
+  } catch io.Error(e) {
     fail FileError { message: "{e.unquoted()}" }
   }
 
@@ -89,10 +95,14 @@ fn main() -> u8 {
   pictures: Path = if options.pictures is some(folder) { folder.path() } else { "pictures" }
   course = load(options.course, course_file.parse) catch e { return complain(e) }
 
+  inputs = [options.course] + options.tracks
+  named_as_pictures = inputs.filter(file => file.text().lower_ascii().ends_with(".svg"))
+
   // One boat's bad file doesn't hold up the others' results.
   var exit_code = all_sailed
   for file in options.tracks {
-    exit_code = max(exit_code, (check_boat(course, file, pictures) catch e { complain(e) }))
+    code = check_boat(course, file, pictures, named_as_pictures) catch e { complain(e) }
+    exit_code = max(exit_code, code)
   }
 
   exit_code
