@@ -1,9 +1,13 @@
 # Notes
 
 ## Open questions
-- **How far does rule 3 go when a boat crosses a ray three times?** Nothing then says which two crossings were the detour. So a detour that goes back past a mark next to the blamed one can move the blame under the rule for laps. One that goes past two marks in a row can under the rule for sailing by, if she later sails by both. Both are rare, and neither changes who is cleared. Closing them would take different rules.
+- **How far does rule 3 go when a boat crosses a ray three times?** Nothing then says which two crossings were the detour. So a detour that goes back past a mark next to the blamed one can move the blame under the rule for laps. One that goes past two marks in a row can under the rule for sailing by, if she later sails by both. Both are rare, and neither changes who is cleared. For the same reason, unwinding can move the place or the words for a boat that has an extra circle, undid a mark or sailed on to another lap. Closing them would take different rules.
 - **Is half the leg the right line for a boat that later rounds the mark?** Tacking around the next mark on the way there looks just like leaving the mark out, and rule 7 gives her the benefit of the doubt (see Laps). The price is that a boat which really turned back with over half the leg to go, and then makes another mistake or doesn't finish, may be blamed at another mark.
 - **Should a boat be cleared that retraces a course through a downwind finish, and then sails it properly?** Going back over that line is a start, so the rest of her way back counts as wrong roundings. She isn't cleared, and gets `did not start`. If she then misses a mark instead, she's blamed for that.
+- **Has a boat finished if she crossed the line on her way up the next lap?** She's taken to have, as one that's a lap short and sails home looks the same. So a boat that goes through the line on her second beat, turns 40 m short of the mark and retires gets `wrong course`, a finish time and a close-up of the line. The alternative is to count no finish that's followed by coming near the mark.
+- **Should the way to the start count, for a boat that's late or has no gun?** It does. If she comes in around the first mark on its required side, starts properly and then turns short of it, she gets `did not start`, like a boat that was early and sailed on. If she comes in the other way and goes outside the line, she's blamed for the first mark. The alternative is to ignore all that comes before she's first behind the line, which would blame early boats less well.
+- **Should a `pass` mark behind the start line, or beyond the finish line, be refused?** It's accepted, and the line is still crossed along its leg. A boat that heads straight for such a mark from the line, or for the line from the mark, may cross the line backward and not be cleared. She has to go around its end.
+- **Should the rule for sailing by cover the last mark?** It doesn't, as the finish isn't a mark. A boat that misses the last mark, finishes, and goes around that buoy on her way home gets `did not finish: missed the finish line`.
 
 ## Rules that must always hold
 1. No boat is cleared unless she started, passed every mark in order on its required side, and finished.
@@ -33,7 +37,7 @@ Marks
 
 Mistakes
 - Unless she sailed on to another lap, the mark that's blamed is the first that the tight string doesn't pass properly, with what she did in sailing by left out.
-- A mark that wasn't passed is `missed` if the course turns there by a right angle or more, or if the boat didn't finish. Otherwise it's `the wrong side`. The place given is where she came nearest to it.
+- A mark that wasn't passed is `missed` if the course turns there by a right angle or more, or if the boat didn't finish. Otherwise it's `the wrong side`. The place given is where she came nearest to it, up to her finish or her next mistake.
 - Coming around the same mark twice is `an extra circle` if the boat stayed within half the next leg's length of it, and otherwise means that she missed the next mark. How far she went with an extra circle that she unwound doesn't count.
 - A boat that goes back past a mark and passes it again got it right the first time, as far as her finish and the place of her mistake go. That's unless she has started again, or passed the next mark and undone it, in between.
 - `corrected` lists wrong-way roundings and extra circles that were unwound. Going back for a mark that was skipped leaves nothing to cancel, so it isn't listed.
@@ -43,6 +47,7 @@ Laps
 - Her distance from the mark there is compared with that of the lap's furthest buoy. Within half of it, she can have sailed on, and at all of it or more she can't. Between the two, she has only if she then gets every mark right and finishes, and would otherwise be a lap short. Coming around the buoy that she has just rounded doesn't count from that far off. A boat that goes around the next buoy on a wide tack, and is also exactly a lap short, can't be told from one that left the mark out, and is blamed for that.
 - A short leg may be within that half from its beginning. So a boat that later rounds a `round` mark is treated like one between the two, unless she had also come within half the distance from the mark or line before it.
 - Going back past an earlier mark, after the one that she missed, doesn't move the blame to it. If that's the mark just before, passing it again doesn't begin the leg afresh.
+- Once she has taken the mark the wrong way, unwinding a wrong rounding of the next one isn't passing it.
 - A boat that sailed on gets `corrected` lines only for what she unwound before passing the next mark.
 
 Sailing by
@@ -53,6 +58,7 @@ Sailing by
 
 Files
 - A bad track is reported, and the other boats are still checked. A bad course, or two tracks with the same name, stops the run.
-- A track's times may repeat, but may not go backward. Its other columns are ignored.
+- A track's times may repeat, but may not go backward. Its other columns are ignored, but they too have to be UTF-8 and proper CSV, and no two may have the same name.
+- If the results can't be printed, the exit code is 101, or 141 for a closed pipe.
 - A picture replaces any earlier one of the same name, unless that file is the course or one of the tracks.
 - A picture's overview has her track from her start to her finish, and on to any place that's pointed out.
