@@ -116,7 +116,7 @@ fn Leg.cross_next_ray(
   nearest = sailed.nearest(buoy, @followed, crossing.spot)
   is_nearer = sailed.distance(nearest, buoy).is_less_than(sailed.distance(@nearest, buoy))
 
-  // Once she has taken the mark the wrong way, every turn around the next one counts.
+  // Once she has taken the mark the wrong way, every further turn around the next one counts.
   taken = if string.strays.first() is some(stray) and stray.gate == @mark {
     stray.spot
   } else {
