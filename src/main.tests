@@ -119,6 +119,65 @@ test "a bad course or command line checks nobody" with scenarios {
   })
 }
 
+// A coastal course, whose legs are at a slant to the line. Its first mark is on line 7 of the file.
+fn coastal(rock: Str, marks: Str) -> Text {
+  "buoy Pin -80 0\nbuoy Committee 80 0\nbuoy Rock {rock}\nbuoy Head 2000 600\ngun 10:00:00\n"
+    + "start Pin Committee\n{marks}\nfinish Pin Committee\n"
+}
+
+const to_head = "time,x,y\n09:59:50,0,-5\n10:00:50,0,25\n10:01:50,1980,620\n10:02:50,2020,620\n"
+  + "10:03:50,2020,580\n"
+
+const scoter = to_head + "10:04:50,600,-150\n10:05:50,0,-20\n10:06:50,0,20\n"
+const teal = to_head + "10:04:50,0,20\n10:05:50,0,-20\n"
+
+const smew = "time,x,y\n09:59:50,0,-5\n10:00:50,0,5\n10:01:50,600,-150\n10:02:50,2020,580\n"
+  + "10:03:50,2020,620\n10:04:50,1980,620\n10:05:50,0,20\n10:06:50,0,-20\n"
+
+fn run_boat(course: Str, boat: Str, track: Str) -> CommandResult {
+  write_file("course.txt", course)
+  write_file("{boat}.csv", track)
+  run_command("course.txt {boat}.csv")
+}
+
+const write_round = "write `round` for a mark that a boat has to go out of her way for"
+
+test "Scoter: a mark to pass beyond the finish line checks nobody" with scenarios {
+  with_race(() => {
+    course = coastal(each("600 -100", "600 0"), "round Head starboard\npass Rock starboard")
+    expect run_boat(course, "Scoter", scoter) == CommandResult {
+      exit_code: 2,
+      stderr: "rounded: course.txt:8: this mark is beyond the finish line; {write_round}\n",
+    }
+  })
+}
+
+test "Smew: so does one behind the start line" with scenarios {
+  with_race(() => {
+    course = coastal(each("600 -100", "600 0"), "pass Rock port\nround Head port")
+    expect run_boat(course, "Smew", smew) == CommandResult {
+      exit_code: 2,
+      stderr: "rounded: course.txt:7: this mark is behind the start line; {write_round}\n",
+    }
+  })
+}
+
+test "such a mark can be rounded, or passed on the side that the leg leaves it" with scenarios {
+  with_race(() => {
+    rounded = coastal("600 -100", "round Head starboard\nround Rock starboard")
+    expect run_boat(rounded, "Scoter", scoter) == CommandResult {
+      stdout: "Scoter: sailed the course\n  start      10:00:00\n  finish     10:06:20\n"
+        + "  picture    pictures/Scoter.svg\n",
+    }
+
+    passed = coastal("600 -100", "pass Rock starboard\nround Head starboard\npass Rock port")
+    expect run_boat(passed, "Teal", teal) == CommandResult {
+      stdout: "Teal: sailed the course\n  start      10:00:00\n  finish     10:05:20\n"
+        + "  picture    pictures/Teal.svg\n",
+    }
+  })
+}
+
 expect ["a/b.c/Tern.csv", "St. Kilda.csv", "Tern", ".csv"].map(file => "{boat_name(file)}")
   == ["Tern", "St. Kilda", "Tern", ".csv"]
 
