@@ -20,6 +20,13 @@ pub type Course { pub readonly plan: Plan, pub readonly gates: List<Gate> }
   claim @gates.size == @plan.marks.size + 2
   claim every i, drawn in @gates { @plan.calls_for(i, drawn) }
   claim every i in 1..@gates.size { @gates[i - 1].is_apart_from(@gates[i]) }
+  // No mark to pass makes a boat go back behind the start line, or on beyond the finish line.
+  claim every i in 1..=@plan.marks.size {
+    if @plan.is_on_first_leg(i) { @gates[i].is_within_reach(@gates[0]) }
+  }
+  claim every i in 1..=@plan.marks.size {
+    if @plan.is_on_last_leg(i) { @gates[i].is_within_reach(@gates[@gates.size - 1]) }
+  }
 
 // The gate is the line, or a ray from the mark, that the club put at this position.
 pub spec fn Plan.calls_for(self, position: Int, drawn: Gate) -> Bool {
@@ -111,6 +118,15 @@ pub fn Plan.is_sharp_turn(self, position: Int) -> Bool {
   here = @point(position)
   @mark(position)?.manner == :round
     and dot(@corner_before(position).to(here), here.to(@corner_after(position))) <= 0
+}
+
+// Whether the mark is passed, and so is each one between it and the start.
+fn Plan.is_on_first_leg(self, position: Int) -> Bool {
+  @marks[..position].all(mark => mark.manner == :pass)
+}
+
+fn Plan.is_on_last_leg(self, position: Int) -> Bool {
+  @marks[position - 1..].all(mark => mark.manner == :pass)
 }
 
 // A corner is where a leg begins or ends.

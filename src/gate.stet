@@ -124,6 +124,18 @@ pub spec fn Gate.is_apart_from(self, other: Gate) -> Bool {
   every meeting: Meeting { not @meets_at(other, meeting) }
 }
 
+// The place is strictly on the side of the line that its leg is on.
+spec fn Gate.has_on_course_side(self, place: Place) -> Bool {
+  leftward = @direction.x * (place.y - @buoy.y * place.scale)
+    - @direction.y * (place.x - @buoy.x * place.scale)
+  if (@side == :port) == (@shape == :start_line) { leftward > 0 } else { leftward < 0 }
+}
+
+// There's somewhere to cross this gate on the course side of the line, which is taken as extended.
+pub spec fn Gate.is_within_reach(self, line: Gate) -> Bool {
+  any place: Place { @has(place) and line.has_on_course_side(place) }
+}
+
 // Whether the two gates have any point in common.
 pub fn Gate.meets(self, other: Gate) -> Bool {
   claim result == not @is_apart_from(other)

@@ -37,7 +37,7 @@ fn whole(meters: F64) -> Int { meters.round().to_int() else panic("the course is
 // Returns how far to steer around a mark, in its required direction, from the leg before it to the
 // leg after. Going straight on takes half a circle. A bend away from the mark takes less, but one
 // of a right angle or more is made by going the long way around.
-fn sweep(from: Point, mark: Mark, to: Point) -> F64 {
+pub fn sweep(from: Point, mark: Mark, to: Point) -> F64 {
   leftward = bearing(mark.buoy.point, to) - bearing(from, mark.buoy.point)
   var turn = if mark.side == :port { leftward } else { -leftward }
   while turn <= -pi / 2.0 + 1e-9 { turn += tau }
@@ -46,7 +46,7 @@ fn sweep(from: Point, mark: Mark, to: Point) -> F64 {
 }
 
 // Returns points around a mark, beginning on the leg before it.
-fn arc(from: Point, mark: Mark, angle: F64) -> Points {
+pub fn arc(from: Point, mark: Mark, angle: F64) -> Points {
   center = mark.buoy.point
   leftward = if mark.side == :port { angle } else { -angle }
   List.filled_by(17, i => {
