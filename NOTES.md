@@ -6,7 +6,6 @@
 - **Should a boat be cleared that retraces a course through a downwind finish, and then sails it properly?** Going back over that line is a start, so the rest of her way back counts as wrong roundings. She isn't cleared, and gets `did not start`. If she then misses a mark instead, she's blamed for that.
 - **Has a boat finished if she crossed the line on her way up the next lap?** She's taken to have, as one that's a lap short and sails home looks the same. So a boat that goes through the line on her second beat, turns 40 m short of the mark and retires gets `wrong course`, a finish time and a close-up of the line. The alternative is to count no finish that's followed by coming near the mark.
 - **Should the way to the start count, for a boat that's late or has no gun?** It does. If she comes in around the first mark on its required side, starts properly and then turns short of it, she gets `did not start`, like a boat that was early and sailed on. If she comes in the other way and goes outside the line, she's blamed for the first mark. The alternative is to ignore all that comes before she's first behind the line, which would blame early boats less well.
-- **Should a `pass` mark behind the start line, or beyond the finish line, be refused?** It's accepted, and the line is still crossed along its leg. A boat that heads straight for such a mark from the line, or for the line from the mark, may cross the line backward and not be cleared. She has to go around its end.
 - **Should the rule for sailing by cover the last mark?** It doesn't, as the finish isn't a mark. A boat that misses the last mark, finishes, and goes around that buoy on her way home gets `did not finish: missed the finish line`.
 
 ## Rules that must always hold
@@ -17,6 +16,7 @@
 5. A track that passes exactly through a buoy is sent for human review, and no other track is.
 6. The rules for laps and for sailing by never change which boats are cleared or sent for review, or what's printed for a cleared boat.
 7. The rule for laps never blames a mark that a boat passed properly in its turn and didn't undo, whatever the shape of the course.
+8. On a course that's accepted, the shortest proper way past the `pass` marks never takes a boat backward over the start or finish line, at whatever angle the lines lie.
 
 ## Other rules
 Starting and finishing
@@ -34,6 +34,7 @@ Marks
 - A track through a buoy needs review at any time of day, even before the start or after the finish.
 - If the course bends away from a `round` mark by less than a right angle, a boat only has to pass it on the required side. If it bends away by more, she has to loop around it.
 - A course is refused if a leg has no length or runs along its start or finish line, if a `pass` mark isn't strictly further along its leg than the one before, or if a mark's ray meets the ray or line next to it. It's also refused if the course bends away from a `round` mark, and a `pass` mark next to it is so far off the leg that a boat would cross their rays in the wrong order. There's no instruction for a gate, where a boat may round either of two marks.
+- A `pass` mark behind the start line or beyond the finish line is only reported if the course has no other flaw. The first such mark is named, and one that's both is `behind the start line`. The line's middle is exact for this, even at half a meter, and a leg that never comes abeam of a mark doesn't leave it on either side.
 
 Mistakes
 - Unless she sailed on to another lap, the mark that's blamed is the first that the tight string doesn't pass properly, with what she did in sailing by left out.

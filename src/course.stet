@@ -41,14 +41,16 @@ pub spec fn Plan.calls_for(self, position: Int, drawn: Gate) -> Bool {
     and drawn.direction == a.point.to(b.point)
 }
 
-pub table Flaw | message: Str {
-  no_line      | "the ends of the line are in the same place"
-  no_leg       | "a leg from this mark has no length"
-  no_direction | "the leg runs along this line, so there's no telling which way to cross it"
-  not_on_leg   | "a mark to pass has to be further along its leg than the one before, and short of the leg's end"
-  marks_meet   | "the rays from this mark and the one before it meet; write `pass` for marks that the course doesn't turn around"
-  out_of_turn  | "a boat would cross the rays from this mark and the one before it in the wrong order; write `round` for a mark that she has to go out of her way for"
-  line_meets   | "this is too near the line or mark before it to tell which one a boat reached first"
+pub table Flaw  | message: Str {
+  no_line       | "the ends of the line are in the same place"
+  no_leg        | "a leg from this mark has no length"
+  no_direction  | "the leg runs along this line, so there's no telling which way to cross it"
+  not_on_leg    | "a mark to pass has to be further along its leg than the one before, and short of the leg's end"
+  marks_meet    | "the rays from this mark and the one before it meet; write `pass` for marks that the course doesn't turn around"
+  out_of_turn   | "a boat would cross the rays from this mark and the one before it in the wrong order; write `round` for a mark that she has to go out of her way for"
+  line_meets    | "this is too near the line or mark before it to tell which one a boat reached first"
+  behind_start  | "this mark is behind the start line; write `round` for a mark that a boat has to go out of her way for"
+  beyond_finish | "this mark is beyond the finish line; write `round` for a mark that a boat has to go out of her way for"
 }
 
 // `gate` is the position of the gate that can't be drawn.
@@ -68,6 +70,19 @@ pub fn Course.new(take plan: Plan) -> Course {
     }
 
     gates.push(drawn)
+  }
+
+  // Any other flaw is reported first, even if it's further along the course.
+  (start, finish) = (gates[0], gates[plan.finish_position()])
+  (first_corner, last_corner) = (plan.corner_after(0), plan.corner_before(plan.finish_position()))
+  for position in 1..plan.finish_position() {
+    if plan.is_on_first_leg(position) and gates[position].leads_over(start, first_corner) {
+      fail BadCourse { gate: position, flaw: :behind_start }
+    }
+
+    if plan.is_on_last_leg(position) and gates[position].leads_over(finish, last_corner) {
+      fail BadCourse { gate: position, flaw: :beyond_finish }
+    }
   }
 
   Course { plan, gates }

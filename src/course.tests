@@ -80,3 +80,87 @@ test "a mark to pass is refused beyond the ray of a mark that the course bends a
   expect Course(plan_with([mark(:pass, 100, 700, :starboard), bend, top])) succeeds
   expect Course(plan_with([bend, mark(:round, 200, 700, :port), top])) succeeds
 }
+
+// Both legs to this mark are at a slant to the line, which runs along y = 0.
+const head = mark(:round, 2000, 600, :port)
+
+test "any mark to pass on the first or last leg may be refused, and the first such is named" {
+  y = each(-100, 0)
+  (near, far) = (mark(:pass, 400, y, :port), mark(:pass, 900, y, :port))
+  expect Course(plan_with([near, far, head])) fails BadCourse { gate: 1, flaw: :behind_start }
+  expect Course(plan_with([Mark { ..near, side: :starboard }, far, head])) fails BadCourse {
+    gate: 2,
+    flaw: :behind_start,
+  }
+
+  expect Course(plan_with([head, Mark { ..far, side: :starboard }, near])) fails BadCourse {
+    gate: 2,
+    flaw: :beyond_finish,
+  }
+
+  // These are just on the course side, or are on a leg that has no line.
+  ahead = mark(:pass, 900, 1, each(Side.all))
+  expect Course(plan_with([ahead, head, ahead])) succeeds
+  expect Course(plan_with([
+    head,
+    Mark { ..far, side: ahead.side },
+    mark(:round, -2000, 600, :port),
+  ])) succeeds
+}
+
+test "on a course of one leg, a mark to pass is compared with both lines" {
+  finish = Line { ends: (mark(:round, 2000, 500, :port).buoy, mark(:round, 2000, 700, :port).buoy) }
+  (behind, beyond) = (mark(:pass, 600, -100, :port), mark(:pass, 2050, 100, :port))
+  expect Course(Plan { ..plan_with([behind]), finish }) fails BadCourse {
+    gate: 1,
+    flaw: :behind_start,
+  }
+
+  expect Course(Plan { ..plan_with([beyond]), finish }) fails BadCourse {
+    gate: 1,
+    flaw: :beyond_finish,
+  }
+
+  expect Course(Plan {
+    ..plan_with([behind, beyond].map(each => Mark { ..each, side: :starboard })),
+    finish,
+  }) succeeds
+}
+
+// The line's middle is at (0.5, 0.5).
+fn with_odd_line(marks: [Mark]) -> Plan {
+  line = Line { ends: (mark(:round, -80, 0, :port).buoy, mark(:round, 81, 1, :port).buoy) }
+  Plan { ..plan_with(marks), start: line, finish: line }
+}
+
+test "the straight leg begins or ends at the line's exact middle" {
+  // The rock is in line with the line. A leg from (0, 0) would go by its other side.
+  far = mark(:round, 2000, 14, :port)
+  (to_port, to_starboard) = (mark(:pass, 242, 2, :port), mark(:pass, 242, 2, :starboard))
+  expect Course(with_odd_line([to_port, far])) fails BadCourse { gate: 1, flaw: :behind_start }
+  expect Course(with_odd_line([far, to_starboard])) fails BadCourse {
+    gate: 2,
+    flaw: :beyond_finish,
+  }
+
+  expect Course(with_odd_line([to_starboard, far, to_port])) succeeds
+
+  // This one is a centimeter behind the line, and the leg never comes abeam of it.
+  (rock, top) = (mark(:pass, 243, 2, each(Side.all)), mark(:round, -6, 966, :port))
+  expect Course(with_odd_line([rock, top])) fails BadCourse { gate: 1, flaw: :behind_start }
+  expect Course(with_odd_line([top, rock])) fails BadCourse { gate: 2, flaw: :beyond_finish }
+}
+
+test "any other flaw is reported before a mark that's behind the line" {
+  rock = mark(:pass, 600, -100, :port)
+  expect Course(plan_with([rock, head, head])) fails BadCourse { gate: 2, flaw: :no_leg }
+  expect Course(plan_with([rock, rock, head])) fails BadCourse { gate: 2, flaw: :not_on_leg }
+  expect Course(plan_with([rock, head, mark(:round, -500, 0, :port)])) fails BadCourse {
+    gate: 4,
+    flaw: :no_direction,
+  }
+
+  var plan = plan_with([rock, head])
+  plan.finish.ends.1 = plan.finish.ends.0
+  expect Course(plan) fails BadCourse { gate: 3, flaw: :no_line }
+}

@@ -1,5 +1,5 @@
 // A gate is what a boat has to cross: a ray drawn from a mark, or a line between two buoys.
-part crossing_proofs, gate_proofs, meeting_proofs
+part crossing_proofs, gate_proofs, meeting_proofs, reach_proofs
 
 import ./geometry { Fraction, Point, Vector, cross, dot }
 import ./track { Fix, Spot, Track }
@@ -134,6 +134,32 @@ spec fn Gate.has_on_course_side(self, place: Place) -> Bool {
 // There's somewhere to cross this gate on the course side of the line, which is taken as extended.
 pub spec fn Gate.is_within_reach(self, line: Gate) -> Bool {
   any place: Place { @has(place) and line.has_on_course_side(place) }
+}
+
+// Like `lead`, but positive on the side of a line that its leg is on.
+fn Gate.course_lead(self, point: Point) -> Int {
+  if @shape == :start_line { @lead(point) } else { -@lead(point) }
+}
+
+// Whether this ray's mark takes a boat off the course side of the line. It does if it isn't on that
+// side itself, unless the straight leg between the line's middle and `corner` crosses the ray.
+pub fn Gate.leads_over(self, line: Gate, corner: Point) -> Bool {
+  require @shape == :ray, line.shape != :ray, line.course_lead(corner) > 0
+  claim result or @is_within_reach(line)
+
+  // This is twice as long, as the middle needn't be at whole meters.
+  to_end = @buoy.to(line.buoy)
+  to_middle = Vector { x: 2 * to_end.x + line.direction.x, y: 2 * to_end.y + line.direction.y }
+  to_corner = @buoy.to(corner)
+
+  // Seen from the mark, a boat on the leg swings past the ray, counterclockwise if it's to port.
+  is_counterclockwise = (@side == :port) == (line.shape == :start_line)
+  (first, last) = if is_counterclockwise { (to_middle, to_corner) } else { (to_corner, to_middle) }
+  is_crossed =
+    cross(first, last) > 0 and cross(first, @direction) > 0 and cross(@direction, last) > 0
+  proof if is_crossed { heads_for_the_course_side(self, line, first, last) }
+  proof reaches_the_course_side(self, line)
+  line.course_lead(@buoy) <= 0 and not is_crossed
 }
 
 // Whether the two gates have any point in common.

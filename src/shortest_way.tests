@@ -1,7 +1,7 @@
 // Sails the shortest way past marks to pass, on courses whose lines lie at any angle. The model
 // knows nothing about rays. It pulls a string tight from the middle of each line.
 import random { Rng }
-import ./course { Buoy, Course, Line, Mark, Plan }
+import ./course { BadCourse, Buoy, Course, Line, Mark, Plan }
 import ./gate { Side }
 import ./geometry { Point }
 import ./helpers { Points, at, mark, track_through }
@@ -130,14 +130,21 @@ fn sail(plan: Plan) -> Points {
 }
 
 fn check_course(plan: Plan) {
-  laid = Course(plan) catch _ { return }
   (out, home) = legs_of(plan)
+  laid = Course(plan) catch BadCourse(bad) {
+    expect if bad.flaw == :behind_start { not out.keeps_off(plan.start, out.to) }
+    expect if bad.flaw == :beyond_finish { not home.keeps_off(plan.finish, home.from) }
+    return
+  }
+
   expect out.keeps_off(plan.start, out.to)
   expect home.keeps_off(plan.finish, home.from)
   expect verdict.judge(laid, track_through(sail(plan))).verdict is :sailed | :review(_)
 }
 
-test "the shortest way keeps to the course side of both lines, and is cleared" (seed: u64) {
+test "the shortest way keeps off both lines and is cleared, or else the course is refused" (
+  seed: u64,
+) {
   var rng = random.new(seed)
   for _ in 0..50 { check_course(any_plan(edit rng)) }
 }
