@@ -1,15 +1,37 @@
-import ./course { Plan }
+// These tests read a picture back from its SVG, and check what a person would see in it.
+import math { pi }
+import ./course { Buoy, Manner, Mark, Plan }
+import ./course_file
+import ./gate { Side }
+import ./geometry { Point }
 import ./helpers {
   Points, bottom, finish, mark, plan_with, start, top_to_port, track_through, two_laps,
 }
+import ./model { sweep }
 
-// Returns each of the overview's elements that has this name and color.
-fn in_overview(svg: Str, name: Str, color: Str) -> List<Text> {
-  overview = svg.split_text("<svg").get(2) else panic("there's no overview")
-  overview.split('<')
-    .list()
-    .filter(element => element.starts_with(name) and element.contains("stroke=\"{color}\""))
-    .map(element => "{element}")
+// The overview or the close-up. Places in it are in pixels, with y going up the page.
+data Panel { plan: Plan, elements: List<Text> }
+
+data Picture { findings: Report, overview: Panel, close_up: Panel? }
+
+fn picture_of(plan: Plan, points: Points) -> Picture {
+  laid = Course(plan)
+  sailed = track_through(points)
+  judgment = verdict.judge(laid, sailed)
+  findings = report.describe(laid, sailed, judgment)
+  svg = draw("Tern", laid, sailed, judgment, findings)
+  panels = svg.split_text("<svg")
+    .list()[2..]
+    .map(text => Panel { plan, elements: text.split('<').map(element => "{element}") })
+
+  Picture { findings, overview: panels[0], close_up: panels.get(1) }
+}
+
+fn Picture.panels(self) -> List<Panel> { [some(@overview), @close_up].filter_map(panel => panel) }
+
+// Returns each element that has this name and color.
+fn Panel.all(self, name: Str, color: Str) -> List<Text> {
+  @elements.filter(element => element.starts_with(name) and element.contains("\"{color}\""))
 }
 
 fn attribute(element: Str, name: Str) -> Text {
@@ -17,23 +39,47 @@ fn attribute(element: Str, name: Str) -> Text {
   "{value.cut('"').0}"
 }
 
-fn pixel(x: Str, y: Str) -> Place {
-  Place { x: x.to_float() else panic("it's a number"), y: y.to_float() else panic("it's a number") }
-}
+fn number(text: Str) -> F64 { text.to_float() else panic("it's a number") }
 
-// Whether each ring that marks a mistake or a correction is on the track that's drawn.
-fn are_rings_on_track(plan: Plan, points: Points) -> Bool {
-  laid = Course(plan)
-  sailed = track_through(points)
-  judgment = verdict.judge(laid, sailed)
-  svg = draw("Tern", laid, sailed, judgment, report.describe(laid, sailed, judgment))
-  line = attribute(in_overview(svg, "polyline", track_color)[0], "points").words().map(pair => {
+fn pixel(x: Str, y: Str) -> Place { Place { x: number(x), y: -number(y) } }
+
+fn center(circle: Str) -> Place { pixel(attribute(circle, "cx"), attribute(circle, "cy")) }
+
+fn corners(element: Str) -> List<Place> {
+  attribute(element, "points").words().map(pair => {
     (x, y) = pair.cut(',')
     pixel(x, y else "")
   })
+}
 
-  rings = in_overview(svg, "circle", mistake_color) + in_overview(svg, "circle", correction_color)
-  rings.all(ring => is_on(line, pixel(attribute(ring, "cx"), attribute(ring, "cy"))))
+// Returns the buoys that are drawn, each of which is a dot and then its name.
+fn Panel.buoys(self) -> List<(Buoy, Place)> {
+  var found = List<(Buoy, Place)>()
+  for index, element in @elements {
+    if not element.starts_with("circle") or attribute(element, "fill") == "none" { continue }
+    name = @elements[index + 1].cut('>').1
+    buoy = @plan.buoys.first_where(each => name == each.name[..]) else panic("it's on the course")
+    found.push((buoy, center(element)))
+  }
+
+  found
+}
+
+// Returns an arrowhead's tip, and the bearing that it points along.
+fn arrowhead(polygon: Str) -> (Place, F64) {
+  [left, tip, right] = corners(polygon) else panic("it's a triangle")
+  (tip, Place { x: (left.x + right.x) / 2.0, y: (left.y + right.y) / 2.0 }.bearing(tip))
+}
+
+// Returns how far counterclockwise it is from one bearing to another, the short way around.
+fn swing(from: F64, to: F64) -> F64 { (to - from).sin().atan2((to - from).cos()) }
+
+// Whether each ring that marks a mistake or a correction is on the track that's drawn.
+fn are_rings_on_track(plan: Plan, points: Points) -> Bool {
+  overview = picture_of(plan, points).overview
+  line = corners(overview.all("polyline", track_color)[0])
+  rings = overview.all("circle", mistake_color) + overview.all("circle", correction_color)
+  rings.all(ring => is_on(line, center(ring)))
 }
 
 // Whether the line passes within a pixel of the place.
@@ -66,4 +112,104 @@ test "every ring is on the track, wherever a boat sails" (
   [early, late] = [before, after].map(cells => cells.map(((x, y)) => (50 * x, 300 * y + 70)))
     else panic("there are two")
   expect are_rings_on_track(two_laps(), early + raced + late)
+}
+
+type Sense = counterclockwise | clockwise
+
+// A green arrow. `middle` is the bearing of its middle from the buoy that it goes around.
+data Arrow { sense: Sense, middle: F64 }
+
+// Returns the arrow at this mark, or none if its buoy is out of sight. All of its shaft and its
+// head have to go the same way, close around the buoy.
+fn Panel.arrow(self, index: Int) -> Arrow? {
+  (_, buoy) = try @buoys().first_where(((each, _)) => each == @plan.marks[index].buoy)
+  shafts =
+    @all("polyline", course_color).filter(line => attribute(line, "stroke-dasharray") == "none")
+  heads = @all("polygon", course_color)
+  expect shafts.size == @plan.marks.size and heads.size == shafts.size
+
+  (shaft, (tip, heading)) = (corners(shafts[index]), arrowhead(heads[index]))
+  expect shaft.all(place => 10.0 < buoy.distance(place) < 25.0)
+  expect shaft[shaft.size - 1].distance(tip) < 10.0
+
+  way = shaft + [tip, tip.moved(heading, 1.0)]
+  swings = List.filled_by(way.size - 1, i => swing(buoy.bearing(way[i]), buoy.bearing(way[i + 1])))
+  expect swings.all(angle => angle > 0.0) or swings.all(angle => angle < 0.0)
+  expect swings.sum().abs() > pi / 2.0
+  Arrow {
+    sense: if swings[0] > 0.0 { :counterclockwise } else { :clockwise },
+    middle: buoy.bearing(shaft[shaft.size / 2]),
+  }
+}
+
+fn club_triangle() -> Plan {
+  course_file.parse("""
+    buoy Pin -80 0
+    buoy Committee 80 0
+    buoy Windward 0 900
+    buoy Wing -550 400
+    buoy Leeward 0 -200
+    start Pin Committee
+    round Windward port
+    round Wing port
+    round Leeward port
+    finish Pin Committee
+    """).plan
+}
+
+const leeward_and_home: Points = [(-20, -200), (0, -220), (20, -200), (20, -20), (20, 20)]
+
+const around_wing: Points = [
+  (-570, 420),
+  (-570, 380),
+  (-530, 380),
+  (-530, 420),
+  (-570, 420),
+  (-570, 380),
+]
+
+const wigeon: Points =
+  [(0, -5), (0, 25), (20, 900), (0, 920), (-20, 900)] + around_wing + leeward_and_home
+
+test "Wigeon: all three arrows go counterclockwise" {
+  picture = picture_of(club_triangle(), wigeon)
+  expect picture.overview.arrow(each(0..3))?.sense == :counterclockwise
+  expect picture.close_up?.arrow(1)?.sense == :counterclockwise
+}
+
+test "a starboard mark's arrow goes clockwise" {
+  plan = plan_with([mark(:pass, 50, 500, :starboard), mark(:round, 0, 1000, :starboard)])
+  expect picture_of(plan, start).overview.arrow(each(0..2))?.sense == :clockwise
+}
+
+type Marks = List<(Manner, Cell, Cell, Side)> where 1 <= it.size <= 4
+
+fn plan_on_grid(drawn: Marks) -> Plan {
+  plan_with(drawn.map(((manner, x, y, side)) => mark(manner, 200 * x + 7, 200 * y + 90, side)))
+}
+
+// Returns where the legs begin and end, if the course has only these of its marks.
+fn turning_points(marks: [Mark]) -> List<Point> {
+  line = Point { x: 0, y: 0 }
+  [line] + marks.filter(each => each.manner == :round).map(each => each.buoy.point) + [line]
+}
+
+test "each arrow shows the way that a boat has to steer around its mark" (drawn: Marks) {
+  plan = plan_on_grid(drawn)
+  picture = picture_of(plan, start) catch _ { return }
+  for index, each in plan.marks {
+    from = turning_points(plan.marks[..index]).reversed()[1]
+    to = turning_points(plan.marks[index + 1..])[1]
+    (astern, angle) = match each.manner {
+      :round => (place_of(each.buoy.point).bearing(place_of(from)), sweep(from, each, to))
+      :pass => (place_of(to).bearing(place_of(from)), pi)
+    }
+
+    halfway = astern + if each.side == :port { angle / 2.0 } else { -angle / 2.0 }
+    expect picture.overview.arrow(index) is not none
+    for arrow in picture.panels().filter_map(panel => panel.arrow(index)) {
+      expect arrow.sense == if each.side == :port { :counterclockwise } else { :clockwise }
+      expect swing(halfway, arrow.middle).abs() < pi / 6.0
+    }
+  }
 }
