@@ -5,7 +5,8 @@ import ./course_file
 import ./gate { Side }
 import ./geometry { Point }
 import ./helpers {
-  Points, bottom, finish, mark, plan_with, start, top_to_port, track_through, two_laps,
+  Points, at, below_top, bottom, finish, home, lap_mark, mark, plan_with, start, top_to_port,
+  top_to_starboard, track_through, triangle, two_laps, wing,
 }
 import ./model { sweep }
 
@@ -20,9 +21,10 @@ fn picture_of(plan: Plan, points: Points) -> Picture {
   judgment = verdict.judge(laid, sailed)
   findings = report.describe(laid, sailed, judgment)
   svg = draw("Tern", laid, sailed, judgment, findings)
-  panels = svg.split_text("<svg")
-    .list()[2..]
-    .map(text => Panel { plan, elements: text.split('<').map(element => "{element}") })
+  panels = svg.split_text("<svg").list()[2..].map(text => Panel {
+    plan,
+    elements: text.cut_text("</svg>").0.split('<').map(element => "{element}"),
+  })
 
   Picture { findings, overview: panels[0], close_up: panels.get(1) }
 }
@@ -63,6 +65,27 @@ fn Panel.buoys(self) -> List<(Buoy, Place)> {
   }
 
   found
+}
+
+// Returns how many pixels a meter takes, by the scale bar.
+fn Panel.scale(self) -> F64 {
+  [from, to] = corners(@all("polyline", ink).reversed()[0]) else panic("the bar is straight")
+  caption = @all("text", ink).reversed()[0].cut('>').1 else panic("it has a caption")
+  from.distance(to) / number(caption.trim_suffix(" m"))
+}
+
+// Whether the place is at this point, going by a buoy and the scale bar. Pixels are rounded, and
+// that makes the bar a little less exact the further it has to measure.
+fn Panel.is_at(self, place: Place, point: Place) -> Bool {
+  (buoy, dot) = @buoys().first() else panic("there's no buoy in sight")
+  origin = place_of(buoy.point)
+  pixels = origin.distance(point) * @scale()
+  dot.moved(origin.bearing(point), pixels).distance(place) < 1.0 + pixels / 200.0
+}
+
+// Returns how many pixels the place is inside the panel's nearest edge.
+fn inset(place: Place) -> F64 {
+  min(min(place.x, F64(panel_size) - place.x), min(-place.y, F64(panel_size) + place.y))
 }
 
 // Returns an arrowhead's tip, and the bearing that it points along.
@@ -212,4 +235,115 @@ test "each arrow shows the way that a boat has to steer around its mark" (drawn:
       expect swing(halfway, arrow.middle).abs() < pi / 6.0
     }
   }
+}
+
+// Returns the buoy that the headline names, or both ends of the line.
+fn blamed_buoys(plan: Plan, headline: Str) -> List<Buoy> {
+  if headline.contains("finish line") { return [plan.finish.ends.0, plan.finish.ends.1] }
+  if headline.starts_with("did not start") { return [plan.start.ends.0, plan.start.ends.1] }
+  [plan.buoys.first_where(buoy => headline.words().has(buoy.name)) else panic("none is named")]
+}
+
+// No two points in a row may be the same. Returns the headline.
+fn check_close_up(plan: Plan, points: Points) -> Text {
+  Picture { findings, close_up: drawn, .. } = picture_of(plan, points)
+  expect (drawn is none) == (findings.headline == "sailed the course")
+  close_up = drawn else return findings.headline
+
+  // The ring is at the place that's printed, which is rounded down to meters.
+  spot = findings.focus?.spot else panic("no place is printed")
+  printed = track_through(points).fix_at(spot).point
+  [ring] = close_up.all("circle", mistake_color).map(each => center(each)) else panic("one ring")
+  (buoy, dot) = close_up.buoys().first() else panic("there's no buoy in sight")
+  ringed = place_of(buoy.point).moved(dot.bearing(ring), dot.distance(ring) / close_up.scale())
+  expect ringed.distance(place_of(printed)) < 1.5 + 3.0 / close_up.scale()
+
+  // It and the blamed buoys are well in view, and the view isn't much wider than they need.
+  var subjects: List<Place> = [ring]
+  for blamed in blamed_buoys(plan, findings.headline) {
+    subjects += close_up.buoys().filter(((each, _)) => each == blamed).map(((_, place)) => place)
+    expect close_up.buoys().any(((each, _)) => each == blamed)
+  }
+
+  expect subjects.all(place => inset(place) > 50.0)
+  is_wide_apart = subjects.any(a => subjects.any(b => a.distance(b) > F64(panel_size) / 4.0))
+  expect is_wide_apart or F64(panel_size) / close_up.scale() < 150.0
+
+  // Her track goes through the ring, from edge to edge unless it ends, and has no other lap.
+  line = corners(close_up.all("polyline", mistake_color)[0])
+  expect is_on(line, ring)
+  expect line.size < 3 or line[1..line.size - 1].all(place => inset(place) > -0.1)
+  expect any first in max(spot.index - line.size + 1, 0)..=min(
+    spot.index,
+    points.size - line.size,
+  ) {
+    (every i, place in line {
+      close_up.is_at(place, place_of(at(points[first + i].0, points[first + i].1)))
+    })
+      and (first == 0 or inset(line[0]) < 0.1)
+      and (first + line.size == points.size or inset(line[line.size - 1]) < 0.1)
+  }
+
+  findings.headline
+}
+
+const pintail: Points = [(0, -5), (0, 25), (20, 860), (-20, 860), (-570, 400)] + leeward_and_home
+
+test "Pintail: the close-up has her track as it turns short of Windward" {
+  expect check_close_up(club_triangle(), pintail) == "wrong course: missed Windward (mark 1)"
+}
+
+test "Wigeon: the close-up has her whole circle around Wing, and no other buoy" {
+  expect check_close_up(club_triangle(), wigeon)
+    == "wrong course: an extra circle around Wing (mark 2)"
+  close_up = picture_of(club_triangle(), wigeon).close_up else panic("she went wrong")
+  expect close_up.buoys().map(((buoy, _)) => buoy.name) == ["Wing"]
+  line = corners(close_up.all("polyline", mistake_color)[0])
+  expect line.count(place => inset(place) > 0.0) == around_wing.size
+}
+
+test "every kind of mistake has its close-up" {
+  lapped = start + top_to_port + lap_mark + top_to_port
+  passing = plan_with([mark(:pass, 50, 500, :starboard), mark(:round, 0, 1000, :port)])
+  (plan, points, words) = each(
+    (triangle(), [(300, -30), (300, 30)] + top_to_port, "missed the start line"),
+    (Plan { ..triangle(), gun: 40 }, start + top_to_port, "before the gun"),
+    (triangle(), start + top_to_port + bottom + finish, "missed -600,400"),
+    (triangle(), start + top_to_starboard + bottom, "wrong side of 0,1000"),
+    (triangle(), start + top_to_port + below_top + top_to_port + wing, "circle around 0,1000"),
+    (triangle(), start + top_to_port + [(-600, 400)] + bottom, "through -600,400"),
+    (passing, start + [(80, 500)] + top_to_port + home, "wrong side of 50,500"),
+    (passing, start + [(0, 800)] + home, "undid that"),
+    (two_laps(), lapped + [(-200, 100), (-200, -300)], "missed the finish line"),
+    (two_laps(), lapped + [(-200, -30)] + start, "finish line the wrong way"),
+  )
+  expect check_close_up(plan, points).contains(words)
+}
+
+// What a boat does next: she goes around one of the marks, or else to a cell.
+type Move = around(index: u8, Side) | to(Cell, Cell)
+
+fn sail(plan: Plan, moves: [Move]) -> Points {
+  var points = moves.flat_map(move => match move {
+    :to(x, y) => [(50 * x, 300 * y + 70)]
+    :around(index, side) => {
+      Point { x, y } = plan.marks[Int(index) % plan.marks.size].buoy.point
+      out = if side == :port { 20 } else { -20 }
+      [(x + out, y - 20), (x + out, y + 20), (x - out, y + 20), (x - out, y - 20)]
+    }
+  })
+
+  points.dedup()
+  points
+}
+
+test "the close-up shows the blamed buoy and her way through the ring, wherever she sails" (
+  drawn: Marks,
+  starts: Bool,
+  moves: List<Move>,
+) {
+  plan = plan_on_grid(drawn)
+  _ = Course(plan) catch _ { return }
+  opening: Points = if starts { start } else { [(300, -30)] }
+  _ = check_close_up(plan, opening + sail(plan, moves))
 }
