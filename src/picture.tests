@@ -347,3 +347,51 @@ test "the close-up shows the blamed buoy and her way through the ring, wherever 
   opening: Points = if starts { start } else { [(300, -30)] }
   _ = check_close_up(plan, opening + sail(plan, moves))
 }
+
+// Whether the line goes through just these points, in order.
+fn Panel.joins(self, polyline: Str, points: [Point]) -> Bool {
+  line = corners(polyline)
+  line.size == points.size and every i, place in line { @is_at(place, place_of(points[i])) }
+}
+
+test "the overview has the buoys, the lines and the legs where the course puts them" (
+  drawn: Marks,
+) {
+  plan = plan_on_grid(drawn)
+  overview = (picture_of(plan, start) catch _ { return }).overview
+  expect overview.buoys().map(((buoy, _)) => buoy) == plan.buoys
+  expect overview.buoys().all(((buoy, dot)) => overview.is_at(dot, place_of(buoy.point)))
+
+  legs = overview.all("polyline", course_color)[0]
+  expect overview.joins(legs, turning_points(plan.marks))
+  expect overview
+    .all("polyline", ink)[..2]
+    .all(line => overview.joins(line, [at(-100, 0), at(100, 0)]))
+}
+
+// Whether the arrowhead is on one of the line's steps, and points the way that it goes.
+fn points_along(line: [Place], polygon: Str) -> Bool {
+  (tip, heading) = arrowhead(polygon)
+  any i in 1..line.size {
+    is_on(line[i - 1..=i], tip) and swing(line[i - 1].bearing(line[i]), heading).abs() < 0.2
+  }
+}
+
+test "the arrows on her track point the way that she sailed" {
+  points = each(pintail, wigeon)
+  picture = picture_of(club_triangle(), points)
+
+  // The overview has her track from the start line to the finish line.
+  race = [(0, 0)] + points[1..points.size - 1] + [(20, 0)]
+  expect picture.overview.joins(
+    picture.overview.all("polyline", track_color)[0],
+    race.map(((x, y)) => at(x, y)),
+  )
+
+  for index, color in [track_color, mistake_color] {
+    panel = picture.panels()[index]
+    heads = panel.all("polygon", color)
+    expect heads.size >= 5
+    expect heads.all(head => points_along(corners(panel.all("polyline", color)[0]), head))
+  }
+}
