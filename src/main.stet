@@ -81,6 +81,10 @@ fn complain(error: FileError) -> u8 {
 }
 
 fn main() -> u8 {
+  // No other boat's result hides a file that couldn't be used, or a boat that wasn't cleared.
+  claim if load failed or check_boat failed { result == 2 }
+  claim if any verdict.judge returned judgment { judgment.verdict is not :sailed } { result != 0 }
+
   options = cli.read<Options>("rounded") catch e { return cli.report(e) }
   var boats = Set<Text>()
   for file in options.tracks {

@@ -72,6 +72,33 @@ test "a bad track is reported, and the other boats are still checked" with scena
   })
 }
 
+// What may come of a track, and the exit code that it calls for.
+table Entry | track: Str                   | exit_code: Int {
+  cleared   | good                         | 0
+  wrong     | short                        | 1
+  reviewed  | through                      | 1
+  malformed | "time,x,y\n10:00:00,1.5,2\n" | 2
+  missing   | ""                           | 2
+  not_drawn | good                         | 2
+}
+
+test "the exit code is the worst that any track calls for, in whatever order" with scenarios {
+  with_race(() => {
+    entries = [each(Entry.all), each(Entry.all), each(Entry.all)]
+    var command = "race.txt"
+    for index, entry in entries {
+      if entry != :missing { write_file("{index}.csv", entry.track) }
+      if entry == :not_drawn { write_file("pictures/{index}.svg/in_the_way", "") }
+      command.add(" {index}.csv")
+    }
+
+    result = run_command(command)
+    expect Int(result.exit_code) == entries.map(entry => entry.exit_code).max()
+    expect result.stdout.count("  picture  ") == entries.count(entry => entry.exit_code < 2)
+    expect result.stderr.count("rounded: ") == entries.count(entry => entry.exit_code == 2)
+  })
+}
+
 test "each boat gets a picture, with a close-up if she went wrong" with scenarios {
   with_race(() => {
     expect run_command("race.txt Skua.csv tracks/Tern.csv --pictures out/race").exit_code == 1
@@ -175,6 +202,59 @@ test "such a mark can be rounded, or passed on the side that the leg leaves it" 
       stdout: "Teal: sailed the course\n  start      10:00:00\n  finish     10:05:20\n"
         + "  picture    pictures/Teal.svg\n",
     }
+  })
+}
+
+const triangle = """
+  buoy Pin -80 0
+  buoy Committee 80 0
+  buoy Windward 0 900
+  buoy Wing -550 400
+  buoy Leeward 0 -200
+  gun 10:00:00
+  start Pin Committee
+  round Windward port
+  round Wing port
+  round Leeward port
+  finish Pin Committee
+  """
+
+const pintail = "time,x,y\n09:59:50,0,-5\n10:00:50,0,25\n10:01:50,20,860\n"
+  + "10:02:50,-20,860\n10:03:50,-570,400\n10:04:50,-20,-200\n10:05:50,0,-220\n"
+  + "10:06:50,20,-200\n10:07:50,20,-20\n10:08:50,20,20\n"
+
+const wigeon = "time,x,y\n09:59:50,0,-5\n10:00:50,0,25\n10:01:50,20,900\n"
+  + "10:02:50,0,920\n10:03:50,-20,900\n10:04:50,-570,420\n10:05:50,-570,380\n"
+  + "10:06:50,-530,380\n10:07:50,-530,420\n10:08:50,-570,420\n10:09:50,-570,380\n"
+  + "10:10:50,-20,-200\n10:11:50,0,-220\n10:12:50,20,-200\n10:13:50,20,-20\n"
+  + "10:14:50,20,20\n"
+
+test "Pintail and Wigeon: a wrong boat gives 1, and doesn't hide a bad track" with scenarios {
+  with_race(() => {
+    expect run_boat(triangle, "Wigeon", wigeon) == CommandResult {
+      exit_code: 1,
+      stdout: """
+        Wigeon: wrong course: an extra circle around Wing (mark 2)
+          start      10:00:00
+          finish     10:14:20
+          where      10:09:17 at (-570, 401)
+          picture    pictures/Wigeon.svg
+
+        """,
+    }
+
+    write_file("Pintail.csv", pintail)
+    result = run_command("course.txt bad.csv Pintail.csv")
+    expect result.exit_code == 2
+    expect result.stderr.starts_with("rounded: bad.csv:2: ")
+    expect result.stdout == """
+      Pintail: wrong course: missed Windward (mark 1)
+        start      10:00:00
+        finish     10:08:20
+        where      10:02:20 at (0, 860)
+        picture    pictures/Pintail.svg
+
+      """
   })
 }
 
