@@ -22,10 +22,12 @@ pub type Course { pub readonly plan: Plan, pub readonly gates: List<Gate> }
   claim every i in 1..@gates.size { @gates[i - 1].is_apart_from(@gates[i]) }
   // No mark to pass makes a boat go back behind the start line, or on beyond the finish line.
   claim every i in 1..=@plan.marks.size {
-    if @plan.is_on_first_leg(i) { @gates[i].is_within_reach(@gates[0]) }
+    if every j in 0..i { @plan.marks[j].manner == :pass } { @gates[i].is_within_reach(@gates[0]) }
   }
   claim every i in 1..=@plan.marks.size {
-    if @plan.is_on_last_leg(i) { @gates[i].is_within_reach(@gates[@gates.size - 1]) }
+    if every j in i - 1..@plan.marks.size { @plan.marks[j].manner == :pass } {
+      @gates[i].is_within_reach(@gates[@gates.size - 1])
+    }
   }
 
 // The gate is the line, or a ray from the mark, that the club put at this position.
