@@ -1,17 +1,12 @@
 # Notes
 
 ## Open questions
-- **How far does rule 3 go when a boat crosses a ray three times?** Nothing then says which two crossings were the detour. So a detour that goes back past a mark next to the blamed one can move the blame under the rule for laps. One that goes past two marks in a row can under the rule for sailing by, if she later sails by both. Both are rare, and neither changes who is cleared. For the same reason, unwinding can move the place or the words for a boat that has an extra circle, undid a mark or sailed on to another lap. Closing them would take different rules.
-- **Is half the leg the right line for a boat that later rounds the mark?** Tacking around the next mark on the way there looks just like leaving the mark out, and rule 7 gives her the benefit of the doubt (see Laps). The price is that a boat which really turned back with over half the leg to go, and then makes another mistake or doesn't finish, may be blamed at another mark.
-- **Should a boat be cleared that retraces a course through a downwind finish, and then sails it properly?** Going back over that line is a start, so the rest of her way back counts as wrong roundings. She isn't cleared, and gets `did not start`. If she then misses a mark instead, she's blamed for that.
-- **Has a boat finished if she crossed the line on her way up the next lap?** She's taken to have, as one that's a lap short and sails home looks the same. So a boat that goes through the line on her second beat, turns 40 m short of the mark and retires gets `wrong course`, a finish time and a close-up of the line. The alternative is to count no finish that's followed by coming near the mark.
-- **Should the way to the start count, for a boat that's late or has no gun?** It does. If she comes in around the first mark on its required side, starts properly and then turns short of it, she gets `did not start`, like a boat that was early and sailed on. If she comes in the other way and goes outside the line, she's blamed for the first mark. The alternative is to ignore all that comes before she's first behind the line, which would blame early boats less well.
-- **Should the rule for sailing by cover the last mark?** It doesn't, as the finish isn't a mark. A boat that misses the last mark, finishes, and goes around that buoy on her way home gets `did not finish: missed the finish line`.
+There are none.
 
 ## Rules that must always hold
 1. No boat is cleared unless she started, passed every mark in order on its required side, and finished.
-2. A boat that sailed the course is never called wrong.
-3. A wrong rounding that is fully unwound leaves no trace in the verdict, also for a boat that goes wrong later. How near she came to a mark may decide the blame, but that rounding may not.
+2. A boat that sailed the course is never called wrong. She's judged on all of her track from the gun on, or on the whole of it if there's no gun. So her way to the start counts, and any forward crossing of the start line can be her start, even in going back over a downwind finish.
+3. A wrong rounding that is fully unwound leaves no trace in the verdict, also for a boat that goes wrong later. How near she came to a mark may decide the blame, and crossing a line on the way may be a start or a finish, but the rounding itself counts for nothing. The one exception is where she crosses a ray three times: there the detour may move the blame, its words or its place, but never who is cleared.
 4. Adding points along the same track never changes the result.
 5. A track that passes exactly through a buoy is sent for human review, and no other track is.
 6. The rules for laps and for sailing by never change which boats are cleared or sent for review, or what's printed for a cleared boat.
