@@ -1,7 +1,8 @@
 # Notes
 
 ## Open questions
-There are none.
+- **Should a course be refused if a `round` mark lets the shortest way go backward over a line?** It's accepted, as rule 8 is only about `pass` marks. Where the course bends away from its first mark, a boat needn't go near it. With the line from (-80, 0) to (80, 0), and marks at (500, 100) and (2000, -600) to round to port, one that starts and heads straight for the second goes back over the line, and gets `did not start`.
+- **Should a line's middle be exact everywhere?** Except in the check for a `pass` mark behind or beyond that line, it's rounded to whole meters. That matters for a mark, or the other line's middle, within a meter of a line's extension. With the line from (-80, 0) to (81, 1), and a first leg to (-6, 900), a mark at (563, 4) to pass to starboard is just ahead of the line and is accepted. Its ray runs behind the line, so a boat that sails straight gets `did not start`, against rule 2. An exact middle would refuse that course, but would also move some rays on others.
 
 ## Rules that must always hold
 1. No boat is cleared unless she started, passed every mark in order on its required side, and finished.
