@@ -1,18 +1,18 @@
 # Notes
 
 ## Open questions
-- **Should a course be refused if a `round` mark lets the shortest way go backward over a line?** It's accepted, as rule 8 is only about `pass` marks. Where the course bends away from its first mark, a boat needn't go near it. With the line from (-80, 0) to (80, 0), and marks at (500, 100) and (2000, -600) to round to port, one that starts and heads straight for the second goes back over the line, and gets `did not start`.
-- **Should a line's middle be exact everywhere?** Except in the check for a `pass` mark behind or beyond that line, it's rounded to whole meters. That matters for a mark, or the other line's middle, within a meter of a line's extension. With the line from (-80, 0) to (81, 1), and a first leg to (-6, 900), a mark at (563, 4) to pass to starboard is just ahead of the line and is accepted. Its ray runs behind the line, so a boat that sails straight gets `did not start`, against rule 2. An exact middle would refuse that course, but would also move some rays on others.
+None.
 
 ## Rules that must always hold
 1. No boat is cleared unless she started, passed every mark in order on its required side, and finished.
-2. A boat that sailed the course is never called wrong. She's judged on all of her track from the gun on, or on the whole of it if there's no gun. So her way to the start counts, and any forward crossing of the start line can be her start, even in going back over a downwind finish.
-3. A wrong rounding that is fully unwound leaves no trace in the verdict, also for a boat that goes wrong later. How near she came to a mark may decide the blame, and crossing a line on the way may be a start or a finish, but the rounding itself counts for nothing. The one exception is where she crosses a ray three times: there the detour may move the blame, its words or its place, but never who is cleared.
-4. Adding points along the same track never changes the result.
-5. A track that passes exactly through a buoy is sent for human review, and no other track is.
+2. A boat that sailed the course is never called wrong. She's judged on all of her track from the gun on, or on the whole of it if there's no gun. So her way to the start counts, and any forward crossing of the start line can be her start, even in going back over a downwind finish. The exceptions are two limits in README.md: a `round` mark that lets the shortest way go backward over a line, and the rounding of a line's middle.
+3. A wrong rounding that is fully unwound leaves no trace in the verdict, also for a boat that goes wrong later. How near she came to a mark may decide the blame or give her a close call, and crossing a line on the way may be a start or a finish, but the rounding itself counts for nothing. The one exception is where she crosses a ray three times: there the detour may move the blame, its words or its place, but never who is cleared.
+4. Adding points along the same track never changes the result, close calls included.
+5. A track that passes exactly through a buoy is sent for human review. Any other is sent, as too close to call, just if she'd otherwise be called wrong and close calls would clear her.
 6. The rules for laps and for sailing by never change which boats are cleared or sent for review, or what's printed for a cleared boat.
 7. The rule for laps never blames a mark that a boat passed properly in its turn and didn't undo, whatever the shape of the course.
-8. On a course that's accepted, the shortest proper way past the `pass` marks never takes a boat backward over the start or finish line, at whatever angle the lines lie.
+8. On a course that's accepted, the shortest proper way past the `pass` marks never takes a boat backward over the start or finish line, at whatever angle the lines lie. The same two limits as in rule 2 are the exceptions.
+9. A margin never clears a boat. Without one, and for a boat that's cleared or goes exactly through a buoy, close calls change nothing that's printed or drawn.
 
 ## Other rules
 Starting and finishing
@@ -52,6 +52,11 @@ Sailing by
 - If something that she did at the first buoy counts, so does retracing it. Two crossings that undo each other there, with none of the second mark's ray in between, aren't retraced by any other.
 - A mark isn't due while she has an extra circle around the one before it to unwind.
 - Cutting inside a mark, or going by a `pass` mark on the wrong side, is a miss. It leaves nothing to unwind, so the rule applies.
+
+Close calls
+- A mark or line is due while it's the next that she has to pass, even if she has a mistake to unwind. So a visit that comes nearest after she has crossed the mark's ray gives her nothing, even if she then goes back.
+- There's no start at the gun if the course has no `gun`, or her track begins after it or ends before it. Its distance is from the nearest point between the line's ends, which may be an end.
+- Of two sets of close calls that are equally few, the earlier is the one whose first call is earlier, then its second, and so on. If a line could be given in two ways at the very same place, the smaller distance is printed.
 
 Files
 - A bad track is reported, and the other boats are still checked. A bad course, or two tracks with the same name, stops the run.
