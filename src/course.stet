@@ -11,8 +11,18 @@ pub type Manner = round | pass
 
 pub data Mark { buoy: Buoy, manner: Manner, side: Side }
 
+// How many meters out a track may be.
+pub type Margin = Int where 1 <= it <= 100
+
 // `buoys` has all the buoys on the water, whether or not the course uses them.
-pub data Plan { buoys: List<Buoy>, gun: Time?, start: Line, marks: List<Mark>, finish: Line }
+pub data Plan {
+  buoys: List<Buoy>,
+  gun: Time?,
+  start: Line,
+  marks: List<Mark>,
+  finish: Line,
+  margin: Margin? = none,
+}
 
 // The gates are the start line, a ray from each mark, and the finish line. A gate never meets the
 // next, or a boat could get past both at once, or cross them in the wrong order.

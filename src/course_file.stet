@@ -1,5 +1,5 @@
 // Reads a course file, which has an instruction on each line. README.md describes them.
-import ./course { BadCourse, Buoy, Course, Line, Manner, Mark, Plan }
+import ./course { BadCourse, Buoy, Course, Line, Manner, Margin, Mark, Plan }
 import ./fields { BadInput }
 import ./gate { Side }
 import ./track { Time }
@@ -8,6 +8,7 @@ import ./track { Time }
 type Draft {
   buoys: Map<Text, Buoy> = Map(),
   gun: Time? = none,
+  margin: Margin? = none,
   start: Line? = none,
   marks: List<Mark> = [],
   finish: Line? = none,
@@ -23,7 +24,15 @@ pub fn parse(text: Str) -> Course {
 
   start = draft.start else fail BadInput { line: none, message: "the course has no start line" }
   finish = draft.finish else fail BadInput { line: none, message: "the course has no finish line" }
-  plan = Plan { buoys: draft.buoys.values(), gun: draft.gun, start, marks: draft.marks, finish }
+  plan = Plan {
+    buoys: draft.buoys.values(),
+    gun: draft.gun,
+    start,
+    marks: draft.marks,
+    finish,
+    margin: draft.margin,
+  }
+
   Course(plan) catch BadCourse(bad) {
     fail BadInput { line: draft.gate_lines[bad.gate], message: bad.flaw.message }
   }
@@ -43,6 +52,13 @@ fn Draft.add(edit self, words: [Str], line: Int) {
       if @gun is not none { fail BadInput { line, message: "there's already a gun" } }
       @gun = fields.read_time(time, line)
     }
+    ["margin", meters] => {
+      if @margin is not none {
+        fail BadInput { line, message: "there's already a `margin`" }
+      }
+
+      @margin = read_margin(meters, line)
+    }
     ["start", a, b] => {
       @add_gate(is_start: true, line: line)
       @start = Line { ends: (@buoy(a, line), @buoy(b, line)) }
@@ -60,11 +76,20 @@ fn Draft.add(edit self, words: [Str], line: Int) {
 table form_of(keyword: Str) -> Str {
   "buoy"   => "`buoy NAME X Y`"
   "gun"    => "`gun H:MM:SS`"
+  "margin" => "`margin METERS`"
   "start"  => "`start BUOY BUOY`"
   "round"  => "`round BUOY SIDE`"
   "pass"   => "`pass BUOY SIDE`"
   "finish" => "`finish BUOY BUOY`"
   else     => "buoy, gun, start, round, pass or finish"
+}
+
+fn read_margin(text: Str, line: Int) -> Margin {
+  if text.to_int() is some(number) and Margin.of(number) is some(meters) { return meters }
+  fail BadInput {
+    line,
+    message: "a `margin` is a whole number of meters from 1 to 100, not `{text}`",
+  }
 }
 
 fn Draft.add_mark(edit self, manner: Manner, name: Str, side_name: Str, line: Int) {

@@ -42,3 +42,21 @@ test "a gate that can't be drawn is refused with its line" {
   expect refusal("start A B\n\nround Top port\nfinish A A")
     == "7: the ends of the line are in the same place"
 }
+
+test "a margin may be anywhere in the file" {
+  var lines: List<Text> =
+    buoys.lines().map(line => "{line}") + ["start A B", "round Top port", "finish A B"]
+  expect parse(lines.join("\n")).plan.margin is none
+
+  meters = each(1, 100)
+  lines.insert(each(0..=6), "margin {meters}")
+  expect parse(lines.join("\n")).plan.margin == meters
+}
+
+test "any other value, or a second margin, is refused with its line" {
+  value = each("0", "101", "-5", "2.5", "10m", "99999999999999999999")
+  expect refusal("margin {value}")
+    == "4: a `margin` is a whole number of meters from 1 to 100, not `{value}`"
+  expect refusal(each("margin", "margin 10 m")) == "4: expected `margin METERS`"
+  expect refusal("margin 10\nstart A B\nmargin 10") == "6: there's already a `margin`"
+}
