@@ -30,10 +30,14 @@ pub fn Gate.lead(self, point: Point) -> Int {
 // Whether a boat that gets beyond the gate at `first` is beyond it all the way to `last`. Going
 // around its end takes her back, though it's no crossing.
 pub fn Gate.stays_crossed(self, sailed: Track, first: Spot, last: Spot) -> Bool {
-  (from, to) = sailed.step(last.index)
-  Fraction { part, whole } = last.along
-  i128(@lead(from.point)) * (whole - part) + i128(@lead(to.point)) * part > 0
+  @is_beyond_at(sailed, last)
     and sailed.fixes[first.index + 1..last.index + 1].all(fix => @lead(fix.point) > 0)
+}
+
+pub fn Gate.is_beyond_at(self, sailed: Track, spot: Spot) -> Bool {
+  (from, to) = sailed.step(spot.index)
+  Fraction { part, whole } = spot.along
+  i128(@lead(from.point)) * (whole - part) + i128(@lead(to.point)) * part > 0
 }
 
 // A point in line with a gate counts as being on one side, so a track that has a fix there crosses
@@ -177,20 +181,21 @@ pub fn Gate.meets(self, other: Gate) -> Bool {
   @reaches(other.buoy, other.direction) and other.reaches(@buoy, @direction)
 }
 
-// `gate` is the gate's position in the course.
-pub data Crossing { gate: Size, is_forward: Bool, spot: Spot }
+// `gate` is the gate's position in the course. A boat is given a crossing for a close call.
+pub data Crossing { gate: Size, is_forward: Bool, spot: Spot, is_given: Bool = false }
 
 // The track's step crosses the gate, at that spot and in that direction.
 pub spec fn Crossing.is_made(self, gates: [Gate], sailed: Track) -> Bool {
-  if @gate >= gates.size or @spot.index >= sailed.fixes.size { return false }
+  if @is_given or @gate >= gates.size or @spot.index >= sailed.fixes.size { return false }
   (from, to) = sailed.step(@spot.index)
   gates[@gate].crossing(from.point, to.point) == (@spot.along, @is_forward)
     and @spot.is_leaving == gates[@gate].is_crossed_on_leaving(@is_forward)
 }
 
-// Crossings at the very same spot are in the order of their gates.
-pub spec fn Crossing.precedes(self, other: Crossing) -> Bool {
-  @spot.is_before(other.spot) or (not other.spot.is_before(@spot) and @gate < other.gate)
+// Crossings at the very same spot are in the order of their gates, and then her own come first.
+pub fn Crossing.precedes(self, other: Crossing) -> Bool {
+  is_first_in_tie = @gate < other.gate or (@gate == other.gate and other.is_given and not @is_given)
+  @spot.is_before(other.spot) or (not other.spot.is_before(@spot) and is_first_in_tie)
 }
 
 pub spec fn are_in_order(crossings: [Crossing]) -> Bool {

@@ -41,6 +41,12 @@ pub fn Point.lies_between(self, from: Point, to: Point) -> Bool {
     and cross(from.to(to), from.to(self)) == 0
 }
 
+// Whether the point is in the smallest upright box around the path, once that's widened all round.
+pub fn Point.is_in_box(self, from: Point, to: Point, meters: Coordinate) -> Bool {
+  min(from.x, to.x) - meters <= @x <= max(from.x, to.x) + meters
+    and min(from.y, to.y) - meters <= @y <= max(from.y, to.y) + meters
+}
+
 // How far something is along a straight path, from 0 at its beginning to 1 at its end.
 pub data Fraction { part: Int, whole: Int } where 0 <= part <= whole and whole > 0
 

@@ -1,6 +1,6 @@
 // A boat's track. She is taken to sail straight, at a steady speed, from each fix to the next.
 import big
-import ./geometry { Fraction, Point }
+import ./geometry { Coordinate, Fraction, Point, Vector }
 
 // Seconds since the midnight before the race.
 pub type Time = Int where it >= 0
@@ -152,6 +152,31 @@ pub fn Track.first_near(self, point: Point, other: Point, first: Spot, last: Spo
   none
 }
 
+// A visit is an unbroken stretch of the track, from `first` on, within this many meters of the
+// point. Returns where each one first comes nearest to it.
+pub fn Track.visits(self, point: Point, meters: Coordinate, first: Spot) -> List<Spot> {
+  var visits = List<Spot>()
+  var least: Distance? = none  // This is none between visits.
+  for index in first.index..@fixes.size {
+    // This rules out most steps without the cost of a Distance.
+    (from, to) = @step(index)
+    if not point.is_in_box(from.point, to.point, meters) { continue }
+
+    spot = @nearest_on_step(index, point, first, @last_spot())
+    distance = @distance(spot, point)
+    if not distance.is_within(meters) { continue }
+    if least is none or (least is some(before) and distance.is_less_than(before)) {
+      if least is not none { _ = visits.pop() }
+      visits.push(spot)
+      least = distance
+    }
+
+    if not distance_between(point, to.point).is_within(meters) { least = none }
+  }
+
+  visits
+}
+
 // Whether, from `first` to `last`, the boat gets more than half as far from `origin` as `goal` is.
 pub fn Track.goes_halfway(self, origin: Point, goal: Point, first: Spot, last: Spot) -> Bool {
   halfway = distance_between(origin, goal).divided_by(2)
@@ -180,6 +205,18 @@ pub fn Distance.is_less_than(self, other: Distance) -> Bool {
   @numerator.mul(other.denominator).compare(other.numerator.mul(@denominator)) < 0
 }
 
+pub fn Distance.is_within(self, meters: Coordinate) -> Bool {
+  @numerator.compare(@denominator.mul(big.Integer.from_int(meters * meters))) <= 0
+}
+
+// Returns whole meters.
+pub fn Distance.rounded_up(self) -> Int {
+  division = @numerator.div_rem_floor(@denominator) else panic("a fraction's whole isn't 0")
+  squared = division.quotient.to_int() else panic("the map is small")
+  meters = squared.isqrt()
+  if @is_within(meters) { meters } else { meters + 1 }
+}
+
 pub fn Track.distance(self, spot: Spot, point: Point) -> Distance {
   (from, to) = @step(spot.index)
   offset = point.to(from.point)
@@ -188,4 +225,24 @@ pub fn Track.distance(self, spot: Spot, point: Point) -> Distance {
   y = big.Integer.from_i128(i128(offset.y) * spot.along.whole + i128(step.y) * spot.along.part)
   whole = big.Integer.from_int(spot.along.whole)
   Distance { numerator: x.mul(x).add(y.mul(y)), denominator: whole.mul(whole) }
+}
+
+// Returns how far the spot is from the straight stretch between two points, which have to differ.
+pub fn Track.distance_from_line(self, spot: Spot, a: Point, b: Point) -> Distance {
+  line = a.to(b)
+  if @scaled_dot(spot, a, line) <= 0 { return @distance(spot, a) }
+  if @scaled_dot(spot, b, line) >= 0 { return @distance(spot, b) }
+
+  area = big.Integer.from_i128(@scaled_dot(spot, a, Vector { x: -line.y, y: line.x }))
+  whole = big.Integer.from_int(spot.along.whole)
+  length = big.Integer.from_int(geometry.dot(line, line))
+  Distance { numerator: area.mul(area), denominator: whole.mul(whole).mul(length) }
+}
+
+// The dot product of `direction` and the way from `origin` to the spot, times the spot's `whole`.
+fn Track.scaled_dot(self, spot: Spot, origin: Point, direction: Vector) -> i128 {
+  (from, to) = @step(spot.index)
+  Fraction { part, whole } = spot.along
+  i128(geometry.dot(origin.to(from.point), direction)) * (whole - part)
+    + i128(geometry.dot(origin.to(to.point), direction)) * part
 }
