@@ -184,6 +184,10 @@ pub fn Gate.meets(self, other: Gate) -> Bool {
 // `gate` is the gate's position in the course. A boat is given a crossing for a close call.
 pub data Crossing { gate: Size, is_forward: Bool, spot: Spot, is_given: Bool = false }
 
+pub fn Crossing.turn(self) -> Int {
+  if @is_forward { 1 } else { -1 }
+}
+
 // The track's step crosses the gate, at that spot and in that direction.
 pub spec fn Crossing.is_made(self, gates: [Gate], sailed: Track) -> Bool {
   if @is_given or @gate >= gates.size or @spot.index >= sailed.fixes.size { return false }

@@ -131,13 +131,9 @@ fn Leg.cross_next_ray(
   }
 
   @followed = crossing.spot
-  @turns += turn(crossing)
+  @turns += crossing.turn()
   if not crossing.is_forward or (taken is not none and @turns <= @turns_when_taken) { return none }
   @approaches.get(@turns - 1)
-}
-
-fn turn(crossing: Crossing) -> Int {
-  if crossing.is_forward { 1 } else { -1 }
 }
 
 // Whether she sails a lap from the crossing at `index`, which passes the next mark.
@@ -231,7 +227,9 @@ fn Leg.string_around_lap(
 
   // She mustn't have gone back for the mark on the way.
   for passed in onward.passed[@mark + 1..@comeback] {
-    if at_mark.filter(each => each.spot.is_before(passed.spot)).sum(turn) > 0 { return none }
+    if at_mark.filter(each => each.spot.is_before(passed.spot)).sum(each => each.turn()) > 0 {
+      return none
+    }
   }
 
   onward
