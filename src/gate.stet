@@ -213,6 +213,23 @@ pub spec fn are_some_of(part: [Crossing], all: [Crossing]) -> Bool {
   are_in_order(part) and every crossing in part { all.has(crossing) }
 }
 
+// Puts her own crossings and those that she's given into one list. Each has to be in order.
+pub fn merged(own: [Crossing], given: [Crossing]) -> List<Crossing> {
+  var all = List<Crossing>(), next_own = 0, next_given = 0
+  while next_own < own.size or next_given < given.size {
+    if next_given == given.size
+        or (next_own < own.size and own[next_own].precedes(given[next_given])) {
+      all.push(own[next_own])
+      next_own += 1
+    } else {
+      all.push(given[next_given])
+      next_given += 1
+    }
+  }
+
+  all
+}
+
 // Returns every crossing of any of the gates, in the order in which the boat made them.
 pub fn crossings(gates: [Gate], sailed: Track) -> List<Crossing> {
   claim every crossing: Crossing { result.has(crossing) == crossing.is_made(gates, sailed) }

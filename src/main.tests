@@ -58,6 +58,28 @@ test "it exits with 0 only if every boat sailed the course" with scenarios {
   })
 }
 
+test "a boat that's too close to call gives 1, and a bad margin checks nobody" with scenarios {
+  with_race(() => {
+    expect run_boat("margin 20\n{course_text}", "Skua", short) == CommandResult {
+      exit_code: 1,
+      stdout: """
+        Skua: needs review: too close to call at Top (mark 1)
+          start      10:00:00
+          finish     10:08:10
+          where      10:04:05 at (0, 480)
+          close      Top (mark 1) at 10:04:05, 20 m off
+          picture    pictures/Skua.svg
+
+        """,
+    }
+
+    expect run_boat("margin 0\n{course_text}", "Skua", short) == CommandResult {
+      exit_code: 2,
+      stderr: "rounded: course.txt:1: a `margin` is a whole number of meters from 1 to 100, not `0`\n",
+    }
+  })
+}
+
 test "a bad track is reported, and the other boats are still checked" with scenarios {
   with_race(() => {
     expect run_command("race.txt bad.csv lost.csv tracks/Tern.csv") == CommandResult {

@@ -32,7 +32,7 @@ fn at_start(course: Course, sailed: Track, judgment: Judgment) -> (Fault, Spot) 
     return (:early_start, early.spot)
   }
 
-  first_mark = judgment.racing.first_where(crossing => crossing.gate == 1)
+  first_mark = judgment.credited.first_where(crossing => crossing.gate == 1)
   (:missed, sailed.nearest(course.plan.point(0), since, first_mark?.spot else sailed.last_spot()))
 }
 

@@ -1,4 +1,5 @@
 // Puts a boat's result into words.
+import ./close_call { CloseCall }
 import ./course { Course, Plan }
 import ./fields { format_time }
 import ./geometry { Point }
@@ -7,7 +8,8 @@ import ./taut { Canceled }
 import ./track { Spot, Track }
 import ./verdict { Judgment }
 
-// Where the boat first went wrong or passed through a buoy, and the buoys that it's about.
+// Where the boat first went wrong, passed through a buoy or was too close to call, and the buoys
+// that it's about.
 pub data Focus { spot: Spot, buoys: List<Point> }
 
 pub data Report {
@@ -15,6 +17,7 @@ pub data Report {
   start: Text,
   finish: Text,
   focus: Focus?,
+  close_calls: List<Text>,
   corrections: List<Text>,
 }
 
@@ -24,19 +27,29 @@ pub fn describe(course: Course, sailed: Track, judgment: Judgment) -> Report {
     start: time_at(sailed, judgment.start),
     finish: time_at(sailed, judgment.finish),
     focus: none,
+    close_calls: judgment.close_calls.map(call => close_call_text(course.plan, sailed, call)),
     corrections: judgment.string.corrections.map(each => correction(course.plan, sailed, each)),
   }
 
   if judgment.verdict is :review(touch) {
     report.headline = "needs review: the track passes exactly through {touch.buoy.name}"
     report.focus = Focus { spot: touch.spot, buoys: [touch.buoy.point] }
+  } else if judgment.verdict is :too_close {
+    first = judgment.close_calls[0].crossing
+    report.headline = "needs review: too close to call at {gate_name(course.plan, first.gate)}"
+    report.focus = focus_on(course, first.gate, first.spot)
   } else if mistake.first_mistake(course, sailed, judgment) is some(first) {
     report.headline = headline(course.plan, first, has_finished: judgment.finish is not none)
-    gate = course.gates[if first.fault == :extra_circle { first.gate - 1 } else { first.gate }]
-    report.focus = Focus { spot: first.spot, buoys: [gate.buoy, gate.far_end() else gate.buoy] }
+    position = if first.fault == :extra_circle { first.gate - 1 } else { first.gate }
+    report.focus = focus_on(course, position, first.spot)
   }
 
   report
+}
+
+fn focus_on(course: Course, position: Int, spot: Spot) -> Focus {
+  gate = course.gates[position]
+  Focus { spot, buoys: [gate.buoy, gate.far_end() else gate.buoy] }
 }
 
 pub fn Report.lines(self, boat: Str, sailed: Track) -> List<Text> {
@@ -45,6 +58,7 @@ pub fn Report.lines(self, boat: Str, sailed: Track) -> List<Text> {
     lines.push("  where      {time_and_place(sailed, focus.spot)}")
   }
 
+  for call in @close_calls { lines.push("  close      {call}") }
   for correction in @corrections { lines.push("  corrected  {correction}") }
   lines
 }
@@ -76,6 +90,10 @@ fn headline(plan: Plan, first: Mistake, has_finished: Bool) -> Text {
 fn wrong_side(plan: Plan, gate: Int) -> Text {
   mark = plan.mark(gate) else return "crossed {gate_name(plan, gate)} the wrong way"
   "the wrong side of {gate_name(plan, gate)}, which has to be left to {mark.side.name}"
+}
+
+fn close_call_text(plan: Plan, sailed: Track, call: CloseCall) -> Text {
+  "{gate_name(plan, call.crossing.gate)} at {time_at(sailed, call.crossing.spot)}, {call.meters} m off"
 }
 
 fn correction(plan: Plan, sailed: Track, mistake: Canceled) -> Text {

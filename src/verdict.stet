@@ -1,6 +1,8 @@
 // Decides whether a boat sailed the course.
 part verdict_proofs
 
+import ./benefit { Benefit }
+import ./close_call { CloseCall }
 import ./course { Buoy, Course }
 import ./gate { Addition, Crossing }
 import ./laps
@@ -12,7 +14,7 @@ import ./track { Spot, Track }
 pub data Touch { buoy: Buoy, spot: Spot }
 
 // `wrong` has the first gate that the boat's string doesn't go through as it should.
-pub type Verdict = sailed | wrong(gate: Int) | review(Touch)
+pub type Verdict = sailed | wrong(gate: Int) | review(Touch) | too_close
 
 pub data Judgment {
   verdict: Verdict,
@@ -20,6 +22,9 @@ pub data Judgment {
   finish: Spot?,
   early: List<Crossing>,   // The crossings before the gun.
   racing: List<Crossing>,  // The rest.
+  // Those, and the ones that she's given for close calls.
+  credited: List<Crossing>,
+  close_calls: List<CloseCall>,  // The ones that she needs before any mistake.
   string: TautString,
   // If she sailed on to another lap after her mistake, where she passed the next mark. The string
   // ends there.
@@ -60,6 +65,14 @@ pub fn judge(course: Course, sailed: Track) -> Judgment {
     taut.crossed_in_order(0, result.racing) >= course.gates.size
   }
 
+  // Close calls only add to her own crossings, and only if she'd otherwise be called wrong.
+  claim result.credited.filter(crossing => not crossing.is_given) == result.racing
+  claim if course.plan.margin is none or result.verdict is :sailed | :review(_) {
+    result.credited == result.racing
+      and result.close_calls.is_empty()
+      and result.verdict is not :too_close
+  }
+
   // The rules for blame leave a cleared boat's string alone.
   claim if result.verdict is :sailed {
     result.sailed_on is none and result.string == taut.pull_tight(course.gates.size, result.racing)
@@ -71,40 +84,51 @@ pub fn judge(course: Course, sailed: Track) -> Judgment {
 
   // Her race is all of her crossings, unless she made a fresh start.
   claim if result.sailed_on is some(spot) {
-    any first in 0..=result.racing.size {
-      laps.has_sailed_on(course, result.racing[first..], result.string, spot)
+    any first in 0..=result.credited.size {
+      laps.has_sailed_on(course, result.credited[first..], result.string, spot)
     }
   }
 
   claim if result.verdict is :wrong(blamed) and result.sailed_on is none {
     result.counted is some(counted)
       and blamed == gate_to_blame(course.gates.size, counted.crossings)
-      and gate.are_some_of(counted.crossings, result.racing)
-      and any first in 0..=result.racing.size {
-        counted.is_fair(course, sailed, result.racing[first..])
+      and gate.are_some_of(counted.crossings, result.credited)
+      and any first in 0..=result.credited.size {
+        counted.is_fair(course, sailed, result.credited[first..])
       }
   }
 
   // However the string is reworked, she's never credited with or blamed for a crossing that she
-  // didn't make, or given gates out of their order.
-  claim result.string.is_made_of(result.racing)
+  // didn't make or wasn't given, and never has gates out of their order.
+  claim result.string.is_made_of(result.credited)
 
-  // Her times are those of her own crossings of the lines, and a cleared boat has both.
-  claim if result.start is some(spot) { is_forward_at(result.racing, 0, spot) }
-  claim if result.finish is some(spot) { is_forward_at(result.racing, course.gates.size - 1, spot) }
+  // Her times are those of such crossings of the lines, and a cleared boat has both.
+  claim if result.start is some(spot) { is_forward_at(result.credited, 0, spot) }
+  claim if result.finish is some(spot) {
+    is_forward_at(result.credited, course.gates.size - 1, spot)
+  }
+
   claim if result.verdict is :sailed { result.start is not none and result.finish is not none }
 
   (early, racing) = split_at_gun(course, sailed)
-  var string = taut.pull_tight(course.gates.size, racing)
+  touch = first_touch(course.plan.buoys, sailed)
+  is_cleared = taut.pull_tight(course.gates.size, racing).is_finished()
+  Benefit { crossings: credited, calls } = if is_cleared or touch is not none {
+    benefit.without_calls(racing)
+  } else {
+    benefit.of_the_doubt(course, sailed, racing)
+  }
+
+  var string = taut.pull_tight(course.gates.size, credited)
   is_finished = string.is_finished()
   var sailed_on: Spot? = none, approach: Spot? = none
   var blamed_by: ProofOnly<Counted?> = proof_only(none)
   if not is_finished {
-    race = since_fresh_start(course.gates.size, racing)
-    if laps.first_sailed_on(course, sailed, race else racing) is some(found) {
+    race = since_fresh_start(course.gates.size, credited)
+    if laps.first_sailed_on(course, sailed, race else credited) is some(found) {
       prove laps.has_sailed_on(
         course,
-        racing[racing.size - (race else racing).size..],
+        credited[credited.size - (race else credited).size..],
         found.string,
         found.spot,
       )
@@ -118,26 +142,30 @@ pub fn judge(course: Course, sailed: Track) -> Judgment {
 
       // That string isn't finished, so what's due on it is one of the course's gates.
       proof taut.never_runs_off_the_course(course.gates.size, counted.crossings)
-      prove counted.is_fair(course, sailed, racing[racing.size - (race else []).size..])
+      prove counted.is_fair(course, sailed, credited[credited.size - (race else []).size..])
     }
   }
 
-  verdict: Verdict = if first_touch(course.plan.buoys, sailed) is some(touch) {
-    :review(touch)
-  } else if is_finished {
+  verdict: Verdict = if touch is some(found) {
+    :review(found)
+  } else if is_cleared {
     :sailed
+  } else if is_finished {
+    :too_close
   } else {
     :wrong(string.due())
   }
 
   start = string.start()
-  finished = finish(course.plan.finish_position(), string, racing)
+  finished = finish(course.plan.finish_position(), string, credited)
   Judgment {
     verdict,
     start,
     finish: finished,
     early,
     racing,
+    credited,
+    close_calls: calls,
     string,
     sailed_on,
     approach,
