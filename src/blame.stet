@@ -1,0 +1,151 @@
+// Decides which string a boat is judged by. If she didn't finish, the gate that's due on it is
+// blamed.
+import ./course { Course }
+import ./gate { Crossing }
+import ./laps
+import ./sailing_by { Counted }
+import ./taut { TautString }
+import ./track { Spot, Track }
+
+// These are described in `verdict.Judgment`.
+pub data Ruling {
+  string: TautString,
+  finish: Spot?,
+  sailed_on: Spot?,
+  approach: Spot?,
+  counted: ProofOnly<Counted?>,
+}
+
+pub spec fn is_forward_at(crossings: [Crossing], position: Int, spot: Spot) -> Bool {
+  any crossing in crossings {
+    crossing.gate == position and crossing.is_forward and crossing.spot == spot
+  }
+}
+
+pub fn rule(course: Course, sailed: Track, crossings: [Crossing]) -> Ruling {
+  proved require gate.are_in_order(crossings)
+
+  var string = taut.pull_tight(course.gates.size, crossings)
+  var sailed_on: Spot? = none, approach: Spot? = none
+  var blamed_by: ProofOnly<Counted?> = proof_only(none)
+  if not string.is_finished() {
+    race = since_fresh_start(course.gates.size, crossings)
+    if laps.first_sailed_on(course, sailed, race else crossings) is some(found) {
+      prove laps.has_sailed_on(
+        course,
+        crossings[crossings.size - (race else crossings).size..],
+        found.string,
+        found.spot,
+      )
+      string = found.string
+      sailed_on = found.spot
+    } else {
+      counted = sailing_by.leave_out(course, sailed, race else [])
+      string = with_true_start(course, sailed, counted)
+      approach = counted.approach(course, sailed, string.due())
+      blamed_by = proof_only(counted)
+
+      // That string isn't finished, so what's due on it is one of the course's gates.
+      proof taut.never_runs_off_the_course(course.gates.size, counted.crossings)
+      prove counted.is_fair(course, sailed, crossings[crossings.size - (race else []).size..])
+    }
+  }
+
+  finished = finish(course.plan.finish_position(), string, crossings)
+  Ruling { string, finish: finished, sailed_on, approach, counted: blamed_by }
+}
+
+// A boat may sail the whole course without a start, and then retrace it. Her turn at the line can
+// look like a start, and the way back like mistakes, so her race begins at her next start after
+// that. Returns none if she has no such start.
+fn since_fresh_start(gate_count: Size, crossings: [Crossing]) -> [Crossing]? {
+  claim if result is some(race) { taut.due_after(gate_count, race) != gate_count }
+  claim if result is some(race) {
+    race.size <= crossings.size and race == crossings[crossings.size - race.size..]
+  }
+
+  var excused = taut.with_free_start(gate_count, []), has_finished = false, first = 0
+  for index, crossing in crossings {
+    if crossing.gate != 0 {
+      excused.add(crossing)
+    } else if excused.due() == gate_count {
+      has_finished = true
+    } else if has_finished and crossing.is_forward and excused.is_slack() {
+      has_finished = false
+      first = index
+    }
+  }
+
+  if has_finished { return none }
+
+  // This only decides the blame, and never clears her.
+  if taut.pull_tight(gate_count, crossings[first..]).is_finished() { return none }
+  crossings[first..]
+}
+
+// The gate that's due, unless she's taken to have set off without a start or to have kept one.
+pub spec fn gate_to_blame(gate_count: Int, crossings: [Crossing]) -> Int {
+  (own, free) = (taut.pulled_shape(gate_count, crossings), taut.free_shape(gate_count, crossings))
+  if free.due > max(own.due, 1) { return 0 }
+
+  is_slack = own.due <= 1 and free.due <= 1 and own.strays.size == 0 and free.strays.size == 0
+  has_started = any crossing in crossings { crossing.gate == 0 and crossing.is_forward }
+  if is_slack and has_started { 1 } else { own.due }
+}
+
+// It takes some care to tell whether and when a boat that didn't finish started, since she may have
+// crossed the start line later in the race. Returns the string to blame her by.
+fn with_true_start(course: Course, sailed: Track, counted: Counted) -> TautString {
+  proved require gate.are_in_order(counted.crossings)
+  claim result.due() == gate_to_blame(course.gates.size, counted.crossings)
+  claim result.is_made_of(counted.crossings) and result.gate_count >= course.gates.size
+
+  gate_count = course.gates.size
+  crossings = counted.crossings
+  string = taut.pull_tight(gate_count, crossings)
+
+  // If she'd have got further with a free start, she set off around the course without one.
+  excused = taut.with_free_start(gate_count, crossings)
+  if excused.due() > max(string.due(), 1) { return taut.pull_tight(gate_count, []) }
+
+  // If she never got to the first mark, coming home over the line doesn't undo or renew her start.
+  if string.is_slack()
+      and excused.is_slack()
+      and start_toward_first_mark(course, sailed, counted) is some(start) {
+    return taut.with_start(gate_count, start, crossings)
+  }
+
+  string
+}
+
+// Returns the start from which the boat got nearest to the mark, before she moved on from it.
+fn start_toward_first_mark(course: Course, sailed: Track, counted: Counted) -> Crossing? {
+  claim (result is not none)
+    == any crossing in counted.crossings { crossing.gate == 0 and crossing.is_forward }
+  claim if result is some(start) {
+    start.gate == 0 and start.is_forward and counted.crossings.has(start)
+  }
+
+  starts = counted.crossings.filter(crossing => crossing.gate == 0 and crossing.is_forward)
+  first = try starts.first()
+  nearest = counted.approach(course, sailed, 1)
+    else sailed.nearest(course.plan.point(1), first.spot, sailed.last_spot())
+  starts.last_where(start => start.spot.is_before(nearest)) else first
+}
+
+// A boat that started and went wrong is given her last crossing of the finish line since then.
+fn finish(finish_gate: Size, string: TautString, crossings: [Crossing]) -> Spot? {
+  proved require string.is_made_of(crossings),
+    not string.is_finished() or string.due() == finish_gate + 1
+  claim if result is some(spot) { is_forward_at(crossings, finish_gate, spot) }
+  claim if string.is_finished() { result is not none }
+
+  if string.is_finished() { return string.passed.last()?.spot }
+  since = try string.leg_began()
+
+  // On the last leg, a crossing that only unwinds a backward one isn't a finish.
+  candidates = if string.due() == finish_gate { string.strays[..] } else { crossings }
+  candidates.last_where(crossing => {
+    crossing.gate == finish_gate and crossing.is_forward and since.is_before(crossing.spot)
+  })?.spot
+}
