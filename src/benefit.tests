@@ -169,3 +169,120 @@ test "Scaup: a boat that goes through a buoy is given nothing" {
       where      10:04:20 at (0, 2000)
     """
 }
+
+const short_of_wing: Points = [(-500, 420), (-500, 380)]
+const lap: Points = windward + wing + leeward
+
+test "Petrel: her first real mistake is blamed, on the lap where she made it" {
+  expect printed(2, start + short_of_windward(4) + short_of_wing + short_of_leeward + lap + finish)
+    == """
+      Boat: wrong course: missed Wing (mark 2)
+        start      10:00:10
+        finish     10:16:20
+        where      10:04:20 at (-500, 400)
+        close      Windward (mark 1) at 10:02:20, 4 m off
+      """
+}
+
+// Returns her headline, and which close calls are listed.
+fn summary(course: Str, points: Points) -> List<Text> {
+  lines = result_lines(course, points)
+  calls = lines.filter_map(
+    line => line.strip_prefix("  close      ").map(call => "{call.cut_text(" at ").0}")
+  )
+  ["{lines[0].trim_prefix("Boat: ")}"] + calls
+}
+
+test "a wrong boat needs no call for a mark that she went back for" {
+  back_from: Points = each([(-20, 880), (20, 880)], wing + [(-400, 400), (20, 800)])
+  expect summary(
+    club_course(1),
+    start + short_of_windward(4) + back_from + windward + wing + finish,
+  ) == ["wrong course: missed Leeward (mark 3)"]
+}
+
+test "a close pass of the next lap's buoy shows that she left a mark out" {
+  course = club_course(2).replace("round Wing port\n", "")
+  points = start + windward + [(0, 100)] + short_of_windward(4) + leeward + finish
+  expect summary(course, points) == ["wrong course: missed Leeward (mark 2)"]
+}
+
+test "a close pass of the next mark means that she wasn't just sailing by" {
+  undone: Points = [(-500, 450), (-20, 920), (20, 920), (20, 800)]
+  expect summary(
+    club_course(1),
+    start + windward + undone + [(-546, 420), (-546, 380)] + leeward + finish,
+  ) == ["wrong course: passed Windward (mark 1), but undid that by going back the same way"]
+}
+
+test "a pass that she's blamed for undoing is listed" {
+  expect summary(coastal, start + wrong_side_of_rock + [(0, 1600)] + run_home) == [
+    "wrong course: passed Rock (mark 1), but undid that by going back the same way",
+    "Rock (mark 1)",
+  ]
+}
+
+test "a boat that never started isn't taken to start as she finishes" {
+  expect summary(
+    club_course(1),
+    [(-200, -10), (-200, 20)] + short_of_windward(4) + wing + leeward + finish,
+  ) == ["did not start: missed the start line"]
+}
+
+test "a wrong boat has the finish that she'd get by crossing the line" {
+  (laps, sailed) = each(
+    (1, windward + short_of_wing + leeward),
+    (1, windward + wing + [(-85, 20), (-85, -20)]),
+    (2, lap),
+  )
+  expect printed(laps, start + sailed + [(84, -20), (84, 20)]).cut_text("where").0
+    == printed(laps, start + sailed + [(76, -20), (76, 20)]).cut_text("where").0
+}
+
+test "she gets none for starting by an end of the line, or for passing it the other way" {
+  points: Points =
+    each([(-76, -10), (-78, 4), (0, 500)], start + windward + wing + [(-85, 20), (-85, -20)])
+  expect result_lines(club_course(1), points)[2] == "  finish     none"
+}
+
+// The leeward mark is above the line, so she goes by it on her first leg.
+fn up_and_down() -> Text {
+  club_course(2)
+    .replace("0 -200", "0 200")
+    .replace("round Wing port\n", "")
+    .replace("finish", "round Windward port\nfinish")
+}
+
+const around_inner_mark: Points = [(-20, 180), (20, 180)]
+const short_of_inner_mark: Points = [(-20, 206), (20, 206)]
+const down_to_finish: Points = [(-40, 20), (-40, -20)]
+
+test "going by a buoy on the first leg isn't taken for the pass that she needs a call for" {
+  (proper, wrong) = (windward + around_inner_mark, windward.reversed() + short_of_inner_mark)
+  (laps, blamed) = each((wrong + proper, 1), (proper + wrong, 3))
+  lines = result_lines(
+    up_and_down(),
+    start + [(each(-40, -4, 4, 40), 200)] + laps + windward + down_to_finish,
+  )
+  expect lines[0].contains("the wrong side of Windward (mark {blamed})")
+  expect lines.size == 4
+}
+
+test "rounding a buoy on the next lap doesn't stand in for her call there" {
+  points = start
+    + short_of_windward(4)
+    + [(0, 300)]
+    + windward
+    + around_inner_mark
+    + windward
+    + down_to_finish
+  expect summary(up_and_down(), points)
+    == ["wrong course: missed Leeward (mark 2)", "Windward (mark 1)"]
+}
+
+test "coming close to a missed mark on the way home from the finish gives her nothing" {
+  expect summary(
+    club_course(1),
+    start + windward + wing + [(0, -100)] + finish + [(100, 20), (100, -194), (-20, -194)],
+  ) == ["wrong course: missed Leeward (mark 3)"]
+}

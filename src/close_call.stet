@@ -35,7 +35,7 @@ pub fn offers(course: Course, sailed: Track) -> List<CloseCall> {
   in_order(found)
 }
 
-fn given(position: Size, spot: Spot) -> Crossing {
+pub fn given(position: Size, spot: Spot) -> Crossing {
   Crossing { gate: position, is_forward: true, spot, is_given: true }
 }
 

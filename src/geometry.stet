@@ -42,7 +42,7 @@ pub fn Point.lies_between(self, from: Point, to: Point) -> Bool {
 }
 
 // Whether the point is in the smallest upright box around the path, once that's widened all round.
-pub fn Point.is_in_box(self, from: Point, to: Point, meters: Coordinate) -> Bool {
+pub fn Point.is_in_box(self, from: Point, to: Point, meters: Int) -> Bool {
   min(from.x, to.x) - meters <= @x <= max(from.x, to.x) + meters
     and min(from.y, to.y) - meters <= @y <= max(from.y, to.y) + meters
 }

@@ -1,7 +1,7 @@
 // Sails generated courses by a model that knows nothing about rays or canceling. The model boat
 // heads straight for each mark, and steers around it by an angle that the course's turn gives.
 import math { pi, tau }
-import ./course { Course, Mark, Plan }
+import ./course { Buoy, Course, Line, Mark, Plan }
 import ./gate { Side }
 import ./geometry { Point }
 import ./helpers { Points, at, mark, plan_with, track_through, visits_to }
@@ -717,4 +717,91 @@ test "after a mark is taken the wrong way, unwinding a wrong rounding of the nex
   out = race.leg(taken + 1, :wrong_way)
   judgment = verdict.judge(Course(plan_with(marks)), track_through(points + out + out.reversed()))
   expect (judgment.sailed_on?.index else 0) < unwinds_from
+}
+
+// How a boat takes a line, if she comes within the margin of taking it properly.
+type LineSlip = inside | outside_pin | outside_committee
+
+// Returns her way over the line from this `y`. She comes and goes by the same points either way,
+// and keeps close to the end, so that she crosses the same rays.
+fn LineSlip.way(self, y: Int, is_proper: Bool) -> Points {
+  if self == :inside { return [(40, y), (40, -y)] }
+  side = if self == :outside_pin { -1 } else { 1 }
+  x = side * if is_proper { 129 } else { 131 }
+  [(side * 131, y), (x, y), (x, -y), (side * 131, -y)]
+}
+
+type Lasting = lapse(Lapse) | circle | retires
+
+// She cuts inside the marks that `cuts` picks, by about 10 m. `mistake` is at one of the others.
+data CloseRace {
+  race: ClubRace,
+  cuts: [Bool; 10],
+  start: LineSlip,
+  finish: LineSlip,
+  mistake: (u8, Lasting)?,
+}
+
+fn CloseRace.mistake_at(self) -> Int? {
+  @mistake.map(((number, _)) => Int(number) % @race.marks().size)
+}
+
+// If `is_proper`, this is her twin, who passes properly wherever she comes close.
+fn CloseRace.sailed(self, is_proper: Bool) -> Track {
+  marks = @race.marks()
+  corners = [at(0, 0)] + marks.map(mark => mark.buoy.point) + [at(0, 0)]
+  var points: Points = @start.way(-1, is_proper)
+  for index, each in marks {
+    (from, tack) = (corners[index], @race.leg(index)[..1])
+    angle = sweep(from, each, corners[index + 2])
+    points += match if @mistake_at() == index { @mistake.map(both => both.1) } else { none } {
+      some(:lapse(lapse)) => @race.leg(index, lapse)
+      some(:circle) => tack + arc(from, each, angle + tau)
+      some(:retires) => return track_through(points + tack)
+      none if @cuts[index] and not is_proper => tack + arc(from, each, angle - tau)
+      none => @race.leg(index)
+    }
+  }
+
+  // She keeps clear of the leeward mark on a run to the finish.
+  finish = @race.finish()
+  track_through(points + finish[..1] + @finish.way(finish[0].1.sign(), is_proper))
+}
+
+test "a boat that comes close gets the result of her twin, and a line for each call before a mistake" (
+  close: CloseRace,
+) {
+  // No mark's ray runs right by an end of this line, where it would come between the two boats.
+  marks = close.race.marks()
+  line = Line {
+    ends: (Buoy { name: "Pin", point: at(-130, 0) }, Buoy { name: "Committee", point: at(130, 0) }),
+  }
+
+  buoys = [line.ends.0, line.ends.1] + marks.map(mark => mark.buoy)
+  plan = Plan { buoys, gun: none, start: line, marks, finish: line }
+  (strict, lenient) = (Course(plan), Course(Plan { ..plan, margin: 11 }))
+  (twin, sailed) = (close.sailed(is_proper: true), close.sailed(is_proper: false))
+  (expected, judgment) = (verdict.judge(strict, twin), verdict.judge(lenient, sailed))
+  if expected.verdict is :review(_) or judgment.verdict is :review(_) { return }
+
+  var needed: List<Size> = if close.start == :inside { [] } else { [0] }
+  for index in 0..(close.mistake_at() else plan.marks.size) {
+    if close.cuts[index] { needed.push(index + 1) }
+  }
+
+  if close.mistake is none and close.finish != :inside { needed.push(plan.finish_position()) }
+
+  expect judgment.close_calls.map(call => call.crossing.gate) == needed
+  expect judgment.verdict
+    == if close.mistake is none and needed.size > 0 { :too_close } else { expected.verdict }
+
+  (got, wanted) =
+    (report.describe(lenient, sailed, judgment), report.describe(strict, twin, expected))
+  expect (got.start, got.finish, got.corrections)
+    == (wanted.start, wanted.finish, wanted.corrections)
+  if close.mistake is not none {
+    expect got.headline == wanted.headline
+    expect got.focus.map(focus => sailed.fix_at(focus.spot))
+      == wanted.focus.map(focus => twin.fix_at(focus.spot))
+  }
 }

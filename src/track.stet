@@ -1,6 +1,6 @@
 // A boat's track. She is taken to sail straight, at a steady speed, from each fix to the next.
 import big
-import ./geometry { Coordinate, Fraction, Point, Vector }
+import ./geometry { Fraction, Point, Vector }
 
 // Seconds since the midnight before the race.
 pub type Time = Int where it >= 0
@@ -154,7 +154,7 @@ pub fn Track.first_near(self, point: Point, other: Point, first: Spot, last: Spo
 
 // A visit is an unbroken stretch of the track, from `first` on, within this many meters of the
 // point. Returns where each one first comes nearest to it.
-pub fn Track.visits(self, point: Point, meters: Coordinate, first: Spot) -> List<Spot> {
+pub fn Track.visits(self, point: Point, meters: Int, first: Spot) -> List<Spot> {
   var visits = List<Spot>()
   var least: Distance? = none  // This is none between visits.
   for index in first.index..@fixes.size {
@@ -205,7 +205,7 @@ pub fn Distance.is_less_than(self, other: Distance) -> Bool {
   @numerator.mul(other.denominator).compare(other.numerator.mul(@denominator)) < 0
 }
 
-pub fn Distance.is_within(self, meters: Coordinate) -> Bool {
+pub fn Distance.is_within(self, meters: Int) -> Bool {
   @numerator.compare(@denominator.mul(big.Integer.from_int(meters * meters))) <= 0
 }
 

@@ -1,0 +1,188 @@
+// Guesses which close calls count for a boat that they wouldn't clear.
+//
+// Her string can't tell, as it waits at her first mistake. So this follows her past any that she
+// makes, and takes the calls with which she passes the most marks and lines in order.
+import ./close_call
+import ./course { Course, Plan }
+import ./gate { Crossing }
+import ./geometry { Point, dot }
+import ./track { Spot, Track }
+
+// `near` is where she came nearest to a mark during a stay, however she took it.
+type Kind = forward | backward | call | near
+
+// A stay is a time that she spends around a buoy, so it can only be for one lap's mark.
+data Event { gate: Size, kind: Kind, spot: Spot, stay: Int = 0 }
+
+// Her attempts at gates, in the course's order. `before` is the index of the chain without the
+// last, and `replaced` that of the best one to the same gate until this.
+data Chain { last: Event, score: Score, before: Size?, replaced: Size? }
+
+data Score { passes: Int = 0, attempts: Int = 0, sum_of_gates: Int = 0, calls: Int = 0 }
+
+// She may cross a ray out of its turn, so two chains can have equally many passes. The better one
+// then has her near more of the marks that she missed, or else is earlier in the course.
+fn Score.beats(self, other: Score) -> Bool {
+  (@passes, @attempts, -@sum_of_gates, -@calls)
+    > (other.passes, other.attempts, -other.sum_of_gates, -other.calls)
+}
+
+fn Score.after(self, attempt: Event) -> Score {
+  Score {
+    passes: if attempt.kind == :near { @passes } else { @passes + 1 },
+    attempts: @attempts + 1,
+    sum_of_gates: @sum_of_gates + attempt.gate,
+    calls: if attempt.kind == :call { @calls + 1 } else { @calls },
+  }
+}
+
+// Returns the given crossings that count, in order.
+pub fn likely_calls(course: Course, sailed: Track, crossings: [Crossing]) -> List<Crossing> {
+  // `ends` has the index of the best chain so far to each gate.
+  var chains = List<Chain>(), ends = List<Size?>.filled(course.gates.size, none)
+  for attempt in attempts(course.plan, events(course.plan, sailed, crossings)) {
+    gate = attempt.gate
+    before = best(chains, ends[..gate], last => may_follow(course, sailed, last, attempt))
+    if before is none and attempt.kind == :call and gate > 1 { continue }
+
+    score = (before.map(index => chains[index].score) else Score {}).after(attempt)
+    if ends[gate] is some(other) and not score.beats(chains[other].score) { continue }
+    chains.push(Chain { last: attempt, score, before, replaced: ends[gate] })
+    ends[gate] = chains.size - 1
+  }
+
+  var calls = List<Crossing>(), next = best(chains, ends, _ => true)
+  while next is some(index) {
+    last = chains[index].last
+    if last.kind == :call { calls.push(close_call.given(last.gate, last.spot)) }
+    next = chains[index].before
+  }
+
+  calls.reversed()
+}
+
+// A gate's best chain may end in the very stay that has to follow it, so the one that it replaced
+// is tried too.
+fn best(chains: [Chain], ends: [Size?], is_allowed: fn(Event) -> Bool) -> Size? {
+  var found: Size? = none
+  for end in ends {
+    latest = end else continue
+    for index in [latest, chains[latest].replaced else latest] {
+      if found is some(other) and not chains[index].score.beats(chains[other].score) { continue }
+      if is_allowed(chains[index].last) { found = index }
+    }
+  }
+
+  found
+}
+
+// Coming close to a buoy out of its turn isn't a pass. So she may only have left out one mark just
+// before a call, and after a miss she only gets a finish if she's heading that way.
+fn may_follow(course: Course, sailed: Track, last: Event, next: Event) -> Bool {
+  if last.stay == next.stay { return false }
+  if next.kind != :call { return true }
+
+  left_out = next.gate - last.gate - 1
+  if next.gate < course.plan.finish_position() { return left_out <= 1 }
+
+  (from, to) = sailed.step(next.spot.index)
+  line = course.gates[next.gate]
+  (left_out == 0 and last.kind != :near) or line.lead(to.point) > line.lead(from.point)
+}
+
+// What she did at one gate during a stay.
+data Tally { turns: Int = 0, made: Event? = none, call: Event? = none, near: Event? = none }
+
+fn Tally.add(edit self, event: Event) {
+  match event.kind {
+    :forward => {
+      @turns += 1
+      if @turns == 1 { @made = event }
+    }
+    // Going back over the start line is no mistake, but it would undo a start that she was given.
+    :backward if event.gate == 0 and @turns == 0 => @call = none
+    :backward => @turns -= 1
+    :call => if @turns <= 0 and @call is none { @call = event }
+    :near => @near = event
+  }
+}
+
+// A call adds just one turn, so it doesn't make up for going around the wrong way.
+fn Tally.attempt(self) -> Event? {
+  if @turns > 0 { @made } else if @turns == 0 { @call else @near } else { @near }
+}
+
+// Returns what each stay comes to at each of its gates, in order. A boat that went wrong is given
+// any forward crossing of the finish line, so those aren't added up.
+fn attempts(plan: Plan, all: [Event]) -> List<Event> {
+  var found = List<Event>(), tallies = Map<(Int, Size), Tally>()
+  for event in all {
+    if event.gate < plan.finish_position() {
+      tallies.get_or_insert((event.stay, event.gate), Tally {}).add(event)
+    } else if event.kind != :backward {
+      found.push(event)
+    }
+  }
+
+  found += tallies.filter_map((_, tally) => tally.attempt())
+  found.sort_with((a, b) => a.spot.is_before(b.spot))
+  found
+}
+
+// She stays at a buoy until she's over half as far from it as its nearest neighbor in the course.
+// Both lines go by the start's middle, so that she isn't given a finish as she starts.
+fn events(plan: Plan, sailed: Track, crossings: [Crossing]) -> List<Event> {
+  var all = crossings.map(crossing => {
+    kind: Kind = if crossing.is_given {
+      :call
+    } else if crossing.is_forward {
+      :forward
+    } else {
+      :backward
+    }
+
+    Event { gate: crossing.gate, kind, spot: crossing.spot }
+  })
+
+  neighbors = nearest_neighbors(plan)
+  for here, neighbor in neighbors {
+    gates = List.filled_by(plan.marks.size, i => i + 1).filter(gate => plan.point(gate) == here)
+    if gates.is_empty() { continue }
+    reach = dot(here.to(neighbor), here.to(neighbor)).isqrt() / 2
+    for spot in sailed.visits(here, reach, sailed.spot_at(plan.gun else 0)) {
+      for gate in gates { all.push(Event { gate, kind: :near, spot }) }
+    }
+  }
+
+  all.sort_with((a, b) => a.spot.is_before(b.spot))
+
+  var latest = Map<Point, Event>()
+  for index, edit event in all {
+    here = plan.point(event.gate % plan.finish_position())
+    event.stay = index
+    if latest.get(here) is some(last) {
+      has_left = last.spot.is_before(event.spot)
+        and sailed.goes_halfway(here, neighbors[here], last.spot, event.spot)
+      if not has_left { event.stay = last.stay }
+    }
+
+    latest[here] = event
+  }
+
+  all
+}
+
+fn nearest_neighbors(plan: Plan) -> Map<Point, Point> {
+  var neighbors = Map.of_pairs([(plan.point(0), plan.point(1))])
+  for position in 1..plan.finish_position() {
+    here = plan.point(position)
+    for other in [plan.point(position - 1), plan.point(position + 1)] {
+      edit nearest = neighbors.get_or_insert(here, other)
+      if dot(here.to(other), here.to(other)) < dot(here.to(nearest), here.to(nearest)) {
+        nearest = other
+      }
+    }
+  }
+
+  neighbors
+}
