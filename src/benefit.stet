@@ -1,12 +1,13 @@
 // Decides which close calls a boat is given.
-import ./blame
+import ./blame { Ruling }
 import ./clearing
 import ./close_call { CloseCall }
 import ./course { Course }
-import ./gate { Crossing }
+import ./gate { Crossing, Shape }
+import ./geometry { Point }
 import ./progress
 import ./taut { TautString }
-import ./track { Track }
+import ./track { Spot, Track }
 
 // `crossings` are her own and those that she's given. `calls` are the ones that she needs before
 // any mistake.
@@ -42,41 +43,93 @@ fn offers_of(offers: [CloseCall], given: [Crossing]) -> List<CloseCall> {
 // `all` has her own crossings and those of every offer. This only decides the blame, so it returns
 // none if its guess would finish the course.
 fn for_blame(course: Course, sailed: Track, all: [Crossing], offers: [CloseCall]) -> Benefit? {
-  passed = try as_if_passed(course, all, progress.likely_calls(course, sailed, all))
-  string = blame.rule(course, sailed, passed.crossings).string
-  needed = passed.in_turn.filter(call => is_needed(call, string))
-  Benefit { crossings: passed.crossings, calls: offers_of(offers, needed) }
+  var trial = try as_if_passed(course, sailed, all, progress.likely_calls(course, sailed, all))
+
+  // The guess takes each stay at a buoy by itself, so it overlooks a call that's only needed
+  // because of what she did there another time.
+  while trial.unused_call() is some(call) {
+    longer = as_if_passed(course, sailed, all, copy trial.calls + [call]) else break
+    if longer.blamed() == trial.blamed() { break }
+    trial = longer
+  }
+
+  // Nor does it see that a call only unwinds a wrong rounding, and leaves the mark still to pass.
+  if trial.unwinding_call() is some(call)
+      and as_if_passed(course, sailed, all, trial.calls.filter(each => each.spot != call.spot))
+        is some(shorter)
+      and shorter.blamed() == trial.blamed() {
+    trial = shorter
+  }
+
+  needed = trial.in_turn.filter(call => is_needed(call, trial.ruling.string))
+  Benefit { crossings: trial.crossings, calls: offers_of(offers, needed) }
 }
 
-// `in_turn` has the crossings that she was given while their gates were due.
-data Passed { crossings: List<Crossing>, in_turn: List<Crossing> }
+// How she's blamed with some of her close calls.
+data Trial {
+  calls: List<Crossing>,
+  crossings: List<Crossing>,
+  in_turn: List<Crossing>,  // The crossings that she was given while their gates were due.
+  unused: List<Crossing>,   // Those that she could have been.
+  ruling: Ruling,
+}
 
-// Returns the crossings that she'd have made by passing properly at these calls, or none if they
+// Gives her the crossings that she'd have made by passing properly at these calls, unless they
 // finish the course. A pass of a buoy crosses its ray for every lap, which the blame goes by.
-fn as_if_passed(course: Course, all: [Crossing], calls: [Crossing]) -> Passed? {
-  by_place = Map.of(calls, call => ((call.spot, course.gates[call.gate].buoy), call))
+fn as_if_passed(
+  course: Course,
+  sailed: Track,
+  all: [Crossing],
+  take calls: List<Crossing>,
+) -> Trial? {
+  by_place = Map.of(calls, call => (place_of(course, call), course.gates[call.gate].side))
   var string = taut.pull_tight(course.gates.size, [])
-  var passed = Passed { crossings: [], in_turn: [] }
+  var crossings = List<Crossing>(), in_turn = List<Crossing>(), unused = List<Crossing>()
   for offered in all {
     var crossing = offered
     if offered.is_given {
-      drawn = course.gates[offered.gate]
-      call = by_place.get((offered.spot, drawn.buoy)) else continue
-      called = course.gates[call.gate]
-      if called.shape != drawn.shape { continue }
-      crossing.is_forward = called.side == drawn.side
-
-      if crossing.gate == string.due() and crossing.is_forward {
-        if passed.in_turn.any(earlier => earlier.gate == crossing.gate) { continue }
-        passed.in_turn.push(crossing)
+      is_due = offered.gate == string.due()
+      if is_due and in_turn.any(earlier => earlier.gate == offered.gate) { continue }
+      side = by_place.get(place_of(course, offered)) else {
+        if is_due and string.strays.last()?.gate != offered.gate - 1 { unused.push(offered) }
+        continue
       }
+
+      crossing.is_forward = side == course.gates[offered.gate].side
+      if is_due and crossing.is_forward { in_turn.push(crossing) }
     }
 
     string.add(crossing)
-    passed.crossings.push(crossing)
+    crossings.push(crossing)
   }
 
-  if string.is_finished() { none } else { passed }
+  if string.is_finished() { return none }
+  ruling = blame.rule(course, sailed, crossings)
+  Trial { calls, crossings, in_turn, unused, ruling }
+}
+
+// This is the same for the offers that one visit makes to each mark at its buoy.
+fn place_of(course: Course, offered: Crossing) -> (Spot, Point, Shape) {
+  (offered.spot, course.gates[offered.gate].buoy, course.gates[offered.gate].shape)
+}
+
+fn Trial.blamed(self) -> Int { @ruling.string.due() }
+
+// Returns her first offer for the gate that's blamed, on the leg where she went wrong.
+fn Trial.unused_call(self) -> Crossing? {
+  began = @ruling.string.leg_began() else track.first_spot
+  call = try @unused.first_where(each => each.gate == @blamed() and not each.spot.is_before(began))
+  if (@ruling.sailed_on else @ruling.finish) is some(end) and end.is_before(call.spot) {
+    return none
+  }
+
+  call
+}
+
+fn Trial.unwinding_call(self) -> Crossing? {
+  @ruling.string.corrections.first_where(
+    each => each.undone.is_given and each.undone.gate == @blamed()
+  )?.undone
 }
 
 // Whether the call takes her from her start toward the mistake that the string is blamed for. That

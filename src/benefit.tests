@@ -286,3 +286,42 @@ test "coming close to a missed mark on the way home from the finish gives her no
     start + windward + wing + [(0, -100)] + finish + [(100, 20), (100, -194), (-20, -194)],
   ) == ["wrong course: missed Leeward (mark 3)"]
 }
+
+// She goes around Windward the wrong way, and sets out for Wing.
+const wrong_way_and_on: Points = windward.reversed() + [(20, 800), (-500, 450)]
+
+test "a call counts though she went far away to unwind a wrong rounding" {
+  unwound = wrong_way_and_on + wrong_way_and_on.reversed()
+  expect summary(club_course(1), start + unwound + short_of_windward(4).reversed() + wing + finish)
+    == ["wrong course: missed Leeward (mark 3)", "Windward (mark 1)"]
+}
+
+test "so it does if she went far away before she undid her rounding" {
+  undone = windward + [(-300, 600)] + windward.reversed()
+  expect summary(club_course(1), start + undone + short_of_windward(4) + wing + finish)
+    == ["wrong course: missed Leeward (mark 3)", "Windward (mark 1)"]
+}
+
+test "coming back close doesn't turn a wrong rounding into a miss" {
+  points = start + wrong_way_and_on + short_of_windward(4) + wing + leeward + finish
+  expect result_lines(club_course(1), points)
+    == result_lines(club_course(1).replace("margin 10", ""), points)
+}
+
+test "sailing by a buoy later doesn't stand in for her call there" {
+  sails_by: Points = each(windward, windward.reversed())
+  points = start + short_of_windward(4) + short_of_wing + [(0, 700)] + sails_by + [(-200, 100)]
+  expect summary(club_course(1), points)
+    == ["did not finish: missed Wing (mark 2)", "Windward (mark 1)"]
+}
+
+test "a wrong boat keeps her close start if she comes home over the line" {
+  points: Points = [(-86, -10), (-86, 20), (0, 700), (200, -20)] + finish
+  expect printed(1, points) == """
+    Boat: wrong course: missed Windward (mark 1)
+      start      10:00:10
+      finish     10:04:20
+      where      10:01:50 at (0, 700)
+      close      the start line at 10:00:10, 6 m off
+    """
+}
