@@ -40,7 +40,7 @@ test "it has just one, however far she goes before she comes back to it" {
 }
 
 // Tries every choice of calls on the real string.
-fn slow_fewest(string: TautString, calls: List<Crossing>, rest: [Crossing]) -> List<Crossing>? {
+pub fn slow_fewest(string: TautString, calls: List<Crossing>, rest: [Crossing]) -> List<Crossing>? {
   next = rest.first() else return if string.is_finished() { calls } else { none }
   var longer = copy string
   longer.add(next)

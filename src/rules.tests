@@ -1,6 +1,8 @@
 // Tries the rules in NOTES.md on generated races. The grid is coarse, so that fixes often lie right
 // on a ray or a line, and the boats often sail at random, so that they make every kind of mistake.
-import ./course { Buoy, Course, Line, Manner, Mark, Plan }
+import ./clearing { slow_fewest }
+import ./close_call
+import ./course { Buoy, Course, Line, Manner, Margin, Mark, Plan }
 import ./gate { Gate, Side }
 import ./geometry { Point }
 import ./helpers { Points, at, mark, plan_with, track_through, visits_to }
@@ -371,4 +373,101 @@ test "every race can be drawn" (race: Race) {
   svg = picture.draw("Tern", laid, sailed, judgment, report.describe(laid, sailed, judgment))
   expect not svg.contains("NaN") and not svg.contains("inf")
   expect svg.count("<svg") == if judgment.verdict is :sailed { 2 } else { 3 }
+}
+
+// The grid's steps pass 30 m from most buoys, and 20 m from the line's ends.
+table Leeway | meters: Margin {
+  small      | 20
+  exact      | 30
+  wide       | 45
+  widest     | 100
+}
+
+fn Race.with_margin(self, leeway: Leeway) -> Plan { Plan { ..@plan(), margin: leeway.meters } }
+
+// She leaves out some of the points that would take her around the course.
+fn Race.cutting(self, skipped: [u8]) -> Points {
+  var points = @points()
+  for number in skipped {
+    if points.size > 1 { _ = points.remove(Int(number) % points.size) }
+  }
+
+  points
+}
+
+type Skipped = List<u8> where it.size <= 4
+
+test "adding points changes nothing that is printed with a margin either" (
+  race: Race,
+  leeway: Leeway,
+  skipped: Skipped,
+  added: List<Second>,
+) {
+  laid = Course(race.with_margin(leeway)) catch _ { return }
+  expect_same_with_fixes(laid, race.cutting(skipped), added)
+}
+
+fn drawn(laid: Course, sailed: Track) -> Text {
+  judgment = verdict.judge(laid, sailed)
+  picture.draw("Tern", laid, sailed, judgment, report.describe(laid, sailed, judgment))
+}
+
+test "a margin changes nothing unless she'd be called wrong, and never clears her" (
+  race: Race,
+  leeway: Leeway,
+  skipped: Skipped,
+) {
+  strict = Course(race.plan()) catch _ { return }
+  (lenient, sailed) = (Course(race.with_margin(leeway)), track_through(race.cutting(skipped)))
+  if verdict.judge(strict, sailed).verdict is :wrong(_) {
+    expect verdict.judge(lenient, sailed).verdict is :wrong(_) | :too_close
+  } else {
+    expect printed(lenient, sailed) == printed(strict, sailed)
+    expect drawn(lenient, sailed) == drawn(strict, sailed)
+  }
+}
+
+test "she's too close to call just if some choice of close calls would clear her" (
+  race: Race,
+  leeway: Leeway,
+  skipped: Skipped,
+) {
+  laid = Course(race.with_margin(leeway)) catch _ { return }
+  sailed = track_through(race.cutting(skipped))
+  judgment = verdict.judge(laid, sailed)
+  if judgment.verdict is :sailed | :review(_) { return }
+
+  var all = judgment.racing + close_call.offers(laid, sailed).map(offer => offer.crossing)
+  all.sort_with((a, b) => a.precedes(b))
+  fewest = slow_fewest(taut.pull_tight(laid.gates.size, []), [], all)
+  listed = judgment.close_calls.map(call => call.crossing)
+  expect (judgment.verdict is :too_close) == (fewest is not none)
+  if fewest is some(calls) { expect listed == calls }
+
+  // A wrong boat has none past her mistake, and no gate has two.
+  if judgment.verdict is :wrong(blamed) { expect listed.all(call => call.gate <= blamed) }
+  expect Set.of(listed.map(call => call.gate)).size == listed.size
+}
+
+test "a margin works at the edges of the map" (race: Race, cells: Cells) {
+  marks = race.plan().marks.map(mark => Mark { ..mark, buoy: mirrored(mark.buoy) })
+  line = Line { ends: (mirrored(race.plan().start.ends.0), mirrored(race.plan().start.ends.1)) }
+  laid = Course(Plan {
+    ..race.with_margin(:widest),
+    buoys: [],
+    start: line,
+    marks,
+    finish: line,
+  }) catch _ {
+    return
+  }
+
+  // She goes far out, and back to within the margin of each buoy in turn.
+  var points: Points = [(-7, 3), (53, 11)]
+  for index, (x, y) in cells {
+    buoy = laid.gates[index % laid.gates.size].buoy
+    points += [(60 * scale * x, 60 * scale * y), (buoy.x + 9 * x, buoy.y + 9 * y + 1)]
+  }
+
+  expect_same_with_fixes(laid, points, [0])
 }
