@@ -1,5 +1,6 @@
 // Draws shapes, which are placed in meters, on a square SVG panel with north at the top.
 import markup
+import math { pi }
 import ./geometry { Point }
 
 pub const panel_size = 520
@@ -75,6 +76,25 @@ pub fn View.circle(self, place: Place, radius: Int, fill: Str, stroke: Str) -> H
   """
     <circle cx="{@x(place)}" cy="{@y(place)}" r="{radius}" fill="{fill}" stroke="{stroke}" stroke-width="2"/>
     """
+}
+
+// Draws the edge of all that's within this many meters of the place.
+pub fn View.range(self, place: Place, meters: F64, color: Str) -> Html {
+  """
+    <circle cx="{@x(place)}" cy="{@y(place)}" r="{(meters / @meters(1.0)).to_fixed(1)}" fill="none" stroke="{color}" stroke-dasharray="4 3"/>
+    """
+}
+
+// Draws the same for the straight stretch between two places.
+pub fn View.range_of_line(self, a: Place, b: Place, meters: F64, color: Str) -> Html {
+  var edge = List<Place>()
+  for (end, other) in [(a, b), (b, a)] {
+    for i in 0..=24 {
+      edge.push(end.moved(other.bearing(end) + pi * F64(i - 12) / 24.0, meters))
+    }
+  }
+
+  @line(edge + [edge[0]], color, 1, "4 3")
 }
 
 // Writes centered on the place.

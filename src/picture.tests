@@ -13,7 +13,14 @@ import ./model { sweep }
 // The overview or the close-up. Places in it are in pixels, with y going up the page.
 data Panel { plan: Plan, elements: List<Text> }
 
-data Picture { findings: Report, overview: Panel, close_up: Panel? }
+// `close_up` is the first of `close_ups`.
+data Picture {
+  svg: Text,
+  findings: Report,
+  overview: Panel,
+  close_up: Panel?,
+  close_ups: List<Panel>,
+}
 
 fn picture_of(plan: Plan, points: Points) -> Picture {
   laid = Course(plan)
@@ -26,7 +33,13 @@ fn picture_of(plan: Plan, points: Points) -> Picture {
     elements: text.cut_text("</svg>").0.split('<').map(element => "{element}"),
   })
 
-  Picture { findings, overview: panels[0], close_up: panels.get(1) }
+  Picture {
+    svg,
+    findings,
+    overview: panels[0],
+    close_up: panels.get(1),
+    close_ups: copy panels[1..],
+  }
 }
 
 fn Picture.panels(self) -> List<Panel> { [some(@overview), @close_up].filter_map(panel => panel) }
@@ -393,5 +406,92 @@ test "the arrows on her track point the way that she sailed" {
     heads = panel.all("polygon", color)
     expect heads.size >= 5
     expect heads.all(head => points_along(corners(panel.all("polyline", color)[0]), head))
+  }
+}
+
+// Returns the ring around a close call's place, and not the margin.
+fn Panel.close_rings(self) -> List<Place> {
+  @all("circle", close_call_color)
+    .filter(each => not each.contains("dasharray"))
+    .map(each => center(each))
+}
+
+fn Panel.title(self) -> Text { "{@all("text", close_call_color)[0].cut('>').1 else ""}" }
+
+// Her track has to go through the ring, from edge to edge unless it ends.
+fn Panel.ring_on_track(self) -> Place {
+  [ring] = @close_rings() else panic("one ring")
+  line = corners(@all("polyline", close_call_color).reversed()[0])
+  expect is_on(line, ring) and inset(ring) > 100.0
+  expect inset(line[0]) < 0.1 or inset(line[line.size - 1]) < 0.1
+  ring
+}
+
+// She cuts inside Windward and Leeward, and goes outside the line at each end of her race.
+fn cutting(at_wing: Points) -> Points {
+  [(-83, -30), (-83, 30), (20, 896), (-20, 896)]
+    + at_wing
+    + [(-20, -198), (20, -198), (84, -30), (84, 30)]
+}
+
+test "each close call has a ring, and a titled close-up with its buoy and the margin to scale" {
+  margin = each(4, 10, 30)
+  picture = picture_of(Plan { ..club_triangle(), margin }, cutting([(-590, 450), (-590, 350)]))
+  calls = [("Pin", -83, 0), ("Windward", 0, 896), ("Leeward", 0, -198), ("Committee", 84, 0)]
+  expect picture.close_ups.map(panel => panel.title()) == picture.findings.close_calls
+  expect not picture.svg.contains(mistake_color) and picture.svg.contains("Purple: close call")
+
+  rings = picture.overview.close_rings()
+  expect rings.size == calls.size and picture.close_ups.size == calls.size
+  for index, (name, x, y) in calls {
+    expect picture.overview.is_at(rings[index], place_of(at(x, y)))
+    expect is_on(corners(picture.overview.all("polyline", track_color)[0]), rings[index])
+
+    panel = picture.close_ups[index]
+    expect panel.is_at(panel.ring_on_track(), place_of(at(x, y)))
+    [(buoy, dot)] = panel.buoys() else panic("one buoy")
+    range = panel.all("circle", close_call_color)[0]
+    radius = number(attribute(range, "r"))
+    expect buoy.name == name and center(range) == dot and radius < inset(dot)
+    expect (radius / panel.scale() / F64(margin) - 1.0).abs() < 0.02
+  }
+}
+
+test "a start at the gun has the line, with the margin on each side of it" {
+  plan = Plan { ..club_triangle(), gun: 33, margin: 10 }
+  picture = picture_of(plan, [(0, -30), (0, 30)] + wigeon[2..7] + leeward_and_home)
+  [panel] = picture.close_ups else panic("one close call")
+  expect panel.title() == "the start line at 00:00:33, 3 m off"
+
+  ring = panel.ring_on_track()
+  expect is_on(corners(panel.all("polyline", ink)[0]), ring.moved(-pi / 2.0, 3.0 * panel.scale()))
+  edge = corners(panel.all("polyline", close_call_color)[0])
+  for (east, north) in [(0.0, 7.0), (0.0, -13.0), (-20.0, 7.0), (20.0, -13.0)] {
+    expect is_on(edge, Place {
+      x: ring.x + east * panel.scale(),
+      y: ring.y + north * panel.scale(),
+    })
+  }
+}
+
+test "a wrong boat's close calls are beside her mistake, and those after it aren't shown" {
+  picture = picture_of(Plan { ..club_triangle(), margin: 10 }, cutting([(-500, 400)]))
+  [mistake, first, second] = picture.close_ups else panic("three close-ups")
+  expect mistake.all("circle", mistake_color).size == 1 and mistake.close_rings().is_empty()
+  expect first.title().starts_with("the start line") and second.title().starts_with("Windward")
+  expect picture.overview.close_rings().size == 2
+  expect picture.overview.all("circle", mistake_color).size == 1
+}
+
+test "the panels are all on the page, and none covers another" {
+  svg = picture_of(Plan { ..club_triangle(), margin: 10 }, cutting([(-546, 420), (-546, 380)])).svg
+  tags = svg.split_text("<svg").list()[1..]
+  (width, height) = (number(attribute(tags[0], "width")), number(attribute(tags[0], "height")))
+  places = tags[1..].map(tag => (number(attribute(tag, "x")), number(attribute(tag, "y"))))
+  size = F64(panel_size)
+  expect places.size == 6
+  for index, (x, y) in places {
+    expect x > 0.0 and x + size < width and y > 60.0 and y + size < height - 30.0
+    expect places[..index].all(other => (other.0 - x).abs() > size or (other.1 - y).abs() > size)
   }
 }
