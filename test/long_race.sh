@@ -61,3 +61,26 @@ Home: wrong course: missed NE (mark 97)
   where      268:03:20 at (9990, 9980)
   picture    pictures/Home.svg
 END
+
+# With a margin, the cuts at both top marks are close calls. Another boat also misses one by 30 m.
+echo "margin 10" >> course.txt
+awk -F, 'NR > 930000 && NR < 940000 && $3 > 9960 && $2 < 5000 { $3 = 9960 } 1' OFS=, Short.csv > Wrong.csv
+
+code=0
+"$PROGRAM" course.txt Short.csv Wrong.csv > results.txt || code=$?
+[ "$code" = 1 ] || { echo "expected exit code 1, but got $code"; exit 1; }
+calls=$(grep -c '^  close .*, 10 m off$' results.txt)
+[ "$calls" = 97 ] || { echo "expected 50 and 47 close calls, but got $calls in all"; exit 1; }
+grep -v '^  close ' results.txt > rest.txt
+diff - rest.txt <<'END'
+Short: needs review: too close to call at NE (mark 1)
+  start      00:00:10
+  finish     277:30:10
+  where      01:23:20 at (9990, 9980)
+  picture    pictures/Short.svg
+Wrong: wrong course: missed NW (mark 94)
+  start      00:00:10
+  finish     277:30:10
+  where      259:27:40 at (10, 9960)
+  picture    pictures/Wrong.svg
+END
