@@ -13,12 +13,47 @@ import ./track { Spot, Track }
 // any mistake.
 pub data Benefit { crossings: List<Crossing>, calls: List<CloseCall> }
 
+// All of her own crossings still count, and each of the others is somewhere that she came close.
+pub spec fn only_adds_close_calls(
+  crossings: [Crossing],
+  racing: [Crossing],
+  course: Course,
+  sailed: Track,
+) -> Bool {
+  gate.are_in_order(crossings)
+    and (every crossing in racing { crossings.has(crossing) })
+    and every crossing in crossings {
+      racing.has(crossing) or close_call.is_close(crossing, course, sailed)
+    }
+}
+
+// The calls are just the crossings that she's given, each forward and for a different gate.
+pub spec fn lists_each_once(calls: [CloseCall], crossings: [Crossing]) -> Bool {
+  (every crossing in crossings {
+    not crossing.is_given or any call in calls { call.crossing == crossing }
+  })
+    and (every call in calls {
+      call.crossing.is_given and call.crossing.is_forward and crossings.has(call.crossing)
+    })
+    and every j in 0..calls.size {
+      every i in 0..j { calls[i].crossing.gate != calls[j].crossing.gate }
+    }
+}
+
 pub fn without_calls(racing: [Crossing]) -> Benefit {
   Benefit { crossings: copy racing, calls: [] }
 }
 
 // Her own crossings mustn't finish the course.
 pub fn of_the_doubt(course: Course, sailed: Track, racing: [Crossing]) -> Benefit {
+  proved require gate.are_in_order(racing), racing.all(crossing => not crossing.is_given)
+  claim only_adds_close_calls(result.crossings, racing, course, sailed)
+  claim if course.plan.margin is none { result == without_calls(racing) }
+  claim if taut.pull_tight(course.gates.size, result.crossings).is_finished() {
+    lists_each_once(result.calls, result.crossings)
+      and (result.calls.size > 0 or result.crossings == racing)
+  }
+
   offers = close_call.offers(course, sailed)
   if offers.is_empty() { return without_calls(racing) }
 
@@ -32,10 +67,22 @@ pub fn of_the_doubt(course: Course, sailed: Track, racing: [Crossing]) -> Benefi
 }
 
 fn with_calls(racing: [Crossing], calls: [CloseCall]) -> List<Crossing> {
+  proved require gate.are_in_order(racing), close_call.are_in_order(calls)
+  proved require racing.all(each => not each.is_given), calls.all(call => call.crossing.is_given)
+  claim gate.are_in_order(result) and (calls.size > 0 or result == racing)
+  claim every crossing: Crossing {
+    result.has(crossing)
+      == (racing.has(crossing) or any call in calls { call.crossing == crossing })
+  }
+
   gate.merged(racing, calls.map(call => call.crossing))
 }
 
 fn offers_of(offers: [CloseCall], given: [Crossing]) -> List<CloseCall> {
+  proved require close_call.are_in_order(offers)
+  claim close_call.are_in_order(result)
+  claim every call in result { offers.has(call) and given.has(call.crossing) }
+
   wanted = Set.of(given)
   offers.filter(offer => wanted.has(offer.crossing))
 }
@@ -43,6 +90,9 @@ fn offers_of(offers: [CloseCall], given: [Crossing]) -> List<CloseCall> {
 // `all` has her own crossings and those of every offer. This only decides the blame, so it returns
 // none if its guess would finish the course.
 fn for_blame(course: Course, sailed: Track, all: [Crossing], offers: [CloseCall]) -> Benefit? {
+  proved require gate.are_in_order(all), close_call.are_in_order(offers)
+  claim if result is some(found) { is_drawn_from(found.crossings, all, course) }
+
   var trial = try as_if_passed(course, sailed, all, progress.likely_calls(course, sailed, all))
 
   // The guess takes each stay at a buoy by itself, so it overlooks a call that's only needed
@@ -65,6 +115,21 @@ fn for_blame(course: Course, sailed: Track, all: [Crossing], offers: [CloseCall]
   Benefit { crossings: trial.crossings, calls: offers_of(offers, needed) }
 }
 
+// These are all of her own crossings and some that are offered, and they don't finish the course.
+spec fn is_drawn_from(crossings: [Crossing], all: [Crossing], course: Course) -> Bool {
+  taut.due_after(course.gates.size, crossings) != course.gates.size
+    and is_taken_from(crossings, all)
+}
+
+spec fn is_taken_from(crossings: [Crossing], all: [Crossing]) -> Bool {
+  gate.are_in_order(crossings)
+    and (every each in all { each.is_given or crossings.has(each) })
+    and every each in crossings {
+      all.has(each)
+        or (each.is_given and all.has(Crossing { ..each, is_forward: not each.is_forward }))
+    }
+}
+
 // How she's blamed with some of her close calls.
 data Trial {
   calls: List<Crossing>,
@@ -82,10 +147,16 @@ fn as_if_passed(
   all: [Crossing],
   take calls: List<Crossing>,
 ) -> Trial? {
+  proved require gate.are_in_order(all)
+  claim if result is some(trial) { is_drawn_from(trial.crossings, all, course) }
+
   by_place = Map.of(calls, call => (place_of(course, call), course.gates[call.gate].side))
   var string = taut.pull_tight(course.gates.size, [])
   var crossings = List<Crossing>(), in_turn = List<Crossing>(), unused = List<Crossing>()
-  for offered in all {
+  for done, offered in all {
+    invariant string.gate_count == course.gates.size and string.is_pulled_from(crossings)
+    invariant is_taken_from(crossings, all[..done])
+
     var crossing = offered
     if offered.is_given {
       is_due = offered.gate == string.due()

@@ -24,6 +24,28 @@ pub spec fn is_forward_at(crossings: [Crossing], position: Int, spot: Spot) -> B
 
 pub fn rule(course: Course, sailed: Track, crossings: [Crossing]) -> Ruling {
   proved require gate.are_in_order(crossings)
+  spec plain = taut.pull_tight(course.gates.size, crossings)
+  claim if plain.is_finished() {
+    result.string == plain and result.sailed_on is none and result.finish is not none
+  } else {
+    0 <= result.string.due() < course.gates.size
+  }
+
+  claim if result.sailed_on is some(spot) {
+    any first in 0..=crossings.size {
+      laps.has_sailed_on(course, crossings[first..], result.string, spot)
+    }
+  }
+
+  claim if not plain.is_finished() and result.sailed_on is none {
+    result.counted is some(counted)
+      and result.string.due() == gate_to_blame(course.gates.size, counted.crossings)
+      and gate.are_some_of(counted.crossings, crossings)
+      and any first in 0..=crossings.size { counted.is_fair(course, sailed, crossings[first..]) }
+  }
+
+  claim result.string.is_made_of(crossings)
+  claim if result.finish is some(spot) { is_forward_at(crossings, course.gates.size - 1, spot) }
 
   var string = taut.pull_tight(course.gates.size, crossings)
   var sailed_on: Spot? = none, approach: Spot? = none

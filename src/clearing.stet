@@ -7,6 +7,12 @@ import ./gate { Crossing }
 // Returns the fewest of the given crossings that would finish the course, and then the earliest.
 // Each has to be for the gate that's due, and no two for the same one. Her own crossings all count.
 pub fn fewest_calls(gate_count: Size, crossings: [Crossing]) -> List<Crossing>? {
+  claim if result is some(calls) {
+    every j in 0..calls.size {
+      every i in 0..j { calls[i].gate != calls[j].gate }
+    }
+  }
+
   // Remembering every call would keep exponentially many ways apart. One only matters again if she
   // goes back to its gate, so the search remembers no further back than it turns out to need.
   var memory = 1

@@ -8,8 +8,44 @@ import ./track { Spot, Track }
 // line if there's no buoy.
 pub data CloseCall { crossing: Crossing, buoy: Point?, meters: Int }
 
+// She's within the margin of the gate's buoy or its other end, or over the start line at the gun.
+pub spec fn is_close(crossing: Crossing, course: Course, sailed: Track) -> Bool {
+  margin = course.plan.margin else return false
+  drawn = course.gates.get(crossing.gate) else return false
+  spot = crossing.spot
+  crossing.is_given
+    and spot.index < sailed.fixes.size
+    and (sailed.is_within(spot, drawn.buoy, margin)
+      or (drawn.far_end() is some(end) and sailed.is_within(spot, end, margin))
+      or (crossing.gate == 0
+        and course.plan.gun is some(gun)
+        and sailed.time_at(spot) == gun
+        and drawn.is_beyond_at(sailed, spot)))
+}
+
+pub spec fn are_in_order(calls: [CloseCall]) -> Bool {
+  every j in 0..calls.size {
+    every i in 0..j { calls[i].crossing.precedes(calls[j].crossing) }
+  }
+}
+
+pub spec fn are_offered(calls: [CloseCall], course: Course, sailed: Track) -> Bool {
+  every call in calls {
+    call.crossing.is_forward and is_close(call.crossing, course, sailed)
+  }
+}
+
+spec fn are_within(visits: Map<Point, List<(Spot, Int)>>, sailed: Track, margin: Int) -> Bool {
+  every buoy, found in visits {
+    every visit in found { sailed.is_within(visit.0, buoy, margin) }
+  }
+}
+
 // Returns every close call that her track offers, in order, whether or not its gate is due.
 pub fn offers(course: Course, sailed: Track) -> List<CloseCall> {
+  claim are_in_order(result)
+  claim are_offered(result, course, sailed)
+
   margin = course.plan.margin else return []
   if not course.is_racing(sailed.time_at(sailed.last_spot())) { return [] }
   gun = sailed.spot_at(course.plan.gun else 0)
@@ -20,13 +56,19 @@ pub fn offers(course: Course, sailed: Track) -> List<CloseCall> {
   // A course of many laps has few buoys.
   var visits = Map<Point, List<(Spot, Int)>>()
   for position, drawn in course.gates {
+    invariant are_offered(found, course, sailed) and are_within(visits, sailed, margin)
+
     for buoy in [some(drawn.buoy), drawn.far_end()].filter_map(end => end) {
+      invariant are_offered(found, course, sailed) and are_within(visits, sailed, margin)
+
       if not visits.has(buoy) {
         visits[buoy] = sailed.visits(buoy, margin, gun)
           .map(spot => (spot, sailed.distance(spot, buoy).rounded_up()))
       }
 
       for (spot, meters) in visits[buoy] {
+        invariant are_offered(found, course, sailed)
+
         found.push(CloseCall { crossing: given(position, spot), buoy, meters })
       }
     }
@@ -40,6 +82,10 @@ pub fn given(position: Size, spot: Spot) -> Crossing {
 }
 
 fn start_at_gun(course: Course, sailed: Track, margin: Margin) -> CloseCall? {
+  claim if result is some(call) and course.plan.margin is not none {
+    call.crossing.is_forward and is_close(call.crossing, course, sailed)
+  }
+
   gun = try course.plan.gun
   spot = sailed.spot_at(gun)
   if sailed.time_at(spot) != gun or not course.gates[0].is_beyond_at(sailed, spot) { return none }
@@ -52,14 +98,26 @@ fn start_at_gun(course: Course, sailed: Track, margin: Margin) -> CloseCall? {
 
 // If a line is offered twice at one spot, this keeps the nearer.
 fn in_order(take calls: List<CloseCall>) -> List<CloseCall> {
-  calls.sort_with((a, b) => a.crossing.precedes(b.crossing))
+  claim are_in_order(result)
+  claim every call in result { (old calls).has(call) }
+
+  calls.sort_with((a, b) => {
+    a.crossing.is_before(b.crossing)
+      or (a.meters < b.meters and not b.crossing.is_before(a.crossing))
+  })
+
   var kept = List<CloseCall>()
   for call in calls {
-    if edit kept.last() is some(last) and not last.crossing.precedes(call.crossing) {
-      if call.meters < last.meters { last = call }
-    } else {
-      kept.push(call)
+    invariant are_in_order(kept) and every each in kept { calls.has(each) }
+
+    if kept.last() is some(last) {
+      if not last.crossing.is_before(call.crossing) { continue }
+      prove every each in kept { each.crossing.precedes(call.crossing) } by {
+        gate.order_carries_on(each.crossing, last.crossing, call.crossing)
+      }
     }
+
+    kept.push(call)
   }
 
   kept

@@ -5,6 +5,10 @@ proof fn spots_are_ordered(crossings: [Crossing]) {
   claim is_strict_weak_order(crossings, (a, b) => a.spot.is_before(b.spot))
 }
 
+pub proof fn order_carries_on(a: Crossing, b: Crossing, c: Crossing) {
+  claim if a.precedes(b) and b.precedes(c) { a.precedes(c) }
+}
+
 // The sort is stable, so it leaves crossings at the same spot in the order of their gates.
 proof fn sorted_step_is_in_order(unsorted: [Crossing], sorted: [Crossing]) {
   require every j in 0..unsorted.size {

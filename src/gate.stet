@@ -197,9 +197,16 @@ pub spec fn Crossing.is_made(self, gates: [Gate], sailed: Track) -> Bool {
 }
 
 // Crossings at the very same spot are in the order of their gates, and then her own come first.
-pub fn Crossing.precedes(self, other: Crossing) -> Bool {
+pub spec fn Crossing.precedes(self, other: Crossing) -> Bool {
   is_first_in_tie = @gate < other.gate or (@gate == other.gate and other.is_given and not @is_given)
   @spot.is_before(other.spot) or (not other.spot.is_before(@spot) and is_first_in_tie)
+}
+
+pub fn Crossing.is_before(self, other: Crossing) -> Bool {
+  claim result == @precedes(other)
+
+  if @spot.is_before(other.spot) { return true }
+  not other.spot.is_before(@spot) and (@gate, @is_given) < (other.gate, other.is_given)
 }
 
 pub spec fn are_in_order(crossings: [Crossing]) -> Bool {
@@ -213,12 +220,30 @@ pub spec fn are_some_of(part: [Crossing], all: [Crossing]) -> Bool {
   are_in_order(part) and every crossing in part { all.has(crossing) }
 }
 
-// Puts her own crossings and those that she's given into one list. Each has to be in order.
+// Puts her own crossings and those that she's given into one list.
 pub fn merged(own: [Crossing], given: [Crossing]) -> List<Crossing> {
+  proved require are_in_order(own), are_in_order(given)
+  proved require own.all(each => not each.is_given), given.all(each => each.is_given)
+  claim are_in_order(result) and (given.size > 0 or result == own)
+  claim every crossing: Crossing {
+    result.has(crossing) == (own.has(crossing) or given.has(crossing))
+  }
+
   var all = List<Crossing>(), next_own = 0, next_given = 0
   while next_own < own.size or next_given < given.size {
+    invariant next_own <= own.size and next_given <= given.size and are_in_order(all)
+    invariant given.size > 0 or all == own[..next_own]
+    invariant every crossing: Crossing {
+      all.has(crossing) == (own[..next_own].has(crossing) or given[..next_given].has(crossing))
+    }
+
+    invariant every done in all {
+      (every i in next_own..own.size { done.precedes(own[i]) })
+        and every i in next_given..given.size { done.precedes(given[i]) }
+    }
+
     if next_given == given.size
-        or (next_own < own.size and own[next_own].precedes(given[next_given])) {
+        or (next_own < own.size and own[next_own].is_before(given[next_given])) {
       all.push(own[next_own])
       next_own += 1
     } else {

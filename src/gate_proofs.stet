@@ -100,6 +100,7 @@ pub spec fn Addition.keeps(self, before: Crossing, after: Crossing) -> Bool {
   (was, now) = (before.spot, after.spot)
   before.gate == after.gate
     and before.is_forward == after.is_forward
+    and before.is_given == after.is_given
     and was.is_leaving == now.is_leaving
     and if was.index != @index {
       now.along == was.along and now.index == was.index + if was.index > @index { 1 } else { 0 }

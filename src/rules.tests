@@ -438,7 +438,7 @@ test "she's too close to call just if some choice of close calls would clear her
   if judgment.verdict is :sailed | :review(_) { return }
 
   var all = judgment.racing + close_call.offers(laid, sailed).map(offer => offer.crossing)
-  all.sort_with((a, b) => a.precedes(b))
+  all.sort_with((a, b) => a.is_before(b))
   fewest = slow_fewest(taut.pull_tight(laid.gates.size, []), [], all)
   listed = judgment.close_calls.map(call => call.crossing)
   expect (judgment.verdict is :too_close) == (fewest is not none)

@@ -152,12 +152,25 @@ pub fn Track.first_near(self, point: Point, other: Point, first: Spot, last: Spo
   none
 }
 
+pub spec fn Track.is_within(self, spot: Spot, point: Point, meters: Int) -> Bool {
+  if spot.index >= @fixes.size { return false }
+  (from, to) = @step(spot.index)
+  Fraction { part, whole } = spot.along
+  x = (from.point.x - point.x) * whole + (to.point.x - from.point.x) * part
+  y = (from.point.y - point.y) * whole + (to.point.y - from.point.y) * part
+  x * x + y * y <= (whole * whole) * (meters * meters)
+}
+
 // A visit is an unbroken stretch of the track, from `first` on, within this many meters of the
 // point. Returns where each one first comes nearest to it.
 pub fn Track.visits(self, point: Point, meters: Int, first: Spot) -> List<Spot> {
+  claim every spot in result { @is_within(spot, point, meters) }
+
   var visits = List<Spot>()
   var least: Distance? = none  // This is none between visits.
   for index in first.index..@fixes.size {
+    invariant every spot in visits { @is_within(spot, point, meters) }
+
     // This rules out most steps without the cost of a Distance.
     (from, to) = @step(index)
     if not point.is_in_box(from.point, to.point, meters) { continue }
@@ -165,6 +178,7 @@ pub fn Track.visits(self, point: Point, meters: Int, first: Spot) -> List<Spot> 
     spot = @nearest_on_step(index, point, first, @last_spot())
     distance = @distance(spot, point)
     if not distance.is_within(meters) { continue }
+    prove @is_within(spot, point, meters)
     if least is none or (least is some(before) and distance.is_less_than(before)) {
       if least is not none { _ = visits.pop() }
       visits.push(spot)

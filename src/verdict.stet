@@ -61,11 +61,19 @@ pub fn judge(course: Course, sailed: Track) -> Judgment {
   }
 
   // Close calls only add to her own crossings, and only if she'd otherwise be called wrong.
-  claim result.credited.filter(crossing => not crossing.is_given) == result.racing
+  claim benefit.only_adds_close_calls(result.credited, result.racing, course, sailed)
   claim if course.plan.margin is none or result.verdict is :sailed | :review(_) {
     result.credited == result.racing
       and result.close_calls.is_empty()
       and result.verdict is not :too_close
+  }
+
+  // She's only too close to call if the calls that are listed would clear her.
+  claim if result.verdict is :too_close {
+    result.string == taut.pull_tight(course.gates.size, result.credited)
+      and result.string.is_finished()
+      and not result.close_calls.is_empty()
+      and benefit.lists_each_once(result.close_calls, result.credited)
   }
 
   // The rules for blame leave a cleared boat's string alone.
