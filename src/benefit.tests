@@ -325,3 +325,24 @@ test "a wrong boat keeps her close start if she comes home over the line" {
       close      the start line at 10:00:10, 6 m off
     """
 }
+
+test "a close call on a detour that she unwinds isn't taken for a later lap's" {
+  out = windward.reversed() + short_of_inner_mark
+  rest = [(0, 850)] + windward + around_inner_mark + windward + around_inner_mark + [(0, 850)]
+  expect summary(up_and_down(), start + out + out.reversed() + rest + down_to_finish)
+    == ["wrong course: missed Windward (mark 5)"]
+}
+
+test "unwinding a wrong rounding after her mistake doesn't stand in for her call there" {
+  out: Points = [(-300, 650), (-500, 380)] + wing.reversed() + [(-500, 430), (-100, 0)]
+  first_lap = [(0, 850)] + out + out.reversed() + [(-50, 850), (-546, 420), (-546, 380)] + leeward
+  expect summary(club_course(2), start + first_lap + lap + finish)
+    == ["wrong course: missed Windward (mark 1)"]
+}
+
+test "going by a buoy on the first leg isn't a wrong rounding that a later circle unwinds" {
+  twice = around_inner_mark + [(20, 220), (-20, 220)] + around_inner_mark
+  points = [(40, -10), (40, 20), (-40, 150)] + short_of_windward(4) + twice + windward
+  expect summary(up_and_down(), points)
+    == ["wrong course: an extra circle around Leeward (mark 2)", "Windward (mark 1)"]
+}

@@ -746,12 +746,28 @@ fn CloseRace.mistake_at(self) -> Int? {
   @mistake.map(((number, _)) => Int(number) % @race.marks().size)
 }
 
-// If `is_proper`, this is her twin, who passes properly wherever she comes close.
-fn CloseRace.sailed(self, is_proper: Bool) -> Track {
+fn CloseRace.plan(self) -> Plan {
+  // No mark's ray runs right by an end of this line, where it would come between the two boats.
+  marks = @race.marks()
+  line = Line {
+    ends: (Buoy { name: "Pin", point: at(-130, 0) }, Buoy { name: "Committee", point: at(130, 0) }),
+  }
+
+  buoys = [line.ends.0, line.ends.1] + marks.map(mark => mark.buoy)
+  Plan { buoys, gun: none, start: line, marks, finish: line }
+}
+
+// If `is_proper`, this is her twin, who passes properly wherever she comes close. Before a mark,
+// she may go wide around it the wrong way and on around some more, and retrace that.
+fn CloseRace.sailed(self, is_proper: Bool, unwound: (u8, Reach)? = none) -> Track {
   marks = @race.marks()
   corners = [at(0, 0)] + marks.map(mark => mark.buoy.point) + [at(0, 0)]
   var points: Points = @start.way(-1, is_proper)
   for index, each in marks {
+    if unwound is some((number, reach)) and Int(number) % marks.size == index {
+      points += widened(@race.unwound(index, reach), marks)
+    }
+
     (from, tack) = (corners[index], @race.leg(index)[..1])
     angle = sweep(from, each, corners[index + 2])
     points += match if @mistake_at() == index { @mistake.map(both => both.1) } else { none } {
@@ -771,14 +787,7 @@ fn CloseRace.sailed(self, is_proper: Bool) -> Track {
 test "a boat that comes close gets the result of her twin, and a line for each call before a mistake" (
   close: CloseRace,
 ) {
-  // No mark's ray runs right by an end of this line, where it would come between the two boats.
-  marks = close.race.marks()
-  line = Line {
-    ends: (Buoy { name: "Pin", point: at(-130, 0) }, Buoy { name: "Committee", point: at(130, 0) }),
-  }
-
-  buoys = [line.ends.0, line.ends.1] + marks.map(mark => mark.buoy)
-  plan = Plan { buoys, gun: none, start: line, marks, finish: line }
+  plan = close.plan()
   (strict, lenient) = (Course(plan), Course(Plan { ..plan, margin: 11 }))
   (twin, sailed) = (close.sailed(is_proper: true), close.sailed(is_proper: false))
   (expected, judgment) = (verdict.judge(strict, twin), verdict.judge(lenient, sailed))
@@ -804,4 +813,35 @@ test "a boat that comes close gets the result of her twin, and a line for each c
     expect got.focus.map(focus => sailed.fix_at(focus.spot))
       == wanted.focus.map(focus => twin.fix_at(focus.spot))
   }
+}
+
+// Moves the points that go around a mark out to three times as far from it.
+fn widened(points: Points, marks: [Mark]) -> Points {
+  points.map(((x, y)) => {
+    near = marks.first_where(
+      each => (each.buoy.point.x - x).abs() + (each.buoy.point.y - y).abs() < 20
+    ) else return (x, y)
+    (3 * x - 2 * near.buoy.point.x, 3 * y - 2 * near.buoy.point.y)
+  })
+}
+
+test "so she's blamed as her twin is after unwinding a wrong rounding outside the margin" (
+  close: CloseRace,
+  lapse: (u8, Lapse),
+  mark_number: u8,
+  rounds_next: Bool,
+) {
+  // Any further, and her pass of the next mark could stand in for a call. See README.md.
+  unwound: (u8, Reach) = (mark_number, if rounds_next { 1 } else { 0 })
+
+  // At the mark where she also goes wrong, nothing says which two crossings were the detour.
+  count = close.race.marks().size
+  if Int(mark_number) % count == Int(lapse.0) % count { return }
+
+  // Without a start of her own, crossing the line on her detour could be one.
+  lapsed = CloseRace { ..close, start: :inside, mistake: (lapse.0, :lapse(lapse.1)) }
+  found = verdict.judge(Course(Plan { ..close.plan(), margin: 11 }), lapsed.sailed(false, unwound))
+  expected = verdict.judge(Course(close.plan()), lapsed.sailed(true, unwound))
+  if found.verdict is :review(_) or expected.verdict is :review(_) { return }
+  expect found.verdict == expected.verdict
 }

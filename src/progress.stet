@@ -11,27 +11,30 @@ import ./track { Spot, Track }
 // `near` is where she came nearest to a mark during a stay, however she took it.
 type Kind = forward | backward | call | near
 
-// A stay is a time that she spends around a buoy, so it can only be for one lap's mark.
-data Event { gate: Size, kind: Kind, spot: Spot, stay: Int = 0 }
+// A stay is a time that she spends around a buoy, so it can only be for one lap's mark. If its
+// crossings may just unwind a wrong rounding, `wrong` is where that was.
+data Event { gate: Size, kind: Kind, spot: Spot, stay: Int = 0, wrong: Spot? = none }
 
 // Her attempts at gates, in the course's order. `before` is the index of the chain without the
 // last, and `replaced` that of the best one to the same gate until this.
-data Chain { last: Event, score: Score, before: Size?, replaced: Size? }
+data Chain { last: Event, last_pass: Spot, score: Score, before: Size?, replaced: Size? }
 
 data Score { passes: Int = 0, attempts: Int = 0, sum_of_gates: Int = 0, calls: Int = 0 }
 
 // She may cross a ray out of its turn, so two chains can have equally many passes. The better one
-// then has her near more of the marks that she missed, or else is earlier in the course.
+// then has her near more of the marks that she missed, or else has her passes earlier in the
+// course.
 fn Score.beats(self, other: Score) -> Bool {
   (@passes, @attempts, -@sum_of_gates, -@calls)
     > (other.passes, other.attempts, -other.sum_of_gates, -other.calls)
 }
 
 fn Score.after(self, attempt: Event) -> Score {
+  is_pass = attempt.kind != :near
   Score {
-    passes: if attempt.kind == :near { @passes } else { @passes + 1 },
+    passes: if is_pass { @passes + 1 } else { @passes },
     attempts: @attempts + 1,
-    sum_of_gates: @sum_of_gates + attempt.gate,
+    sum_of_gates: if is_pass { @sum_of_gates + attempt.gate } else { @sum_of_gates },
     calls: if attempt.kind == :call { @calls + 1 } else { @calls },
   }
 }
@@ -42,12 +45,19 @@ pub fn likely_calls(course: Course, sailed: Track, crossings: [Crossing]) -> Lis
   var chains = List<Chain>(), ends = List<Size?>.filled(course.gates.size, none)
   for attempt in attempts(course.plan, events(course.plan, sailed, crossings)) {
     gate = attempt.gate
-    before = best(chains, ends[..gate], last => may_follow(course, sailed, last, attempt))
+    before = best(chains, ends[..gate], chain => may_follow(course, sailed, chain, attempt))
     if before is none and attempt.kind == :call and gate > 1 { continue }
 
     score = (before.map(index => chains[index].score) else Score {}).after(attempt)
     if ends[gate] is some(other) and not score.beats(chains[other].score) { continue }
-    chains.push(Chain { last: attempt, score, before, replaced: ends[gate] })
+
+    last_pass = if attempt.kind != :near {
+      attempt.spot
+    } else {
+      before.map(index => chains[index].last_pass) else track.first_spot
+    }
+
+    chains.push(Chain { last: attempt, last_pass, score, before, replaced: ends[gate] })
     ends[gate] = chains.size - 1
   }
 
@@ -63,13 +73,13 @@ pub fn likely_calls(course: Course, sailed: Track, crossings: [Crossing]) -> Lis
 
 // A gate's best chain may end in the very stay that has to follow it, so the one that it replaced
 // is tried too.
-fn best(chains: [Chain], ends: [Size?], is_allowed: fn(Event) -> Bool) -> Size? {
+fn best(chains: [Chain], ends: [Size?], is_allowed: fn(Chain) -> Bool) -> Size? {
   var found: Size? = none
   for end in ends {
     latest = end else continue
     for index in [latest, chains[latest].replaced else latest] {
       if found is some(other) and not chains[index].score.beats(chains[other].score) { continue }
-      if is_allowed(chains[index].last) { found = index }
+      if is_allowed(chains[index]) { found = index }
     }
   }
 
@@ -78,8 +88,15 @@ fn best(chains: [Chain], ends: [Size?], is_allowed: fn(Event) -> Bool) -> Size? 
 
 // Coming close to a buoy out of its turn isn't a pass. So she may only have left out one mark just
 // before a call, and after a miss she only gets a finish if she's heading that way.
-fn may_follow(course: Course, sailed: Track, last: Event, next: Event) -> Bool {
+fn may_follow(course: Course, sailed: Track, chain: Chain, next: Event) -> Bool {
+  last = chain.last
   if last.stay == next.stay { return false }
+
+  // If she has passed nothing since the wrong rounding, she has only unwound it and needs the call.
+  if next.wrong is some(spot) and chain.last_pass.is_before(spot) != (next.kind == :call) {
+    return false
+  }
+
   if next.kind != :call { return true }
 
   left_out = next.gate - last.gate - 1
@@ -91,7 +108,14 @@ fn may_follow(course: Course, sailed: Track, last: Event, next: Event) -> Bool {
 }
 
 // What she did at one gate during a stay.
-data Tally { turns: Int = 0, made: Event? = none, call: Event? = none, near: Event? = none }
+data Tally {
+  first: Spot,
+  turns: Int = 0,
+  made: Event? = none,
+  call: Event? = none,
+  call_if_unwinding: Event? = none,
+  near: Event? = none,
+}
 
 fn Tally.add(edit self, event: Event) {
   match event.kind {
@@ -102,7 +126,10 @@ fn Tally.add(edit self, event: Event) {
     // Going back over the start line is no mistake, but it would undo a start that she was given.
     :backward if event.gate == 0 and @turns == 0 => @call = none
     :backward => @turns -= 1
-    :call => if @turns <= 0 and @call is none { @call = event }
+    :call => {
+      if @turns <= 0 and @call is none { @call = event }
+      if @turns <= 1 and @call_if_unwinding is none { @call_if_unwinding = event }
+    }
     :near => @near = event
   }
 }
@@ -118,13 +145,23 @@ fn attempts(plan: Plan, all: [Event]) -> List<Event> {
   var found = List<Event>(), tallies = Map<(Int, Size), Tally>()
   for event in all {
     if event.gate < plan.finish_position() {
-      tallies.get_or_insert((event.stay, event.gate), Tally {}).add(event)
+      tallies.get_or_insert((event.stay, event.gate), Tally { first: event.spot }).add(event)
     } else if event.kind != :backward {
       found.push(event)
     }
   }
 
-  found += tallies.filter_map((_, tally) => tally.attempt())
+  // If her last stay at the buoy was a wrong rounding, this one may only unwind it.
+  var latest = Map<Size, Tally>()
+  for (_, gate), tally in tallies {
+    earlier = latest.put(gate, tally)
+    wrong = if earlier?.turns == -1 and tally.turns == 1 { earlier?.first } else { none }
+    if tally.attempt() is some(attempt) { found.push(Event { ..attempt, wrong }) }
+    if wrong is not none and tally.call_if_unwinding is some(call) {
+      found.push(Event { ..call, wrong })
+    }
+  }
+
   found.sort_with((a, b) => a.spot.is_before(b.spot))
   found
 }
