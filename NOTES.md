@@ -1,12 +1,13 @@
 # Notes
 
 ## Open questions
-None.
+- **Should a visit count if it comes nearest just after she has crossed the mark's ray, and she then crosses back?** It doesn't, as the mark isn't due at that moment. A tracker's error can draw that at a slow, tight rounding, and she's then blamed for undoing the mark.
+- **Should the error for an unknown instruction list `margin`?** It doesn't, since all that's printed for a course without a margin has to be as before.
 
 ## Rules that must always hold
 1. No boat is cleared unless she started, passed every mark in order on its required side, and finished.
 2. A boat that sailed the course is never called wrong. She's judged on all of her track from the gun on, or on the whole of it if there's no gun. So her way to the start counts, and any forward crossing of the start line can be her start, even in going back over a downwind finish. The exceptions are two limits in README.md: a `round` mark that lets the shortest way go backward over a line, and the rounding of a line's middle.
-3. A wrong rounding that is fully unwound leaves no trace in the verdict, also for a boat that goes wrong later. How near she came to a mark may decide the blame or give her a close call, and crossing a line on the way may be a start or a finish, but the rounding itself counts for nothing. The one exception is where she crosses a ray three times: there the detour may move the blame, its words or its place, but never who is cleared.
+3. A wrong rounding that is fully unwound leaves no trace in the verdict, also for a boat that goes wrong later. How near she came to a mark may decide the blame or give her a close call, and crossing a line on the way may be a start or a finish, but the rounding itself counts for nothing. The one exception is where she crosses a ray three times, counting a close call as one: there the detour may move the blame, its words or its place, but never who is cleared.
 4. Adding points along the same track never changes the result, close calls included.
 5. A track that passes exactly through a buoy is sent for human review. Any other is sent, as too close to call, just if she'd otherwise be called wrong and close calls would clear her.
 6. The rules for laps and for sailing by never change which boats are cleared or sent for review, or what's printed for a cleared boat.
@@ -54,9 +55,13 @@ Sailing by
 - Cutting inside a mark, or going by a `pass` mark on the wrong side, is a miss. It leaves nothing to unwind, so the rule applies.
 
 Close calls
-- A mark or line is due while it's the next that she has to pass, even if she has a mistake to unwind. So a visit that comes nearest after she has crossed the mark's ray gives her nothing, even if she then goes back.
+- For a close call, a mark or line is due while it's the next that she has to pass, even if she has a mistake to unwind. A call that's made during a wrong rounding is where `corrected` has it unwound.
 - There's no start at the gun if the course has no `gun`, or her track begins after it or ends before it. Its distance is from the nearest point between the line's ends, which may be an end.
 - Of two sets of close calls that are equally few, the earlier is the one whose first call is earlier, then its second, and so on. If a line could be given in two ways at the very same place, the smaller distance is printed.
+- A wrong boat may get her finish from a close call after her mistake. That gets no `close` line.
+- If she's blamed for undoing a pass that was a close call, that call is listed.
+- In the guess for a wrong boat, she's near a mark within half the distance to its nearest neighbor in the course. All that she does there before leaving is for one lap.
+- A boat that's too close to call has no red ring or close-up. Close-ups follow the overview, three panels to a row.
 
 Files
 - A bad track is reported, and the other boats are still checked. A bad course, or two tracks with the same name, stops the run.
