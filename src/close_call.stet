@@ -112,9 +112,7 @@ fn in_order(take calls: List<CloseCall>) -> List<CloseCall> {
 
     if kept.last() is some(last) {
       if not last.crossing.is_before(call.crossing) { continue }
-      prove every each in kept { each.crossing.precedes(call.crossing) } by {
-        gate.order_carries_on(each.crossing, last.crossing, call.crossing)
-      }
+      prove every each in kept { each.crossing.precedes(call.crossing) }
     }
 
     kept.push(call)

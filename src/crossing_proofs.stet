@@ -5,10 +5,6 @@ proof fn spots_are_ordered(crossings: [Crossing]) {
   claim is_strict_weak_order(crossings, (a, b) => a.spot.is_before(b.spot))
 }
 
-pub proof fn order_carries_on(a: Crossing, b: Crossing, c: Crossing) {
-  claim if a.precedes(b) and b.precedes(c) { a.precedes(c) }
-}
-
 // The sort is stable, so it leaves crossings at the same spot in the order of their gates.
 proof fn sorted_step_is_in_order(unsorted: [Crossing], sorted: [Crossing]) {
   require every j in 0..unsorted.size {
@@ -42,8 +38,6 @@ proof fn step_is_added(
     (before + step).has(crossing)
       == (crossing.is_made(gates, sailed) and crossing.spot.index <= index)
   }
-
-  prove every crossing in before { crossing.spot.index < index }
 }
 
 // A path that changes sides is in line with the gate at one place, and `reaches` tests that one.

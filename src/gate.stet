@@ -232,7 +232,6 @@ pub fn merged(own: [Crossing], given: [Crossing]) -> List<Crossing> {
   var all = List<Crossing>(), next_own = 0, next_given = 0
   while next_own < own.size or next_given < given.size {
     invariant next_own <= own.size and next_given <= given.size and are_in_order(all)
-    invariant given.size > 0 or all == own[..next_own]
     invariant every crossing: Crossing {
       all.has(crossing) == (own[..next_own].has(crossing) or given[..next_given].has(crossing))
     }

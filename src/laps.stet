@@ -74,8 +74,6 @@ pub fn first_sailed_on(course: Course, sailed: Track, crossings: [Crossing]) -> 
         and leg.cross_next_ray(course.plan, sailed, string, crossing) is some(approach)
         and leg.begins_lap(course, sailed, approach, crossings, index)
         and leg.string_owing_mark(string, approach, crossings[..index]) is some(owing) {
-      prove sails_on_at(course, crossings, owing.due(), index)
-        and owing.is_made_of(crossings[..index])
       return SailedOn { string: owing, spot: crossing.spot }
     }
 

@@ -29,5 +29,4 @@ proof fn reaches_the_course_side(ray: Gate, line: Gate) {
   out = max(1 - lead, 0)
   place = ray.place_at(out, 1)
   prove ray.has_at(place, Distance { out }.out)
-  prove line.has_on_course_side(place) == (lead + out * line.gain(ray.direction) > 0)
 }
