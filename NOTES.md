@@ -1,19 +1,20 @@
 # Notes
 
 ## Open questions
-- **Should a visit count if it comes nearest just after she has crossed the mark's ray, and she then crosses back?** It doesn't, as the mark isn't due at that moment. A tracker's error can draw that at a slow, tight rounding, and she's then blamed for undoing the mark.
-- **Should the error for an unknown instruction list `margin`?** It doesn't, since all that's printed for a course without a margin has to be as before.
+- **Should a track that goes exactly through a buoy after the limit be sent for review?** It is, by rule 5 and SPEC.md, which the ticket for the limit doesn't change. So a boat that finished in time, or whose track begins after the limit, can still need review for her way home or her next race.
 
 ## Rules that must always hold
-1. No boat is cleared unless she started, passed every mark in order on its required side, and finished.
-2. A boat that sailed the course is never called wrong. She's judged on all of her track from the gun on, or on the whole of it if there's no gun. So her way to the start counts, and any forward crossing of the start line can be her start, even in going back over a downwind finish. The exceptions are two limits in README.md: a `round` mark that lets the shortest way go backward over a line, and the rounding of a line's middle.
-3. A wrong rounding that is fully unwound leaves no trace in the verdict, also for a boat that goes wrong later. How near she came to a mark may decide the blame or give her a close call, and crossing a line on the way may be a start or a finish, but the rounding itself counts for nothing. The one exception is where she crosses a ray three times, counting a close call as one: there the detour may move the blame, its words or its place, but never who is cleared.
+1. No boat is cleared unless she started, passed every mark in order on its required side, and finished, all by any limit. So none is cleared by anything that she sails after it.
+2. A boat that sailed the course is never called wrong. She's judged on all of her track from the gun to the limit, or from its beginning if there's no gun and to its end if there's no limit. So her way to the start counts, and any forward crossing of the start line can be her start, even in going back over a downwind finish. The exceptions are two limits in README.md: a `round` mark that lets the shortest way go backward over a line, and the rounding of a line's middle.
+3. A wrong rounding that is fully unwound, by any limit, leaves no trace in the verdict, also for a boat that goes wrong later. How near she came to a mark may decide the blame or give her a close call, and crossing a line on the way may be a start or a finish, but the rounding itself counts for nothing. The one exception is where she crosses a ray three times, counting a close call as one: there the detour may move the blame, its words or its place, but never who is cleared.
 4. Adding points along the same track never changes the result, close calls included.
 5. A track that passes exactly through a buoy is sent for human review. Any other is sent, as too close to call, just if she'd otherwise be called wrong and close calls would clear her.
 6. The rules for laps and for sailing by never change which boats are cleared or sent for review, or what's printed for a cleared boat.
 7. The rule for laps never blames a mark that a boat passed properly in its turn and didn't undo, whatever the shape of the course.
 8. On a course that's accepted, the shortest proper way past the `pass` marks never takes a boat backward over the start or finish line, at whatever angle the lines lie. The same two limits as in rule 2 are the exceptions.
 9. A margin never clears a boat. Without one, and for a boat that's cleared or goes exactly through a buoy, close calls change nothing that's printed or drawn.
+10. A boat's start, marks, finish, close calls, corrections and blame are those that she'd have if her track ended at the limit, exactly where she then was. Rules 5 and 9 come first if she goes through a buoy later.
+11. A limit changes nothing that's printed or drawn for a cleared boat that finishes by it.
 
 ## Other rules
 Starting and finishing
@@ -24,11 +25,11 @@ Starting and finishing
 - With no `gun`, the whole track counts, so a warm-up around the first mark can be taken for the race.
 - She finishes on reaching the finish line with the course complete, and nothing later undoes that. Until then she can correct a mistake, even if she has crossed the line.
 - A boat that started and went wrong is given her last crossing of the finish line after the last mark that she got right before her first mistake.
-- Times and places are interpolated between points, and rounded down. So a point that's added with a time of its own, and not the interpolated one, can change a time, and with it whether a start was before the gun.
+- Times and places are interpolated between points, and rounded down. So a point that's added with a time of its own, and not the interpolated one, can change a time, and with it whether a start was before the gun, or a crossing after the limit.
 
 Marks
 - An extra circle around a mark is a fault, even in the required direction.
-- A track through a buoy needs review at any time of day, even before the start or after the finish.
+- A track through a buoy needs review at any time of day, even before the start, or after the finish or the limit.
 - If the course bends away from a `round` mark by less than a right angle, a boat only has to pass it on the required side. If it bends away by more, she has to loop around it.
 - A course is refused if a leg has no length or runs along its start or finish line, if a `pass` mark isn't strictly further along its leg than the one before, or if a mark's ray meets the ray or line next to it. It's also refused if the course bends away from a `round` mark, and a `pass` mark next to it is so far off the leg that a boat would cross their rays in the wrong order. There's no instruction for a gate, where a boat may round either of two marks.
 - A `pass` mark behind the start line or beyond the finish line is only reported if the course has no other flaw. The first such mark is named, and one that's both is `behind the start line`. The line's middle is exact for this, even at half a meter, and a leg that never comes abeam of a mark doesn't leave it on either side.
@@ -62,6 +63,12 @@ Close calls
 - If she's blamed for undoing a pass that was a close call, that call is listed.
 - In the guess for a wrong boat, she's near a mark within half the distance to its nearest neighbor in the course. All that she does there before leaving is for one lap.
 - A boat that's too close to call has no red ring or close-up. Close-ups follow the overview, three panels to a row.
+
+The limit
+- A boat that's exactly on the finish line or a ray at the limit has reached it in time. One that's exactly on the start line hasn't started.
+- A visit that the limit cuts short counts where it had come nearest by then. So a boat that's late, but within the margin of an end of the finish line at the limit, can be too close to call.
+- A boat whose track begins after the limit gets no close calls, and her picture has only her first point.
+- A boat that needs review gets no `limit` line, and her picture isn't cut at the limit.
 
 Files
 - A bad track is reported, and the other boats are still checked. A bad course, or two tracks with the same name, stops the run.
