@@ -22,6 +22,11 @@ pub data Plan {
   marks: List<Mark>,
   finish: Line,
   margin: Margin? = none,
+  limit: Time? = none,  // When the race ends.
+} where is_in_order(gun, limit)
+
+pub fn is_in_order(gun: Time?, limit: Time?) -> Bool {
+  if gun is some(first) and limit is some(last) { first < last } else { true }
 }
 
 // The gates are the start line, a ray from each mark, and the finish line. A gate never meets the

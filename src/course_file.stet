@@ -9,6 +9,8 @@ type Draft {
   buoys: Map<Text, Buoy> = Map(),
   gun: Time? = none,
   margin: Margin? = none,
+  limit: Time? = none,
+  limit_line: Int? = none,
   start: Line? = none,
   marks: List<Mark> = [],
   finish: Line? = none,
@@ -22,6 +24,10 @@ pub fn parse(text: Str) -> Course {
     draft.add(instruction.words().list(), index + 1)
   }
 
+  if not course.is_in_order(draft.gun, draft.limit) {
+    fail BadInput { line: draft.limit_line, message: "the `limit` has to be later than the gun" }
+  }
+
   start = draft.start else fail BadInput { line: none, message: "the course has no start line" }
   finish = draft.finish else fail BadInput { line: none, message: "the course has no finish line" }
   plan = Plan {
@@ -31,6 +37,7 @@ pub fn parse(text: Str) -> Course {
     marks: draft.marks,
     finish,
     margin: draft.margin,
+    limit: draft.limit,
   }
 
   Course(plan) catch BadCourse(bad) {
@@ -59,6 +66,11 @@ fn Draft.add(edit self, words: [Str], line: Int) {
 
       @margin = read_margin(meters, line)
     }
+    ["limit", time] => {
+      if @limit is not none { fail BadInput { line, message: "there's already a `limit`" } }
+      @limit = fields.read_time(time, line)
+      @limit_line = line
+    }
     ["start", a, b] => {
       @add_gate(is_start: true, line: line)
       @start = Line { ends: (@buoy(a, line), @buoy(b, line)) }
@@ -77,11 +89,12 @@ table form_of(keyword: Str) -> Str {
   "buoy"   => "`buoy NAME X Y`"
   "gun"    => "`gun H:MM:SS`"
   "margin" => "`margin METERS`"
+  "limit"  => "`limit H:MM:SS`"
   "start"  => "`start BUOY BUOY`"
   "round"  => "`round BUOY SIDE`"
   "pass"   => "`pass BUOY SIDE`"
   "finish" => "`finish BUOY BUOY`"
-  else     => "buoy, gun, start, round, pass or finish"
+  else     => "buoy, gun, margin, limit, start, round, pass or finish"
 }
 
 fn read_margin(text: Str, line: Int) -> Margin {

@@ -21,7 +21,7 @@ test "a course is read with its comments, blank lines and Windows line endings" 
 }
 
 test "a bad instruction is refused with its line" {
-  expect refusal("gybe Top") == "4: expected buoy, gun, start, round, pass or finish"
+  expect refusal("gybe Top") == "4: expected buoy, gun, margin, limit, start, round, pass or finish"
   expect refusal("buoy Far Mark 1 2") == "4: expected `buoy NAME X Y`"
   expect refusal("buoy Top 1 2") == "4: there's already a buoy `Top`"
   expect refusal("gun 9:00:00\ngun 9:05:00") == "5: there's already a gun"
@@ -59,4 +59,28 @@ test "any other value, or a second margin, is refused with its line" {
     == "4: a `margin` is a whole number of meters from 1 to 100, not `{value}`"
   expect refusal(each("margin", "margin 10 m")) == "4: expected `margin METERS`"
   expect refusal("margin 10\nstart A B\nmargin 10") == "6: there's already a `margin`"
+}
+
+test "a limit may be anywhere in the file, with or without a gun" {
+  var lines: List<Text> = buoys.lines().map(line => "{line}")
+  lines += [each("gun 24:59:59", ""), "start A B", "round Top port", "finish A B"]
+  expect parse(lines.join("\n")).plan.limit is none
+
+  lines.insert(each(0..=7), "limit 25:00:00")
+  expect parse(lines.join("\n")).plan.limit == 90_000
+}
+
+test "a limit that isn't later than the gun is refused with its own line" {
+  limit = each("limit 10:00:00", "limit 9:59:59")
+  rest = "start A B\nround Top port\nfinish A B"
+  expect refusal("{limit}\ngun 10:00:00\n{rest}") == "4: the `limit` has to be later than the gun"
+  expect refusal("gun 10:00:00\n{rest}\n{limit}") == "8: the `limit` has to be later than the gun"
+  expect refusal("limit 0:00:00\n{rest}") == "accepted"
+}
+
+test "so is a bad time, or a second limit" {
+  time = each("10:30", "10:30:60", "10:30:00.5", "90")
+  expect refusal("limit {time}") == "4: `{time}` isn't a time such as 14:05:30"
+  expect refusal(each("limit", "limit 2:00:00 pm")) == "4: expected `limit H:MM:SS`"
+  expect refusal("limit 11:00:00\nstart A B\nlimit 11:00:00") == "6: there's already a `limit`"
 }

@@ -158,7 +158,7 @@ test "a bad course or command line checks nobody" with scenarios {
   with_race(() => {
     expect run_command("Skua.csv Skua.csv") == CommandResult {
       exit_code: 2,
-      stderr: "rounded: Skua.csv:1: expected buoy, gun, start, round, pass or finish\n",
+      stderr: "rounded: Skua.csv:1: expected buoy, gun, margin, limit, start, round, pass or finish\n",
     }
 
     expect run_command("race.txt Tern.csv tracks/Tern.csv")
