@@ -151,7 +151,7 @@ fn start_toward_first_mark(course: Course, sailed: Track, counted: Counted) -> C
   starts = counted.crossings.filter(crossing => crossing.gate == 0 and crossing.is_forward)
   first = try starts.first()
   nearest = counted.approach(course, sailed, 1)
-    else sailed.nearest(course.plan.point(1), first.spot, sailed.last_spot())
+    else sailed.nearest(course.plan.point(1), first.spot, course.race_end(sailed))
   starts.last_where(start => start.spot.is_before(nearest)) else first
 }
 

@@ -1,7 +1,7 @@
 // Turns a course, as the club describes it, into the gates that a boat has to cross in order.
 import ./gate { Gate, Shape, Side }
 import ./geometry { Point, Vector, dot, midpoint }
-import ./track { Time }
+import ./track { Spot, Time, Track }
 
 pub data Buoy { name: Text, point: Point }
 pub data Line { ends: (Buoy, Buoy) }
@@ -235,3 +235,9 @@ fn Line.gate(self, shape: Shape, leg_end: Point) -> Gate {
 
 // Crossings before the gun don't count.
 pub fn Course.is_racing(self, time: Time) -> Bool { time >= (@plan.gun else 0) }
+
+// Returns the last spot that she's judged on. Nothing may depend on her track beyond it, other than
+// her going through a buoy.
+pub fn Course.race_end(self, sailed: Track) -> Spot {
+  if @plan.limit is some(limit) { sailed.last_spot_at(limit) } else { sailed.last_spot() }
+}

@@ -33,7 +33,8 @@ fn at_start(course: Course, sailed: Track, judgment: Judgment) -> (Fault, Spot) 
   }
 
   first_mark = judgment.credited.first_where(crossing => crossing.gate == 1)
-  (:missed, sailed.nearest(course.plan.point(0), since, first_mark?.spot else sailed.last_spot()))
+  until = first_mark?.spot else course.race_end(sailed)
+  (:missed, sailed.nearest(course.plan.point(0), since, until))
 }
 
 // `since` is where the boat began the leg on which she went wrong.
@@ -61,8 +62,10 @@ fn on_leg(course: Course, sailed: Track, judgment: Judgment, since: Spot) -> (Fa
     }
   }
 
-  leg_end =
-    judgment.sailed_on else string.strays.first()?.spot else judgment.finish else sailed.last_spot()
+  leg_end = judgment.sailed_on
+    else string.strays.first()?.spot
+    else judgment.finish
+    else course.race_end(sailed)
   (:missed, judgment.approach else sailed.nearest(plan.point(due), since, leg_end))
 }
 

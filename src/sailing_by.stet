@@ -91,7 +91,7 @@ fn departure(course: Course, sailed: Track, crossings: [Crossing], mark: Int) ->
   for index in 0..=crossings.size {
     invariant if came_near is some(near) { sailed.is_near(near, buoy, next) }
 
-    until = crossings.get(index)?.spot else sailed.last_spot()
+    until = crossings.get(index)?.spot else course.race_end(sailed)
     is_owed = must_pass and (string.due() <= mark or string.strays.first()?.gate == mark)
     if came_near is none and has_come_due(string, mark) and not is_owed {
       came_near = sailed.first_near(buoy, next, since, until)

@@ -82,6 +82,15 @@ pub fn Track.spot_at(self, time: Time) -> Spot {
   Spot { index: next - 1, along: Fraction { part: time - from.time, whole: to.time - from.time } }
 }
 
+// Returns where the boat last was at this time, or the track's end that is nearest to it.
+pub fn Track.last_spot_at(self, time: Time) -> Spot {
+  next = @fixes.partition_point(fix => fix.time <= time)
+  if next == @fixes.size { return @last_spot() }
+  if next == 0 { return first_spot }
+  (from, to) = @step(next - 1)
+  Spot { index: next - 1, along: Fraction { part: time - from.time, whole: to.time - from.time } }
+}
+
 // The point is at one of the fixes, or on the straight path between two in a row.
 pub spec fn Track.passes_through(self, point: Point) -> Bool {
   point == @fixes[@fixes.size - 1].point

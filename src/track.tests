@@ -31,6 +31,18 @@ test "a time is found between fixes, or at the nearer end" {
   expect sailed.spot_at(121) == sailed.last_spot()
 }
 
+test "the last spot at a time is between fixes, at the last that has it, or at the nearer end" {
+  fixes = [(10, 0), (20, 10), (20, 30), (20, 40), (30, 0)].map(((time, x)) => Fix {
+    time,
+    point: at(x, 0),
+  })
+
+  sailed = Track { fixes }
+  expect [9, 10, 19, 20, 21, 30, 31].map(time => sailed.fix_at(sailed.last_spot_at(time)).point.x)
+    == [0, 0, 9, 40, 36, 0, 0]
+  expect sailed.last_spot_at(9) == first_spot
+}
+
 // This is small enough that a boat is often exactly a quarter of the way from a buoy.
 type Cell = Int where -8 <= it <= 8
 type Cells = List<(Cell, Cell)> where it.size > 0

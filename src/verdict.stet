@@ -22,7 +22,7 @@ pub data Judgment {
   start: Spot?,
   finish: Spot?,
   early: List<Crossing>,   // The crossings before the gun.
-  racing: List<Crossing>,  // The rest.
+  racing: List<Crossing>,  // The rest, up to the limit.
   // Those, and the ones that she's given for close calls.
   credited: List<Crossing>,
   close_calls: List<CloseCall>,  // The ones that she needs before any mistake.
@@ -149,7 +149,7 @@ pub fn judge(course: Course, sailed: Track) -> Judgment {
   }
 }
 
-// Returns the crossings before the gun, and the rest.
+// Returns the crossings before the gun, and those from then to the limit.
 fn split_at_gun(course: Course, sailed: Track) -> (List<Crossing>, List<Crossing>) {
   claim is_record_of(result.1, course, sailed)
 
@@ -169,7 +169,9 @@ fn split_at_gun(course: Course, sailed: Track) -> (List<Crossing>, List<Crossing
     }
   }
 
-  racing = early.split_off(gun)
+  var racing = early.split_off(gun)
+  end = course.race_end(sailed)
+  racing.truncate(racing.partition_point(crossing => not end.is_before(crossing.spot)))
   (early, racing)
 }
 
