@@ -48,6 +48,7 @@ pub fn offers(course: Course, sailed: Track) -> List<CloseCall> {
 
   margin = course.plan.margin else return []
   if not course.is_racing(sailed.time_at(sailed.last_spot())) { return [] }
+  if course.plan.limit is some(limit) and limit < sailed.fixes[0].time { return [] }
   gun = sailed.spot_at(course.plan.gun else 0)
 
   var found = List<CloseCall>()
@@ -62,7 +63,7 @@ pub fn offers(course: Course, sailed: Track) -> List<CloseCall> {
       invariant are_offered(found, course, sailed) and are_within(visits, sailed, margin)
 
       if not visits.has(buoy) {
-        visits[buoy] = sailed.visits(buoy, margin, gun)
+        visits[buoy] = sailed.visits(buoy, margin, gun, course.race_end(sailed))
           .map(spot => (spot, sailed.distance(spot, buoy).rounded_up()))
       }
 

@@ -146,3 +146,66 @@ test "a track through a buoy needs review even after the limit, with her times u
       where      12:00:00 at (-80, 0)
     """
 }
+
+const with_margin = twenty_minutes + "\nmargin 10"
+
+test "Tern: a close call counts for a boat that finishes by the limit" {
+  expect printed(with_margin, started + "10:02:00,0,896 " + from_wing + waiting) == """
+    Boat: needs review: too close to call at Windward (mark 1)
+      start      10:00:10
+      finish     10:08:10
+      where      10:02:00 at (0, 896)
+      close      Windward (mark 1) at 10:02:00, 4 m off
+    """
+}
+
+test "Petrel: it doesn't send a late one for review" {
+  petrel = started + """
+    10:08:00,0,896 10:10:00,-570,400 10:12:00,-20,-200 10:14:00,0,-220 10:16:00,20,-200
+    10:20:00,0,-100 10:22:00,0,-20 10:22:20,0,20
+    """
+  expect printed(with_margin, petrel) == """
+    Boat: did not finish: missed the finish line
+      start      10:00:10
+      finish     none
+      where      10:20:00 at (0, -100)
+      close      Windward (mark 1) at 10:08:00, 4 m off
+    """
+}
+
+test "Ruff: there's none after the limit" {
+  ruff = started + """
+    10:20:00,0,800 10:22:00,0,896 10:23:00,-570,400 10:24:00,-20,-200 10:25:00,0,-220
+    10:26:00,20,-200 10:28:00,0,-20 10:28:20,0,20
+    """
+  expect printed(with_margin, ruff) == """
+    Boat: did not finish: missed Windward (mark 1)
+      start      10:00:10
+      finish     none
+      where      10:20:00 at (0, 800)
+    """
+}
+
+test "a visit that the limit cuts short counts where it had come nearest, exactly" {
+  // At the limit she's 6 m to the side of the line's end, and 8 m or a little more short of it.
+  expect printed(with_margin, slow_lap + "10:19:59,86,-12 10:20:03,86,4") == """
+    Boat: needs review: too close to call at the finish line
+      start      10:00:10
+      finish     10:20:00
+      where      10:20:00 at (86, -8)
+      close      the finish line at 10:20:00, 10 m off
+    """
+  expect printed(with_margin, slow_lap + "10:19:59,86,-12 10:20:03,86,3")
+    .starts_with("Boat: did not finish: missed the finish line\n")
+}
+
+test "a track that begins beside the line is only given a start there by the limit" {
+  expect printed(with_margin, "10:20:00,-83,0 10:21:00,-83,50")
+    .starts_with("Boat: did not finish: missed Windward (mark 1)\n  start      10:20:00\n")
+  expect printed(with_margin, "10:20:01,-83,0 10:21:00,-83,50") == """
+    Boat: did not start: missed the start line
+      start      none
+      finish     none
+      where      10:20:01 at (-83, 0)
+    """
+}

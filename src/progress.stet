@@ -43,7 +43,7 @@ fn Score.after(self, attempt: Event) -> Score {
 pub fn likely_calls(course: Course, sailed: Track, crossings: [Crossing]) -> List<Crossing> {
   // `ends` has the index of the best chain so far to each gate.
   var chains = List<Chain>(), ends = List<Size?>.filled(course.gates.size, none)
-  for attempt in attempts(course.plan, events(course.plan, sailed, crossings)) {
+  for attempt in attempts(course.plan, events(course, sailed, crossings)) {
     gate = attempt.gate
     before = best(chains, ends[..gate], chain => may_follow(course, sailed, chain, attempt))
     if before is none and attempt.kind == :call and gate > 1 { continue }
@@ -168,7 +168,8 @@ fn attempts(plan: Plan, all: [Event]) -> List<Event> {
 
 // She stays at a buoy until she's over half as far from it as its nearest neighbor in the course.
 // Both lines go by the start's middle, so that she isn't given a finish as she starts.
-fn events(plan: Plan, sailed: Track, crossings: [Crossing]) -> List<Event> {
+fn events(course: Course, sailed: Track, crossings: [Crossing]) -> List<Event> {
+  plan = course.plan
   var all = crossings.map(crossing => {
     kind: Kind = if crossing.is_given {
       :call
@@ -186,7 +187,12 @@ fn events(plan: Plan, sailed: Track, crossings: [Crossing]) -> List<Event> {
     gates = List.filled_by(plan.marks.size, i => i + 1).filter(gate => plan.point(gate) == here)
     if gates.is_empty() { continue }
     reach = dot(here.to(neighbor), here.to(neighbor)).isqrt() / 2
-    for spot in sailed.visits(here, reach, sailed.spot_at(plan.gun else 0)) {
+    for spot in sailed.visits(
+      here,
+      reach,
+      sailed.spot_at(plan.gun else 0),
+      course.race_end(sailed),
+    ) {
       for gate in gates { all.push(Event { gate, kind: :near, spot }) }
     }
   }

@@ -170,21 +170,21 @@ pub spec fn Track.is_within(self, spot: Spot, point: Point, meters: Int) -> Bool
   x * x + y * y <= (whole * whole) * (meters * meters)
 }
 
-// A visit is an unbroken stretch of the track, from `first` on, within this many meters of the
-// point. Returns where each one first comes nearest to it.
-pub fn Track.visits(self, point: Point, meters: Int, first: Spot) -> List<Spot> {
+// A visit is an unbroken stretch of the track, from `first` to `last`, within this many meters of
+// the point. Returns where each one first comes nearest to it.
+pub fn Track.visits(self, point: Point, meters: Int, first: Spot, last: Spot) -> List<Spot> {
   claim every spot in result { @is_within(spot, point, meters) }
 
   var visits = List<Spot>()
   var least: Distance? = none  // This is none between visits.
-  for index in first.index..@fixes.size {
+  for index in first.index..=last.index {
     invariant every spot in visits { @is_within(spot, point, meters) }
 
     // This rules out most steps without the cost of a Distance.
     (from, to) = @step(index)
     if not point.is_in_box(from.point, to.point, meters) { continue }
 
-    spot = @nearest_on_step(index, point, first, @last_spot())
+    spot = @nearest_on_step(index, point, first, last)
     distance = @distance(spot, point)
     if not distance.is_within(meters) { continue }
     prove @is_within(spot, point, meters)
