@@ -47,6 +47,7 @@ test "Gannet and Skua: the next race neither clears a boat nor counts against he
     Boat: wrong course: missed Windward (mark 1)
       start      10:00:10
       finish     10:08:10
+      limit      10:30:00 at (120, -60)
       where      10:02:00 at (0, 800)
     """
   expect printed(limited, race_at(10) + waiting + race_at(11))
@@ -73,6 +74,7 @@ test "Dunlin: any fraction of a second later isn't" {
     Boat: did not finish: missed the finish line
       start      10:00:10
       finish     none
+      limit      10:20:00 at (0, -1)
       where      10:20:00 at (0, -1)
     """
 }
@@ -87,6 +89,7 @@ test "Coot and Rail: a boat is blamed for the mark that she hadn't reached" {
     Boat: did not finish: missed Leeward (mark 3)
       start      10:00:10
       finish     none
+      limit      10:20:00 at (-300, 100)
       where      10:20:00 at (-300, 100)
     """
   expect printed(twenty_minutes, slow_beat + "10:15:00,-300,680") == """
@@ -107,6 +110,7 @@ test "Grebe: a wrong rounding isn't unwound after the limit" {
     Boat: wrong course: the wrong side of Windward (mark 1), which has to be left to port
       start      10:00:10
       finish     none
+      limit      10:20:00 at (20, 500)
       where      10:06:16 at (5, 914)
     """
 }
@@ -128,8 +132,20 @@ test "a boat that's on the start line at the limit hasn't started" {
     Boat: did not start: missed the start line
       start      none
       finish     none
+      limit      10:20:00 at (5, 0)
       where      10:20:00 at (5, 0)
     """
+}
+
+test "the limit's line has her last point at that time, even where her track begins or ends" {
+  fixes = each(
+    slow_beat + "10:20:00,-100,800 10:20:00,-200,700 10:21:00,-300,600",
+    slow_beat + "10:20:00,-200,700",
+    "10:20:00,-100,800 10:20:00,-200,700 10:21:00,-300,600",
+    "10:20:00,-200,700",
+  )
+  expect printed(twenty_minutes, fixes).lines()[3] == "  limit      10:20:00 at (-200, 700)"
+  expect not printed(twenty_minutes, slow_beat + "10:19:59,-200,700").contains("limit")
 }
 
 test "a track through a buoy needs review even after the limit, with her times up to it" {
@@ -168,6 +184,7 @@ test "Petrel: it doesn't send a late one for review" {
     Boat: did not finish: missed the finish line
       start      10:00:10
       finish     none
+      limit      10:20:00 at (0, -100)
       where      10:20:00 at (0, -100)
       close      Windward (mark 1) at 10:08:00, 4 m off
     """
@@ -182,6 +199,7 @@ test "Ruff: there's none after the limit" {
     Boat: did not finish: missed Windward (mark 1)
       start      10:00:10
       finish     none
+      limit      10:20:00 at (0, 800)
       where      10:20:00 at (0, 800)
     """
 }

@@ -80,6 +80,29 @@ test "a boat that's too close to call gives 1, and a bad margin checks nobody" w
   })
 }
 
+test "a boat that's late gives 1, and a bad limit checks nobody" with scenarios {
+  with_race(() => {
+    expect run_boat("{course_text}\nlimit 10:08:50", "Tern", good) == CommandResult { stdout: tern }
+    expect run_boat("{course_text}\nlimit 10:08:49", "Tern", good) == CommandResult {
+      exit_code: 1,
+      stdout: """
+        Tern: did not finish: missed the finish line
+          start      10:00:00
+          finish     none
+          limit      10:08:49 at (-10, 2)
+          where      10:08:49 at (-10, 2)
+          picture    pictures/Tern.svg
+
+        """,
+    }
+
+    expect run_boat("limit 10:00:00\n{course_text}", "Tern", good) == CommandResult {
+      exit_code: 2,
+      stderr: "rounded: course.txt:1: the `limit` has to be later than the gun\n",
+    }
+  })
+}
+
 test "a bad track is reported, and the other boats are still checked" with scenarios {
   with_race(() => {
     expect run_command("race.txt bad.csv lost.csv tracks/Tern.csv") == CommandResult {

@@ -16,6 +16,7 @@ pub data Report {
   headline: Text,
   start: Text,
   finish: Text,
+  at_limit: Spot?,  // This is only for a boat that's called wrong.
   focus: Focus?,
   close_calls: List<Text>,
   corrections: List<Text>,
@@ -26,6 +27,7 @@ pub fn describe(course: Course, sailed: Track, judgment: Judgment) -> Report {
     headline: "sailed the course",
     start: time_at(sailed, judgment.start),
     finish: time_at(sailed, judgment.finish),
+    at_limit: none,
     focus: none,
     close_calls: judgment.close_calls.map(call => close_call_text(course.plan, sailed, call)),
     corrections: judgment.string.corrections.map(each => correction(course.plan, sailed, each)),
@@ -42,6 +44,9 @@ pub fn describe(course: Course, sailed: Track, judgment: Judgment) -> Report {
     report.headline = headline(course.plan, first, has_finished: judgment.finish is not none)
     position = if first.fault == :extra_circle { first.gate - 1 } else { first.gate }
     report.focus = focus_on(course, position, first.spot)
+
+    end = course.race_end(sailed)
+    if course.plan.limit == sailed.time_at(end) { report.at_limit = end }
   }
 
   report
@@ -54,6 +59,7 @@ fn focus_on(course: Course, position: Int, spot: Spot) -> Focus {
 
 pub fn Report.lines(self, boat: Str, sailed: Track) -> List<Text> {
   var lines: List<Text> = ["{boat}: {@headline}", "  start      {@start}", "  finish     {@finish}"]
+  if @at_limit is some(spot) { lines.push("  limit      {time_and_place(sailed, spot)}") }
   if @focus is some(focus) {
     lines.push("  where      {time_and_place(sailed, focus.spot)}")
   }
