@@ -26,7 +26,9 @@ pub fn draw(
   judgment: Judgment,
   findings: Report,
 ) -> Text {
-  race = race_to_show(sailed, judgment, findings)
+  // Nothing that a wrong boat sails after the limit is shown.
+  end = if judgment.verdict is :wrong(_) { course.race_end(sailed) } else { sailed.last_spot() }
+  race = race_to_show(sailed, end, judgment, findings)
   whole = View.around(course.plan.buoys.map(buoy => place_of(buoy.point)) + race, 1.2)
 
   var overview: Html = "{string(whole, course)}{whole.path(race, track_color, 2)}"
@@ -41,14 +43,14 @@ pub fn draw(
     overview.add(whole.circle(place_at(sailed, focus.spot), 9, "none", mistake_color))
     caption = report.time_and_place(sailed, focus.spot)
     close_ups.push(
-      panel(1, near, course, detail(near, course, sailed, focus.spot, caption, mistake_color))
+      panel(1, near, course, detail(near, course, sailed, end, focus.spot, caption, mistake_color))
     )
   }
 
   for index, call in judgment.close_calls {
     overview.add(whole.circle(place_at(sailed, call.crossing.spot), 9, "none", close_call_color))
     close_ups.push(
-      close_call_panel(close_ups.size + 1, course, sailed, call, findings.close_calls[index])
+      close_call_panel(close_ups.size + 1, course, sailed, end, call, findings.close_calls[index])
     )
   }
 
@@ -124,6 +126,7 @@ fn close_call_panel(
   number: Int,
   course: Course,
   sailed: Track,
+  end: Spot,
   call: CloseCall,
   title: Str,
 ) -> Html {
@@ -144,37 +147,49 @@ fn close_call_panel(
     number,
     view,
     course,
-    "{range}{detail(view, course, sailed, spot, title, close_call_color)}",
+    "{range}{detail(view, course, sailed, end, spot, title, close_call_color)}",
   )
 }
 
-fn detail(view: View, course: Course, sailed: Track, spot: Spot, caption: Str, color: Str) -> Html {
+fn detail(
+  view: View,
+  course: Course,
+  sailed: Track,
+  end: Spot,
+  spot: Spot,
+  caption: Str,
+  color: Str,
+) -> Html {
   top = Place { ..view.center, y: view.center.y + view.meters(242.0) }
   Html.join([
     string(view, course),
-    view.path(visible_part(view, sailed, spot), color, 2),
+    view.path(visible_part(view, sailed, end, spot), color, 2),
     view.circle(place_at(sailed, spot), 9, "none", color),
     view.label(top, caption, color),
   ])
 }
 
 // Returns the track from where it last came into the view before the spot, to where it next leaves.
-// Other laps would only clutter the close-up.
-fn visible_part(view: View, sailed: Track, spot: Spot) -> List<Place> {
+// Other laps would only clutter the close-up. It goes no further than `end`.
+fn visible_part(view: View, sailed: Track, end: Spot, spot: Spot) -> List<Place> {
   fixes = sailed.fixes
   var first = spot.index, last = min(spot.index + 1, fixes.size - 1)
   while first > 0 and view.shows(place_of(fixes[first].point)) { first -= 1 }
   while last < fixes.size - 1 and view.shows(place_of(fixes[last].point)) { last += 1 }
-  fixes[first..=last].map(fix => place_of(fix.point))
+
+  var places = fixes[first..=min(last, end.index)].map(fix => place_of(fix.point))
+  if last > end.index and end.along.part > 0 { places.push(place_at(sailed, end)) }
+  places
 }
 
-// Returns the track from her start to her finish, and on to anything that's pointed out.
-fn race_to_show(sailed: Track, judgment: Judgment, findings: Report) -> List<Place> {
+// Returns the track from her start to her finish or else `end`, and on to anything that's pointed
+// out.
+fn race_to_show(sailed: Track, end: Spot, judgment: Judgment, findings: Report) -> List<Place> {
   var shown = judgment.string.corrections.flat_map(each => [each.made.spot, each.undone.spot])
   shown += judgment.close_calls.map(call => call.crossing.spot)
   if findings.focus is some(focus) { shown.push(focus.spot) }
 
-  var first = judgment.start else track.first_spot, last = judgment.finish else sailed.last_spot()
+  var first = judgment.start else track.first_spot, last = judgment.finish else end
   for spot in shown {
     if spot.is_before(first) { first = spot }
     if last.is_before(spot) { last = spot }

@@ -495,3 +495,42 @@ test "the panels are all on the page, and none covers another" {
     expect places[..index].all(other => (other.0 - x).abs() > size or (other.1 - y).abs() > size)
   }
 }
+
+// Returns where each line of her track ends.
+fn Panel.track_ends(self, color: Str) -> List<Place> {
+  @all("polyline", color).map(line => corners(line).reversed()[0])
+}
+
+test "a wrong boat's track ends at the limit in every panel, and the rest doesn't widen the view" {
+  // At the limit she has cut inside Windward, and is a quarter of the way to her next point.
+  plan = Plan { ..club_triangle(), margin: 10, limit: 135 }
+  raced: Points = [(0, -5), (0, 25), (2, 896), (-12, 890)]
+  picture = picture_of(plan, raced + [(-5000, 7000)] + wigeon)
+  expect picture.svg == picture_of(plan, raced).svg
+
+  [mistake, call] = picture.close_ups else panic("two close-ups")
+  panels = [(picture.overview, track_color), (mistake, mistake_color), (call, close_call_color)]
+  for (panel, color) in panels {
+    [end] = panel.track_ends(color) else panic("one line")
+    expect panel.is_at(end, Place { x: -1.5, y: 894.5 })
+  }
+}
+
+test "a track that begins after the limit shows only its first point" {
+  laid = Course(Plan { ..club_triangle(), limit: 59 })
+  fixes = track_through(wigeon).fixes
+  [whole, first] = [fixes[1..], fixes[1..2]].map(part => {
+    sailed = Track { fixes: copy part }
+    judgment = verdict.judge(laid, sailed)
+    draw("Tern", laid, sailed, judgment, report.describe(laid, sailed, judgment))
+  }) else panic("there are two")
+
+  expect whole == first
+}
+
+test "a boat that goes through a buoy after the limit is still shown doing so" {
+  plan = Plan { ..triangle(), limit: 90 }
+  points = start + top_to_port + [(-600, 400)] + bottom
+  expect check_close_up(plan, points).contains("through -600,400")
+  expect are_rings_on_track(plan, points)
+}
