@@ -3,6 +3,7 @@
 import ./clearing { slow_fewest }
 import ./close_call
 import ./course { Buoy, Course, Line, Manner, Margin, Mark, Plan }
+import ./fields { format_time }
 import ./gate { Gate, Side }
 import ./geometry { Point }
 import ./helpers { Points, at, mark, plan_with, track_through, visits_to }
@@ -470,4 +471,89 @@ test "a margin works at the edges of the map" (race: Race, cells: Cells) {
   }
 
   expect_same_with_fixes(laid, points, [0])
+}
+
+// A race with a limit, which may be at a fix, between two, or after the last.
+data Limited { race: Race, leeway: Leeway?, skipped: Skipped, minute: u8, second: Second? }
+
+fn Limited.track(self) -> Track { track_through(@race.cutting(@skipped)) }
+
+fn Limited.limit(self) -> Int {
+  time = 60 * (Int(@minute) % @track().fixes.size) + (@second else 0)
+  if @race.gun is some(gun) { max(time, Int(gun) + 1) } else { time }
+}
+
+fn Limited.without_limit(self) -> Course {
+  Course(Plan { ..@race.plan(), margin: @leeway.map(leeway => leeway.meters) })
+}
+
+fn Limited.course(self) -> Course { Course(Plan { ..@without_limit().plan, limit: @limit() }) }
+
+// Returns the track that she'd have if her tracker were turned off at the limit.
+fn Limited.cut_track(self) -> Track {
+  (all, limit) = (@track().fixes, @limit())
+  var fixes = all.filter(fix => fix.time <= limit)
+  from = fixes[fixes.size - 1]
+  if all.get(fixes.size) is some(to) and from.time < limit {
+    x = from.point.x + (to.point.x - from.point.x) / 60 * (limit - from.time)
+    y = from.point.y + (to.point.y - from.point.y) / 60 * (limit - from.time)
+    fixes.push(Fix { time: limit, point: at(x, y) })
+  }
+
+  Track { fixes }
+}
+
+test "with a limit, she gets the result of a track that ends there" (limited: Limited) {
+  laid = limited.course() catch _ { return }
+  (sailed, cut) = (limited.track(), limited.cut_track())
+  is_review = verdict.judge(laid, sailed).verdict is :review(_)
+  expect is_review
+    == laid.plan.buoys.any(buoy => visits(limited.race.cutting(limited.skipped), buoy.point))
+
+  // A boat that goes through a buoy gets no close calls, and that's the place that's pointed out.
+  plan = limited.without_limit().plan
+  open = Course(if is_review { Plan { ..plan, margin: none } } else { plan })
+  var expected = printed(open, cut)
+  if is_review {
+    expect printed(laid, sailed)[1..3] == expected[1..3]
+    expect printed(laid, sailed)[0] == printed(open, sailed)[0]
+    expect printed(laid, sailed)[3] == printed(open, sailed)[3]
+    return
+  }
+
+  Fix { time, point } = cut.fixes[cut.fixes.size - 1]
+  if verdict.judge(open, cut).verdict is :wrong(_) and time == limited.limit() {
+    expected.insert(3, "  limit      {format_time(time)} at ({point.x}, {point.y})")
+  }
+
+  expect printed(laid, sailed) == expected
+}
+
+test "nothing that a wrong boat sails after the limit is in her picture" (limited: Limited) {
+  laid = limited.course() catch _ { return }
+  if verdict.judge(laid, limited.track()).verdict is not :wrong(_) { return }
+
+  // This has the same step at the limit, so that both are drawn with the same rounding.
+  shorter = Track { fixes: limited.track().fixes.filter(fix => fix.time < limited.limit() + 60) }
+  expect drawn(laid, limited.track()) == drawn(laid, shorter)
+}
+
+test "a limit changes nothing for a cleared boat that finishes by it" (race: Race, spare: u8) {
+  open = Course(race.plan()) catch _ { return }
+  sailed = track_through(race.points())
+  judgment = verdict.judge(open, sailed)
+  if judgment.verdict is not :sailed { return }
+
+  finish = sailed.time_at(judgment.finish else panic("she's cleared"))
+  laid = Course(Plan { ..race.plan(), limit: finish + 1 + Int(spare) })
+  expect printed(laid, sailed) == printed(open, sailed)
+  expect drawn(laid, sailed) == drawn(open, sailed)
+}
+
+test "adding points changes nothing that is printed with a limit either" (
+  limited: Limited,
+  added: List<Second>,
+) {
+  laid = limited.course() catch _ { return }
+  expect_same_with_fixes(laid, limited.race.cutting(limited.skipped), added)
 }
