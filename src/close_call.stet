@@ -8,13 +8,15 @@ import ./track { Spot, Track }
 // line if there's no buoy.
 pub data CloseCall { crossing: Crossing, buoy: Point?, meters: Int }
 
-// She's within the margin of the gate's buoy or its other end, or over the start line at the gun.
+// She's within the margin of the gate's buoy or its other end, or over the start line at the gun,
+// and the limit hasn't passed.
 pub spec fn is_close(crossing: Crossing, course: Course, sailed: Track) -> Bool {
   margin = course.plan.margin else return false
   drawn = course.gates.get(crossing.gate) else return false
   spot = crossing.spot
   crossing.is_given
     and spot.index < sailed.fixes.size
+    and course.is_in_time(sailed, spot)
     and (sailed.is_within(spot, drawn.buoy, margin)
       or (drawn.far_end() is some(end) and sailed.is_within(spot, end, margin))
       or (crossing.gate == 0
@@ -35,9 +37,16 @@ pub spec fn are_offered(calls: [CloseCall], course: Course, sailed: Track) -> Bo
   }
 }
 
-spec fn are_within(visits: Map<Point, List<(Spot, Int)>>, sailed: Track, margin: Int) -> Bool {
+spec fn are_within(
+  visits: Map<Point, List<(Spot, Int)>>,
+  course: Course,
+  sailed: Track,
+  margin: Int,
+) -> Bool {
   every buoy, found in visits {
-    every visit in found { sailed.is_within(visit.0, buoy, margin) }
+    every visit in found {
+      sailed.is_within(visit.0, buoy, margin) and course.is_in_time(sailed, visit.0)
+    }
   }
 }
 
@@ -57,10 +66,10 @@ pub fn offers(course: Course, sailed: Track) -> List<CloseCall> {
   // A course of many laps has few buoys.
   var visits = Map<Point, List<(Spot, Int)>>()
   for position, drawn in course.gates {
-    invariant are_offered(found, course, sailed) and are_within(visits, sailed, margin)
+    invariant are_offered(found, course, sailed) and are_within(visits, course, sailed, margin)
 
     for buoy in [some(drawn.buoy), drawn.far_end()].filter_map(end => end) {
-      invariant are_offered(found, course, sailed) and are_within(visits, sailed, margin)
+      invariant are_offered(found, course, sailed) and are_within(visits, course, sailed, margin)
 
       if not visits.has(buoy) {
         visits[buoy] = sailed.visits(buoy, margin, gun, course.race_end(sailed))

@@ -236,6 +236,11 @@ fn Line.gate(self, shape: Shape, leg_end: Point) -> Gate {
 // Crossings before the gun don't count.
 pub fn Course.is_racing(self, time: Time) -> Bool { time >= (@plan.gun else 0) }
 
+// She gets to the spot no later than any limit, by any fraction of a second.
+pub spec fn Course.is_in_time(self, sailed: Track, spot: Spot) -> Bool {
+  if @plan.limit is some(limit) { sailed.is_by(limit, spot) } else { true }
+}
+
 // Returns the last spot that she's judged on. Nothing may depend on her track beyond it, other than
 // her going through a buoy.
 pub fn Course.race_end(self, sailed: Track) -> Spot {

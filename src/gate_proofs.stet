@@ -314,6 +314,39 @@ pub spec fn Addition.is_fair_to(self, gun: Int) -> Bool {
   gun <= from or to < gun or (@fix.time - from) * @along().whole == (to - from) * @along().part
 }
 
+// The same goes for the limit, which is during a step that begins at it, and not one that ends so.
+pub spec fn Addition.is_fair_to_limit(self, limit: Int) -> Bool {
+  if not (0 <= @index < @sailed.fixes.size - 1) { return false }
+  (from, to) = (@sailed.fixes[@index].time, @sailed.fixes[@index + 1].time)
+  limit < from or to <= limit or (@fix.time - from) * @along().whole == (to - from) * @along().part
+}
+
+pub proof fn side_of_limit_is_kept(
+  addition: Addition,
+  limit: Int,
+  before: Crossing,
+  after: Crossing,
+) {
+  require addition.is_along_track(), addition.is_fair_to_limit(limit), addition.keeps(before, after)
+  claim addition.sailed.is_by(limit, before.spot) == addition.longer.is_by(limit, after.spot)
+
+  if before.spot.index == addition.index {
+    (from, to) = addition.sailed.step(addition.index)
+    prove from.time <= addition.fix.time <= to.time
+    if from.time <= limit < to.time {
+      same_time(
+        from.time,
+        addition.fix.time,
+        to.time,
+        limit,
+        before.spot.along,
+        after.spot.along,
+        addition.along(),
+      )
+    }
+  }
+}
+
 pub proof fn side_of_gun_is_kept(addition: Addition, gun: Int, before: Crossing, after: Crossing) {
   require addition.is_along_track(), addition.is_fair_to(gun), addition.keeps(before, after)
   claim addition.sailed.is_from(gun, before.spot) == addition.longer.is_from(gun, after.spot)
@@ -349,8 +382,8 @@ proof fn same_time(
   spec since_gun = (to - from) * whole.part - (gun - from) * whole.whole
   spec in_first = (added - from) * piece.part - (gun - from) * piece.whole
   spec in_second = (to - added) * piece.part - (gun - added) * piece.whole
-  claim if is_in_first_piece(whole, piece, cut) { (since_gun < 0) == (in_first < 0) }
-  claim if is_in_second_piece(whole, piece, cut) { (since_gun < 0) == (in_second < 0) }
+  claim if is_in_first_piece(whole, piece, cut) { since_gun.sign() == in_first.sign() }
+  claim if is_in_second_piece(whole, piece, cut) { since_gun.sign() == in_second.sign() }
 
   if is_in_first_piece(whole, piece, cut) {
     same_order(since_gun, 0, in_first, 0, cut.whole * whole.whole, cut.whole * piece.whole)

@@ -42,9 +42,21 @@ pub spec fn Track.is_from(self, time: Int, spot: Spot) -> Bool {
   (to.time - from.time) * spot.along.part >= (time - from.time) * spot.along.whole
 }
 
+// She gets to the spot exactly at this time, or before it. Leaving where she then is takes longer,
+// unless her next fix has that time too.
+pub spec fn Track.is_by(self, time: Int, spot: Spot) -> Bool {
+  if spot.index >= @fixes.size { return false }
+  (from, to) = @step(spot.index)
+  lateness = (to.time - from.time) * spot.along.part - (time - from.time) * spot.along.whole
+  to.time <= time or lateness < 0 or (lateness == 0 and not spot.is_leaving)
+}
+
 // Returns when the boat was at this spot, rounded down to seconds.
 pub fn Track.time_at(self, spot: Spot) -> Time {
   claim every time: Time { (result >= time) == @is_from(time, spot) }
+  claim every time: Time {
+    if @is_by(time, spot) { result <= time }
+  }
 
   (from, to) = @step(spot.index)
   spot.along.between(from.time, to.time)
@@ -76,6 +88,10 @@ pub fn Track.fix_at(self, spot: Spot) -> Fix {
 
 // Returns where the boat first was at this time, or the track's end that is nearest to it.
 pub fn Track.spot_at(self, time: Time) -> Spot {
+  claim every later: Time {
+    if max(time, @fixes[0].time) <= later { @is_by(later, result) }
+  }
+
   next = @fixes.find_where(fix => fix.time >= time) else return @last_spot()
   if next == 0 { return first_spot }
   (from, to) = @step(next - 1)
@@ -84,7 +100,22 @@ pub fn Track.spot_at(self, time: Time) -> Spot {
 
 // Returns where the boat last was at this time, or the track's end that is nearest to it.
 pub fn Track.last_spot_at(self, time: Time) -> Spot {
+  claim if time < @fixes[0].time { result == first_spot }
+  claim every spot: Spot {
+    if @fixes[0].time <= time and spot.index < @fixes.size and not result.is_before(spot) {
+      @is_by(time, spot)
+    }
+  }
+
+  claim every spot: Spot {
+    if spot.index < @fixes.size - 1 and @is_by(time, spot) { not result.is_before(spot) }
+  }
+
   next = @fixes.partition_point(fix => fix.time <= time)
+  prove every i in 0..@fixes.size { (@fixes[i].time <= time) == (i < next) } by {
+    if i < next { fixes_go_forward(self, i, next - 1) } else { fixes_go_forward(self, next, i) }
+  }
+
   if next == @fixes.size { return @last_spot() }
   if next == 0 { return first_spot }
   (from, to) = @step(next - 1)
@@ -127,6 +158,8 @@ pub fn Track.nearest(self, point: Point, first: Spot, last: Spot) -> Spot {
 }
 
 fn Track.nearest_on_step(self, index: Size, point: Point, first: Spot, last: Spot) -> Spot {
+  claim result == first or not last.is_before(result)
+
   (from, to) = @step(index)
   spot = Spot { index, along: point.nearest_along(from.point, to.point) }
   if spot.is_before(first) { first } else if last.is_before(spot) { last } else { spot }
@@ -174,11 +207,13 @@ pub spec fn Track.is_within(self, spot: Spot, point: Point, meters: Int) -> Bool
 // the point. Returns where each one first comes nearest to it.
 pub fn Track.visits(self, point: Point, meters: Int, first: Spot, last: Spot) -> List<Spot> {
   claim every spot in result { @is_within(spot, point, meters) }
+  claim every spot in result { spot == first or not last.is_before(spot) }
 
   var visits = List<Spot>()
   var least: Distance? = none  // This is none between visits.
   for index in first.index..=last.index {
     invariant every spot in visits { @is_within(spot, point, meters) }
+    invariant every spot in visits { spot == first or not last.is_before(spot) }
 
     // This rules out most steps without the cost of a Distance.
     (from, to) = @step(index)

@@ -36,9 +36,11 @@ pub data Judgment {
   counted: ProofOnly<Counted?>,
 }
 
-// The track makes this crossing, at the gun or after it.
+// The track makes this crossing, at the gun or after it, and by the limit.
 pub spec fn is_in_race(crossing: Crossing, course: Course, sailed: Track) -> Bool {
-  crossing.is_made(course.gates, sailed) and sailed.is_from(course.plan.gun else 0, crossing.spot)
+  crossing.is_made(course.gates, sailed)
+    and sailed.is_from(course.plan.gun else 0, crossing.spot)
+    and course.is_in_time(sailed, crossing.spot)
 }
 
 // These are all of the crossings that the boat made in the race, each once and in order.
@@ -58,6 +60,12 @@ pub fn judge(course: Course, sailed: Track) -> Judgment {
 
   claim if result.verdict is :sailed {
     taut.crossed_in_order(0, result.racing) >= course.gates.size
+  }
+
+  // Nothing after the limit counts, whether it's her own crossing or a close call.
+  claim every crossing in result.credited { course.is_in_time(sailed, crossing.spot) }
+  claim if result.finish is some(spot) and course.plan.limit is some(limit) {
+    sailed.is_by(limit, spot) and sailed.time_at(spot) <= limit
   }
 
   // Close calls only add to her own crossings, and only if she'd otherwise be called wrong.
@@ -169,10 +177,27 @@ fn split_at_gun(course: Course, sailed: Track) -> (List<Crossing>, List<Crossing
     }
   }
 
-  var racing = early.split_off(gun)
-  end = course.race_end(sailed)
-  racing.truncate(racing.partition_point(crossing => not end.is_before(crossing.spot)))
+  racing = until_limit(course, sailed, early.split_off(gun))
   (early, racing)
+}
+
+fn until_limit(course: Course, sailed: Track, crossings: [Crossing]) -> List<Crossing> {
+  proved require gate.are_in_order(crossings)
+  proved require every crossing in crossings { crossing.is_made(course.gates, sailed) }
+  claim gate.are_in_order(result)
+  claim every crossing: Crossing {
+    result.has(crossing) == (crossings.has(crossing) and course.is_in_time(sailed, crossing.spot))
+  }
+
+  end = course.race_end(sailed)
+  prove every crossing in crossings {
+    course.is_in_time(sailed, crossing.spot) == not end.is_before(crossing.spot)
+  } by {
+    gate.crossing_is_under_way(course.gates, sailed, crossing)
+  }
+
+  proof gate.filter_keeps_order(crossings, 0, crossing => not end.is_before(crossing.spot))
+  crossings.filter(crossing => not end.is_before(crossing.spot))
 }
 
 fn first_touch(buoys: [Buoy], sailed: Track) -> Touch? {

@@ -73,6 +73,7 @@ proof fn detour_keeps_the_blame(gate_count: Int, detour: Detour) {
 // order, and doesn't change whether she's cleared or sent for review.
 pub proof fn added_fix_keeps_the_verdict(course: Course, addition: Addition) {
   require addition.is_along_track(), addition.is_fair_to(course.plan.gun else 0)
+  require if course.plan.limit is some(limit) { addition.is_fair_to_limit(limit) }
 
   require judge(course, addition.sailed) returns _, judge(course, addition.longer) returns _
 
@@ -95,6 +96,7 @@ pub proof fn added_fix_keeps_the_verdict(course: Course, addition: Addition) {
 
 proof fn records_match(course: Course, addition: Addition, before: [Crossing], after: [Crossing]) {
   require addition.is_along_track(), addition.is_fair_to(course.plan.gun else 0)
+  require if course.plan.limit is some(limit) { addition.is_fair_to_limit(limit) }
   require is_record_of(before, course, addition.sailed),
     is_record_of(after, course, addition.longer)
   claim before.size == after.size
@@ -109,6 +111,16 @@ proof fn records_match(course: Course, addition: Addition, before: [Crossing], a
     }
   } by {
     gate.side_of_gun_is_kept(addition, course.plan.gun else 0, was, now)
+  }
+
+  prove every was: Crossing {
+    every now: Crossing {
+      if addition.keeps(was, now) {
+        course.is_in_time(addition.sailed, was.spot) == course.is_in_time(addition.longer, now.spot)
+      }
+    }
+  } by {
+    if course.plan.limit is some(limit) { gate.side_of_limit_is_kept(addition, limit, was, now) }
   }
 
   prove every was in before {
