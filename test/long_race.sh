@@ -84,3 +84,28 @@ Wrong: wrong course: missed NW (mark 94)
   where      259:27:40 at (10, 9960)
   picture    pictures/Wrong.svg
 END
+
+# A limit stops one boat just short of the line after 18 laps. The other is just past it, with 36
+# close calls behind her, and is given that crossing as she would be if she had retired.
+echo "limit 200:00:00" >> course.txt
+
+code=0
+"$PROGRAM" course.txt Wide.csv Short.csv > results.txt || code=$?
+[ "$code" = 1 ] || { echo "expected exit code 1, but got $code"; exit 1; }
+calls=$(grep -c '^  close .*, 10 m off$' results.txt)
+[ "$calls" = 36 ] || { echo "expected 36 close calls, but got $calls"; exit 1; }
+grep -v '^  close ' results.txt > rest.txt
+diff - rest.txt <<'END'
+Wide: did not finish: missed NE (mark 73)
+  start      00:00:10
+  finish     none
+  limit      200:00:00 at (10000, 4990)
+  where      200:00:00 at (10000, 4990)
+  picture    pictures/Wide.svg
+Short: wrong course: missed NE (mark 73)
+  start      00:00:10
+  finish     199:48:10
+  limit      200:00:00 at (10000, 5710)
+  where      199:48:10 at (10000, 5000)
+  picture    pictures/Short.svg
+END
