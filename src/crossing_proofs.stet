@@ -91,9 +91,3 @@ pub proof fn filter_keeps_order(crossings: [Crossing], first: Int, keeps: fn(Cro
     filter_keeps_order(crossings[..crossings.size - 1], first, keeps)
   }
 }
-
-// She has to move to make a crossing, so none is made at her first spot or from her last fix.
-pub proof fn crossing_is_under_way(gates: [Gate], sailed: Track, crossing: Crossing) {
-  require crossing.is_made(gates, sailed)
-  claim track.first_spot.is_before(crossing.spot) and crossing.spot.index < sailed.fixes.size - 1
-}

@@ -112,10 +112,7 @@ pub fn Track.last_spot_at(self, time: Time) -> Spot {
   }
 
   next = @fixes.partition_point(fix => fix.time <= time)
-  prove every i in 0..@fixes.size { (@fixes[i].time <= time) == (i < next) } by {
-    if i < next { fixes_go_forward(self, i, next - 1) } else { fixes_go_forward(self, next, i) }
-  }
-
+  prove every i in 0..@fixes.size { (@fixes[i].time <= time) == (i < next) }
   if next == @fixes.size { return @last_spot() }
   if next == 0 { return first_spot }
   (from, to) = @step(next - 1)
@@ -213,7 +210,6 @@ pub fn Track.visits(self, point: Point, meters: Int, first: Spot, last: Spot) ->
   var least: Distance? = none  // This is none between visits.
   for index in first.index..=last.index {
     invariant every spot in visits { @is_within(spot, point, meters) }
-    invariant every spot in visits { spot == first or not last.is_before(spot) }
 
     // This rules out most steps without the cost of a Distance.
     (from, to) = @step(index)

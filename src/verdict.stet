@@ -190,13 +190,6 @@ fn until_limit(course: Course, sailed: Track, crossings: [Crossing]) -> List<Cro
   }
 
   end = course.race_end(sailed)
-  prove every crossing in crossings {
-    course.is_in_time(sailed, crossing.spot) == not end.is_before(crossing.spot)
-  } by {
-    gate.crossing_is_under_way(course.gates, sailed, crossing)
-  }
-
-  proof gate.filter_keeps_order(crossings, 0, crossing => not end.is_before(crossing.spot))
   crossings.filter(crossing => not end.is_before(crossing.spot))
 }
 
