@@ -49,3 +49,46 @@ README.md or NOTES.md allows each of these. I saw them all, and they could hurt 
 9. **A boat that goes around the leeward mark on her first beat, and is a lap short, is blamed for mark 1,** which she rounded.
 
 Also, a track that's refused leaves her picture from an earlier run in place.
+
+## 2027-01-09, of f9ef0e2
+Three more bugs, none of them like the three above. Each blames a boat that's rightly not cleared for a mark or line that she got right, or that was a close call. I found no boat wrongly cleared, no boat that sailed the course called wrong, and no panic.
+
+What I tried, all on the built program:
+- About 220,000 races, mostly on courses that the last review doesn't list: `pass` marks taken up to 400 m off, a rock that's passed going out and coming back, starboard roundings, a figure of eight, a line's end as a mark, a separate finish line, and one mark or none. Boats made a mistake, had close calls, jumped the gun, retired, sailed home, or sailed a lap too few or too many.
+- 20,000 of those on the program from before the limit, f54c9dc. Every result and picture was the same, as the ticket asks.
+- Races of 30 to 300 laps with a margin. The slowest took about a second with 100 laps, and 11 seconds with 300.
+- CSV with doubled or empty headings, ragged or blank rows and bare CRs, names that aren't UTF-8, and bad `--pictures` folders. Each was judged or refused with a reason. I read one close-up from its SVG, but saw no picture drawn.
+
+Every course below has `buoy Pin -80 0`, `buoy Committee 80 0`, `gun 10:00:00` and `start Pin Committee`. **Out and back** adds `buoy Rock 0 500`, `buoy Windward 0 1500`, `pass Rock port`, `round Windward port` and `finish Pin Committee`.
+
+### Bugs
+**4. A boat that gives a `pass` mark a wide berth, and cuts the next mark, is blamed for the first, or gets `did not start`.** Out and back. She starts properly, leaves Rock 400 m to port, turns 30 m short of Windward, and runs to the finish:
+
+    10:00:00,20,-20 10:00:20,20,20 10:04:00,400,500 10:11:00,0,1470 10:21:20,40,-20
+
+- Right: `wrong course: missed Windward (mark 2)`, with `where      10:11:00 at (0, 1470)`, as it prints with 200 in place of 400. README.md says that a `pass` mark may be left "at any distance", and that a mark that was passed properly is never blamed, apart from two limits that don't fit her. The rule for sailing by does ask her to come near Rock, but no limit warns of this, and any owner would call the answer wrong.
+- It printed `wrong course: passed Rock (mark 1), but undid that by going back the same way` and `where      10:17:43 at (26, 500)`. Windward isn't mentioned.
+- If she then sails home, by `10:22:00,120,-40 10:30:00,900,700`, it prints `did not start: missed the start line`, with no start or finish. Its `where` is `10:00:10 at (20, 0)`, which is where she crossed that line properly.
+
+**5. A boat that's wide on the wrong side of a `pass` mark is shown passing it properly, or is blamed for the mark that she rounded.** Out and back. She leaves Rock 400 m to starboard, rounds Windward and finishes:
+
+    10:00:00,20,-20 10:00:20,20,20 10:04:00,-400,500 10:11:00,30,1530 10:11:30,-30,1530 10:21:20,-40,-20
+
+- Right: `the wrong side of Rock (mark 1)`, with start 10:00:10, finish 10:21:12 and a place on her way out, since SPEC.md asks for the first place where she went wrong. With -200 in place of -400, it prints that in all three cases below.
+- It printed those words, but `where      10:18:01 at (-37, 500)`, on her way back. So the close-up shows her leaving Rock to port, under a heading that says she had to. NOTES.md's "nearest to it, up to her finish" allows that place, but the picture argues against the verdict.
+- If she then sails home over the line, by `10:22:00,20,-20 10:22:20,20,20 10:30:00,900,700`, it prints `did not finish: missed Windward (mark 2)`, `start      10:22:10` and no finish.
+- With `margin 10`, and `10:18:00,-8,500` before her last point, it prints `wrong course: missed Windward (mark 2)` and `close      Rock (mark 1) at 10:18:00, 8 m off`.
+
+**6. A boat that's over the line at the gun is given a start in mid-race, and blamed for a close call, if the pin is also a mark.** Add `buoy Windward 0 900`, `round Windward port`, `round Pin port`, `round Windward port`, `finish Pin Committee` and `margin 10`. She's 30 m over at the gun, never goes back, and is 4 m off each of the first two marks:
+
+    09:59:30,20,-20 10:00:00,20,30 10:06:00,0,896 10:12:00,-80,4 10:18:00,30,930 10:18:30,-30,930 10:24:00,20,-20
+
+- Right: `did not start: over the line before the gun`. README.md says that her first mistake that isn't a close call is blamed, and that a boat with one real mistake gets the words of a twin that passed properly. It prints that without the margin, or if she rounds either mark properly.
+- It printed `wrong course: missed Windward (mark 1)`, `start      10:12:00` and `close      the start line at 10:12:00, 4 m off`. Nothing says that she was early, or that Windward was a close call.
+
+### For the owner to decide
+README.md or NOTES.md allows each of these too, and I saw them all.
+
+10. **A boat that sails a lap too many can get `missed the finish line`, with a finish time right under it.** That happens on the example course if she goes outside the line after her first lap, and through it after her second. Nothing mentions the extra lap.
+11. **A boat that's early can lose `over the line before the gun` on her way home.** If she sails a one-way course, comes back through its finish, and goes within the margin of the committee boat, she's given a start there and has `missed` mark 1.
+12. **The way home can unwind a mistake.** A boat that rounds Windward the wrong way, finishes, and goes home around its north side has `missed` it, with a `corrected` line. After an extra circle, the blame can move to the next mark, which she rounded.
