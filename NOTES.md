@@ -1,16 +1,16 @@
 # Notes
 
 ## Open questions
-- **Should a track that goes exactly through a buoy after the limit be sent for review?** It is, by rule 5 and SPEC.md, which the ticket for the limit doesn't change. So a boat that finished in time, or whose track begins after the limit, can still need review for her way home or her next race.
+None.
 
 ## Rules that must always hold
 1. No boat is cleared unless she started, passed every mark in order on its required side, and finished, all by any limit. So none is cleared by anything that she sails after it.
 2. A boat that sailed the course is never called wrong. She's judged on all of her track from the gun to the limit, or from its beginning if there's no gun and to its end if there's no limit. So her way to the start counts, and any forward crossing of the start line can be her start, even in going back over a downwind finish. The exceptions are two limits in README.md: a `round` mark that lets the shortest way go backward over a line, and the rounding of a line's middle.
 3. A wrong rounding that is fully unwound, by any limit, leaves no trace in the verdict, also for a boat that goes wrong later. How near she came to a mark may decide the blame or give her a close call, and crossing a line on the way may be a start or a finish, but the rounding itself counts for nothing. The one exception is where she crosses a ray three times, counting a close call as one: there the detour may move the blame, its words or its place, but never who is cleared.
 4. Adding points along the same track never changes the result, close calls included.
-5. A track that passes exactly through a buoy is sent for human review. Any other is sent, as too close to call, just if she'd otherwise be called wrong and close calls would clear her.
+5. A track that passes exactly through a buoy is sent for human review, even if that's after the limit. Any other is sent, as too close to call, just if she'd otherwise be called wrong and close calls would clear her.
 6. The rules for laps and for sailing by never change which boats are cleared or sent for review, or what's printed for a cleared boat.
-7. The rule for laps never blames a mark that a boat passed properly in its turn and didn't undo, whatever the shape of the course.
+7. The rule for laps never blames a mark that a boat passed properly in its turn and didn't undo, whatever the shape of the course. The exceptions are two limits for a boat that's a lap short: one that goes around the next buoy on a wide tack, under Laps below, and with a margin, one that goes close by a buoy out of its turn, in README.md.
 8. On a course that's accepted, the shortest proper way past the `pass` marks never takes a boat backward over the start or finish line, at whatever angle the lines lie. The same two limits as in rule 2 are the exceptions.
 9. A margin never clears a boat. Without one, and for a boat that's cleared or goes exactly through a buoy, close calls change nothing that's printed or drawn.
 10. A boat's start, marks, finish, close calls, corrections and blame are those that she'd have if her track ended at the limit, exactly where she then was. Rules 5 and 9 come first if she goes through a buoy later.
