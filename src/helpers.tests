@@ -4,6 +4,7 @@ import ./gate { Side }
 import ./geometry { Point }
 import ./report
 import ./track { Fix, Track }
+import ./track_file
 import ./verdict
 
 pub fn at(x: Int, y: Int) -> Point { Point { x, y } }
@@ -80,3 +81,26 @@ pub fn visits_to(mark: Mark) -> (Points, Points) {
   both = (visit + circle + circle.reversed()).map(((x, y)) => (buoy.x + x, buoy.y + y))
   (copy both[..visit.size], both)
 }
+
+// Returns what's printed for a track whose rows have spaces between them.
+pub fn result_for(course_text: Str, rows: Str) -> Text {
+  laid = course_file.parse(course_text)
+  sailed = track_file.parse("time,x,y\n" + rows.words().list().join("\n"))
+  report.describe(laid, sailed, verdict.judge(laid, sailed)).lines("Boat", sailed).join("\n")
+}
+
+// The club's buoys, with a start at ten.
+pub const club = """
+  buoy Pin -80 0
+  buoy Committee 80 0
+  buoy Windward 0 900
+  buoy Wing -550 400
+  buoy Leeward 0 -200
+  gun 10:00:00
+  start Pin Committee
+
+  """
+
+pub const club_lap = "round Windward port\nround Wing port\nround Leeward port\n"
+pub const club_finish = "finish Pin Committee\n"
+pub const two_club_laps = club + club_lap + club_lap + club_finish
