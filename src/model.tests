@@ -845,3 +845,61 @@ test "so she's blamed as her twin is after unwinding a wrong rounding outside th
   if found.verdict is :review(_) or expected.verdict is :review(_) { return }
   expect found.verdict == expected.verdict
 }
+
+// How far a boat gets along one straight part of her track.
+type Tenths = Int where 1 <= it <= 9
+
+// Where the finish line crosses the course, in hundreds of meters north of the start.
+type Level = Int where 0 <= it <= 8
+
+test "a boat with no mistake only has a finish if she stops soon after crossing the line" (
+  race: ClubRace,
+  level: Level,
+  mark_number: u8,
+  is_past_tack: Bool,
+  tenths: Tenths,
+) {
+  marks = race.marks()
+  y = 100 * level + 30
+  ends = (Buoy { name: "Flag", point: at(-250, y) }, Buoy { name: "Launch", point: at(250, y) })
+  laid = Course(Plan { ..plan_with(marks), finish: Line { ends } }) catch _ { return }
+
+  next = Int(mark_number) % marks.size
+  var points: Points = [(10 * race.start, -5), (10 * race.start, 5)]
+  for index in 0..next { points += race.leg(index) }
+  began = points.size
+  if is_past_tack { points += race.leg(next)[..1] }
+  points.push(
+    part_way(points[points.size - 1], race.leg(next)[if is_past_tack { 1 } else { 0 }], tenths)
+  )
+
+  sailed = track_through(points)
+  judgment = verdict.judge(laid, sailed)
+
+  // A first tack around the leeward mark can look like a lap. See Laps in NOTES.md.
+  first_beat = track_through(points[..2] + race.leg(0)[..2])
+  has_tacked_around = gate.crossings([laid.gates[2]], first_beat).any(each => each.is_forward)
+  if next > 0 and has_tacked_around and judgment.sailed_on is not none { return }
+  expect judgment.verdict == :wrong(next + 1)
+
+  // She's nearest to the mark where she stops.
+  buoy = marks[next].buoy.point
+  heading = (y - marks[marks.size - 1].buoy.point.y).sign()
+  var finish: Int? = none
+  for index in began - 1..points.size - 1 {
+    ((x, from_y), (to_x, to_y)) = (points[index], points[index + 1])
+    if not (heading * (from_y - y) < 0 <= heading * (to_y - y)) { continue }
+    on_line = F64(x) + F64(to_x - x) * F64(y - from_y) / F64(to_y - from_y)
+    to_go = (on_line - F64(buoy.x)).hypot(F64(y - buoy.y))
+    (last_x, last_y) = points[points.size - 1]
+    left = F64(last_x - buoy.x).hypot(F64(last_y - buoy.y))
+    is_on_her_way = heading * (buoy.y - y) > 0 and left <= 0.75 * to_go
+    if on_line.abs() <= 250.0 and not is_on_her_way { finish = index }
+  }
+
+  expect judgment.finish.map(spot => Int(spot.index)) == finish
+}
+
+fn part_way(from: (Int, Int), to: (Int, Int), tenths: Int) -> (Int, Int) {
+  (from.0 + (to.0 - from.0) * tenths / 10, from.1 + (to.1 - from.1) * tenths / 10)
+}
