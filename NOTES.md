@@ -1,7 +1,7 @@
 # Notes
 
 ## Open questions
-None.
+- **Should a boat that goes exactly through a buoy get her times by the same rules as a wrong boat?** She doesn't, as the owner asked that nothing printed for her change. So she can be shown a finish from her way up a later lap. The last line under Starting and finishing lists what she goes without.
 
 ## Rules that must always hold
 1. No boat is cleared unless she started, passed every mark in order on its required side, and finished, all by any limit. So none is cleared by anything that she sails after it.
@@ -13,7 +13,7 @@ None.
 7. The rule for laps never blames a mark that a boat passed properly in its turn and didn't undo, whatever the shape of the course. The exceptions are two limits for a boat that's a lap short: one that goes around the next buoy on a wide tack, under Laps below, and with a margin, one that goes close by a buoy out of its turn, in README.md.
 8. On a course that's accepted, the shortest proper way past the `pass` marks never takes a boat backward over the start or finish line, at whatever angle the lines lie. The same two limits as in rule 2 are the exceptions.
 9. A margin never clears a boat. Without one, and for a boat that's cleared or goes exactly through a buoy, close calls change nothing that's printed or drawn.
-10. A boat's start, marks, finish, close calls, corrections and blame are those that she'd have if her track ended at the limit, exactly where she then was. Rules 5 and 9 come first if she goes through a buoy later.
+10. A boat's start, marks, finish, close calls, corrections and blame are those that she'd have if her track ended at the limit, exactly where she then was. If she goes through a buoy later, rules 5 and 9 come first, and she's treated as any boat that needs review.
 11. A limit changes nothing that's printed or drawn for a cleared boat that finishes by it.
 
 ## Other rules
@@ -24,8 +24,14 @@ Starting and finishing
 - A boat that sails the whole course without a start, and retraces all of it, is judged from her next start.
 - With no `gun`, the whole track counts, so a warm-up around the first mark can be taken for the race.
 - She finishes on reaching the finish line with the course complete, and nothing later undoes that. Until then she can correct a mistake, even if she has crossed the line.
-- A boat that started and went wrong is given her last crossing of the finish line after the last mark that she got right before her first mistake.
+- A boat that started and went wrong is given her last crossing of the finish line after the last mark that she got right before her first mistake, other than one on her way to a mark.
 - Times and places are interpolated between points, and rounded down. So a point that's added with a time of its own, and not the interpolated one, can change a time, and with it whether a start was before the gun, or a crossing after the limit.
+- A boat that goes exactly through a buoy gets her times and `corrected` lines without these finer rules: crossing the finish line on the way to a mark.
+
+Crossing the finish line on the way to a mark
+- The mark is the next one that she has to take, even if it's one to pass. One that's exactly on the line's extension isn't beyond it.
+- She rounds another mark by coming from behind its buoy, crossing its ray either way, and going back behind it, by more than any margin. A close call counts. Going by a `pass` mark, or just tacking across a ray, doesn't.
+- A mistake or a rounding that she unwinds doesn't count, even if she only unwinds it after the crossing. Nor does a mistake that she makes later, even undoing the mark before.
 
 Marks
 - An extra circle around a mark is a fault, even in the required direction.

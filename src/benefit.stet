@@ -175,7 +175,7 @@ fn as_if_passed(
   }
 
   if string.is_finished() { return none }
-  ruling = blame.rule(course, sailed, crossings)
+  ruling = blame.rule(course, sailed, crossings, needs_review: false)
   Trial { calls, crossings, in_turn, unused, ruling }
 }
 

@@ -3,6 +3,7 @@
 import ./course { Course }
 import ./gate { Crossing }
 import ./laps
+import ./racing_on
 import ./sailing_by { Counted }
 import ./taut { TautString }
 import ./track { Spot, Track }
@@ -22,7 +23,9 @@ pub spec fn is_forward_at(crossings: [Crossing], position: Int, spot: Spot) -> B
   }
 }
 
-pub fn rule(course: Course, sailed: Track, crossings: [Crossing]) -> Ruling {
+// A boat that `needs_review` isn't blamed, and only gets her times and corrections from this.
+// They're for a person to check, and go without the finer rules that NOTES.md lists.
+pub fn rule(course: Course, sailed: Track, crossings: [Crossing], needs_review: Bool) -> Ruling {
   proved require gate.are_in_order(crossings)
   spec plain = taut.pull_tight(course.gates.size, crossings)
   claim if plain.is_finished() {
@@ -73,7 +76,7 @@ pub fn rule(course: Course, sailed: Track, crossings: [Crossing]) -> Ruling {
     }
   }
 
-  finished = finish(course.plan.finish_position(), string, crossings)
+  finished = finish(course, sailed, string, crossings, needs_review)
   Ruling { string, finish: finished, sailed_on, approach, counted: blamed_by }
 }
 
@@ -156,18 +159,28 @@ fn start_toward_first_mark(course: Course, sailed: Track, counted: Counted) -> C
 }
 
 // A boat that started and went wrong is given her last crossing of the finish line since then.
-fn finish(finish_gate: Size, string: TautString, crossings: [Crossing]) -> Spot? {
+fn finish(
+  course: Course,
+  sailed: Track,
+  string: TautString,
+  crossings: [Crossing],
+  needs_review: Bool,
+) -> Spot? {
   proved require string.is_made_of(crossings),
-    not string.is_finished() or string.due() == finish_gate + 1
-  claim if result is some(spot) { is_forward_at(crossings, finish_gate, spot) }
+    not string.is_finished() or string.due() == course.gates.size
+  claim if result is some(spot) { is_forward_at(crossings, course.gates.size - 1, spot) }
   claim if string.is_finished() { result is not none }
 
   if string.is_finished() { return string.passed.last()?.spot }
   since = try string.leg_began()
 
   // On the last leg, a crossing that only unwinds a backward one isn't a finish.
+  finish_gate = course.plan.finish_position()
   candidates = if string.due() == finish_gate { string.strays[..] } else { crossings }
-  candidates.last_where(crossing => {
+  over_line = candidates.filter(crossing => {
     crossing.gate == finish_gate and crossing.is_forward and since.is_before(crossing.spot)
-  })?.spot
+  })
+
+  if needs_review { return over_line.last()?.spot }
+  racing_on.last_finish(course, sailed, string, crossings, over_line)
 }

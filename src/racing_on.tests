@@ -61,3 +61,71 @@ test "Petrel: nor does that crossing cost her a close call at the mark" {
       close      Windward (mark 4) at 10:22:00, 4 m off
     """
 }
+
+fn finish_of(course_text: Str, rows: Str) -> Text {
+  result_for(course_text, rows).lines()[2].trim_prefix("  finish     ")
+}
+
+test "it isn't a finish though she goes wrong later, even by undoing the mark before" {
+  later =
+    each("10:22:00,-30,930 10:22:30,30,930", "10:20:00,0,500 10:24:00,200,-300 10:25:00,-200,-300")
+  expect finish_of(half_hour, over_line + later) == "none"
+}
+
+const circle = "10:14:35,0,-160 10:14:40,-40,-200 10:14:45,0,-240 10:14:50,40,-200 "
+const up_the_leg = "10:16:00,0,-20 10:16:20,0,20 10:20:00,0,500 "
+
+test "it is one after a mistake, unless she unwinds that, before the crossing or after it" {
+  expect finish_of(half_hour, first_lap + circle + up_the_leg) == "10:16:10"
+
+  at_once = "10:14:55,0,-240 10:15:00,-40,-200 10:15:05,0,-160 "
+  expect finish_of(half_hour, first_lap + circle + at_once + up_the_leg) == "none"
+
+  later = "10:24:00,40,-200 10:24:10,0,-240 10:24:20,-40,-200 10:24:30,0,-160"
+  expect finish_of(half_hour, first_lap + circle + up_the_leg + later) == "none"
+}
+
+test "it's also one after she has passed the mark and undone that" {
+  undone = "10:18:00,30,930 10:18:30,-30,930 10:19:00,30,930 10:22:00,0,-20 10:22:20,0,20 "
+  expect finish_of(half_hour, over_line + undone + "10:25:00,0,500") == "10:22:10"
+}
+
+test "each crossing goes by the distance that she then had to go" {
+  // She's 900 m from the mark at the first, and 903 m at the second.
+  again = "10:17:00,75,-20 10:17:20,75,20 "
+  expect finish_of(half_hour, over_line + again + "10:20:00,0,222") == "10:17:10"
+  expect finish_of(half_hour, over_line + again + "10:20:00,0,224") == "10:16:10"
+  expect finish_of(half_hour, over_line + again + "10:20:00,0,225") == "none"
+}
+
+// The finish is halfway up the first leg, and the inner mark's ray runs down that leg.
+const upwind_finish = helpers.club + """
+  buoy Inner 0 150
+  buoy Flag -70 400
+  buoy Launch 70 400
+  round Windward port
+  round Inner port
+  finish Flag Launch
+  margin 10
+  """
+
+test "going by a buoy on the way isn't rounding it, even across its ray or within the margin" {
+  tack = each("10:01:00,-200,100 ", "10:01:00,-5,148 ", "10:01:00,5,152 ")
+  started = each("10:00:00,20,-20 ", "10:00:00,-20,-20 ")
+  expect finish_of(upwind_finish, started + tack + "10:04:00,10,380 10:06:00,10,700") == "none"
+}
+
+test "a close call at another mark is a rounding" {
+  cut = "10:00:00,20,-20 10:04:00,20,860 10:08:00,-5,155 10:12:00,-10,380 10:12:20,-10,420 "
+  expect finish_of(upwind_finish, cut + "10:14:00,-10,700") == "10:12:10"
+}
+
+test "the distance is to the next mark, even if that's one to pass" {
+  with_rock = half_hour.replace("round Windward", "pass Rock port\nround Windward")
+  expect result_for("buoy Rock -100 500\n" + with_rock, over_line + "10:18:00,0,150")
+    .starts_with("Boat: did not finish: missed Rock (mark 5)\n")
+}
+
+test "a boat that needs review is given the crossing" {
+  expect finish_of(half_hour, over_line + "10:20:00,0,500 10:40:00,0,900") == "10:16:10"
+}

@@ -515,7 +515,9 @@ test "with a limit, she gets the result of a track that ends there" (limited: Li
   open = Course(if is_review { Plan { ..plan, margin: none } } else { plan })
   var expected = printed(open, cut)
   if is_review {
-    expect printed(laid, sailed)[1..3] == expected[1..3]
+    // Her times are those of a track that ends there and needs review too.
+    buoys = plan.buoys + [Buoy { name: "Mooring", point: cut.fixes[0].point }]
+    expect printed(laid, sailed)[1..3] == printed(Course(Plan { ..open.plan, buoys }), cut)[1..3]
     expect printed(laid, sailed)[0] == printed(open, sailed)[0]
     expect printed(laid, sailed)[3] == printed(open, sailed)[3]
     return

@@ -241,6 +241,34 @@ pub fn Track.goes_halfway(self, origin: Point, goal: Point, first: Spot, last: S
   [first, last].any(spot => halfway.is_less_than(@distance(spot, origin)))
 }
 
+// Whether the boat is at most three quarters as far from the point at `later` as she is at `spot`.
+pub fn Track.gains_a_quarter(self, point: Point, spot: Spot, later: Spot) -> Bool {
+  not @distance(spot, point).divided_by(4).is_less_than(@distance(later, point).divided_by(3))
+}
+
+// Returns the earliest and the latest spot that pass the test, of these two and the fixes between.
+pub fn span(first: Spot, last: Spot, passes: fn(Spot) -> Bool) -> (Spot, Spot)? {
+  var from = first, to = last
+  while not passes(from) {
+    if from == last { return none }
+    from = if from.index < last.index {
+      Spot { index: from.index + 1, along: geometry.beginning }
+    } else {
+      last
+    }
+  }
+
+  while not passes(to) {
+    to = if from.index < to.index {
+      Spot { index: to.index - 1, along: geometry.end }
+    } else {
+      from
+    }
+  }
+
+  (from, to)
+}
+
 // The square of a distance. It's exact, as rounding would let an added fix move the nearest spot.
 pub type Distance { numerator: big.Integer, denominator: big.Integer }
 
@@ -294,7 +322,7 @@ pub fn Track.distance_from_line(self, spot: Spot, a: Point, b: Point) -> Distanc
 }
 
 // The dot product of `direction` and the way from `origin` to the spot, times the spot's `whole`.
-fn Track.scaled_dot(self, spot: Spot, origin: Point, direction: Vector) -> i128 {
+pub fn Track.scaled_dot(self, spot: Spot, origin: Point, direction: Vector) -> i128 {
   (from, to) = @step(spot.index)
   Fraction { part, whole } = spot.along
   i128(geometry.dot(origin.to(from.point), direction)) * (whole - part)

@@ -130,7 +130,8 @@ pub fn judge(course: Course, sailed: Track) -> Judgment {
     benefit.of_the_doubt(course, sailed, racing)
   }
 
-  Ruling { string, finish, sailed_on, approach, counted } = blame.rule(course, sailed, credited)
+  Ruling { string, finish, sailed_on, approach, counted } =
+    blame.rule(course, sailed, credited, needs_review: touch is not none)
   verdict: Verdict = if touch is some(found) {
     :review(found)
   } else if is_cleared {
