@@ -1,5 +1,5 @@
 // Courses whose last leg goes by a buoy that's been used, which a boat may leave on either side.
-import ./helpers { Points, result_lines }
+import ./helpers { Points, result_for, result_lines }
 
 const buoys = """
   buoy Pin -80 0
@@ -218,4 +218,78 @@ test "once a boat has unwound what she moved on with, she can move on again" {
   lines = printed(triangle, rounded + [(-500, 500)] + leeward_from_wing + by_windward)
   expect lines[0] == "Boat: wrong course: missed Wing (mark 2)"
   expect lines[3] == "  where      10:15:50 at (-500, 500)"
+}
+
+const out_and_back = """
+  buoy Pin -80 0
+  buoy Committee 80 0
+  buoy Rock 0 500
+  buoy Windward 0 1500
+  gun 10:00:00
+  start Pin Committee
+  pass Rock port
+  round Windward port
+  finish Pin Committee
+  """
+
+const started = "10:00:00,20,-20 10:00:20,20,20 "
+const wide_and_short = started + "10:04:00,400,500 10:11:00,0,1470 10:21:20,40,-20 "
+
+test "Auk and Brant: a mark to pass that's left far off isn't undone on the way back" {
+  way_home = each("", "10:22:00,120,-40 10:30:00,900,700")
+  expect result_for(out_and_back, wide_and_short + way_home) == """
+    Boat: wrong course: missed Windward (mark 2)
+      start      10:00:10
+      finish     10:21:11
+      where      10:11:00 at (0, 1470)
+    """
+}
+
+test "Crake and Diver: going wide on its wrong side is shown on the way out" {
+  raced = started + "10:04:00,-400,500 10:11:00,30,1530 10:11:30,-30,1530 10:21:20,-40,-20 "
+  way_home = each("", "10:22:00,20,-20 10:22:20,20,20 10:30:00,900,700")
+  expect result_for(out_and_back, raced + way_home) == """
+    Boat: wrong course: the wrong side of Rock (mark 1), which has to be left to port
+      start      10:00:10
+      finish     10:21:12
+      where      10:02:29 at (-227, 301)
+    """
+}
+
+const far_rock = """
+  buoy Pin -80 0
+  buoy Committee 80 0
+  buoy Rock -3000 500
+  buoy Ledge 0 800
+  buoy Windward 0 2000
+  gun 10:00:00
+  margin 10
+  start Pin Committee
+  pass Rock port
+  pass Ledge port
+  round Windward port
+  finish Pin Committee
+  """
+
+test "Teal and Eider: a boat may be near the next mark as she draws level with one" {
+  teal = started + """
+    10:02:00,400,100 10:08:00,400,1000 10:14:00,0,1970 10:26:00,40,20 10:26:20,40,-20
+    """
+  expect result_for(far_rock, teal) == """
+    Boat: wrong course: missed Windward (mark 3)
+      start      10:00:10
+      finish     10:26:10
+      where      10:14:00 at (0, 1970)
+    """
+
+  eider = started + """
+    10:02:00,-400,100 10:08:00,-400,1000 10:14:00,30,2000 10:14:20,0,2030 10:14:40,-30,2000
+    10:22:00,-8,800 10:26:00,-40,20 10:26:20,-40,-20
+    """
+  expect result_for(far_rock, eider) == """
+    Boat: wrong course: the wrong side of Ledge (mark 2), which has to be left to port
+      start      10:00:10
+      finish     10:26:10
+      where      10:06:40 at (-400, 800)
+    """
 }
