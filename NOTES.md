@@ -26,7 +26,7 @@ Starting and finishing
 - She finishes on reaching the finish line with the course complete, and nothing later undoes that. Until then she can correct a mistake, even if she has crossed the line.
 - A boat that started and went wrong is given her last crossing of the finish line after the last mark that she got right before her first mistake, other than one on her way to a mark.
 - Times and places are interpolated between points, and rounded down. So a point that's added with a time of its own, and not the interpolated one, can change a time, and with it whether a start was before the gun, or a crossing after the limit.
-- A boat that goes exactly through a buoy gets her times and `corrected` lines without these finer rules: crossing the finish line on the way to a mark.
+- A boat that goes exactly through a buoy gets her times and `corrected` lines without these finer rules: crossing the finish line on the way to a mark, and drawing level with a `pass` mark.
 
 Crossing the finish line on the way to a mark
 - The mark is the next one that she has to take, even if it's one to pass. One that's exactly on the line's extension isn't beyond it.
@@ -59,6 +59,7 @@ Sailing by
 - A pass of the second mark that she unwinds isn't one, and nor is unwinding a wrong rounding of it. Sailing by that buoy later doesn't take a pass away.
 - If something that she did at the first buoy counts, so does retracing it. Two crossings that undo each other there, with none of the second mark's ray in between, aren't retraced by any other.
 - A mark isn't due while she has an extra circle around the one before it to unwind.
+- A boat that's already beyond level with a `pass` mark when it comes due has drawn level with it. If she's near the next mark as she draws level on the required side, she passes the first before she moves on.
 - Cutting inside a mark, or going by a `pass` mark on the wrong side, is a miss. It leaves nothing to unwind, so the rule applies.
 
 Close calls

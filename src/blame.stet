@@ -65,9 +65,10 @@ pub fn rule(course: Course, sailed: Track, crossings: [Crossing], needs_review: 
       string = found.string
       sailed_on = found.spot
     } else {
-      counted = sailing_by.leave_out(course, sailed, race else [])
+      counted = sailing_by.leave_out(course, sailed, race else [], needs_review)
       string = with_true_start(course, sailed, counted)
-      approach = counted.approach(course, sailed, string.due())
+      approach =
+        counted.approach(course, sailed, string.due(), string.leg_began() else track.first_spot)
       blamed_by = proof_only(counted)
 
       // That string isn't finished, so what's due on it is one of the course's gates.
@@ -153,7 +154,7 @@ fn start_toward_first_mark(course: Course, sailed: Track, counted: Counted) -> C
 
   starts = counted.crossings.filter(crossing => crossing.gate == 0 and crossing.is_forward)
   first = try starts.first()
-  nearest = counted.approach(course, sailed, 1)
+  nearest = counted.approach(course, sailed, 1, first.spot)
     else sailed.nearest(course.plan.point(1), first.spot, course.race_end(sailed))
   starts.last_where(start => start.spot.is_before(nearest)) else first
 }

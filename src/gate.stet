@@ -34,10 +34,41 @@ pub fn Gate.stays_crossed(self, sailed: Track, first: Spot, last: Spot) -> Bool 
     and sailed.fixes[first.index + 1..last.index + 1].all(fix => @lead(fix.point) > 0)
 }
 
-pub fn Gate.is_beyond_at(self, sailed: Track, spot: Spot) -> Bool {
+pub fn Gate.is_beyond_at(self, sailed: Track, spot: Spot) -> Bool { @scaled_lead(sailed, spot) > 0 }
+
+// The spot's lead, times its `whole`.
+fn Gate.scaled_lead(self, sailed: Track, spot: Spot) -> i128 {
   (from, to) = sailed.step(spot.index)
   Fraction { part, whole } = spot.along
-  i128(@lead(from.point)) * (whole - part) + i128(@lead(to.point)) * part > 0
+  i128(@lead(from.point)) * (whole - part) + i128(@lead(to.point)) * part
+}
+
+// The boat is in line with the gate or beyond that line, on either side of the buoy.
+pub spec fn Gate.is_reached_at(self, sailed: Track, spot: Spot) -> Bool {
+  if spot.index >= sailed.fixes.size { return false }
+  (from, to) = sailed.step(spot.index)
+  Fraction { part, whole } = spot.along
+  @lead(from.point) * (whole - part) + @lead(to.point) * part >= 0
+}
+
+// Returns the first spot from `first` to `last` at which the boat has drawn level with the gate, on
+// either side of its buoy. She hasn't at a spot where she's leaving its line backward.
+pub fn Gate.first_level(self, sailed: Track, first: Spot, last: Spot) -> Spot? {
+  claim if result is some(spot) { @is_reached_at(sailed, spot) }
+
+  lead = @scaled_lead(sailed, first)
+  is_going_back = first.is_leaving and @lead(sailed.step(first.index).1.point) < 0
+  if lead > 0 or (lead == 0 and not is_going_back) { return first }
+
+  for index in first.index..=last.index {
+    (from, to) = sailed.step(index)
+    (before, after) = (@lead(from.point), @lead(to.point))
+    if not (before < 0 <= after) { continue }
+    spot = Spot { index, along: Fraction { part: -before, whole: after - before } }
+    if not last.is_before(spot) { return spot }
+  }
+
+  none
 }
 
 // A point in line with a gate counts as being on one side, so a track that has a fix there crosses

@@ -244,8 +244,9 @@ fn Detour.is_crossed_on_and_after(self, ray: Gate) -> Bool {
 
 fn moves_on(laid: Course, points: Points, mark: Int) -> Bool {
   sailed = track_through(points)
-  counted = sailing_by.leave_out(laid, sailed, gate.crossings(laid.gates, sailed))
-  counted.approach(laid, sailed, mark) is not none
+  counted =
+    sailing_by.leave_out(laid, sailed, gate.crossings(laid.gates, sailed), needs_review: false)
+  counted.approach(laid, sailed, mark, track.first_spot) is not none
 }
 
 // Whether the detour comes near this mark or the next, as the distance between those two has it.

@@ -5,7 +5,8 @@
 part sailing_by_proofs
 
 import ./course { Course }
-import ./gate { Crossing }
+import ./gate { Crossing, Gate }
+import ./geometry { Point }
 import ./taut { TautString }
 import ./track { Spot, Track }
 
@@ -13,8 +14,9 @@ import ./track { Spot, Track }
 // `departures` has how she did.
 pub type Counted { pub readonly crossings: List<Crossing>, departures: Map<Int, Departure> }
 
-// She came near a mark, and then moved on by coming near the next. `string` ends there.
-type Departure { came_near: Spot, moved_on: Spot, string: TautString }
+// She came near a mark, and then moved on by coming near the next. If `is_level_near`, drawing
+// level with a mark to pass counted as coming near it.
+type Departure { came_near: Spot, moved_on: Spot, is_level_near: Bool }
 
 // All that's left out is at marks that she had moved on from, and wasn't followed by a pass.
 pub spec fn Counted.is_fair(self, course: Course, sailed: Track, crossings: [Crossing]) -> Bool {
@@ -29,7 +31,12 @@ pub spec fn Counted.is_fair(self, course: Course, sailed: Track, crossings: [Cro
 }
 
 // Leaves out the crossings that a boat made in sailing by. She mustn't have finished the course.
-pub fn leave_out(course: Course, sailed: Track, crossings: [Crossing]) -> Counted {
+pub fn leave_out(
+  course: Course,
+  sailed: Track,
+  crossings: [Crossing],
+  needs_review: Bool,
+) -> Counted {
   proved require gate.are_in_order(crossings)
   claim gate.are_some_of(result.crossings, crossings)
   claim result.is_fair(course, sailed, crossings)
@@ -50,7 +57,7 @@ pub fn leave_out(course: Course, sailed: Track, crossings: [Crossing]) -> Counte
         or (departures.get(crossing.gate) is some(left) and left.may_leave_out(crossing, crossings))
     }
 
-    left = departure(course, sailed, counted, mark) else continue
+    left = departure(course, sailed, counted, mark, needs_review) else continue
     spec before = counted
     prove every crossing in crossings { crossing.gate < mark or before.has(crossing) }
     prove every crossing in before {
@@ -58,7 +65,7 @@ pub fn leave_out(course: Course, sailed: Track, crossings: [Crossing]) -> Counte
         or is_followed_by_pass(crossing, before) == is_followed_by_pass(crossing, crossings)
     }
 
-    counted = left.counted(course, sailed, counted, mark)
+    counted = left.counted(course, sailed, counted, mark, needs_review)
     prove left.is_obeyed(mark, crossings, counted)
     departures[mark] = left
   }
@@ -71,36 +78,53 @@ pub fn leave_out(course: Course, sailed: Track, crossings: [Crossing]) -> Counte
   Counted { crossings: counted, departures }
 }
 
-// If the boat moved on from the mark, returns where she came nearest to it before that.
-pub fn Counted.approach(self, course: Course, sailed: Track, mark: Int) -> Spot? {
-  left = try @departures.get(mark)
-  sailed.nearest(course.plan.point(mark), left.came_near, left.moved_on)
+// If the boat moved on from the mark, returns where she came nearest to it before that, on the leg
+// that `began` there.
+pub fn Counted.approach(self, course: Course, sailed: Track, mark: Int, began: Spot) -> Spot? {
+  Departure { came_near, moved_on, is_level_near } = try @departures.get(mark)
+  (buoy, next) = (course.plan.point(mark), course.plan.point(mark + 1))
+  if not is_level_near { return sailed.nearest(buoy, came_near, moved_on) }
+
+  // She may be nearest before she draws level, or at the very moment that she moves on.
+  first = if began.is_before(came_near) { began } else { came_near }
+  sailed.nearest(buoy, first, sailed.comes_near(next, buoy, came_near, moved_on) else moved_on)
 }
 
 // Returns none if she never moved on from the mark. Leaving it with a mistake there to unwind isn't
 // moving on, and after that she can only move on with the mark passed.
-fn departure(course: Course, sailed: Track, crossings: [Crossing], mark: Int) -> Departure? {
+fn departure(
+  course: Course,
+  sailed: Track,
+  crossings: [Crossing],
+  mark: Int,
+  needs_review: Bool,
+) -> Departure? {
   claim if result is some(left) { left.is_from(course, sailed, mark) }
 
-  buoy = (try course.plan.mark(mark)).buoy.point
-  next = (try course.plan.mark(mark + 1)).buoy.point
+  if not (1 <= mark < course.plan.marks.size) { return none }
+  is_level_near = not needs_review and course.plan.mark(mark)?.manner == :pass
+  here = Nearness.of(course, mark, mark + 1, is_level_near)
+  next = Nearness.of(course, mark + 1, mark, is_level_near)
   var string = taut.pull_tight(course.gates.size, [])
   var since = track.first_spot, came_near: Spot? = none, must_pass = false
 
   // She's followed from each crossing to the next, so that it's exact which of them came first.
   for index in 0..=crossings.size {
-    invariant if came_near is some(near) { sailed.is_near(near, buoy, next) }
+    invariant if came_near is some(near) { here.has(sailed, near) }
 
-    until = crossings.get(index)?.spot else course.race_end(sailed)
+    until = crossings.get(index)?.spot else course.race_end(sailed).leaving()
     is_owed = must_pass and (string.due() <= mark or string.strays.first()?.gate == mark)
     if came_near is none and has_come_due(string, mark) and not is_owed {
-      came_near = sailed.first_near(buoy, next, since, until)
-      since = came_near else since
+      came_near = here.first(sailed, since, until)
     }
 
-    if came_near is some(near) and sailed.first_near(next, buoy, since, until) is some(moved_on) {
+    // She may be near the next mark as she draws level with this one, but she passes this first.
+    if came_near is some(near) and since.is_before(near.leaving()) { since = near.leaving() }
+    if came_near is some(near)
+        and not until.is_before(since)
+        and next.first(sailed, since, until) is some(moved_on) {
       if not is_owed and not string.strays.any(stray => stray.gate == mark) {
-        return Departure { came_near: near, moved_on, string }
+        return Departure { came_near: near, moved_on, is_level_near }
       }
 
       must_pass = true
@@ -112,6 +136,22 @@ fn departure(course: Course, sailed: Track, crossings: [Crossing], mark: Int) ->
   }
 
   none
+}
+
+// A boat is near a mark within a quarter of the way to `other`, or once she's level with `abeam`.
+data Nearness { buoy: Point, other: Point, abeam: Gate? }
+
+fn Nearness.of(course: Course, mark: Int, other: Int, is_level_near: Bool) -> Nearness {
+  plan = course.plan
+  abeam = if is_level_near and plan.mark(mark)?.manner == :pass { course.gates[mark] } else { none }
+  Nearness { buoy: plan.point(mark), other: plan.point(other), abeam }
+}
+
+fn Nearness.first(self, sailed: Track, first: Spot, last: Spot) -> Spot? {
+  claim if result is some(spot) { @has(sailed, spot) }
+
+  level = if @abeam is some(ray) { ray.first_level(sailed, first, last) } else { none }
+  sailed.first_near(@buoy, @other, first, level else last) else level
 }
 
 // A mark isn't due while she has a circle around the one before it to unwind. Going back for that
@@ -128,6 +168,7 @@ fn Departure.counted(
   sailed: Track,
   crossings: [Crossing],
   mark: Int,
+  needs_review: Bool,
 ) -> List<Crossing> {
   proved require gate.are_in_order(crossings)
   claim gate.are_some_of(result, crossings) and @is_obeyed(mark, crossings, result)
@@ -140,10 +181,12 @@ fn Departure.counted(
   prove every i in 0..crossings.size { crossings[i].spot.is_before(@moved_on) == (i < first) }
 
   // Follow her on around the course, with no more heed to this mark once she has passed it.
-  var string = @string, onward = copy crossings[..first], is_in_turn = List<Bool>()
+  var onward = copy crossings[..first], is_in_turn = List<Bool>()
+  var string = taut.pull_tight(course.gates.size, onward)
+  has_passed = string.due() > mark
   for crossing in later {
     is_in_turn.push(string.due() <= mark + 2)
-    if crossing.gate == mark and @string.due() > mark { continue }
+    if crossing.gate == mark and has_passed { continue }
     string.add(crossing)
     onward.push(crossing)
   }
@@ -152,7 +195,7 @@ fn Departure.counted(
   // a pass stands when she moves on from there, when that mark's turn is over, or in the end.
   var counts = later.map(crossing => crossing.gate != mark)
   is_unwound = unwound_on_the_spot(later, mark)
-  if departure(course, sailed, onward, mark + 1) is some(next) {
+  if departure(course, sailed, onward, mark + 1, needs_review) is some(next) {
     is_earlier = later.map(crossing => crossing.spot.is_before(next.moved_on))
     count_before_passes(edit counts, later, mark, is_unwound, is_earlier)
   }

@@ -293,3 +293,33 @@ test "Teal and Eider: a boat may be near the next mark as she draws level with o
       where      10:06:40 at (-400, 800)
     """
 }
+
+test "exactly level with the next mark to pass is near it, and a meter short isn't" {
+  channel = far_rock.replace("-3000 500", "0 500")
+  expect result_for(channel, started + "10:04:00,400,500 10:06:00,-400,800 10:09:00,400,400")
+    .starts_with("Boat: did not finish: missed Ledge (mark 2)\n")
+  expect result_for(channel, started + "10:04:00,400,500 10:06:00,-400,799 10:09:00,400,400")
+    .starts_with("Boat: wrong course: passed Rock (mark 1), but undid that")
+}
+
+test "drawing level with a mark to pass isn't moving on from one that's rounded" {
+  marks = "buoy Rock 0 400\nround Windward port\npass Rock port\nfinish Pin Committee\n"
+  returned = start + turning_at(860) + [(400, 300)] + windward
+  expect headline(marks, returned) == "did not finish: missed Rock (mark 2)"
+}
+
+test "a boat may be nearest just as she moves on, wherever her track has points" {
+  // Near is 325 m from Windward, which she reaches at (195, 1240) on her way toward Rock.
+  course_text =
+    out_and_back.replace("Rock 0 500", "Rock -1200 1000").replace("Rock port", "Rock starboard")
+  added = each("", "10:10:45,225,1225 ", "10:11:01,193,1241 10:11:10,175,1250 ")
+  rows = started + "10:05:00,995,840 10:09:00,435,1120 " + added + "10:12:00,75,1300"
+  expect result_for(course_text, rows).lines()[3] == "  where      10:11:00 at (195, 1240)"
+}
+
+test "drawing level counts for nothing in the times of a boat that needs review" {
+  expect result_for(
+    out_and_back,
+    wide_and_short + "10:22:00,120,-40 10:30:00,900,700 10:40:00,0,1500",
+  ).lines()[1..3] == ["  start      none", "  finish     none"]
+}

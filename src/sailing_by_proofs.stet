@@ -1,11 +1,21 @@
 // The terms that the claims about sailing by are made in.
 part of sailing_by
 
-// The boat did come near both the mark and the next.
+// The boat did come near both the mark and the next. Drawing level only counts for a mark to pass,
+// and only in moving on from one.
 spec fn Departure.is_from(self, course: Course, sailed: Track, mark: Int) -> Bool {
   if not (1 <= mark < course.plan.marks.size) { return false }
-  (buoy, next) = (course.plan.marks[mark - 1].buoy.point, course.plan.marks[mark].buoy.point)
-  sailed.is_near(@came_near, buoy, next) and sailed.is_near(@moved_on, next, buoy)
+  (here, next) = (course.plan.marks[mark - 1], course.plan.marks[mark])
+  (sailed.is_near(@came_near, here.buoy.point, next.buoy.point)
+      or (here.manner == :pass and course.gates[mark].is_reached_at(sailed, @came_near)))
+    and (sailed.is_near(@moved_on, next.buoy.point, here.buoy.point)
+      or (here.manner == :pass
+        and next.manner == :pass
+        and course.gates[mark + 1].is_reached_at(sailed, @moved_on)))
+}
+
+spec fn Nearness.has(self, sailed: Track, spot: Spot) -> Bool {
+  sailed.is_near(spot, @buoy, @other) or (@abeam is some(ray) and ray.is_reached_at(sailed, spot))
 }
 
 // After this crossing, she crosses the next ray forward and never back.

@@ -26,6 +26,8 @@ pub fn Spot.is_before(self, other: Spot) -> Bool {
   @along.is_less_than(other.along)
 }
 
+pub fn Spot.leaving(self) -> Spot { Spot { ..self, is_leaving: true } }
+
 pub fn Track.last_spot(self) -> Spot { Spot { index: @fixes.size - 1, along: geometry.end } }
 
 // Returns a fix and the next one. The boat stays at her last fix, so that one is its own next.
@@ -189,6 +191,31 @@ pub fn Track.first_near(self, point: Point, other: Point, first: Spot, last: Spo
   }
 
   none
+}
+
+// Like `first_near`, but returns where that visit begins, so that an added fix doesn't move it.
+// That needn't be a fraction of its step, so it's rounded up to one of about 2^60 parts. If it is
+// one, its denominator divides `unit`, and it's exact.
+pub fn Track.comes_near(self, point: Point, other: Point, first: Spot, last: Spot) -> Spot? {
+  near = try @first_near(point, other, first, last)
+  (from, to) = @step(near.index)
+  step = from.point.to(to.point)
+  unit = max(4 * geometry.dot(step, step), 1)
+  whole = (1 << 60) / unit * unit
+  reach = distance_between(point, other).divided_by(4)
+
+  var low = 0, high = whole
+  while low < high {
+    middle = Spot { index: near.index, along: Fraction { part: (low + high) / 2, whole } }
+    if middle.is_before(near) and reach.is_less_than(@distance(middle, point)) {
+      low = middle.along.part + 1
+    } else {
+      high = middle.along.part
+    }
+  }
+
+  spot = Spot { index: near.index, along: Fraction { part: low, whole } }
+  if spot.is_before(first) { first } else if near.is_before(spot) { near } else { spot }
 }
 
 pub spec fn Track.is_within(self, spot: Spot, point: Point, meters: Int) -> Bool {
