@@ -1,4 +1,4 @@
-import ./helpers { Points, result_lines }
+import ./helpers { Points, club, club_finish, result_for, result_lines }
 
 fn club_course(laps: Int) -> Text {
   "buoy Pin -80 0\nbuoy Committee 80 0\nbuoy Windward 0 900\nbuoy Wing -550 400\n"
@@ -345,4 +345,30 @@ test "going by a buoy on the first leg isn't a wrong rounding that a later circl
   points = [(40, -10), (40, 20), (-40, 150)] + short_of_windward(4) + twice + windward
   expect summary(up_and_down(), points)
     == ["wrong course: an extra circle around Leeward (mark 2)", "Windward (mark 1)"]
+}
+
+const both_ways = """
+  buoy East 700 500
+  margin 10
+  round Windward port
+  round Wing port
+  round East port
+  round Windward port
+  round Wing port
+  round East starboard
+
+  """
+
+test "Shag: a close call isn't taken for a later lap's, which leaves the buoy on its other side" {
+  shag = """
+    10:00:00,20,-20 10:03:00,-300,450 10:06:00,30,930 10:06:30,-30,930 10:10:00,-600,430
+    10:10:30,-560,360 10:18:00,696,501 10:20:00,500,620
+    """
+  expect result_for(club + both_ways + club_finish, shag) == """
+    Boat: did not finish: missed Windward (mark 4)
+      start      10:00:07
+      finish     none
+      where      10:20:00 at (500, 620)
+      close      East (mark 3) at 10:18:00, 5 m off
+    """
 }
