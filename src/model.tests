@@ -952,3 +952,78 @@ test "a boat's first mistake is blamed on her way out, however far off she leave
   expect judgment.string.corrections.is_empty()
   expect found.spot.index < way_out
 }
+
+// A lap goes to windward, by any of the wing marks, and down to the leeward mark or the pin.
+data Circuit { west: Side?, east: Side?, bottom: Side, is_pin: Bool }
+type Circuits = List<Circuit> where 1 <= it.size <= 3
+
+// She takes every mark in order within the margin, and cuts inside those that `cuts` picks. She
+// finishes, or stops on her way to any mark but the first.
+data CloseRun { circuits: Circuits, cuts: [Bool; 13], tack: Cell, stop: (u8, Tenths)? }
+
+fn CloseRun.plan(self) -> Plan {
+  windward = mark(:round, 7, 1000, :port)
+  var marks = List<Mark>()
+  for each in @circuits {
+    marks.push(windward)
+    if each.west is some(side) { marks.push(mark(:round, -600, 550, side)) }
+    if each.east is some(side) { marks.push(mark(:round, 700, 500, side)) }
+    marks.push(
+      if each.is_pin {
+        mark(:round, -100, 0, each.bottom)
+      } else {
+        mark(:round, 3, -200, each.bottom)
+      }
+    )
+  }
+
+  Plan { ..plan_with(marks + [windward]), margin: 11 }
+}
+
+// Returns how many marks she takes.
+fn CloseRun.count(self) -> Int {
+  all = @plan().marks.size
+  if @stop is some((number, _)) { 1 + Int(number) % (all - 1) } else { all }
+}
+
+// Returns her track after the start. If `is_proper`, this is her twin, who cuts no mark.
+fn CloseRun.points(self, is_proper: Bool = false) -> Points {
+  marks = @plan().marks
+  corners = [at(0, 0)] + marks.map(mark => mark.buoy.point) + [at(0, 0)]
+  var points = Points()
+  for index, each in marks {
+    (from, here) = (corners[index], corners[index + 1])
+    tack = ((from.x + here.x) / 2 + 50 * @tack, (from.y + here.y) / 2)
+    if index == @count() and @stop is some((_, tenths)) {
+      return points + [part_way((from.x, from.y), tack, tenths)]
+    }
+
+    angle = sweep(from, each, corners[index + 2])
+    points += [tack]
+      + arc(from, each, if @cuts[index] and not is_proper { angle - tau } else { angle })
+  }
+
+  points + [(40, 5), (40, -5)]
+}
+
+test "a boat whose only slips are close calls gets them all, and misses the mark that she stops short of" (
+  run: CloseRun,
+  stop: (u8, Tenths),
+) {
+  stopped = CloseRun { ..run, stop }
+  laid = Course(stopped.plan()) catch _ { return }
+  sailed = track_through([(20, -30), (20, 30)] + stopped.points())
+  judgment = verdict.judge(laid, sailed)
+  if judgment.verdict is :review(_) { return }
+
+  // A tack that takes her close by the pin out of its turn can look like a lap. See README.md.
+  pin = laid.plan.start.ends.0.point
+  turns = laid.plan.marks[..stopped.count()].count(each => each.buoy.point == pin)
+  is_out_of_turn = sailed.visits(pin, 11, track.first_spot, sailed.last_spot()).size > turns
+  if is_out_of_turn and judgment.sailed_on is not none { return }
+
+  found = mistake.first_mistake(laid, sailed, judgment) else panic("she didn't finish")
+  expect (found.gate, found.fault) == (stopped.count() + 1, :missed)
+  expect judgment.close_calls.map(call => Int(call.crossing.gate))
+    == List.filled_by(stopped.count(), index => index + 1).filter(gate => run.cuts[gate - 1])
+}
