@@ -161,12 +161,13 @@ fn as_if_passed(
     if offered.is_given {
       is_due = offered.gate == string.due()
       if is_due and in_turn.any(earlier => earlier.gate == offered.gate) { continue }
-      side = by_place.get(place_of(course, offered)) else {
-        if is_due and string.strays.last()?.gate != offered.gate - 1 { unused.push(offered) }
-        continue
+      side = by_place.get(place_of(course, offered))
+      crossing.is_forward = side == course.gates[offered.gate].side
+      if is_due and not crossing.is_forward and string.strays.last()?.gate != offered.gate - 1 {
+        unused.push(offered)
       }
 
-      crossing.is_forward = side == course.gates[offered.gate].side
+      if side is none { continue }
       if is_due and crossing.is_forward { in_turn.push(crossing) }
     }
 

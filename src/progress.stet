@@ -61,7 +61,7 @@ pub fn likely_calls(course: Course, sailed: Track, crossings: [Crossing]) -> Lis
     ends[gate] = chains.size - 1
   }
 
-  var calls = List<Crossing>(), next = best(chains, ends, _ => true)
+  var calls = List<Crossing>(), next = likeliest(chains, ends)
   while next is some(index) {
     last = chains[index].last
     if last.kind == :call { calls.push(close_call.given(last.gate, last.spot)) }
@@ -69,6 +69,15 @@ pub fn likely_calls(course: Course, sailed: Track, crossings: [Crossing]) -> Lis
   }
 
   calls.reversed()
+}
+
+// Returns the best chain of all. But a boat goes near many buoys out of their turn, so one that
+// doesn't finish is taken to be at the earliest mark that gives her as many passes.
+fn likeliest(chains: [Chain], ends: [Size?]) -> Size? {
+  found = try best(chains, ends, _ => true)
+  Chain { last, score, .. } = chains[found]
+  if last.gate == 0 or last.gate == ends.size - 1 { return found }
+  ends[1..].filter_map(end => end).first_where(end => chains[end].score.passes == score.passes)
 }
 
 // A gate's best chain may end in the very stay that has to follow it, so the one that it replaced
