@@ -372,3 +372,17 @@ test "Shag: a close call isn't taken for a later lap's, which leaves the buoy on
       close      East (mark 3) at 10:18:00, 5 m off
     """
 }
+
+test "Fulmar: an early boat isn't given a start as she passes the pin in mid-race" {
+  marks = "round Windward port\nround Pin port\nround Windward port\n"
+  fulmar = """
+    09:59:30,20,-20 10:00:00,20,30 10:06:00,0,896 10:12:00,-80,4 10:18:00,30,930 10:18:30,-30,930
+    10:24:00,20,-20
+    """
+  expect result_for(club + marks + club_finish + "margin 10", fulmar) == """
+    Boat: did not start: over the line before the gun
+      start      none
+      finish     none
+      where      09:59:42 at (20, 0)
+    """
+}
