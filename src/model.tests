@@ -1027,3 +1027,35 @@ test "a boat whose only slips are close calls gets them all, and misses the mark
   expect judgment.close_calls.map(call => Int(call.crossing.gate))
     == List.filled_by(stopped.count(), index => index + 1).filter(gate => run.cuts[gate - 1])
 }
+
+test "close calls at marks don't give a start to a boat that set off without one" (
+  run: CloseRun,
+  is_early: Bool,
+) {
+  check_without_start(run, is_early)
+}
+
+test "nor does a call that could be a later lap's, for the buoy's other side" {
+  first = Circuit { west: none, east: none, bottom: :starboard, is_pin: false }
+  second = Circuit { west: :starboard, east: :starboard, bottom: :port, is_pin: false }
+  var cuts = [false; 13]
+  cuts[1] = true
+  cuts[2] = true
+  check_without_start(CloseRun { circuits: [first, second], cuts, tack: -6, stop: (2, 1) }, false)
+}
+
+fn check_without_start(run: CloseRun, is_early: Bool) {
+  laid = Course(Plan { ..run.plan(), gun: 60 }) catch _ { return }
+  x = if is_early { 20 } else { 200 }
+  sailed = track_through([(x, -30), (x, 30)] + run.points())
+  judgment = verdict.judge(laid, sailed)
+  if judgment.verdict is :review(_) { return }
+
+  // Crossing the line on a later lap can be a start, with no margin at all.
+  twin = track_through([(x, -30), (x, 30)] + run.points(is_proper: true))
+  if verdict.judge(Course(Plan { ..laid.plan, margin: none }), twin).verdict != :wrong(0) { return }
+  expect judgment.verdict == :wrong(0)
+  expect judgment.close_calls.is_empty()
+  expect mistake.first_mistake(laid, sailed, judgment)?.fault
+    == if is_early { :early_start } else { :missed }
+}
