@@ -68,7 +68,8 @@ Close calls
 - Of two sets of close calls that are equally few, the earlier is the one whose first call is earlier, then its second, and so on. If a line could be given in two ways at the very same place, the smaller distance is printed.
 - A wrong boat may get her finish from a close call after her mistake. That gets no `close` line.
 - If she's blamed for undoing a pass that was a close call, that call is listed.
-- In the guess for a wrong boat, she's near a mark within half the distance to its nearest neighbor in the course. All that she does there before leaving is for one lap.
+- In the guess for a wrong boat, she's near a mark within half the distance to its nearest neighbor in the course. All that she does there before leaving is for one lap. She's near the start line unless she's late, which is to be further from its middle at the gun than half the way to the first mark.
+- The leg to the start ends if she passes the first mark without one, unless she undoes that. So a later call at an end of the line isn't on that leg.
 - A boat that's too close to call has no red ring or close-up. Close-ups follow the overview, three panels to a row.
 
 The limit

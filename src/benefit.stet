@@ -195,6 +195,12 @@ fn Trial.unused_call(self) -> Crossing? {
     return none
   }
 
+  // A boat that has set off around the course without a start is no longer on her way to one.
+  before = @crossings.filter(each => each.spot.is_before(call.spot))
+  if call.gate == 0 and taut.with_free_start(@ruling.string.gate_count, before).due() > 1 {
+    return none
+  }
+
   call
 }
 

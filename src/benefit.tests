@@ -1,4 +1,4 @@
-import ./helpers { Points, club, club_finish, result_for, result_lines }
+import ./helpers { Points, club, club_finish, club_lap, result_for, result_lines }
 
 fn club_course(laps: Int) -> Text {
   "buoy Pin -80 0\nbuoy Committee 80 0\nbuoy Windward 0 900\nbuoy Wing -550 400\n"
@@ -385,4 +385,25 @@ test "Fulmar: an early boat isn't given a start as she passes the pin in mid-rac
       finish     none
       where      09:59:42 at (20, 0)
     """
+}
+
+test "nor as she goes by the end of the line between two marks" {
+  by_committee = """
+    09:59:30,20,-20 10:00:00,20,30 10:06:00,0,896 10:10:00,-600,430 10:10:30,-560,360
+    10:14:00,112,-15 10:18:00,720,480 10:18:30,720,520 10:22:00,0,896 10:26:00,-600,430
+    10:26:30,-560,360 10:30:00,720,520 10:30:30,720,480 10:34:00,30,930 10:34:30,-30,930
+    10:38:00,-600,430 10:38:30,-560,360 10:42:00,720,480 10:42:30,720,520
+    """
+  marks = both_ways + "round Windward port\nround Wing port\nround East port\n"
+  expect result_for(club + marks + club_finish, by_committee)
+    .starts_with("Boat: did not start: over the line before the gun\n")
+}
+
+test "a late boat that comes in close by the first mark hasn't set off without a start" {
+  late = """
+    10:00:00,-5,1500 10:02:00,-5,800 10:04:00,-200,-50 10:05:00,20,-20 10:05:20,20,20
+    10:08:00,-600,430 10:08:30,-600,380 10:12:00,0,-240 10:12:30,40,-200 10:14:00,40,20
+    """
+  expect result_for(club + club_lap + club_finish + "margin 10", late)
+    .starts_with("Boat: wrong course: missed Windward (mark 1)\n  start      10:05:10\n")
 }

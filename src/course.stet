@@ -246,3 +246,9 @@ pub spec fn Course.is_in_time(self, sailed: Track, spot: Spot) -> Bool {
 pub fn Course.race_end(self, sailed: Track) -> Spot {
   if @plan.limit is some(limit) { sailed.last_spot_at(limit) } else { sailed.last_spot() }
 }
+
+// Whether her race begins further from the start line's middle than half the way to the first mark.
+pub fn Course.is_late(self, sailed: Track) -> Bool {
+  gun = sailed.spot_at(@plan.gun else 0)
+  sailed.goes_halfway(@plan.point(0), @plan.point(1), gun, gun)
+}

@@ -206,6 +206,11 @@ fn events(course: Course, sailed: Track, crossings: [Crossing]) -> List<Event> {
     }
   }
 
+  // A boat that's by the line at the gun is near it, even if she never starts.
+  if not course.is_late(sailed) {
+    all.push(Event { gate: 0, kind: :near, spot: sailed.spot_at(plan.gun else 0) })
+  }
+
   all.sort_with((a, b) => a.spot.is_before(b.spot))
 
   var latest = Map<Point, Event>()
