@@ -1,5 +1,5 @@
 // Races of several laps, in which a mistake has to be blamed on the lap where it was made.
-import ./helpers { Points, result_lines }
+import ./helpers { Points, result_for, result_lines, two_club_laps }
 
 const buoys = """
   buoy Pin -80 0
@@ -328,4 +328,23 @@ test "unwinding a wrong rounding of the next mark isn't sailing on, whatever she
   later = short_of_windward + sailing_by.repeat(2) + windward_wrong_way + windward
   expect headline(inner_laps + inner_lap, first_lap + later + home)
     == "wrong course: missed Windward (mark 3)"
+}
+
+const without_first_windward = """
+  10:00:00,20,-20 10:00:20,20,20 10:04:00,-550,440 10:04:30,-600,400 10:08:00,0,-240
+  10:08:30,40,-200 10:16:00,30,930 10:16:30,-30,930 10:20:00,-600,400 10:24:00,0,-240
+  10:24:30,40,-200 10:26:00,40,20
+
+  """
+
+const home_to_the_south = "10:27:00,150,20 10:40:00,150,-1500 "
+
+test "Gannet and Skua: sailing home past the last mark doesn't hide one that was left out" {
+  way_home = each(home_to_the_south, "10:27:00,-150,20 10:32:00,-150,-600 10:40:00,900,-900")
+  expect result_for(two_club_laps, without_first_windward + way_home) == """
+    Boat: wrong course: missed Windward (mark 1)
+      start      10:00:10
+      finish     10:25:51
+      where      10:03:07 at (-414, 339)
+    """
 }
