@@ -1059,3 +1059,42 @@ fn check_without_start(run: CloseRun, is_early: Bool) {
   expect mistake.first_mistake(laid, sailed, judgment)?.fault
     == if is_early { :early_start } else { :missed }
 }
+
+test "sailing home changes nothing for a boat that left out a mark, and got the rest right" (
+  race: ClubRace,
+  mark_number: u8,
+  // She clears the line by either end, and sails straight for a harbor anywhere.
+  is_by_pin: Bool,
+  harbor: (Cell, Cell),
+) {
+  marks = race.marks()
+  laid = Course(plan_with(marks))
+  left_out = Int(mark_number) % marks.size
+
+  // Her way home may go back for a mark of the last lap. A lap of one mark is an extra circle.
+  if laid.plan.comeback(left_out + 1) is none { return }
+  if left_out > 0 and marks[left_out - 1] == marks[left_out + 1] { return }
+
+  var points: Points = [(10 * race.start, -5), (10 * race.start, 5)]
+  for index in 0..marks.size {
+    if index != left_out { points += race.leg(index) }
+  }
+
+  points += race.finish()
+  clear = (if is_by_pin { -150 } else { 150 }, race.finish()[1].1)
+  mooring = (300 * harbor.0, 300 * harbor.1)
+
+  // One that ends right by a mark may be rounding it, on a lap that she owes. See README.md.
+  if marks.any(each => passes_within(250.0, each.buoy.point, (mooring, mooring)) is not none) {
+    return
+  }
+
+  [ended, home] = [points, points + [clear, mooring]].map(way => {
+    sailed = track_through(way)
+    report.describe(laid, sailed, verdict.judge(laid, sailed))
+  }) else panic("there are two")
+
+  if ended.headline.contains("(mark {left_out + 1})") and not home.headline.contains("review") {
+    expect home == ended
+  }
+}
