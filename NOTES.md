@@ -26,7 +26,7 @@ Starting and finishing
 - She finishes on reaching the finish line with the course complete, and nothing later undoes that. Until then she can correct a mistake, even if she has crossed the line.
 - A boat that started and went wrong is given her last crossing of the finish line after the last mark that she got right before her first mistake, other than one on her way to a mark.
 - Times and places are interpolated between points, and rounded down. So a point that's added with a time of its own, and not the interpolated one, can change a time, and with it whether a start was before the gun, or a crossing after the limit.
-- A boat that goes exactly through a buoy gets her times and `corrected` lines without these finer rules: crossing the finish line on the way to a mark, and drawing level with a `pass` mark.
+- A boat that goes exactly through a buoy gets her times and `corrected` lines without these finer rules: crossing the finish line on the way to a mark, drawing level with a `pass` mark, and leaving her way home out of the rule for laps.
 
 Crossing the finish line on the way to a mark
 - The mark is the next one that she has to take, even if it's one to pass. One that's exactly on the line's extension isn't beyond it.
@@ -50,6 +50,7 @@ Mistakes
 Laps
 - The marks in between count from where she came nearest to the mark. What she did around them before that was out of their turn.
 - Her distance from the mark there is compared with that of the lap's furthest buoy. Within half of it, she can have sailed on, and at all of it or more she can't. Between the two, she has only if she then gets every mark right and finishes, and would otherwise be a lap short. Coming around the buoy that she has just rounded doesn't count from that far off. A boat that goes around the next buoy on a wide tack, and is also exactly a lap short, can't be told from one that left the mark out, and is blamed for that.
+- What she does after that finish is her way home, and counts for nothing there, unless she races on. That's to come within three quarters of her distance from the mark that she'd otherwise have to take next, and then to round it, to round any other after her nearest point, or to end within a quarter of its distance from the line.
 - A short leg may be within that half from its beginning. So a boat that later rounds a `round` mark is treated like one between the two, unless she had also come within half the distance from the mark or line before it.
 - Going back past an earlier mark, after the one that she missed, doesn't move the blame to it. If that's the mark just before, passing it again doesn't begin the leg afresh.
 - Once she has taken the mark the wrong way, unwinding a wrong rounding of the next one isn't passing it.

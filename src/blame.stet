@@ -55,7 +55,7 @@ pub fn rule(course: Course, sailed: Track, crossings: [Crossing], needs_review: 
   var blamed_by: ProofOnly<Counted?> = proof_only(none)
   if not string.is_finished() {
     race = since_fresh_start(course.gates.size, crossings)
-    if laps.first_sailed_on(course, sailed, race else crossings) is some(found) {
+    if laps.first_sailed_on(course, sailed, race else crossings, needs_review) is some(found) {
       prove laps.has_sailed_on(
         course,
         crossings[crossings.size - (race else crossings).size..],

@@ -5,6 +5,7 @@
 import ./course { Course, Plan }
 import ./gate { Crossing }
 import ./geometry { Point, dot }
+import ./racing_on
 import ./taut { TautString }
 import ./track { Spot, Track }
 
@@ -56,7 +57,12 @@ pub spec fn has_sailed_on(
 }
 
 // Returns the first place where the boat sailed on.
-pub fn first_sailed_on(course: Course, sailed: Track, crossings: [Crossing]) -> SailedOn? {
+pub fn first_sailed_on(
+  course: Course,
+  sailed: Track,
+  crossings: [Crossing],
+  needs_review: Bool,
+) -> SailedOn? {
   proved require gate.are_in_order(crossings)
   claim if result is some(found) { has_sailed_on(course, crossings, found.string, found.spot) }
   claim if result is some(found) { found.string.gate_count == course.gates.size }
@@ -72,7 +78,7 @@ pub fn first_sailed_on(course: Course, sailed: Track, crossings: [Crossing]) -> 
     if due < crossing.gate
         and edit legs.get(crossing.gate - 1) is some(leg)
         and leg.cross_next_ray(course.plan, sailed, string, crossing) is some(approach)
-        and leg.begins_lap(course, sailed, approach, crossings, index)
+        and leg.begins_lap(course, sailed, approach, crossings, index, needs_review)
         and leg.string_owing_mark(string, approach, crossings[..index]) is some(owing) {
       return SailedOn { string: owing, spot: crossing.spot }
     }
@@ -142,6 +148,7 @@ fn Leg.begins_lap(
   approach: Spot,
   crossings: [Crossing],
   index: Size,
+  needs_review: Bool,
 ) -> Bool {
   proved require @mark < course.gates.size, index <= crossings.size
   claim @mark == old @mark and @comeback == old @comeback
@@ -163,7 +170,7 @@ fn Leg.begins_lap(
   if not was_near and plan.point(@mark + 1) == plan.point(@mark - 1) { return false }
   onward = @string_around_lap(course, crossings, index) else return false
   (was_near and not @was_on_her_way(course, sailed, approach, crossings))
-    or @explains_race(onward, crossings, index)
+    or @explains_race(course, sailed, onward, crossings, index, needs_review)
 }
 
 // All of a short leg may be within half the lap's reach, so that's no sign that a boat has missed
@@ -234,17 +241,39 @@ fn Leg.string_around_lap(
 }
 
 // Whether this string leaves her with no other mistake, where her own leaves her a lap short.
-fn Leg.explains_race(self, onward: TautString, crossings: [Crossing], first: Size) -> Bool {
-  finish = onward.gate_count - 1
-  if onward.due() < finish or not onward.strays.is_empty() { return false }
+fn Leg.explains_race(
+  self,
+  course: Course,
+  sailed: Track,
+  onward: TautString,
+  crossings: [Crossing],
+  first: Size,
+  needs_review: Bool,
+) -> Bool {
+  finish = course.plan.finish_position()
+  last = @finish_index(course, crossings, first) else return false
+  due = taut.pull_tight(course.gates.size, crossings[..=last]).due()
 
-  // Her finish stands if she later goes back past the last mark, and unwinds that.
-  var finishing = taut.excused_through(onward.gate_count, @mark)
-  for crossing in crossings[first..] {
-    if crossing.gate > @mark { finishing.add(crossing) }
+  // Her way home doesn't count. But if she races on, that wasn't her finish, and the rest does.
+  if not needs_review
+      and not racing_on.sails_another_leg(course, sailed, crossings, due, crossings[last].spot) {
+    return due < finish - 1
   }
 
-  finishing.is_finished() and taut.pull_tight(onward.gate_count, crossings).due() < finish - 1
+  onward.due() >= finish
+    and onward.strays.is_empty()
+    and taut.pull_tight(course.gates.size, crossings).due() < finish - 1
+}
+
+// Excuses the mark, and returns the index of the crossing with which she then finishes.
+fn Leg.finish_index(self, course: Course, crossings: [Crossing], first: Size) -> Size? {
+  var finishing = taut.excused_through(course.gates.size, @mark)
+  for index in first..crossings.size {
+    if crossings[index].gate > @mark { finishing.add(crossings[index]) }
+    if finishing.is_finished() { return index }
+  }
+
+  none
 }
 
 // Returns her string after these crossings, if she has started and the mark is still due.

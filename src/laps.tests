@@ -348,3 +348,19 @@ test "Gannet and Skua: sailing home past the last mark doesn't hide one that was
       where      10:03:07 at (-414, 339)
     """
 }
+
+test "a boat that goes on to round the next mark isn't sailing home" {
+  tacked_around = start + leeward + sausage_lap + finish
+  expect headline(sausage.repeat(2), tacked_around + windward)
+    == "did not finish: missed Leeward (mark 4)"
+
+  // One that only goes by it is, and so is one that goes around the last mark first.
+  way_home: Points = each([(100, 900), (-100, 1500)], [(-200, 20)] + leeward + [(300, 600)])
+  expect headline(sausage.repeat(2), tacked_around + way_home)
+    == "wrong course: missed Windward (mark 1)"
+}
+
+test "the way home counts in the times of a boat that needs review" {
+  through_wing = without_first_windward + home_to_the_south + "10:50:00,-550,400"
+  expect result_for(two_club_laps, through_wing).lines()[1] == "  start      10:09:49"
+}

@@ -94,6 +94,26 @@ fn Leg.rounds_another_by(
   })
 }
 
+// Whether a boat that crosses the finish line at this spot races on to the mark. She does if she
+// heads for it, and rounds it or later any other. If not, the rest of her track is her way home.
+pub fn sails_another_leg(
+  course: Course,
+  sailed: Track,
+  crossings: [Crossing],
+  mark: Int,
+  spot: Spot,
+) -> Bool {
+  (buoy, end) = (course.plan.point(mark), course.race_end(sailed))
+  nearest = sailed.nearest(buoy, spot, end)
+  if not sailed.gains_a_quarter(buoy, spot, nearest) { return false }
+
+  // Her track may end in the middle of the rounding.
+  line = course.plan.point(course.plan.finish_position())
+  sailed.first_near(buoy, line, end, end) is not none
+    or rounded(course, sailed, crossings, spot, end).has(mark)
+    or not rounded(course, sailed, crossings, nearest, end).is_empty()
+}
+
 // Returns the marks that she rounds, either way, from `first` to `last`. A ray may run across her
 // leg, so crossing it only counts if she comes from behind its buoy and goes back behind it.
 fn rounded(
