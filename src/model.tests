@@ -1098,3 +1098,44 @@ test "sailing home changes nothing for a boat that left out a mark, and got the 
     expect home == ended
   }
 }
+
+type Approach = List<(Cell, Cell)> where 1 <= it.size <= 3
+
+test "a late boat's way in changes nothing, unless it passes the first mark on its required side" (
+  race: ClubRace,
+  is_one_lap: Bool,
+  approach: Approach,
+  lapse: Lapse,
+  lapse_number: u8,
+) {
+  // With a downwind finish, a race of one lap has just the windward mark.
+  all = race.marks()
+  lap = 1 + (all[1..].find(all[0]) else panic("there are two laps"))
+  marks = if not is_one_lap {
+    all[..]
+  } else if race.is_leeward_above_line {
+    all[..1]
+  } else {
+    all[..lap]
+  }
+
+  laid = Course(plan_with(marks))
+  lapse_at = Int(lapse_number) % marks.size
+  var points: Points = [(10 * race.start, -5), (10 * race.start, 5)]
+  for index in 0..marks.size {
+    points += race.leg(index, if index == lapse_at { lapse } else { none })
+  }
+
+  // She comes from anywhere up the course, and goes around the end of the line.
+  way_in = approach.map(((x, y)) => (300 * x, 1300 + 100 * y)) + [(300, 50), (300, -50)]
+  passes = gate.crossings([laid.gates[1]], track_through(way_in))
+  if passes.any(each => each.is_forward) { return }
+
+  late = track_through(way_in + points + race.finish())
+  prompt = Track { fixes: copy late.fixes[way_in.size..] }
+  [expected, found] = [prompt, late].map(sailed => {
+    report.describe(laid, sailed, verdict.judge(laid, sailed)).lines("Boat", sailed)
+  }) else panic("there are two")
+
+  if not found[0].contains("review") { expect found == expected }
+}
