@@ -2,6 +2,7 @@
 
 ## Open questions
 - **Should a boat that goes exactly through a buoy get her times by the same rules as a wrong boat?** She doesn't, as the owner asked that nothing printed for her change. So she can be shown a finish from her way up a later lap. The last line under Starting and finishing lists what she goes without.
+- **Should a late boat that comes in around the first mark on its required side, starts, and then misses that mark, be blamed for it?** She gets `did not start`, as the owner settled earlier, since she looks like one that set off without a start. Coming in past it the other way counts for nothing.
 
 ## Rules that must always hold
 1. No boat is cleared unless she started, passed every mark in order on its required side, and finished, all by any limit. So none is cleared by anything that she sails after it.
@@ -21,12 +22,13 @@ Starting and finishing
 - A boat that's over the line at the gun has to come back and cross it. Being exactly on the line isn't over it.
 - A boat that doesn't start was `over the line before the gun` if she crossed it and stayed on its course side until the gun. Otherwise she `missed the start line`.
 - If she crosses the start line several times before the first mark, the last counts. If she never gets past that mark, the start from which she came nearest to it counts, leaving aside what she did after moving on from it.
+- Going the wrong way past the first mark before her first start counts for nothing against a boat that's late, or that keeps a start. Late is further from the line's middle at the gun, or where her track begins, than half the way to that mark.
 - A boat that sails the whole course without a start, and retraces all of it, is judged from her next start.
 - With no `gun`, the whole track counts, so a warm-up around the first mark can be taken for the race.
 - She finishes on reaching the finish line with the course complete, and nothing later undoes that. Until then she can correct a mistake, even if she has crossed the line.
 - A boat that started and went wrong is given her last crossing of the finish line after the last mark that she got right before her first mistake, other than one on her way to a mark.
 - Times and places are interpolated between points, and rounded down. So a point that's added with a time of its own, and not the interpolated one, can change a time, and with it whether a start was before the gun, or a crossing after the limit.
-- A boat that goes exactly through a buoy gets her times and `corrected` lines without these finer rules: crossing the finish line on the way to a mark, drawing level with a `pass` mark, and leaving her way home out of the rule for laps.
+- A boat that goes exactly through a buoy gets her times and `corrected` lines without these finer rules: crossing the finish line on the way to a mark, drawing level with a `pass` mark, leaving her way home out of the rule for laps, and going the wrong way past the first mark on her way in.
 
 Crossing the finish line on the way to a mark
 - The mark is the next one that she has to take, even if it's one to pass. One that's exactly on the line's extension isn't beyond it.
@@ -69,7 +71,7 @@ Close calls
 - Of two sets of close calls that are equally few, the earlier is the one whose first call is earlier, then its second, and so on. If a line could be given in two ways at the very same place, the smaller distance is printed.
 - A wrong boat may get her finish from a close call after her mistake. That gets no `close` line.
 - If she's blamed for undoing a pass that was a close call, that call is listed.
-- In the guess for a wrong boat, she's near a mark within half the distance to its nearest neighbor in the course. All that she does there before leaving is for one lap. She's near the start line unless she's late, which is to be further from its middle at the gun than half the way to the first mark.
+- In the guess for a wrong boat, she's near a mark within half the distance to its nearest neighbor in the course. All that she does there before leaving is for one lap. She's near the start line unless she's late.
 - The leg to the start ends if she passes the first mark without one, unless she undoes that. So a later call at an end of the line isn't on that leg.
 - A boat that's too close to call has no red ring or close-up. Close-ups follow the overview, three panels to a row.
 

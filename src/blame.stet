@@ -54,7 +54,8 @@ pub fn rule(course: Course, sailed: Track, crossings: [Crossing], needs_review: 
   var sailed_on: Spot? = none, approach: Spot? = none
   var blamed_by: ProofOnly<Counted?> = proof_only(none)
   if not string.is_finished() {
-    race = since_fresh_start(course.gates.size, crossings)
+    since_way_in = if needs_review { crossings } else { without_way_in(course, sailed, crossings) }
+    race = since_fresh_start(course.gates.size, since_way_in)
     if laps.first_sailed_on(course, sailed, race else crossings, needs_review) is some(found) {
       prove laps.has_sailed_on(
         course,
@@ -79,6 +80,25 @@ pub fn rule(course: Course, sailed: Track, crossings: [Crossing], needs_review: 
 
   finished = finish(course, sailed, string, crossings, needs_review)
   Ruling { string, finish: finished, sailed_on, approach, counted: blamed_by }
+}
+
+// A boat may go the wrong way past the first mark on her way in. That isn't setting off without a
+// start, so her race begins at her first one.
+fn without_way_in(course: Course, sailed: Track, crossings: [Crossing]) -> [Crossing] {
+  claim result.size <= crossings.size and result == crossings[crossings.size - result.size..]
+
+  gate_count = course.gates.size
+  first = crossings.find_where(each => each.gate == 0 and each.is_forward) else return crossings
+  way_in = taut.with_free_start(gate_count, crossings[..first])
+  if way_in.due() > 1 or way_in.strays.is_empty() { return crossings }
+
+  // One that did set off without a start may only cross the line on her way home, and go back.
+  due = taut.pull_tight(gate_count, crossings).due()
+  if due == 0 and not course.is_late(sailed) { return crossings }
+
+  // Unwinding that wrong rounding mustn't be taken for a pass.
+  race = crossings[first..]
+  if taut.with_free_start(gate_count, race).due() > max(due, 1) { crossings } else { race }
 }
 
 // A boat may sail the whole course without a start, and then retrace it. Her turn at the line can
