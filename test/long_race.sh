@@ -109,3 +109,50 @@ Short: wrong course: missed NE (mark 73)
   where      199:48:10 at (10000, 5000)
   picture    pictures/Short.svg
 END
+
+# A boat drifts over the finish line 250,000 times on her way to a mark to pass. Then she leaves that
+# far off, and turns short of the next. Another gets no further than halfway to the first.
+cat > drift.txt <<'END'
+buoy Pin -80 0
+buoy Committee 80 0
+buoy Flag -80 100
+buoy Launch 80 100
+buoy Rock -3000 200000
+buoy Head 0 250000
+buoy Tail 1000 50
+start Pin Committee
+pass Rock port
+round Head port
+round Tail port
+finish Flag Launch
+END
+
+drift() {
+  awk -v north="$1" '
+    function fix(y) { t++; printf "%d:%02d:%02d,40,%d\n", t / 3600, t / 60 % 60, t % 60, y }
+    BEGIN {
+      print "time,x,y"; fix(-1)
+      for (i = 0; i < 250000; i++) { fix(99); fix(101) }
+      for (y = 102; y <= north; y++) fix(y)
+      for (y = north - 1; y > 200; y--) fix(y)
+    }'
+}
+
+drift 249000 > Far.csv
+drift 100000 > Half.csv
+
+code=0
+"$PROGRAM" drift.txt Far.csv Half.csv > results.txt || code=$?
+[ "$code" = 1 ] || { echo "expected exit code 1, but got $code"; exit 1; }
+diff - results.txt <<'END'
+Far: did not finish: missed Head (mark 2)
+  start      00:00:01
+  finish     none
+  where      208:01:40 at (40, 249000)
+  picture    pictures/Far.svg
+Half: did not finish: missed Rock (mark 1)
+  start      00:00:01
+  finish     none
+  where      166:38:20 at (40, 100000)
+  picture    pictures/Half.svg
+END
