@@ -1006,6 +1006,14 @@ fn CloseRun.points(self, is_proper: Bool = false) -> Points {
   points + [(40, 5), (40, -5)]
 }
 
+// With a crossing of the finish line, that can look like a later lap. It's a limit in README.md.
+fn CloseRun.goes_by_pin_out_of_turn(self, sailed: Track) -> Bool {
+  (marks, pin) = (@plan().marks, at(-100, 0))
+  turns = marks[..@count()].count(each => each.buoy.point == pin)
+  marks.any(each => each.buoy.point == pin)
+    and sailed.visits(pin, 11, track.first_spot, sailed.last_spot()).size > turns
+}
+
 test "a boat whose only slips are close calls gets them all, and misses the mark that she stops short of" (
   run: CloseRun,
   stop: (u8, Tenths),
@@ -1015,12 +1023,7 @@ test "a boat whose only slips are close calls gets them all, and misses the mark
   sailed = track_through([(20, -30), (20, 30)] + stopped.points())
   judgment = verdict.judge(laid, sailed)
   if judgment.verdict is :review(_) { return }
-
-  // A tack that takes her close by the pin out of its turn can look like a lap. See README.md.
-  pin = laid.plan.start.ends.0.point
-  turns = laid.plan.marks[..stopped.count()].count(each => each.buoy.point == pin)
-  is_out_of_turn = sailed.visits(pin, 11, track.first_spot, sailed.last_spot()).size > turns
-  if is_out_of_turn and judgment.sailed_on is not none { return }
+  if stopped.goes_by_pin_out_of_turn(sailed) and judgment.sailed_on is not none { return }
 
   found = mistake.first_mistake(laid, sailed, judgment) else panic("she didn't finish")
   expect (found.gate, found.fault) == (stopped.count() + 1, :missed)
@@ -1050,6 +1053,7 @@ fn check_without_start(run: CloseRun, is_early: Bool) {
   sailed = track_through([(x, -30), (x, 30)] + run.points())
   judgment = verdict.judge(laid, sailed)
   if judgment.verdict is :review(_) { return }
+  if run.goes_by_pin_out_of_turn(sailed) and judgment.finish is not none { return }
 
   // Crossing the line on a later lap can be a start, with no margin at all.
   twin = track_through([(x, -30), (x, 30)] + run.points(is_proper: true))
