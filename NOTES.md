@@ -1,28 +1,22 @@
 # Notes
 
-## Open questions
-- **Should a boat that goes exactly through a buoy get her times by the same rules as a wrong boat?** She doesn't, as the owner asked that nothing printed for her change. So she can be shown a finish from her way up a later lap. The last line under Starting and finishing lists what she goes without.
-- **Should a late boat that comes in around the first mark on its required side, starts, and then misses that mark, be blamed for it?** She gets `did not start`, as the owner settled earlier, since she looks like one that set off without a start. Coming in past it the other way counts for nothing.
-
 ## Rules that must always hold
-1. No boat is cleared unless she started, passed every mark in order on its required side, and finished, all by any limit. So none is cleared by anything that she sails after it.
-2. A boat that sailed the course is never called wrong. She's judged on all of her track from the gun to the limit, or from its beginning if there's no gun and to its end if there's no limit. So her way to the start counts, and any forward crossing of the start line can be her start, even in going back over a downwind finish. The exceptions are two limits in README.md: a `round` mark that lets the shortest way go backward over a line, and the rounding of a line's middle.
-3. A wrong rounding that is fully unwound, by any limit, leaves no trace in the verdict, also for a boat that goes wrong later. How near she came to a mark may decide the blame or give her a close call, and crossing a line on the way may be a start or a finish, but the rounding itself counts for nothing. The one exception is where she crosses a ray three times, counting a close call as one: there the detour may move the blame, its words or its place, but never who is cleared.
+1. No boat is cleared unless her own track shows that she started, passed every mark in order on its required side, and finished. Neither a margin nor a rule for blame ever clears one.
+2. A boat that sailed the course is never called wrong, and on a course that's accepted, the shortest proper way past the `pass` marks never takes her backward over a line. The exceptions are two limits in README.md: a `round` mark that lets the shortest way go backward over a line, and the rounding of a line's middle.
+3. A wrong rounding that is fully unwound leaves no trace in the verdict, also for a boat that goes wrong later. How near she came to a mark may decide the blame or give her a close call, and crossing a line on the way may be a start or a finish, but the rounding itself counts for nothing. The one exception is the limit in README.md on crossing a ray three times, which never changes who is cleared.
 4. Adding points along the same track never changes the result, close calls included.
-5. A track that passes exactly through a buoy is sent for human review, even if that's after the limit. Any other is sent, as too close to call, just if she'd otherwise be called wrong and close calls would clear her.
-6. The rules for laps and for sailing by never change which boats are cleared or sent for review, or what's printed for a cleared boat.
-7. The rule for laps never blames a mark that a boat passed properly in its turn and didn't undo, whatever the shape of the course. The exceptions are two limits for a boat that's a lap short: one that goes around the next buoy on a wide tack, under Laps below, and with a margin, one that goes close by a buoy out of its turn, in README.md.
-8. On a course that's accepted, the shortest proper way past the `pass` marks never takes a boat backward over the start or finish line, at whatever angle the lines lie. The same two limits as in rule 2 are the exceptions.
-9. A margin never clears a boat. Without one, and for a boat that's cleared or goes exactly through a buoy, close calls change nothing that's printed or drawn.
-10. A boat's start, marks, finish, close calls, corrections and blame are those that she'd have if her track ended at the limit, exactly where she then was. If she goes through a buoy later, rules 5 and 9 come first, and she's treated as any boat that needs review.
-11. A limit changes nothing that's printed or drawn for a cleared boat that finishes by it.
+5. A track that passes exactly through a buoy is sent for human review, at any time of day, and gets no close calls. Any other is sent, as too close to call, just if she'd otherwise be called wrong and close calls would clear her.
+6. A boat's start, marks, finish, close calls, corrections and blame are those that she'd have if her track ended at the limit, exactly where she then was. So nothing that she sails later clears her, and the limit changes nothing that's printed or drawn for a cleared boat that finishes by it. If she goes through a buoy later, rule 5 comes first.
+7. The rule for laps never blames a mark that a boat passed properly in its turn and didn't undo, whatever the shape of the course. The exceptions are two limits for a boat that's a lap short: one that goes around the next buoy on a wide tack, and with a margin, one that goes close by a buoy out of its turn.
 
 ## Other rules
 Starting and finishing
+- A boat is judged on all of her track from the gun to the limit, or from its beginning if there's no gun and to its end if there's no limit. So her way to the start counts, and any forward crossing of the start line can be her start, even in going back over a downwind finish.
 - A boat that's over the line at the gun has to come back and cross it. Being exactly on the line isn't over it.
 - A boat that doesn't start was `over the line before the gun` if she crossed it and stayed on its course side until the gun. Otherwise she `missed the start line`.
 - If she crosses the start line several times before the first mark, the last counts. If she never gets past that mark, the start from which she came nearest to it counts, leaving aside what she did after moving on from it.
 - Going the wrong way past the first mark before her first start counts for nothing against a boat that's late, or that keeps a start. Late is further from the line's middle at the gun, or where her track begins, than half the way to that mark.
+- A late boat that comes in around the first mark on its required side has set off without a start. If she then starts and misses that mark, she gets `did not start`.
 - A boat that sails the whole course without a start, and retraces all of it, is judged from her next start.
 - With no `gun`, the whole track counts, so a warm-up around the first mark can be taken for the race.
 - She finishes on reaching the finish line with the course complete, and nothing later undoes that. Until then she can correct a mistake, even if she has crossed the line.
