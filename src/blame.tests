@@ -1,5 +1,5 @@
 // Which of a wrong boat's crossings of the line is her start.
-import ./helpers { club, club_finish, club_lap, result_for }
+import ./helpers { club, club_finish, club_lap, result_for, to_windward }
 
 const one_lap = club + club_lap + club_finish
 const way_in = "10:00:10,-900,1500 10:01:10,300,1200 10:02:10,200,-50 "
@@ -42,6 +42,27 @@ test "the limit: coming in around the first mark on its required side is" {
   mirrored = "10:00:10,900,1500 10:01:10,-300,1200 10:02:10,-200,-50 "
   expect result_for(one_lap, mirrored + turning_short)
     .starts_with("Boat: did not start: missed the start line\n")
+}
+
+test "Stint and Dunlin: the side that a late boat comes in on decides whether she started" {
+  raced = """
+    10:03:10,0,-20 10:04:10,0,20 10:05:10,20,860 10:06:10,-20,860 10:11:10,-20,20 10:12:10,-20,-20
+    """
+  stint = "10:00:10,600,1300 10:01:10,-300,1300 10:02:10,-200,-50 "
+  expect result_for(to_windward, stint + raced) == """
+    Boat: did not start: missed the start line
+      start      none
+      finish     none
+      where      10:00:50 at (0, 1300)
+    """
+
+  dunlin = "10:00:10,-600,1300 10:01:10,300,1300 10:02:10,200,-50 "
+  expect result_for(to_windward, dunlin + raced) == """
+    Boat: wrong course: missed Windward (mark 1)
+      start      10:03:40
+      finish     10:11:40
+      where      10:05:40 at (0, 860)
+    """
 }
 
 test "the way in counts in the times of a boat that needs review" {

@@ -82,10 +82,13 @@ pub fn visits_to(mark: Mark) -> (Points, Points) {
   (copy both[..visit.size], both)
 }
 
+// Returns a track's file, from rows that have spaces between them.
+pub fn csv_of(rows: Str) -> Text { "time,x,y\n" + rows.words().list().join("\n") }
+
 // Returns what's printed for a track whose rows have spaces between them.
 pub fn result_for(course_text: Str, rows: Str) -> Text {
   laid = course_file.parse(course_text)
-  sailed = track_file.parse("time,x,y\n" + rows.words().list().join("\n"))
+  sailed = track_file.parse(csv_of(rows))
   report.describe(laid, sailed, verdict.judge(laid, sailed)).lines("Boat", sailed).join("\n")
 }
 
@@ -104,3 +107,13 @@ pub const club = """
 pub const club_lap = "round Windward port\nround Wing port\nround Leeward port\n"
 pub const club_finish = "finish Pin Committee\n"
 pub const two_club_laps = club + club_lap + club_lap + club_finish
+
+pub const to_windward = """
+  buoy Pin -80 0
+  buoy Committee 80 0
+  buoy Windward 0 900
+  gun 10:00:00
+  start Pin Committee
+  round Windward port
+  finish Pin Committee
+  """

@@ -161,6 +161,14 @@ test "the rule for laps leaves alone a boat that never started" {
     == "did not start: missed the start line"
 }
 
+test "a boat that misses a mark keeps her start, though her later laps would make up the course" {
+  // Her run undoes her start, so those laps look like a course that's sailed without one.
+  later_laps = (outside_line + sausage_lap).repeat(2)
+  points = start + short_of_windward + leeward + later_laps + finish
+  expect printed(sausage.repeat(2), points)[..2]
+    == ["Boat: wrong course: missed Windward (mark 1)", "  start      10:00:00"]
+}
+
 test "a boat that goes back for a mark hasn't sailed on, though she then leaves out the next" {
   out_of_order = short_of_windward + wing + [(-530, 300)] + windward + leeward
   expect headline(triangle.repeat(2), start + out_of_order + triangle_lap + finish)

@@ -1,5 +1,6 @@
 // These tests run the real main on a simulated machine.
 import server/scenarios { CommandResult, read_file, run_command, write_file }
+import ./helpers { csv_of, to_windward }
 
 const course_text = """
   buoy Pin -50 0
@@ -300,6 +301,69 @@ test "Pintail and Wigeon: a wrong boat gives 1, and doesn't hide a bad track" wi
         picture    pictures/Pintail.svg
 
       """
+  })
+}
+
+test "Storm Petrel: a name may have a space, and a race with no gun may go past midnight"
+    with scenarios {
+  with_race(() => {
+    write_file("course.txt", to_windward.replace("gun 10:00:00\n", "").replace("port", "starboard"))
+    write_file(
+      "night/Storm Petrel.csv",
+      """
+        y,speed,time,x
+        -20,4,23:59:50,-20
+        20,4,24:00:10,-20
+        930,5,24:06:00,-30
+        930,4,24:06:30,30
+        30,5,24:12:00,20
+        -10,2,24:12:40,20
+        """,
+    )
+    expect run_command(`course.txt "night/Storm Petrel.csv" --pictures out/night`)
+      == CommandResult {
+        stdout: """
+          Storm Petrel: sailed the course
+            start      24:00:00
+            finish     24:12:30
+            picture    out/night/Storm Petrel.svg
+
+          """,
+      }
+  })
+}
+
+test "Skua and Curlew: a track whose time goes backward is refused, and the next is judged"
+    with scenarios {
+  with_race(() => {
+    write_file("course.txt", to_windward)
+    write_file("Skua.csv", csv_of("10:00:20,20,-20 10:00:00,20,20"))
+    write_file("Curlew.csv", csv_of("""
+      10:00:00,20,-20 10:00:20,20,20 10:06:00,30,930 10:06:30,-30,930 10:12:00,-150,-20
+      10:13:00,-20,-20 10:13:20,-20,20
+      """))
+    result = run_command("course.txt Skua.csv Curlew.csv")
+    expect result.exit_code == 2 and result.stderr.starts_with("rounded: Skua.csv:3: ")
+    expect result.stdout == """
+      Curlew: wrong course: crossed the finish line the wrong way
+        start      10:00:10
+        finish     none
+        where      10:13:10 at (-20, 0)
+        picture    pictures/Curlew.svg
+
+      """
+  })
+}
+
+test "two tracks with the same name check nobody, even from different folders" with scenarios {
+  with_race(() => {
+    write_file("course.txt", to_windward)
+    for folder in ["first", "second"] {
+      write_file("{folder}/Tern.csv", csv_of("10:00:00,20,-20 10:00:20,20,20"))
+    }
+
+    expect run_command("course.txt first/Tern.csv second/Tern.csv")
+      == CommandResult { exit_code: 2, stderr: "rounded: two tracks are named Tern\n" }
   })
 }
 

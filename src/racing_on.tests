@@ -129,3 +129,20 @@ test "the distance is to the next mark, even if that's one to pass" {
 test "a boat that needs review is given the crossing" {
   expect finish_of(half_hour, over_line + "10:20:00,0,500 10:40:00,0,900") == "10:16:10"
 }
+
+test "Tern and Knot: of two boats that differ only after the limit, the one for review has a finish" {
+  up_the_leg_to = over_line + "10:20:00,0,500 10:40:00,0,"
+  expect result_for(half_hour, up_the_leg_to + "900") == """
+    Boat: needs review: the track passes exactly through Windward
+      start      10:00:10
+      finish     10:16:10
+      where      10:40:00 at (0, 900)
+    """
+  expect result_for(half_hour, up_the_leg_to + "890") == """
+    Boat: did not finish: missed Windward (mark 4)
+      start      10:00:10
+      finish     none
+      limit      10:30:00 at (0, 695)
+      where      10:30:00 at (0, 695)
+    """
+}

@@ -1,6 +1,7 @@
 import ./helpers {
-  Points, below_top, bottom, finish, home, lap_mark, mark, plan_with, rest_of_triangle, start,
-  top_to_port, top_to_starboard, track_through, triangle, two_laps,
+  Points, below_top, bottom, club, club_finish, club_lap, finish, home, lap_mark, mark, plan_with,
+  rest_of_triangle, result_for, start, to_windward, top_to_port, top_to_starboard, track_through,
+  triangle, two_laps,
 }
 
 fn lines_for(plan: Plan, points: Points) -> List<Text> {
@@ -30,6 +31,19 @@ test "a corrected mistake is listed below a clean verdict" {
     "  finish     00:13:30",
     "  corrected  the wrong way past 0,1000 (mark 1) at 00:02:41, unwound at 00:04:18",
   ]
+}
+
+test "Avocet: an extra circle that's unwound is listed as corrected" {
+  avocet = """
+    10:00:00,20,-20 10:00:20,20,20 10:06:00,30,930 10:06:30,-30,930 10:07:00,-30,870 10:07:30,30,870
+    10:08:00,30,930 10:08:30,-30,930 10:09:00,30,930 10:09:30,30,870 10:15:00,20,20 10:15:20,20,-20
+    """
+  expect result_for(to_windward, avocet) == """
+    Boat: sailed the course
+      start      10:00:10
+      finish     10:15:10
+      corrected  an extra circle around Windward (mark 1) at 10:08:15, unwound at 10:08:45
+    """
 }
 
 test "a boat that hooks around the finish line has no finish time" {
@@ -83,4 +97,32 @@ test "nor does it turn an extra circle into a missed mark" {
   circled = start + top_to_port + below_top + top_to_port + [(-400, 600)]
   expect headline_for(triangle(), circled + top_to_port.reversed() + top_to_port)
     == "wrong course: an extra circle around 0,1000 (mark 1)"
+}
+
+test "Coot: a retired boat's way home can undo her last mark" {
+  marks = "round Windward port\nround Leeward port\n".repeat(2)
+  coot = """
+    10:00:00,20,-20 10:00:20,20,20 10:06:00,30,930 10:06:30,-30,930 10:14:00,-30,-230
+    10:14:30,30,-230 10:16:00,60,-100 10:18:00,60,-300 10:20:00,-60,-300
+    """
+  expect result_for(club + marks + club_finish, coot) == """
+    Boat: wrong course: passed Leeward (mark 2), but undid that by going back the same way
+      start      10:00:10
+      finish     none
+      where      10:19:00 at (0, -300)
+    """
+}
+
+test "Shag: a lap too many can read as a missed finish line" {
+  shag = """
+    10:00:00,20,-20 10:00:20,20,20 10:06:00,30,930 10:06:30,-30,930 10:10:00,-600,400
+    10:14:00,0,-240 10:14:30,40,-200 10:16:00,120,0 10:22:00,30,930 10:22:30,-30,930
+    10:26:00,-600,400 10:30:00,0,-240 10:30:30,40,-200 10:32:00,40,20
+    """
+  expect result_for(club + club_lap + club_finish, shag) == """
+    Boat: wrong course: missed the finish line
+      start      10:00:10
+      finish     10:31:51
+      where      10:15:41 at (103, -42)
+    """
 }
