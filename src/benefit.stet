@@ -8,6 +8,7 @@ import ./geometry { Point }
 import ./progress
 import ./taut { TautString }
 import ./track { Spot, Track }
+import ./true_start { sets_off_without_start }
 
 // `crossings` are her own and those that she's given. `calls` are the ones that she needs before
 // any mistake.
@@ -197,7 +198,7 @@ fn Trial.unused_call(self) -> Crossing? {
 
   // A boat that has set off around the course without a start is no longer on her way to one.
   before = @crossings.filter(each => each.spot.is_before(call.spot))
-  if call.gate == 0 and taut.with_free_start(@ruling.string.gate_count, before).due() > 1 {
+  if call.gate == 0 and sets_off_without_start(@ruling.string.gate_count, before, due: 0) {
     return none
   }
 

@@ -8,6 +8,7 @@ import ./geometry { Point, dot }
 import ./racing_on
 import ./taut { TautString }
 import ./track { Spot, Track }
+import ./true_start { sets_off_without_start }
 
 // `spot` is where she passed the mark after the one that she got wrong, and `string` ends there.
 pub data SailedOn { string: TautString, spot: Spot }
@@ -309,6 +310,6 @@ fn Leg.string_owing_mark(
   // If she passed the mark before her start, she set off without one and is on a later lap.
   start = try owing.start()
   before_start = crossings.filter(each => each.spot.is_before(start))
-  if taut.with_free_start(string.gate_count, before_start).due() > @mark { return none }
+  if sets_off_without_start(string.gate_count, before_start, due: @mark) { return none }
   owing
 }

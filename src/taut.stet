@@ -181,6 +181,7 @@ pub fn with_free_start(gate_count: Size, crossings: [Crossing]) -> TautString {
 // a true start makes a finish final, so this string has one more gate, which she never crosses.
 pub fn with_start(gate_count: Size, start: Crossing, crossings: [Crossing]) -> TautString {
   spec is_start = start.gate == 0 and start.is_forward
+  claim result.gate_count == gate_count + 1
   claim if is_start { result.shape() == free_shape(gate_count, crossings) }
   claim if is_start { result.passed.size == result.due() }
   claim if is_start {

@@ -2,7 +2,7 @@
 part verdict_proofs
 
 import ./benefit { Benefit }
-import ./blame { Ruling, gate_to_blame, is_forward_at }
+import ./blame { Ruling, is_forward_at }
 import ./close_call { CloseCall }
 import ./course { Buoy, Course }
 import ./gate { Addition, Crossing }
@@ -10,6 +10,7 @@ import ./laps
 import ./sailing_by { Counted }
 import ./taut { Detour, TautString }
 import ./track { Spot, Track }
+import ./true_start { gate_to_blame }
 
 // A place where a track passes exactly through a buoy.
 pub data Touch { buoy: Buoy, spot: Spot }
