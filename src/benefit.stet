@@ -177,7 +177,7 @@ fn as_if_passed(
   }
 
   if string.is_finished() { return none }
-  ruling = blame.rule(course, sailed, crossings, needs_review: false)
+  ruling = blame.rule(course, sailed, crossings, :full)
   Trial { calls, crossings, in_turn, unused, ruling }
 }
 

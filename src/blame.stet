@@ -3,7 +3,7 @@
 import ./course { Course }
 import ./gate { Crossing }
 import ./laps
-import ./racing_on
+import ./rulebook { Rulebook }
 import ./sailing_by { Counted }
 import ./taut { TautString }
 import ./track { Spot, Track }
@@ -24,9 +24,7 @@ pub spec fn is_forward_at(crossings: [Crossing], position: Int, spot: Spot) -> B
   }
 }
 
-// A boat that `needs_review` isn't blamed, and only gets her times and corrections from this.
-// They're for a person to check, and go without the finer rules that NOTES.md lists.
-pub fn rule(course: Course, sailed: Track, crossings: [Crossing], needs_review: Bool) -> Ruling {
+pub fn rule(course: Course, sailed: Track, crossings: [Crossing], rules: Rulebook) -> Ruling {
   proved require gate.are_in_order(crossings)
   spec plain = taut.pull_tight(course.gates.size, crossings)
   claim if plain.is_finished() {
@@ -55,12 +53,7 @@ pub fn rule(course: Course, sailed: Track, crossings: [Crossing], needs_review: 
   var sailed_on: Spot? = none, approach: Spot? = none
   var blamed_by: ProofOnly<Counted?> = proof_only(none)
   if not string.is_finished() {
-    since_way_in = if needs_review {
-      crossings
-    } else {
-      true_start.without_way_in(course, sailed, crossings)
-    }
-
+    since_way_in = rules.without_way_in(course, sailed, crossings)
     race = true_start.since_fresh_start(course.gates.size, since_way_in)
 
     // With no race, she seems to have sailed the course without a start. But so does a boat that
@@ -68,7 +61,11 @@ pub fn rule(course: Course, sailed: Track, crossings: [Crossing], needs_review: 
     // her crossings, and checks her start itself. If it finds nothing, none of them count, and she
     // didn't start.
     (for_laps, for_sailing_by) = (race else crossings, race else [])
-    if laps.first_sailed_on(course, sailed, for_laps, needs_review) is some(found) {
+    lapped = laps.first_sailed_on(course, sailed, for_laps, (due, spot) => {
+      rules.sails_home(course, sailed, for_laps, due, spot)
+    })
+
+    if lapped is some(found) {
       prove laps.has_sailed_on(
         course,
         crossings[crossings.size - for_laps.size..],
@@ -78,10 +75,9 @@ pub fn rule(course: Course, sailed: Track, crossings: [Crossing], needs_review: 
       string = found.string
       sailed_on = found.spot
     } else {
-      counted = sailing_by.leave_out(course, sailed, for_sailing_by, needs_review)
+      counted = sailing_by.leave_out(course, sailed, for_sailing_by, rules.mark_pairs(course))
       string = true_start.with_true_start(course, sailed, counted)
-      approach =
-        counted.approach(course, sailed, string.due(), string.leg_began() else track.first_spot)
+      approach = counted.approach(sailed, string.due(), string.leg_began() else track.first_spot)
       blamed_by = proof_only(counted)
 
       // That string isn't finished, so what's due on it is one of the course's gates.
@@ -90,33 +86,35 @@ pub fn rule(course: Course, sailed: Track, crossings: [Crossing], needs_review: 
     }
   }
 
-  finished = finish(course, sailed, string, crossings, needs_review)
-  Ruling { string, finish: finished, sailed_on, approach, counted: blamed_by }
+  finish = if string.is_finished() {
+    string.passed.last()?.spot
+  } else {
+    rules.last_finish(
+      course,
+      sailed,
+      string,
+      crossings,
+      over_finish_line(course, string, crossings),
+    )
+  }
+
+  Ruling { string, finish, sailed_on, approach, counted: blamed_by }
 }
 
-// A boat that started and went wrong is given her last crossing of the finish line since then.
-fn finish(
-  course: Course,
-  sailed: Track,
-  string: TautString,
-  crossings: [Crossing],
-  needs_review: Bool,
-) -> Spot? {
-  proved require string.is_made_of(crossings),
-    not string.is_finished() or string.due() == course.gates.size
-  claim if result is some(spot) { is_forward_at(crossings, course.gates.size - 1, spot) }
-  claim if string.is_finished() { result is not none }
+// Returns a wrong boat's forward crossings of the finish line, since the last mark that she got
+// right. One that didn't start has none.
+fn over_finish_line(course: Course, string: TautString, crossings: [Crossing]) -> List<Crossing> {
+  proved require string.is_made_of(crossings)
+  claim every crossing in result {
+    is_forward_at(crossings, course.gates.size - 1, crossing.spot)
+  }
 
-  if string.is_finished() { return string.passed.last()?.spot }
-  since = try string.leg_began()
+  since = string.leg_began() else return []
 
   // On the last leg, a crossing that only unwinds a backward one isn't a finish.
   finish_gate = course.plan.finish_position()
   candidates = if string.due() == finish_gate { string.strays[..] } else { crossings }
-  over_line = candidates.filter(crossing => {
+  candidates.filter(crossing => {
     crossing.gate == finish_gate and crossing.is_forward and since.is_before(crossing.spot)
   })
-
-  if needs_review { return over_line.last()?.spot }
-  racing_on.last_finish(course, sailed, string, crossings, over_line)
 }

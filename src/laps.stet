@@ -5,7 +5,6 @@
 import ./course { Course, Plan }
 import ./gate { Crossing }
 import ./geometry { Point, dot }
-import ./racing_on
 import ./taut { TautString }
 import ./track { Spot, Track }
 import ./true_start { sets_off_without_start }
@@ -57,12 +56,13 @@ pub spec fn has_sailed_on(
   }
 }
 
-// Returns the first place where the boat sailed on.
+// Returns the first place where the boat sailed on. Given the gate that's due and a spot on the
+// finish line, `sails_home` tells whether the rest of her track is only her way home.
 pub fn first_sailed_on(
   course: Course,
   sailed: Track,
   crossings: [Crossing],
-  needs_review: Bool,
+  sails_home: fn(Int, Spot) -> Bool,
 ) -> SailedOn? {
   proved require gate.are_in_order(crossings)
   claim if result is some(found) { has_sailed_on(course, crossings, found.string, found.spot) }
@@ -79,7 +79,8 @@ pub fn first_sailed_on(
     if due < crossing.gate
         and edit legs.get(crossing.gate - 1) is some(leg)
         and leg.cross_next_ray(course.plan, sailed, string, crossing) is some(approach)
-        and leg.begins_lap(course, sailed, approach, crossings, index, needs_review)
+        and leg.lap_from(course, sailed, approach, crossings, index) is some(lap)
+        and (lap.is_certain or leg.explains_race(course, lap.onward, crossings, index, sails_home))
         and leg.string_owing_mark(string, approach, crossings[..index]) is some(owing) {
       return SailedOn { string: owing, spot: crossing.spot }
     }
@@ -141,37 +142,37 @@ fn Leg.cross_next_ray(
   @approaches.get(@turns - 1)
 }
 
-// Whether she sails a lap from the crossing at `index`, which passes the next mark.
-fn Leg.begins_lap(
+// `onward` is her string with the mark excused. Unless the lap `is_certain`, the rest of her race
+// has to bear it out.
+data Lap { onward: TautString, is_certain: Bool }
+
+// Returns the lap that she seems to sail from the crossing at `index`, which passes the next mark.
+fn Leg.lap_from(
   edit self,
   course: Course,
   sailed: Track,
   approach: Spot,
   crossings: [Crossing],
   index: Size,
-  needs_review: Bool,
-) -> Bool {
+) -> Lap? {
   proved require @mark < course.gates.size, index <= crossings.size
   claim @mark == old @mark and @comeback == old @comeback
-  claim if result {
-    taut.crossed_in_order(@mark + 1, crossings[index..]) >= @comeback
-  }
+  claim result is none or taut.crossed_in_order(@mark + 1, crossings[index..]) >= @comeback
 
   plan = course.plan
   (buoy, far_end) = (plan.point(@mark), @far_end(plan))
 
   // The lap's rays may run across this leg. Crossing them on her way in from beyond it isn't a lap.
   if not sailed.distance(approach, buoy).is_less_than(track.distance_between(far_end, buoy)) {
-    return false
+    return none
   }
 
   // A boat that has never been near the mark may only be making an extra circle. Or she may be
-  // tacking wide, or going back to start again, so the rest of her race has to bear a lap out.
+  // tacking wide, or going back to start again.
   was_near = not sailed.goes_halfway(buoy, far_end, approach, approach)
-  if not was_near and plan.point(@mark + 1) == plan.point(@mark - 1) { return false }
-  onward = @string_around_lap(course, crossings, index) else return false
-  (was_near and not @was_on_her_way(course, sailed, approach, crossings))
-    or @explains_race(course, sailed, onward, crossings, index, needs_review)
+  if not was_near and plan.point(@mark + 1) == plan.point(@mark - 1) { return none }
+  onward = try @string_around_lap(course, crossings, index)
+  Lap { onward, is_certain: was_near and not @was_on_her_way(course, sailed, approach, crossings) }
 }
 
 // All of a short leg may be within half the lap's reach, so that's no sign that a boat has missed
@@ -241,37 +242,38 @@ fn Leg.string_around_lap(
   onward
 }
 
-// Whether this string leaves her with no other mistake, where her own leaves her a lap short.
+// Whether excusing the mark leaves her with no other mistake, where her own string leaves her a lap
+// short. Both are taken at the end of her race, which is her finish if she then only sails home.
 fn Leg.explains_race(
   self,
   course: Course,
-  sailed: Track,
   onward: TautString,
   crossings: [Crossing],
   first: Size,
-  needs_review: Bool,
+  sails_home: fn(Int, Spot) -> Bool,
 ) -> Bool {
+  (finished, last) = @string_to_finish(course, crossings, first) else return false
+  own_at_finish = taut.pull_tight(course.gates.size, crossings[..=last])
+  is_over = sails_home(own_at_finish.due(), crossings[last].spot)
+  excused = if is_over { finished } else { onward }
+
   finish = course.plan.finish_position()
-  last = @finish_index(course, crossings, first) else return false
-  due = taut.pull_tight(course.gates.size, crossings[..=last]).due()
-
-  // Her way home doesn't count. But if she races on, that wasn't her finish, and the rest does.
-  if not needs_review
-      and not racing_on.sails_another_leg(course, sailed, crossings, due, crossings[last].spot) {
-    return due < finish - 1
-  }
-
-  onward.due() >= finish
-    and onward.strays.is_empty()
-    and taut.pull_tight(course.gates.size, crossings).due() < finish - 1
+  if excused.due() < finish or not excused.strays.is_empty() { return false }
+  own = if is_over { own_at_finish } else { taut.pull_tight(course.gates.size, crossings) }
+  own.due() < finish - 1
 }
 
-// Excuses the mark, and returns the index of the crossing with which she then finishes.
-fn Leg.finish_index(self, course: Course, crossings: [Crossing], first: Size) -> Size? {
-  var finishing = taut.excused_through(course.gates.size, @mark)
+// Excuses the mark. If she then finishes, returns that string and the index of its last crossing.
+fn Leg.string_to_finish(
+  self,
+  course: Course,
+  crossings: [Crossing],
+  first: Size,
+) -> (TautString, Size)? {
+  var excused = taut.excused_through(course.gates.size, @mark)
   for index in first..crossings.size {
-    if crossings[index].gate > @mark { finishing.add(crossings[index]) }
-    if finishing.is_finished() { return index }
+    if crossings[index].gate > @mark { excused.add(crossings[index]) }
+    if excused.is_finished() { return (excused, index) }
   }
 
   none

@@ -244,9 +244,13 @@ fn Detour.is_crossed_on_and_after(self, ray: Gate) -> Bool {
 
 fn moves_on(laid: Course, points: Points, mark: Int) -> Bool {
   sailed = track_through(points)
-  counted =
-    sailing_by.leave_out(laid, sailed, gate.crossings(laid.gates, sailed), needs_review: false)
-  counted.approach(laid, sailed, mark, track.first_spot) is not none
+  counted = sailing_by.leave_out(
+    laid,
+    sailed,
+    gate.crossings(laid.gates, sailed),
+    sailing_by.pairs_with_drawing_level(laid),
+  )
+  counted.approach(sailed, mark, track.first_spot) is not none
 }
 
 // Whether the detour comes near this mark or the next, as the distance between those two has it.

@@ -14,9 +14,45 @@ import ./track { Spot, Track }
 // `departures` has how she did.
 pub type Counted { pub readonly crossings: List<Crossing>, departures: Map<Int, Departure> }
 
-// She came near a mark, and then moved on by coming near the next. If `is_level_near`, drawing
-// level with a mark to pass counted as coming near it.
-type Departure { came_near: Spot, moved_on: Spot, is_level_near: Bool }
+// She came near the first mark of the pair, and then moved on by coming near the second.
+type Departure { pair: MarkPair, came_near: Spot, moved_on: Spot }
+
+// The mark at this position and the next one, with what counts as coming near each.
+pub type MarkPair { mark: Int, here: Nearness, next: Nearness }
+
+// A boat is near a mark within a quarter of the way to `other`, or once she's level with `abeam`.
+data Nearness { buoy: Point, other: Point, abeam: Gate? = none }
+
+// Returns each two marks in a row, in order.
+pub fn pairs_by_distance(course: Course) -> List<MarkPair> {
+  claim are_pairs_of(result, course)
+
+  List.filled_by(max(course.plan.marks.size - 1, 0), index => {
+    (here, next) = (course.plan.point(index + 1), course.plan.point(index + 2))
+    MarkPair {
+      mark: index + 1,
+      here: Nearness { buoy: here, other: next },
+      next: Nearness { buoy: next, other: here },
+    }
+  })
+}
+
+// A mark to pass may be left at any distance. So in moving on from one, drawing level with a mark
+// to pass counts as coming near it too.
+pub fn pairs_with_drawing_level(course: Course) -> List<MarkPair> {
+  claim are_pairs_of(result, course)
+
+  var pairs = pairs_by_distance(course)
+  for edit pair in pairs {
+    if course.plan.mark(pair.mark)?.manner != :pass { continue }
+    pair.here.abeam = course.gates[pair.mark]
+    if course.plan.mark(pair.mark + 1)?.manner == :pass {
+      pair.next.abeam = course.gates[pair.mark + 1]
+    }
+  }
+
+  pairs
+}
 
 // All that's left out is at marks that she had moved on from, and wasn't followed by a pass.
 pub spec fn Counted.is_fair(self, course: Course, sailed: Track, crossings: [Crossing]) -> Bool {
@@ -35,19 +71,19 @@ pub fn leave_out(
   course: Course,
   sailed: Track,
   crossings: [Crossing],
-  needs_review: Bool,
+  pairs: [MarkPair],
 ) -> Counted {
-  proved require gate.are_in_order(crossings)
+  proved require gate.are_in_order(crossings), are_pairs_of(pairs, course)
   claim gate.are_some_of(result.crossings, crossings)
   claim result.is_fair(course, sailed, crossings)
   claim result.crossings == crossings
     or taut.due_after(course.gates.size, result.crossings) != course.gates.size
 
   var counted = copy crossings, departures = Map<Int, Departure>()
-  for mark in 1..course.plan.marks.size {
+  for index, pair in pairs {
     invariant gate.are_some_of(counted, crossings)
     invariant every earlier, left in departures {
-      earlier < mark
+      earlier <= index
         and left.is_from(course, sailed, earlier)
         and left.is_obeyed(earlier, crossings, counted)
     }
@@ -57,7 +93,8 @@ pub fn leave_out(
         or (departures.get(crossing.gate) is some(left) and left.may_leave_out(crossing, crossings))
     }
 
-    left = departure(course, sailed, counted, mark, needs_review) else continue
+    mark = pair.mark
+    left = departure(course, sailed, counted, pair) else continue
     spec before = counted
     prove every crossing in crossings { crossing.gate < mark or before.has(crossing) }
     prove every crossing in before {
@@ -65,7 +102,7 @@ pub fn leave_out(
         or is_followed_by_pass(crossing, before) == is_followed_by_pass(crossing, crossings)
     }
 
-    counted = left.counted(course, sailed, counted, mark, needs_review)
+    counted = left.counted(course, sailed, counted, pairs.get(index + 1))
     prove left.is_obeyed(mark, crossings, counted)
     departures[mark] = left
   }
@@ -80,10 +117,10 @@ pub fn leave_out(
 
 // If the boat moved on from the mark, returns where she came nearest to it before that, on the leg
 // that `began` there.
-pub fn Counted.approach(self, course: Course, sailed: Track, mark: Int, began: Spot) -> Spot? {
-  Departure { came_near, moved_on, is_level_near } = try @departures.get(mark)
-  (buoy, next) = (course.plan.point(mark), course.plan.point(mark + 1))
-  if not is_level_near { return sailed.nearest(buoy, came_near, moved_on) }
+pub fn Counted.approach(self, sailed: Track, mark: Int, began: Spot) -> Spot? {
+  Departure { pair, came_near, moved_on } = try @departures.get(mark)
+  (buoy, next) = (pair.here.buoy, pair.next.buoy)
+  if pair.here.abeam is none { return sailed.nearest(buoy, came_near, moved_on) }
 
   // She may be nearest before she draws level, or at the very moment that she moves on.
   first = if began.is_before(came_near) { began } else { came_near }
@@ -92,19 +129,14 @@ pub fn Counted.approach(self, course: Course, sailed: Track, mark: Int, began: S
 
 // Returns none if she never moved on from the mark. Leaving it with a mistake there to unwind isn't
 // moving on, and after that she can only move on with the mark passed.
-fn departure(
-  course: Course,
-  sailed: Track,
-  crossings: [Crossing],
-  mark: Int,
-  needs_review: Bool,
-) -> Departure? {
-  claim if result is some(left) { left.is_from(course, sailed, mark) }
+fn departure(course: Course, sailed: Track, crossings: [Crossing], pair: MarkPair) -> Departure? {
+  claim if result is some(left) {
+    left.pair == pair
+      and pair.here.has(sailed, left.came_near)
+      and pair.next.has(sailed, left.moved_on)
+  }
 
-  if not (1 <= mark < course.plan.marks.size) { return none }
-  is_level_near = not needs_review and course.plan.mark(mark)?.manner == :pass
-  here = Nearness.of(course, mark, mark + 1, is_level_near)
-  next = Nearness.of(course, mark + 1, mark, is_level_near)
+  MarkPair { mark, here, next } = pair
   var string = taut.pull_tight(course.gates.size, [])
   var since = track.first_spot, came_near: Spot? = none, must_pass = false
 
@@ -124,7 +156,7 @@ fn departure(
         and not until.is_before(since)
         and next.first(sailed, since, until) is some(moved_on) {
       if not is_owed and not string.strays.any(stray => stray.gate == mark) {
-        return Departure { came_near: near, moved_on, is_level_near }
+        return Departure { pair, came_near: near, moved_on }
       }
 
       must_pass = true
@@ -136,15 +168,6 @@ fn departure(
   }
 
   none
-}
-
-// A boat is near a mark within a quarter of the way to `other`, or once she's level with `abeam`.
-data Nearness { buoy: Point, other: Point, abeam: Gate? }
-
-fn Nearness.of(course: Course, mark: Int, other: Int, is_level_near: Bool) -> Nearness {
-  plan = course.plan
-  abeam = if is_level_near and plan.mark(mark)?.manner == :pass { course.gates[mark] } else { none }
-  Nearness { buoy: plan.point(mark), other: plan.point(other), abeam }
 }
 
 fn Nearness.first(self, sailed: Track, first: Spot, last: Spot) -> Spot? {
@@ -167,15 +190,15 @@ fn Departure.counted(
   course: Course,
   sailed: Track,
   crossings: [Crossing],
-  mark: Int,
-  needs_review: Bool,
+  next_pair: MarkPair?,
 ) -> List<Crossing> {
   proved require gate.are_in_order(crossings)
-  claim gate.are_some_of(result, crossings) and @is_obeyed(mark, crossings, result)
+  claim gate.are_some_of(result, crossings) and @is_obeyed(@pair.mark, crossings, result)
   claim every crossing in crossings {
-    result.has(crossing) or (crossing.gate == mark and @may_leave_out(crossing, crossings))
+    result.has(crossing) or (crossing.gate == @pair.mark and @may_leave_out(crossing, crossings))
   }
 
+  mark = @pair.mark
   first = crossings.partition_point(crossing => crossing.spot.is_before(@moved_on))
   later = crossings[first..]
   prove every i in 0..crossings.size { crossings[i].spot.is_before(@moved_on) == (i < first) }
@@ -195,7 +218,7 @@ fn Departure.counted(
   // a pass stands when she moves on from there, when that mark's turn is over, or in the end.
   var counts = later.map(crossing => crossing.gate != mark)
   is_unwound = unwound_on_the_spot(later, mark)
-  if departure(course, sailed, onward, mark + 1, needs_review) is some(next) {
+  if next_pair is some(pair) and departure(course, sailed, onward, pair) is some(next) {
     is_earlier = later.map(crossing => crossing.spot.is_before(next.moved_on))
     count_before_passes(edit counts, later, mark, is_unwound, is_earlier)
   }

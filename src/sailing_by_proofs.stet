@@ -14,6 +14,21 @@ spec fn Departure.is_from(self, course: Course, sailed: Track, mark: Int) -> Boo
         and course.gates[mark + 1].is_reached_at(sailed, @moved_on)))
 }
 
+// Each is of two marks in a row, and only lets her draw level where `is_from` does.
+pub spec fn are_pairs_of(pairs: [MarkPair], course: Course) -> Bool {
+  every index, pair in pairs { pair.mark == index + 1 and pair.is_on(course) }
+}
+
+spec fn MarkPair.is_on(self, course: Course) -> Bool {
+  if not (1 <= @mark < course.plan.marks.size) { return false }
+  (here, next) = (course.plan.marks[@mark - 1], course.plan.marks[@mark])
+  (@here.buoy, @here.other) == (here.buoy.point, next.buoy.point)
+    and (@next.buoy, @next.other) == (next.buoy.point, here.buoy.point)
+    and (@here.abeam is none or (here.manner == :pass and @here.abeam == course.gates[@mark]))
+    and (@next.abeam is none
+      or (here.manner == :pass and next.manner == :pass and @next.abeam == course.gates[@mark + 1]))
+}
+
 spec fn Nearness.has(self, sailed: Track, spot: Spot) -> Bool {
   sailed.is_near(spot, @buoy, @other) or (@abeam is some(ray) and ray.is_reached_at(sailed, spot))
 }

@@ -19,8 +19,6 @@ import ./track { Track }
 // Whether these crossings show her going around the course without a start. They do if a free start
 // would take her past a mark that she still owes, which is any from the gate that's `due` on.
 pub fn sets_off_without_start(gate_count: Size, crossings: [Crossing], due: Int) -> Bool {
-  claim result == (taut.free_shape(gate_count, crossings).due > max(due, 1))
-
   first_owed = max(due, 1)
   taut.with_free_start(gate_count, crossings).due() > first_owed
 }
@@ -118,7 +116,7 @@ fn start_toward_first_mark(course: Course, sailed: Track, counted: Counted) -> C
 
   starts = counted.crossings.filter(crossing => crossing.gate == 0 and crossing.is_forward)
   first = try starts.first()
-  nearest = counted.approach(course, sailed, 1, first.spot)
+  nearest = counted.approach(sailed, 1, first.spot)
     else sailed.nearest(course.plan.point(1), first.spot, course.race_end(sailed))
   starts.last_where(start => start.spot.is_before(nearest)) else first
 }

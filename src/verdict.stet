@@ -7,6 +7,7 @@ import ./close_call { CloseCall }
 import ./course { Buoy, Course }
 import ./gate { Addition, Crossing }
 import ./laps
+import ./rulebook { Rulebook }
 import ./sailing_by { Counted }
 import ./taut { Detour, TautString }
 import ./track { Spot, Track }
@@ -131,8 +132,9 @@ pub fn judge(course: Course, sailed: Track) -> Judgment {
     benefit.of_the_doubt(course, sailed, racing)
   }
 
+  rules: Rulebook = if touch is none { :full } else { :through_buoy }
   Ruling { string, finish, sailed_on, approach, counted } =
-    blame.rule(course, sailed, credited, needs_review: touch is not none)
+    blame.rule(course, sailed, credited, rules)
   verdict: Verdict = if touch is some(found) {
     :review(found)
   } else if is_cleared {
