@@ -5,7 +5,7 @@ import ./close_call { CloseCall }
 import ./course { Course }
 import ./gate { Crossing, Shape }
 import ./geometry { Point }
-import ./progress
+import ./close_call_guess
 import ./taut { TautString }
 import ./track { Spot, Track }
 import ./true_start { sets_off_without_start }
@@ -94,7 +94,8 @@ fn for_blame(course: Course, sailed: Track, all: [Crossing], offers: [CloseCall]
   proved require gate.are_in_order(all), close_call.are_in_order(offers)
   claim if result is some(found) { is_drawn_from(found.crossings, all, course) }
 
-  var trial = try as_if_passed(course, sailed, all, progress.likely_calls(course, sailed, all))
+  var trial =
+    try as_if_passed(course, sailed, all, close_call_guess.likely_calls(course, sailed, all))
 
   // The guess takes each stay at a buoy by itself, so it overlooks a call that's only needed
   // because of what she did there another time.

@@ -58,13 +58,13 @@ proof fn crossing_is_on_the_gate(gate: Gate, from: Point, to: Point) {
   needed = cross(gate.buoy.to(from), from.to(to))
   if changes_sides and reaches {
     along = Fraction { part: gate.lead(from).abs(), whole: (gate.lead(to) - gate.lead(from)).abs() }
-    distance = Distance { out: needed.abs() }
-    prove gate.has_at(place_along(from, to, along), distance.out)
+    extent = Extent { out: needed.abs() }
+    prove gate.has_at(place_along(from, to, along), extent.out)
   } else if changes_sides {
     prove every along: Fraction {
-      every distance: Distance { not gate.has_at(place_along(from, to, along), distance.out) }
+      every extent: Extent { not gate.has_at(place_along(from, to, along), extent.out) }
     } by {
-      reaches_what_it_has(gate, from, to, along, distance.out)
+      reaches_what_it_has(gate, from, to, along, extent.out)
     }
   }
 }

@@ -135,10 +135,11 @@ pub spec fn Gate.has_at(self, place: Place, out: Int) -> Bool {
     and place.y == @buoy.y * place.scale + @direction.y * out
 }
 
-spec data Distance { out: Int }
+// How far out along a gate a place is, as in `has_at`.
+spec data Extent { out: Int }
 
 spec fn Gate.has(self, place: Place) -> Bool {
-  any distance: Distance { @has_at(place, distance.out) }
+  any extent: Extent { @has_at(place, extent.out) }
 }
 
 spec fn place_along(from: Point, to: Point, along: Fraction) -> Place {

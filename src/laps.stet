@@ -13,7 +13,7 @@ import ./true_start { sets_off_without_start }
 pub data SailedOn { string: TautString, spot: Spot }
 
 // Follows a boat on the leg to a mark whose buoy the course comes back to, at position `comeback`.
-type Leg {
+type LegWatch {
   mark: Int,
   comeback: Int,
   began: Size,     // The index of the crossing that made the mark due.
@@ -68,20 +68,21 @@ pub fn first_sailed_on(
   claim if result is some(found) { has_sailed_on(course, crossings, found.string, found.spot) }
   claim if result is some(found) { found.string.gate_count == course.gates.size }
 
-  var string = taut.pull_tight(course.gates.size, []), legs = Map<Int, Leg>()
+  var string = taut.pull_tight(course.gates.size, []), watches = Map<Int, LegWatch>()
   for index, crossing in crossings {
     invariant string.gate_count == course.gates.size and string.is_pulled_from(crossings[..index])
-    invariant every mark, leg in legs {
-      leg.mark == mark and course.plan.comeback(mark) == leg.comeback
+    invariant every mark, watch in watches {
+      watch.mark == mark and course.plan.comeback(mark) == watch.comeback
     }
 
     due = string.due()
     if due < crossing.gate
-        and edit legs.get(crossing.gate - 1) is some(leg)
-        and leg.cross_next_ray(course.plan, sailed, string, crossing) is some(approach)
-        and leg.lap_from(course, sailed, approach, crossings, index) is some(lap)
-        and (lap.is_certain or leg.explains_race(course, lap.onward, crossings, index, sails_home))
-        and leg.string_owing_mark(string, approach, crossings[..index]) is some(owing) {
+        and edit watches.get(crossing.gate - 1) is some(watch)
+        and watch.cross_next_ray(course.plan, sailed, string, crossing) is some(approach)
+        and watch.lap_from(course, sailed, approach, crossings, index) is some(lap)
+        and (lap.is_certain
+          or watch.explains_race(course, lap.onward, crossings, index, sails_home))
+        and watch.string_owing_mark(string, approach, crossings[..index]) is some(owing) {
       return SailedOn { string: owing, spot: crossing.spot }
     }
 
@@ -90,17 +91,24 @@ pub fn first_sailed_on(
     proof taut.stays_made_of(before, string, crossings, index)
 
     mark = string.due()
-    if mark != due and edit legs.get(if mark > due { due } else { due + 1 }) is some(left) {
+    if mark != due and edit watches.get(if mark > due { due } else { due + 1 }) is some(left) {
       left.is_left = true
     }
 
     // Crossing the start line again doesn't begin a new leg, as it may be later in the race. Nor
     // does passing the last mark again, which may only unwind a wrong rounding.
-    is_resumed = legs.get(mark) is some(leg) and (mark == 1 or not leg.is_left)
+    is_resumed = watches.get(mark) is some(watch) and (mark == 1 or not watch.is_left)
     if mark > due and not is_resumed and course.plan.comeback(mark) is some(comeback) {
       spot = crossing.spot
       approaches = Map.of_pairs([(0, spot)])
-      legs[mark] = Leg { mark, comeback, began: index, followed: spot, nearest: spot, approaches }
+      watches[mark] = LegWatch {
+        mark,
+        comeback,
+        began: index,
+        followed: spot,
+        nearest: spot,
+        approaches,
+      }
     }
   }
 
@@ -108,7 +116,7 @@ pub fn first_sailed_on(
 }
 
 // If the crossing passes the next mark, returns the approach that she passes it from.
-fn Leg.cross_next_ray(
+fn LegWatch.cross_next_ray(
   edit self,
   plan: Plan,
   sailed: Track,
@@ -147,7 +155,7 @@ fn Leg.cross_next_ray(
 data Lap { onward: TautString, is_certain: Bool }
 
 // Returns the lap that she seems to sail from the crossing at `index`, which passes the next mark.
-fn Leg.lap_from(
+fn LegWatch.lap_from(
   edit self,
   course: Course,
   sailed: Track,
@@ -178,7 +186,7 @@ fn Leg.lap_from(
 // All of a short leg may be within half the lap's reach, so that's no sign that a boat has missed
 // its mark. Returns whether she still had over half the leg to go, and did round the mark later.
 // A mark to pass is different, as she needn't ever go near it.
-fn Leg.was_on_her_way(
+fn LegWatch.was_on_her_way(
   self,
   course: Course,
   sailed: Track,
@@ -192,7 +200,7 @@ fn Leg.was_on_her_way(
 }
 
 // Returns the furthest buoy that the course visits before it comes back.
-fn Leg.far_end(self, plan: Plan) -> Point {
+fn LegWatch.far_end(self, plan: Plan) -> Point {
   buoy = plan.point(@mark)
   between = plan.marks[@mark..@comeback - 1].map(mark => mark.buoy.point)
   between.max_by(point => dot(buoy.to(point), buoy.to(point)))
@@ -201,7 +209,7 @@ fn Leg.far_end(self, plan: Plan) -> Point {
 
 // Excuses the mark, and returns her string if from the crossing at `first` it goes around every
 // mark before the comeback.
-fn Leg.string_around_lap(
+fn LegWatch.string_around_lap(
   edit self,
   course: Course,
   crossings: [Crossing],
@@ -244,7 +252,7 @@ fn Leg.string_around_lap(
 
 // Whether excusing the mark leaves her with no other mistake, where her own string leaves her a lap
 // short. Both are taken at the end of her race, which is her finish if she then only sails home.
-fn Leg.explains_race(
+fn LegWatch.explains_race(
   self,
   course: Course,
   onward: TautString,
@@ -264,7 +272,7 @@ fn Leg.explains_race(
 }
 
 // Excuses the mark. If she then finishes, returns that string and the index of its last crossing.
-fn Leg.string_to_finish(
+fn LegWatch.string_to_finish(
   self,
   course: Course,
   crossings: [Crossing],
@@ -281,7 +289,7 @@ fn Leg.string_to_finish(
 
 // Returns her string after these crossings, if she has started and the mark is still due.
 // `string` is what they make if every one of them counts.
-fn Leg.string_owing_mark(
+fn LegWatch.string_owing_mark(
   self,
   string: TautString,
   approach: Spot,

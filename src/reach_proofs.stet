@@ -28,5 +28,5 @@ proof fn reaches_the_course_side(ray: Gate, line: Gate) {
 
   out = max(1 - lead, 0)
   place = ray.place_at(out, 1)
-  prove ray.has_at(place, Distance { out }.out)
+  prove ray.has_at(place, Extent { out }.out)
 }

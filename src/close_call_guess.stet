@@ -175,44 +175,49 @@ fn attempts(plan: Plan, all: [Event]) -> List<Event> {
   found
 }
 
-// She stays at a buoy until she's over half as far from it as its nearest neighbor in the course.
-// Both lines go by the start's middle, so that she isn't given a finish as she starts.
+// Returns her crossings and her visits in order, each with the number of its stay.
 fn events(course: Course, sailed: Track, crossings: [Crossing]) -> List<Event> {
+  neighbors = nearest_neighbors(course.plan)
+  var all = crossings.map(event_of) + near_events(course, sailed, neighbors)
+  all.sort_with((a, b) => a.spot.is_before(b.spot))
+  number_stays(edit all, course.plan, sailed, neighbors)
+  all
+}
+
+fn event_of(crossing: Crossing) -> Event {
+  kind: Kind = if crossing.is_given {
+    :call
+  } else if crossing.is_forward {
+    :forward
+  } else {
+    :backward
+  }
+
+  Event { gate: crossing.gate, kind, spot: crossing.spot }
+}
+
+// Each visit to a buoy, within half the way to its nearest neighbor, is near every mark there.
+fn near_events(course: Course, sailed: Track, neighbors: Map<Point, Point>) -> List<Event> {
   plan = course.plan
-  var all = crossings.map(crossing => {
-    kind: Kind = if crossing.is_given {
-      :call
-    } else if crossing.is_forward {
-      :forward
-    } else {
-      :backward
-    }
-
-    Event { gate: crossing.gate, kind, spot: crossing.spot }
-  })
-
-  neighbors = nearest_neighbors(plan)
+  (first, last) = (sailed.spot_at(plan.gun else 0), course.race_end(sailed))
+  var found = List<Event>()
   for here, neighbor in neighbors {
     gates = List.filled_by(plan.marks.size, i => i + 1).filter(gate => plan.point(gate) == here)
     if gates.is_empty() { continue }
     reach = dot(here.to(neighbor), here.to(neighbor)).isqrt() / 2
-    for spot in sailed.visits(
-      here,
-      reach,
-      sailed.spot_at(plan.gun else 0),
-      course.race_end(sailed),
-    ) {
-      for gate in gates { all.push(Event { gate, kind: :near, spot }) }
+    for spot in sailed.visits(here, reach, first, last) {
+      for gate in gates { found.push(Event { gate, kind: :near, spot }) }
     }
   }
 
   // A boat that's by the line at the gun is near it, even if she never starts.
-  if not course.is_late(sailed) {
-    all.push(Event { gate: 0, kind: :near, spot: sailed.spot_at(plan.gun else 0) })
-  }
+  if not course.is_late(sailed) { found.push(Event { gate: 0, kind: :near, spot: first }) }
+  found
+}
 
-  all.sort_with((a, b) => a.spot.is_before(b.spot))
-
+// She stays at a buoy until she's over half as far from it as its nearest neighbor in the course.
+// Both lines go by the start's middle, so that she isn't given a finish as she starts.
+fn number_stays(edit all: [Event], plan: Plan, sailed: Track, neighbors: Map<Point, Point>) {
   var latest = Map<Point, Event>()
   for index, edit event in all {
     here = plan.point(event.gate % plan.finish_position())
@@ -225,8 +230,6 @@ fn events(course: Course, sailed: Track, crossings: [Crossing]) -> List<Event> {
 
     latest[here] = event
   }
-
-  all
 }
 
 fn nearest_neighbors(plan: Plan) -> Map<Point, Point> {
