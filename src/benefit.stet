@@ -37,7 +37,7 @@ pub spec fn lists_each_once(calls: [CloseCall], crossings: [Crossing]) -> Bool {
       call.crossing.is_given and call.crossing.is_forward and crossings.has(call.crossing)
     })
     and every j in 0..calls.size {
-      every i in 0..j { calls[i].crossing.gate != calls[j].crossing.gate }
+      every i in 0..j { calls[i].crossing.position != calls[j].crossing.position }
     }
 }
 
@@ -152,7 +152,7 @@ fn as_if_passed(
   proved require gate.are_in_order(all)
   claim if result is some(trial) { is_drawn_from(trial.crossings, all, course) }
 
-  by_place = Map.of(calls, call => (place_of(course, call), course.gates[call.gate].side))
+  by_place = Map.of(calls, call => (place_of(course, call), course.gates[call.position].side))
   var string = taut.pull_tight(course.gates.size, [])
   var crossings = List<Crossing>(), in_turn = List<Crossing>(), unused = List<Crossing>()
   for done, offered in all {
@@ -161,11 +161,13 @@ fn as_if_passed(
 
     var crossing = offered
     if offered.is_given {
-      is_due = offered.gate == string.due()
-      if is_due and in_turn.any(earlier => earlier.gate == offered.gate) { continue }
+      is_due = offered.position == string.due()
+      if is_due and in_turn.any(earlier => earlier.position == offered.position) { continue }
       side = by_place.get(place_of(course, offered))
-      crossing.is_forward = side == course.gates[offered.gate].side
-      if is_due and not crossing.is_forward and string.strays.last()?.gate != offered.gate - 1 {
+      crossing.is_forward = side == course.gates[offered.position].side
+      if is_due
+          and not crossing.is_forward
+          and string.strays.last()?.position != offered.position - 1 {
         unused.push(offered)
       }
 
@@ -184,7 +186,7 @@ fn as_if_passed(
 
 // This is the same for the offers that one visit makes to each mark at its buoy.
 fn place_of(course: Course, offered: Crossing) -> (Spot, Point, Shape) {
-  (offered.spot, course.gates[offered.gate].buoy, course.gates[offered.gate].shape)
+  (offered.spot, course.gates[offered.position].buoy, course.gates[offered.position].shape)
 }
 
 fn Trial.blamed(self) -> Int { @ruling.string.due() }
@@ -192,14 +194,15 @@ fn Trial.blamed(self) -> Int { @ruling.string.due() }
 // Returns her first offer for the gate that's blamed, on the leg where she went wrong.
 fn Trial.unused_call(self) -> Crossing? {
   began = @ruling.string.leg_began() else track.first_spot
-  call = try @unused.first_where(each => each.gate == @blamed() and not each.spot.is_before(began))
+  call =
+    try @unused.first_where(each => each.position == @blamed() and not each.spot.is_before(began))
   if (@ruling.sailed_on else @ruling.finish) is some(end) and end.is_before(call.spot) {
     return none
   }
 
   // A boat that has set off around the course without a start is no longer on her way to one.
   before = @crossings.filter(each => each.spot.is_before(call.spot))
-  if call.gate == 0 and sets_off_without_start(@ruling.string.gate_count, before, due: 0) {
+  if call.position == 0 and sets_off_without_start(@ruling.string.gate_count, before, due: 0) {
     return none
   }
 
@@ -208,7 +211,7 @@ fn Trial.unused_call(self) -> Crossing? {
 
 fn Trial.unwinding_call(self) -> Crossing? {
   @ruling.string.corrections.first_where(
-    each => each.undone.is_given and each.undone.gate == @blamed()
+    each => each.undone.is_given and each.undone.position == @blamed()
   )?.undone
 }
 
@@ -218,6 +221,6 @@ fn is_needed(call: Crossing, string: TautString) -> Bool {
   start = string.start() else return false
   last = string.passed[string.passed.size - 1]
   if call.spot.is_before(start) { return false }
-  if call.gate == string.due() { return string.retreats.any(retreat => retreat.made == call) }
-  call.gate < string.due() and not last.spot.is_before(call.spot)
+  if call.position == string.due() { return string.retreats.any(retreat => retreat.made == call) }
+  call.position < string.due() and not last.spot.is_before(call.spot)
 }

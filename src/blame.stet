@@ -7,7 +7,7 @@ import ./rulebook { Rulebook }
 import ./sailing_by { Counted }
 import ./taut { TautString }
 import ./track { Spot, Track }
-import ./true_start { gate_to_blame }
+import ./true_start { position_to_blame }
 
 // These are described in `verdict.Judgment`.
 pub data Ruling {
@@ -20,7 +20,7 @@ pub data Ruling {
 
 pub spec fn is_forward_at(crossings: [Crossing], position: Int, spot: Spot) -> Bool {
   any crossing in crossings {
-    crossing.gate == position and crossing.is_forward and crossing.spot == spot
+    crossing.position == position and crossing.is_forward and crossing.spot == spot
   }
 }
 
@@ -41,7 +41,7 @@ pub fn rule(course: Course, sailed: Track, crossings: [Crossing], rules: Ruleboo
 
   claim if not plain.is_finished() and result.sailed_on is none {
     result.counted is some(counted)
-      and result.string.due() == gate_to_blame(course.gates.size, counted.crossings)
+      and result.string.due() == position_to_blame(course.gates.size, counted.crossings)
       and gate.are_some_of(counted.crossings, crossings)
       and any first in 0..=crossings.size { counted.is_fair(course, sailed, crossings[first..]) }
   }
@@ -112,9 +112,9 @@ fn over_finish_line(course: Course, string: TautString, crossings: [Crossing]) -
   since = string.leg_began() else return []
 
   // On the last leg, a crossing that only unwinds a backward one isn't a finish.
-  finish_gate = course.plan.finish_position()
-  candidates = if string.due() == finish_gate { string.strays[..] } else { crossings }
+  finish = course.plan.finish_position()
+  candidates = if string.due() == finish { string.strays[..] } else { crossings }
   candidates.filter(crossing => {
-    crossing.gate == finish_gate and crossing.is_forward and since.is_before(crossing.spot)
+    crossing.position == finish and crossing.is_forward and since.is_before(crossing.spot)
   })
 }

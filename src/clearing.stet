@@ -9,7 +9,7 @@ import ./gate { Crossing }
 pub fn fewest_calls(gate_count: Size, crossings: [Crossing]) -> List<Crossing>? {
   claim if result is some(calls) {
     every j in 0..calls.size {
-      every i in 0..j { calls[i].gate != calls[j].gate }
+      every i in 0..j { calls[i].position != calls[j].position }
     }
   }
 
@@ -18,12 +18,12 @@ pub fn fewest_calls(gate_count: Size, crossings: [Crossing]) -> List<Crossing>? 
   var memory = 1
   loop {
     calls = (try search(gate_count, crossings, memory)).map(index => crossings[index])
-    if Set.of(calls.map(call => call.gate)).size == calls.size { return calls }
+    if Set.of(calls.map(call => call.position)).size == calls.size { return calls }
     memory *= 2
   }
 }
 
-// A string, and which of the gates just behind her have had their call.
+// A string, and the positions of the gates just behind her that have had their call.
 data State { top: Size, spent: List<Int> }
 
 // The indexes of the crossings that she's given.
@@ -42,14 +42,14 @@ fn search(gate_count: Size, crossings: [Crossing], memory: Int) -> Calls? {
   for index, crossing in crossings {
     var moved = List<(State, Calls)>()
     if crossing.is_given {
-      for state, calls in ways.by_due[crossing.gate] {
-        if state.spent.has(crossing.gate) { continue }
-        spent = (state.spent + [crossing.gate]).sorted()
+      for state, calls in ways.by_due[crossing.position] {
+        if state.spent.has(crossing.position) { continue }
+        spent = (state.spent + [crossing.position]).sorted()
         moved.push((State { ..state, spent }, calls + [index]))
       }
     } else {
       // Only two gates catch a string, and none catches one that's finished.
-      for due in crossing.gate..min(crossing.gate + 2, gate_count) {
+      for due in crossing.position..min(crossing.position + 2, gate_count) {
         for state, calls in ways.by_due[due] { moved.push((state, calls)) }
         ways.by_due[due].clear()
       }
@@ -58,7 +58,7 @@ fn search(gate_count: Size, crossings: [Crossing], memory: Int) -> Calls? {
     for (state, calls) in take moved {
       top = strings.add(state.top, crossing)
       link = strings.links[top]
-      if swings[index].may_unwind(link.stray_turns(crossing.gate)) {
+      if swings[index].may_unwind(link.stray_turns(crossing.position)) {
         ways.keep(link.due, State { ..state, top }, calls)
       }
     }
@@ -68,7 +68,7 @@ fn search(gate_count: Size, crossings: [Crossing], memory: Int) -> Calls? {
 }
 
 fn Ways.keep(edit self, due: Int, take state: State, take calls: Calls) {
-  state.spent.retain(gate => gate >= due - @memory)
+  state.spent.retain(position => position >= due - @memory)
   if @by_due[due].get(state) is some(best) and (best.size, best) <= (calls.size, calls) { return }
   @by_due[due][state] = calls
 }
@@ -84,10 +84,10 @@ fn Swing.may_unwind(self, turns: Int) -> Bool { @least <= -turns <= @most + 1 }
 fn later_swings(gate_count: Size, crossings: [Crossing]) -> List<Swing> {
   var by_gate = List.filled(gate_count, Swing {}), swings = List<Swing>()
   for crossing in reverse crossings {
-    later = by_gate[crossing.gate]
+    later = by_gate[crossing.position]
     swings.push(later)
     if crossing.is_given { continue }
-    by_gate[crossing.gate] = Swing {
+    by_gate[crossing.position] = Swing {
       least: min(later.least + crossing.turn(), 0),
       most: max(later.most + crossing.turn(), 0),
     }
@@ -100,7 +100,7 @@ fn later_swings(gate_count: Size, crossings: [Crossing]) -> List<Swing> {
 // The last crossing on a string. `below` is the index of the one before it.
 data Link {
   below: Size = 0,
-  gate: Int = -1,
+  position: Int = -1,
   is_forward: Bool = true,
   is_stray: Bool = false,
   due: Int = 0,
@@ -109,8 +109,8 @@ data Link {
   turns_behind: Int = 0,
 }
 
-fn Link.stray_turns(self, gate: Int) -> Int {
-  if gate == @due { @turns_ahead } else { @turns_behind }
+fn Link.stray_turns(self, position: Int) -> Int {
+  if position == @due { @turns_ahead } else { @turns_behind }
 }
 
 // Taut strings without their places. Each is the index of its last link, so that a string of any
@@ -120,17 +120,17 @@ type Strings { links: List<Link> = [Link {}], indexes: Map<Link, Size> = Map() }
 // Does what `TautString.add` does, with a crossing of one of the two gates that catch the string.
 fn Strings.add(edit self, top: Size, crossing: Crossing) -> Size {
   last = @links[top]
-  Crossing { gate, is_forward, .. } = crossing
-  if gate == last.gate and is_forward != last.is_forward { return last.below }
+  Crossing { position, is_forward, .. } = crossing
+  if position == last.position and is_forward != last.is_forward { return last.below }
 
-  var link = Link { ..last, below: top, gate, is_forward }
-  if not last.is_stray and is_forward and (gate == last.due or gate == 0) {
-    link.due = gate + 1
-  } else if gate == 0 {
+  var link = Link { ..last, below: top, position, is_forward }
+  if not last.is_stray and is_forward and (position == last.due or position == 0) {
+    link.due = position + 1
+  } else if position == 0 {
     return top
   } else {
     link.is_stray = true
-    if gate == last.due {
+    if position == last.due {
       link.turns_ahead += crossing.turn()
     } else {
       link.turns_behind += crossing.turn()

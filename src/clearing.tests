@@ -6,7 +6,7 @@ import ./track { Spot }
 fn crossings_of(text: Str) -> List<Crossing> {
   words = text.words().list()
   List.filled_by(words.size, index => Crossing {
-    gate: words[index][1..].to_int() else panic("it's a number"),
+    position: words[index][1..].to_int() else panic("it's a number"),
     is_forward: words[index][0] != '-',
     spot: Spot { index, along: geometry.end },
     is_given: words[index][0] == '?',
@@ -47,7 +47,10 @@ pub fn slow_fewest(string: TautString, calls: List<Crossing>, rest: [Crossing]) 
   if not next.is_given { return slow_fewest(longer, calls, rest[1..]) }
 
   without = slow_fewest(string, calls, rest[1..])
-  if string.due() != next.gate or calls.any(call => call.gate == next.gate) { return without }
+  if string.due() != next.position or calls.any(call => call.position == next.position) {
+    return without
+  }
+
   taken = slow_fewest(longer, calls + [next], rest[1..]) else return without
   if without is some(other) and other.size < taken.size { other } else { taken }
 }
@@ -85,10 +88,10 @@ test "so it does for a boat that wanders on her way around" (
   var text = ""
   for position, (wandering, retraces, kind) in legs {
     out = wandering.map(((each, near)) => (each, (position + near).floor_mod(6)))
-    for (each, gate) in out { text.add(" {each.sign}{gate}") }
-    for (each, gate) in reverse out {
+    for (each, crossed) in out { text.add(" {each.sign}{crossed}") }
+    for (each, crossed) in reverse out {
       if retraces {
-        text.add(" {if each == :backward { "+" } else { "-" }}{gate}")
+        text.add(" {if each == :backward { "+" } else { "-" }}{crossed}")
       }
     }
 
@@ -103,9 +106,13 @@ test "many laps with a choice at every mark take no time" {
   for lap in 0..40 {
     for buoy in 1..=4 {
       for later in 0..25 {
-        gate = 4 * later + buoy
+        position = 4 * later + buoy
         text.add(
-          if (lap + buoy) % 3 == 0 { " ?{gate} +{gate}" } else { " +{gate} -{gate} ?{gate}" }
+          if (lap + buoy) % 3 == 0 {
+            " ?{position} +{position}"
+          } else {
+            " +{position} -{position} ?{position}"
+          }
         )
       }
     }

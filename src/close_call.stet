@@ -12,14 +12,14 @@ pub data CloseCall { crossing: Crossing, buoy: Point?, meters: Int }
 // and the limit hasn't passed.
 pub spec fn is_close(crossing: Crossing, course: Course, sailed: Track) -> Bool {
   margin = course.plan.margin else return false
-  drawn = course.gates.get(crossing.gate) else return false
+  drawn = course.gates.get(crossing.position) else return false
   spot = crossing.spot
   crossing.is_given
     and spot.index < sailed.fixes.size
     and course.is_in_time(sailed, spot)
     and (sailed.is_within(spot, drawn.buoy, margin)
       or (drawn.far_end() is some(end) and sailed.is_within(spot, end, margin))
-      or (crossing.gate == 0
+      or (crossing.position == 0
         and course.plan.gun is some(gun)
         and sailed.time_at(spot) == gun
         and drawn.is_beyond_at(sailed, spot)))
@@ -88,7 +88,7 @@ pub fn offers(course: Course, sailed: Track) -> List<CloseCall> {
 }
 
 pub fn given(position: Size, spot: Spot) -> Crossing {
-  Crossing { gate: position, is_forward: true, spot, is_given: true }
+  Crossing { position, is_forward: true, spot, is_given: true }
 }
 
 fn start_at_gun(course: Course, sailed: Track, margin: Margin) -> CloseCall? {

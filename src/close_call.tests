@@ -14,8 +14,9 @@ fn up_and_back(gun: Int?) -> Plan {
 // Returns the gate, the time and the distance of each.
 fn offered(plan: Plan, points: Points) -> List<(Int, Int, Int)> {
   sailed = track_through(points)
-  offers(Course(plan), sailed)
-    .map(call => (Int(call.crossing.gate), Int(sailed.time_at(call.crossing.spot)), call.meters))
+  offers(Course(plan), sailed).map(
+    call => (Int(call.crossing.position), Int(sailed.time_at(call.crossing.spot)), call.meters)
+  )
 }
 
 test "exactly the margin is within it, and the track between points counts" {

@@ -13,20 +13,20 @@ type Kind = forward | backward | call | near
 
 // A stay is a time that she spends around a buoy, so it can only be for one lap's mark. If its
 // crossings may just unwind a wrong rounding, `wrong` is where that was.
-data Event { gate: Size, kind: Kind, spot: Spot, stay: Int = 0, wrong: Spot? = none }
+data Event { position: Size, kind: Kind, spot: Spot, stay: Int = 0, wrong: Spot? = none }
 
 // Her attempts at gates, in the course's order. `before` is the index of the chain without the
 // last, and `replaced` that of the best one to the same gate until this.
 data Chain { last: Event, last_pass: Spot, score: Score, before: Size?, replaced: Size? }
 
-data Score { passes: Int = 0, attempts: Int = 0, sum_of_gates: Int = 0, calls: Int = 0 }
+data Score { passes: Int = 0, attempts: Int = 0, sum_of_positions: Int = 0, calls: Int = 0 }
 
 // She may cross a ray out of its turn, so two chains can have equally many passes. The better one
 // then has her near more of the marks that she missed, or else has her passes earlier in the
 // course.
 fn Score.beats(self, other: Score) -> Bool {
-  (@passes, @attempts, -@sum_of_gates, -@calls)
-    > (other.passes, other.attempts, -other.sum_of_gates, -other.calls)
+  (@passes, @attempts, -@sum_of_positions, -@calls)
+    > (other.passes, other.attempts, -other.sum_of_positions, -other.calls)
 }
 
 fn Score.after(self, attempt: Event) -> Score {
@@ -34,7 +34,11 @@ fn Score.after(self, attempt: Event) -> Score {
   Score {
     passes: if is_pass { @passes + 1 } else { @passes },
     attempts: @attempts + 1,
-    sum_of_gates: if is_pass { @sum_of_gates + attempt.gate } else { @sum_of_gates },
+    sum_of_positions: if is_pass {
+      @sum_of_positions + attempt.position
+    } else {
+      @sum_of_positions
+    },
     calls: if attempt.kind == :call { @calls + 1 } else { @calls },
   }
 }
@@ -44,12 +48,12 @@ pub fn likely_calls(course: Course, sailed: Track, crossings: [Crossing]) -> Lis
   // `ends` has the index of the best chain so far to each gate.
   var chains = List<Chain>(), ends = List<Size?>.filled(course.gates.size, none)
   for attempt in attempts(course.plan, events(course, sailed, crossings)) {
-    gate = attempt.gate
-    before = best(chains, ends[..gate], chain => may_follow(course, sailed, chain, attempt))
-    if before is none and attempt.kind == :call and gate > 1 { continue }
+    position = attempt.position
+    before = best(chains, ends[..position], chain => may_follow(course, sailed, chain, attempt))
+    if before is none and attempt.kind == :call and position > 1 { continue }
 
     score = (before.map(index => chains[index].score) else Score {}).after(attempt)
-    if ends[gate] is some(other) and not score.beats(chains[other].score) { continue }
+    if ends[position] is some(other) and not score.beats(chains[other].score) { continue }
 
     last_pass = if attempt.kind != :near {
       attempt.spot
@@ -57,14 +61,14 @@ pub fn likely_calls(course: Course, sailed: Track, crossings: [Crossing]) -> Lis
       before.map(index => chains[index].last_pass) else track.first_spot
     }
 
-    chains.push(Chain { last: attempt, last_pass, score, before, replaced: ends[gate] })
-    ends[gate] = chains.size - 1
+    chains.push(Chain { last: attempt, last_pass, score, before, replaced: ends[position] })
+    ends[position] = chains.size - 1
   }
 
   var calls = List<Crossing>(), next = likeliest(chains, ends)
   while next is some(index) {
     last = chains[index].last
-    if last.kind == :call { calls.push(close_call.given(last.gate, last.spot)) }
+    if last.kind == :call { calls.push(close_call.given(last.position, last.spot)) }
     next = chains[index].before
   }
 
@@ -76,7 +80,7 @@ pub fn likely_calls(course: Course, sailed: Track, crossings: [Crossing]) -> Lis
 fn likeliest(chains: [Chain], ends: [Size?]) -> Size? {
   found = try best(chains, ends, _ => true)
   Chain { last, score, .. } = chains[found]
-  if last.gate == 0 or last.gate == ends.size - 1 { return found }
+  if last.position == 0 or last.position == ends.size - 1 { return found }
   ends[1..].filter_map(end => end).first_where(end => chains[end].score.passes == score.passes)
 }
 
@@ -108,11 +112,11 @@ fn may_follow(course: Course, sailed: Track, chain: Chain, next: Event) -> Bool 
 
   if next.kind != :call { return true }
 
-  left_out = next.gate - last.gate - 1
-  if next.gate < course.plan.finish_position() { return left_out <= 1 }
+  left_out = next.position - last.position - 1
+  if next.position < course.plan.finish_position() { return left_out <= 1 }
 
   (from, to) = sailed.step(next.spot.index)
-  line = course.gates[next.gate]
+  line = course.gates[next.position]
   (left_out == 0 and last.kind != :near) or line.lead(to.point) > line.lead(from.point)
 }
 
@@ -133,7 +137,7 @@ fn Tally.add(edit self, event: Event) {
       if @turns == 1 { @made = event }
     }
     // Going back over the start line is no mistake, but it would undo a start that she was given.
-    :backward if event.gate == 0 and @turns == 0 => @call = none
+    :backward if event.position == 0 and @turns == 0 => @call = none
     :backward => @turns -= 1
     :call => {
       if @turns <= 0 and @call is none { @call = event }
@@ -153,8 +157,8 @@ fn Tally.attempt(self) -> Event? {
 fn attempts(plan: Plan, all: [Event]) -> List<Event> {
   var found = List<Event>(), tallies = Map<(Int, Size), Tally>()
   for event in all {
-    if event.gate < plan.finish_position() {
-      tallies.get_or_insert((event.stay, event.gate), Tally { first: event.spot }).add(event)
+    if event.position < plan.finish_position() {
+      tallies.get_or_insert((event.stay, event.position), Tally { first: event.spot }).add(event)
     } else if event.kind != :backward {
       found.push(event)
     }
@@ -162,8 +166,8 @@ fn attempts(plan: Plan, all: [Event]) -> List<Event> {
 
   // If her last stay at the buoy was a wrong rounding, this one may only unwind it.
   var latest = Map<Size, Tally>()
-  for (_, gate), tally in tallies {
-    earlier = latest.put(gate, tally)
+  for (_, position), tally in tallies {
+    earlier = latest.put(position, tally)
     wrong = if earlier?.turns == -1 and tally.turns == 1 { earlier?.first } else { none }
     if tally.attempt() is some(attempt) { found.push(Event { ..attempt, wrong }) }
     if wrong is not none and tally.call_if_unwinding is some(call) {
@@ -193,7 +197,7 @@ fn event_of(crossing: Crossing) -> Event {
     :backward
   }
 
-  Event { gate: crossing.gate, kind, spot: crossing.spot }
+  Event { position: crossing.position, kind, spot: crossing.spot }
 }
 
 // Each visit to a buoy, within half the way to its nearest neighbor, is near every mark there.
@@ -202,16 +206,17 @@ fn near_events(course: Course, sailed: Track, neighbors: Map<Point, Point>) -> L
   (first, last) = (sailed.spot_at(plan.gun else 0), course.race_end(sailed))
   var found = List<Event>()
   for here, neighbor in neighbors {
-    gates = List.filled_by(plan.marks.size, i => i + 1).filter(gate => plan.point(gate) == here)
-    if gates.is_empty() { continue }
+    positions =
+      List.filled_by(plan.marks.size, i => i + 1).filter(position => plan.point(position) == here)
+    if positions.is_empty() { continue }
     reach = dot(here.to(neighbor), here.to(neighbor)).isqrt() / 2
     for spot in sailed.visits(here, reach, first, last) {
-      for gate in gates { found.push(Event { gate, kind: :near, spot }) }
+      for position in positions { found.push(Event { position, kind: :near, spot }) }
     }
   }
 
   // A boat that's by the line at the gun is near it, even if she never starts.
-  if not course.is_late(sailed) { found.push(Event { gate: 0, kind: :near, spot: first }) }
+  if not course.is_late(sailed) { found.push(Event { position: 0, kind: :near, spot: first }) }
   found
 }
 
@@ -220,7 +225,7 @@ fn near_events(course: Course, sailed: Track, neighbors: Map<Point, Point>) -> L
 fn number_stays(edit all: [Event], plan: Plan, sailed: Track, neighbors: Map<Point, Point>) {
   var latest = Map<Point, Event>()
   for index, edit event in all {
-    here = plan.point(event.gate % plan.finish_position())
+    here = plan.point(event.position % plan.finish_position())
     event.stay = index
     if latest.get(here) is some(last) {
       has_left = last.spot.is_before(event.spot)

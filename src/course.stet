@@ -1,4 +1,7 @@
 // Turns a course, as the club describes it, into the gates that a boat has to cross in order.
+//
+// A gate's number in that order is its *position*. The start line is at 0, the marks are from 1 on,
+// as a report numbers them, and the finish line is last.
 import ./gate { Gate, Shape, Side }
 import ./geometry { Point, Vector, dot, midpoint }
 import ./track { Spot, Time, Track }
@@ -70,20 +73,20 @@ pub table Flaw  | message: Str {
   beyond_finish | "this mark is beyond the finish line; write `round` for a mark that a boat has to go out of her way for"
 }
 
-// `gate` is the position of the gate that can't be drawn.
-pub data BadCourse { gate: Size, flaw: Flaw }
+// The gate at this position can't be drawn.
+pub data BadCourse { position: Size, flaw: Flaw }
 
 pub fn Course.new(take plan: Plan) -> Course {
   var gates = List<Gate>()
   for position in 0..=plan.finish_position() {
-    drawn = plan.gate(position) catch flaw { fail BadCourse { gate: position, flaw } }
+    drawn = plan.gate(position) catch flaw { fail BadCourse { position, flaw } }
     if gates.last() is some(previous) and previous.meets(drawn) {
       are_rays = previous.shape == :ray and drawn.shape == :ray
-      fail BadCourse { gate: position, flaw: if are_rays { :marks_meet } else { :line_meets } }
+      fail BadCourse { position, flaw: if are_rays { :marks_meet } else { :line_meets } }
     }
 
     if gates.last() is some(previous) and plan.is_out_of_turn(position, previous, drawn) {
-      fail BadCourse { gate: position, flaw: :out_of_turn }
+      fail BadCourse { position, flaw: :out_of_turn }
     }
 
     gates.push(drawn)
@@ -94,11 +97,11 @@ pub fn Course.new(take plan: Plan) -> Course {
   (first_corner, last_corner) = (plan.corner_after(0), plan.corner_before(plan.finish_position()))
   for position in 1..plan.finish_position() {
     if plan.is_on_first_leg(position) and gates[position].leads_over(start, first_corner) {
-      fail BadCourse { gate: position, flaw: :behind_start }
+      fail BadCourse { position, flaw: :behind_start }
     }
 
     if plan.is_on_last_leg(position) and gates[position].leads_over(finish, last_corner) {
-      fail BadCourse { gate: position, flaw: :beyond_finish }
+      fail BadCourse { position, flaw: :beyond_finish }
     }
   }
 

@@ -41,7 +41,7 @@ pub fn parse(text: Str) -> Course {
   }
 
   Course(plan) catch BadCourse(bad) {
-    fail BadInput { line: draft.gate_lines[bad.gate], message: bad.flaw.message }
+    fail BadInput { line: draft.gate_lines[bad.position], message: bad.flaw.message }
   }
 }
 

@@ -8,7 +8,7 @@ proof fn spots_are_ordered(crossings: [Crossing]) {
 // The sort is stable, so it leaves crossings at the same spot in the order of their gates.
 proof fn sorted_step_is_in_order(unsorted: [Crossing], sorted: [Crossing]) {
   require every j in 0..unsorted.size {
-    every i in 0..j { unsorted[i].gate < unsorted[j].gate }
+    every i in 0..j { unsorted[i].position < unsorted[j].position }
   }
 
   require sorted.sorted((a, b) => a.spot.is_before(b.spot))

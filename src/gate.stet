@@ -213,8 +213,8 @@ pub fn Gate.meets(self, other: Gate) -> Bool {
   @reaches(other.buoy, other.direction) and other.reaches(@buoy, @direction)
 }
 
-// `gate` is the gate's position in the course. A boat is given a crossing for a close call.
-pub data Crossing { gate: Size, is_forward: Bool, spot: Spot, is_given: Bool = false }
+// `position` is the gate's, in the course. A boat is given a crossing for a close call.
+pub data Crossing { position: Size, is_forward: Bool, spot: Spot, is_given: Bool = false }
 
 pub fn Crossing.turn(self) -> Int {
   if @is_forward { 1 } else { -1 }
@@ -222,15 +222,16 @@ pub fn Crossing.turn(self) -> Int {
 
 // The track's step crosses the gate, at that spot and in that direction.
 pub spec fn Crossing.is_made(self, gates: [Gate], sailed: Track) -> Bool {
-  if @is_given or @gate >= gates.size or @spot.index >= sailed.fixes.size { return false }
+  if @is_given or @position >= gates.size or @spot.index >= sailed.fixes.size { return false }
   (from, to) = sailed.step(@spot.index)
-  gates[@gate].crossing(from.point, to.point) == (@spot.along, @is_forward)
-    and @spot.is_leaving == gates[@gate].is_crossed_on_leaving(@is_forward)
+  gates[@position].crossing(from.point, to.point) == (@spot.along, @is_forward)
+    and @spot.is_leaving == gates[@position].is_crossed_on_leaving(@is_forward)
 }
 
 // Crossings at the very same spot are in the order of their gates, and then her own come first.
 pub spec fn Crossing.precedes(self, other: Crossing) -> Bool {
-  is_first_in_tie = @gate < other.gate or (@gate == other.gate and other.is_given and not @is_given)
+  is_first_in_tie =
+    @position < other.position or (@position == other.position and other.is_given and not @is_given)
   @spot.is_before(other.spot) or (not other.spot.is_before(@spot) and is_first_in_tie)
 }
 
@@ -238,7 +239,7 @@ pub fn Crossing.is_before(self, other: Crossing) -> Bool {
   claim result == @precedes(other)
 
   if @spot.is_before(other.spot) { return true }
-  not other.spot.is_before(@spot) and (@gate, @is_given) < (other.gate, other.is_given)
+  not other.spot.is_before(@spot) and (@position, @is_given) < (other.position, other.is_given)
 }
 
 pub spec fn are_in_order(crossings: [Crossing]) -> Bool {
@@ -307,12 +308,12 @@ pub fn crossings(gates: [Gate], sailed: Track) -> List<Crossing> {
         found[earlier..].has(crossing)
           == (crossing.is_made(gates, sailed)
             and crossing.spot.index == index
-            and crossing.gate < position)
+            and crossing.position < position)
       }
 
       if gate.crossing(from.point, to.point) is some((along, is_forward)) {
         spot = Spot { index, along, is_leaving: gate.is_crossed_on_leaving(is_forward) }
-        found.push(Crossing { gate: position, is_forward, spot })
+        found.push(Crossing { position, is_forward, spot })
       }
     }
 

@@ -14,7 +14,7 @@ fn recorded(gates: [Gate], points: [(Int, Int)]) -> Text {
   crossings(gates, sailed)
     .map(crossing => {
       sign = if crossing.is_forward { "+" } else { "-" }
-      "{crossing.gate}{sign}@{sailed.fix_at(crossing.spot).time}"
+      "{crossing.position}{sign}@{sailed.fix_at(crossing.spot).time}"
     })
     .join(" ")
 }

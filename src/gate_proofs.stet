@@ -98,7 +98,7 @@ pub spec fn is_in_second_piece(whole: Fraction, piece: Fraction, cut: Fraction) 
 // A crossing of `sailed` and one of `longer` are the same: of one gate, one way and in one place.
 pub spec fn Addition.keeps(self, before: Crossing, after: Crossing) -> Bool {
   (was, now) = (before.spot, after.spot)
-  before.gate == after.gate
+  before.position == after.position
     and before.is_forward == after.is_forward
     and before.is_given == after.is_given
     and was.is_leaving == now.is_leaving
@@ -156,7 +156,7 @@ pub proof fn none_is_lost(addition: Addition, gates: [Gate], before: Crossing) {
     prove addition.longer.step(after.spot.index) == addition.sailed.step(index)
     prove after.is_made(gates, addition.longer) and addition.keeps(before, after)
   } else {
-    gate = gates[before.gate]
+    gate = gates[before.position]
     (from, to) = addition.sailed.step(index)
     prove addition.longer.step(index) == (from, addition.fix)
       and addition.longer.step(index + 1) == (addition.fix, to)
@@ -188,7 +188,7 @@ pub proof fn none_is_gained(addition: Addition, gates: [Gate], after: Crossing) 
     prove addition.sailed.step(before.spot.index) == addition.longer.step(index)
     prove before.is_made(gates, addition.sailed) and addition.keeps(before, after)
   } else {
-    gate = gates[after.gate]
+    gate = gates[after.position]
     (from, to) = addition.sailed.step(addition.index)
     prove addition.longer.step(addition.index) == (from, addition.fix)
       and addition.longer.step(addition.index + 1) == (addition.fix, to)

@@ -35,7 +35,7 @@ type LegWatch {
 // undone. From there she passes every mark, in order, until the course comes back to its buoy.
 pub spec fn sails_on_at(course: Course, crossings: [Crossing], mark: Int, index: Int) -> Bool {
   0 <= index < crossings.size
-    and crossings[index].gate == mark + 1
+    and crossings[index].position == mark + 1
     and crossings[index].is_forward
     and taut.due_after(course.gates.size, crossings[..index]) <= mark
     and course.plan.comeback(mark) is some(comeback)
@@ -76,8 +76,8 @@ pub fn first_sailed_on(
     }
 
     due = string.due()
-    if due < crossing.gate
-        and edit watches.get(crossing.gate - 1) is some(watch)
+    if due < crossing.position
+        and edit watches.get(crossing.position - 1) is some(watch)
         and watch.cross_next_ray(course.plan, sailed, string, crossing) is some(approach)
         and watch.lap_from(course, sailed, approach, crossings, index) is some(lap)
         and (lap.is_certain
@@ -131,7 +131,7 @@ fn LegWatch.cross_next_ray(
   is_nearer = sailed.distance(nearest, buoy).is_less_than(sailed.distance(@nearest, buoy))
 
   // Once she has taken the mark the wrong way, every further turn around the next one counts.
-  taken = if string.strays.first() is some(stray) and stray.gate == @mark {
+  taken = if string.strays.first() is some(stray) and stray.position == @mark {
     stray.spot
   } else {
     none
@@ -226,11 +226,11 @@ fn LegWatch.string_around_lap(
   for index in first..crossings.size {
     invariant onward.due() <= taut.crossed_in_order(@mark + 1, crossings[first..index])
 
-    if crossings[index].gate == @mark and onward.due() < @comeback {
+    if crossings[index].position == @mark and onward.due() < @comeback {
       at_mark.push(crossings[index])
     }
 
-    if not (@mark < crossings[index].gate < course.plan.finish_position()) { continue }
+    if not (@mark < crossings[index].position < course.plan.finish_position()) { continue }
     onward.add(crossings[index])
     if onward.due() == @mark + 1 {
       @unwound = index
@@ -280,7 +280,7 @@ fn LegWatch.string_to_finish(
 ) -> (TautString, Size)? {
   var excused = taut.excused_through(course.gates.size, @mark)
   for index in first..crossings.size {
-    if crossings[index].gate > @mark { excused.add(crossings[index]) }
+    if crossings[index].position > @mark { excused.add(crossings[index]) }
     if excused.is_finished() { return (excused, index) }
   }
 
@@ -304,17 +304,18 @@ fn LegWatch.string_owing_mark(
   owing = if string.due() == @mark and not string.strays.is_empty() {
     string
   } else {
-    counted =
-      crossings[@began + 1..].filter(each => each.gate >= @mark or each.spot.is_before(approach))
+    counted = crossings[@began + 1..].filter(
+      each => each.position >= @mark or each.spot.is_before(approach)
+    )
     proof gate.filter_keeps_order(
       crossings,
       @began + 1,
-      each => each.gate >= @mark or each.spot.is_before(approach),
+      each => each.position >= @mark or each.spot.is_before(approach),
     )
     taut.pull_tight(string.gate_count, crossings[..=@began] + counted)
   }
 
-  has_passed = owing.strays.any(each => each.gate == @mark and each.is_forward)
+  has_passed = owing.strays.any(each => each.position == @mark and each.is_forward)
   if owing.due() != @mark or has_passed { return none }
 
   // If she passed the mark before her start, she set off without one and is on a later lap.

@@ -12,27 +12,27 @@ pub type Fault =
   | wrong_way     // She crossed it backward.
   | extra_circle  // She circled the mark before it.
 
-pub data Mistake { gate: Int, fault: Fault, spot: Spot }
+pub data Mistake { position: Int, fault: Fault, spot: Spot }
 
 pub fn first_mistake(course: Course, sailed: Track, judgment: Judgment) -> Mistake? {
-  :wrong(gate) = judgment.verdict else return none
+  :wrong(position) = judgment.verdict else return none
   (fault, spot) = match judgment.string.leg_began() {
     some(since) => on_leg(course, sailed, judgment, since)
     none => at_start(course, sailed, judgment)
   }
 
-  Mistake { gate, fault, spot }
+  Mistake { position, fault, spot }
 }
 
 fn at_start(course: Course, sailed: Track, judgment: Judgment) -> (Fault, Spot) {
   since = sailed.spot_at(course.plan.gun else 0)
-  if judgment.early.last_where(crossing => crossing.gate == 0) is some(early)
+  if judgment.early.last_where(crossing => crossing.position == 0) is some(early)
       and early.is_forward
       and course.gates[0].stays_crossed(sailed, early.spot, since) {
     return (:early_start, early.spot)
   }
 
-  first_mark = judgment.credited.first_where(crossing => crossing.gate == 1)
+  first_mark = judgment.credited.first_where(crossing => crossing.position == 1)
   until = first_mark?.spot else course.race_end(sailed)
   (:missed, sailed.nearest(course.plan.point(0), since, until))
 }
@@ -43,13 +43,13 @@ fn on_leg(course: Course, sailed: Track, judgment: Judgment, since: Spot) -> (Fa
   string = judgment.string
   due = string.due()
 
-  if string.retreats.last_where(retreat => retreat.made.gate == due) is some(retreat)
+  if string.retreats.last_where(retreat => retreat.made.position == due) is some(retreat)
       and since.is_before(retreat.made.spot) {
     return (:undid, retreat.undone.spot)
   }
 
   if string.strays.first() is some(stray) {
-    if stray.gate == due {
+    if stray.position == due {
       // Any other ray may run across the course, so a boat that passed its mark on the wrong side
       // can cross it backward on a later leg.
       if plan.is_sharp_turn(due) or due == plan.finish_position() {

@@ -9,7 +9,7 @@ fn explained(plan: Plan, points: Points) -> Text {
   sailed = track_through(points)
   mistake = first_mistake(laid, sailed, verdict.judge(laid, sailed)) else return "none"
   point = sailed.fix_at(mistake.spot).point
-  "{mistake.fault.name} {mistake.gate} at {point.x},{point.y}"
+  "{mistake.fault.name} {mistake.position} at {point.x},{point.y}"
 }
 
 test "a boat that sailed the course has no mistake" {

@@ -305,7 +305,7 @@ fn is_lap_short_after_wide_tack(
   for crossing in gate.crossings(laid.gates, sailed) {
     is_in_time =
       next > blamed + 1 or ends[blamed - 2] - 1 <= crossing.spot.index < ends[blamed - 1] - 1
-    if crossing.gate == next and crossing.is_forward and is_in_time { next += 1 }
+    if crossing.position == next and crossing.is_forward and is_in_time { next += 1 }
   }
 
   next == laid.gates.size
@@ -800,7 +800,7 @@ test "a boat that comes close gets the result of her twin, and a line for each c
 
   if close.mistake is none and close.finish != :inside { needed.push(plan.finish_position()) }
 
-  expect judgment.close_calls.map(call => call.crossing.gate) == needed
+  expect judgment.close_calls.map(call => call.crossing.position) == needed
   expect judgment.verdict
     == if close.mistake is none and needed.size > 0 { :too_close } else { expected.verdict }
 
@@ -947,7 +947,7 @@ test "a boat's first mistake is blamed on her way out, however far off she leave
   if went_back_for(laid, [4], points, 1) { return }
 
   found = mistake.first_mistake(laid, sailed, judgment) else panic("she went wrong")
-  expect (found.gate, found.fault) == (blamed + 1, :missed)
+  expect (found.position, found.fault) == (blamed + 1, :missed)
   expect judgment.start?.index == 0 and judgment.finish?.index == way_out
   expect judgment.string.corrections.is_empty()
   expect found.spot.index < way_out
@@ -1026,9 +1026,11 @@ test "a boat whose only slips are close calls gets them all, and misses the mark
   if stopped.goes_by_pin_out_of_turn(sailed) and judgment.sailed_on is not none { return }
 
   found = mistake.first_mistake(laid, sailed, judgment) else panic("she didn't finish")
-  expect (found.gate, found.fault) == (stopped.count() + 1, :missed)
-  expect judgment.close_calls.map(call => Int(call.crossing.gate))
-    == List.filled_by(stopped.count(), index => index + 1).filter(gate => run.cuts[gate - 1])
+  expect (found.position, found.fault) == (stopped.count() + 1, :missed)
+  expect judgment.close_calls.map(call => Int(call.crossing.position))
+    == List
+      .filled_by(stopped.count(), index => index + 1)
+      .filter(position => run.cuts[position - 1])
 }
 
 test "close calls at marks don't give a start to a boat that set off without one" (

@@ -57,19 +57,19 @@ fn is_beyond_line(course: Course, position: Int) -> Bool {
 // She may have been on a later leg than the string's, if she has since gone back past a mark.
 fn leg_at(string: TautString, spot: Spot) -> Leg {
   retreat = string.retreats.first_where(each => {
-    each.made.gate >= string.due()
+    each.made.position >= string.due()
       and each.made.spot.is_before(spot)
       and spot.is_before(each.undone.spot)
   })
 
-  if retreat?.made is some(passed) { return Leg { mark: passed.gate + 1, began: passed.spot } }
+  if retreat?.made is some(passed) { return Leg { mark: passed.position + 1, began: passed.spot } }
   Leg { mark: string.due(), began: string.leg_began() else panic("she has started") }
 }
 
 // A mistake that she unwinds, however much later, isn't among the strays.
 fn Leg.has_mistake_by(self, string: TautString, spot: Spot) -> Bool {
   string.strays.any(stray => stray.spot.is_before(spot)) or string.retreats.any(each => {
-    each.made.gate == @mark
+    each.made.position == @mark
       and @began.is_before(each.made.spot)
       and each.undone.spot.is_before(spot)
   })
@@ -124,7 +124,7 @@ fn rounded(
   last: Spot,
 ) -> Set<Int> {
   var marks = Set<Int>()
-  for mark, at_ray in between(crossings, first, last).group_by(each => each.gate) {
+  for mark, at_ray in between(crossings, first, last).group_by(each => each.position) {
     if course.plan.mark(mark)?.manner != :round { continue }
 
     // She has to be further behind than any margin, or going close by the buoy would be rounding

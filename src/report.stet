@@ -38,11 +38,11 @@ pub fn describe(course: Course, sailed: Track, judgment: Judgment) -> Report {
     report.focus = Focus { spot: touch.spot, buoys: [touch.buoy.point] }
   } else if judgment.verdict is :too_close {
     first = judgment.close_calls[0].crossing
-    report.headline = "needs review: too close to call at {gate_name(course.plan, first.gate)}"
-    report.focus = focus_on(course, first.gate, first.spot)
+    report.headline = "needs review: too close to call at {gate_name(course.plan, first.position)}"
+    report.focus = focus_on(course, first.position, first.spot)
   } else if mistake.first_mistake(course, sailed, judgment) is some(first) {
     report.headline = headline(course.plan, first, has_finished: judgment.finish is not none)
-    position = if first.fault == :extra_circle { first.gate - 1 } else { first.gate }
+    position = if first.fault == :extra_circle { first.position - 1 } else { first.position }
     report.focus = focus_on(course, position, first.spot)
 
     end = course.race_end(sailed)
@@ -79,38 +79,38 @@ fn time_at(sailed: Track, spot: Spot?) -> Text {
 }
 
 fn headline(plan: Plan, first: Mistake, has_finished: Bool) -> Text {
-  name = gate_name(plan, first.gate)
+  name = gate_name(plan, first.position)
   match first.fault {
     :early_start => "did not start: over the line before the gun"
     :undid => "wrong course: passed {name}, but undid that by going back the same way"
-    :wrong_way => "wrong course: {wrong_side(plan, first.gate)}"
-    :extra_circle => "wrong course: an extra circle around {gate_name(plan, first.gate - 1)}"
-    :missed if first.gate == 0 => "did not start: missed {name}"
+    :wrong_way => "wrong course: {wrong_side(plan, first.position)}"
+    :extra_circle => "wrong course: an extra circle around {gate_name(plan, first.position - 1)}"
+    :missed if first.position == 0 => "did not start: missed {name}"
     :missed if not has_finished => "did not finish: missed {name}"
-    :missed if plan.mark(first.gate) is none or plan.is_sharp_turn(first.gate) =>
+    :missed if plan.mark(first.position) is none or plan.is_sharp_turn(first.position) =>
       "wrong course: missed {name}"
-    :missed => "wrong course: {wrong_side(plan, first.gate)}"
+    :missed => "wrong course: {wrong_side(plan, first.position)}"
   }
 }
 
-fn wrong_side(plan: Plan, gate: Int) -> Text {
-  mark = plan.mark(gate) else return "crossed {gate_name(plan, gate)} the wrong way"
-  "the wrong side of {gate_name(plan, gate)}, which has to be left to {mark.side.name}"
+fn wrong_side(plan: Plan, position: Int) -> Text {
+  mark = plan.mark(position) else return "crossed {gate_name(plan, position)} the wrong way"
+  "the wrong side of {gate_name(plan, position)}, which has to be left to {mark.side.name}"
 }
 
 fn close_call_text(plan: Plan, sailed: Track, call: CloseCall) -> Text {
-  "{gate_name(plan, call.crossing.gate)} at {time_at(sailed, call.crossing.spot)}, {call.meters} m off"
+  "{gate_name(plan, call.crossing.position)} at {time_at(sailed, call.crossing.spot)}, {call.meters} m off"
 }
 
 fn correction(plan: Plan, sailed: Track, mistake: Canceled) -> Text {
-  name = gate_name(plan, mistake.made.gate)
+  name = gate_name(plan, mistake.made.position)
   what = if mistake.made.is_forward { "an extra circle around" } else { "the wrong way past" }
   made = time_at(sailed, mistake.made.spot)
   "{what} {name} at {made}, unwound at {time_at(sailed, mistake.undone.spot)}"
 }
 
 // A buoy may be used several times, so a mark is also named by its position in the course.
-fn gate_name(plan: Plan, gate: Int) -> Text {
-  if plan.mark(gate) is some(mark) { return "{mark.buoy.name} (mark {gate})" }
-  if gate == 0 { "the start line" } else { "the finish line" }
+fn gate_name(plan: Plan, position: Int) -> Text {
+  if plan.mark(position) is some(mark) { return "{mark.buoy.name} (mark {position})" }
+  if position == 0 { "the start line" } else { "the finish line" }
 }

@@ -193,7 +193,7 @@ fn Detour.may_move_start_or_finish(self, laid: Course) -> Bool {
   crossings = gate.crossings(laid.gates, track_through(@retraced()))
   var next = 1
   for crossing in crossings {
-    if crossing.gate == next and crossing.is_forward { next += 1 }
+    if crossing.position == next and crossing.is_forward { next += 1 }
   }
 
   has_crossed_every_ray = next > laid.plan.marks.size
@@ -218,7 +218,7 @@ fn Detour.may_move_lap(self, laid: Course, before: Judgment, after: Judgment) ->
 fn goes_back_past_neighbor(detour: Track, laid: Course, judgment: Judgment) -> Bool {
   judgment.sailed_on is not none
     and gate.crossings(laid.gates, detour)
-      .any(each => (each.gate - judgment.string.due()).abs() == 1)
+      .any(each => (each.position - judgment.string.due()).abs() == 1)
 }
 
 fn Detour.may_move_on(self, laid: Course, after: Judgment) -> Bool {
@@ -451,8 +451,8 @@ test "she's too close to call just if some choice of close calls would clear her
   if fewest is some(calls) { expect listed == calls }
 
   // A wrong boat has none past her mistake, and no gate has two.
-  if judgment.verdict is :wrong(blamed) { expect listed.all(call => call.gate <= blamed) }
-  expect Set.of(listed.map(call => call.gate)).size == listed.size
+  if judgment.verdict is :wrong(blamed) { expect listed.all(call => call.position <= blamed) }
+  expect Set.of(listed.map(call => call.position)).size == listed.size
 }
 
 test "a margin works at the edges of the map" (race: Race, cells: Cells) {

@@ -61,7 +61,7 @@ pub spec fn Counted.is_fair(self, course: Course, sailed: Track, crossings: [Cro
   })
     and every crossing in crossings {
       @crossings.has(crossing)
-        or (@departures.get(crossing.gate) is some(left)
+        or (@departures.get(crossing.position) is some(left)
           and left.may_leave_out(crossing, crossings))
     }
 }
@@ -90,15 +90,16 @@ pub fn leave_out(
 
     invariant every crossing in crossings {
       counted.has(crossing)
-        or (departures.get(crossing.gate) is some(left) and left.may_leave_out(crossing, crossings))
+        or (departures.get(crossing.position) is some(left)
+          and left.may_leave_out(crossing, crossings))
     }
 
     mark = pair.mark
     left = departure(course, sailed, counted, pair) else continue
     spec before = counted
-    prove every crossing in crossings { crossing.gate < mark or before.has(crossing) }
+    prove every crossing in crossings { crossing.position < mark or before.has(crossing) }
     prove every crossing in before {
-      crossing.gate != mark
+      crossing.position != mark
         or is_followed_by_pass(crossing, before) == is_followed_by_pass(crossing, crossings)
     }
 
@@ -145,7 +146,7 @@ fn departure(course: Course, sailed: Track, crossings: [Crossing], pair: MarkPai
     invariant if came_near is some(near) { here.has(sailed, near) }
 
     until = crossings.get(index)?.spot else course.race_end(sailed).leaving()
-    is_owed = must_pass and (string.due() <= mark or string.strays.first()?.gate == mark)
+    is_owed = must_pass and (string.due() <= mark or string.strays.first()?.position == mark)
     if came_near is none and has_come_due(string, mark) and not is_owed {
       came_near = here.first(sailed, since, until)
     }
@@ -155,7 +156,7 @@ fn departure(course: Course, sailed: Track, crossings: [Crossing], pair: MarkPai
     if came_near is some(near)
         and not until.is_before(since)
         and next.first(sailed, since, until) is some(moved_on) {
-      if not is_owed and not string.strays.any(stray => stray.gate == mark) {
+      if not is_owed and not string.strays.any(stray => stray.position == mark) {
         return Departure { pair, came_near: near, moved_on }
       }
 
@@ -180,7 +181,7 @@ fn Nearness.first(self, sailed: Track, first: Spot, last: Spot) -> Spot? {
 // A mark isn't due while she has a circle around the one before it to unwind. Going back for that
 // would otherwise be moving on, on a course that returns to the same buoy.
 fn has_come_due(string: TautString, mark: Int) -> Bool {
-  string.due() >= mark and string.strays.first()?.gate != mark - 1
+  string.due() >= mark and string.strays.first()?.position != mark - 1
 }
 
 // Returns the crossings without those of the mark's ray that she made since moving on, and didn't
@@ -195,7 +196,8 @@ fn Departure.counted(
   proved require gate.are_in_order(crossings)
   claim gate.are_some_of(result, crossings) and @is_obeyed(@pair.mark, crossings, result)
   claim every crossing in crossings {
-    result.has(crossing) or (crossing.gate == @pair.mark and @may_leave_out(crossing, crossings))
+    result.has(crossing)
+      or (crossing.position == @pair.mark and @may_leave_out(crossing, crossings))
   }
 
   mark = @pair.mark
@@ -209,14 +211,14 @@ fn Departure.counted(
   has_passed = string.due() > mark
   for crossing in later {
     is_in_turn.push(string.due() <= mark + 2)
-    if crossing.gate == mark and has_passed { continue }
+    if crossing.position == mark and has_passed { continue }
     string.add(crossing)
     onward.push(crossing)
   }
 
   // She can undo a pass of the next mark, but not by sailing by that buoy too. So it's enough that
   // a pass stands when she moves on from there, when that mark's turn is over, or in the end.
-  var counts = later.map(crossing => crossing.gate != mark)
+  var counts = later.map(crossing => crossing.position != mark)
   is_unwound = unwound_on_the_spot(later, mark)
   if next_pair is some(pair) and departure(course, sailed, onward, pair) is some(next) {
     is_earlier = later.map(crossing => crossing.spot.is_before(next.moved_on))
@@ -228,7 +230,7 @@ fn Departure.counted(
 
   prove every i in 0..later.size {
     if is_followed_by_pass(later[i], crossings) {
-      passes_from(later, mark, i + 1) or later[i].gate != mark
+      passes_from(later, mark, i + 1) or later[i].position != mark
     }
   }
 
@@ -253,33 +255,33 @@ fn count_before_passes(
   is_heeded: [Bool],
 ) {
   proved require counts.size == crossings.size == is_unwound.size == is_heeded.size
-  proved require every i in 0..crossings.size { not is_unwound[i] or crossings[i].gate == mark }
+  proved require every i in 0..crossings.size { not is_unwound[i] or crossings[i].position == mark }
   spec is_all_heeded = every i in 0..crossings.size { is_heeded[i] }
   spec is_unpassed = never_passes(crossings, mark)
-    and every i in 0..crossings.size { crossings[i].gate != mark or not (old counts)[i] }
+    and every i in 0..crossings.size { crossings[i].position != mark or not (old counts)[i] }
   claim every i in 0..crossings.size { counts[i] or not (old counts)[i] }
   claim if is_all_heeded {
     every i in 0..crossings.size {
-      crossings[i].gate != mark or not passes_from(crossings, mark, i + 1) or counts[i]
+      crossings[i].position != mark or not passes_from(crossings, mark, i + 1) or counts[i]
     }
   }
 
   claim if is_unpassed {
-    every i in 0..crossings.size { crossings[i].gate != mark or not counts[i] }
+    every i in 0..crossings.size { crossings[i].position != mark or not counts[i] }
   }
 
   var rest = List<Size>(), passes = 0
   for index, crossing in reverse crossings {
     invariant if is_all_heeded and every i in index..crossings.size {
-      crossings[i].gate != mark + 1 or crossings[i].is_forward
+      crossings[i].position != mark + 1 or crossings[i].is_forward
     } {
       passes >= 0
-        and (passes > 0 or every i in index..crossings.size { crossings[i].gate != mark + 1 })
-        and every i in rest { crossings[i].gate != mark + 1 or crossings[i].is_forward }
+        and (passes > 0 or every i in index..crossings.size { crossings[i].position != mark + 1 })
+        and every i in rest { crossings[i].position != mark + 1 or crossings[i].is_forward }
     }
 
-    is_next = crossing.gate == mark + 1 and is_heeded[index]
-    if crossing.gate != mark and not is_next { continue }
+    is_next = crossing.position == mark + 1 and is_heeded[index]
+    if crossing.position != mark and not is_next { continue }
     if passes > 0 { counts[index] = true }
     if is_unwound[index] { continue }
 
@@ -299,12 +301,12 @@ fn count_before_passes(
 // Those are done with, so nothing later retraces either of them.
 fn unwound_on_the_spot(crossings: [Crossing], mark: Int) -> List<Bool> {
   claim result.size == crossings.size
-    and every i in 0..result.size { not result[i] or crossings[i].gate == mark }
+    and every i in 0..result.size { not result[i] or crossings[i].position == mark }
 
   var is_unwound = List.filled(crossings.size, false), open = List<Size>()
   for index, crossing in crossings {
-    if crossing.gate == mark + 1 { open.clear() }
-    if crossing.gate != mark { continue }
+    if crossing.position == mark + 1 { open.clear() }
+    if crossing.position != mark { continue }
     if open.last() is some(earlier) and taut.undoes(crossing, crossings[earlier]) {
       is_unwound[earlier] = true
       is_unwound[index] = true

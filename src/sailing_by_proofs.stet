@@ -35,9 +35,11 @@ spec fn Nearness.has(self, sailed: Track, spot: Spot) -> Bool {
 
 // After this crossing, she crosses the next ray forward and never back.
 spec fn is_followed_by_pass(crossing: Crossing, crossings: [Crossing]) -> Bool {
-  (any later in crossings { later.gate == crossing.gate + 1 and crossing.precedes(later) })
+  (any later in crossings {
+    later.position == crossing.position + 1 and crossing.precedes(later)
+  })
     and every later in crossings {
-      later.gate != crossing.gate + 1 or not crossing.precedes(later) or later.is_forward
+      later.position != crossing.position + 1 or not crossing.precedes(later) or later.is_forward
     }
 }
 
@@ -48,19 +50,22 @@ spec fn Departure.may_leave_out(self, crossing: Crossing, crossings: [Crossing])
 // If she never crosses the next ray forward after moving on, none of this mark's ray counts since.
 spec fn Departure.is_obeyed(self, mark: Int, crossings: [Crossing], counted: [Crossing]) -> Bool {
   (any later in crossings {
-    later.gate == mark + 1 and later.is_forward and not later.spot.is_before(@moved_on)
-  }) or every crossing in counted { crossing.gate != mark or crossing.spot.is_before(@moved_on) }
+    later.position == mark + 1 and later.is_forward and not later.spot.is_before(@moved_on)
+  })
+    or every crossing in counted {
+      crossing.position != mark or crossing.spot.is_before(@moved_on)
+    }
 }
 
 // From this index on, the next ray is crossed forward and never back.
 spec fn passes_from(crossings: [Crossing], mark: Int, first: Int) -> Bool {
   first >= 0
-    and (any i in first..crossings.size { crossings[i].gate == mark + 1 })
+    and (any i in first..crossings.size { crossings[i].position == mark + 1 })
     and every i in first..crossings.size {
-      crossings[i].gate != mark + 1 or crossings[i].is_forward
+      crossings[i].position != mark + 1 or crossings[i].is_forward
     }
 }
 
 spec fn never_passes(crossings: [Crossing], mark: Int) -> Bool {
-  every crossing in crossings { crossing.gate != mark + 1 or not crossing.is_forward }
+  every crossing in crossings { crossing.position != mark + 1 or not crossing.is_forward }
 }

@@ -27,10 +27,10 @@ pub type TautString {
   claim every i, crossing in @passed {
     crossing.is_forward
       and if i == 0 {
-        crossing.gate == 0
+        crossing.position == 0
       } else {
-        crossing.gate == @passed[i - 1].gate + 1
-          or (crossing.gate == 0 and @passed[i - 1].gate == 0)
+        crossing.position == @passed[i - 1].position + 1
+          or (crossing.position == 0 and @passed[i - 1].position == 0)
       }
   }
   // Nothing is left to cancel, so a string never holds a mistake beside its own unwinding.
@@ -57,9 +57,9 @@ pub spec fn TautString.only_adds(self, before: TautString, crossing: Crossing) -
     }
 }
 
-// Returns the gate that the boat has to cross next.
+// Returns the position of the gate that the boat has to cross next.
 pub fn TautString.due(self) -> Int {
-  if @passed.last() is some(last) { last.gate + 1 } else { 0 }
+  if @passed.last() is some(last) { last.position + 1 } else { 0 }
 }
 
 pub fn TautString.is_finished(self) -> Bool { @due() == @gate_count }
@@ -71,11 +71,11 @@ pub fn TautString.start(self) -> Spot? {
   claim (result is none) == @passed.is_empty()
   claim if result is some(spot) {
     any crossing in @passed {
-      crossing.gate == 0 and crossing.is_forward and crossing.spot == spot
+      crossing.position == 0 and crossing.is_forward and crossing.spot == spot
     }
   }
 
-  @passed.last_where(crossing => crossing.gate == 0)?.spot
+  @passed.last_where(crossing => crossing.position == 0)?.spot
 }
 
 // Returns where the boat began the leg that she's on. Going back past its mark and passing that
@@ -87,15 +87,15 @@ pub fn TautString.leg_began(self) -> Spot? {
   var began = last.spot
   for retreat in reverse @retreats {
     if last.spot.is_before(retreat.undone.spot) { continue }
-    if retreat.made.gate > last.gate or retreat.undone.spot.is_before(start) { break }
-    if retreat.made.gate == last.gate { began = retreat.made.spot }
+    if retreat.made.position > last.position or retreat.undone.spot.is_before(start) { break }
+    if retreat.made.position == last.position { began = retreat.made.spot }
   }
 
   began
 }
 
 pub fn undoes(later: Crossing, earlier: Crossing) -> Bool {
-  later.gate == earlier.gate and later.is_forward != earlier.is_forward
+  later.position == earlier.position and later.is_forward != earlier.is_forward
 }
 
 pub fn TautString.add(edit self, crossing: Crossing) {
@@ -104,13 +104,13 @@ pub fn TautString.add(edit self, crossing: Crossing) {
   claim @only_adds(old self, crossing)
 
   due = @due()
-  if @is_finished() or (crossing.gate != due and crossing.gate != due - 1) { return }
+  if @is_finished() or (crossing.position != due and crossing.position != due - 1) { return }
 
   // Boats circle the start line freely, so crossing it is never a mistake.
-  is_start = crossing.gate == 0
+  is_start = crossing.position == 0
   if not @strays.is_empty() {
     if not is_start { @add_stray(crossing) }
-  } else if crossing.is_forward and (crossing.gate == due or is_start) {
+  } else if crossing.is_forward and (crossing.position == due or is_start) {
     @passed.push(crossing)
   } else if @passed.last() is some(last) and undoes(crossing, last) {
     @retreats.push(Canceled { made: last, undone: crossing })
@@ -164,8 +164,12 @@ pub fn pull_tight(gate_count: Size, crossings: [Crossing]) -> TautString {
 pub fn excused_through(gate_count: Size, last: Size) -> TautString {
   claim result.gate_count == gate_count and (last >= gate_count or result.due() == last + 1)
 
-  free =
-    List.filled_by(last + 1, gate => Crossing { gate, is_forward: true, spot: track.first_spot })
+  free = List.filled_by(last + 1, position => Crossing {
+    position,
+    is_forward: true,
+    spot: track.first_spot,
+  })
+
   proof if last < gate_count { follows_the_course(gate_count, free) }
   pull_tight(gate_count, free)
 }
@@ -174,13 +178,17 @@ pub fn excused_through(gate_count: Size, last: Size) -> TautString {
 pub fn with_free_start(gate_count: Size, crossings: [Crossing]) -> TautString {
   claim result.shape() == free_shape(gate_count, crossings)
 
-  with_start(gate_count, Crossing { gate: 0, is_forward: true, spot: track.first_spot }, crossings)
+  with_start(
+    gate_count,
+    Crossing { position: 0, is_forward: true, spot: track.first_spot },
+    crossings,
+  )
 }
 
 // Returns the string that she would have with this start, whatever she did at the start line. Only
 // a true start makes a finish final, so this string has one more gate, which she never crosses.
 pub fn with_start(gate_count: Size, start: Crossing, crossings: [Crossing]) -> TautString {
-  spec is_start = start.gate == 0 and start.is_forward
+  spec is_start = start.position == 0 and start.is_forward
   claim result.gate_count == gate_count + 1
   claim if is_start { result.shape() == free_shape(gate_count, crossings) }
   claim if is_start { result.passed.size == result.due() }
@@ -198,8 +206,8 @@ pub fn with_start(gate_count: Size, start: Crossing, crossings: [Crossing]) -> T
     }
 
     prove without_starts(crossings[..done + 1])
-      == without_starts(crossings[..done]) + if crossing.gate != 0 { [crossing] } else { [] }
-    if crossing.gate != 0 { string.add(crossing) }
+      == without_starts(crossings[..done]) + if crossing.position != 0 { [crossing] } else { [] }
+    if crossing.position != 0 { string.add(crossing) }
   }
 
   string
@@ -212,5 +220,5 @@ pub spec fn crossed_in_order(first: Int, crossings: [Crossing]) -> Int {
 
   last = crossings.last() else return first
   before = crossed_in_order(first, crossings[..crossings.size - 1])
-  if last.gate == before and last.is_forward { before + 1 } else { before }
+  if last.position == before and last.is_forward { before + 1 } else { before }
 }

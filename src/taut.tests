@@ -6,7 +6,7 @@ fn pulled(word: Str) -> TautString {
   var crossings = List<Crossing>()
   for letter in word.words() {
     spot = Spot { index: crossings.size, along: geometry.beginning }
-    crossings.push(Crossing { gate: Int(letter[0] - '0'), is_forward: letter[1] == '+', spot })
+    crossings.push(Crossing { position: Int(letter[0] - '0'), is_forward: letter[1] == '+', spot })
   }
 
   pull_tight(5, crossings)
@@ -15,7 +15,7 @@ fn pulled(word: Str) -> TautString {
 fn remains(word: Str) -> Text {
   string = pulled(word)
   (string.passed + string.strays)
-    .map(crossing => "{crossing.gate}" + if crossing.is_forward { "+" } else { "-" })
+    .map(crossing => "{crossing.position}" + if crossing.is_forward { "+" } else { "-" })
     .join(" ")
 }
 

@@ -2,35 +2,37 @@
 part of taut
 
 // A crossing, and a string, without the times and places that no verdict depends on.
-pub spec data Letter { gate: Int, is_forward: Bool }
+pub spec data Letter { position: Int, is_forward: Bool }
 pub spec data Shape { passed_count: Int, due: Int, strays: List<Letter> }
 
 spec fn letter(crossing: Crossing) -> Letter {
-  Letter { gate: crossing.gate, is_forward: crossing.is_forward }
+  Letter { position: crossing.position, is_forward: crossing.is_forward }
 }
 
-spec fn Letter.inverse(self) -> Letter { Letter { gate: @gate, is_forward: not @is_forward } }
+spec fn Letter.inverse(self) -> Letter {
+  Letter { position: @position, is_forward: not @is_forward }
+}
 
 pub spec fn TautString.shape(self) -> Shape {
   Shape { passed_count: @passed.size, due: @due(), strays: @strays.map(stray => letter(stray)) }
 }
 
 spec fn step(gate_count: Int, shape: Shape, next: Letter) -> Shape {
-  if shape.due == gate_count or (next.gate != shape.due and next.gate != shape.due - 1) {
+  if shape.due == gate_count or (next.position != shape.due and next.position != shape.due - 1) {
     return shape
   }
 
   if shape.strays.size > 0 {
-    if next.gate == 0 { return shape }
+    if next.position == 0 { return shape }
     if shape.strays[shape.strays.size - 1] == next.inverse() {
       return Shape { ..shape, strays: shape.strays[..shape.strays.size - 1] }
     }
-  } else if next.is_forward and (next.gate == shape.due or next.gate == 0) {
-    return Shape { ..shape, passed_count: shape.passed_count + 1, due: next.gate + 1 }
-  } else if not next.is_forward and next.gate == shape.due - 1 {
-    due = if next.gate == 0 and shape.passed_count > 1 { 1 } else { next.gate }
+  } else if next.is_forward and (next.position == shape.due or next.position == 0) {
+    return Shape { ..shape, passed_count: shape.passed_count + 1, due: next.position + 1 }
+  } else if not next.is_forward and next.position == shape.due - 1 {
+    due = if next.position == 0 and shape.passed_count > 1 { 1 } else { next.position }
     return Shape { ..shape, passed_count: shape.passed_count - 1, due }
-  } else if next.gate == 0 {
+  } else if next.position == 0 {
     return shape
   }
 
@@ -50,7 +52,7 @@ pub spec fn pulled_shape(gate_count: Int, crossings: [Crossing]) -> Shape {
 spec fn Shape.is_tight(self) -> Bool {
   0 <= @due <= @passed_count
     and (every i in 1..@strays.size { @strays[i] != @strays[i - 1].inverse() })
-    and (@strays.size == 0 or @strays[0].is_forward == (@strays[0].gate != @due))
+    and (@strays.size == 0 or @strays[0].is_forward == (@strays[0].position != @due))
 }
 
 spec fn Shape.is_racing(self, gate_count: Int) -> Bool { 0 < @due < gate_count }
@@ -154,7 +156,7 @@ pub proof fn unwinding_leaves_no_trace(gate_count: Int, detour: Detour) {
 }
 
 spec fn without_starts(crossings: [Crossing]) -> [Crossing] {
-  crossings.filter(crossing => crossing.gate != 0)
+  crossings.filter(crossing => crossing.position != 0)
 }
 
 spec fn started() -> Shape { Shape { passed_count: 1, due: 1, strays: [] } }
@@ -167,7 +169,7 @@ pub spec fn free_shape(gate_count: Int, crossings: [Crossing]) -> Shape {
 // She can't undo that start, and never crosses the gate that would make her finish final.
 proof fn free_string_keeps_racing(gate_count: Int, shape: Shape, crossings: [Crossing]) {
   require shape.is_racing(gate_count + 1),
-    every crossing in crossings { 0 < crossing.gate < gate_count }
+    every crossing in crossings { 0 < crossing.position < gate_count }
   claim keeps_racing(gate_count + 1, shape, crossings)
 
   if crossings.size > 0 {
@@ -178,14 +180,14 @@ proof fn free_string_keeps_racing(gate_count: Int, shape: Shape, crossings: [Cro
 // Nor does a detour that keeps off the start line leave a trace on that string.
 pub proof fn unwinding_leaves_no_trace_with_free_start(gate_count: Int, detour: Detour) {
   require detour.is_unwound(gate_count), gate_count > 0
-  require every crossing in detour.roundabout { crossing.gate < gate_count }
-  require every crossing in detour.out { crossing.gate != 0 }
+  require every crossing in detour.roundabout { crossing.position < gate_count }
+  require every crossing in detour.out { crossing.position != 0 }
   claim free_shape(gate_count, detour.roundabout) == free_shape(gate_count, detour.direct)
-  claim every crossing in detour.back { crossing.gate != 0 }
+  claim every crossing in detour.back { crossing.position != 0 }
 
   (before, after) = (detour.direct[..detour.fork], detour.direct[detour.fork..])
   prove every i in 0..detour.back.size {
-    detour.back[i].gate == detour.out[detour.back.size - 1 - i].gate
+    detour.back[i].position == detour.out[detour.back.size - 1 - i].position
   }
 
   prove without_starts(detour.roundabout)
@@ -204,7 +206,7 @@ pub proof fn unwinding_leaves_no_trace_with_free_start(gate_count: Int, detour: 
 
 // Crossing each gate forward, in order, finishes the course.
 pub proof fn the_course_finishes(crossings: [Crossing]) {
-  require every i, crossing in crossings { crossing.gate == i and crossing.is_forward }
+  require every i, crossing in crossings { crossing.position == i and crossing.is_forward }
   claim pull_tight(crossings.size, crossings).is_finished()
 
   follows_the_course(crossings.size, crossings)
@@ -212,7 +214,7 @@ pub proof fn the_course_finishes(crossings: [Crossing]) {
 
 proof fn follows_the_course(gate_count: Int, crossings: [Crossing]) {
   require crossings.size <= gate_count
-  require every i, crossing in crossings { crossing.gate == i and crossing.is_forward }
+  require every i, crossing in crossings { crossing.position == i and crossing.is_forward }
   claim pulled_shape(gate_count, crossings)
     == Shape { passed_count: crossings.size, due: crossings.size, strays: [] }
 
@@ -224,7 +226,7 @@ proof fn follows_the_course(gate_count: Int, crossings: [Crossing]) {
 // The same gates are crossed the same ways and in the same order, wherever and whenever that is.
 pub spec fn are_alike(a: [Crossing], b: [Crossing]) -> Bool {
   a.size == b.size and every i in 0..a.size {
-    a[i].gate == b[i].gate and a[i].is_forward == b[i].is_forward
+    a[i].position == b[i].position and a[i].is_forward == b[i].is_forward
   }
 }
 
@@ -236,10 +238,12 @@ pub proof fn places_are_ignored(gate_count: Int, a: [Crossing], b: [Crossing]) {
   if a.last() is some(a_last) and b.last() is some(b_last) {
     (a_rest, b_rest) = (a[..a.size - 1], b[..b.size - 1])
     places_are_ignored(gate_count, a_rest, b_rest)
-    prove without_starts(a) == without_starts(a_rest) + if a_last.gate != 0 { [a_last] } else { [] }
+    prove without_starts(a)
+      == without_starts(a_rest) + if a_last.position != 0 { [a_last] } else { [] }
 
     // The other list ends the same way.
-    prove without_starts(b) == without_starts(b_rest) + if b_last.gate != 0 { [b_last] } else { [] }
+    prove without_starts(b)
+      == without_starts(b_rest) + if b_last.position != 0 { [b_last] } else { [] }
   }
 }
 

@@ -29,7 +29,7 @@ pub fn without_way_in(course: Course, sailed: Track, crossings: [Crossing]) -> [
   claim result.size <= crossings.size and result == crossings[crossings.size - result.size..]
 
   gate_count = course.gates.size
-  first = crossings.find_where(each => each.gate == 0 and each.is_forward) else return crossings
+  first = crossings.find_where(each => each.position == 0 and each.is_forward) else return crossings
   (way_in, race) = (crossings[..first], crossings[first..])
   has_wrong_rounding = not taut.with_free_start(gate_count, way_in).strays.is_empty()
   if not has_wrong_rounding or sets_off_without_start(gate_count, way_in, due: 0) {
@@ -55,7 +55,7 @@ pub fn since_fresh_start(gate_count: Size, crossings: [Crossing]) -> [Crossing]?
 
   var excused = taut.with_free_start(gate_count, []), has_finished = false, first = 0
   for index, crossing in crossings {
-    if crossing.gate != 0 {
+    if crossing.position != 0 {
       excused.add(crossing)
     } else if excused.due() == gate_count {
       has_finished = true
@@ -73,19 +73,19 @@ pub fn since_fresh_start(gate_count: Size, crossings: [Crossing]) -> [Crossing]?
 }
 
 // The gate that's due, unless she's taken to have set off without a start or to have kept one.
-pub spec fn gate_to_blame(gate_count: Int, crossings: [Crossing]) -> Int {
+pub spec fn position_to_blame(gate_count: Int, crossings: [Crossing]) -> Int {
   (own, free) = (taut.pulled_shape(gate_count, crossings), taut.free_shape(gate_count, crossings))
   if free.due > max(own.due, 1) { return 0 }
 
   is_slack = own.due <= 1 and free.due <= 1 and own.strays.size == 0 and free.strays.size == 0
-  has_started = any crossing in crossings { crossing.gate == 0 and crossing.is_forward }
+  has_started = any crossing in crossings { crossing.position == 0 and crossing.is_forward }
   if is_slack and has_started { 1 } else { own.due }
 }
 
 // Returns the string to blame her by, which has the start that she really made, or none.
 pub fn with_true_start(course: Course, sailed: Track, counted: Counted) -> TautString {
   proved require gate.are_in_order(counted.crossings)
-  claim result.due() == gate_to_blame(course.gates.size, counted.crossings)
+  claim result.due() == position_to_blame(course.gates.size, counted.crossings)
   claim result.is_made_of(counted.crossings) and result.gate_count >= course.gates.size
 
   gate_count = course.gates.size
@@ -109,12 +109,12 @@ pub fn with_true_start(course: Course, sailed: Track, counted: Counted) -> TautS
 // Returns the start from which the boat got nearest to the mark, before she moved on from it.
 fn start_toward_first_mark(course: Course, sailed: Track, counted: Counted) -> Crossing? {
   claim (result is not none)
-    == any crossing in counted.crossings { crossing.gate == 0 and crossing.is_forward }
+    == any crossing in counted.crossings { crossing.position == 0 and crossing.is_forward }
   claim if result is some(start) {
-    start.gate == 0 and start.is_forward and counted.crossings.has(start)
+    start.position == 0 and start.is_forward and counted.crossings.has(start)
   }
 
-  starts = counted.crossings.filter(crossing => crossing.gate == 0 and crossing.is_forward)
+  starts = counted.crossings.filter(crossing => crossing.position == 0 and crossing.is_forward)
   first = try starts.first()
   nearest = counted.approach(sailed, 1, first.spot)
     else sailed.nearest(course.plan.point(1), first.spot, course.race_end(sailed))

@@ -11,13 +11,14 @@ import ./rulebook { Rulebook }
 import ./sailing_by { Counted }
 import ./taut { Detour, TautString }
 import ./track { Spot, Track }
-import ./true_start { gate_to_blame }
+import ./true_start { position_to_blame }
 
 // A place where a track passes exactly through a buoy.
 pub data Touch { buoy: Buoy, spot: Spot }
 
-// `wrong` has the first gate that the boat's string doesn't go through as it should.
-pub type Verdict = sailed | wrong(gate: Int) | review(Touch) | too_close
+// `wrong` has the position of the first gate that the boat's string doesn't go through as it
+// should.
+pub type Verdict = sailed | wrong(position: Int) | review(Touch) | too_close
 
 pub data Judgment {
   verdict: Verdict,
@@ -104,7 +105,7 @@ pub fn judge(course: Course, sailed: Track) -> Judgment {
 
   claim if result.verdict is :wrong(blamed) and result.sailed_on is none {
     result.counted is some(counted)
-      and blamed == gate_to_blame(course.gates.size, counted.crossings)
+      and blamed == position_to_blame(course.gates.size, counted.crossings)
       and gate.are_some_of(counted.crossings, result.credited)
       and any first in 0..=result.credited.size {
         counted.is_fair(course, sailed, result.credited[first..])

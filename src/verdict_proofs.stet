@@ -42,7 +42,8 @@ pub proof fn unwinding_keeps_the_blame(
     after.sailed_on is none
   require before.counted is some(counted) and taut.are_alike(detour.direct, counted.crossings)
   require after.counted is some(counted) and detour.roundabout == counted.crossings
-  require detour.is_unwound(course.gates.size), every crossing in detour.out { crossing.gate != 0 }
+  require detour.is_unwound(course.gates.size),
+    every crossing in detour.out { crossing.position != 0 }
 
   claim before.verdict == after.verdict
 
@@ -54,16 +55,17 @@ pub proof fn unwinding_keeps_the_blame(
 
 proof fn places_keep_the_blame(gate_count: Int, a: [Crossing], b: [Crossing]) {
   require taut.are_alike(a, b)
-  claim gate_to_blame(gate_count, a) == gate_to_blame(gate_count, b)
+  claim position_to_blame(gate_count, a) == position_to_blame(gate_count, b)
 
   taut.places_are_ignored(gate_count, a, b)
 }
 
 proof fn detour_keeps_the_blame(gate_count: Int, detour: Detour) {
   require detour.is_unwound(gate_count), gate_count > 0
-  require every crossing in detour.roundabout { crossing.gate < gate_count }
-  require every crossing in detour.out { crossing.gate != 0 }
-  claim gate_to_blame(gate_count, detour.roundabout) == gate_to_blame(gate_count, detour.direct)
+  require every crossing in detour.roundabout { crossing.position < gate_count }
+  require every crossing in detour.out { crossing.position != 0 }
+  claim position_to_blame(gate_count, detour.roundabout)
+    == position_to_blame(gate_count, detour.direct)
 
   taut.unwinding_leaves_no_trace(gate_count, detour)
   taut.unwinding_leaves_no_trace_with_free_start(gate_count, detour)
