@@ -12,9 +12,10 @@ import ./true_start { sets_off_without_start }
 // `spot` is where she passed the mark after the one that she got wrong, and `string` ends there.
 pub data SailedOn { string: TautString, spot: Spot }
 
-// Follows a boat on the leg to a mark whose buoy the course comes back to, at position `comeback`.
+// Follows a boat on the leg to a mark whose buoy the course comes back to. The mark is at
+// `position`, and the buoy's next turn at `comeback`.
 type LegWatch {
-  mark: Int,
+  position: Int,
   comeback: Int,
   began: Size,     // The index of the crossing that made the mark due.
   followed: Spot,  // How far she has been followed.
@@ -33,13 +34,13 @@ type LegWatch {
 
 // At the crossing with this index, the boat passes the next mark with this one still not passed, or
 // undone. From there she passes every mark, in order, until the course comes back to its buoy.
-pub spec fn sails_on_at(course: Course, crossings: [Crossing], mark: Int, index: Int) -> Bool {
+pub spec fn sails_on_at(course: Course, crossings: [Crossing], position: Int, index: Int) -> Bool {
   0 <= index < crossings.size
-    and crossings[index].position == mark + 1
+    and crossings[index].position == position + 1
     and crossings[index].is_forward
-    and taut.due_after(course.gates.size, crossings[..index]) <= mark
-    and course.plan.comeback(mark) is some(comeback)
-    and taut.crossed_in_order(mark + 1, crossings[index..]) >= comeback
+    and taut.due_after(course.gates.size, crossings[..index]) <= position
+    and course.plan.comeback(position) is some(comeback)
+    and taut.crossed_in_order(position + 1, crossings[index..]) >= comeback
 }
 
 // She sails on at the spot from the mark that's due, and the string has only what she did before.
@@ -71,8 +72,8 @@ pub fn first_sailed_on(
   var string = taut.pull_tight(course.gates.size, []), watches = Map<Int, LegWatch>()
   for index, crossing in crossings {
     invariant string.gate_count == course.gates.size and string.is_pulled_from(crossings[..index])
-    invariant every mark, watch in watches {
-      watch.mark == mark and course.plan.comeback(mark) == watch.comeback
+    invariant every position, watch in watches {
+      watch.position == position and course.plan.comeback(position) == watch.comeback
     }
 
     due = string.due()
@@ -90,19 +91,20 @@ pub fn first_sailed_on(
     string.add(crossing)
     proof taut.stays_made_of(before, string, crossings, index)
 
-    mark = string.due()
-    if mark != due and edit watches.get(if mark > due { due } else { due + 1 }) is some(left) {
+    now_due = string.due()
+    if now_due != due
+        and edit watches.get(if now_due > due { due } else { due + 1 }) is some(left) {
       left.is_left = true
     }
 
     // Crossing the start line again doesn't begin a new leg, as it may be later in the race. Nor
     // does passing the last mark again, which may only unwind a wrong rounding.
-    is_resumed = watches.get(mark) is some(watch) and (mark == 1 or not watch.is_left)
-    if mark > due and not is_resumed and course.plan.comeback(mark) is some(comeback) {
+    is_resumed = watches.get(now_due) is some(watch) and (now_due == 1 or not watch.is_left)
+    if now_due > due and not is_resumed and course.plan.comeback(now_due) is some(comeback) {
       spot = crossing.spot
       approaches = Map.of_pairs([(0, spot)])
-      watches[mark] = LegWatch {
-        mark,
+      watches[now_due] = LegWatch {
+        position: now_due,
         comeback,
         began: index,
         followed: spot,
@@ -123,15 +125,15 @@ fn LegWatch.cross_next_ray(
   string: TautString,
   crossing: Crossing,
 ) -> Spot? {
-  claim @mark == old @mark and @comeback == old @comeback
+  claim @position == old @position and @comeback == old @comeback
   claim result is none or crossing.is_forward
 
-  buoy = plan.point(@mark)
+  buoy = plan.point(@position)
   nearest = sailed.nearest(buoy, @followed, crossing.spot)
   is_nearer = sailed.distance(nearest, buoy).is_less_than(sailed.distance(@nearest, buoy))
 
   // Once she has taken the mark the wrong way, every further turn around the next one counts.
-  taken = if string.strays.first() is some(stray) and stray.position == @mark {
+  taken = if string.strays.first() is some(stray) and stray.position == @position {
     stray.spot
   } else {
     none
@@ -163,12 +165,12 @@ fn LegWatch.lap_from(
   crossings: [Crossing],
   index: Size,
 ) -> Lap? {
-  proved require @mark < course.gates.size, index <= crossings.size
-  claim @mark == old @mark and @comeback == old @comeback
-  claim result is none or taut.crossed_in_order(@mark + 1, crossings[index..]) >= @comeback
+  proved require @position < course.gates.size, index <= crossings.size
+  claim @position == old @position and @comeback == old @comeback
+  claim result is none or taut.crossed_in_order(@position + 1, crossings[index..]) >= @comeback
 
   plan = course.plan
-  (buoy, far_end) = (plan.point(@mark), @far_end(plan))
+  (buoy, far_end) = (plan.point(@position), @far_end(plan))
 
   // The lap's rays may run across this leg. Crossing them on her way in from beyond it isn't a lap.
   if not sailed.distance(approach, buoy).is_less_than(track.distance_between(far_end, buoy)) {
@@ -178,7 +180,7 @@ fn LegWatch.lap_from(
   // A boat that has never been near the mark may only be making an extra circle. Or she may be
   // tacking wide, or going back to start again.
   was_near = not sailed.goes_halfway(buoy, far_end, approach, approach)
-  if not was_near and plan.point(@mark + 1) == plan.point(@mark - 1) { return none }
+  if not was_near and plan.point(@position + 1) == plan.point(@position - 1) { return none }
   onward = try @string_around_lap(course, crossings, index)
   Lap { onward, is_certain: was_near and not @was_on_her_way(course, sailed, approach, crossings) }
 }
@@ -194,15 +196,15 @@ fn LegWatch.was_on_her_way(
   crossings: [Crossing],
 ) -> Bool {
   plan = course.plan
-  plan.mark(@mark)?.manner == :round
-    and sailed.goes_halfway(plan.point(@mark), plan.point(@mark - 1), approach, approach)
-    and taut.pull_tight(course.gates.size, crossings).due() > @mark
+  plan.mark(@position)?.manner == :round
+    and sailed.goes_halfway(plan.point(@position), plan.point(@position - 1), approach, approach)
+    and taut.pull_tight(course.gates.size, crossings).due() > @position
 }
 
 // Returns the furthest buoy that the course visits before it comes back.
 fn LegWatch.far_end(self, plan: Plan) -> Point {
-  buoy = plan.point(@mark)
-  between = plan.marks[@mark..@comeback - 1].map(mark => mark.buoy.point)
+  buoy = plan.point(@position)
+  between = plan.marks[@position..@comeback - 1].map(mark => mark.buoy.point)
   between.max_by(point => dot(buoy.to(point), buoy.to(point)))
     else panic("a course never has a buoy twice in a row")
 }
@@ -215,24 +217,24 @@ fn LegWatch.string_around_lap(
   crossings: [Crossing],
   first: Size,
 ) -> TautString? {
-  proved require @mark < course.gates.size, first <= crossings.size
-  claim @mark == old @mark and @comeback == old @comeback
-  claim result is none or taut.crossed_in_order(@mark + 1, crossings[first..]) >= @comeback
+  proved require @position < course.gates.size, first <= crossings.size
+  claim @position == old @position and @comeback == old @comeback
+  claim result is none or taut.crossed_in_order(@position + 1, crossings[first..]) >= @comeback
 
   if first < @unwound { return none }
 
   // The finish is left out, so that she can still unwind a mistake after crossing the line.
-  var onward = taut.excused_through(course.gates.size, @mark), at_mark = List<Crossing>()
+  var onward = taut.excused_through(course.gates.size, @position), at_mark = List<Crossing>()
   for index in first..crossings.size {
-    invariant onward.due() <= taut.crossed_in_order(@mark + 1, crossings[first..index])
+    invariant onward.due() <= taut.crossed_in_order(@position + 1, crossings[first..index])
 
-    if crossings[index].position == @mark and onward.due() < @comeback {
+    if crossings[index].position == @position and onward.due() < @comeback {
       at_mark.push(crossings[index])
     }
 
-    if not (@mark < crossings[index].position < course.plan.finish_position()) { continue }
+    if not (@position < crossings[index].position < course.plan.finish_position()) { continue }
     onward.add(crossings[index])
-    if onward.due() == @mark + 1 {
+    if onward.due() == @position + 1 {
       @unwound = index
       return none
     }
@@ -241,7 +243,7 @@ fn LegWatch.string_around_lap(
   if onward.due() < @comeback { return none }
 
   // She mustn't have gone back for the mark on the way.
-  for passed in onward.passed[@mark + 1..@comeback] {
+  for passed in onward.passed[@position + 1..@comeback] {
     if at_mark.filter(each => each.spot.is_before(passed.spot)).sum(each => each.turn()) > 0 {
       return none
     }
@@ -278,9 +280,9 @@ fn LegWatch.string_to_finish(
   crossings: [Crossing],
   first: Size,
 ) -> (TautString, Size)? {
-  var excused = taut.excused_through(course.gates.size, @mark)
+  var excused = taut.excused_through(course.gates.size, @position)
   for index in first..crossings.size {
-    if crossings[index].position > @mark { excused.add(crossings[index]) }
+    if crossings[index].position > @position { excused.add(crossings[index]) }
     if excused.is_finished() { return (excused, index) }
   }
 
@@ -296,31 +298,31 @@ fn LegWatch.string_owing_mark(
   crossings: [Crossing],
 ) -> TautString? {
   proved require gate.are_in_order(crossings), string.is_made_of(crossings)
-  claim if result is some(owing) { owing.due() == @mark and owing.is_made_of(crossings) }
+  claim if result is some(owing) { owing.due() == @position and owing.is_made_of(crossings) }
   claim if result is some(owing) { owing.gate_count == string.gate_count }
 
   // After her mistake, nothing undoes or renews her start or an earlier mark. A stray sees to that
   // by itself.
-  owing = if string.due() == @mark and not string.strays.is_empty() {
+  owing = if string.due() == @position and not string.strays.is_empty() {
     string
   } else {
     counted = crossings[@began + 1..].filter(
-      each => each.position >= @mark or each.spot.is_before(approach)
+      each => each.position >= @position or each.spot.is_before(approach)
     )
     proof gate.filter_keeps_order(
       crossings,
       @began + 1,
-      each => each.position >= @mark or each.spot.is_before(approach),
+      each => each.position >= @position or each.spot.is_before(approach),
     )
     taut.pull_tight(string.gate_count, crossings[..=@began] + counted)
   }
 
-  has_passed = owing.strays.any(each => each.position == @mark and each.is_forward)
-  if owing.due() != @mark or has_passed { return none }
+  has_passed = owing.strays.any(each => each.position == @position and each.is_forward)
+  if owing.due() != @position or has_passed { return none }
 
   // If she passed the mark before her start, she set off without one and is on a later lap.
   start = try owing.start()
   before_start = crossings.filter(each => each.spot.is_before(start))
-  if sets_off_without_start(string.gate_count, before_start, due: @mark) { return none }
+  if sets_off_without_start(string.gate_count, before_start, due: @position) { return none }
   owing
 }

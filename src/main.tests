@@ -371,22 +371,22 @@ expect ["a/b.c/Tern.csv", "St. Kilda.csv", "Tern", ".csv"].map(file => "{boat_na
   == ["Tern", "St. Kilda", "Tern", ".csv"]
 
 // Changes one byte of a file, or cuts it short there.
-fn damaged(text: Str, position: u16, new_byte: u8?) -> Text {
+fn damaged(text: Str, offset: u16, new_byte: u8?) -> Text {
   var bytes = copy text.bytes
-  index = Int(position) % bytes.size
+  index = Int(offset) % bytes.size
   if new_byte is some(byte) { bytes[index] = byte } else { bytes.truncate(index) }
   bytes.utf8_lossy()
 }
 
-test "a damaged file is judged or refused" (is_course: Bool, position: u16, new_byte: u8?) {
+test "a damaged file is judged or refused" (is_course: Bool, offset: u16, new_byte: u8?) {
   course = course_file.parse(
-    if is_course { damaged(course_text, position, new_byte) } else { course_text }
+    if is_course { damaged(course_text, offset, new_byte) } else { course_text }
   ) catch _ {
     return
   }
 
   sailed = track_file.parse(
-    if is_course { good } else { damaged(good, position, new_byte) }
+    if is_course { good } else { damaged(good, offset, new_byte) }
   ) catch _ {
     return
   }

@@ -255,14 +255,14 @@ fn is_blamed(laid: Course, ends: [Int], points: [(Int, Int)], due: Int) -> Bool 
 
 // The limit of the rule for sailing by. Her way to the mark takes her near it, and then near the
 // next. So when she gets to the mark, she has gone back for it.
-fn went_back_for(laid: Course, ends: [Int], points: [(Int, Int)], mark: Int) -> Bool {
-  if not (1 <= mark < laid.plan.marks.size) { return false }
-  (buoy, next) = (laid.plan.point(mark), laid.plan.point(mark + 1))
+fn went_back_for(laid: Course, ends: [Int], points: [(Int, Int)], position: Int) -> Bool {
+  if not (1 <= position < laid.plan.marks.size) { return false }
+  (buoy, next) = (laid.plan.point(position), laid.plan.point(position + 1))
   near = F64(next.x - buoy.x).hypot(F64(next.y - buoy.y)) / 4.0
 
   // The mark comes due somewhere on her way around the one before it.
   var came_near: F64? = none
-  for index in max((ends.get(mark - 2) else 0) - 17, 0)..ends[mark - 1] - 1 {
+  for index in max((ends.get(position - 2) else 0) - 17, 0)..ends[position - 1] - 1 {
     step = (points[index], points[index + 1])
     if came_near is none {
       came_near = passes_within(near, buoy, step).map(part => F64(index) + part)
@@ -526,7 +526,7 @@ test "a wrong rounding that's unwound anywhere doesn't move the blame for one la
   lapse: Lapse,
   lapse_number: u8,
   mark_number: u8,
-  position: u8,
+  fork_number: u8,
 ) {
   marks = race.marks()
   lapse_at = Int(lapse_number) % marks.size
@@ -539,7 +539,7 @@ test "a wrong rounding that's unwound anywhere doesn't move the blame for one la
 
   // She goes straight to any buoy from anywhere in her race, and comes back.
   laid = Course(plan_with(marks))
-  fork = Int(position) % points.size
+  fork = Int(fork_number) % points.size
   (visit, unwound) = visits_to(marks[Int(mark_number) % marks.size])
   before = verdict.judge(laid, track_through(points[..=fork] + visit + points[fork..]))
   after = verdict.judge(laid, track_through(points[..=fork] + unwound + points[fork..]))
@@ -554,7 +554,7 @@ test "nor does one at her last mark change the words, the times or the place" (
   race: ClubRace,
   blunder: Blunder,
   mark_number: u8,
-  position: u8,
+  fork_number: u8,
 ) {
   marks = race.marks()
   last = Int(mark_number) % (marks.size - 1)
@@ -569,7 +569,7 @@ test "nor does one at her last mark change the words, the times or the place" (
   points += race.finish()
 
   // From anywhere after that she goes to the buoy, and takes as long there whatever she does.
-  fork = rounded + Int(position) % (points.size - rounded)
+  fork = rounded + Int(fork_number) % (points.size - rounded)
   (visit, unwound) = visits_to(marks[last])
   waited = visit + List.filled(unwound.size - visit.size, visit[0])
   laid = Course(plan_with(marks))

@@ -7,8 +7,8 @@ import ./geometry { dot }
 import ./taut { TautString }
 import ./track { Spot, Track }
 
-// A boat's way to the gate at position `mark`.
-data Leg { mark: Int, began: Spot }
+// A boat's way to the gate at this position.
+data Leg { position: Int, began: Spot }
 
 // `over_line` has a wrong boat's forward crossings of the finish line, since the last mark that she
 // got right. Returns the last that isn't just on her way to a mark.
@@ -25,14 +25,14 @@ pub fn last_finish(
 
   last = (try over_line.last()).spot
   leg = leg_at(string, last)
-  if not is_beyond_line(course, leg.mark)
+  if not is_beyond_line(course, leg.position)
       or leg.has_mistake_by(string, last)
       or leg.rounds_another_by(course, sailed, crossings, last) {
     return last
   }
 
   // `nearest` is where she comes nearest to the mark from `until` on.
-  buoy = course.plan.point(leg.mark)
+  buoy = course.plan.point(leg.position)
   var until = course.race_end(sailed), nearest = until
   for crossing in reverse over_line {
     spot = crossing.spot
@@ -62,14 +62,17 @@ fn leg_at(string: TautString, spot: Spot) -> Leg {
       and spot.is_before(each.undone.spot)
   })
 
-  if retreat?.made is some(passed) { return Leg { mark: passed.position + 1, began: passed.spot } }
-  Leg { mark: string.due(), began: string.leg_began() else panic("she has started") }
+  if retreat?.made is some(passed) {
+    return Leg { position: passed.position + 1, began: passed.spot }
+  }
+
+  Leg { position: string.due(), began: string.leg_began() else panic("she has started") }
 }
 
 // A mistake that she unwinds, however much later, isn't among the strays.
 fn Leg.has_mistake_by(self, string: TautString, spot: Spot) -> Bool {
   string.strays.any(stray => stray.spot.is_before(spot)) or string.retreats.any(each => {
-    each.made.position == @mark
+    each.made.position == @position
       and @began.is_before(each.made.spot)
       and each.undone.spot.is_before(spot)
   })
@@ -85,37 +88,39 @@ fn Leg.rounds_another_by(
 ) -> Bool {
   plan = course.plan
   lasting = rounded(course, sailed, crossings, @began, course.race_end(sailed))
-  rounded(course, sailed, crossings, @began, spot).any(mark => {
+  rounded(course, sailed, crossings, @began, spot).any(position => {
     // In leaving her last mark, she may cross the ray that its buoy has on another lap.
-    buoy = plan.point(mark)
-    lasting.has(mark)
-      and buoy != plan.point(@mark)
-      and (mark == @mark - 1 or buoy != plan.point(@mark - 1))
+    buoy = plan.point(position)
+    lasting.has(position)
+      and buoy != plan.point(@position)
+      and (position == @position - 1 or buoy != plan.point(@position - 1))
   })
 }
 
-// Whether a boat that crosses the finish line at this spot races on to the mark. She does if she
-// heads for it, and rounds it or later any other. If not, the rest of her track is her way home.
+// Whether a boat that crosses the finish line at this spot races on to the mark at this position.
+// She does if she heads for it, and rounds it or later any other. If not, the rest of her track is
+// her way home.
 pub fn sails_another_leg(
   course: Course,
   sailed: Track,
   crossings: [Crossing],
-  mark: Int,
+  position: Int,
   spot: Spot,
 ) -> Bool {
-  (buoy, end) = (course.plan.point(mark), course.race_end(sailed))
+  (buoy, end) = (course.plan.point(position), course.race_end(sailed))
   nearest = sailed.nearest(buoy, spot, end)
   if not sailed.gains_a_quarter(buoy, spot, nearest) { return false }
 
   // Her track may end in the middle of the rounding.
   line = course.plan.point(course.plan.finish_position())
   sailed.first_near(buoy, line, end, end) is not none
-    or rounded(course, sailed, crossings, spot, end).has(mark)
+    or rounded(course, sailed, crossings, spot, end).has(position)
     or not rounded(course, sailed, crossings, nearest, end).is_empty()
 }
 
-// Returns the marks that she rounds, either way, from `first` to `last`. A ray may run across her
-// leg, so crossing it only counts if she comes from behind its buoy and goes back behind it.
+// Returns the positions of the marks that she rounds, either way, from `first` to `last`. A ray may
+// run across her leg, so crossing it only counts if she comes from behind its buoy and goes back
+// behind it.
 fn rounded(
   course: Course,
   sailed: Track,
@@ -123,22 +128,22 @@ fn rounded(
   first: Spot,
   last: Spot,
 ) -> Set<Int> {
-  var marks = Set<Int>()
-  for mark, at_ray in between(crossings, first, last).group_by(each => each.position) {
-    if course.plan.mark(mark)?.manner != :round { continue }
+  var positions = Set<Int>()
+  for position, at_ray in between(crossings, first, last).group_by(each => each.position) {
+    if course.plan.mark(position)?.manner != :round { continue }
 
     // She has to be further behind than any margin, or going close by the buoy would be rounding
     // it.
-    Gate { buoy, direction, .. } = course.gates[mark]
+    Gate { buoy, direction, .. } = course.gates[position]
     depth = i128(course.plan.margin else 0) * (dot(direction, direction).isqrt() + 1)
     (from, to) = track.span(first, last, spot => {
       sailed.scaled_dot(spot, buoy, direction) < -depth * spot.along.whole
     }) else continue
 
-    if between(at_ray, from, to).sum(each => each.turn()) != 0 { marks.add(mark) }
+    if between(at_ray, from, to).sum(each => each.turn()) != 0 { positions.add(position) }
   }
 
-  marks
+  positions
 }
 
 fn between(crossings: [Crossing], first: Spot, last: Spot) -> List<Crossing> {

@@ -158,11 +158,11 @@ fn Detour.due_gates(self, laid: Course) -> List<Int> {
 test "a detour that is retraced leaves the verdict as it was" (
   race: Race,
   cells: Cells,
-  position: u8,
+  fork_number: u8,
 ) {
   laid = Course(Plan { ..race.plan(), gun: none }) catch _ { return }
   direct = race.points()
-  fork = Int(position) % direct.size
+  fork = Int(fork_number) % direct.size
   outward = direct[..=fork] + cells.map(((x, y)) => (60 * x, 60 * y))
   detour = Detour { direct, fork, outward }
   before = verdict.judge(laid, track_through(direct))
@@ -223,16 +223,18 @@ fn goes_back_past_neighbor(detour: Track, laid: Course, judgment: Judgment) -> B
 
 fn Detour.may_move_on(self, laid: Course, after: Judgment) -> Bool {
   is_unwound = not after.string.strays.any(stray => @fork <= stray.spot.index < @outward.size)
-  for mark in 1..laid.plan.marks.size {
-    if not (moves_on(laid, @direct, mark) or moves_on(laid, @retraced(), mark)) { continue }
+  for position in 1..laid.plan.marks.size {
+    if not (moves_on(laid, @direct, position) or moves_on(laid, @retraced(), position)) { continue }
 
     // How near the detour comes to a mark may decide the blame, as some of the way back may then be
     // sailing by. But a wrong rounding on the way out still has to be unwound.
-    if is_unwound and comes_near_either(@away(), laid.plan, mark) { return true }
+    if is_unwound and comes_near_either(@away(), laid.plan, position) { return true }
 
     // It may pass the next mark after the old one. If she then sails by both, there's no telling
     // which of her crossings retrace which. See the open question in NOTES.md.
-    if [mark, mark + 1].all(each => @is_crossed_on_and_after(laid.gates[each])) { return true }
+    if [position, position + 1].all(each => @is_crossed_on_and_after(laid.gates[each])) {
+      return true
+    }
   }
 
   false
@@ -242,7 +244,7 @@ fn Detour.is_crossed_on_and_after(self, ray: Gate) -> Bool {
   [@away(), track_through(@direct[@fork..])].all(part => gate.crossings([ray], part).size > 0)
 }
 
-fn moves_on(laid: Course, points: Points, mark: Int) -> Bool {
+fn moves_on(laid: Course, points: Points, position: Int) -> Bool {
   sailed = track_through(points)
   counted = sailing_by.leave_out(
     laid,
@@ -250,12 +252,12 @@ fn moves_on(laid: Course, points: Points, mark: Int) -> Bool {
     gate.crossings(laid.gates, sailed),
     sailing_by.pairs_with_drawing_level(laid),
   )
-  counted.approach(sailed, mark, track.first_spot) is not none
+  counted.approach(sailed, position, track.first_spot) is not none
 }
 
 // Whether the detour comes near this mark or the next, as the distance between those two has it.
-fn comes_near_either(detour: Track, plan: Plan, mark: Int) -> Bool {
-  (buoy, next) = (plan.point(mark), plan.point(mark + 1))
+fn comes_near_either(detour: Track, plan: Plan, position: Int) -> Bool {
+  (buoy, next) = (plan.point(position), plan.point(position + 1))
   (first, last) = (track.first_spot, detour.last_spot())
   detour.first_near(buoy, next, first, last) is not none
     or detour.first_near(next, buoy, first, last) is not none
@@ -279,9 +281,9 @@ fn comes_nearest(detour: Track, laid: Course, sailed: Track, judgment: Judgment)
 test "a wrong rounding that's unwound on the spot leaves the verdict as it was" (
   race: Race,
   mark_number: u8,
-  position: u8,
+  fork_number: u8,
 ) {
-  check_unwinding(race, mark_number, position)
+  check_unwinding(race, mark_number, fork_number)
 }
 
 fn two_laps_of(marks: [(Station, Side); 3], cells: Cells, lost_after: u8) -> Race {
@@ -308,10 +310,10 @@ test "it does at a buoy that she later sails by" {
   )
 }
 
-fn check_unwinding(race: Race, mark_number: u8, position: u8) {
+fn check_unwinding(race: Race, mark_number: u8, fork_number: u8) {
   laid = Course(Plan { ..race.plan(), gun: none }) catch _ { return }
   points = race.points()
-  fork = Int(position) % points.size
+  fork = Int(fork_number) % points.size
   (visit, unwound) = visits_to(laid.plan.marks[Int(mark_number) % laid.plan.marks.size])
   before = verdict.judge(laid, track_through(points[..=fork] + visit + points[fork + 1..]))
   after = verdict.judge(laid, track_through(points[..=fork] + unwound + points[fork + 1..]))

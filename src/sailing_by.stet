@@ -10,15 +10,15 @@ import ./geometry { Point }
 import ./taut { TautString }
 import ./track { Spot, Track }
 
-// The crossings that count for or against their marks. For each mark that she moved on from,
-// `departures` has how she did.
+// The crossings that count for or against their marks. For the position of each mark that she
+// moved on from, `departures` has how she did.
 pub type Counted { pub readonly crossings: List<Crossing>, departures: Map<Int, Departure> }
 
 // She came near the first mark of the pair, and then moved on by coming near the second.
 type Departure { pair: MarkPair, came_near: Spot, moved_on: Spot }
 
 // The mark at this position and the next one, with what counts as coming near each.
-pub type MarkPair { mark: Int, here: Nearness, next: Nearness }
+pub type MarkPair { position: Int, here: Nearness, next: Nearness }
 
 // A boat is near a mark within a quarter of the way to `other`, or once she's level with `abeam`.
 data Nearness { buoy: Point, other: Point, abeam: Gate? = none }
@@ -30,7 +30,7 @@ pub fn pairs_by_distance(course: Course) -> List<MarkPair> {
   List.filled_by(max(course.plan.marks.size - 1, 0), index => {
     (here, next) = (course.plan.point(index + 1), course.plan.point(index + 2))
     MarkPair {
-      mark: index + 1,
+      position: index + 1,
       here: Nearness { buoy: here, other: next },
       next: Nearness { buoy: next, other: here },
     }
@@ -44,10 +44,10 @@ pub fn pairs_with_drawing_level(course: Course) -> List<MarkPair> {
 
   var pairs = pairs_by_distance(course)
   for edit pair in pairs {
-    if course.plan.mark(pair.mark)?.manner != :pass { continue }
-    pair.here.abeam = course.gates[pair.mark]
-    if course.plan.mark(pair.mark + 1)?.manner == :pass {
-      pair.next.abeam = course.gates[pair.mark + 1]
+    if course.plan.mark(pair.position)?.manner != :pass { continue }
+    pair.here.abeam = course.gates[pair.position]
+    if course.plan.mark(pair.position + 1)?.manner == :pass {
+      pair.next.abeam = course.gates[pair.position + 1]
     }
   }
 
@@ -56,8 +56,8 @@ pub fn pairs_with_drawing_level(course: Course) -> List<MarkPair> {
 
 // All that's left out is at marks that she had moved on from, and wasn't followed by a pass.
 pub spec fn Counted.is_fair(self, course: Course, sailed: Track, crossings: [Crossing]) -> Bool {
-  (every mark, left in @departures {
-    left.is_from(course, sailed, mark) and left.is_obeyed(mark, crossings, @crossings)
+  (every position, left in @departures {
+    left.is_from(course, sailed, position) and left.is_obeyed(position, crossings, @crossings)
   })
     and every crossing in crossings {
       @crossings.has(crossing)
@@ -94,18 +94,18 @@ pub fn leave_out(
           and left.may_leave_out(crossing, crossings))
     }
 
-    mark = pair.mark
+    position = pair.position
     left = departure(course, sailed, counted, pair) else continue
     spec before = counted
-    prove every crossing in crossings { crossing.position < mark or before.has(crossing) }
+    prove every crossing in crossings { crossing.position < position or before.has(crossing) }
     prove every crossing in before {
-      crossing.position != mark
+      crossing.position != position
         or is_followed_by_pass(crossing, before) == is_followed_by_pass(crossing, crossings)
     }
 
     counted = left.counted(course, sailed, counted, pairs.get(index + 1))
-    prove left.is_obeyed(mark, crossings, counted)
-    departures[mark] = left
+    prove left.is_obeyed(position, crossings, counted)
+    departures[position] = left
   }
 
   // This only decides the blame, and never clears her.
@@ -118,8 +118,8 @@ pub fn leave_out(
 
 // If the boat moved on from the mark, returns where she came nearest to it before that, on the leg
 // that `began` there.
-pub fn Counted.approach(self, sailed: Track, mark: Int, began: Spot) -> Spot? {
-  Departure { pair, came_near, moved_on } = try @departures.get(mark)
+pub fn Counted.approach(self, sailed: Track, position: Int, began: Spot) -> Spot? {
+  Departure { pair, came_near, moved_on } = try @departures.get(position)
   (buoy, next) = (pair.here.buoy, pair.next.buoy)
   if pair.here.abeam is none { return sailed.nearest(buoy, came_near, moved_on) }
 
@@ -137,7 +137,7 @@ fn departure(course: Course, sailed: Track, crossings: [Crossing], pair: MarkPai
       and pair.next.has(sailed, left.moved_on)
   }
 
-  MarkPair { mark, here, next } = pair
+  MarkPair { position, here, next } = pair
   var string = taut.pull_tight(course.gates.size, [])
   var since = track.first_spot, came_near: Spot? = none, must_pass = false
 
@@ -146,8 +146,9 @@ fn departure(course: Course, sailed: Track, crossings: [Crossing], pair: MarkPai
     invariant if came_near is some(near) { here.has(sailed, near) }
 
     until = crossings.get(index)?.spot else course.race_end(sailed).leaving()
-    is_owed = must_pass and (string.due() <= mark or string.strays.first()?.position == mark)
-    if came_near is none and has_come_due(string, mark) and not is_owed {
+    is_owed =
+      must_pass and (string.due() <= position or string.strays.first()?.position == position)
+    if came_near is none and has_come_due(string, position) and not is_owed {
       came_near = here.first(sailed, since, until)
     }
 
@@ -156,7 +157,7 @@ fn departure(course: Course, sailed: Track, crossings: [Crossing], pair: MarkPai
     if came_near is some(near)
         and not until.is_before(since)
         and next.first(sailed, since, until) is some(moved_on) {
-      if not is_owed and not string.strays.any(stray => stray.position == mark) {
+      if not is_owed and not string.strays.any(stray => stray.position == position) {
         return Departure { pair, came_near: near, moved_on }
       }
 
@@ -180,8 +181,8 @@ fn Nearness.first(self, sailed: Track, first: Spot, last: Spot) -> Spot? {
 
 // A mark isn't due while she has a circle around the one before it to unwind. Going back for that
 // would otherwise be moving on, on a course that returns to the same buoy.
-fn has_come_due(string: TautString, mark: Int) -> Bool {
-  string.due() >= mark and string.strays.first()?.position != mark - 1
+fn has_come_due(string: TautString, position: Int) -> Bool {
+  string.due() >= position and string.strays.first()?.position != position - 1
 }
 
 // Returns the crossings without those of the mark's ray that she made since moving on, and didn't
@@ -194,13 +195,13 @@ fn Departure.counted(
   next_pair: MarkPair?,
 ) -> List<Crossing> {
   proved require gate.are_in_order(crossings)
-  claim gate.are_some_of(result, crossings) and @is_obeyed(@pair.mark, crossings, result)
+  claim gate.are_some_of(result, crossings) and @is_obeyed(@pair.position, crossings, result)
   claim every crossing in crossings {
     result.has(crossing)
-      or (crossing.position == @pair.mark and @may_leave_out(crossing, crossings))
+      or (crossing.position == @pair.position and @may_leave_out(crossing, crossings))
   }
 
-  mark = @pair.mark
+  position = @pair.position
   first = crossings.partition_point(crossing => crossing.spot.is_before(@moved_on))
   later = crossings[first..]
   prove every i in 0..crossings.size { crossings[i].spot.is_before(@moved_on) == (i < first) }
@@ -208,29 +209,29 @@ fn Departure.counted(
   // Follow her on around the course, with no more heed to this mark once she has passed it.
   var onward = copy crossings[..first], is_in_turn = List<Bool>()
   var string = taut.pull_tight(course.gates.size, onward)
-  has_passed = string.due() > mark
+  has_passed = string.due() > position
   for crossing in later {
-    is_in_turn.push(string.due() <= mark + 2)
-    if crossing.position == mark and has_passed { continue }
+    is_in_turn.push(string.due() <= position + 2)
+    if crossing.position == position and has_passed { continue }
     string.add(crossing)
     onward.push(crossing)
   }
 
   // She can undo a pass of the next mark, but not by sailing by that buoy too. So it's enough that
   // a pass stands when she moves on from there, when that mark's turn is over, or in the end.
-  var counts = later.map(crossing => crossing.position != mark)
-  is_unwound = unwound_on_the_spot(later, mark)
+  var counts = later.map(crossing => crossing.position != position)
+  is_unwound = unwound_on_the_spot(later, position)
   if next_pair is some(pair) and departure(course, sailed, onward, pair) is some(next) {
     is_earlier = later.map(crossing => crossing.spot.is_before(next.moved_on))
-    count_before_passes(edit counts, later, mark, is_unwound, is_earlier)
+    count_before_passes(edit counts, later, position, is_unwound, is_earlier)
   }
 
-  count_before_passes(edit counts, later, mark, is_unwound, is_in_turn)
-  count_before_passes(edit counts, later, mark, is_unwound, List.filled(later.size, true))
+  count_before_passes(edit counts, later, position, is_unwound, is_in_turn)
+  count_before_passes(edit counts, later, position, is_unwound, List.filled(later.size, true))
 
   prove every i in 0..later.size {
     if is_followed_by_pass(later[i], crossings) {
-      passes_from(later, mark, i + 1) or later[i].position != mark
+      passes_from(later, position, i + 1) or later[i].position != position
     }
   }
 
@@ -250,38 +251,44 @@ fn Departure.counted(
 fn count_before_passes(
   edit counts: [Bool],
   crossings: [Crossing],
-  mark: Int,
+  position: Int,
   is_unwound: [Bool],
   is_heeded: [Bool],
 ) {
   proved require counts.size == crossings.size == is_unwound.size == is_heeded.size
-  proved require every i in 0..crossings.size { not is_unwound[i] or crossings[i].position == mark }
+  proved require every i in 0..crossings.size {
+    not is_unwound[i] or crossings[i].position == position
+  }
+
   spec is_all_heeded = every i in 0..crossings.size { is_heeded[i] }
-  spec is_unpassed = never_passes(crossings, mark)
-    and every i in 0..crossings.size { crossings[i].position != mark or not (old counts)[i] }
+  spec is_unpassed = never_passes(crossings, position)
+    and every i in 0..crossings.size { crossings[i].position != position or not (old counts)[i] }
   claim every i in 0..crossings.size { counts[i] or not (old counts)[i] }
   claim if is_all_heeded {
     every i in 0..crossings.size {
-      crossings[i].position != mark or not passes_from(crossings, mark, i + 1) or counts[i]
+      crossings[i].position != position or not passes_from(crossings, position, i + 1) or counts[i]
     }
   }
 
   claim if is_unpassed {
-    every i in 0..crossings.size { crossings[i].position != mark or not counts[i] }
+    every i in 0..crossings.size { crossings[i].position != position or not counts[i] }
   }
 
   var rest = List<Size>(), passes = 0
   for index, crossing in reverse crossings {
     invariant if is_all_heeded and every i in index..crossings.size {
-      crossings[i].position != mark + 1 or crossings[i].is_forward
+      crossings[i].position != position + 1 or crossings[i].is_forward
     } {
       passes >= 0
-        and (passes > 0 or every i in index..crossings.size { crossings[i].position != mark + 1 })
-        and every i in rest { crossings[i].position != mark + 1 or crossings[i].is_forward }
+        and (passes > 0
+          or every i in index..crossings.size { crossings[i].position != position + 1 })
+        and every i in rest {
+          crossings[i].position != position + 1 or crossings[i].is_forward
+        }
     }
 
-    is_next = crossing.position == mark + 1 and is_heeded[index]
-    if crossing.position != mark and not is_next { continue }
+    is_next = crossing.position == position + 1 and is_heeded[index]
+    if crossing.position != position and not is_next { continue }
     if passes > 0 { counts[index] = true }
     if is_unwound[index] { continue }
 
@@ -299,14 +306,14 @@ fn count_before_passes(
 
 // Finds the crossings of the mark's ray that undo each other, with none of the next ray in between.
 // Those are done with, so nothing later retraces either of them.
-fn unwound_on_the_spot(crossings: [Crossing], mark: Int) -> List<Bool> {
+fn unwound_on_the_spot(crossings: [Crossing], position: Int) -> List<Bool> {
   claim result.size == crossings.size
-    and every i in 0..result.size { not result[i] or crossings[i].position == mark }
+    and every i in 0..result.size { not result[i] or crossings[i].position == position }
 
   var is_unwound = List.filled(crossings.size, false), open = List<Size>()
   for index, crossing in crossings {
-    if crossing.position == mark + 1 { open.clear() }
-    if crossing.position != mark { continue }
+    if crossing.position == position + 1 { open.clear() }
+    if crossing.position != position { continue }
     if open.last() is some(earlier) and taut.undoes(crossing, crossings[earlier]) {
       is_unwound[earlier] = true
       is_unwound[index] = true
