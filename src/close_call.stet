@@ -101,7 +101,7 @@ fn start_at_gun(course: Course, sailed: Track, margin: Margin) -> CloseCall? {
   if sailed.time_at(spot) != gun or not course.gates[0].is_beyond_at(sailed, spot) { return none }
 
   (a, b) = course.plan.start.ends
-  distance = sailed.distance_from_line(spot, a.point, b.point)
+  distance = sailed.exact_point(spot).distance_from_line(a.point, b.point)
   if not distance.is_within(margin) { return none }
   CloseCall { crossing: given(0, spot), buoy: none, meters: distance.rounded_up() }
 }

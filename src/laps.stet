@@ -3,6 +3,7 @@
 // The string can't tell: it waits at the mark, and takes her next rounding of that buoy for the
 // one that she owes.
 import ./course { Course, Plan }
+import ./distance
 import ./gate { Crossing }
 import ./geometry { Point, dot }
 import ./taut { TautString }
@@ -173,7 +174,7 @@ fn LegWatch.lap_from(
   (buoy, far_end) = (plan.point(@position), @far_end(plan))
 
   // The lap's rays may run across this leg. Crossing them on her way in from beyond it isn't a lap.
-  if not sailed.distance(approach, buoy).is_less_than(track.distance_between(far_end, buoy)) {
+  if not sailed.distance(approach, buoy).is_less_than(distance.between(far_end, buoy)) {
     return none
   }
 

@@ -137,7 +137,7 @@ fn rounded(
     Gate { buoy, direction, .. } = course.gates[position]
     depth = i128(course.plan.margin else 0) * (dot(direction, direction).isqrt() + 1)
     (from, to) = track.span(first, last, spot => {
-      sailed.scaled_dot(spot, buoy, direction) < -depth * spot.along.whole
+      sailed.exact_point(spot).scaled_dot(buoy, direction) < -depth * spot.along.whole
     }) else continue
 
     if between(at_ray, from, to).sum(each => each.turn()) != 0 { positions.add(position) }

@@ -1,6 +1,6 @@
 // A boat's track. She is taken to sail straight, at a steady speed, from each fix to the next.
-import big
-import ./geometry { Fraction, Point, Vector }
+import ./distance { Distance, ExactPoint }
+import ./geometry { Fraction, Point }
 
 // Seconds since the midnight before the race.
 pub type Time = Int where it >= 0
@@ -141,15 +141,24 @@ pub fn Track.first_touch(self, point: Point) -> Spot? {
   none
 }
 
+pub fn Track.exact_point(self, spot: Spot) -> ExactPoint {
+  (from, to) = @step(spot.index)
+  ExactPoint { from: from.point, to: to.point, along: spot.along }
+}
+
+pub fn Track.distance(self, spot: Spot, point: Point) -> Distance {
+  @exact_point(spot).distance(point)
+}
+
 // Returns the spot from `first` to `last` that is nearest to the point, or the earliest in a tie.
 pub fn Track.nearest(self, point: Point, first: Spot, last: Spot) -> Spot {
   var nearest = first, least = @distance(first, point)
   for index in first.index..=last.index {
     spot = @nearest_on_step(index, point, first, last)
-    distance = @distance(spot, point)
-    if distance.is_less_than(least) {
+    away = @distance(spot, point)
+    if away.is_less_than(least) {
       nearest = spot
-      least = distance
+      least = away
     }
   }
 
@@ -185,7 +194,7 @@ pub fn Track.first_near(self, point: Point, other: Point, first: Spot, last: Spo
     if not point.is_near_path(from.point, to.point, other) { continue }
 
     spot = @nearest_on_step(index, point, first, last)
-    if not distance_between(point, other).divided_by(4).is_less_than(@distance(spot, point)) {
+    if not distance.between(point, other).divided_by(4).is_less_than(@distance(spot, point)) {
       return spot
     }
   }
@@ -202,7 +211,7 @@ pub fn Track.comes_near(self, point: Point, other: Point, first: Spot, last: Spo
   step = from.point.to(to.point)
   unit = max(4 * geometry.dot(step, step), 1)
   whole = (1 << 60) / unit * unit
-  reach = distance_between(point, other).divided_by(4)
+  reach = distance.between(point, other).divided_by(4)
 
   var low = 0, high = whole
   while low < high {
@@ -243,16 +252,16 @@ pub fn Track.visits(self, point: Point, meters: Int, first: Spot, last: Spot) ->
     if not point.is_in_box(from.point, to.point, meters) { continue }
 
     spot = @nearest_on_step(index, point, first, last)
-    distance = @distance(spot, point)
-    if not distance.is_within(meters) { continue }
+    away = @distance(spot, point)
+    if not away.is_within(meters) { continue }
     prove @is_within(spot, point, meters)
-    if least is none or (least is some(before) and distance.is_less_than(before)) {
+    if least is none or (least is some(before) and away.is_less_than(before)) {
       if least is not none { _ = visits.pop() }
       visits.push(spot)
-      least = distance
+      least = away
     }
 
-    if not distance_between(point, to.point).is_within(meters) { least = none }
+    if not distance.between(point, to.point).is_within(meters) { least = none }
   }
 
   visits
@@ -260,7 +269,7 @@ pub fn Track.visits(self, point: Point, meters: Int, first: Spot, last: Spot) ->
 
 // Whether, from `first` to `last`, the boat gets more than half as far from `origin` as `goal` is.
 pub fn Track.goes_halfway(self, origin: Point, goal: Point, first: Spot, last: Spot) -> Bool {
-  halfway = distance_between(origin, goal).divided_by(2)
+  halfway = distance.between(origin, goal).divided_by(2)
   for index in first.index..last.index {
     if halfway.is_less_than(@distance(Spot { index, along: geometry.end }, origin)) { return true }
   }
@@ -294,64 +303,4 @@ pub fn span(first: Spot, last: Spot, passes: fn(Spot) -> Bool) -> (Spot, Spot)? 
   }
 
   (from, to)
-}
-
-// The square of a distance. It's exact, as rounding would let an added fix move the nearest spot.
-pub type Distance { numerator: big.Integer, denominator: big.Integer }
-
-pub fn distance_between(a: Point, b: Point) -> Distance {
-  Distance {
-    numerator: big.Integer.from_int(geometry.dot(a.to(b), a.to(b))),
-    denominator: big.Integer.from_int(1),
-  }
-}
-
-fn Distance.divided_by(self, parts: Int) -> Distance {
-  Distance { ..self, denominator: @denominator.mul(big.Integer.from_int(parts * parts)) }
-}
-
-pub fn Distance.is_less_than(self, other: Distance) -> Bool {
-  @numerator.mul(other.denominator).compare(other.numerator.mul(@denominator)) < 0
-}
-
-pub fn Distance.is_within(self, meters: Int) -> Bool {
-  @numerator.compare(@denominator.mul(big.Integer.from_int(meters * meters))) <= 0
-}
-
-// Returns whole meters.
-pub fn Distance.rounded_up(self) -> Int {
-  division = @numerator.div_rem_floor(@denominator) else panic("a fraction's whole isn't 0")
-  squared = division.quotient.to_int() else panic("the map is small")
-  meters = squared.isqrt()
-  if @is_within(meters) { meters } else { meters + 1 }
-}
-
-pub fn Track.distance(self, spot: Spot, point: Point) -> Distance {
-  (from, to) = @step(spot.index)
-  offset = point.to(from.point)
-  step = from.point.to(to.point)
-  x = big.Integer.from_i128(i128(offset.x) * spot.along.whole + i128(step.x) * spot.along.part)
-  y = big.Integer.from_i128(i128(offset.y) * spot.along.whole + i128(step.y) * spot.along.part)
-  whole = big.Integer.from_int(spot.along.whole)
-  Distance { numerator: x.mul(x).add(y.mul(y)), denominator: whole.mul(whole) }
-}
-
-// Returns how far the spot is from the straight stretch between two points, which have to differ.
-pub fn Track.distance_from_line(self, spot: Spot, a: Point, b: Point) -> Distance {
-  line = a.to(b)
-  if @scaled_dot(spot, a, line) <= 0 { return @distance(spot, a) }
-  if @scaled_dot(spot, b, line) >= 0 { return @distance(spot, b) }
-
-  area = big.Integer.from_i128(@scaled_dot(spot, a, Vector { x: -line.y, y: line.x }))
-  whole = big.Integer.from_int(spot.along.whole)
-  length = big.Integer.from_int(geometry.dot(line, line))
-  Distance { numerator: area.mul(area), denominator: whole.mul(whole).mul(length) }
-}
-
-// The dot product of `direction` and the way from `origin` to the spot, times the spot's `whole`.
-pub fn Track.scaled_dot(self, spot: Spot, origin: Point, direction: Vector) -> i128 {
-  (from, to) = @step(spot.index)
-  Fraction { part, whole } = spot.along
-  i128(geometry.dot(origin.to(from.point), direction)) * (whole - part)
-    + i128(geometry.dot(origin.to(to.point), direction)) * part
 }

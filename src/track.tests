@@ -58,7 +58,6 @@ test "a boat comes near just when her nearest spot is within a quarter of the wa
   next = at(scale * other.0, scale * other.1)
 
   least = sailed.distance(sailed.nearest(buoy, first, last), buoy)
-  four_times = Distance { ..least, numerator: least.numerator.mul(big.Integer.from_int(16)) }
   expect (sailed.first_near(buoy, next, first, last) is none)
-    == distance_between(buoy, next).is_less_than(four_times)
+    == distance.between(buoy, next).is_less_than(distance.multiplied(least, 4))
 }
