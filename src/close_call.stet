@@ -58,7 +58,7 @@ pub fn offers(course: Course, sailed: Track) -> List<CloseCall> {
   margin = course.plan.margin else return []
   if not course.is_racing(sailed.time_at(sailed.last_spot())) { return [] }
   if course.plan.limit is some(limit) and limit < sailed.fixes[0].time { return [] }
-  gun = sailed.spot_at(course.plan.gun else 0)
+  (first, last) = (course.race_beginning(sailed), course.race_end(sailed))
 
   var found = List<CloseCall>()
   if start_at_gun(course, sailed, margin) is some(call) { found.push(call) }
@@ -72,7 +72,7 @@ pub fn offers(course: Course, sailed: Track) -> List<CloseCall> {
       invariant are_offered(found, course, sailed) and are_within(visits, course, sailed, margin)
 
       if not visits.has(buoy) {
-        visits[buoy] = sailed.visits(buoy, margin, gun, course.race_end(sailed))
+        visits[buoy] = sailed.visits(buoy, margin, first, last)
           .map(spot => (spot, sailed.distance(spot, buoy).rounded_up()))
       }
 

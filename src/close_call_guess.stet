@@ -6,6 +6,7 @@ import ./close_call
 import ./course { Course, Plan }
 import ./gate { Crossing }
 import ./geometry { Point, dot }
+import ./thresholds { goes_halfway, is_late }
 import ./track { Spot, Track }
 
 // `near` is where she came nearest to a mark during a stay, however she took it.
@@ -203,7 +204,7 @@ fn event_of(crossing: Crossing) -> Event {
 // Each visit to a buoy, within half the way to its nearest neighbor, is near every mark there.
 fn near_events(course: Course, sailed: Track, neighbors: Map<Point, Point>) -> List<Event> {
   plan = course.plan
-  (first, last) = (sailed.spot_at(plan.gun else 0), course.race_end(sailed))
+  (first, last) = (course.race_beginning(sailed), course.race_end(sailed))
   var found = List<Event>()
   for here, neighbor in neighbors {
     positions =
@@ -216,7 +217,7 @@ fn near_events(course: Course, sailed: Track, neighbors: Map<Point, Point>) -> L
   }
 
   // A boat that's by the line at the gun is near it, even if she never starts.
-  if not course.is_late(sailed) { found.push(Event { position: 0, kind: :near, spot: first }) }
+  if not is_late(course, sailed) { found.push(Event { position: 0, kind: :near, spot: first }) }
   found
 }
 
@@ -229,7 +230,7 @@ fn number_stays(edit all: [Event], plan: Plan, sailed: Track, neighbors: Map<Poi
     event.stay = index
     if latest.get(here) is some(last) {
       has_left = last.spot.is_before(event.spot)
-        and sailed.goes_halfway(here, neighbors[here], last.spot, event.spot)
+        and goes_halfway(sailed, here, neighbors[here], last.spot, event.spot)
       if not has_left { event.stay = last.stay }
     }
 

@@ -244,14 +244,11 @@ pub spec fn Course.is_in_time(self, sailed: Track, spot: Spot) -> Bool {
   if @plan.limit is some(limit) { sailed.is_by(limit, spot) } else { true }
 }
 
+// Returns the first spot that she's judged on: where she is at the gun, or else her first fix.
+pub fn Course.race_beginning(self, sailed: Track) -> Spot { sailed.spot_at(@plan.gun else 0) }
+
 // Returns the last spot that she's judged on. Nothing may depend on her track beyond it, other than
 // her going through a buoy.
 pub fn Course.race_end(self, sailed: Track) -> Spot {
   if @plan.limit is some(limit) { sailed.last_spot_at(limit) } else { sailed.last_spot() }
-}
-
-// Whether her race begins further from the start line's middle than half the way to the first mark.
-pub fn Course.is_late(self, sailed: Track) -> Bool {
-  gun = sailed.spot_at(@plan.gun else 0)
-  sailed.goes_halfway(@plan.point(0), @plan.point(1), gun, gun)
 }

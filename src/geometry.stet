@@ -69,17 +69,3 @@ pub fn Point.nearest_along(self, from: Point, to: Point) -> Fraction {
   whole = dot(step, step)
   if part <= 0 { beginning } else if part >= whole { end } else { Fraction { part, whole } }
 }
-
-// Whether the straight path from `from` to `to` comes within a quarter of the distance to `other`.
-pub fn Point.is_near_path(self, from: Point, to: Point, other: Point) -> Bool {
-  leg = i128(dot(@to(other), @to(other)))
-  along = @nearest_along(from, to)
-  if along == beginning or along == end {
-    offset = @to(if along == end { to } else { from })
-    return 16 * i128(dot(offset, offset)) <= leg
-  }
-
-  step = from.to(to)
-  area = i128(cross(step, from.to(self)))
-  16 * area * area <= leg * dot(step, step)
-}

@@ -7,6 +7,7 @@ import ./distance
 import ./gate { Crossing }
 import ./geometry { Point, dot }
 import ./taut { TautString }
+import ./thresholds { goes_halfway }
 import ./track { Spot, Track }
 import ./true_start { sets_off_without_start }
 
@@ -180,7 +181,7 @@ fn LegWatch.lap_from(
 
   // A boat that has never been near the mark may only be making an extra circle. Or she may be
   // tacking wide, or going back to start again.
-  was_near = not sailed.goes_halfway(buoy, far_end, approach, approach)
+  was_near = not goes_halfway(sailed, buoy, far_end, approach, approach)
   if not was_near and plan.point(@position + 1) == plan.point(@position - 1) { return none }
   onward = try @string_around_lap(course, crossings, index)
   Lap { onward, is_certain: was_near and not @was_on_her_way(course, sailed, approach, crossings) }
@@ -198,7 +199,7 @@ fn LegWatch.was_on_her_way(
 ) -> Bool {
   plan = course.plan
   plan.mark(@position)?.manner == :round
-    and sailed.goes_halfway(plan.point(@position), plan.point(@position - 1), approach, approach)
+    and goes_halfway(sailed, plan.point(@position), plan.point(@position - 1), approach, approach)
     and taut.pull_tight(course.gates.size, crossings).due() > @position
 }
 

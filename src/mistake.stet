@@ -1,6 +1,7 @@
 // Explains a wrong verdict: what the boat did wrong first, and where.
 import ./course { Course, Plan }
 import ./taut { TautString }
+import ./thresholds { goes_halfway }
 import ./track { Spot, Track }
 import ./verdict { Judgment }
 
@@ -25,7 +26,7 @@ pub fn first_mistake(course: Course, sailed: Track, judgment: Judgment) -> Mista
 }
 
 fn at_start(course: Course, sailed: Track, judgment: Judgment) -> (Fault, Spot) {
-  since = sailed.spot_at(course.plan.gun else 0)
+  since = course.race_beginning(sailed)
   if judgment.early.last_where(crossing => crossing.position == 0) is some(early)
       and early.is_forward
       and course.gates[0].stays_crossed(sailed, early.spot, since) {
@@ -75,9 +76,9 @@ fn sets_out(plan: Plan, sailed: Track, string: TautString, first: Spot, last: Sp
   var since = first
   for each in string.corrections {
     if not each.made.is_forward or each.made.spot.is_before(first) { continue }
-    if sailed.goes_halfway(origin, goal, since, each.made.spot) { return true }
+    if goes_halfway(sailed, origin, goal, since, each.made.spot) { return true }
     since = each.undone.spot
   }
 
-  sailed.goes_halfway(origin, goal, since, last)
+  goes_halfway(sailed, origin, goal, since, last)
 }

@@ -5,6 +5,7 @@ import ./course { Course }
 import ./gate { Crossing, Gate }
 import ./geometry { dot }
 import ./taut { TautString }
+import ./thresholds { Vicinity, gains_a_quarter }
 import ./track { Spot, Track }
 
 // A boat's way to the gate at this position.
@@ -42,7 +43,7 @@ pub fn last_finish(
       nearest = earlier
     }
 
-    if not sailed.gains_a_quarter(buoy, spot, nearest) { return spot }
+    if not gains_a_quarter(sailed, buoy, spot, nearest) { return spot }
     until = spot
   }
 
@@ -109,11 +110,11 @@ pub fn sails_another_leg(
 ) -> Bool {
   (buoy, end) = (course.plan.point(position), course.race_end(sailed))
   nearest = sailed.nearest(buoy, spot, end)
-  if not sailed.gains_a_quarter(buoy, spot, nearest) { return false }
+  if not gains_a_quarter(sailed, buoy, spot, nearest) { return false }
 
   // Her track may end in the middle of the rounding.
   line = course.plan.point(course.plan.finish_position())
-  sailed.first_near(buoy, line, end, end) is not none
+  Vicinity { buoy, other: line }.contains(sailed, end)
     or rounded(course, sailed, crossings, spot, end).has(position)
     or not rounded(course, sailed, crossings, nearest, end).is_empty()
 }

@@ -11,6 +11,7 @@ import ./picture
 import ./report
 import ./sailing_by
 import ./taut
+import ./thresholds { Vicinity }
 import ./track { Fix, Track }
 import ./verdict { Judgment }
 
@@ -259,8 +260,8 @@ fn moves_on(laid: Course, points: Points, position: Int) -> Bool {
 fn comes_near_either(detour: Track, plan: Plan, position: Int) -> Bool {
   (buoy, next) = (plan.point(position), plan.point(position + 1))
   (first, last) = (track.first_spot, detour.last_spot())
-  detour.first_near(buoy, next, first, last) is not none
-    or detour.first_near(next, buoy, first, last) is not none
+  Vicinity { buoy, other: next }.spot_on_first_visit(detour, first, last) is not none
+    or Vicinity { buoy: next, other: buoy }.spot_on_first_visit(detour, first, last) is not none
 }
 
 // Whether the boat sailed on from a mark, and the detour comes as near to it as any of `sailed`

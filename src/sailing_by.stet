@@ -6,8 +6,8 @@ part sailing_by_proofs
 
 import ./course { Course }
 import ./gate { Crossing, Gate }
-import ./geometry { Point }
 import ./taut { TautString }
+import ./thresholds { Vicinity }
 import ./track { Spot, Track }
 
 // The crossings that count for or against their marks. For the position of each mark that she
@@ -20,8 +20,8 @@ type Departure { pair: MarkPair, came_near: Spot, moved_on: Spot }
 // The mark at this position and the next one, with what counts as coming near each.
 pub type MarkPair { position: Int, here: Nearness, next: Nearness }
 
-// A boat is near a mark within a quarter of the way to `other`, or once she's level with `abeam`.
-data Nearness { buoy: Point, other: Point, abeam: Gate? = none }
+// A boat is near a mark in its vicinity, or once she's level with `abeam`.
+data Nearness { vicinity: Vicinity, abeam: Gate? = none }
 
 // Returns each two marks in a row, in order.
 pub fn pairs_by_distance(course: Course) -> List<MarkPair> {
@@ -31,8 +31,8 @@ pub fn pairs_by_distance(course: Course) -> List<MarkPair> {
     (here, next) = (course.plan.point(index + 1), course.plan.point(index + 2))
     MarkPair {
       position: index + 1,
-      here: Nearness { buoy: here, other: next },
-      next: Nearness { buoy: next, other: here },
+      here: Nearness { vicinity: Vicinity { buoy: here, other: next } },
+      next: Nearness { vicinity: Vicinity { buoy: next, other: here } },
     }
   })
 }
@@ -120,12 +120,13 @@ pub fn leave_out(
 // that `began` there.
 pub fn Counted.approach(self, sailed: Track, position: Int, began: Spot) -> Spot? {
   Departure { pair, came_near, moved_on } = try @departures.get(position)
-  (buoy, next) = (pair.here.buoy, pair.next.buoy)
+  buoy = pair.here.vicinity.buoy
   if pair.here.abeam is none { return sailed.nearest(buoy, came_near, moved_on) }
 
   // She may be nearest before she draws level, or at the very moment that she moves on.
   first = if began.is_before(came_near) { began } else { came_near }
-  sailed.nearest(buoy, first, sailed.comes_near(next, buoy, came_near, moved_on) else moved_on)
+  last = pair.next.vicinity.beginning_of_first_visit(sailed, came_near, moved_on) else moved_on
+  sailed.nearest(buoy, first, last)
 }
 
 // Returns none if she never moved on from the mark. Leaving it with a mistake there to unwind isn't
@@ -176,7 +177,7 @@ fn Nearness.first(self, sailed: Track, first: Spot, last: Spot) -> Spot? {
   claim if result is some(spot) { @has(sailed, spot) }
 
   level = if @abeam is some(ray) { ray.first_level(sailed, first, last) } else { none }
-  sailed.first_near(@buoy, @other, first, level else last) else level
+  @vicinity.spot_on_first_visit(sailed, first, level else last) else level
 }
 
 // A mark isn't due while she has a circle around the one before it to unwind. Going back for that

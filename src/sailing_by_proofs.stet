@@ -6,9 +6,9 @@ part of sailing_by
 spec fn Departure.is_from(self, course: Course, sailed: Track, position: Int) -> Bool {
   if not (1 <= position < course.plan.marks.size) { return false }
   (here, next) = (course.plan.marks[position - 1], course.plan.marks[position])
-  (sailed.is_near(@came_near, here.buoy.point, next.buoy.point)
+  (Vicinity { buoy: here.buoy.point, other: next.buoy.point }.has(sailed, @came_near)
       or (here.manner == :pass and course.gates[position].is_reached_at(sailed, @came_near)))
-    and (sailed.is_near(@moved_on, next.buoy.point, here.buoy.point)
+    and (Vicinity { buoy: next.buoy.point, other: here.buoy.point }.has(sailed, @moved_on)
       or (here.manner == :pass
         and next.manner == :pass
         and course.gates[position + 1].is_reached_at(sailed, @moved_on)))
@@ -22,8 +22,8 @@ pub spec fn are_pairs_of(pairs: [MarkPair], course: Course) -> Bool {
 spec fn MarkPair.is_on(self, course: Course) -> Bool {
   if not (1 <= @position < course.plan.marks.size) { return false }
   (here, next) = (course.plan.marks[@position - 1], course.plan.marks[@position])
-  (@here.buoy, @here.other) == (here.buoy.point, next.buoy.point)
-    and (@next.buoy, @next.other) == (next.buoy.point, here.buoy.point)
+  @here.vicinity == Vicinity { buoy: here.buoy.point, other: next.buoy.point }
+    and @next.vicinity == Vicinity { buoy: next.buoy.point, other: here.buoy.point }
     and (@here.abeam is none or (here.manner == :pass and @here.abeam == course.gates[@position]))
     and (@next.abeam is none
       or (here.manner == :pass
@@ -32,7 +32,7 @@ spec fn MarkPair.is_on(self, course: Course) -> Bool {
 }
 
 spec fn Nearness.has(self, sailed: Track, spot: Spot) -> Bool {
-  sailed.is_near(spot, @buoy, @other) or (@abeam is some(ray) and ray.is_reached_at(sailed, spot))
+  @vicinity.has(sailed, spot) or (@abeam is some(ray) and ray.is_reached_at(sailed, spot))
 }
 
 // After this crossing, she crosses the next ray forward and never back.

@@ -165,66 +165,12 @@ pub fn Track.nearest(self, point: Point, first: Spot, last: Spot) -> Spot {
   nearest
 }
 
-fn Track.nearest_on_step(self, index: Size, point: Point, first: Spot, last: Spot) -> Spot {
+pub fn Track.nearest_on_step(self, index: Size, point: Point, first: Spot, last: Spot) -> Spot {
   claim result == first or not last.is_before(result)
 
   (from, to) = @step(index)
   spot = Spot { index, along: point.nearest_along(from.point, to.point) }
   if spot.is_before(first) { first } else if last.is_before(spot) { last } else { spot }
-}
-
-// Near is at most a quarter as far from the point as `other` is.
-pub spec fn Track.is_near(self, spot: Spot, point: Point, other: Point) -> Bool {
-  if spot.index >= @fixes.size { return false }
-  (from, to) = @step(spot.index)
-  Fraction { part, whole } = spot.along
-  x = (from.point.x - point.x) * whole + (to.point.x - from.point.x) * part
-  y = (from.point.y - point.y) * whole + (to.point.y - from.point.y) * part
-  16 * (x * x + y * y) <= geometry.dot(point.to(other), point.to(other)) * (whole * whole)
-}
-
-// Returns a spot on the boat's first visit near the point from `first` to `last`, and no later than
-// where that visit is nearest.
-pub fn Track.first_near(self, point: Point, other: Point, first: Spot, last: Spot) -> Spot? {
-  claim if result is some(spot) { @is_near(spot, point, other) }
-
-  for index in first.index..=last.index {
-    // This rules out most steps without the cost of a Distance.
-    (from, to) = @step(index)
-    if not point.is_near_path(from.point, to.point, other) { continue }
-
-    spot = @nearest_on_step(index, point, first, last)
-    if not distance.between(point, other).divided_by(4).is_less_than(@distance(spot, point)) {
-      return spot
-    }
-  }
-
-  none
-}
-
-// Like `first_near`, but returns where that visit begins, so that an added fix doesn't move it.
-// That needn't be a fraction of its step, so it's rounded up to one of about 2^60 parts. If it is
-// one, its denominator divides `unit`, and it's exact.
-pub fn Track.comes_near(self, point: Point, other: Point, first: Spot, last: Spot) -> Spot? {
-  near = try @first_near(point, other, first, last)
-  (from, to) = @step(near.index)
-  step = from.point.to(to.point)
-  unit = max(4 * geometry.dot(step, step), 1)
-  whole = (1 << 60) / unit * unit
-  reach = distance.between(point, other).divided_by(4)
-
-  var low = 0, high = whole
-  while low < high {
-    middle = Spot { index: near.index, along: Fraction { part: (low + high) / 2, whole } }
-    if middle.is_before(near) and reach.is_less_than(@distance(middle, point)) {
-      low = middle.along.part + 1
-    } else {
-      high = middle.along.part
-    }
-  }
-
-  spot = Spot { index: near.index, along: Fraction { part: low, whole } }
-  if spot.is_before(first) { first } else if near.is_before(spot) { near } else { spot }
 }
 
 pub spec fn Track.is_within(self, spot: Spot, point: Point, meters: Int) -> Bool {
@@ -265,21 +211,6 @@ pub fn Track.visits(self, point: Point, meters: Int, first: Spot, last: Spot) ->
   }
 
   visits
-}
-
-// Whether, from `first` to `last`, the boat gets more than half as far from `origin` as `goal` is.
-pub fn Track.goes_halfway(self, origin: Point, goal: Point, first: Spot, last: Spot) -> Bool {
-  halfway = distance.between(origin, goal).divided_by(2)
-  for index in first.index..last.index {
-    if halfway.is_less_than(@distance(Spot { index, along: geometry.end }, origin)) { return true }
-  }
-
-  [first, last].any(spot => halfway.is_less_than(@distance(spot, origin)))
-}
-
-// Whether the boat is at most three quarters as far from the point at `later` as she is at `spot`.
-pub fn Track.gains_a_quarter(self, point: Point, spot: Spot, later: Spot) -> Bool {
-  not @distance(spot, point).divided_by(4).is_less_than(@distance(later, point).divided_by(3))
 }
 
 // Returns the earliest and the latest spot that pass the test, of these two and the fixes between.

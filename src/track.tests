@@ -42,22 +42,3 @@ test "the last spot at a time is between fixes, at the last that has it, or at t
     == [0, 0, 9, 40, 36, 0, 0]
   expect sailed.last_spot_at(9) == first_spot
 }
-
-// This is small enough that a boat is often exactly a quarter of the way from a buoy.
-type Cell = Int where -8 <= it <= 8
-type Cells = List<(Cell, Cell)> where it.size > 0
-
-test "a boat comes near just when her nearest spot is within a quarter of the way" (
-  path: Cells,
-  other: (Cell, Cell),
-) {
-  // The larger scale reaches the edges of the map.
-  scale = each(1, 12_500_000)
-  sailed = track_through(path.map(((x, y)) => (scale * x, scale * y)))
-  (buoy, first, last) = (at(scale, 0), halfway(0), halfway(path.size - 1))
-  next = at(scale * other.0, scale * other.1)
-
-  least = sailed.distance(sailed.nearest(buoy, first, last), buoy)
-  expect (sailed.first_near(buoy, next, first, last) is none)
-    == distance.between(buoy, next).is_less_than(distance.multiplied(least, 4))
-}

@@ -14,6 +14,7 @@ import ./course { Course }
 import ./gate { Crossing }
 import ./sailing_by { Counted }
 import ./taut { TautString }
+import ./thresholds { is_late }
 import ./track { Track }
 
 // Whether these crossings show her going around the course without a start. They do if a free start
@@ -38,7 +39,7 @@ pub fn without_way_in(course: Course, sailed: Track, crossings: [Crossing]) -> [
 
   // One that did set off without a start may only cross the line on her way home, and go back.
   due = taut.pull_tight(gate_count, crossings).due()
-  if due == 0 and not course.is_late(sailed) { return crossings }
+  if due == 0 and not is_late(course, sailed) { return crossings }
 
   // Unwinding that wrong rounding mustn't be taken for a pass.
   if sets_off_without_start(gate_count, race, due) { crossings } else { race }
