@@ -1,11 +1,9 @@
-import ./helpers { Points, club, club_finish, club_lap, result_for, result_lines }
+import ./helpers { Points, club_course, result_for, result_lines, sausage_marks, triangle_marks }
 
-fn club_course(laps: Int) -> Text {
-  "buoy Pin -80 0\nbuoy Committee 80 0\nbuoy Windward 0 900\nbuoy Wing -550 400\n"
-    + "buoy Leeward 0 -200\ngun 10:00:00\nmargin 10\nstart Pin Committee\n"
-    + "round Windward port\nround Wing port\nround Leeward port\n".repeat(laps)
-    + "finish Pin Committee\n"
-}
+fn with_margin(marks: Str) -> Text { club_course(marks) + "margin 10\n" }
+
+const one_lap = with_margin(triangle_marks)
+const two_laps = with_margin(triangle_marks.repeat(2))
 
 const start: Points = [(0, -10), (0, 20)]
 const windward: Points = [(20, 900), (0, 920), (-20, 900)]
@@ -16,11 +14,11 @@ const finish: Points = [(20, -20), (20, 20)]
 fn short_of_windward(meters: Int) -> Points { [(20, 900 - meters), (-20, 900 - meters)] }
 const short_of_leeward: Points = [(-20, -194), (20, -194)]
 
-fn printed(laps: Int, points: Points) -> Text { result_lines(club_course(laps), points).join("\n") }
+fn result_text(course: Str, points: Points) -> Text { result_lines(course, points).join("\n") }
 
 test "Tern and Knot: a boat that cuts a mark by no more than the margin is too close to call" {
   meters = each(4, 10)
-  expect printed(1, start + short_of_windward(meters) + wing + leeward + finish) == """
+  expect result_text(one_lap, start + short_of_windward(meters) + wing + leeward + finish) == """
     Boat: needs review: too close to call at Windward (mark 1)
       start      10:00:10
       finish     10:09:20
@@ -30,7 +28,7 @@ test "Tern and Knot: a boat that cuts a mark by no more than the margin is too c
 }
 
 test "Dunlin: one that's further off is wrong" {
-  expect printed(1, start + short_of_windward(11) + wing + leeward + finish) == """
+  expect result_text(one_lap, start + short_of_windward(11) + wing + leeward + finish) == """
     Boat: wrong course: missed Windward (mark 1)
       start      10:00:10
       finish     10:09:20
@@ -39,7 +37,7 @@ test "Dunlin: one that's further off is wrong" {
 }
 
 test "Ruff: the distance is rounded up" {
-  expect printed(1, start + [(30, 901), (-30, 890)] + wing + leeward + finish) == """
+  expect result_text(one_lap, start + [(30, 901), (-30, 890)] + wing + leeward + finish) == """
     Boat: needs review: too close to call at Windward (mark 1)
       start      10:00:10
       finish     10:09:20
@@ -49,13 +47,13 @@ test "Ruff: the distance is rounded up" {
 }
 
 test "Skua: a boat that rounds close is cleared" {
-  expect printed(1, start + [(5, 900), (0, 905), (-5, 900)] + wing + leeward + finish)
+  expect result_text(one_lap, start + [(5, 900), (0, 905), (-5, 900)] + wing + leeward + finish)
     == "Boat: sailed the course\n  start      10:00:10\n  finish     10:10:20"
 }
 
 test "Grebe: going right around the wrong way is a fault however near" {
   backward: Points = [(-5, 900), (0, 905), (5, 900), (0, 895)]
-  expect printed(1, start + backward + wing + leeward + finish) == """
+  expect result_text(one_lap, start + backward + wing + leeward + finish) == """
     Boat: wrong course: the wrong side of Windward (mark 1), which has to be left to port
       start      10:00:10
       finish     10:11:20
@@ -65,7 +63,7 @@ test "Grebe: going right around the wrong way is a fault however near" {
 
 test "Shag: so is an extra circle" {
   twice: Points = [(-555, 405), (-555, 395), (-545, 395), (-545, 405), (-555, 405), (-555, 395)]
-  expect printed(1, start + windward + twice + leeward + finish) == """
+  expect result_text(one_lap, start + windward + twice + leeward + finish) == """
     Boat: wrong course: an extra circle around Wing (mark 2)
       start      10:00:10
       finish     10:14:20
@@ -75,7 +73,7 @@ test "Shag: so is an extra circle" {
 
 test "a visit counts during a wrong rounding that she unwinds" {
   unwound: Points = [(-20, 920), (20, 920), (4, 900), (20, 920), (-20, 920)]
-  expect printed(1, start + unwound + wing + leeward + finish) == """
+  expect result_text(one_lap, start + unwound + wing + leeward + finish) == """
     Boat: needs review: too close to call at Windward (mark 1)
       start      10:00:10
       finish     10:12:20
@@ -87,7 +85,7 @@ test "a visit counts during a wrong rounding that she unwinds" {
 
 test "Avocet: she may be given a start at the gun, and a finish outside the line" {
   over: Points = [(0, -2), (0, 28)]
-  expect printed(1, over + windward + wing + leeward + [(84, -20), (84, 20)]) == """
+  expect result_text(one_lap, over + windward + wing + leeward + [(84, -20), (84, 20)]) == """
     Boat: needs review: too close to call at the start line
       start      10:00:00
       finish     10:10:20
@@ -98,9 +96,9 @@ test "Avocet: she may be given a start at the gun, and a finish outside the line
 }
 
 test "Curlew: not if she's further over" {
-  course = club_course(1).replace("gun 10:00:00", "gun 10:01:00")
+  course = one_lap.replace("gun 10:00:00", "gun 10:01:00")
   over: Points = [(0, -24), (0, 6), (0, 36)]
-  expect result_lines(course, over + windward + wing + leeward + finish).join("\n") == """
+  expect result_text(course, over + windward + wing + leeward + finish) == """
     Boat: did not start: over the line before the gun
       start      none
       finish     none
@@ -109,7 +107,7 @@ test "Curlew: not if she's further over" {
 }
 
 test "Snipe: she may be given a start outside the line" {
-  expect printed(1, [(-86, -10), (-86, 20)] + windward + wing + leeward + finish) == """
+  expect result_text(one_lap, [(-86, -10), (-86, 20)] + windward + wing + leeward + finish) == """
     Boat: needs review: too close to call at the start line
       start      10:00:10
       finish     10:10:20
@@ -120,26 +118,28 @@ test "Snipe: she may be given a start outside the line" {
 
 test "Fulmar: each close call gets a line, on whichever lap" {
   first_lap = short_of_windward(4) + wing + short_of_leeward
-  expect printed(2, start + first_lap + short_of_windward(7) + wing + leeward + finish) == """
-    Boat: needs review: too close to call at Windward (mark 1)
-      start      10:00:10
-      finish     10:15:20
-      where      10:02:20 at (0, 896)
-      close      Windward (mark 1) at 10:02:20, 4 m off
-      close      Leeward (mark 3) at 10:06:20, 6 m off
-      close      Windward (mark 4) at 10:08:20, 7 m off
-    """
+  expect result_text(two_laps, start + first_lap + short_of_windward(7) + wing + leeward + finish)
+    == """
+      Boat: needs review: too close to call at Windward (mark 1)
+        start      10:00:10
+        finish     10:15:20
+        where      10:02:20 at (0, 896)
+        close      Windward (mark 1) at 10:02:20, 4 m off
+        close      Leeward (mark 3) at 10:06:20, 6 m off
+        close      Windward (mark 4) at 10:08:20, 7 m off
+      """
 }
 
 test "Puffin: she needs none for a mark that she went back for" {
   first_lap = short_of_windward(4) + [(-20, 880), (20, 880)] + windward + wing + leeward
-  expect printed(2, start + first_lap + windward + wing + short_of_leeward + finish) == """
-    Boat: needs review: too close to call at Leeward (mark 6)
-      start      10:00:10
-      finish     10:21:20
-      where      10:19:20 at (0, -194)
-      close      Leeward (mark 6) at 10:19:20, 6 m off
-    """
+  expect result_text(two_laps, start + first_lap + windward + wing + short_of_leeward + finish)
+    == """
+      Boat: needs review: too close to call at Leeward (mark 6)
+        start      10:00:10
+        finish     10:21:20
+        where      10:19:20 at (0, -194)
+        close      Leeward (mark 6) at 10:19:20, 6 m off
+      """
 }
 
 const coastal = "buoy Pin -80 0\nbuoy Committee 80 0\nbuoy Rock 30 1000\nbuoy Head 0 2000\n"
@@ -151,7 +151,7 @@ const run_home: Points = [(0, 20), (0, -20)]
 
 test "Eider: a mark to pass can be too close to call" {
   head: Points = [(20, 2000), (0, 2020), (-20, 2000)]
-  expect result_lines(coastal, start + wrong_side_of_rock + head + run_home).join("\n") == """
+  expect result_text(coastal, start + wrong_side_of_rock + head + run_home) == """
     Boat: needs review: too close to call at Rock (mark 1)
       start      10:00:10
       finish     10:07:20
@@ -162,7 +162,7 @@ test "Eider: a mark to pass can be too close to call" {
 
 test "Scaup: a boat that goes through a buoy is given nothing" {
   through: Points = [(20, 2000), (-20, 2000)]
-  expect result_lines(coastal, start + wrong_side_of_rock + through + run_home).join("\n") == """
+  expect result_text(coastal, start + wrong_side_of_rock + through + run_home) == """
     Boat: needs review: the track passes exactly through Head
       start      10:00:10
       finish     10:06:20
@@ -174,14 +174,16 @@ const short_of_wing: Points = [(-500, 420), (-500, 380)]
 const lap: Points = windward + wing + leeward
 
 test "Petrel: her first real mistake is blamed, on the lap where she made it" {
-  expect printed(2, start + short_of_windward(4) + short_of_wing + short_of_leeward + lap + finish)
-    == """
-      Boat: wrong course: missed Wing (mark 2)
-        start      10:00:10
-        finish     10:16:20
-        where      10:04:20 at (-500, 400)
-        close      Windward (mark 1) at 10:02:20, 4 m off
-      """
+  expect result_text(
+    two_laps,
+    start + short_of_windward(4) + short_of_wing + short_of_leeward + lap + finish,
+  ) == """
+    Boat: wrong course: missed Wing (mark 2)
+      start      10:00:10
+      finish     10:16:20
+      where      10:04:20 at (-500, 400)
+      close      Windward (mark 1) at 10:02:20, 4 m off
+    """
 }
 
 // Returns her headline, and which close calls are listed.
@@ -195,24 +197,20 @@ fn summary(course: Str, points: Points) -> List<Text> {
 
 test "a wrong boat needs no call for a mark that she went back for" {
   back_from: Points = each([(-20, 880), (20, 880)], wing + [(-400, 400), (20, 800)])
-  expect summary(
-    club_course(1),
-    start + short_of_windward(4) + back_from + windward + wing + finish,
-  ) == ["wrong course: missed Leeward (mark 3)"]
+  expect summary(one_lap, start + short_of_windward(4) + back_from + windward + wing + finish)
+    == ["wrong course: missed Leeward (mark 3)"]
 }
 
 test "a close pass of the next lap's buoy shows that she left a mark out" {
-  course = club_course(2).replace("round Wing port\n", "")
+  course = with_margin(sausage_marks.repeat(2))
   points = start + windward + [(0, 100)] + short_of_windward(4) + leeward + finish
   expect summary(course, points) == ["wrong course: missed Leeward (mark 2)"]
 }
 
 test "a close pass of the next mark means that she wasn't just sailing by" {
   undone: Points = [(-500, 450), (-20, 920), (20, 920), (20, 800)]
-  expect summary(
-    club_course(1),
-    start + windward + undone + [(-546, 420), (-546, 380)] + leeward + finish,
-  ) == ["wrong course: passed Windward (mark 1), but undid that by going back the same way"]
+  expect summary(one_lap, start + windward + undone + [(-546, 420), (-546, 380)] + leeward + finish)
+    == ["wrong course: passed Windward (mark 1), but undid that by going back the same way"]
 }
 
 test "a pass that she's blamed for undoing is listed" {
@@ -224,34 +222,30 @@ test "a pass that she's blamed for undoing is listed" {
 
 test "a boat that never started isn't taken to start as she finishes" {
   expect summary(
-    club_course(1),
+    one_lap,
     [(-200, -10), (-200, 20)] + short_of_windward(4) + wing + leeward + finish,
   ) == ["did not start: missed the start line"]
 }
 
 test "a wrong boat has the finish that she'd get by crossing the line" {
-  (laps, sailed) = each(
-    (1, windward + short_of_wing + leeward),
-    (1, windward + wing + [(-85, 20), (-85, -20)]),
-    (2, lap),
+  (course, sailed) = each(
+    (one_lap, windward + short_of_wing + leeward),
+    (one_lap, windward + wing + [(-85, 20), (-85, -20)]),
+    (two_laps, lap),
   )
-  expect printed(laps, start + sailed + [(84, -20), (84, 20)]).cut_text("where").0
-    == printed(laps, start + sailed + [(76, -20), (76, 20)]).cut_text("where").0
+  expect result_text(course, start + sailed + [(84, -20), (84, 20)]).cut_text("where").0
+    == result_text(course, start + sailed + [(76, -20), (76, 20)]).cut_text("where").0
 }
 
 test "she gets none for starting by an end of the line, or for passing it the other way" {
   points: Points =
     each([(-76, -10), (-78, 4), (0, 500)], start + windward + wing + [(-85, 20), (-85, -20)])
-  expect result_lines(club_course(1), points)[2] == "  finish     none"
+  expect result_lines(one_lap, points)[2] == "  finish     none"
 }
 
 // The leeward mark is above the line, so she goes by it on her first leg.
-fn up_and_down() -> Text {
-  club_course(2)
-    .replace("0 -200", "0 200")
-    .replace("round Wing port\n", "")
-    .replace("finish", "round Windward port\nfinish")
-}
+const up_and_down =
+  with_margin(sausage_marks.repeat(2) + "round Windward port").replace("0 -200", "0 200")
 
 const around_inner_mark: Points = [(-20, 180), (20, 180)]
 const short_of_inner_mark: Points = [(-20, 206), (20, 206)]
@@ -261,7 +255,7 @@ test "going by a buoy on the first leg isn't taken for the pass that she needs a
   (proper, wrong) = (windward + around_inner_mark, windward.reversed() + short_of_inner_mark)
   (laps, blamed) = each((wrong + proper, 1), (proper + wrong, 3))
   lines = result_lines(
-    up_and_down(),
+    up_and_down,
     start + [(each(-40, -4, 4, 40), 200)] + laps + windward + down_to_finish,
   )
   expect lines[0].contains("the wrong side of Windward (mark {blamed})")
@@ -276,13 +270,13 @@ test "rounding a buoy on the next lap doesn't stand in for her call there" {
     + around_inner_mark
     + windward
     + down_to_finish
-  expect summary(up_and_down(), points)
+  expect summary(up_and_down, points)
     == ["wrong course: missed Leeward (mark 2)", "Windward (mark 1)"]
 }
 
 test "coming close to a missed mark on the way home from the finish gives her nothing" {
   expect summary(
-    club_course(1),
+    one_lap,
     start + windward + wing + [(0, -100)] + finish + [(100, 20), (100, -194), (-20, -194)],
   ) == ["wrong course: missed Leeward (mark 3)"]
 }
@@ -292,32 +286,30 @@ const wrong_way_and_on: Points = windward.reversed() + [(20, 800), (-500, 450)]
 
 test "a call counts though she went far away to unwind a wrong rounding" {
   unwound = wrong_way_and_on + wrong_way_and_on.reversed()
-  expect summary(club_course(1), start + unwound + short_of_windward(4).reversed() + wing + finish)
+  expect summary(one_lap, start + unwound + short_of_windward(4).reversed() + wing + finish)
     == ["wrong course: missed Leeward (mark 3)", "Windward (mark 1)"]
 }
 
 test "so it does if she went far away before she undid her rounding" {
   undone = windward + [(-300, 600)] + windward.reversed()
-  expect summary(club_course(1), start + undone + short_of_windward(4) + wing + finish)
+  expect summary(one_lap, start + undone + short_of_windward(4) + wing + finish)
     == ["wrong course: missed Leeward (mark 3)", "Windward (mark 1)"]
 }
 
 test "coming back close doesn't turn a wrong rounding into a miss" {
   points = start + wrong_way_and_on + short_of_windward(4) + wing + leeward + finish
-  expect result_lines(club_course(1), points)
-    == result_lines(club_course(1).replace("margin 10", ""), points)
+  expect result_lines(one_lap, points) == result_lines(one_lap.replace("margin 10", ""), points)
 }
 
 test "sailing by a buoy later doesn't stand in for her call there" {
   sails_by: Points = each(windward, windward.reversed())
   points = start + short_of_windward(4) + short_of_wing + [(0, 700)] + sails_by + [(-200, 100)]
-  expect summary(club_course(1), points)
-    == ["did not finish: missed Wing (mark 2)", "Windward (mark 1)"]
+  expect summary(one_lap, points) == ["did not finish: missed Wing (mark 2)", "Windward (mark 1)"]
 }
 
 test "a wrong boat keeps her close start if she comes home over the line" {
   points: Points = [(-86, -10), (-86, 20), (0, 700), (200, -20)] + finish
-  expect printed(1, points) == """
+  expect result_text(one_lap, points) == """
     Boat: wrong course: missed Windward (mark 1)
       start      10:00:10
       finish     10:04:20
@@ -329,21 +321,21 @@ test "a wrong boat keeps her close start if she comes home over the line" {
 test "a close call on a detour that she unwinds isn't taken for a later lap's" {
   out = windward.reversed() + short_of_inner_mark
   rest = [(0, 850)] + windward + around_inner_mark + windward + around_inner_mark + [(0, 850)]
-  expect summary(up_and_down(), start + out + out.reversed() + rest + down_to_finish)
+  expect summary(up_and_down, start + out + out.reversed() + rest + down_to_finish)
     == ["wrong course: missed Windward (mark 5)"]
 }
 
 test "unwinding a wrong rounding after her mistake doesn't stand in for her call there" {
   out: Points = [(-300, 650), (-500, 380)] + wing.reversed() + [(-500, 430), (-100, 0)]
   first_lap = [(0, 850)] + out + out.reversed() + [(-50, 850), (-546, 420), (-546, 380)] + leeward
-  expect summary(club_course(2), start + first_lap + lap + finish)
+  expect summary(two_laps, start + first_lap + lap + finish)
     == ["wrong course: missed Windward (mark 1)"]
 }
 
 test "going by a buoy on the first leg isn't a wrong rounding that a later circle unwinds" {
   twice = around_inner_mark + [(20, 220), (-20, 220)] + around_inner_mark
   points = [(40, -10), (40, 20), (-40, 150)] + short_of_windward(4) + twice + windward
-  expect summary(up_and_down(), points)
+  expect summary(up_and_down, points)
     == ["wrong course: an extra circle around Leeward (mark 2)", "Windward (mark 1)"]
 }
 
@@ -364,7 +356,7 @@ test "Shag: a close call isn't taken for a later lap's, which leaves the buoy on
     10:00:00,20,-20 10:03:00,-300,450 10:06:00,30,930 10:06:30,-30,930 10:10:00,-600,430
     10:10:30,-560,360 10:18:00,696,501 10:20:00,500,620
     """
-  expect result_for(club + both_ways + club_finish, shag) == """
+  expect result_for(club_course(both_ways), shag) == """
     Boat: did not finish: missed Windward (mark 4)
       start      10:00:07
       finish     none
@@ -379,7 +371,7 @@ test "Fulmar: an early boat isn't given a start as she passes the pin in mid-rac
     09:59:30,20,-20 10:00:00,20,30 10:06:00,0,896 10:12:00,-80,4 10:18:00,30,930 10:18:30,-30,930
     10:24:00,20,-20
     """
-  expect result_for(club + marks + club_finish + "margin 10", fulmar) == """
+  expect result_for(with_margin(marks), fulmar) == """
     Boat: did not start: over the line before the gun
       start      none
       finish     none
@@ -395,7 +387,7 @@ test "nor as she goes by the end of the line between two marks" {
     10:38:00,-600,430 10:38:30,-560,360 10:42:00,720,480 10:42:30,720,520
     """
   marks = both_ways + "round Windward port\nround Wing port\nround East port\n"
-  expect result_for(club + marks + club_finish, by_committee)
+  expect result_for(club_course(marks), by_committee)
     .starts_with("Boat: did not start: over the line before the gun\n")
 }
 
@@ -404,6 +396,6 @@ test "a late boat that comes in close by the first mark hasn't set off without a
     10:00:00,-5,1500 10:02:00,-5,800 10:04:00,-200,-50 10:05:00,20,-20 10:05:20,20,20
     10:08:00,-600,430 10:08:30,-600,380 10:12:00,0,-240 10:12:30,40,-200 10:14:00,40,20
     """
-  expect result_for(club + club_lap + club_finish + "margin 10", late)
+  expect result_for(one_lap, late)
     .starts_with("Boat: wrong course: missed Windward (mark 1)\n  start      10:05:10\n")
 }

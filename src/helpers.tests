@@ -1,8 +1,10 @@
-import ./course { Buoy, Line, Manner, Mark, Plan }
+// What the tests share: courses, tracks, and one way to judge a boat and print or draw her result.
+import ./course { Buoy, Course, Line, Manner, Mark, Plan }
 import ./course_file
 import ./gate { Side }
 import ./geometry { Point }
-import ./report
+import ./picture
+import ./report { Report }
 import ./track { Fix, Track }
 import ./track_file
 import ./verdict
@@ -19,12 +21,35 @@ pub fn track_through(points: [(Int, Int)]) -> Track {
   }
 }
 
+// Returns a track's file, from rows that have spaces between them.
+pub fn csv_of(rows: Str) -> Text { "time,x,y\n" + rows.words().list().join("\n") }
+
+pub fn report_of(laid: Course, sailed: Track) -> Report {
+  report.describe(laid, sailed, verdict.judge(laid, sailed))
+}
+
+pub fn printed(laid: Course, sailed: Track) -> List<Text> {
+  report_of(laid, sailed).lines("Boat", sailed)
+}
+
+pub fn svg_of(laid: Course, sailed: Track) -> Text {
+  judgment = verdict.judge(laid, sailed)
+  picture.draw("Boat", laid, sailed, judgment, report.describe(laid, sailed, judgment))
+}
+
+// Returns what's printed for a track whose rows have spaces between them.
+pub fn result_for(course_text: Str, rows: Str) -> Text {
+  printed(course_file.parse(course_text), track_file.parse(csv_of(rows))).join("\n")
+}
+
 // The boat is at her first point at 09:59:50, and takes a minute to reach each of the others.
 pub fn result_lines(course_text: Str, points: Points) -> List<Text> {
-  laid = course_file.parse(course_text)
   fixes = track_through(points).fixes.map(fix => Fix { ..fix, time: fix.time + 35_990 })
-  sailed = Track { fixes }
-  report.describe(laid, sailed, verdict.judge(laid, sailed)).lines("Boat", sailed)
+  printed(course_file.parse(course_text), Track { fixes })
+}
+
+pub fn headline_of(course_text: Str, points: Points) -> Text {
+  result_lines(course_text, points)[0].trim_prefix("Boat: ")
 }
 
 pub fn mark(manner: Manner, x: Int, y: Int, side: Side) -> Mark {
@@ -82,31 +107,32 @@ pub fn visits_to(mark: Mark) -> (Points, Points) {
   (copy both[..visit.size], both)
 }
 
-// Returns a track's file, from rows that have spaces between them.
-pub fn csv_of(rows: Str) -> Text { "time,x,y\n" + rows.words().list().join("\n") }
+// Returns a course file with the club's buoys and start line. `marks` may have other instructions
+// too.
+pub fn club_course(
+  marks: Str,
+  gun: Str = "gun 10:00:00",
+  finish_line: Str = "Pin Committee",
+) -> Text {
+  """
+    buoy Pin -80 0
+    buoy Committee 80 0
+    buoy Windward 0 900
+    buoy Wing -550 400
+    buoy Leeward 0 -200
+    {gun}
+    start Pin Committee
+    {marks}
+    finish {finish_line}
 
-// Returns what's printed for a track whose rows have spaces between them.
-pub fn result_for(course_text: Str, rows: Str) -> Text {
-  laid = course_file.parse(course_text)
-  sailed = track_file.parse(csv_of(rows))
-  report.describe(laid, sailed, verdict.judge(laid, sailed)).lines("Boat", sailed).join("\n")
+    """
 }
 
-// The club's buoys, with a start at ten.
-pub const club = """
-  buoy Pin -80 0
-  buoy Committee 80 0
-  buoy Windward 0 900
-  buoy Wing -550 400
-  buoy Leeward 0 -200
-  gun 10:00:00
-  start Pin Committee
+pub const triangle_marks = "round Windward port\nround Wing port\nround Leeward port\n"
+pub const sausage_marks = "round Windward port\nround Leeward port\n"
 
-  """
-
-pub const club_lap = "round Windward port\nround Wing port\nround Leeward port\n"
-pub const club_finish = "finish Pin Committee\n"
-pub const two_club_laps = club + club_lap + club_lap + club_finish
+pub const one_club_lap = club_course(triangle_marks)
+pub const two_club_laps = club_course(triangle_marks.repeat(2))
 
 pub const to_windward = """
   buoy Pin -80 0

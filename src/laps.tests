@@ -1,21 +1,11 @@
 // Races of several laps, in which a mistake has to be blamed on the lap where it was made.
-import ./helpers { Points, result_for, result_lines, two_club_laps }
-
-const buoys = """
-  buoy Pin -80 0
-  buoy Committee 80 0
-  buoy Windward 0 900
-  buoy Wing -550 400
-  buoy Leeward 0 -200
-  gun 10:00:00
-  """
-
-const sausage = "round Windward port\nround Leeward port\n"
-const triangle = "round Windward port\nround Wing port\nround Leeward port\n"
-
-fn printed(marks: Str, points: Points) -> List<Text> {
-  result_lines("{buoys}\nstart Pin Committee\n{marks}finish Pin Committee", points)
+import ./helpers {
+  Points, club_course, headline_of, result_for, result_lines, sausage_marks, triangle_marks,
+  two_club_laps,
 }
+
+fn lines_with(marks: Str, points: Points) -> List<Text> { result_lines(club_course(marks), points) }
+fn headline_with(marks: Str, points: Points) -> Text { headline_of(club_course(marks), points) }
 
 const start: Points = [(0, -5), (0, 25)]
 const windward: Points = [(20, 900), (0, 920), (-20, 900)]
@@ -34,7 +24,7 @@ const lap_without_wing: Points = windward + short_of_wing + leeward
 test "Tern: a wrong rounding isn't unwound by the next lap's" {
   later_lap = outside_line + sausage_lap
   points = start + windward_wrong_way + leeward + later_lap + later_lap + finish
-  expect printed(sausage.repeat(3), points) == [
+  expect lines_with(sausage_marks.repeat(3), points) == [
     "Boat: wrong course: the wrong side of Windward (mark 1), which has to be left to port",
     "  start      10:00:00",
     "  finish     10:22:20",
@@ -44,7 +34,7 @@ test "Tern: a wrong rounding isn't unwound by the next lap's" {
 
 test "Eider: nor is it listed as corrected" {
   points = start + windward_wrong_way + wing + leeward + triangle_lap + finish
-  expect printed(triangle.repeat(2), points) == [
+  expect lines_with(triangle_marks.repeat(2), points) == [
     "Boat: wrong course: the wrong side of Windward (mark 1), which has to be left to port",
     "  start      10:00:00",
     "  finish     10:16:20",
@@ -55,7 +45,7 @@ test "Eider: nor is it listed as corrected" {
 test "Fulmar and Petrel: crossing the line later neither undoes nor renews a start" {
   (way_up, finish_time) = each((outside_line, "10:14:20"), (Points(), "10:13:20"))
   points = start + short_of_windward + leeward + way_up + sausage_lap + finish
-  expect printed(sausage.repeat(2), points) == [
+  expect lines_with(sausage_marks.repeat(2), points) == [
     "Boat: wrong course: missed Windward (mark 1)",
     "  start      10:00:00",
     "  finish     {finish_time}",
@@ -65,7 +55,7 @@ test "Fulmar and Petrel: crossing the line later neither undoes nor renews a sta
 
 test "Shag: a missed mark isn't made up by the next lap's rounding" {
   points = start + windward + wing + short_of_leeward + sausage_lap + finish
-  expect printed(triangle + sausage, points) == [
+  expect lines_with(triangle_marks + sausage_marks, points) == [
     "Boat: wrong course: missed Leeward (mark 3)",
     "  start      10:00:00",
     "  finish     10:14:20",
@@ -76,7 +66,7 @@ test "Shag: a missed mark isn't made up by the next lap's rounding" {
 test "Auk: a rounding that's unwound at once isn't blamed for a later mistake" {
   unwound = windward_wrong_way + windward + [(-30, 880), (20, 880)]
   points = start + unwound + triangle_lap + lap_without_wing + finish
-  expect printed(triangle.repeat(2), points) == [
+  expect lines_with(triangle_marks.repeat(2), points) == [
     "Boat: wrong course: missed Wing (mark 5)",
     "  start      10:00:00",
     "  finish     10:24:20",
@@ -89,7 +79,7 @@ test "Diver: nor is one that's unwound by sailing the whole lap back" {
   lap = windward_wrong_way + wing + leeward
   unwound = lap + outside_line + lap.reversed() + [(20, 880)]
   points = start + unwound + triangle_lap + lap_without_wing + finish
-  expect printed(triangle.repeat(2), points) == [
+  expect lines_with(triangle_marks.repeat(2), points) == [
     "Boat: wrong course: missed Wing (mark 5)",
     "  start      10:00:00",
     "  finish     10:32:20",
@@ -101,9 +91,9 @@ test "Diver: nor is one that's unwound by sailing the whole lap back" {
 test "Grebe and Scoter: a boat may go back for a mark from the next one" {
   around_wing: Points = [(-560, 420), (-570, 400), (-550, 380), (-530, 400), (20, 860)]
   first_lap = start + short_of_windward + around_wing + triangle_lap
-  expect printed(triangle.repeat(2), first_lap + triangle_lap + finish)
+  expect lines_with(triangle_marks.repeat(2), first_lap + triangle_lap + finish)
     == ["Boat: sailed the course", "  start      10:00:00", "  finish     10:23:20"]
-  expect printed(triangle.repeat(2), first_lap + lap_without_wing + finish) == [
+  expect lines_with(triangle_marks.repeat(2), first_lap + lap_without_wing + finish) == [
     "Boat: wrong course: missed Wing (mark 5)",
     "  start      10:00:00",
     "  finish     10:23:20",
@@ -112,7 +102,7 @@ test "Grebe and Scoter: a boat may go back for a mark from the next one" {
 }
 
 test "Smew: a lap too few is blamed on the lap that's missing" {
-  expect printed(triangle.repeat(2), start + triangle_lap + finish) == [
+  expect lines_with(triangle_marks.repeat(2), start + triangle_lap + finish) == [
     "Boat: wrong course: missed Windward (mark 4)",
     "  start      10:00:00",
     "  finish     10:09:20",
@@ -123,18 +113,19 @@ test "Smew: a lap too few is blamed on the lap that's missing" {
 const early_start: Points = [(0, -1), (0, 25)]
 
 test "Teal: crossing the line on a later lap isn't a start" {
-  expect printed(triangle.repeat(2), early_start + triangle_lap + triangle_lap + finish) == [
-    "Boat: did not start: over the line before the gun",
-    "  start      none",
-    "  finish     none",
-    "  where      09:59:52 at (0, 0)",
-  ]
+  expect lines_with(triangle_marks.repeat(2), early_start + triangle_lap + triangle_lap + finish)
+    == [
+      "Boat: did not start: over the line before the gun",
+      "  start      none",
+      "  finish     none",
+      "  where      09:59:52 at (0, 0)",
+    ]
 }
 
 test "Skua: a course that's sailed without a start and then retraced leaves no trace" {
   around: Points = [(200, -20), (200, 20)] + triangle_lap + finish
   points = around + around.reversed() + start + windward + [(-510, 400)] + leeward + finish
-  expect printed(triangle, points) == [
+  expect lines_with(triangle_marks, points) == [
     "Boat: wrong course: missed Wing (mark 2)",
     "  start      10:22:00",
     "  finish     10:31:20",
@@ -142,22 +133,20 @@ test "Skua: a course that's sailed without a start and then retraced leaves no t
   ]
 }
 
-fn headline(marks: Str, points: Points) -> Text { printed(marks, points)[0].trim_prefix("Boat: ") }
-
 test "her start is the last one before her mistake" {
   points = start + start + short_of_windward + leeward + sausage_lap + finish
-  expect printed(sausage.repeat(2), points)[1] == "  start      10:02:00"
+  expect lines_with(sausage_marks.repeat(2), points)[1] == "  start      10:02:00"
 }
 
 test "the rule for laps leaves alone a boat that never started" {
   // Her mistake on the second lap isn't taken for one on the first. She's only found laps short.
   laps = triangle_lap + short_of_windward + wing + leeward + triangle_lap + triangle_lap
-  expect headline(triangle.repeat(4), early_start + laps + finish)
+  expect headline_with(triangle_marks.repeat(4), early_start + laps + finish)
     == "wrong course: missed Windward (mark 7)"
 
   around_line_end: Points = [(0, -5), (200, -5)]
   points = start + around_line_end + short_of_windward + wing + leeward + outside_line
-  expect headline(triangle.repeat(2), points + triangle_lap)
+  expect headline_with(triangle_marks.repeat(2), points + triangle_lap)
     == "did not start: missed the start line"
 }
 
@@ -165,50 +154,55 @@ test "a boat that misses a mark keeps her start, though her later laps would mak
   // Her run undoes her start, so those laps look like a course that's sailed without one.
   later_laps = (outside_line + sausage_lap).repeat(2)
   points = start + short_of_windward + leeward + later_laps + finish
-  expect printed(sausage.repeat(2), points)[..2]
+  expect lines_with(sausage_marks.repeat(2), points)[..2]
     == ["Boat: wrong course: missed Windward (mark 1)", "  start      10:00:00"]
 }
 
 test "a boat that goes back for a mark hasn't sailed on, though she then leaves out the next" {
   out_of_order = short_of_windward + wing + [(-530, 300)] + windward + leeward
-  expect headline(triangle.repeat(2), start + out_of_order + triangle_lap + finish)
+  expect headline_with(triangle_marks.repeat(2), start + out_of_order + triangle_lap + finish)
     == "wrong course: missed Wing (mark 2)"
 }
 
 test "a lap that's sailed backward and then unwound leaves no trace" {
   backward: Points = windward_wrong_way + leeward.reversed() + [(0, 895)]
   points = start + backward + backward.reversed() + [(20, 880)] + sausage_lap
-  expect headline(sausage.repeat(2), points + short_of_windward + leeward + finish)
+  expect headline_with(sausage_marks.repeat(2), points + short_of_windward + leeward + finish)
     == "wrong course: missed Windward (mark 3)"
 }
 
 test "a mark that's left out altogether is blamed if the rest of the race is right" {
   above_wing: Points = [(-530, 420), (-570, 420)]
-  expect headline(triangle.repeat(2), start + above_wing + wing + leeward + triangle_lap + finish)
-    == "wrong course: missed Windward (mark 1)"
+  expect headline_with(
+    triangle_marks.repeat(2),
+    start + above_wing + wing + leeward + triangle_lap + finish,
+  ) == "wrong course: missed Windward (mark 1)"
   turning_early: Points = [(20, 300), (-20, 300)]
-  expect printed(sausage.repeat(2), start + turning_early + leeward + sausage_lap + finish)[3]
-    == "  where      10:02:20 at (0, 300)"
+  expect lines_with(
+    sausage_marks.repeat(2),
+    start + turning_early + leeward + sausage_lap + finish,
+  )[3] == "  where      10:02:20 at (0, 300)"
 }
 
 test "it still is if she unwinds a wrong rounding of the last mark after her finish" {
   raced = start + leeward + sausage_lap + finish
   way_home: Points = [(200, 20), (200, -200)] + leeward.reversed() + leeward
-  expect headline(sausage.repeat(2), raced + way_home) == "wrong course: missed Windward (mark 1)"
+  expect headline_with(sausage_marks.repeat(2), raced + way_home)
+    == "wrong course: missed Windward (mark 1)"
 }
 
 test "going back around the leeward mark to start again isn't a lap" {
   points = start + leeward + start + sausage_lap
-  expect headline(sausage.repeat(2), points + short_of_windward + leeward + finish)
+  expect headline_with(sausage_marks.repeat(2), points + short_of_windward + leeward + finish)
     == "wrong course: missed Windward (mark 3)"
-  expect headline(sausage.repeat(2), points + windward + short_of_leeward + [(20, 20)])
+  expect headline_with(sausage_marks.repeat(2), points + windward + short_of_leeward + [(20, 20)])
     == "wrong course: missed Leeward (mark 4)"
 }
 
 test "nor is an extra circle around it" {
   circle: Points = [(0, -180)] + leeward
   later_laps = sausage_lap.repeat(each(1, 2))
-  expect headline(sausage.repeat(3), start + sausage_lap + circle + later_laps + finish)
+  expect headline_with(sausage_marks.repeat(3), start + sausage_lap + circle + later_laps + finish)
     == "wrong course: an extra circle around Leeward (mark 2)"
 }
 
@@ -221,39 +215,40 @@ test "going back over a downwind finish doesn't spoil the start of a boat like S
   course = windward + [(-20, 180), (20, 180)] + windward + home
   around: Points = [(200, -20), (200, 20)] + course
   rehearsal = around + around.reversed() + start
-  expect printed(inner_laps, rehearsal + windward + home)[..2]
+  expect lines_with(inner_laps, rehearsal + windward + home)[..2]
     == ["Boat: wrong course: missed Inner (mark 2)", "  start      10:24:00"]
-  expect headline(inner_laps, rehearsal + short_of_windward + home)
+  expect headline_with(inner_laps, rehearsal + short_of_windward + home)
     == "wrong course: missed Windward (mark 1)"
 
   // The rule only decides the blame, so it doesn't clear her.
-  expect headline(inner_laps, rehearsal + course) == "did not start: missed the start line"
+  expect headline_with(inner_laps, rehearsal + course) == "did not start: missed the start line"
 }
 
 test "a boat like Skua that doesn't start afterward still hasn't started" {
   (marks, course) = each(
-    (triangle, triangle_lap + finish),
+    (triangle_marks, triangle_lap + finish),
     (inner_laps, windward + [(-20, 180), (20, 180)] + windward + home),
   )
   around: Points = [(200, -20), (200, 20)] + course
   afterward = each(Points(), short_of_windward, windward_wrong_way, windward)
-  expect headline(marks, around + around.reversed() + afterward)
+  expect headline_with(marks, around + around.reversed() + afterward)
     == "did not start: missed the start line"
 }
 
 test "a boat that starts, goes back, and then sails and retraces the course has undone mark 1" {
   around: Points = [(0, -5), (200, -5), (200, 20)] + triangle_lap + [(20, -20), (20, 0)]
-  expect headline(triangle, start + around + around.reversed())
+  expect headline_with(triangle_marks, start + around + around.reversed())
     == "wrong course: passed Windward (mark 1), but undid that by going back the same way"
 }
 
 test "tacking across a later mark's ray isn't a lap, and doesn't hide one" {
   rightward: Points = [(-40, -5), (-40, 25), (100, 150)]
-  expect headline(inner_laps, rightward + windward + home) == "wrong course: missed Inner (mark 2)"
+  expect headline_with(inner_laps, rightward + windward + home)
+    == "wrong course: missed Inner (mark 2)"
 
   leftward: Points = [(40, -5), (40, 25), (-100, 150)]
   later = short_of_windward + [(-20, 180), (20, 180)] + windward + home
-  expect headline(inner_laps, each(leftward, rightward) + later)
+  expect headline_with(inner_laps, each(leftward, rightward) + later)
     == "wrong course: missed Windward (mark 1)"
 }
 
@@ -262,22 +257,22 @@ test "unwinding a wrong rounding of the mark before doesn't begin the leg again"
   by_wing: Points = [(-570, 370), (-570, 420), (-570, 370)]
   short_of_inner = start + windward + wing + [(-540, 380), (-40, 240)]
   later = windward + [(-20, 180), (20, 180)] + windward
-  expect headline(marks, short_of_inner + by_wing + [(-540, 380), (20, 700)] + later)
+  expect headline_with(marks, short_of_inner + by_wing + [(-540, 380), (20, 700)] + later)
     == "did not finish: missed Inner (mark 3)"
 }
 
-const rock_lap = "pass Rock starboard\n" + sausage
+const rock_lap = "pass Rock starboard\n" + sausage_marks
 
 test "a mark to pass is blamed on its own lap, and isn't blamed for the mark after it" {
   marks = "buoy Rock 100 500\n" + rock_lap.repeat(2)
   beyond_rock: Points = [(150, 400), (150, 600)]
   lapped = windward + [(150, 600), (150, 400)] + leeward
-  lines = printed(marks, start + beyond_rock + lapped + sausage_lap + finish)
+  lines = lines_with(marks, start + beyond_rock + lapped + sausage_lap + finish)
   expect lines[0]
     == "Boat: wrong course: the wrong side of Rock (mark 1), which has to be left to starboard"
   expect lines[3] == "  where      10:02:20 at (150, 500)"
 
-  expect headline(marks, start + short_of_windward + leeward + sausage_lap + finish)
+  expect headline_with(marks, start + short_of_windward + leeward + sausage_lap + finish)
     == "wrong course: missed Windward (mark 2)"
 }
 
@@ -294,17 +289,17 @@ const short_leg = """
 const reach: Points = [(-250, 780), (-300, 820), (-320, 800)]
 
 test "setting out on a short leg isn't coming near its mark" {
-  expect headline(short_leg, start + windward + leeward + reach)
+  expect headline_with(short_leg, start + windward + leeward + reach)
     == "did not finish: missed Leeward (mark 3)"
 
   part_way: Points = [(-200, 650)]
   lap = reach + [(-300, -100)] + leeward
-  expect headline(short_leg, start + windward + part_way + leeward + lap)
+  expect headline_with(short_leg, start + windward + part_way + leeward + lap)
     == "did not finish: missed Reach (mark 4)"
 
   // It's different if she gets within half the leg of the mark first, or never rounds it.
   heading_for_it: Points = [(-200, 800)]
-  expect headline(
+  expect headline_with(
     short_leg,
     start + windward + each(heading_for_it + leeward + reach, leeward + windward.reversed()),
   ) == "wrong course: the wrong side of Reach (mark 2), which has to be left to port"
@@ -315,14 +310,14 @@ test "the wrong side of a mark on a short leg is blamed on its own lap, even fro
   beyond_rock: Points = [(90, 100), (90, 120)]
   points =
     start + beyond_rock + windward + [(90, 120), (90, 80)] + leeward + [(-20, 100)] + windward
-  expect headline(marks, points)
+  expect headline_with(marks, points)
     == "wrong course: the wrong side of Rock (mark 1), which has to be left to starboard"
 }
 
 test "the limit: a boat that tacks around the next mark, and is a lap short, left the mark out" {
-  expect headline(sausage.repeat(2), start + leeward + sausage_lap + finish)
+  expect headline_with(sausage_marks.repeat(2), start + leeward + sausage_lap + finish)
     == "wrong course: missed Windward (mark 1)"
-  expect headline(sausage.repeat(2), start + leeward + sausage_lap + [(200, 20)])
+  expect headline_with(sausage_marks.repeat(2), start + leeward + sausage_lap + [(200, 20)])
     == "did not finish: missed Windward (mark 3)"
 }
 
@@ -334,7 +329,7 @@ test "unwinding a wrong rounding of the next mark isn't sailing on, whatever she
   // Then she turns short of Windward, sails by Inner twice, and unwinds a wrong rounding.
   sailing_by: Points = [(20, 180), (-20, 180), (0, 220)]
   later = short_of_windward + sailing_by.repeat(2) + windward_wrong_way + windward
-  expect headline(inner_laps + inner_lap, first_lap + later + home)
+  expect headline_with(inner_laps + inner_lap, first_lap + later + home)
     == "wrong course: missed Windward (mark 3)"
 }
 
@@ -359,12 +354,12 @@ test "Gannet and Skua: sailing home past the last mark doesn't hide one that was
 
 test "a boat that goes on to round the next mark isn't sailing home" {
   tacked_around = start + leeward + sausage_lap + finish
-  expect headline(sausage.repeat(2), tacked_around + windward)
+  expect headline_with(sausage_marks.repeat(2), tacked_around + windward)
     == "did not finish: missed Leeward (mark 4)"
 
   // One that only goes by it is, and so is one that goes around the last mark first.
   way_home: Points = each([(100, 900), (-100, 1500)], [(-200, 20)] + leeward + [(300, 600)])
-  expect headline(sausage.repeat(2), tacked_around + way_home)
+  expect headline_with(sausage_marks.repeat(2), tacked_around + way_home)
     == "wrong course: missed Windward (mark 1)"
 }
 

@@ -1,29 +1,7 @@
 // Tries the time limit on the club's triangle.
-import ./course_file
-import ./report
-import ./track_file
-import ./verdict
+import ./helpers { club_course, one_club_lap, result_for, triangle_marks }
 
-// `fixes` are the rows of her track, with spaces between them.
-fn printed(instructions: Str, fixes: Str) -> Text {
-  laid = course_file.parse("""
-    buoy Pin -80 0
-    buoy Committee 80 0
-    buoy Windward 0 900
-    buoy Wing -550 400
-    buoy Leeward 0 -200
-    {instructions}
-    start Pin Committee
-    round Windward port
-    round Wing port
-    round Leeward port
-    finish Pin Committee
-    """)
-  sailed = track_file.parse("time,x,y\n" + fixes.words().list().join("\n"))
-  report.describe(laid, sailed, verdict.judge(laid, sailed)).lines("Boat", sailed).join("\n")
-}
-
-const twenty_minutes = "gun 10:00:00\nlimit 10:20:00"
+const twenty_minutes = one_club_lap + "limit 10:20:00\n"
 const started = "10:00:00,0,-20 10:00:20,0,20 "
 const waiting = "10:14:00,120,20 10:16:00,120,-60 10:50:00,120,-60 "
 
@@ -40,17 +18,17 @@ const from_wing = "10:03:00,-570,400 10:04:00,-20,-200 10:05:00,0,-220 10:06:00,
   + "10:08:00,0,-20 10:08:20,0,20 "
 
 test "Gannet and Skua: the next race neither clears a boat nor counts against her" {
-  limited = "gun 10:00:00\nlimit 10:30:00"
+  limited = one_club_lap + "limit 10:30:00"
   gannet = started + "10:02:00,0,800 " + from_wing + waiting + race_at(11)
-  expect printed("gun 10:00:00", gannet).starts_with("Boat: sailed the course")
-  expect printed(limited, gannet) == """
+  expect result_for(one_club_lap, gannet).starts_with("Boat: sailed the course")
+  expect result_for(limited, gannet) == """
     Boat: wrong course: missed Windward (mark 1)
       start      10:00:10
       finish     10:08:10
       limit      10:30:00 at (120, -60)
       where      10:02:00 at (0, 800)
     """
-  expect printed(limited, race_at(10) + waiting + race_at(11))
+  expect result_for(limited, race_at(10) + waiting + race_at(11))
     == "Boat: sailed the course\n  start      10:00:10\n  finish     10:10:10"
 }
 
@@ -64,13 +42,13 @@ test "Knot: exactly the limit is in time" {
     "10:20:00,0,0 10:21:00,0,-50",
     "10:20:00,0,-20 10:20:00,0,20 10:21:00,0,50",
   )
-  expect printed(twenty_minutes, slow_lap + ending)
+  expect result_for(twenty_minutes, slow_lap + ending)
     == "Boat: sailed the course\n  start      10:00:10\n  finish     10:20:00"
 }
 
 test "Dunlin: any fraction of a second later isn't" {
   ending = each("10:19:50,0,-21 10:20:10,0,19", "10:19:59,0,-100 10:20:01,0,99")
-  expect printed(twenty_minutes, slow_lap + ending) == """
+  expect result_for(twenty_minutes, slow_lap + ending) == """
     Boat: did not finish: missed the finish line
       start      10:00:10
       finish     none
@@ -85,14 +63,14 @@ test "Coot and Rail: a boat is blamed for the mark that she hadn't reached" {
   coot = slow_beat
     + "10:18:00,-580,400 10:22:00,-20,-200 10:23:00,0,-220 10:24:00,20,-200 "
     + "10:26:00,0,-20 10:26:20,0,20"
-  expect printed(twenty_minutes, coot) == """
+  expect result_for(twenty_minutes, coot) == """
     Boat: did not finish: missed Leeward (mark 3)
       start      10:00:10
       finish     none
       limit      10:20:00 at (-300, 100)
       where      10:20:00 at (-300, 100)
     """
-  expect printed(twenty_minutes, slow_beat + "10:15:00,-300,680") == """
+  expect result_for(twenty_minutes, slow_beat + "10:15:00,-300,680") == """
     Boat: did not finish: missed Wing (mark 2)
       start      10:00:10
       finish     none
@@ -106,7 +84,7 @@ test "Grebe: a wrong rounding isn't unwound after the limit" {
     10:24:00,-20,900 10:25:00,0,860 10:26:00,20,900 10:27:00,0,920 10:28:00,-20,900
     10:29:00,-570,400 10:30:00,-20,-200 10:31:00,0,-220 10:32:00,20,-200 10:34:00,0,-20 10:34:20,0,20
     """
-  expect printed(twenty_minutes, grebe) == """
+  expect result_for(twenty_minutes, grebe) == """
     Boat: wrong course: the wrong side of Windward (mark 1), which has to be left to port
       start      10:00:10
       finish     none
@@ -116,9 +94,11 @@ test "Grebe: a wrong rounding isn't unwound after the limit" {
 }
 
 test "Owl and Lark: a limit needs no gun, and a track that begins after it has no start" {
-  expect printed("limit 25:00:00", race_at(24))
+  without_gun = club_course(triangle_marks, gun: "") + "limit 25:00:00"
+  with_gun = club_course(triangle_marks, gun: "gun 24:00:00") + "limit 25:59:59"
+  expect result_for(without_gun, race_at(24))
     == "Boat: sailed the course\n  start      24:00:10\n  finish     24:10:10"
-  expect printed(each("limit 25:00:00", "gun 24:00:00\nlimit 25:59:59"), race_at(26)) == """
+  expect result_for(each(without_gun, with_gun), race_at(26)) == """
     Boat: did not start: missed the start line
       start      none
       finish     none
@@ -128,7 +108,7 @@ test "Owl and Lark: a limit needs no gun, and a track that begins after it has n
 
 test "a boat that's on the start line at the limit hasn't started" {
   fixes = each("10:19:50,5,-20 10:20:10,5,20", "10:19:50,5,-20 10:20:00,5,0 10:20:10,5,20")
-  expect printed(twenty_minutes, fixes) == """
+  expect result_for(twenty_minutes, fixes) == """
     Boat: did not start: missed the start line
       start      none
       finish     none
@@ -144,8 +124,8 @@ test "the limit's line has her last point at that time, even where her track beg
     "10:20:00,-100,800 10:20:00,-200,700 10:21:00,-300,600",
     "10:20:00,-200,700",
   )
-  expect printed(twenty_minutes, fixes).lines()[3] == "  limit      10:20:00 at (-200, 700)"
-  expect not printed(twenty_minutes, slow_beat + "10:19:59,-200,700").contains("limit")
+  expect result_for(twenty_minutes, fixes).lines()[3] == "  limit      10:20:00 at (-200, 700)"
+  expect not result_for(twenty_minutes, slow_beat + "10:19:59,-200,700").contains("limit")
 }
 
 test "a track through a buoy needs review even after the limit, with her times up to it" {
@@ -155,7 +135,7 @@ test "a track through a buoy needs review even after the limit, with her times u
     (slow_beat + race_at(11), "10:00:10", "none"),
     (race_at(11), "none", "none"),
   )
-  expect printed(twenty_minutes, fixes + through_pin) == """
+  expect result_for(twenty_minutes, fixes + through_pin) == """
     Boat: needs review: the track passes exactly through Pin
       start      {start}
       finish     {finish}
@@ -163,10 +143,10 @@ test "a track through a buoy needs review even after the limit, with her times u
     """
 }
 
-const with_margin = twenty_minutes + "\nmargin 10"
+const with_margin = twenty_minutes + "margin 10"
 
 test "Tern: a close call counts for a boat that finishes by the limit" {
-  expect printed(with_margin, started + "10:02:00,0,896 " + from_wing + waiting) == """
+  expect result_for(with_margin, started + "10:02:00,0,896 " + from_wing + waiting) == """
     Boat: needs review: too close to call at Windward (mark 1)
       start      10:00:10
       finish     10:08:10
@@ -180,7 +160,7 @@ test "Petrel: it doesn't send a late one for review" {
     10:08:00,0,896 10:10:00,-570,400 10:12:00,-20,-200 10:14:00,0,-220 10:16:00,20,-200
     10:20:00,0,-100 10:22:00,0,-20 10:22:20,0,20
     """
-  expect printed(with_margin, petrel) == """
+  expect result_for(with_margin, petrel) == """
     Boat: did not finish: missed the finish line
       start      10:00:10
       finish     none
@@ -195,7 +175,7 @@ test "Ruff: there's none after the limit" {
     10:20:00,0,800 10:22:00,0,896 10:23:00,-570,400 10:24:00,-20,-200 10:25:00,0,-220
     10:26:00,20,-200 10:28:00,0,-20 10:28:20,0,20
     """
-  expect printed(with_margin, ruff) == """
+  expect result_for(with_margin, ruff) == """
     Boat: did not finish: missed Windward (mark 1)
       start      10:00:10
       finish     none
@@ -206,21 +186,21 @@ test "Ruff: there's none after the limit" {
 
 test "a visit that the limit cuts short counts where it had come nearest, exactly" {
   // At the limit she's 6 m to the side of the line's end, and 8 m or a little more short of it.
-  expect printed(with_margin, slow_lap + "10:19:59,86,-12 10:20:03,86,4") == """
+  expect result_for(with_margin, slow_lap + "10:19:59,86,-12 10:20:03,86,4") == """
     Boat: needs review: too close to call at the finish line
       start      10:00:10
       finish     10:20:00
       where      10:20:00 at (86, -8)
       close      the finish line at 10:20:00, 10 m off
     """
-  expect printed(with_margin, slow_lap + "10:19:59,86,-12 10:20:03,86,3")
+  expect result_for(with_margin, slow_lap + "10:19:59,86,-12 10:20:03,86,3")
     .starts_with("Boat: did not finish: missed the finish line\n")
 }
 
 test "a track that begins beside the line is only given a start there by the limit" {
-  expect printed(with_margin, "10:20:00,-83,0 10:21:00,-83,50")
+  expect result_for(with_margin, "10:20:00,-83,0 10:21:00,-83,50")
     .starts_with("Boat: did not finish: missed Windward (mark 1)\n  start      10:20:00\n")
-  expect printed(with_margin, "10:20:01,-83,0 10:21:00,-83,50") == """
+  expect result_for(with_margin, "10:20:01,-83,0 10:21:00,-83,50") == """
     Boat: did not start: missed the start line
       start      none
       finish     none

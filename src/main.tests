@@ -1,6 +1,6 @@
 // These tests run the real main on a simulated machine.
 import server/scenarios { CommandResult, read_file, run_command, write_file }
-import ./helpers { csv_of, to_windward }
+import ./helpers { csv_of, one_club_lap, report_of, to_windward }
 
 const course_text = """
   buoy Pin -50 0
@@ -251,20 +251,6 @@ test "such a mark can be rounded, or passed on the side that the leg leaves it" 
   })
 }
 
-const triangle = """
-  buoy Pin -80 0
-  buoy Committee 80 0
-  buoy Windward 0 900
-  buoy Wing -550 400
-  buoy Leeward 0 -200
-  gun 10:00:00
-  start Pin Committee
-  round Windward port
-  round Wing port
-  round Leeward port
-  finish Pin Committee
-  """
-
 const pintail = "time,x,y\n09:59:50,0,-5\n10:00:50,0,25\n10:01:50,20,860\n"
   + "10:02:50,-20,860\n10:03:50,-570,400\n10:04:50,-20,-200\n10:05:50,0,-220\n"
   + "10:06:50,20,-200\n10:07:50,20,-20\n10:08:50,20,20\n"
@@ -277,7 +263,7 @@ const wigeon = "time,x,y\n09:59:50,0,-5\n10:00:50,0,25\n10:01:50,20,900\n"
 
 test "Pintail and Wigeon: a wrong boat gives 1, and doesn't hide a bad track" with scenarios {
   with_race(() => {
-    expect run_boat(triangle, "Wigeon", wigeon) == CommandResult {
+    expect run_boat(one_club_lap, "Wigeon", wigeon) == CommandResult {
       exit_code: 1,
       stdout: """
         Wigeon: wrong course: an extra circle around Wing (mark 2)
@@ -391,5 +377,5 @@ test "a damaged file is judged or refused" (is_course: Bool, offset: u16, new_by
     return
   }
 
-  _ = report.describe(course, sailed, verdict.judge(course, sailed))
+  _ = report_of(course, sailed)
 }

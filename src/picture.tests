@@ -5,8 +5,9 @@ import ./course_file
 import ./gate { Side }
 import ./geometry { Point }
 import ./helpers {
-  Points, at, below_top, bottom, finish, home, lap_mark, mark, plan_with, start, top_to_port,
-  top_to_starboard, track_through, triangle, two_laps, wing,
+  Points, at, below_top, bottom, club_course, finish, home, lap_mark, mark, plan_with, report_of,
+  start, svg_of, triangle_marks, top_to_port, top_to_starboard, track_through, triangle, two_laps,
+  wing,
 }
 import ./model { sweep }
 
@@ -25,9 +26,7 @@ data Picture {
 fn picture_of(plan: Plan, points: Points) -> Picture {
   laid = Course(plan)
   sailed = track_through(points)
-  judgment = verdict.judge(laid, sailed)
-  findings = report.describe(laid, sailed, judgment)
-  svg = draw("Tern", laid, sailed, judgment, findings)
+  (findings, svg) = (report_of(laid, sailed), svg_of(laid, sailed))
   panels = svg.split_text("<svg").list()[2..].map(text => Panel {
     plan,
     elements: text.cut_text("</svg>").0.split('<').map(element => "{element}"),
@@ -178,20 +177,7 @@ fn Panel.arrow(self, index: Int) -> Arrow? {
   }
 }
 
-fn club_triangle() -> Plan {
-  course_file.parse("""
-    buoy Pin -80 0
-    buoy Committee 80 0
-    buoy Windward 0 900
-    buoy Wing -550 400
-    buoy Leeward 0 -200
-    start Pin Committee
-    round Windward port
-    round Wing port
-    round Leeward port
-    finish Pin Committee
-    """).plan
-}
+fn club_triangle() -> Plan { course_file.parse(club_course(triangle_marks, gun: "")).plan }
 
 const leeward_and_home: Points = [(-20, -200), (0, -220), (20, -200), (20, -20), (20, 20)]
 
@@ -519,13 +505,8 @@ test "a wrong boat's track ends at the limit in every panel, and the rest doesn'
 test "a track that begins after the limit shows only its first point" {
   laid = Course(Plan { ..club_triangle(), limit: 59 })
   fixes = track_through(wigeon).fixes
-  [whole, first] = [fixes[1..], fixes[1..2]].map(part => {
-    sailed = Track { fixes: copy part }
-    judgment = verdict.judge(laid, sailed)
-    draw("Tern", laid, sailed, judgment, report.describe(laid, sailed, judgment))
-  }) else panic("there are two")
-
-  expect whole == first
+  expect svg_of(laid, Track { fixes: copy fixes[1..] })
+    == svg_of(laid, Track { fixes: copy fixes[1..2] })
 }
 
 test "a boat that goes through a buoy after the limit is still shown doing so" {

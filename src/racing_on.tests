@@ -1,5 +1,5 @@
 // Boats that cross the finish line on their way to a mark.
-import ./helpers { result_for, two_club_laps }
+import ./helpers { club_course, result_for, two_club_laps }
 
 const half_hour = two_club_laps + "limit 10:30:00\n"
 
@@ -99,15 +99,15 @@ test "each crossing goes by the distance that she then had to go" {
 }
 
 // The finish is halfway up the first leg, and the inner mark's ray runs down that leg.
-const upwind_finish = helpers.club + """
+const inner_marks = """
   buoy Inner 0 150
   buoy Flag -70 400
   buoy Launch 70 400
   round Windward port
   round Inner port
-  finish Flag Launch
-  margin 10
   """
+
+const upwind_finish = club_course(inner_marks, finish_line: "Flag Launch") + "margin 10"
 
 test "going by a buoy on the way isn't rounding it, even across its ray or within the margin" {
   tack = each("10:01:00,-200,100 ", "10:01:00,-5,148 ", "10:01:00,5,152 ")

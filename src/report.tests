@@ -1,22 +1,20 @@
 import ./helpers {
-  Points, below_top, bottom, club, club_finish, club_lap, finish, home, lap_mark, mark, plan_with,
-  rest_of_triangle, result_for, start, to_windward, top_to_port, top_to_starboard, track_through,
-  triangle, two_laps,
+  Points, below_top, bottom, club_course, one_club_lap, printed, sausage_marks, finish, home,
+  lap_mark, mark, plan_with, rest_of_triangle, result_for, start, to_windward, top_to_port,
+  top_to_starboard, track_through, triangle, two_laps,
 }
 
 fn lines_for(plan: Plan, points: Points) -> List<Text> {
-  laid = Course(plan)
-  sailed = track_through(points)
-  describe(laid, sailed, verdict.judge(laid, sailed)).lines("Tern", sailed)
+  printed(Course(plan), track_through(points))
 }
 
 fn headline_for(plan: Plan, points: Points) -> Text {
-  lines_for(plan, points)[0].trim_prefix("Tern: ")
+  lines_for(plan, points)[0].trim_prefix("Boat: ")
 }
 
 test "a wrong boat gets her times, and the place of her mistake" {
   expect lines_for(triangle(), start + below_top + rest_of_triangle) == [
-    "Tern: wrong course: missed 0,1000 (mark 1)",
+    "Boat: wrong course: missed 0,1000 (mark 1)",
     "  start      00:00:30",
     "  finish     00:07:30",
     "  where      00:02:00 at (0, 950)",
@@ -26,7 +24,7 @@ test "a wrong boat gets her times, and the place of her mistake" {
 test "a corrected mistake is listed below a clean verdict" {
   unwound = top_to_starboard + top_to_port
   expect lines_for(triangle(), start + unwound + below_top + top_to_port + rest_of_triangle) == [
-    "Tern: sailed the course",
+    "Boat: sailed the course",
     "  start      00:00:30",
     "  finish     00:13:30",
     "  corrected  the wrong way past 0,1000 (mark 1) at 00:02:41, unwound at 00:04:18",
@@ -49,7 +47,7 @@ test "Avocet: an extra circle that's unwound is listed as corrected" {
 test "a boat that hooks around the finish line has no finish time" {
   lapped = start + top_to_port + lap_mark + top_to_port
   expect lines_for(two_laps(), lapped + [(-200, -30)] + start + home)[..3] == [
-    "Tern: did not finish: missed the finish line",
+    "Boat: did not finish: missed the finish line",
     "  start      00:00:30",
     "  finish     none",
   ]
@@ -80,7 +78,7 @@ test "going back past the last mark and unwinding that doesn't move the place of
   // She turns far short of the top, and gybes twice below the last mark on her way home.
   lapped = start + top_to_port + lap_mark + [(0, 700), (60, 150)]
   expect lines_for(two_laps(), lapped + [(-60, 100), (40, 30), (40, -30)]) == [
-    "Tern: wrong course: missed 0,1000 (mark 3)",
+    "Boat: wrong course: missed 0,1000 (mark 3)",
     "  start      00:00:30",
     "  finish     00:09:30",
     "  where      00:06:00 at (0, 700)",
@@ -100,12 +98,11 @@ test "nor does it turn an extra circle into a missed mark" {
 }
 
 test "Coot: a retired boat's way home can undo her last mark" {
-  marks = "round Windward port\nround Leeward port\n".repeat(2)
   coot = """
     10:00:00,20,-20 10:00:20,20,20 10:06:00,30,930 10:06:30,-30,930 10:14:00,-30,-230
     10:14:30,30,-230 10:16:00,60,-100 10:18:00,60,-300 10:20:00,-60,-300
     """
-  expect result_for(club + marks + club_finish, coot) == """
+  expect result_for(club_course(sausage_marks.repeat(2)), coot) == """
     Boat: wrong course: passed Leeward (mark 2), but undid that by going back the same way
       start      10:00:10
       finish     none
@@ -119,7 +116,7 @@ test "Shag: a lap too many can read as a missed finish line" {
     10:14:00,0,-240 10:14:30,40,-200 10:16:00,120,0 10:22:00,30,930 10:22:30,-30,930
     10:26:00,-600,400 10:30:00,0,-240 10:30:30,40,-200 10:32:00,40,20
     """
-  expect result_for(club + club_lap + club_finish, shag) == """
+  expect result_for(one_club_lap, shag) == """
     Boat: wrong course: missed the finish line
       start      10:00:10
       finish     10:31:51

@@ -6,9 +6,7 @@ import ./course { Buoy, Course, Line, Manner, Margin, Mark, Plan }
 import ./fields { format_time }
 import ./gate { Gate, Side }
 import ./geometry { Point }
-import ./helpers { Points, at, mark, plan_with, track_through, visits_to }
-import ./picture
-import ./report
+import ./helpers { Points, at, mark, plan_with, printed, svg_of, track_through, visits_to }
 import ./sailing_by
 import ./taut
 import ./thresholds { Vicinity }
@@ -68,10 +66,6 @@ fn across(target: Gate) -> Points {
       .first_where(each => each.is_forward)?.spot
     else panic("the ring goes around the mark")
   copy both_ways[crossing.index..=crossing.index + 1]
-}
-
-fn printed(laid: Course, sailed: Track) -> List<Text> {
-  report.describe(laid, sailed, verdict.judge(laid, sailed)).lines("Tern", sailed)
 }
 
 // Seconds after a fix. The boat moves a whole number of meters in each.
@@ -215,7 +209,7 @@ fn Detour.may_move_lap(self, laid: Course, before: Judgment, after: Judgment) ->
 }
 
 // Going back past a mark next to the one that the rule for laps blames, and passing it again, can
-// begin the leg or the lap afresh. See the open question in NOTES.md.
+// begin the leg or the lap afresh. See the limit in README.md on crossing a ray three times.
 fn goes_back_past_neighbor(detour: Track, laid: Course, judgment: Judgment) -> Bool {
   judgment.sailed_on is not none
     and gate.crossings(laid.gates, detour)
@@ -232,7 +226,8 @@ fn Detour.may_move_on(self, laid: Course, after: Judgment) -> Bool {
     if is_unwound and comes_near_either(@away(), laid.plan, position) { return true }
 
     // It may pass the next mark after the old one. If she then sails by both, there's no telling
-    // which of her crossings retrace which. See the open question in NOTES.md.
+    // which of her crossings retrace which. See the limit in README.md on crossing a ray three
+    // times.
     if [position, position + 1].all(each => @is_crossed_on_and_after(laid.gates[each])) {
       return true
     }
@@ -378,10 +373,9 @@ fn unplaced(line: Str) -> Text { line.cut_text(" at (").0.cut_text(" left to").0
 test "every race can be drawn" (race: Race) {
   laid = Course(race.plan()) catch _ { return }
   sailed = track_through(race.points())
-  judgment = verdict.judge(laid, sailed)
-  svg = picture.draw("Tern", laid, sailed, judgment, report.describe(laid, sailed, judgment))
+  svg = svg_of(laid, sailed)
   expect not svg.contains("NaN") and not svg.contains("inf")
-  expect svg.count("<svg") == if judgment.verdict is :sailed { 2 } else { 3 }
+  expect svg.count("<svg") == if verdict.judge(laid, sailed).verdict is :sailed { 2 } else { 3 }
 }
 
 // The grid's steps pass 30 m from most buoys, and 20 m from the line's ends.
@@ -416,11 +410,6 @@ test "adding points changes nothing that is printed with a margin either" (
   expect_same_with_fixes(laid, race.cutting(skipped), added)
 }
 
-fn drawn(laid: Course, sailed: Track) -> Text {
-  judgment = verdict.judge(laid, sailed)
-  picture.draw("Tern", laid, sailed, judgment, report.describe(laid, sailed, judgment))
-}
-
 test "a margin changes nothing unless she'd be called wrong, and never clears her" (
   race: Race,
   leeway: Leeway,
@@ -432,7 +421,7 @@ test "a margin changes nothing unless she'd be called wrong, and never clears he
     expect verdict.judge(lenient, sailed).verdict is :wrong(_) | :too_close
   } else {
     expect printed(lenient, sailed) == printed(strict, sailed)
-    expect drawn(lenient, sailed) == drawn(strict, sailed)
+    expect svg_of(lenient, sailed) == svg_of(strict, sailed)
   }
 }
 
@@ -545,7 +534,7 @@ test "nothing that a wrong boat sails after the limit is in her picture" (limite
 
   // This has the same step at the limit, so that both are drawn with the same rounding.
   shorter = Track { fixes: limited.track().fixes.filter(fix => fix.time < limited.limit() + 60) }
-  expect drawn(laid, limited.track()) == drawn(laid, shorter)
+  expect svg_of(laid, limited.track()) == svg_of(laid, shorter)
 }
 
 test "a limit changes nothing for a cleared boat that finishes by it" (race: Race, spare: u8) {
@@ -557,7 +546,7 @@ test "a limit changes nothing for a cleared boat that finishes by it" (race: Rac
   finish = sailed.time_at(judgment.finish else panic("she's cleared"))
   laid = Course(Plan { ..race.plan(), limit: finish + 1 + Int(spare) })
   expect printed(laid, sailed) == printed(open, sailed)
-  expect drawn(laid, sailed) == drawn(open, sailed)
+  expect svg_of(laid, sailed) == svg_of(open, sailed)
 }
 
 test "adding points changes nothing that is printed with a limit either" (

@@ -1,5 +1,5 @@
 // Courses whose last leg goes by a buoy that's been used, which a boat may leave on either side.
-import ./helpers { Points, result_for, result_lines }
+import ./helpers { Points, headline_of, result_for, result_lines }
 
 const buoys = """
   buoy Pin -80 0
@@ -8,10 +8,11 @@ const buoys = """
   buoy Leeward 0 120
   gun 10:00:00
   start Pin Committee
+
   """
 
 // The run to the finish goes by Leeward.
-const sausage = """
+const sausage = buoys + """
   round Windward port
   round Leeward port
   round Windward port
@@ -19,7 +20,7 @@ const sausage = """
   """
 
 // The beat to the finish goes by Windward.
-const triangle = """
+const triangle = buoys + """
   buoy Wing -550 500
   buoy Flag -60 1000
   buoy Launch 60 1000
@@ -28,8 +29,6 @@ const triangle = """
   round Leeward port
   finish Flag Launch
   """
-
-fn printed(marks: Str, points: Points) -> List<Text> { result_lines("{buoys}\n{marks}", points) }
 
 const start: Points = [(10, -5), (10, 25)]
 const windward: Points = [(20, 900), (0, 920), (-20, 900)]
@@ -43,7 +42,7 @@ const first_lap: Points = start + windward + leeward
 fn turning_at(y: Int) -> Points { [(20, y), (-20, y)] }
 
 test "Auk: running by Leeward doesn't undo it" {
-  expect printed(sausage, first_lap + turning_at(860) + run_by_leeward) == [
+  expect result_lines(sausage, first_lap + turning_at(860) + run_by_leeward) == [
     "Boat: wrong course: missed Windward (mark 3)",
     "  start      10:00:00",
     "  finish     10:11:20",
@@ -52,19 +51,20 @@ test "Auk: running by Leeward doesn't undo it" {
 }
 
 test "Dunlin: nor does it for a boat that retires" {
-  expect printed(sausage, first_lap + turning_at(800) + [(100, 140), (-200, 20), (-200, -100)]) == [
-    "Boat: did not finish: missed Windward (mark 3)",
-    "  start      10:00:00",
-    "  finish     none",
-    "  where      10:08:20 at (0, 800)",
-  ]
+  expect result_lines(sausage, first_lap + turning_at(800) + [(100, 140), (-200, 20), (-200, -100)])
+    == [
+      "Boat: did not finish: missed Windward (mark 3)",
+      "  start      10:00:00",
+      "  finish     none",
+      "  where      10:08:20 at (0, 800)",
+    ]
 }
 
 test "Brant and Crake: beating by Windward neither makes up for it nor is corrected" {
   brant: Points = [(30, 900), (0, 930), (0, 980), (0, 1020)]
   crake: Points = [(-30, 900), (40, 950), (40, 980), (40, 1020)]
   points = start + turning_at(860) + wing + leeward_from_wing + each(brant, crake)
-  expect printed(triangle, points) == [
+  expect result_lines(triangle, points) == [
     "Boat: wrong course: missed Windward (mark 1)",
     "  start      10:00:00",
     "  finish     10:11:20",
@@ -73,13 +73,13 @@ test "Brant and Crake: beating by Windward neither makes up for it nor is correc
 }
 
 test "Knot and Ruff: exactly a quarter of the way is near, and a meter more isn't" {
-  expect printed(sausage, first_lap + turning_at(705) + run_by_leeward) == [
+  expect result_lines(sausage, first_lap + turning_at(705) + run_by_leeward) == [
     "Boat: wrong course: missed Windward (mark 3)",
     "  start      10:00:00",
     "  finish     10:11:20",
     "  where      10:08:20 at (0, 705)",
   ]
-  expect printed(sausage, first_lap + turning_at(704) + run_by_leeward) == [
+  expect result_lines(sausage, first_lap + turning_at(704) + run_by_leeward) == [
     "Boat: wrong course: passed Leeward (mark 2), but undid that by going back the same way",
     "  start      10:00:00",
     "  finish     10:11:20",
@@ -91,7 +91,7 @@ const back_around_leeward: Points = [(40, 120), (0, 90), (-40, 120)]
 
 test "Scaup: what she does at Leeward counts if she then passes Windward" {
   points = first_lap + turning_at(860) + back_around_leeward + windward + [(-60, 20), (-60, -20)]
-  expect printed(sausage, points) == [
+  expect result_lines(sausage, points) == [
     "Boat: wrong course: passed Leeward (mark 2), but undid that by going back the same way",
     "  start      10:00:00",
     "  finish     10:16:20",
@@ -103,9 +103,9 @@ const back_from_wing: Points = wing + [(0, 800)]
 
 test "Snipe and Stint: a boat may go back for a mark, and then pass the next" {
   points = start + turning_at(860) + back_from_wing + windward + wing + leeward_from_wing
-  expect printed(triangle, points + beat_clear_of_windward)
+  expect result_lines(triangle, points + beat_clear_of_windward)
     == ["Boat: sailed the course", "  start      10:00:00", "  finish     10:16:20"]
-  expect printed(triangle, points + [(-200, 900)]) == [
+  expect result_lines(triangle, points + [(-200, 900)]) == [
     "Boat: did not finish: missed the finish line",
     "  start      10:00:00",
     "  finish     none",
@@ -116,7 +116,7 @@ test "Snipe and Stint: a boat may go back for a mark, and then pass the next" {
 test "Wigeon: a boat that moves on from a wrong rounding can still unwind it" {
   wrong = start + windward.reversed() + [(0, 800)] + back_from_wing
   points = wrong + windward + [(0, 880)] + windward + [(-500, 500)] + leeward_from_wing
-  expect printed(triangle, points + beat_clear_of_windward) == [
+  expect result_lines(triangle, points + beat_clear_of_windward) == [
     "Boat: wrong course: missed Wing (mark 2)",
     "  start      10:00:00",
     "  finish     10:21:20",
@@ -125,39 +125,38 @@ test "Wigeon: a boat that moves on from a wrong rounding can still unwind it" {
   ]
 }
 
-fn headline(marks: Str, points: Points) -> Text { printed(marks, points)[0].trim_prefix("Boat: ") }
-
 const gone_back: Points = start + turning_at(860) + back_from_wing + windward
 
 test "the limit: a boat that goes back, and never passes the next mark, is blamed for the first" {
   points = gone_back + [(-500, 500)] + leeward_from_wing + beat_clear_of_windward
-  lines = printed(triangle, points)
+  lines = result_lines(triangle, points)
   expect lines[0] == "Boat: wrong course: missed Windward (mark 1)"
   expect lines[3..] == ["  where      10:02:20 at (0, 860)"]
 }
 
 test "a boat that goes back and gets the mark wrong is blamed for that, once she passes the next" {
   wrong_way = start + turning_at(860) + back_from_wing + windward.reversed() + [(0, 800)]
-  expect headline(triangle, wrong_way) == "did not finish: missed Windward (mark 1)"
-  expect headline(triangle, wrong_way + wing)
+  expect headline_of(triangle, wrong_way) == "did not finish: missed Windward (mark 1)"
+  expect headline_of(triangle, wrong_way + wing)
     == "wrong course: the wrong side of Windward (mark 1), which has to be left to port"
 }
 
 test "a rounding of the next mark that's unwound isn't a pass, whichever way it goes" {
   sailed_by = first_lap + turning_at(860) + back_around_leeward + [(0, 800)]
-  expect headline(sausage, sailed_by + windward.reversed() + windward)
+  expect headline_of(sausage, sailed_by + windward.reversed() + windward)
     == "did not finish: missed Windward (mark 3)"
-  expect headline(sausage, sailed_by + windward + windward.reversed())
+  expect headline_of(sausage, sailed_by + windward + windward.reversed())
     == "wrong course: passed Windward (mark 3), but undid that by going back the same way"
 }
 
 test "a pass of the next mark stands when she later sails by that buoy too" {
   by_wing: Points = [(0, 160)] + wing.reversed()
-  expect headline(triangle, gone_back + wing + by_wing) == "did not finish: missed Leeward (mark 3)"
+  expect headline_of(triangle, gone_back + wing + by_wing)
+    == "did not finish: missed Leeward (mark 3)"
 }
 
 test "it also stands when her way home crosses the rays of marks that she passed far off" {
-  channel = """
+  channel = buoys + """
     buoy Rock 300 400
     buoy Ledge 300 700
     pass Rock starboard
@@ -167,15 +166,15 @@ test "it also stands when her way home crosses the rays of marks that she passed
     """
   wrong_side: Points = [(320, 400), (320, 680), (320, 300)]
   points = start + wrong_side + [(280, 300), (280, 700)] + windward + [(-200, -20)]
-  expect headline(channel, points) == "did not finish: missed the finish line"
+  expect headline_of(channel, points) == "did not finish: missed the finish line"
 }
 
 test "a wrong rounding that's unwound after she has moved on leaves no trace" {
   out = back_around_leeward + windward + [(-20, 200)]
   rest = windward + leeward + turning_at(860)
   points = first_lap + turning_at(860) + out + out.reversed() + rest
-  expect headline("round Windward port\nround Leeward port\n{sausage}", points)
-    == "did not finish: missed Windward (mark 5)"
+  longer = sausage.replace("finish", "round Leeward port\nround Windward port\nfinish")
+  expect headline_of(longer, points) == "did not finish: missed Windward (mark 5)"
 }
 
 test "a mistake that's unwound late doesn't keep the rule from the marks after it" {
@@ -187,26 +186,26 @@ test "a mistake that's unwound late doesn't keep the rule from the marks after i
   unwound_circle = windward + circle + circle.reversed()
 
   points = start + each(unwound_first, unwound_circle) + leeward + turning_at(860)
-  expect headline(sausage, points + run_by_leeward) == "wrong course: missed Windward (mark 3)"
+  expect headline_of(sausage, points + run_by_leeward) == "wrong course: missed Windward (mark 3)"
 }
 
 test "a boat that moves on from an extra circle isn't only sailing by" {
   circled = start + windward + [(0, 880)] + windward + [(-500, 500)]
-  expect headline(triangle, circled) == "wrong course: an extra circle around Windward (mark 1)"
-  lines = printed(triangle, circled + windward.reversed())
+  expect headline_of(triangle, circled) == "wrong course: an extra circle around Windward (mark 1)"
+  lines = result_lines(triangle, circled + windward.reversed())
   expect lines[0] == "Boat: did not finish: missed Wing (mark 2)"
   expect lines[4].starts_with("  corrected  an extra circle around Windward (mark 1)")
 }
 
 test "coming near a mark before it's due isn't moving on from it" {
   // She beats by Leeward to Windward, rounds both, and retires.
-  expect headline(sausage, first_lap) == "did not finish: missed Windward (mark 3)"
+  expect headline_of(sausage, first_lap) == "did not finish: missed Windward (mark 3)"
 }
 
 test "crossing the start line after she has moved on neither undoes nor renews her start" {
   below_line: Points = each([(0, -20), (200, -20)], [(-200, -20), (0, -20)])
   by_windward: Points = [(30, 900), (0, 930), (0, 1020)]
-  lines = printed(triangle, start + turning_at(860) + wing + below_line + by_windward)
+  lines = result_lines(triangle, start + turning_at(860) + wing + below_line + by_windward)
   expect lines[..2] == ["Boat: wrong course: missed Windward (mark 1)", "  start      10:00:00"]
   expect lines[3] == "  where      10:02:20 at (0, 860)"
 }
@@ -215,7 +214,7 @@ test "once a boat has unwound what she moved on with, she can move on again" {
   wrong = start + windward.reversed() + [(0, 800)] + back_from_wing
   rounded = wrong + windward + [(0, 880)] + windward
   by_windward: Points = [(-30, 900), (55, 950), (55, 1010)]
-  lines = printed(triangle, rounded + [(-500, 500)] + leeward_from_wing + by_windward)
+  lines = result_lines(triangle, rounded + [(-500, 500)] + leeward_from_wing + by_windward)
   expect lines[0] == "Boat: wrong course: missed Wing (mark 2)"
   expect lines[3] == "  where      10:15:50 at (-500, 500)"
 }
@@ -305,7 +304,7 @@ test "exactly level with the next mark to pass is near it, and a meter short isn
 test "drawing level with a mark to pass isn't moving on from one that's rounded" {
   marks = "buoy Rock 0 400\nround Windward port\npass Rock port\nfinish Pin Committee\n"
   returned = start + turning_at(860) + [(400, 300)] + windward
-  expect headline(marks, returned) == "did not finish: missed Rock (mark 2)"
+  expect headline_of(buoys + marks, returned) == "did not finish: missed Rock (mark 2)"
 }
 
 test "a boat may be nearest just as she moves on, wherever her track has points" {
