@@ -9,7 +9,7 @@ import ./helpers {
   start, svg_of, triangle_marks, top_to_port, top_to_starboard, track_through, triangle, two_laps,
   wing,
 }
-import ./model { sweep }
+import ./models/steering { sweep }
 
 // The overview or the close-up. Places in it are in pixels, with y going up the page.
 data Panel { plan: Plan, elements: List<Text> }

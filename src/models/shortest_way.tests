@@ -1,12 +1,12 @@
 // Sails the shortest way past marks to pass, on courses whose lines lie at any angle. The model
 // knows nothing about rays. It pulls a string tight from the middle of each line.
 import random { Rng }
-import ./course { BadCourse, Buoy, Course, Line, Mark, Plan }
-import ./gate { Side }
-import ./geometry { Point }
-import ./helpers { Points, at, mark, track_through }
-import ./model { arc, sweep }
-import ./verdict { Verdict }
+import ../course { BadCourse, Buoy, Course, Line, Mark, Plan }
+import ../gate { Side }
+import ../geometry { Point }
+import ../helpers { Points, at, mark, track_through }
+import ../verdict { Verdict }
+import ./steering { arc, sweep }
 
 // The grid is coarse, so that marks are often exactly in line with a line or a leg. Its cells are
 // large, so that there's room to steer between a mark and any line that it isn't on.
@@ -77,31 +77,31 @@ fn touched(from: Point, marks: [Mark], to: Point) -> List<Mark> {
   touched(from, marks[..worst], bend) + [marks[worst]] + touched(bend, marks[worst + 1..], to)
 }
 
-data Leg { from: Point, bends: List<Mark>, to: Point }
+data TautLeg { from: Point, bends: List<Mark>, to: Point }
 
 // Returns the shortest way along the first leg and the last, which may be the same.
-fn legs_of(plan: Plan) -> (Leg, Leg) {
+fn legs_of(plan: Plan) -> (TautLeg, TautLeg) {
   (from, to) = (middle(plan.start), middle(plan.finish))
   turn = plan.marks.find_where(each => each.manner == :round) else {
-    only = Leg { from, bends: touched(from, plan.marks, to), to }
+    only = TautLeg { from, bends: touched(from, plan.marks, to), to }
     return (only, only)
   }
 
   head = plan.marks[turn].buoy.point
   (
-    Leg { from, bends: touched(from, plan.marks[..turn], head), to: head },
-    Leg { from: head, bends: touched(head, plan.marks[turn + 1..], to), to },
+    TautLeg { from, bends: touched(from, plan.marks[..turn], head), to: head },
+    TautLeg { from: head, bends: touched(head, plan.marks[turn + 1..], to), to },
   )
 }
 
 // Whether the way never gets back to the line or its extension, from the side that `corner` is on.
-fn Leg.keeps_off(self, line: Line, corner: Point) -> Bool {
+fn TautLeg.keeps_off(self, line: Line, corner: Point) -> Bool {
   (a, b) = (line.ends.0.point, line.ends.1.point)
   @bends.all(each => to_port(a, b, each.buoy.point).sign() == to_port(a, b, corner).sign())
 }
 
 // Returns a step past each mark that the string touches, a few meters clear of it.
-fn Leg.points(self) -> Points {
+fn TautLeg.points(self) -> Points {
   size = max((@to.x - @from.x).abs(), (@to.y - @from.y).abs())
   (east, north) = (9 * (@to.x - @from.x) / size, 9 * (@to.y - @from.y) / size)
   @bends.flat_map(each => {
