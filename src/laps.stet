@@ -156,7 +156,7 @@ fn LegWatch.cross_next_ray(
 
 // `onward` is her string with the mark excused. Unless the lap `is_certain`, the rest of her race
 // has to bear it out.
-data Lap { onward: TautString, is_certain: Bool }
+data LikelyLap { onward: TautString, is_certain: Bool }
 
 // Returns the lap that she seems to sail from the crossing at `index`, which passes the next mark.
 fn LegWatch.lap_from(
@@ -166,7 +166,7 @@ fn LegWatch.lap_from(
   approach: Spot,
   crossings: [Crossing],
   index: Size,
-) -> Lap? {
+) -> LikelyLap? {
   proved require @position < course.gates.size, index <= crossings.size
   claim @position == old @position and @comeback == old @comeback
   claim result is none or taut.crossed_in_order(@position + 1, crossings[index..]) >= @comeback
@@ -184,7 +184,10 @@ fn LegWatch.lap_from(
   was_near = not goes_halfway(sailed, buoy, far_end, approach, approach)
   if not was_near and plan.point(@position + 1) == plan.point(@position - 1) { return none }
   onward = try @string_around_lap(course, crossings, index)
-  Lap { onward, is_certain: was_near and not @was_on_her_way(course, sailed, approach, crossings) }
+  LikelyLap {
+    onward,
+    is_certain: was_near and not @was_on_her_way(course, sailed, approach, crossings),
+  }
 }
 
 // All of a short leg may be within half the lap's reach, so that's no sign that a boat has missed

@@ -9,7 +9,7 @@ import ./helpers {
   start, svg_of, triangle_marks, top_to_port, top_to_starboard, track_through, triangle, two_laps,
   wing,
 }
-import ./models/steering { sweep }
+import ./models/steering { corners_of, sweep }
 
 // The overview or the close-up. Places in it are in pixels, with y going up the page.
 data Panel { plan: Plan, elements: List<Text> }
@@ -210,18 +210,12 @@ fn plan_on_grid(drawn: Marks) -> Plan {
   plan_with(drawn.map(((manner, x, y, side)) => mark(manner, 200 * x + 7, 200 * y + 90, side)))
 }
 
-// Returns where the legs begin and end, if the course has only these of its marks.
-fn turning_points(marks: [Mark]) -> List<Point> {
-  line = Point { x: 0, y: 0 }
-  [line] + marks.filter(each => each.manner == :round).map(each => each.buoy.point) + [line]
-}
-
 test "each arrow shows the way that a boat has to steer around its mark" (drawn: Marks) {
   plan = plan_on_grid(drawn)
   picture = picture_of(plan, start) catch _ { return }
   for index, each in plan.marks {
-    from = turning_points(plan.marks[..index]).reversed()[1]
-    to = turning_points(plan.marks[index + 1..])[1]
+    from = corners_of(plan.marks[..index]).reversed()[1]
+    to = corners_of(plan.marks[index + 1..])[1]
     (astern, angle) = match each.manner {
       :round => (place_of(each.buoy.point).bearing(place_of(from)), sweep(from, each, to))
       :pass => (place_of(to).bearing(place_of(from)), pi)
@@ -362,7 +356,7 @@ test "the overview has the buoys, the lines and the legs where the course puts t
   expect overview.buoys().all(((buoy, dot)) => overview.is_at(dot, place_of(buoy.point)))
 
   legs = overview.all("polyline", course_color)[0]
-  expect overview.joins(legs, turning_points(plan.marks))
+  expect overview.joins(legs, corners_of(plan.marks))
   expect overview
     .all("polyline", ink)[..2]
     .all(line => overview.joins(line, [at(-100, 0), at(100, 0)]))

@@ -1,6 +1,6 @@
 // Sails generated courses by a model that knows nothing about rays or canceling. The model boat
 // heads straight for each mark, and steers around it by an angle that the course's turn gives.
-import math { pi, tau }
+import math { pi }
 import ../course { Course, Mark, Plan }
 import ../gate { Side }
 import ../geometry { Point }
@@ -8,7 +8,7 @@ import ../helpers { Points, at, mark, plan_with, track_through }
 import ../mistake
 import ../track { Track }
 import ../verdict { Verdict }
-import ./steering { Cell, arc, passes_within, radius, sweep }
+import ./steering { Cell, Slip, corners_of, passes_within, radius, sweep, way_around }
 
 type Turns = List<Turn> where 1 <= it.size <= 8
 
@@ -35,7 +35,7 @@ data Pass { leg: u8, is_further: Bool, offset: Cell, side: Side, berth: Cell }
 data Stop { mark: Mark, tack: Points, from: Point, angle: F64, abeam: Points = [] }
 
 fn stops_of(rounded: [Mark], turns: [Turn], passes: [Pass]) -> List<Stop> {
-  corners = [at(0, 0)] + rounded.map(mark => mark.buoy.point) + [at(0, 0)]
+  corners = corners_of(rounded)
   angles = List.filled_by(rounded.size, i => sweep(corners[i], rounded[i], corners[i + 2]))
   var stops = List<Stop>()
   for leg in 0..=rounded.size {
@@ -102,25 +102,34 @@ fn Pass.stop(self, from: Point, to: Point, has_room: Bool) -> Stop? {
   }
 }
 
-// What the boat does at one of the marks.
-type Slip = flawless | wrong_side | extra_circle | unwound
+// These can be made at any mark, whether it's to round or to pass.
+type SteeringSlip = Slip where it is :cuts_inside | :extra_circle | :unwinds
+
+fn is_lasting(slip: SteeringSlip?) -> Bool { slip is not none and slip != :unwinds }
+
+// Returns her proper way by the mark, unless she makes this slip.
+fn Stop.way(self, slip: Slip? = none) -> Points {
+  if slip is none and not @abeam.is_empty() {
+    @abeam
+  } else {
+    way_around(@from, @mark, @angle, slip)
+  }
+}
 
 // Returns the track, and for each mark, how many of its points lead up to where she leaves it.
-fn sail(stops: [Stop], slip: Slip, slip_at: Int) -> (Points, List<Int>) {
+fn sail(stops: [Stop], slip: SteeringSlip?, slip_at: Int) -> (Points, List<Int>) {
   first_side = stops[0].mark.buoy.point.y.sign()
   var points: Points = [(0, -first_side), (0, first_side)], ends = List<Int>()
   for i, stop in stops {
-    proper = if stop.abeam.is_empty() { arc(stop.from, stop.mark, stop.angle) } else { stop.abeam }
-    wrong = arc(stop.from, stop.mark, stop.angle - tau)
-    points += stop.tack + match if i == slip_at { slip } else { Slip.flawless } {
-      :flawless => proper
-      :wrong_side => wrong
-      :extra_circle => arc(stop.from, stop.mark, stop.angle + tau)
-      :unwound => {
-        next = stops[i + 1].mark.buoy.point
-        wrong + [(next.x + 5, next.y + 9)] + wrong.reversed() + proper
+    points += stop.tack
+      + if i != slip_at {
+        stop.way()
+      } else if slip == :unwinds {
+        (wrong, next) = (stop.way(:cuts_inside), stops[i + 1].mark.buoy.point)
+        wrong + [(next.x + 5, next.y + 9)] + wrong.reversed() + stop.way()
+      } else {
+        stop.way(slip)
       }
-    }
 
     ends.push(points.size)
   }
@@ -132,7 +141,7 @@ fn sail(stops: [Stop], slip: Slip, slip_at: Int) -> (Points, List<Int>) {
 test "a boat is cleared just when the model sailed the course" (
   cells: [(Cell, Cell); 4],
   drawn: Turns,
-  slip: Slip,
+  slip: SteeringSlip?,
   slip_number: u8,
 ) {
   check_race(cells, drawn, slip, slip_number)
@@ -141,7 +150,7 @@ test "a boat is cleared just when the model sailed the course" (
 test "so she is on a course with marks to pass" (
   cells: [(Cell, Cell); 4],
   drawn: Turns,
-  slip: Slip,
+  slip: SteeringSlip?,
   slip_number: u8,
   passes: [Pass; 3],
 ) {
@@ -155,16 +164,16 @@ fn turns_of(turns: [(Int, Side, Int)]) -> List<Turn> {
 test "a boat that tacks around the next mark is only blamed for that within the limit" {
   // She sets out within half of the lap's reach, and stops after the next mark.
   short_leg = turns_of([(0, :port, 0), (3, :starboard, -6), (1, :starboard, 0), (3, :starboard, 0)])
-  check_race([(1, 0), (-1, 3), (0, 0), (2, 1)], short_leg, :flawless, 2)
+  check_race([(1, 0), (-1, 3), (0, 0), (2, 1)], short_leg, none, 2)
 
   lap_short = turns_of([(0, :port, 0), (3, :port, 3), (2, :port, 4), (1, :port, 0), (3, :port, 0)])
-  check_race([(1, 0), (1, 4), (6, 3), (1, 6)], lap_short, :unwound, 1)
+  check_race([(1, 0), (1, 4), (6, 3), (1, 6)], lap_short, :unwinds, 1)
 }
 
 fn check_race(
   cells: [(Cell, Cell); 4],
   drawn: [Turn],
-  slip: Slip,
+  slip: SteeringSlip?,
   slip_number: u8,
   passes: [Pass] = [],
 ) {
@@ -176,22 +185,22 @@ fn check_race(
 
   // Unwinding takes the boat up to the next mark, so she can't do it on her way over the finish.
   slip_at = Int(slip_number) % marks.size
-  if slip == :unwound and slip_at == marks.size - 1 { return }
+  if slip == :unwinds and slip_at == marks.size - 1 { return }
 
   (points, ends) = sail(stops, slip, slip_at)
   found = verdict.judge(laid, track_through(points)).verdict
   if found is :review(_) { return }
-  expect (found == Verdict.sailed) == (slip is :flawless | :unwound)
+  expect (found == Verdict.sailed) == (not is_lasting(slip))
 
   // Steering around a mark that's right beside its neighbor's ray is also a slip at the neighbor.
   if is_crowded(laid) { return }
 
   // A later leg can happen to unwind the slip, and so move the blame. Just after it, none has.
-  due = if slip is :wrong_side | :unwound { slip_at + 1 } else { slip_at + 2 }
+  due = if slip == :cuts_inside or slip == :unwinds { slip_at + 1 } else { slip_at + 2 }
   expect is_blamed(laid, ends, points[..ends[slip_at]], due)
 
   // She had cut inside the mark and moved on, so going back counts once she passes the next.
-  if slip == :unwound {
+  if slip == :unwinds {
     expect is_blamed(laid, ends, points[..ends[slip_at + 1]], slip_at + 3)
   }
 }
@@ -249,7 +258,7 @@ pub fn went_back_for(laid: Course, ends: [Int], points: [(Int, Int)], position: 
   false
 }
 
-// The limit under Laps in NOTES.md. On her way to the mark that's blamed, she tacks around the
+// The limit in README.md on a wide tack. On her way to the mark that's blamed, she tacks around the
 // next. From there she crosses every later gate in order, so she finishes, but the model has her a
 // lap short. That can't be told from leaving the mark out.
 fn is_lap_short_after_wide_tack(
@@ -275,34 +284,43 @@ fn is_lap_short_after_wide_tack(
 // What the boat does before the gun, and how she then gets to the line.
 type Prelude =
   | waits
-  | dips_back        // She's over the line at the gun, and goes back across it.
-  | goes_round_end   // She's over, and goes back around its end.
-  | rehearses(Slip)  // She sails the whole course.
-  | jumps            // She's over, and sails on.
+  | dips_back                 // She's over the line at the gun, and goes back across it.
+  | goes_round_end            // She's over, and goes back around its end.
+  | rehearses(SteeringSlip?)  // She sails the whole course.
+  | jumps                     // She's over, and sails on.
 
-// How long before a boat that waits crosses the line the gun goes.
+// A boat that waits crosses the line this long after the gun. One that's over at the gun crosses it
+// a second more than this before.
 type Seconds = Int where 0 <= it <= 29
 
 test "only what the model's boat does from the gun on counts" (
   cells: [(Cell, Cell); 4],
   drawn: Turns,
-  slip: Slip,
+  slip: SteeringSlip?,
   slip_number: u8,
   passes: [Pass?; 2],
   prelude: Prelude,
-  margin: Seconds,
+  spare_seconds: Seconds,
 ) {
-  check_gun(cells, drawn, slip, slip_number, passes.filter_map(pass => pass), prelude, margin)
+  check_gun(
+    cells,
+    drawn,
+    slip,
+    slip_number,
+    passes.filter_map(pass => pass),
+    prelude,
+    spare_seconds,
+  )
 }
 
 fn check_gun(
   cells: [(Cell, Cell); 4],
   drawn: [Turn],
-  slip: Slip,
+  slip: SteeringSlip?,
   slip_number: u8,
   passes: [Pass],
   prelude: Prelude,
-  margin: Seconds,
+  spare_seconds: Seconds,
 ) {
   var turns = copy drawn
   turns.dedup_by(turn => turn.buoy)
@@ -311,7 +329,7 @@ fn check_gun(
   without_gun = Course(plan) catch _ { return }
   slip_at = Int(slip_number) % stops.size
   is_last = slip_at == stops.size - 1
-  if is_last and (slip == :unwound or prelude is :rehearses(:unwound)) { return }
+  if is_last and (slip == :unwinds or prelude is :rehearses(some(:unwinds))) { return }
 
   (race, ends) = sail(stops, slip, slip_at)
   before: Points = match prelude {
@@ -323,7 +341,7 @@ fn check_gun(
 
   // A step takes a minute, and she's on the line halfway through the first of her race.
   on_line = 60 * before.size + 30
-  gun = if prelude is :waits | :rehearses(_) { on_line - margin } else { 31 + margin }
+  gun = if prelude is :waits | :rehearses(_) { on_line - spare_seconds } else { 31 + spare_seconds }
   laid = Course(Plan { ..plan, gun })
   sailed = track_through(before + race)
   judgment = verdict.judge(laid, sailed)
@@ -339,7 +357,7 @@ fn check_gun(
     // Crossing the line on a later leg could be a start.
     if not crosses_line_again(race[..race.size - 1]) {
       expect judgment.verdict != Verdict.sailed
-      if slip == :flawless {
+      if slip is none {
         expect judgment.verdict == :wrong(0) and judgment.start is none
       }
     }
@@ -347,8 +365,8 @@ fn check_gun(
     return
   }
 
-  expect (judgment.verdict == Verdict.sailed) == (slip is :flawless | :unwound)
-  if slip == :flawless {
+  expect (judgment.verdict == Verdict.sailed) == (not is_lasting(slip))
+  if slip is none {
     expect judgment.start.map(spot => Int(sailed.fix_at(spot).time)) == on_line
     expect judgment.finish.map(spot => Int(sailed.fix_at(spot).time))
       == on_line + 60 * (race.size - 2)

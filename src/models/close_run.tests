@@ -1,13 +1,12 @@
 // Sails laps of any shape with close calls at any marks. The boat's only fault is to stop short, or
 // to set off without a start.
-import math { tau }
 import ../course { Course, Mark, Plan }
 import ../gate { Side }
 import ../helpers { Points, at, mark, plan_with, track_through }
 import ../mistake
 import ../track { Track }
 import ../verdict
-import ./steering { Cell, Tenths, arc, part_way, sweep }
+import ./steering { Cell, Slip, Tenths, corners_of, part_way, sweep, way_around }
 
 // A lap goes to windward, by any of the wing marks, and down to the leeward mark or the pin.
 data Circuit { west: Side?, east: Side?, bottom: Side, is_pin: Bool }
@@ -45,7 +44,7 @@ fn CloseRun.count(self) -> Int {
 // Returns her track after the start. If `is_proper`, this is her twin, who cuts no mark.
 fn CloseRun.points(self, is_proper: Bool = false) -> Points {
   marks = @plan().marks
-  corners = [at(0, 0)] + marks.map(mark => mark.buoy.point) + [at(0, 0)]
+  corners = corners_of(marks)
   var points = Points()
   for index, each in marks {
     (from, here) = (corners[index], corners[index + 1])
@@ -54,9 +53,8 @@ fn CloseRun.points(self, is_proper: Bool = false) -> Points {
       return points + [part_way((from.x, from.y), tack, tenths)]
     }
 
-    angle = sweep(from, each, corners[index + 2])
-    points += [tack]
-      + arc(from, each, if @cuts[index] and not is_proper { angle - tau } else { angle })
+    slip: Slip? = if @cuts[index] and not is_proper { :cuts_inside } else { none }
+    points += [tack] + way_around(from, each, sweep(from, each, corners[index + 2]), slip)
   }
 
   points + [(40, 5), (40, -5)]

@@ -3,12 +3,13 @@
 import math { tau }
 import ../course { Buoy, Course, Line, Mark, Plan }
 import ../gate { Side }
-import ../helpers { Points, at, mark, plan_with, track_through, visits_to }
+import ../helpers { Points, at, mark, plan_with, printed, report_of, track_through, visits_to }
 import ../mistake
-import ../report
 import ../track { Track }
 import ../verdict
-import ./steering { Cell, Tenths, arc, part_way, passes_within, sweep }
+import ./steering {
+  Cell, Slip, Tenths, arc, corners_of, part_way, passes_within, sweep, way_around,
+}
 
 pub data ClubRace {
   laps: Laps,
@@ -38,21 +39,28 @@ pub fn ClubRace.marks(self) -> List<Mark> {
   marks
 }
 
-pub type Lapse = turned_short | wrong_way
+// After either of these, the mark is still to be rounded.
+pub type RoundingSlip = Slip where it is :turns_short | :wrong_way
+
+fn ClubRace.over_start(self) -> Points { [(10 * @start, -5), (10 * @start, 5)] }
 
 // Returns the boat's way to the mark with this index, and around it.
-pub fn ClubRace.leg(self, index: Int, lapse: Lapse? = none) -> Points {
+pub fn ClubRace.leg(self, index: Int, slip: Slip? = none) -> Points {
   marks = @marks()
-  corners = [at(0, 0)] + marks.map(mark => mark.buoy.point) + [at(0, 0)]
+  corners = corners_of(marks)
   (from, here) = (corners[index], corners[index + 1])
-  angle = sweep(from, marks[index], corners[index + 2])
   tack: Points = [((from.x + here.x) / 2 + 30 * @tack, (from.y + here.y) / 2)]
-  tack + match lapse {
-    none => arc(from, marks[index], angle)
-    // One circle less would only cut inside the mark, and a second goes around it backward.
-    some(:wrong_way) => arc(from, marks[index], angle - 2.0 * tau)
-    some(:turned_short) => [(here.x + (from.x - here.x) / 9, here.y + (from.y - here.y) / 9)]
+  tack + way_around(from, marks[index], sweep(from, marks[index], corners[index + 2]), slip)
+}
+
+// Returns her start and her way around this many marks, with any slip at the one with that index.
+fn ClubRace.through(self, count: Int, slip: Slip? = none, slip_at: Int = 0) -> Points {
+  var points = @over_start()
+  for index in 0..count {
+    points += @leg(index, if index == slip_at { slip } else { none })
   }
+
+  points
 }
 
 // She keeps to the wing's side, as going past the leeward mark backward would be another mistake.
@@ -81,58 +89,53 @@ pub type Reach = Int where 0 <= it <= 4
 
 test "the first lasting mistake is blamed where it was made, on any lap" (
   race: ClubRace,
-  lapse: Lapse,
-  lapse_number: u8,
+  slip: RoundingSlip,
+  slip_number: u8,
   // She may make it again after she's next been to that buoy, and may unwind another anywhere.
   again: u8?,
   unwound: (u8, Reach)?,
 ) {
   marks = race.marks()
-  lapse_at = Int(lapse_number) % marks.size
+  slip_at = Int(slip_number) % marks.size
   unwound_at = unwound.map(((number, _)) => Int(number) % marks.size)
-  var points: Points = [(10 * race.start, -5), (10 * race.start, 5)], lapse_points = (0, 0)
+  var points = race.over_start(), slip_points = (0, 0)
   for index in 0..marks.size {
     if unwound is some((_, reach)) and unwound_at == index { points += race.unwound(index, reach) }
 
-    is_later_lap = marks[..index].find_last_where(each => each == marks[lapse_at]) is some(last)
-      and last > lapse_at
+    is_later_lap = marks[..index].find_last_where(each => each == marks[slip_at]) is some(last)
+      and last > slip_at
     is_again = is_later_lap and again is some(number) and Int(number) % marks.size == index
     earlier = points.size
-    points += race.leg(index, if index == lapse_at or is_again { lapse } else { none })
-    if index == lapse_at { lapse_points = (earlier, points.size) }
+    points += race.leg(index, if index == slip_at or is_again { slip } else { none })
+    if index == slip_at { slip_points = (earlier, points.size) }
   }
 
   sailed = track_through(points + race.finish())
   laid = Course(plan_with(marks))
   judgment = verdict.judge(laid, sailed)
   if judgment.verdict is :review(_) { return }
-  expect judgment.verdict == :wrong(lapse_at + 1)
+  expect judgment.verdict == :wrong(slip_at + 1)
 
-  // Unwinding may take her back over the start line, or nearer to the mark than her lapse did.
+  // Unwinding may take her back over the start line, or nearer to the mark than her slip did.
   if unwound is not none { return }
   found = mistake.first_mistake(laid, sailed, judgment) else panic("she went wrong")
-  expect found.fault == if lapse == :wrong_way { :wrong_way } else { :missed }
+  expect found.fault == if slip == :wrong_way { :wrong_way } else { :missed }
   expect judgment.start?.index == 0
   expect judgment.string.corrections.is_empty()
 
-  expect lapse_points.0 <= found.spot.index < lapse_points.1
+  expect slip_points.0 <= found.spot.index < slip_points.1
 }
 
 test "a wrong rounding that's unwound anywhere doesn't move the blame for one lasting mistake" (
   race: ClubRace,
-  lapse: Lapse,
-  lapse_number: u8,
+  slip: RoundingSlip,
+  slip_number: u8,
   mark_number: u8,
   fork_number: u8,
 ) {
   marks = race.marks()
-  lapse_at = Int(lapse_number) % marks.size
-  var points: Points = [(10 * race.start, -5), (10 * race.start, 5)]
-  for index in 0..marks.size {
-    points += race.leg(index, if index == lapse_at { lapse } else { none })
-  }
-
-  points += race.finish()
+  slip_at = Int(slip_number) % marks.size
+  points = race.through(marks.size, slip, slip_at) + race.finish()
 
   // She goes straight to any buoy from anywhere in her race, and comes back.
   laid = Course(plan_with(marks))
@@ -144,25 +147,24 @@ test "a wrong rounding that's unwound anywhere doesn't move the blame for one la
   expect after.string.due() == before.string.due()
 }
 
-// A mistake that she may make without ever coming near a mark.
-type Blunder = turns_back_early | lap_short | circles
+// She makes these in leaving a mark, without ever coming near the next.
+type LeavingSlip = Slip where it is :turns_back_early | :lap_short | :extra_circle
 
 test "nor does one at her last mark change the words, the times or the place" (
   race: ClubRace,
-  blunder: Blunder,
+  slip: LeavingSlip,
   mark_number: u8,
   fork_number: u8,
 ) {
   marks = race.marks()
   last = Int(mark_number) % (marks.size - 1)
-  var points: Points = [(10 * race.start, -5), (10 * race.start, 5)]
-  for index in 0..=last { points += race.leg(index) }
+  var points = race.through(last + 1)
 
   (here, next) = (marks[last].buoy.point, marks[last + 1].buoy.point)
   halfway: Points = [((2 * here.x + 3 * next.x) / 5, (2 * here.y + 3 * next.y) / 5)]
-  if blunder == :circles { points += arc(next, marks[last], 2.0 * tau) }
+  if slip == :extra_circle { points += arc(next, marks[last], 2.0 * tau) }
   rounded = points.size - 1
-  if blunder != :lap_short { points += halfway }
+  if slip != :lap_short { points += halfway }
   points += race.finish()
 
   // From anywhere after that she goes to the buoy, and takes as long there whatever she does.
@@ -171,8 +173,7 @@ test "nor does one at her last mark change the words, the times or the place" (
   waited = visit + List.filled(unwound.size - visit.size, visit[0])
   laid = Course(plan_with(marks))
   [before, after] = [waited, unwound].map(stay => {
-    sailed = track_through(points[..=fork] + stay + points[fork..])
-    report.describe(laid, sailed, verdict.judge(laid, sailed))
+    report_of(laid, track_through(points[..=fork] + stay + points[fork..]))
   }) else panic("there are two")
 
   expect (after.headline, after.start, after.finish)
@@ -188,19 +189,17 @@ type Ending = short_of_line | on_line | over_line
 test "sailing the course without a start and retracing it changes neither blame nor times" (
   race: ClubRace,
   ending: Ending,
-  lapse: Lapse,
-  lapse_number: u8,
+  slip: RoundingSlip,
+  slip_number: u8,
 ) {
   marks = race.marks()
-  lapse_at = Int(lapse_number) % marks.size
+  slip_at = Int(slip_number) % marks.size
   var around: Points = [(300, -5), (300, 5)]
-  var raced: Points = [(10 * race.start, -5), (10 * race.start, 5)]
   for index in 0..marks.size {
     // She keeps outside the line on every lap.
     leg = race.leg(index)[1..]
     if around[around.size - 1].1.sign() != leg[0].1.sign() { around.push((300, 0)) }
     around += leg
-    raced += race.leg(index, if index == lapse_at { lapse } else { none })
   }
 
   finish = race.finish()
@@ -211,39 +210,40 @@ test "sailing the course without a start and retracing it changes neither blame 
   }
 
   laid = Course(plan_with(marks))
-  detour = around + around.reversed()
+  (detour, raced) = (around + around.reversed(), race.through(marks.size, slip, slip_at))
   direct = track_through(raced + finish)
   retraced = track_through(detour + raced + finish)
   (before, after) = (verdict.judge(laid, direct), verdict.judge(laid, retraced))
   if after.verdict is :review(_) { return }
-  expect after.verdict == :wrong(lapse_at + 1)
+  expect after.verdict == :wrong(slip_at + 1)
   expect after.start?.index == detour.size
   expect after.finish?.index == before.finish.map(spot => spot.index + detour.size)
   expect mistake.first_mistake(laid, retraced, after)?.fault
     == mistake.first_mistake(laid, direct, before)?.fault
 }
 
-type Passings = List<Lapse?> where it.size <= 3
+// How she goes by a buoy each time.
+type WaysBy = List<RoundingSlip?> where it.size <= 3
 
 test "what a boat does at an old buoy on her way home doesn't move the blame" (
   race: ClubRace,
-  lapse_number: u8,
+  slip_number: u8,
   // She may unwind a wrong rounding or an extra circle at an earlier mark, from this many beyond.
   earlier: (u8, Bool, Reach)?,
   // She turns short of a mark, and sails this many more.
   onward: Reach,
   // Then she goes by that buoy or the one before it, any number of times and on either side.
   is_by_missed_mark: Bool,
-  passings: Passings,
+  ways_by: WaysBy,
   // Last, she may go around any mark either way, and unwind that.
-  unwound: (u8, Lapse?)?,
+  unwound: (u8, RoundingSlip?)?,
 ) {
   marks = race.marks()
-  lapse_at = Int(lapse_number) % marks.size
-  last = min(lapse_at + onward, marks.size - 1)
-  var points: Points = [(10 * race.start, -5), (10 * race.start, 5)]
-  for index in 0..lapse_at {
-    if earlier is some((number, is_circle, reach)) and Int(number) % lapse_at == index {
+  slip_at = Int(slip_number) % marks.size
+  last = min(slip_at + onward, marks.size - 1)
+  var points = race.over_start()
+  for index in 0..slip_at {
+    if earlier is some((number, is_circle, reach)) and Int(number) % slip_at == index {
       points += if is_circle {
         race.circled(index, reach)
       } else {
@@ -254,18 +254,18 @@ test "what a boat does at an old buoy on her way home doesn't move the blame" (
     }
   }
 
-  points += race.leg(lapse_at, :turned_short)
+  points += race.leg(slip_at, :turns_short)
   turn = points.size - 1
-  for index in lapse_at + 1..=last { points += race.leg(index) }
+  for index in slip_at + 1..=last { points += race.leg(index) }
 
   // She hasn't moved on from the missed mark unless she has been to the next.
-  old_mark = if is_by_missed_mark and last > lapse_at { lapse_at } else { lapse_at - 1 }
+  old_mark = if is_by_missed_mark and last > slip_at { slip_at } else { slip_at - 1 }
   if old_mark >= 0 {
-    for passing in passings { points += race.leg(old_mark, passing) }
+    for way in ways_by { points += race.leg(old_mark, way) }
   }
 
-  if unwound is some((number, lapse)) {
-    out = race.leg(Int(number) % marks.size, lapse)
+  if unwound is some((number, slip)) {
+    out = race.leg(Int(number) % marks.size, slip)
     points += out + out.reversed() + [points[points.size - 1]]
   }
 
@@ -273,18 +273,18 @@ test "what a boat does at an old buoy on her way home doesn't move the blame" (
   laid = Course(plan_with(marks))
   judgment = verdict.judge(laid, sailed)
   if judgment.verdict is :review(_) { return }
-  expect judgment.verdict == :wrong(lapse_at + 1)
+  expect judgment.verdict == :wrong(slip_at + 1)
 
   // Until she has moved on, a later approach to the mark may be her nearest.
-  if last == lapse_at and lapse_at < marks.size - 1 { return }
-  if unwound is not none and last == lapse_at { return }
+  if last == slip_at and slip_at < marks.size - 1 { return }
+  if unwound is not none and last == slip_at { return }
 
   // The rule for laps comes first, and goes by where she last passed the next mark.
   if judgment.sailed_on is not none { return }
   found = mistake.first_mistake(laid, sailed, judgment) else panic("she went wrong")
   expect found.fault == :missed
 
-  // Unwinding may take her back over the start line, or nearer to the mark than her lapse did.
+  // Unwinding may take her back over the start line, or nearer to the mark than her slip did.
   if earlier is not none { return }
   expect turn - 1 <= found.spot.index <= turn
   expect judgment.start?.index == 0
@@ -300,8 +300,7 @@ test "after a mark is taken the wrong way, unwinding a wrong rounding of the nex
 ) {
   marks = race.marks()
   taken = 1 + Int(mark_number) % (marks.size - 2)
-  var points: Points = [(10 * race.start, -5), (10 * race.start, 5)]
-  for index in 0..taken { points += race.leg(index) }
+  var points = race.through(taken)
 
   if goes_back {
     out = race.leg(taken - 1).reversed() + visits_to(marks[taken]).0[..1]
@@ -332,8 +331,7 @@ test "a boat with no mistake only has a finish if she stops soon after crossing 
   laid = Course(Plan { ..plan_with(marks), finish: Line { ends } }) catch _ { return }
 
   next = Int(mark_number) % marks.size
-  var points: Points = [(10 * race.start, -5), (10 * race.start, 5)]
-  for index in 0..next { points += race.leg(index) }
+  var points = race.through(next)
   began = points.size
   if is_past_tack { points += race.leg(next)[..1] }
   points.push(
@@ -343,7 +341,7 @@ test "a boat with no mistake only has a finish if she stops soon after crossing 
   sailed = track_through(points)
   judgment = verdict.judge(laid, sailed)
 
-  // A first tack around the leeward mark can look like a lap. See Laps in NOTES.md.
+  // A first tack around the leeward mark can look like a lap. That's a limit in README.md.
   first_beat = track_through(points[..2] + race.leg(0)[..2])
   has_tacked_around = gate.crossings([laid.gates[2]], first_beat).any(each => each.is_forward)
   if next > 0 and has_tacked_around and judgment.sailed_on is not none { return }
@@ -382,7 +380,7 @@ test "sailing home changes nothing for a boat that left out a mark, and got the 
   if laid.plan.comeback(left_out + 1) is none { return }
   if left_out > 0 and marks[left_out - 1] == marks[left_out + 1] { return }
 
-  var points: Points = [(10 * race.start, -5), (10 * race.start, 5)]
+  var points = race.over_start()
   for index in 0..marks.size {
     if index != left_out { points += race.leg(index) }
   }
@@ -396,11 +394,8 @@ test "sailing home changes nothing for a boat that left out a mark, and got the 
     return
   }
 
-  [ended, home] = [points, points + [clear, mooring]].map(way => {
-    sailed = track_through(way)
-    report.describe(laid, sailed, verdict.judge(laid, sailed))
-  }) else panic("there are two")
-
+  ended = report_of(laid, track_through(points))
+  home = report_of(laid, track_through(points + [clear, mooring]))
   if ended.headline.contains("(mark {left_out + 1})") and not home.headline.contains("review") {
     expect home == ended
   }
@@ -412,8 +407,8 @@ test "a late boat's way in changes nothing, unless it passes the first mark on i
   race: ClubRace,
   is_one_lap: Bool,
   approach: Approach,
-  lapse: Lapse,
-  lapse_number: u8,
+  slip: RoundingSlip,
+  slip_number: u8,
 ) {
   // With a downwind finish, a race of one lap has just the windward mark.
   all = race.marks()
@@ -427,11 +422,8 @@ test "a late boat's way in changes nothing, unless it passes the first mark on i
   }
 
   laid = Course(plan_with(marks))
-  lapse_at = Int(lapse_number) % marks.size
-  var points: Points = [(10 * race.start, -5), (10 * race.start, 5)]
-  for index in 0..marks.size {
-    points += race.leg(index, if index == lapse_at { lapse } else { none })
-  }
+  slip_at = Int(slip_number) % marks.size
+  points = race.through(marks.size, slip, slip_at)
 
   // She comes from anywhere up the course, and goes around the end of the line.
   way_in = approach.map(((x, y)) => (300 * x, 1300 + 100 * y)) + [(300, 50), (300, -50)]
@@ -440,9 +432,6 @@ test "a late boat's way in changes nothing, unless it passes the first mark on i
 
   late = track_through(way_in + points + race.finish())
   prompt = Track { fixes: copy late.fixes[way_in.size..] }
-  [expected, found] = [prompt, late].map(sailed => {
-    report.describe(laid, sailed, verdict.judge(laid, sailed)).lines("Boat", sailed)
-  }) else panic("there are two")
-
+  (expected, found) = (printed(laid, prompt), printed(laid, late))
   if not found[0].contains("review") { expect found == expected }
 }

@@ -3,7 +3,7 @@
 import math { pi, tau }
 import ../course { Mark }
 import ../geometry { Point }
-import ../helpers { Points }
+import ../helpers { Points, at }
 
 pub type Cell = Int where -6 <= it <= 6
 
@@ -16,6 +16,12 @@ pub const radius = 10.0
 fn bearing(from: Point, to: Point) -> F64 { F64(to.y - from.y).atan2(F64(to.x - from.x)) }
 
 fn whole(meters: F64) -> Int { meters.round().to_int() else panic("the course is small") }
+
+// Returns where the legs begin and end, on a course whose line has its middle at (0, 0).
+pub fn corners_of(marks: [Mark]) -> List<Point> {
+  rounded = marks.filter(each => each.manner == :round)
+  [at(0, 0)] + rounded.map(each => each.buoy.point) + [at(0, 0)]
+}
 
 // Returns how far to steer around a mark, in its required direction, from the leg before it to the
 // leg after. Going straight on takes half a circle. A bend away from the mark takes less, but one
@@ -36,6 +42,31 @@ pub fn arc(from: Point, mark: Mark, angle: F64) -> Points {
     toward = bearing(center, from) + leftward * F64(i) / 16.0
     (center.x + whole(radius * toward.cos()), center.y + whole(radius * toward.sin()))
   })
+}
+
+// A boat's mistake. Each model draws from those that it can judge. A proper rounding is `none`.
+pub type Slip =
+  | cuts_inside  // She goes just by the buoy's wrong side.
+  | turns_short  // She turns with a ninth of the leg to go.
+  | wrong_way    // She goes right around it, backward.
+  | extra_circle
+  | unwinds  // She cuts inside, goes on to the next mark, retraces that and rounds properly.
+  | turns_back_early  // She heads for the finish from part of the way along a leg.
+  | lap_short  // She heads for the finish straight from a mark.
+  | retires  // She stops on her way to a mark.
+
+// Returns her way at a mark that she should steer `angle` around.
+pub fn way_around(from: Point, mark: Mark, angle: F64, slip: Slip?) -> Points {
+  here = mark.buoy.point
+  made = slip else return arc(from, mark, angle)
+  match made {
+    :cuts_inside => arc(from, mark, angle - tau)
+    :wrong_way => arc(from, mark, angle - 2.0 * tau)
+    :extra_circle => arc(from, mark, angle + tau)
+    :turns_short => [(here.x + (from.x - here.x) / 9, here.y + (from.y - here.y) / 9)]
+    :unwinds | :turns_back_early | :lap_short | :retires =>
+      panic("that slip takes more than a way around one mark")
+  }
 }
 
 pub fn part_way(from: (Int, Int), to: (Int, Int), tenths: Int) -> (Int, Int) {
