@@ -27,7 +27,7 @@ test "Tern and Knot: a boat that cuts a mark by no more than the margin is too c
     """
 }
 
-test "Dunlin: one that's further off is wrong" {
+test "Dunlin: a boat that cuts a mark by more than the margin is wrong" {
   expect result_text(one_lap, start + short_of_windward(11) + wing + leeward + finish) == """
     Boat: wrong course: missed Windward (mark 1)
       start      10:00:10
@@ -36,7 +36,7 @@ test "Dunlin: one that's further off is wrong" {
     """
 }
 
-test "Ruff: the distance is rounded up" {
+test "Ruff: a close call's distance is rounded up" {
   expect result_text(one_lap, start + [(30, 901), (-30, 890)] + wing + leeward + finish) == """
     Boat: needs review: too close to call at Windward (mark 1)
       start      10:00:10
@@ -51,7 +51,7 @@ test "Skua: a boat that rounds close is cleared" {
     == "Boat: sailed the course\n  start      10:00:10\n  finish     10:10:20"
 }
 
-test "Grebe: going right around the wrong way is a fault however near" {
+test "Grebe: going right around the wrong way is a fault, even within the margin" {
   backward: Points = [(-5, 900), (0, 905), (5, 900), (0, 895)]
   expect result_text(one_lap, start + backward + wing + leeward + finish) == """
     Boat: wrong course: the wrong side of Windward (mark 1), which has to be left to port
@@ -61,7 +61,7 @@ test "Grebe: going right around the wrong way is a fault however near" {
     """
 }
 
-test "Shag: so is an extra circle" {
+test "Shag: an extra circle is a fault, even within the margin" {
   twice: Points = [(-555, 405), (-555, 395), (-545, 395), (-545, 405), (-555, 405), (-555, 395)]
   expect result_text(one_lap, start + windward + twice + leeward + finish) == """
     Boat: wrong course: an extra circle around Wing (mark 2)
@@ -71,7 +71,7 @@ test "Shag: so is an extra circle" {
     """
 }
 
-test "a visit counts during a wrong rounding that she unwinds" {
+test "a visit during a wrong rounding that's unwound is a close call" {
   unwound: Points = [(-20, 920), (20, 920), (4, 900), (20, 920), (-20, 920)]
   expect result_text(one_lap, start + unwound + wing + leeward + finish) == """
     Boat: needs review: too close to call at Windward (mark 1)
@@ -83,7 +83,7 @@ test "a visit counts during a wrong rounding that she unwinds" {
     """
 }
 
-test "Avocet: she may be given a start at the gun, and a finish outside the line" {
+test "Avocet: a boat may be given a start at the gun, and a finish outside the line" {
   over: Points = [(0, -2), (0, 28)]
   expect result_text(one_lap, over + windward + wing + leeward + [(84, -20), (84, 20)]) == """
     Boat: needs review: too close to call at the start line
@@ -95,7 +95,7 @@ test "Avocet: she may be given a start at the gun, and a finish outside the line
     """
 }
 
-test "Curlew: not if she's further over" {
+test "Curlew: a boat that's over the line at the gun by more than the margin gets no start" {
   course = one_lap.replace("gun 10:00:00", "gun 10:01:00")
   over: Points = [(0, -24), (0, 6), (0, 36)]
   expect result_text(course, over + windward + wing + leeward + finish) == """
@@ -106,7 +106,7 @@ test "Curlew: not if she's further over" {
     """
 }
 
-test "Snipe: she may be given a start outside the line" {
+test "Snipe: a boat may be given a start just outside the line" {
   expect result_text(one_lap, [(-86, -10), (-86, 20)] + windward + wing + leeward + finish) == """
     Boat: needs review: too close to call at the start line
       start      10:00:10
@@ -130,7 +130,7 @@ test "Fulmar: each close call gets a line, on whichever lap" {
       """
 }
 
-test "Puffin: she needs none for a mark that she went back for" {
+test "Puffin: a boat needs no close call for a mark that she went back for" {
   first_lap = short_of_windward(4) + [(-20, 880), (20, 880)] + windward + wing + leeward
   expect result_text(two_laps, start + first_lap + windward + wing + short_of_leeward + finish)
     == """
@@ -160,7 +160,7 @@ test "Eider: a mark to pass can be too close to call" {
     """
 }
 
-test "Scaup: a boat that goes through a buoy is given nothing" {
+test "Scaup: a boat that goes through a buoy is given no close call" {
   through: Points = [(20, 2000), (-20, 2000)]
   expect result_text(coastal, start + wrong_side_of_rock + through + run_home) == """
     Boat: needs review: the track passes exactly through Head
@@ -173,7 +173,7 @@ test "Scaup: a boat that goes through a buoy is given nothing" {
 const short_of_wing: Points = [(-500, 420), (-500, 380)]
 const lap: Points = windward + wing + leeward
 
-test "Petrel: her first real mistake is blamed, on the lap where she made it" {
+test "Petrel: the first mistake that isn't a close call is blamed, on the lap where it was made" {
   expect result_text(
     two_laps,
     start + short_of_windward(4) + short_of_wing + short_of_leeward + lap + finish,
@@ -237,7 +237,7 @@ test "a wrong boat has the finish that she'd get by crossing the line" {
     == result_text(course, start + sailed + [(76, -20), (76, 20)]).cut_text("where").0
 }
 
-test "she gets none for starting by an end of the line, or for passing it the other way" {
+test "a wrong boat gets no finish for starting by an end of the line, or for passing it the other way" {
   points: Points =
     each([(-76, -10), (-78, 4), (0, 500)], start + windward + wing + [(-85, 20), (-85, -20)])
   expect result_lines(one_lap, points)[2] == "  finish     none"
@@ -290,7 +290,7 @@ test "a call counts though she went far away to unwind a wrong rounding" {
     == ["wrong course: missed Leeward (mark 3)", "Windward (mark 1)"]
 }
 
-test "so it does if she went far away before she undid her rounding" {
+test "a call counts though she went far away before she undid her rounding" {
   undone = windward + [(-300, 600)] + windward.reversed()
   expect summary(one_lap, start + undone + short_of_windward(4) + wing + finish)
     == ["wrong course: missed Leeward (mark 3)", "Windward (mark 1)"]
@@ -379,7 +379,7 @@ test "Fulmar: an early boat isn't given a start as she passes the pin in mid-rac
     """
 }
 
-test "nor as she goes by the end of the line between two marks" {
+test "an early boat isn't given a start as she goes by the end of the line between two marks" {
   by_committee = """
     09:59:30,20,-20 10:00:00,20,30 10:06:00,0,896 10:10:00,-600,430 10:10:30,-560,360
     10:14:00,112,-15 10:18:00,720,480 10:18:30,720,520 10:22:00,0,896 10:26:00,-600,430

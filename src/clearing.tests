@@ -17,13 +17,13 @@ fn chosen(gate_count: Size, text: Str) -> List<Size>? {
   fewest_calls(gate_count, crossings_of(text)).map(calls => calls.map(call => call.spot.index))
 }
 
-test "the fewest calls are taken, and then the earliest" {
+test "the search takes the fewest calls, and then the earliest" {
   expect chosen(4, "+0 ?1 ?1 ?2 ?2 +3") == [1, 3]
   expect chosen(4, "+0 ?1 +2 ?1 +1 +2 ?3") == [6]
   expect chosen(4, "?0 +1 +2 +3 +0 ?1 ?2 +3") == [0]
 }
 
-test "all else that she did still counts" {
+test "a boat's own crossings all still count beside a call" {
   expect chosen(3, "+0 ?1 -1 +2") is none
   expect chosen(4, "+0 ?1 +1 +1 ?2 +3") is none
   expect chosen(3, "+0 -1 ?1 +1 +2") == [2]
@@ -34,7 +34,7 @@ test "a gate only has a call while it's due" {
   expect chosen(3, "+0 +1 ?1 -1 +2") is none
 }
 
-test "it has just one, however far she goes before she comes back to it" {
+test "a gate has just one call, however far she goes before she comes back to it" {
   expect chosen(3, "+0 ?1 -1 ?1 +2") is none
   expect chosen(8, "+0 ?1 +2 +3 +4 +5 +6 -6 -5 -4 -3 -2 -1 ?1 +2 +3 +4 +5 +6 +7") is none
 }
@@ -81,7 +81,7 @@ type Near = Int where -2 <= it <= 1
 type Wandering = List<(Kind, Near)> where it.size <= 4
 
 // On her way to each gate she wanders among those near it, and may retrace her crossings there.
-test "so it does for a boat that wanders on her way around" (
+test "the search agrees with trying every choice, for a boat that wanders on her way around" (
   legs: [(Wandering, Bool, Kind); 6],
   goes_twice: Bool,
 ) {

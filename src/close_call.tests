@@ -49,7 +49,7 @@ test "either end of a line offers a start and a finish" {
   expect offered(up_and_back(none), [(x, -30), (x, 30)]) == [(0, 30, 6), (2, 30, 6)]
 }
 
-test "the nearer end counts if both are nearest at once" {
+test "a line's nearer end counts if both are nearest at once" {
   x = each(-103, 103)
   expect offered(Plan { ..up_and_back(none), margin: 100 }, [(x / 10, -30), (x / 10, 30)])
     == [(0, 30, 90), (2, 30, 90)]
@@ -63,12 +63,12 @@ test "a start is offered if she's over the line at the gun, by no more than the 
   expect offered(up_and_back(31), [(0, -15), (0, 15)]) == [(0, 31, 1)]
 }
 
-test "beyond an end of the line, that's measured from the end" {
+test "a start at the gun that's beyond an end of the line is measured from that end" {
   expect offered(up_and_back(0), [(106, 8), (0, 8)]).first() == (0, 0, 10)
   expect offered(up_and_back(0), [(107, 8), (200, 8)]) == []
 }
 
-test "her track has to show her at the gun" {
+test "a start at the gun is only offered if her track shows her then" {
   sailed = Track { fixes: [Fix { time: 10, point: at(0, 3) }, Fix { time: 20, point: at(0, 4) }] }
   expect offers(Course(up_and_back(each(none, some(9), some(21)))), sailed) == []
   expect offers(Course(up_and_back(each(10, 20))), sailed).size == 1

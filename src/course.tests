@@ -11,7 +11,7 @@ test "a sharp turn's ray points out of the course, whichever side is required" {
     == [(400, 800), (-800, -100)]
 }
 
-test "any other ray is square to the way that the boat goes" {
+test "where there's no sharp turn, a ray is square to the way that the boat goes" {
   top = mark(:round, 0, 500, :port)
   expect directions([mark(each(Manner.all), 10, 200, :port), top])[0] == (500, 0)
   expect directions([mark(each(Manner.all), 10, 200, :starboard), top])[0] == (-500, 0)

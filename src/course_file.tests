@@ -53,7 +53,7 @@ test "a margin may be anywhere in the file" {
   expect parse(lines.join("\n")).plan.margin == meters
 }
 
-test "any other value, or a second margin, is refused with its line" {
+test "a margin that isn't from 1 to 100, or a second one, is refused with its line" {
   value = each("0", "101", "-5", "2.5", "10m", "99999999999999999999")
   expect refusal("margin {value}")
     == "4: a `margin` is a whole number of meters from 1 to 100, not `{value}`"
@@ -78,7 +78,7 @@ test "a limit that isn't later than the gun is refused with its own line" {
   expect refusal("limit 0:00:00\n{rest}") == "accepted"
 }
 
-test "so is a bad time, or a second limit" {
+test "a limit with a bad time, or a second one, is refused with its line" {
   time = each("10:30", "10:30:60", "10:30:00.5", "90")
   expect refusal("limit {time}") == "4: `{time}` isn't a time such as 14:05:30"
   expect refusal(each("limit", "limit 2:00:00 pm")) == "4: expected `limit H:MM:SS`"

@@ -45,7 +45,7 @@ test "a time that's written reads back" (time: Time) {
   expect parse_time(format_time(time)) == time
 }
 
-test "anything else isn't a time" {
+test "text that isn't H:MM:SS isn't a time" {
   expect parse_time(each("", "10:00", "10:00:60", "10:5:00", "-1:00:00", "1:00:00:00", "1:00:00.5"))
     is none
   expect parse_time("9999999999999999:00:00") is none

@@ -32,7 +32,7 @@ test "Tern: a wrong rounding isn't unwound by the next lap's" {
   ]
 }
 
-test "Eider: nor is it listed as corrected" {
+test "Eider: a wrong rounding isn't listed as corrected by the next lap's" {
   points = start + windward_wrong_way + wing + leeward + triangle_lap + finish
   expect lines_with(triangle_marks.repeat(2), points) == [
     "Boat: wrong course: the wrong side of Windward (mark 1), which has to be left to port",
@@ -75,7 +75,7 @@ test "Auk: a rounding that's unwound at once isn't blamed for a later mistake" {
   ]
 }
 
-test "Diver: nor is one that's unwound by sailing the whole lap back" {
+test "Diver: a rounding that's unwound by sailing the whole lap back isn't blamed for a later mistake" {
   lap = windward_wrong_way + wing + leeward
   unwound = lap + outside_line + lap.reversed() + [(20, 880)]
   points = start + unwound + triangle_lap + lap_without_wing + finish
@@ -133,7 +133,7 @@ test "Skua: a course that's sailed without a start and then retraced leaves no t
   ]
 }
 
-test "her start is the last one before her mistake" {
+test "a boat that sails on has her last start before her mistake" {
   points = start + start + short_of_windward + leeward + sausage_lap + finish
   expect lines_with(sausage_marks.repeat(2), points)[1] == "  start      10:02:00"
 }
@@ -184,7 +184,7 @@ test "a mark that's left out altogether is blamed if the rest of the race is rig
   )[3] == "  where      10:02:20 at (0, 300)"
 }
 
-test "it still is if she unwinds a wrong rounding of the last mark after her finish" {
+test "a mark that's left out is still blamed if she unwinds a wrong rounding after her finish" {
   raced = start + leeward + sausage_lap + finish
   way_home: Points = [(200, 20), (200, -200)] + leeward.reversed() + leeward
   expect headline_with(sausage_marks.repeat(2), raced + way_home)
@@ -199,7 +199,7 @@ test "going back around the leeward mark to start again isn't a lap" {
     == "wrong course: missed Leeward (mark 4)"
 }
 
-test "nor is an extra circle around it" {
+test "an extra circle around the leeward mark isn't a lap" {
   circle: Points = [(0, -180)] + leeward
   later_laps = sausage_lap.repeat(each(1, 2))
   expect headline_with(sausage_marks.repeat(3), start + sausage_lap + circle + later_laps + finish)
@@ -211,7 +211,7 @@ const inner_laps = "buoy Inner 0 200\nround Windward port\nround Inner port\nrou
 const inner_lap = "round Inner port\nround Windward port\n"
 const home: Points = [(-40, 20), (-40, -20)]
 
-test "going back over a downwind finish doesn't spoil the start of a boat like Skua" {
+test "retracing the course through a downwind finish doesn't spoil a wrong boat's fresh start" {
   course = windward + [(-20, 180), (20, 180)] + windward + home
   around: Points = [(200, -20), (200, 20)] + course
   rehearsal = around + around.reversed() + start
@@ -224,7 +224,7 @@ test "going back over a downwind finish doesn't spoil the start of a boat like S
   expect headline_with(inner_laps, rehearsal + course) == "did not start: missed the start line"
 }
 
-test "a boat like Skua that doesn't start afterward still hasn't started" {
+test "a boat that sails the course without a start, and only retraces it, still hasn't started" {
   (marks, course) = each(
     (triangle_marks, triangle_lap + finish),
     (inner_laps, windward + [(-20, 180), (20, 180)] + windward + home),
@@ -314,7 +314,7 @@ test "the wrong side of a mark on a short leg is blamed on its own lap, even fro
     == "wrong course: the wrong side of Rock (mark 1), which has to be left to starboard"
 }
 
-test "the limit: a boat that tacks around the next mark, and is a lap short, left the mark out" {
+test "a known limit: a boat that tacks around the next mark, and is a lap short, left the mark out" {
   expect headline_with(sausage_marks.repeat(2), start + leeward + sausage_lap + finish)
     == "wrong course: missed Windward (mark 1)"
   expect headline_with(sausage_marks.repeat(2), start + leeward + sausage_lap + [(200, 20)])

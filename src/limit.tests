@@ -36,7 +36,7 @@ const slow_lap = started
   + "10:06:00,20,900 10:08:00,0,920 10:10:00,-20,900 10:12:00,-570,400 "
   + "10:14:00,-20,-200 10:16:00,0,-220 10:18:00,20,-200 "
 
-test "Knot: exactly the limit is in time" {
+test "Knot: a finish exactly at the limit is in time" {
   ending = each(
     "10:19:50,0,-20 10:20:10,0,20",
     "10:20:00,0,0 10:21:00,0,-50",
@@ -46,7 +46,7 @@ test "Knot: exactly the limit is in time" {
     == "Boat: sailed the course\n  start      10:00:10\n  finish     10:20:00"
 }
 
-test "Dunlin: any fraction of a second later isn't" {
+test "Dunlin: a finish any fraction of a second after the limit is late" {
   ending = each("10:19:50,0,-21 10:20:10,0,19", "10:19:59,0,-100 10:20:01,0,99")
   expect result_for(twenty_minutes, slow_lap + ending) == """
     Boat: did not finish: missed the finish line
@@ -59,7 +59,7 @@ test "Dunlin: any fraction of a second later isn't" {
 
 const slow_beat = started + "10:10:00,20,900 10:11:00,0,920 10:12:00,-20,900 "
 
-test "Coot and Rail: a boat is blamed for the mark that she hadn't reached" {
+test "Coot and Rail: a boat is blamed for the mark that she hadn't reached by the limit" {
   coot = slow_beat
     + "10:18:00,-580,400 10:22:00,-20,-200 10:23:00,0,-220 10:24:00,20,-200 "
     + "10:26:00,0,-20 10:26:20,0,20"
@@ -155,7 +155,7 @@ test "Tern: a close call counts for a boat that finishes by the limit" {
     """
 }
 
-test "Petrel: it doesn't send a late one for review" {
+test "Petrel: a close call doesn't send a boat for review if she finishes after the limit" {
   petrel = started + """
     10:08:00,0,896 10:10:00,-570,400 10:12:00,-20,-200 10:14:00,0,-220 10:16:00,20,-200
     10:20:00,0,-100 10:22:00,0,-20 10:22:20,0,20
@@ -170,7 +170,7 @@ test "Petrel: it doesn't send a late one for review" {
     """
 }
 
-test "Ruff: there's none after the limit" {
+test "Ruff: there's no close call after the limit" {
   ruff = started + """
     10:20:00,0,800 10:22:00,0,896 10:23:00,-570,400 10:24:00,-20,-200 10:25:00,0,-220
     10:26:00,20,-200 10:28:00,0,-20 10:28:20,0,20

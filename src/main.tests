@@ -30,7 +30,7 @@ fn with_race(scene: fn()) {
 const tern = "Tern: sailed the course\n  start      10:00:00\n  finish     10:08:50\n"
   + "  picture    pictures/Tern.svg\n"
 
-test "it exits with 0 only if every boat sailed the course" with scenarios {
+test "the exit code is 0 only if every boat sailed the course" with scenarios {
   with_race(() => {
     expect run_command("race.txt tracks/Tern.csv") == CommandResult { stdout: tern }
     expect run_command("race.txt Skua.csv tracks/Tern.csv") == CommandResult {
@@ -225,7 +225,7 @@ test "Scoter: a mark to pass beyond the finish line checks nobody" with scenario
   })
 }
 
-test "Smew: so does one behind the start line" with scenarios {
+test "Smew: a mark to pass behind the start line checks nobody" with scenarios {
   with_race(() => {
     course = coastal(each("600 -100", "600 0"), "pass Rock port\nround Head port")
     expect run_boat(course, "Smew", smew) == CommandResult {
@@ -235,7 +235,8 @@ test "Smew: so does one behind the start line" with scenarios {
   })
 }
 
-test "such a mark can be rounded, or passed on the side that the leg leaves it" with scenarios {
+test "a mark behind a line can be rounded, or passed on the side that the leg leaves it"
+    with scenarios {
   with_race(() => {
     rounded = coastal("600 -100", "round Head starboard\nround Rock starboard")
     expect run_boat(rounded, "Scoter", scoter) == CommandResult {

@@ -193,7 +193,7 @@ const around_wing: Points = [
 const wigeon: Points =
   [(0, -5), (0, 25), (20, 900), (0, 920), (-20, 900)] + around_wing + leeward_and_home
 
-test "Wigeon: all three arrows go counterclockwise" {
+test "Wigeon: the arrows at three port marks all go counterclockwise" {
   picture = picture_of(club_triangle(), wigeon)
   expect picture.overview.arrow(each(0..3))?.sense == :counterclockwise
   expect picture.close_up?.arrow(1)?.sense == :counterclockwise

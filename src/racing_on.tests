@@ -18,7 +18,7 @@ test "Tern: crossing the line on her way up the second lap isn't a finish" {
     """
 }
 
-test "Knot and Ruff: exactly three quarters of the distance is near enough, and a meter more isn't" {
+test "Knot and Ruff: coming within exactly three quarters of the way takes a finish away, and a meter more keeps it" {
   expect result_for(half_hour, over_line + "10:18:00,0,225 10:25:00,900,225") == """
     Boat: did not finish: missed Windward (mark 4)
       start      10:00:10
@@ -46,7 +46,7 @@ test "Smew: a boat that has rounded other marks on the leg keeps her finish" {
     """
 }
 
-test "Petrel: nor does that crossing cost her a close call at the mark" {
+test "Petrel: crossing the finish line on her way to a mark doesn't cost her a close call there" {
   petrel = """
     10:00:00,20,-20 10:00:20,20,20 10:03:00,-250,450 10:06:00,30,930 10:06:30,-30,930
     10:10:00,-600,400 10:14:00,0,-240 10:14:30,40,-200 10:22:00,0,896 10:26:00,-600,400
@@ -66,7 +66,7 @@ fn finish_of(course_text: Str, rows: Str) -> Text {
   result_for(course_text, rows).lines()[2].trim_prefix("  finish     ")
 }
 
-test "it isn't a finish though she goes wrong later, even by undoing the mark before" {
+test "a crossing on the way to a mark isn't a finish, though she later goes wrong or undoes a mark" {
   later =
     each("10:22:00,-30,930 10:22:30,30,930", "10:20:00,0,500 10:24:00,200,-300 10:25:00,-200,-300")
   expect finish_of(half_hour, over_line + later) == "none"
@@ -75,7 +75,7 @@ test "it isn't a finish though she goes wrong later, even by undoing the mark be
 const circle = "10:14:35,0,-160 10:14:40,-40,-200 10:14:45,0,-240 10:14:50,40,-200 "
 const up_the_leg = "10:16:00,0,-20 10:16:20,0,20 10:20:00,0,500 "
 
-test "it is one after a mistake, unless she unwinds that, before the crossing or after it" {
+test "a crossing after a mistake is a finish, unless she unwinds the mistake, before it or after" {
   expect finish_of(half_hour, first_lap + circle + up_the_leg) == "10:16:10"
 
   at_once = "10:14:55,0,-240 10:15:00,-40,-200 10:15:05,0,-160 "
@@ -85,12 +85,12 @@ test "it is one after a mistake, unless she unwinds that, before the crossing or
   expect finish_of(half_hour, first_lap + circle + up_the_leg + later) == "none"
 }
 
-test "it's also one after she has passed the mark and undone that" {
+test "a crossing after she has passed the mark and undone that is a finish" {
   undone = "10:18:00,30,930 10:18:30,-30,930 10:19:00,30,930 10:22:00,0,-20 10:22:20,0,20 "
   expect finish_of(half_hour, over_line + undone + "10:25:00,0,500") == "10:22:10"
 }
 
-test "each crossing goes by the distance that she then had to go" {
+test "each crossing of the finish line goes by the distance that she then had to go" {
   // She's 900 m from the mark at the first, and 903 m at the second.
   again = "10:17:00,75,-20 10:17:20,75,20 "
   expect finish_of(half_hour, over_line + again + "10:20:00,0,222") == "10:17:10"
@@ -115,18 +115,18 @@ test "going by a buoy on the way isn't rounding it, even across its ray or withi
   expect finish_of(upwind_finish, started + tack + "10:04:00,10,380 10:06:00,10,700") == "none"
 }
 
-test "a close call at another mark is a rounding" {
+test "a close call at another mark is a rounding, and so keeps her finish" {
   cut = "10:00:00,20,-20 10:04:00,20,860 10:08:00,-5,155 10:12:00,-10,380 10:12:20,-10,420 "
   expect finish_of(upwind_finish, cut + "10:14:00,-10,700") == "10:12:10"
 }
 
-test "the distance is to the next mark, even if that's one to pass" {
+test "the distance to go from the finish line is to the next mark, even if that's one to pass" {
   with_rock = half_hour.replace("round Windward", "pass Rock port\nround Windward")
   expect result_for("buoy Rock -100 500\n" + with_rock, over_line + "10:18:00,0,150")
     .starts_with("Boat: did not finish: missed Rock (mark 5)\n")
 }
 
-test "a boat that needs review is given the crossing" {
+test "a boat that needs review is given a crossing on her way to a mark as her finish" {
   expect finish_of(half_hour, over_line + "10:20:00,0,500 10:40:00,0,900") == "10:16:10"
 }
 

@@ -85,13 +85,13 @@ test "going back past the last mark and unwinding that doesn't move the place of
   ]
 }
 
-test "nor does it take away her finish" {
+test "going back past the last mark and unwinding that doesn't take away her finish" {
   // She finishes a lap short, and then sails to and fro below the line.
   raced = start + top_to_port + lap_mark + [(40, 30), (40, -30)]
   expect lines_for(two_laps(), raced + [(-40, -30), (40, -30)]) == lines_for(two_laps(), raced)
 }
 
-test "nor does it turn an extra circle into a missed mark" {
+test "going back past the last mark and unwinding that doesn't turn an extra circle into a miss" {
   circled = start + top_to_port + below_top + top_to_port + [(-400, 600)]
   expect headline_for(triangle(), circled + top_to_port.reversed() + top_to_port)
     == "wrong course: an extra circle around 0,1000 (mark 1)"

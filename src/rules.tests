@@ -79,7 +79,7 @@ test "adding points along the track changes nothing that is printed" (
   expect_same_with_fixes(laid, race.points(), added)
 }
 
-test "nor does a point on a line that's both the start and the finish" {
+test "adding a point on a line that's both the start and the finish changes nothing that is printed" {
   marks = [
     mark(:round, -30, -90, :starboard),
     mark(:pass, 30, 70, :port),
@@ -288,7 +288,7 @@ fn two_laps_of(marks: [(Station, Side); 3], cells: Cells, lost_after: u8) -> Rac
   Race { first, second, third, is_two_laps: true, gun: none, cells, lost_after }
 }
 
-test "it does at the last mark of a lap, once she's on the next" {
+test "unwinding on the spot leaves the verdict at the last mark of a lap, once she's on the next" {
   race = two_laps_of(
     [(:west, :starboard), (:south, :starboard), (:north, :port)],
     [(-2, 1), (1, 1)],
@@ -297,7 +297,7 @@ test "it does at the last mark of a lap, once she's on the next" {
   check_unwinding(race, 158, 244)
 }
 
-test "it does at a buoy that she later sails by" {
+test "unwinding on the spot leaves the verdict at a buoy that she later sails by" {
   cells: Cells = [(4, -5), (3, 0), (4, 3), (5, 0), (1, 4), (-4, 2), (1, -5)]
   check_unwinding(
     two_laps_of([(:south, :starboard), (:near, :starboard), (:north, :port)], cells, 202),
@@ -400,7 +400,7 @@ fn Race.cutting(self, skipped: [u8]) -> Points {
 
 type Skipped = List<u8> where it.size <= 4
 
-test "adding points changes nothing that is printed with a margin either" (
+test "with a margin, adding points changes nothing that is printed" (
   race: Race,
   leeway: Leeway,
   skipped: Skipped,
@@ -425,7 +425,7 @@ test "a margin changes nothing unless she'd be called wrong, and never clears he
   }
 }
 
-test "she's too close to call just if some choice of close calls would clear her" (
+test "a boat is too close to call just if some choice of close calls would clear her" (
   race: Race,
   leeway: Leeway,
   skipped: Skipped,
@@ -500,7 +500,7 @@ fn Limited.cut_track(self) -> Track {
   Track { fixes }
 }
 
-test "with a limit, she gets the result of a track that ends there" (limited: Limited) {
+test "with a limit, a boat gets the result of a track that ends there" (limited: Limited) {
   laid = limited.course() catch _ { return }
   (sailed, cut) = (limited.track(), limited.cut_track())
   is_review = verdict.judge(laid, sailed).verdict is :review(_)
@@ -549,7 +549,7 @@ test "a limit changes nothing for a cleared boat that finishes by it" (race: Rac
   expect svg_of(laid, sailed) == svg_of(open, sailed)
 }
 
-test "adding points changes nothing that is printed with a limit either" (
+test "with a limit, adding points changes nothing that is printed" (
   limited: Limited,
   added: List<Second>,
 ) {

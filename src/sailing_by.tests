@@ -41,7 +41,7 @@ const first_lap: Points = start + windward + leeward
 
 fn turning_at(y: Int) -> Points { [(20, y), (-20, y)] }
 
-test "Auk: running by Leeward doesn't undo it" {
+test "Auk: running by Leeward on the way to the finish doesn't undo its rounding" {
   expect result_lines(sausage, first_lap + turning_at(860) + run_by_leeward) == [
     "Boat: wrong course: missed Windward (mark 3)",
     "  start      10:00:00",
@@ -50,7 +50,7 @@ test "Auk: running by Leeward doesn't undo it" {
   ]
 }
 
-test "Dunlin: nor does it for a boat that retires" {
+test "Dunlin: running by Leeward doesn't undo its rounding for a boat that retires" {
   expect result_lines(sausage, first_lap + turning_at(800) + [(100, 140), (-200, 20), (-200, -100)])
     == [
       "Boat: did not finish: missed Windward (mark 3)",
@@ -60,7 +60,7 @@ test "Dunlin: nor does it for a boat that retires" {
     ]
 }
 
-test "Brant and Crake: beating by Windward neither makes up for it nor is corrected" {
+test "Brant and Crake: beating by Windward neither makes up for missing it nor is corrected" {
   brant: Points = [(30, 900), (0, 930), (0, 980), (0, 1020)]
   crake: Points = [(-30, 900), (40, 950), (40, 980), (40, 1020)]
   points = start + turning_at(860) + wing + leeward_from_wing + each(brant, crake)
@@ -127,7 +127,7 @@ test "Wigeon: a boat that moves on from a wrong rounding can still unwind it" {
 
 const gone_back: Points = start + turning_at(860) + back_from_wing + windward
 
-test "the limit: a boat that goes back, and never passes the next mark, is blamed for the first" {
+test "a known limit: a boat that goes back, and never passes the next mark, is blamed for the first" {
   points = gone_back + [(-500, 500)] + leeward_from_wing + beat_clear_of_windward
   lines = result_lines(triangle, points)
   expect lines[0] == "Boat: wrong course: missed Windward (mark 1)"
@@ -155,7 +155,7 @@ test "a pass of the next mark stands when she later sails by that buoy too" {
     == "did not finish: missed Leeward (mark 3)"
 }
 
-test "it also stands when her way home crosses the rays of marks that she passed far off" {
+test "a pass of the next mark stands when her way home crosses the rays of marks that she passed far off" {
   channel = buoys + """
     buoy Rock 300 400
     buoy Ledge 300 700
@@ -177,7 +177,7 @@ test "a wrong rounding that's unwound after she has moved on leaves no trace" {
   expect headline_of(longer, points) == "did not finish: missed Windward (mark 5)"
 }
 
-test "a mistake that's unwound late doesn't keep the rule from the marks after it" {
+test "a mistake that's unwound late doesn't keep the rule for sailing by from the marks after it" {
   wrong_way = windward.reversed() + [(0, 200)]
   unwound_first = wrong_way + wrong_way.reversed() + [(0, 880)] + windward
 
@@ -244,7 +244,7 @@ test "Auk and Brant: a mark to pass that's left far off isn't undone on the way 
     """
 }
 
-test "Crake and Diver: going wide on its wrong side is shown on the way out" {
+test "Crake and Diver: going wide on the wrong side of a mark to pass is shown on the way out" {
   raced = started + "10:04:00,-400,500 10:11:00,30,1530 10:11:30,-30,1530 10:21:20,-40,-20 "
   way_home = each("", "10:22:00,20,-20 10:22:20,20,20 10:30:00,900,700")
   expect result_for(out_and_back, raced + way_home) == """

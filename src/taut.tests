@@ -41,7 +41,7 @@ test "mistakes have to be unwound in reverse order" {
   expect remains("0+ 1+ 2- 1+ 2+ 1- 2+") == "0+ 1+ 2- 1+ 2+ 1- 2+"
 }
 
-test "a proper rounding can be undone too" {
+test "a proper rounding can be undone, which is no correction" {
   expect remains("0+ 1+ 2+ 2- 1- 2+") == "0+"
   expect pulled("0+ 1+ 1- 1+").retreats.map(retreat => retreat.undone.spot.index) == [2]
   expect pulled("0+ 1+ 1- 1+").corrections.is_empty()

@@ -17,7 +17,7 @@ test "Dunlin: coming in late past the first mark doesn't make her finish her sta
     """
 }
 
-test "nor does a warm-up past it, if there's no gun" {
+test "with no gun, a warm-up the wrong way past the first mark changes nothing" {
   expect result_for(
     one_club_lap.replace("gun 10:00:00", ""),
     "09:50:00,-200,-50 " + way_in + turning_short,
@@ -37,7 +37,7 @@ test "unwinding a wrong rounding from her way in isn't setting off without a sta
     .starts_with("Boat: wrong course: missed Windward (mark 1)\n  start      10:03:40\n")
 }
 
-test "the limit: coming in around the first mark on its required side is" {
+test "a known limit: coming in around the first mark on its required side is setting off without a start" {
   mirrored = "10:00:10,900,1500 10:01:10,-300,1200 10:02:10,-200,-50 "
   expect result_for(one_club_lap, mirrored + turning_short)
     .starts_with("Boat: did not start: missed the start line\n")

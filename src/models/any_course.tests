@@ -147,7 +147,7 @@ test "a boat is cleared just when the model sailed the course" (
   check_race(cells, drawn, slip, slip_number)
 }
 
-test "so she is on a course with marks to pass" (
+test "with marks to pass too, a boat is cleared just when the model sailed the course" (
   cells: [(Cell, Cell); 4],
   drawn: Turns,
   slip: SteeringSlip?,
@@ -161,7 +161,7 @@ fn turns_of(turns: [(Int, Side, Int)]) -> List<Turn> {
   turns.map(((buoy, side, wander)) => Turn { buoy, side, wander })
 }
 
-test "a boat that tacks around the next mark is only blamed for that within the limit" {
+test "a boat that tacks around the next mark is only blamed for that as the known limit allows" {
   // She sets out within half of the lap's reach, and stops after the next mark.
   short_leg = turns_of([(0, :port, 0), (3, :starboard, -6), (1, :starboard, 0), (3, :starboard, 0)])
   check_race([(1, 0), (-1, 3), (0, 0), (2, 1)], short_leg, none, 2)

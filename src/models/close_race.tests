@@ -113,7 +113,7 @@ fn widened(points: Points, marks: [Mark]) -> Points {
   })
 }
 
-test "so she's blamed as her twin is after unwinding a wrong rounding outside the margin" (
+test "a boat that comes close is blamed as her twin is, after unwinding a wrong rounding further off" (
   close: CloseRace,
   slip: (u8, RoundingSlip),
   mark_number: u8,

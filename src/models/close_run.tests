@@ -94,7 +94,7 @@ test "close calls at marks don't give a start to a boat that set off without one
   check_without_start(run, is_early)
 }
 
-test "nor does a call that could be a later lap's, for the buoy's other side" {
+test "a call that could be a later lap's, for the buoy's other side, gives no start to a boat without one" {
   first = Circuit { west: none, east: none, bottom: :starboard, is_pin: false }
   second = Circuit { west: :starboard, east: :starboard, bottom: :port, is_pin: false }
   var cuts = [false; 13]

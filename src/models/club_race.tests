@@ -150,7 +150,7 @@ test "a wrong rounding that's unwound anywhere doesn't move the blame for one la
 // She makes these in leaving a mark, without ever coming near the next.
 type LeavingSlip = Slip where it is :turns_back_early | :lap_short | :extra_circle
 
-test "nor does one at her last mark change the words, the times or the place" (
+test "unwinding a wrong rounding of her last mark changes no words, times or place" (
   race: ClubRace,
   slip: LeavingSlip,
   mark_number: u8,
