@@ -399,3 +399,17 @@ test "a late boat that comes in close by the first mark hasn't set off without a
   expect result_for(one_lap, late)
     .starts_with("Boat: wrong course: missed Windward (mark 1)\n  start      10:05:10\n")
 }
+
+test "a known limit: passing properly within the margin, and turning back, can look like a circle" {
+  marks = "buoy Rock 0 400\npass Rock port\nround Windward port"
+  turning_back =
+    "10:00:00,20,-20 10:00:20,20,20 10:03:00,8,390 10:03:10,3,398 10:04:00,30,500 10:08:00,60,100"
+  expect result_for(with_margin(marks), turning_back) == """
+    Boat: did not finish: missed Windward (mark 2)
+      start      10:00:10
+      finish     none
+      where      10:04:00 at (30, 500)
+      close      Rock (mark 1) at 10:03:10, 4 m off
+      corrected  an extra circle around Rock (mark 1) at 10:03:10, unwound at 10:05:00
+    """
+}

@@ -156,6 +156,14 @@ test "each boat gets a picture, with a close-up if she went wrong" with scenario
   })
 }
 
+test "a track that's refused leaves her earlier picture in place" with scenarios {
+  with_race(() => {
+    write_file("pictures/bad.svg", "earlier")
+    expect run_command("race.txt bad.csv").exit_code == 2
+    expect read_file("pictures/bad.svg") == "earlier"
+  })
+}
+
 test "a picture that can't be saved doesn't lose the verdict" with scenarios {
   with_race(() => {
     result = run_command("race.txt tracks/Tern.csv --pictures Skua.csv")

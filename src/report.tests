@@ -110,6 +110,20 @@ test "Coot: a retired boat's way home can undo her last mark" {
     """
 }
 
+test "a wrong boat's way home can unwind her mistake" {
+  raced = "10:00:00,20,-20 10:00:20,20,20 10:06:00,-30,930 10:06:30,30,930 10:12:00,20,20 10:12:20,20,-20 "
+  way_home = "10:14:00,300,-20 10:20:00,300,1200 10:22:00,-600,1200"
+  expect result_for(to_windward, raced)
+    .starts_with("Boat: wrong course: the wrong side of Windward")
+  expect result_for(to_windward, raced + way_home) == """
+    Boat: wrong course: missed Windward (mark 1)
+      start      10:00:10
+      finish     10:12:10
+      where      10:05:48 at (-29, 898)
+      corrected  the wrong way past Windward (mark 1) at 10:06:15, unwound at 10:20:40
+    """
+}
+
 test "Shag: a lap too many can read as a missed finish line" {
   shag = """
     10:00:00,20,-20 10:00:20,20,20 10:06:00,30,930 10:06:30,-30,930 10:10:00,-600,400
