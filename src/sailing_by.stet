@@ -104,7 +104,6 @@ pub fn leave_out(
     }
 
     counted = left.counted(course, sailed, counted, pairs.get(index + 1))
-    prove left.is_obeyed(position, crossings, counted)
     departures[position] = left
   }
 

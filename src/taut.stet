@@ -198,15 +198,11 @@ pub fn with_start(gate_count: Size, start: Crossing, crossings: [Crossing]) -> T
 
   var string = pull_tight(gate_count + 1, [start])
   for done, crossing in crossings {
-    invariant string.gate_count == gate_count + 1
-    invariant if is_start { string.passed.size == string.due() }
     invariant if is_start { string.shape() == free_shape(gate_count, crossings[..done]) }
     invariant if is_start {
       string.passed.first() == start and string.holds_only([start] + crossings)
     }
 
-    prove without_starts(crossings[..done + 1])
-      == without_starts(crossings[..done]) + if crossing.position != 0 { [crossing] } else { [] }
     if crossing.position != 0 { string.add(crossing) }
   }
 

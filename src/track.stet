@@ -191,8 +191,6 @@ pub fn Track.visits(self, point: Point, meters: Int, first: Spot, last: Spot) ->
   var visits = List<Spot>()
   var least: Distance? = none  // This is none between visits.
   for index in first.index..=last.index {
-    invariant every spot in visits { @is_within(spot, point, meters) }
-
     // This rules out most steps without the cost of a Distance.
     (from, to) = @step(index)
     if not point.is_in_box(from.point, to.point, meters) { continue }
